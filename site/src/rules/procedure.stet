@@ -1,0 +1,71 @@
+// A procedure is a list of prepared steps, such as those for returning an item.
+import ./wording { Detail }
+
+// A question has an answer to record, and a step that's sent has a reply for the customer.
+pub table Kind | label: Str | is_question: Bool | is_sent: Bool {
+  ask          | "Ask"      | true              | true
+  look_up      | "Look up"  | true              | false
+  task         | "Do"       | false             | false
+  say          | "Say"      | false             | true
+  promise      | "Promise"  | false             | true
+}
+
+pub const max_minutes = 60
+
+pub type Minutes = Int where 1 <= it <= max_minutes, "Promise from 1 to 60 minutes."
+
+// In a promise's wording, this stands for its length, so that the words and the countdown agree.
+pub const wait_blank = "[wait]"
+
+pub data Condition { detail: Detail, choice: Text }
+
+pub data Step {
+  key id: Int,
+  kind: Kind,
+  // A question's title is also the name of the detail that it finds out.
+  title: Text,
+  wording: Text,
+  // A question with no choices takes any text.
+  choices: List<Text> = [],
+  // Whether the answer points to one customer, as an order number does and a shoe size doesn't.
+  is_personal: Bool = false,
+  minutes: Minutes = 2,
+  only_if: Condition? = none,
+}
+
+pub type Color = blue | orange | green | pink | violet | teal | gold | slate
+
+pub data Procedure { key id: Int, title: Text, color: Color, steps: List<Step> }
+
+// Every chat begins with the answer to this.
+pub const name_question = Step { id: 0, kind: :look_up, title: "Name", wording: "" }
+
+pub fn Step.detail(self) -> Detail { wording.detail_named(@title) }
+
+pub fn with_wait(text: Str, minutes: Minutes) -> Text {
+  text.replace(wait_blank, minutes.with_noun("minute", "minutes"))
+}
+
+pub fn Step.full_wording(self) -> Text {
+  if @kind == :promise { with_wait(@wording, @minutes) } else { @wording }
+}
+
+// The details that a step depends on.
+pub fn Step.uses(self) -> List<Detail> {
+  claim every piece in wording.pieces(@full_wording()) {
+    if piece is :blank(detail) { result.has(detail) }
+  }
+
+  claim if @only_if is some(condition) { result.has(condition.detail) }
+
+  var details = wording.blanks(@full_wording())
+  if @only_if is some(condition) { details.push(condition.detail) }
+  details
+}
+
+// A step whose condition has no answer yet may still be needed.
+pub fn Step.is_ruled_out(self, answers: Map<Detail, Text>) -> Bool {
+  @only_if is some(condition)
+    and answers.get(condition.detail) is some(answer)
+    and answer != condition.choice
+}
