@@ -1,0 +1,71 @@
+// Merges a customer's procedures into one list, in which a shared question has one row.
+import ./procedure { Procedure, Step }
+import ./wording { Detail }
+
+// Questions about the same detail have the same key, whichever procedure they're in.
+pub type Key = question(Detail) | step(procedure: Int, step: Int)
+
+// One step of one procedure. `thread` is that procedure's position among the customer's.
+pub data Strand { key: Key, step: Step, thread: Size }
+
+// A shared question has several threads, and takes its wording from the first.
+pub data Row { key: Key, step: Step, threads: List<Size> }
+
+pub fn key_of(procedure: Procedure, step: Step) -> Key {
+  if step.kind.is_question { :question(step.detail()) } else { :step(procedure.id, step.id) }
+}
+
+pub fn strands(procedures: [Procedure]) -> List<Strand> {
+  claim every thread, procedure in procedures {
+    every step in procedure.steps {
+      result.has(Strand { key: key_of(procedure, step), step, thread })
+    }
+  }
+
+  claim every strand in result {
+    if strand.step.kind.is_question { strand.key == :question(strand.step.detail()) }
+  }
+
+  var all = List<Strand>()
+  for thread, procedure in procedures {
+    for step in procedure.steps {
+      all.push(Strand { key: key_of(procedure, step), step, thread })
+    }
+  }
+
+  all
+}
+
+// A shared question stays where it's first needed, so no step comes before one that it relies on.
+pub fn weave(all: [Strand]) -> List<Row> {
+  // Nothing is there twice, nothing is lost, and nothing is made up.
+  claim every later in 0..result.size {
+    every earlier in 0..later { result[earlier].key != result[later].key }
+  }
+
+  claim every strand in all {
+    any row in result { row.key == strand.key and row.threads.has(strand.thread) }
+  }
+
+  claim every row in result {
+    any strand in all { strand.key == row.key and strand.step == row.step }
+  }
+
+  var rows = List<Row>()
+  for strand in all {
+    if rows.find_where(row => row.key == strand.key) is some(at) {
+      rows[at].threads.push(strand.thread)
+    } else {
+      rows.push(Row { key: strand.key, step: strand.step, threads: [strand.thread] })
+    }
+  }
+
+  rows
+}
+
+pub fn Row.shares_thread(self, other: Row) -> Bool { @threads.any(it => other.threads.has(it)) }
+
+// How many times a question would have been asked again, had the procedures been run separately.
+pub fn repeats_saved(rows: [Row]) -> Int {
+  rows.sum(row => if row.step.kind == :ask { row.threads.size - 1 } else { 0 })
+}
