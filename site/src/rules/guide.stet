@@ -1,0 +1,190 @@
+// One customer's procedures, their answers, and how far each step has got.
+//
+// No step is ever marked as reopened. Each remembers the answers that it was done with, and is
+// reopened for as long as one of them differs from today's. So no correction can miss one.
+import ./procedure { Procedure, Step, name_question }
+import ./weave { Key, Row }
+import ./wording { Detail }
+
+pub type Stage =
+  | to_do
+  | awaiting  // The question has been asked, and has no answer yet.
+  | done
+  | reopened  // An answer that it used has been corrected.
+  | obsolete  // It was done, and then a correction ruled it out, so it has to be taken back.
+
+data Record { used: Map<Detail, Text>, is_awaiting: Bool }
+
+pub data Change { detail: Detail, was: Text, now: Text }
+
+pub type Guide {
+  pub readonly procedures: List<Procedure> = [],
+  pub readonly answers: Map<Detail, Text> = Map(),
+  // The question that each answer was given to.
+  pub readonly questions: Map<Detail, Step> = Map(),
+  records: Map<Key, Record> = Map(),
+}
+  // A question that has an answer never goes back to being one that's still to do.
+  claim every detail, _ in @answers { @records.has(:question(detail)) }
+
+pub fn Guide.new(name: Str) -> Guide {
+  var guide = Guide {}
+  guide.answer(name_question, name)
+  guide
+}
+
+pub fn Guide.name(self) -> Text { @answers.get(name_question.detail()) else "" }
+
+pub fn Guide.has(self, id: Int) -> Bool { @procedures.any(procedure => procedure.id == id) }
+
+// The guide keeps its own copy, so editing a procedure doesn't disturb a chat that's under way.
+pub fn Guide.assign(edit self, procedure: Procedure) {
+  claim identical(self, Guide { ..old self, procedures: @procedures })
+
+  if not @has(procedure.id) { @procedures.push(procedure) }
+}
+
+// What was asked and done is remembered, in case the procedure is assigned again.
+pub fn Guide.drop(edit self, id: Int) {
+  claim identical(self, Guide { ..old self, procedures: @procedures })
+
+  @procedures.retain(procedure => procedure.id != id)
+}
+
+pub fn Guide.rows(self) -> List<Row> {
+  // No two rows are questions about the same detail.
+  claim every later in 0..result.size {
+    every earlier in 0..later {
+      (first, second) = (result[earlier].step, result[later].step)
+      not (first.kind.is_question and second.kind.is_question and first.detail() == second.detail())
+    }
+  }
+
+  weave.weave(weave.strands(@procedures).filter(strand => {
+    not strand.step.is_ruled_out(@answers)
+      or (strand.key is :step(_, _) and @records.has(strand.key))
+  }))
+}
+
+// Whether the step was done, or its question was put, while `detail` had the answer `text`.
+spec fn Guide.relied_on(self, key: Key, detail: Detail, text: Text) -> Bool {
+  @records.get(key) is some(record) and record.used.get(detail) == text
+}
+
+fn Guide.is_stale(self, key: Key) -> Bool {
+  @records.get(key) is some(record)
+    and record.used.any((detail, text) => @answers.get(detail) != text)
+}
+
+pub fn Guide.stage(self, row: Row) -> Stage {
+  claim if @is_stale(row.key) { result is :reopened | :obsolete } else { result != :reopened }
+  claim (result == :to_do) == not @records.has(row.key)
+
+  record = @records.get(row.key) else return :to_do
+  if row.step.is_ruled_out(@answers) { return :obsolete }
+  if @is_stale(row.key) { return :reopened }
+  if record.is_awaiting { :awaiting } else { :done }
+}
+
+// The corrections that have reopened a step.
+pub fn Guide.changes(self, key: Key) -> List<Change> {
+  var found = List<Change>()
+  record = @records.get(key) else return found
+  for detail, was in record.used {
+    if @answers.get(detail) is some(now) and now != was { found.push(Change { detail, was, now }) }
+  }
+
+  found
+}
+
+fn used_by(step: Step, answers: Map<Detail, Text>) -> Map<Detail, Text> {
+  claim every detail in step.uses() { result.get(detail) == answers.get(detail) }
+  claim every detail, text in result { step.uses().has(detail) and answers.get(detail) == text }
+
+  var used = Map<Detail, Text>()
+  for detail in step.uses() {
+    if answers.get(detail) is some(text) { used[detail] = text }
+  }
+
+  used
+}
+
+// Gives a question its first answer, or corrects it.
+pub fn Guide.answer(edit self, question: Step, text: Str) {
+  spec asked = Key.question(question.detail())
+  claim @answers.get(question.detail()) == text
+  claim every detail in question.uses() {
+    if @answers.get(detail) is some(given) { @relied_on(asked, detail, given) }
+  }
+
+  claim every other, was in old @answers {
+    other == question.detail() or @answers.get(other) == was
+  }
+
+  // Every step that relied on another answer to it is reopened, and no other step is.
+  claim every key, record in old @records {
+    if key != asked and record.used.get(question.detail()) is some(was) and was != text {
+      @is_stale(key)
+    }
+  }
+
+  claim every key, record in old @records {
+    if key != asked and not record.used.has(question.detail()) {
+      @is_stale(key) == (old self).is_stale(key)
+    }
+  }
+
+  detail = question.detail()
+  @answers[detail] = text
+  @questions[detail] = question
+  @records[:question(detail)] = Record { used: used_by(question, @answers), is_awaiting: false }
+}
+
+// Notes that a reply was sent, a question was put or a task was done. Returns false, and changes
+// nothing, if that has already happened and still stands.
+pub fn Guide.carry_out(edit self, row: Row) -> Bool {
+  claim result == ((old self).stage(row) is :to_do | :reopened and row.step.kind != :look_up)
+  claim if not result { identical(self, old self) }
+  claim identical(@answers, old @answers)
+  claim every key, record in old @records { key == row.key or @records.get(key) == record }
+  claim if result {
+    every detail in row.step.uses() {
+      if @answers.get(detail) is some(text) { @relied_on(row.key, detail, text) }
+    }
+  }
+
+  if @stage(row) is not (:to_do | :reopened) or row.step.kind == :look_up { return false }
+  @records[row.key] = Record {
+    used: used_by(row.step, @answers),
+    is_awaiting: row.step.kind == :ask,
+  }
+
+  true
+}
+
+// The agent has looked at a reopened step, and what she did is still right.
+pub fn Guide.let_stand(edit self, row: Row) {
+  claim every key, record in old @records { key == row.key or @records.get(key) == record }
+
+  if edit @records.get(row.key) is some(record) { record.used = used_by(row.step, @answers) }
+}
+
+// Forgets that a step was done. A question can only be corrected, so that it isn't asked twice.
+pub fn Guide.take_back(edit self, key: Key) {
+  if key is :step(_, _) { @records.swap_remove(key) }
+}
+
+fn done_then_corrected(before: Guide, row: Row, question: Step, text: Text) -> Guide {
+  var guide = before
+  _ = guide.carry_out(row)
+  guide.answer(question, text)
+  guide
+}
+
+// The whole rule, from end to end: do a step, correct any answer that it used, and it's open again.
+pub proof fn a_correction_reopens(before: Guide, row: Row, question: Step, text: Text) {
+  require before.stage(row) is :to_do | :reopened and row.step.kind != :look_up
+  require row.key != :question(question.detail()) and row.step.uses().has(question.detail())
+  require before.answers.get(question.detail()) is some(was) and was != text
+  claim done_then_corrected(before, row, question, text).stage(row) is :reopened | :obsolete
+}
