@@ -1,0 +1,163 @@
+// One conversation: its guide, its promises, and who is waiting on whom.
+import ./guide { Guide }
+import ./plan { Entry, plan }
+import ./procedure { Minutes, Procedure, Step }
+import ./promise { Promise }
+import ./turns { Party, Time, Turns }
+import ./weave { Key }
+import ./wording { Detail }
+
+// Who wrote last. `agent_asked` is for a question that isn't one of the guide's.
+pub type LastWord = customer | agent | agent_asked
+
+pub type Event =
+  | assign(Procedure)
+  | drop(procedure: Int)
+  | carry_out(Key)
+  | let_stand(Key)
+  | take_back(Key)
+  | answer(Detail, Text)
+  | promise(topic: Text?, minutes: Minutes)
+  | check_back(topic: Text?)
+  | customer_wrote
+  | agent_asked
+
+pub type Chat {
+  pub readonly key id: Int,
+  pub readonly guide: Guide,
+  pub readonly turns: Turns,
+  pub readonly promises: List<Promise> = [],
+  pub readonly last_word: LastWord = :customer,
+  last_word_at: Time,
+}
+
+pub fn Chat.new(id: Int, name: Str, now: Time) -> Chat {
+  Chat { id, guide: Guide(name), turns: Turns(now), last_word_at: now }
+}
+
+pub fn Chat.name(self) -> Text { @guide.name() }
+
+pub fn Chat.entry(self, key: Key) -> Entry? { plan(@guide).first_where(it => it.row.key == key) }
+
+pub fn Chat.open_promises(self) -> List<Promise> { @promises.filter(promise => promise.is_open()) }
+
+// When the present silence began, whichever side it's on.
+pub fn Chat.waiting_since(self) -> Time { max(@last_word_at, @turns.since) }
+
+// The question about `detail`, whether it's in the guide now or was answered earlier.
+pub fn Chat.question(self, detail: Detail) -> Step? {
+  if @entry(:question(detail)) is some(entry) { return entry.row.step }
+  @guide.questions.get(detail)
+}
+
+// Every change to a chat comes through here. An event that no longer makes sense, as when another
+// tab has got there first, does nothing.
+pub fn Chat.apply(edit self, event: Event, now: Time) {
+  claim @id == old @id
+
+  // While she's waiting for an answer it's the customer's clock that runs, whatever else she does.
+  claim (@turns.party == :customer) == match @last_word {
+    :customer => false
+    :agent_asked => true
+    :agent => any row in @guide.rows() { @guide.stage(row) == :awaiting }
+  }
+
+  claim if event is :agent_asked { @turns.party == :customer }
+  claim if event is :customer_wrote { @turns.party == :agent }
+
+  // Nothing that happens turns a wait that's already over into her delay.
+  claim @turns.time_of(:agent, now) == (old @turns).time_of(:agent, now)
+
+  @follow(event, now)
+  @turns.pass_to(@whose_turn(), now)
+}
+
+fn Chat.has_question_out(self) -> Bool { @guide.rows().any(row => @guide.stage(row) == :awaiting) }
+
+fn Chat.whose_turn(self) -> Party {
+  match @last_word {
+    :customer => :agent
+    :agent_asked => :customer
+    :agent => if @has_question_out() { :customer } else { :agent }
+  }
+}
+
+fn Chat.follow(edit self, event: Event, now: Time) {
+  claim @id == old @id and identical(@turns, old @turns)
+  claim if event is :agent_asked { @last_word == :agent_asked }
+  claim if event is :customer_wrote { @last_word == :customer }
+
+  match event {
+    :assign(procedure) => {
+      @guide.assign(procedure)
+      @resume()
+    }
+    :drop(id) => @guide.drop(id)
+    :carry_out(key) => @carry_out(key, now)
+    :let_stand(key) => if @entry(key) is some(entry)
+        and entry.stage == :reopened
+        and entry.is_ready {
+      @guide.let_stand(entry.row)
+    }
+    :take_back(key) => @guide.take_back(key)
+    :answer(detail, text) => @answer(detail, text, now)
+    :promise(topic, minutes) => @promise(topic, minutes, now)
+    :check_back(topic) => {
+      @keep(topic, now)
+      @speak(if @last_word == :agent_asked { :agent_asked } else { :agent }, now)
+    }
+    :customer_wrote => @hear(now)
+    :agent_asked => @speak(:agent_asked, now)
+  }
+}
+
+fn Chat.speak(edit self, word: LastWord, now: Time) { (@last_word, @last_word_at) = (word, now) }
+
+// A customer who writes twice has been waiting since the first time.
+fn Chat.hear(edit self, now: Time) {
+  if @last_word != :customer { @speak(:customer, now) }
+}
+
+// There's new work, so a question such as "Anything else?" has had its answer.
+fn Chat.resume(edit self) {
+  if @last_word == :agent_asked { @last_word = :agent }
+}
+
+fn Chat.carry_out(edit self, key: Key, now: Time) {
+  entry = @entry(key) else return
+  step = entry.row.step
+  if not entry.is_ready or not @guide.carry_out(entry.row) or not step.kind.is_sent { return }
+
+  // A reply keeps the promises about its own procedures, and the one about the whole chat.
+  topics = entry.row.threads.map(thread => @guide.procedures[thread].title)
+  for topic in topics { @keep(topic, now) }
+  @keep(none, now)
+  @speak(:agent, now)
+  if step.kind == :promise { @promise(topics.first(), step.minutes, now) }
+}
+
+fn Chat.answer(edit self, detail: Detail, text: Str, now: Time) {
+  question = @question(detail) else return
+  stage = @entry(:question(detail))?.stage
+  was_asked_by_hand = @last_word == :agent_asked and question.kind == :ask and stage == :to_do
+  @guide.answer(question, text)
+
+  if stage == :awaiting or was_asked_by_hand {
+    if @has_question_out() { @last_word = :agent } else { @hear(now) }
+  } else if plan(@guide).any(entry => entry.is_open_again()) {
+    @resume()
+  }
+}
+
+// Asking for more time counts as checking back, so a topic has one countdown at most.
+fn Chat.promise(edit self, topic: Text?, minutes: Minutes, now: Time) {
+  @keep(topic, now)
+  @promises.push(Promise { topic, made: now, due: now + minutes * 60 })
+  @speak(:agent, now)
+}
+
+fn Chat.keep(edit self, topic: Text?, now: Time) {
+  for edit promise in @promises {
+    if promise.is_open() and promise.topic == topic { promise.kept = now }
+  }
+}

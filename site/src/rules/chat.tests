@@ -1,0 +1,114 @@
+import ./samples { parcel, returns }
+
+const hold = Key.step(2, 2)
+const report = Key.step(2, 4)
+
+// Maya has both procedures, and has given her order number.
+fn started() -> Chat {
+  var chat = Chat(1, "Maya", 0)
+  for event in [Event.assign(returns), :assign(parcel), :answer("order", "1001")] {
+    chat.apply(event, 0)
+  }
+
+  chat
+}
+
+fn Chat.actionable(self) -> List<Text> {
+  plan(@guide).filter(entry => entry.is_actionable()).map(entry => entry.row.step.title)
+}
+
+fn Chat.times(self, now: Time) -> (Int, Int) {
+  (@turns.time_of(:agent, now), @turns.time_of(:customer, now))
+}
+
+test "one procedure can go on while another waits for an answer" {
+  var chat = started()
+  expect chat.actionable() == ["Remedy", "Hold"]
+  chat.apply(:carry_out(:question("remedy")), 0)
+  expect chat.actionable() == ["Hold"]
+
+  // A step can't jump ahead of those before it.
+  chat.apply(:carry_out(:step(1, 4)), 0)
+  expect chat.entry(:step(1, 4))?.stage == :to_do
+}
+
+test "a reply can't go out again until the lookup that it quotes has been checked" {
+  var chat = started()
+  for event in [Event.carry_out(hold), :answer("tracking", "T-1"), :carry_out(report)] {
+    chat.apply(event, 0)
+  }
+
+  chat.apply(:answer("order", "1002"), 0)
+  expect chat.actionable() == ["Remedy", "Tracking"]
+  chat.apply(:let_stand(report), 0)
+  chat.apply(:answer("tracking", "T-2"), 0)
+  expect chat.actionable() == ["Remedy", "Report"]
+}
+
+test "the wait for an answer is the customer's, even if the agent works meanwhile" {
+  var chat = started()
+  chat.apply(:carry_out(:question("remedy")), 10)
+  chat.apply(:carry_out(hold), 20)
+  chat.apply(:answer("tracking", "T-1"), 50)
+  chat.apply(:answer("order", "1002"), 70)
+  chat.apply(:answer("remedy", "Refund"), 300)
+  expect chat.times(305) == (15, 290)
+}
+
+test "with two questions out, one answer leaves the turn with the customer" {
+  email = Step { id: 1, kind: :ask, title: "Email", wording: "" }
+  var chat = started()
+  chat.apply(:assign(Procedure { ..parcel, id: 3, steps: [email] }), 0)
+  chat.apply(:carry_out(:question("remedy")), 0)
+  chat.apply(:carry_out(:question("email")), 0)
+  chat.apply(:answer("email", "maya@example.com"), 30)
+  chat.apply(:answer("remedy", "Refund"), 50)
+  expect chat.times(60) == (10, 50)
+}
+
+test "a customer who writes twice has waited since the first time" {
+  var chat = started()
+  chat.apply(:agent_asked, 5)
+  chat.apply(:customer_wrote, 20)
+  chat.apply(:customer_wrote, 40)
+  expect chat.waiting_since() == 20
+}
+
+test "a correction ends a wait by hand only if it makes work" {
+  var chat = started()
+  chat.apply(:carry_out(hold), 0)
+  chat.apply(:answer("tracking", "T-1"), 0)
+  chat.apply(:agent_asked, 0)
+  chat.apply(:answer("name", "Maia"), 10)
+  expect chat.turns.party == :customer
+  chat.apply(:answer("order", "1002"), 20)
+  expect chat.turns.party == :agent
+}
+
+test "a promise is kept by the next reply about its own procedure" {
+  var chat = started()
+  chat.apply(:carry_out(hold), 10)
+  chat.apply(:promise(none, 5), 15)
+  chat.apply(:carry_out(:question("remedy")), 20)
+  chat.apply(:answer("tracking", "T-1"), 30)
+  expect chat.open_promises() == [Promise { topic: "Parcel", made: 10, due: 130 }]
+  chat.apply(:carry_out(report), 40)
+  expect chat.promises.map(promise => promise.kept else 0) == [40, 20]
+}
+
+test "asking for more time replaces the countdown" {
+  var chat = started()
+  chat.apply(:carry_out(hold), 0)
+  chat.apply(:promise("Parcel", 2), 100)
+  expect chat.open_promises().map(promise => promise.due) == [220]
+}
+
+test "a promise is late only by the agent's own time" {
+  var chat = started()
+  chat.apply(:carry_out(hold), 0)
+  chat.apply(:carry_out(:question("remedy")), 60)
+  expect chat.promises[0].lateness(chat.turns, 500) == 0
+  chat.apply(:customer_wrote, 500)
+  chat.apply(:check_back("Parcel"), 507)
+  expect chat.promises[0].lateness(chat.turns, 900) == 7
+}
