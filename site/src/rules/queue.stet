@@ -1,0 +1,90 @@
+// Says who needs the agent next.
+import ./chat { Chat }
+import ./turns { Time }
+
+// A promise goes to the front this many seconds before it's due, so that there's time to keep it.
+pub const warning_time = 30
+
+// A customer who has been quiet for this many seconds may have gone.
+pub const quiet_time = 180
+
+// The most pressing comes first.
+pub type Need = promise_due | reply | promise_ahead | nudge | nothing
+
+// `time` is when the promise is due, or else when the wait began. Earlier is more pressing.
+pub data Place { key chat: Int, need: Need, time: Time }
+
+pub fn place_of(chat: Chat, now: Time) -> Place {
+  claim result.chat == chat.id
+  claim every promise in chat.promises {
+    if promise.kept is none and promise.due <= now + warning_time {
+      result.need == :promise_due and result.time <= promise.due
+    }
+  }
+
+  claim if result.need is :promise_due | :promise_ahead {
+    any promise in chat.promises { promise.kept is none and promise.due == result.time }
+  }
+
+  claim (result.need is :nudge | :nothing)
+    == (chat.turns.party == :customer
+      and chat.last_word != :customer
+      and chat.promises.all(promise => promise.kept is not none))
+
+  (id, since, has_written) = (chat.id, chat.waiting_since(), chat.last_word == :customer)
+  if chat.open_promises().min_by(promise => promise.due) is some(soonest) {
+    if soonest.due <= now + warning_time {
+      return Place { chat: id, need: :promise_due, time: soonest.due }
+    }
+
+    // A customer who was asked to wait is owed nothing sooner, unless they've written since.
+    if not has_written {
+      return Place { chat: id, need: :promise_ahead, time: soonest.due }
+    }
+  }
+
+  if has_written or chat.turns.party == :agent {
+    return Place { chat: id, need: :reply, time: since }
+  }
+
+  Place { chat: id, need: if now - since >= quiet_time { :nudge } else { :nothing }, time: since }
+}
+
+// A tie goes to the chat that was opened first.
+pub fn queue(chats: [Chat], now: Time) -> List<Place> {
+  claim is_permutation(result, chats.map(chat => place_of(chat, now)))
+  claim every later in 0..result.size {
+    every earlier in 0..later {
+      (first, second) = (result[earlier], result[later])
+      Int(first.need) < Int(second.need)
+        or (first.need == second.need and first.time <= second.time)
+    }
+  }
+
+  chats.map(chat => place_of(chat, now)).sorted_by(place => (Int(place.need), place.time))
+}
+
+pub fn up_next(chats: [Chat], now: Time) -> Place? {
+  // Nothing comes before a promise that has run out, except one that ran out sooner.
+  claim every chat in chats {
+    every promise in chat.promises {
+      if promise.kept is none and promise.due <= now {
+        result is some(next) and next.need == :promise_due and next.time <= promise.due
+      }
+    }
+  }
+
+  // While anyone is waiting for her, she's never told to rest, or to chase a quiet customer.
+  claim every chat in chats {
+    if chat.turns.party == :agent {
+      result is some(next) and next.need is not (:nudge | :nothing)
+    }
+  }
+
+  claim if result is some(next) {
+    any chat in chats { next == place_of(chat, now) }
+  }
+
+  first = try queue(chats, now).first()
+  if first.need == :nothing { none } else { first }
+}
