@@ -1,0 +1,121 @@
+// All of the agent's chats, and the walls between them.
+import ./chat { Chat, Event }
+import ./mention { mentions }
+import ./summary { Summary, summarize }
+import ./turns { Time }
+import ./wording { Detail, Part }
+
+pub type Desk {
+  pub readonly chats: List<Chat> = [],
+  pub readonly finished: List<Summary> = [],
+  next_id: Int = 1,
+}
+  // No two chats have the same id, so nothing that's meant for one can reach another.
+  claim every later in 0..@chats.size {
+    every earlier in 0..later { @chats[earlier].id != @chats[later].id }
+  }
+  claim every chat in @chats { chat.id < @next_id }
+
+// A text has this detail of another customer's in it.
+pub data Clash { owner: Text, detail: Detail }
+
+// Only `Desk.draft` can make one of these, and the page copies nothing else.
+pub type Reply { pub readonly chat: Int, pub readonly parts: List<Part> }
+
+pub fn Reply.text(self) -> Text { wording.plain_text(@parts) }
+
+pub type Draft = ready(Reply) | incomplete(List<Part>) | withheld(Clash)
+
+pub fn Desk.new() -> Desk { Desk {} }
+
+pub fn Desk.chat(self, id: Int) -> Chat? { @chats.first_where(chat => chat.id == id) }
+
+pub fn Desk.open(edit self, name: Str, now: Time) -> Int {
+  claim @chats == old @chats + [Chat(result, name, now)]
+
+  @chats.push(Chat(@next_id, name, now))
+  @next_id += 1
+  @next_id - 1
+}
+
+// Whether `text` has an order number, an address or the like from any open chat but `id`.
+spec fn Desk.leaks(self, id: Int, text: Str) -> Bool {
+  any other in @chats {
+    other.id != id and any detail, answer in other.guide.answers {
+      other.guide.questions.get(detail) is some(question)
+        and question.is_personal
+        and mentions(text, answer)
+    }
+  }
+}
+
+fn Desk.clash(self, id: Int, text: Str) -> Clash? {
+  claim (result is not none) == @leaks(id, text)
+
+  for other in @chats {
+    if other.id != id and mentioned_detail(other, text) is some(detail) {
+      return Clash { owner: other.name(), detail }
+    }
+  }
+
+  none
+}
+
+fn mentioned_detail(chat: Chat, text: Str) -> Detail? {
+  for detail, answer in chat.guide.answers {
+    is_personal = chat.guide.questions.get(detail)?.is_personal else false
+    if is_personal and mentions(text, answer) { return detail }
+  }
+
+  none
+}
+
+// Fails if the event is an answer that belongs to another customer, as when it's pasted into the
+// wrong chat.
+pub fn Desk.apply(edit self, id: Int, event: Event, now: Time) {
+  claim fails == (event is :answer(_, text) and (old self).leaks(id, text))
+  claim if fails { identical(self, old self) }
+
+  // Whatever happens in one chat, the others stay exactly as they were.
+  claim @chats.size == old @chats.size
+  claim every at, chat in old @chats { chat.id == id or identical(@chats[at], chat) }
+
+  if event is :answer(_, text) and @clash(id, text) is some(clash) { fail clash }
+  at = @chats.find_where(chat => chat.id == id) else return
+  @chats[at].apply(event, now)
+}
+
+// Fills in a wording for one chat. The finished text is searched as well, since a detail can be
+// typed into a procedure, or into one chat before its owner has given it in another.
+pub fn Desk.draft(self, chat: Chat, text: Str) -> Draft {
+  spec own = wording.fill(text, chat.guide.answers)
+  claim (result is :withheld(_)) == @leaks(chat.id, wording.plain_text(own))
+  claim if result is :incomplete(parts) { parts == own and own.any(part => part is :missing(_)) }
+  claim if result is :ready(reply) {
+    reply.chat == chat.id and reply.parts == own and own.all(part => part is not :missing(_))
+  }
+
+  parts = wording.fill(text, chat.guide.answers)
+  if @clash(chat.id, wording.plain_text(parts)) is some(clash) { return :withheld(clash) }
+  if parts.any(part => part is :missing(_)) { return :incomplete(parts) }
+  :ready(Reply { chat: chat.id, parts })
+}
+
+// Returns the chat, which the desk then forgets, apart from its summary.
+pub fn Desk.wrap_up(edit self, id: Int, now: Time) -> Chat? {
+  claim every chat in @chats { chat.id != id and (old @chats).has(chat) }
+  claim every chat in old @chats { chat.id == id or @chats.has(chat) }
+
+  chat = @chats.remove(try @chats.find_where(it => it.id == id))
+  @finished.push(summarize(chat, now))
+  chat
+}
+
+// Undoes `wrap_up`, and puts the chat back in its place.
+pub fn Desk.restore(edit self, chat: Chat) {
+  if chat.id >= @next_id or @chats.any(it => it.id == chat.id) { return }
+  @finished.retain(summary => summary.id != chat.id)
+  @chats.insert(@chats.count(it => it.id < chat.id), chat)
+}
+
+pub fn Desk.clear_finished(edit self) { @finished.clear() }

@@ -1,0 +1,82 @@
+import ./procedure { Procedure }
+import ./samples { parcel, returns }
+
+const maya = 1
+const ben = 2
+
+fn two_chats() -> Desk {
+  var desk = Desk()
+  for name in ["Maya", "Ben"] {
+    id = desk.open(name, 0)
+    desk.apply(id, :assign(returns), 0)
+    desk.apply(id, :assign(parcel), 0)
+  }
+
+  desk.apply(maya, :answer("order", "AB-1001"), 0)
+  desk
+}
+
+fn Desk.draft_for(self, id: Int, text: Str) -> Draft {
+  @draft(@chat(id) else panic("there's no such chat"), text)
+}
+
+test "a reply is filled from its own chat alone" {
+  desk = two_chats()
+  expect desk.draft_for(maya, "[name]: [order]") is :ready(reply)
+    and reply.text() == "Maya: AB-1001"
+  expect desk.draft_for(ben, "[order]") == :incomplete([:missing("order")])
+}
+
+test "another customer's order number is refused, in any answer" {
+  var desk = two_chats()
+  expect desk.apply(ben, :answer("order", "ab1001"), 0) fails Clash {
+    owner: "Maya",
+    detail: "order",
+  }
+
+  expect desk.apply(ben, :answer("tracking", "see AB 1001"), 0) fails Clash { .. }
+  expect desk == two_chats()
+}
+
+test "two customers can share a name or a choice" {
+  var desk = two_chats()
+  desk.apply(maya, :answer("remedy", "Refund"), 0)
+  desk.apply(ben, :answer("remedy", "Refund"), 0)
+  desk.apply(ben, :answer("name", "Maya"), 0)
+  expect desk.draft_for(ben, "[name]: [remedy]") is :ready(_)
+}
+
+test "a detail that got in before its owner gave it is withheld from then on" {
+  var desk = two_chats()
+  desk.apply(ben, :answer("tracking", "for order AB-2002"), 0)
+  expect desk.draft_for(ben, "[tracking]") is :ready(_)
+  desk.apply(maya, :answer("order", "AB-2002"), 0)
+  expect desk.draft_for(ben, "[tracking]") == :withheld(Clash { owner: "Maya", detail: "order" })
+}
+
+test "wrapping up keeps the figures, and can be undone" {
+  var desk = two_chats()
+  desk.apply(maya, :promise(none, 1), 0)
+  desk.apply(maya, :promise(none, 1), 61)
+  desk.apply(maya, :carry_out(:question("remedy")), 70)
+  desk.apply(maya, :promise(none, 9), 80)
+  before = copy desk
+  chat = desk.wrap_up(maya, 100) else panic("it was open")
+  expect desk.wrap_up(maya, 100) is none
+  expect desk.finished == [
+    Summary {
+      id: maya,
+      name: "Maya",
+      procedures: ["Return", "Parcel"],
+      agent_time: 70,
+      customer_time: 30,
+      promises: 3,
+      promises_on_time: 1,
+      repeats_saved: 1,
+    },
+  ]
+
+  desk.restore(chat)
+  desk.restore(chat)
+  expect desk == before
+}
