@@ -1,4 +1,5 @@
 // One conversation: its guide, its promises, and who is waiting on whom.
+import json { Json }
 import ./guide { Guide }
 import ./plan { Entry, plan }
 import ./procedure { Minutes, Procedure, Step }
@@ -30,6 +31,8 @@ pub type Chat {
   pub readonly last_word: LastWord = :customer,
   last_word_at: Time,
 }
+
+pub Chat is Json
 
 pub fn Chat.new(id: Int, name: Str, now: Time) -> Chat {
   Chat { id, guide: Guide(name), turns: Turns(now), last_word_at: now }

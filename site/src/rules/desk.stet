@@ -1,4 +1,5 @@
 // All of the agent's chats, and the walls between them.
+import json { Json }
 import ./chat { Chat, Event }
 import ./mention { mentions }
 import ./summary { Summary, summarize }
@@ -15,6 +16,8 @@ pub type Desk {
     every earlier in 0..later { @chats[earlier].id != @chats[later].id }
   }
   claim every chat in @chats { chat.id < @next_id }
+
+pub Desk is Json
 
 // A text has this detail of another customer's in it.
 pub data Clash { owner: Text, detail: Detail }

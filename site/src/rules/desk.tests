@@ -1,4 +1,3 @@
-import ./procedure { Procedure }
 import ./samples { parcel, returns }
 
 const maya = 1

@@ -2,6 +2,7 @@
 //
 // No step is ever marked as reopened. Each remembers the answers that it was done with, and is
 // reopened for as long as one of them differs from today's. So no correction can miss one.
+import json { Json }
 import ./procedure { Procedure, Step, name_question }
 import ./weave { Key, Row }
 import ./wording { Detail }
@@ -26,6 +27,8 @@ pub type Guide {
 }
   // A question that has an answer never goes back to being one that's still to do.
   claim every detail, _ in @answers { @records.has(:question(detail)) }
+
+pub Guide is Json
 
 pub fn Guide.new(name: Str) -> Guide {
   var guide = Guide {}

@@ -1,4 +1,5 @@
 // A chess clock for one chat. At each moment it's either the agent's turn or the customer's.
+import json { Json }
 
 // Whole seconds since 1970, so that the figures on the page add up exactly.
 pub type Time = Int where 0 <= it <= 1 << 40
@@ -16,6 +17,8 @@ pub type Turns {
 }
   claim every span in @past { span.to <= @since }
   claim @past.sum(span => span.to - span.from) == @since - @opened
+
+pub Turns is Json
 
 // A chat begins with the customer waiting for the agent.
 pub fn Turns.new(now: Time) -> Turns { Turns { opened: now, past: [], party: :agent, since: now } }

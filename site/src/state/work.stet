@@ -1,0 +1,28 @@
+// The desk, which is saved in the browser, and the chat that this tab is showing.
+import storage
+import ../rules/chat { Chat, Event }
+import ../rules/desk { Desk }
+import ../rules/queue
+import ./clock
+
+live saved = storage.slot("desk", Desk())
+live chosen = storage.slot("chosen chat", 0, area: :session)
+
+pub live desk = @saved.value
+pub live current: Chat? = @desk.chat(@chosen.value) else @desk.chats.first()
+pub live places = queue.queue(@desk.chats, clock.now)
+pub live next = queue.up_next(@desk.chats, clock.now)
+
+// The page never changes chats by itself, or an answer could be typed into the wrong one.
+pub fn show(id: Int) { @chosen.set(id) }
+
+pub fn open_chat(name: Str) {
+  now = clock.refresh()
+  show(@saved.change(it => it.open(name, now)))
+}
+
+// Fails with a Clash if the event is an answer that's another customer's.
+pub fn apply(id: Int, event: Event) {
+  now = clock.refresh()
+  @saved.change(it => it.apply(id, event, now))
+}

@@ -1,0 +1,51 @@
+.chats { display: grid; gap: 0.75rem; align-content: start; padding: 1rem; }
+ul { display: grid; gap: 0.6rem; margin: 0; padding: 0; list-style: none; }
+li { min-width: 0; margin: 0; }
+
+.chat-card {
+  --tone: var(--customer-ink);
+  display: grid;
+  grid-template-columns: auto minmax(0, 1fr);
+  gap: 0.1rem 0.65rem;
+  align-items: center;
+  width: 100%;
+  padding: 0.75rem;
+  border: 1px solid var(--border);
+  border-radius: 12px;
+  background: var(--card);
+  text-align: start;
+}
+
+.chat-card:hover { border-color: var(--input); }
+.chat-card[aria-current] { border-color: var(--foreground); box-shadow: 0 0 0 1px var(--foreground); }
+.chat-card[data-need="reply"] { --tone: var(--agent-ink); }
+.chat-card[data-need="promise_ahead"] { --tone: var(--promise); }
+.chat-card[data-need="promise_due"] { --tone: var(--destructive); }
+.chat-card > :global(.avatar) { grid-row: span 2; }
+
+.who { display: flex; gap: 0.4rem; align-items: center; }
+.who strong { flex: 1; overflow: hidden; text-overflow: ellipsis; white-space: nowrap; }
+
+.next-flag {
+  padding: 0 0.5rem;
+  border-radius: 1rem;
+  background: var(--tone);
+  color: var(--card);
+  font-size: 0.72rem;
+  font-weight: 700;
+}
+
+.reason { color: var(--tone); font-size: 0.85rem; font-variant-numeric: tabular-nums; }
+.strip { grid-column: 1 / -1; margin-top: 0.5rem; }
+
+.new-chat { display: flex; flex-flow: row; gap: 0.4rem; }
+.new-chat input { flex: 1; min-width: 0; width: 8rem; }
+.new-chat button { flex: none; }
+
+@media (max-width: 1100px) {
+  .chats { gap: 0.5rem; padding: 0.75rem; grid-template-columns: minmax(0, 1fr); }
+  ul { grid-template-columns: repeat(auto-fit, minmax(10.5rem, 1fr)); gap: 0.5rem; }
+  .chat-card { padding: 0.5rem 0.65rem; grid-template-columns: minmax(0, 1fr); }
+  .chat-card > :global(.avatar) { display: none; }
+  .reason { font-size: 0.78rem; }
+}

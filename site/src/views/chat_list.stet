@@ -1,0 +1,60 @@
+// The open chats. They keep their order, so that the agent always finds each in the same place.
+import avatar { Avatar }
+import icons { Icon }
+import ../rules/chat { Chat }
+import ../rules/queue
+import ../state/clock
+import ../state/work
+import ./timeline { Timeline }
+import ./words
+
+pub view ChatList() {
+  <section class="chats" aria-label="Open chats">
+    <ul>
+      for chat in work.desk.chats { <li><ChatCard chat={chat}/></li> }
+    </ul>
+    <NewChat/>
+  </section>
+}
+
+view ChatCard(chat: Chat) {
+  live place = queue.place_of(chat, clock.now)
+
+  <button
+    class="plain chat-card"
+    data-need={@place.need.name}
+    aria-label="Chat with {chat.name()}"
+    aria-describedby="reason-{chat.id}"
+    aria-current={if work.current?.id == chat.id { "true" }}
+    on.click={work.show(chat.id)}
+  >
+    <Avatar name={chat.name()}/>
+    <span class="who">
+      <strong>{chat.name()}</strong>
+      if work.next?.chat == chat.id { <span class="next-flag">"Next"</span> }
+    </span>
+    <span class="reason" id="reason-{chat.id}">{words.reason(@place, clock.now)}</span>
+    <Timeline class="strip" turns={chat.turns}/>
+  </button>
+}
+
+pub view NewChat() {
+  var name = ""
+
+  fn open() {
+    if @name.is_blank() { return Window.focus("new-chat") }
+    work.open_chat(@name.trim())
+    @name = ""
+  }
+
+  <form class="new-chat" on.submit={open()}>
+    <input
+      id="new-chat"
+      aria-label="New customer's name"
+      placeholder="Customer's name"
+      autocomplete="off"
+      value={edit @name}
+    />
+    <button><Icon name={icons.plus}/>"Open chat"</button>
+  </form>
+}

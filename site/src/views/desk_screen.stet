@@ -1,0 +1,11 @@
+// The main screen: the open chats, and the guide for one of them.
+import ../state/work
+import ./chat_list { ChatList }
+import ./layout { Layout }
+
+view DeskScreen() at "/" in Layout {
+  <div class="desk">
+    <ChatList/>
+    if work.current is some(chat) { <h1>{chat.name()}</h1> }
+  </div>
+}

@@ -1,0 +1,2 @@
+main { display: flex; flex-direction: column; height: calc(100dvh - var(--look-bars)); padding: 0; }
+.screen { position: relative; flex: 1; min-height: 0; overflow-y: auto; }

@@ -1,0 +1,30 @@
+// The frame around every screen.
+import icons { Icon }
+import router
+import widgets/dialog
+import widgets/toasts
+import widgets/tooltips
+import ../state/work
+import ./up_next { UpNext }
+
+pub view Layout(children: view()) {
+  live screen: Text = router.segments().first() else ""
+
+  <div class="shell">
+    <header>
+      <a class="brand" href="/"><img src="/icon.svg" alt=""/>"Several Chats at Once"</a>
+      <nav>
+        <a href="/" aria-current={if @screen == "" { "page" }}>
+          <Icon name={icons.messages_square}/>"Desk"
+        </a>
+      </nav>
+    </header>
+    <main>
+      if not work.desk.chats.is_empty() { <UpNext/> }
+      <div class="screen">children()</div>
+    </main>
+    <toasts.ToastList/>
+    <tooltips.Tooltips/>
+    <dialog.ConfirmDialog/>
+  </div>
+}
