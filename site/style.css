@@ -35,3 +35,7 @@
 }
 
 time { font-variant-numeric: tabular-nums; }
+
+/* A procedure's title, after a dot of its color. */
+.swatch { display: inline-flex; gap: 0.45rem; align-items: center; }
+.swatch::before { content: ""; flex: none; width: 0.65rem; height: 0.65rem; border-radius: 50%; background: var(--thread); }

@@ -1,5 +1,5 @@
 // What an agent does on the page, for the page tests to share.
-import test_tabs { BrowserTab, css }
+import test_tabs { BrowserTab, css, role }
 
 pub fn open_chat(tab: BrowserTab, name: Str) {
   tab.type("New customer's name", name)
@@ -9,3 +9,19 @@ pub fn open_chat(tab: BrowserTab, name: Str) {
 pub fn reasons(tab: BrowserTab) -> List<Text> { tab.texts(css(".chat-card .reason")) }
 
 pub fn up_next(tab: BrowserTab) -> Text { tab.texts(css(".up-next p")).join("") }
+
+pub fn assign(tab: BrowserTab, title: Str) {
+  tab.type("Procedures", title)
+  tab.click(role(:option, title))
+  tab.press("escape")
+}
+
+// The customer in the brief, with a return, a new address and a missing parcel.
+pub fn open_maya(tab: BrowserTab) {
+  open_chat(tab, "Maya")
+  for title in ["Return an item", "Change an address", "Trace a parcel"] { assign(tab, title) }
+}
+
+pub fn steps(tab: BrowserTab, stage: Str) -> List<Text> {
+  tab.texts(css(".step[data-stage={stage}] .title"))
+}

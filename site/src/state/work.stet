@@ -26,3 +26,8 @@ pub fn apply(id: Int, event: Event) {
   now = clock.refresh()
   @saved.change(it => it.apply(id, event, now))
 }
+
+// For every event but an answer, which is the only kind that can be refused.
+pub fn note(id: Int, event: Event) {
+  apply(id, event) catch _ { panic("only an answer can clash") }
+}

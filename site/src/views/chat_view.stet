@@ -1,0 +1,32 @@
+// Everything about one chat. It's given that chat and no other.
+import avatar { Avatar }
+import ../rules/chat { Chat }
+import ./procedure_picker { ProcedurePicker, ProcedureTiles }
+import ./steps { Steps }
+
+pub view ChatView(chat: Chat) {
+  <div class="chat">
+    <article>
+      <header>
+        <div class="top">
+          <Avatar name={chat.name()}/>
+          <h1>{chat.name()}</h1>
+        </div>
+        <ProcedurePicker chat={chat}/>
+      </header>
+      <div class="guide">
+        if chat.guide.procedures.is_empty() { <Opening chat={chat}/> } else { <Steps chat={chat}/> }
+      </div>
+    </article>
+  </div>
+}
+
+view Opening(chat: Chat) {
+  <section class="stack">
+    <h2>"What does {chat.name()} need?"</h2>
+    <ProcedureTiles chat={chat}/>
+    <p class="muted">
+      "Pick one, and add any others above. A question that they share is asked once."
+    </p>
+  </section>
+}

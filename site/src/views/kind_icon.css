@@ -1,0 +1,1 @@
+.kind { display: inline-flex; flex: none; color: var(--muted-foreground); }

@@ -1,0 +1,59 @@
+// Assigns procedures to a chat, and takes them away.
+import text_search
+import widgets/combobox { MultiSelect, Option }
+import ../rules/chat { Chat }
+import ../rules/procedure { Procedure }
+import ../state/library
+import ../state/work
+
+fn option_for(procedure: Procedure) -> Option {
+  Option { value: "{procedure.id}", label: procedure.title }
+}
+
+pub view ProcedurePicker(chat: Chat) {
+  var search = ""
+  live matches = library.procedures.filter(it => text_search.contains(it.title, @search))
+
+  fn choose(chosen: [Option]) {
+    ids = chosen.filter_map(option => option.value.to_int())
+    for procedure in chat.guide.procedures {
+      if not ids.has(procedure.id) { work.note(chat.id, :drop(procedure.id)) }
+    }
+
+    for id in ids {
+      if not chat.guide.has(id) and library.find(id) is some(procedure) {
+        work.note(chat.id, :assign(procedure))
+      }
+    }
+  }
+
+  <MultiSelect
+    id="procedures"
+    aria-label="Procedures"
+    placeholder="Add a procedure…"
+    chosen={chat.guide.procedures.map(option_for)}
+    options={@matches.map(option_for)}
+    on.search={@search = value}
+    on.change={choose(value)}
+  >
+    view row(option) { <Swatch option={option} among={library.procedures}/> }
+    view chip(option) { <Swatch option={option} among={chat.guide.procedures}/> }
+  </MultiSelect>
+}
+
+view Swatch(option: Option, among: [Procedure]) {
+  <span class="swatch" data-color={among.first_where(it => option_for(it) == option)?.color.name}>
+    {option.label}
+  </span>
+}
+
+// A chat that has no procedures yet offers them all, each one click away.
+pub view ProcedureTiles(chat: Chat) {
+  <div class="tiles">
+    for procedure in library.procedures {
+      <button on.click={work.note(chat.id, :assign(procedure))}>
+        <span class="swatch" data-color={procedure.color.name}>{procedure.title}</span>
+      </button>
+    }
+  </div>
+}

@@ -1,0 +1,29 @@
+.progress { margin: 0 0 0.4rem; color: var(--muted-foreground); font-size: 0.85rem; }
+.steps { margin: 0; padding: 0; outline: none; list-style: none; }
+.step { display: flex; gap: 0.6rem; margin: 0; }
+.body { flex: 1; min-width: 0; border: 1px solid transparent; border-radius: 12px; }
+
+.heading {
+  display: flex;
+  gap: 0.55rem;
+  align-items: center;
+  width: 100%;
+  min-height: 2.5rem;
+  padding: 0.25rem 0.75rem;
+  border-radius: 11px;
+  text-align: start;
+}
+
+.heading:hover { background: var(--muted); }
+.title { font-weight: 600; }
+.step[data-stage="done"] .title,
+.step[data-stage="to_do"]:not(.is-ready) .title { color: var(--muted-foreground); font-weight: 400; }
+
+.answer { flex: 1; min-width: 0; overflow: hidden; text-overflow: ellipsis; white-space: nowrap; }
+.condition { color: var(--muted-foreground); font-size: 0.85rem; font-style: italic; }
+.flags { display: flex; flex: none; gap: 0.5rem; align-items: center; margin-inline-start: auto; }
+.shared { color: var(--muted-foreground); font-size: 0.8rem; }
+
+@media (max-width: 600px) {
+  .shared { display: none; }
+}
