@@ -25,3 +25,20 @@ pub fn open_maya(tab: BrowserTab) {
 pub fn steps(tab: BrowserTab, stage: Str) -> List<Text> {
   tab.texts(css(".step[data-stage={stage}] .title"))
 }
+
+pub fn answer(tab: BrowserTab, question: Str, text: Str) {
+  tab.type(role(:field, question), text)
+  tab.click("Save {question}")
+}
+
+pub fn open_step(tab: BrowserTab) -> Text { tab.texts(css("#open-step .title")).join("") }
+
+// Takes Ben as far as the reply that confirms his new address.
+pub fn move_ben(tab: BrowserTab) {
+  open_chat(tab, "Ben")
+  tab.click("Change an address")
+  answer(tab, "Order number", "B-2002")
+  answer(tab, "Email", "ben@example.com")
+  answer(tab, "Address", "4 Mill Lane")
+  tab.click("Mark as done")
+}

@@ -3,8 +3,15 @@
 // rules/ has plain types and functions, with their claims. state/ keeps them in the browser, and
 // views/ draws them.
 import calls { CallError }
+import ./state/clipboard { BrowserCopier, Copier }
 import ./views/desk_screen
 import ./views/layout { Layout }
+
+with Copier = BrowserCopier {}
+
+// Nothing is copied but a reply that the desk has drafted and searched.
+claim never uses Clipboard.write except [clipboard.write]
+claim never uses Copier.write except [clipboard.write]
 
 view NotFound(error: CallError) at else in Layout {
   <div class="empty">

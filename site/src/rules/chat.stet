@@ -5,7 +5,7 @@ import ./plan { Entry, plan }
 import ./procedure { Minutes, Procedure, Step }
 import ./promise { Promise }
 import ./turns { Party, Time, Turns }
-import ./weave { Key }
+import ./weave { Key, Row }
 import ./wording { Detail }
 
 // Who wrote last. `agent_asked` is for a question that isn't one of the guide's.
@@ -51,6 +51,21 @@ pub fn Chat.waiting_since(self) -> Time { max(@last_word_at, @turns.since) }
 pub fn Chat.question(self, detail: Detail) -> Step? {
   if @entry(:question(detail)) is some(entry) { return entry.row.step }
   @guide.questions.get(detail)
+}
+
+// Work that the customer has been promised comes first, and then the guide's own order.
+pub fn Chat.next_step(self) -> Entry? {
+  entries = plan(@guide)
+  entries.first_where(entry => entry.is_actionable() and @is_promised(entry.row))
+    else entries.first_where(entry => entry.stage != :done)
+}
+
+fn Chat.topics(self, row: Row) -> List<Text> {
+  row.threads.map(thread => @guide.procedures[thread].title)
+}
+
+fn Chat.is_promised(self, row: Row) -> Bool {
+  @open_promises().any(promise => promise.topic is some(topic) and @topics(row).has(topic))
 }
 
 // Every change to a chat comes through here. An event that no longer makes sense, as when another
@@ -132,7 +147,7 @@ fn Chat.carry_out(edit self, key: Key, now: Time) {
   if not entry.is_ready or not @guide.carry_out(entry.row) or not step.kind.is_sent { return }
 
   // A reply keeps the promises about its own procedures, and the one about the whole chat.
-  topics = entry.row.threads.map(thread => @guide.procedures[thread].title)
+  topics = @topics(entry.row)
   for topic in topics { @keep(topic, now) }
   @keep(none, now)
   @speak(:agent, now)

@@ -12,6 +12,7 @@ pub type Desk {
   next_id: Int = 1,
 }
   // No two chats have the same id, so nothing that's meant for one can reach another.
+  // allow(slow-guard): An agent has only a handful of chats open.
   claim every later in 0..@chats.size {
     every earlier in 0..later { @chats[earlier].id != @chats[later].id }
   }

@@ -1,7 +1,9 @@
 // Everything about one chat. It's given that chat and no other.
 import avatar { Avatar }
 import ../rules/chat { Chat }
+import ../rules/prepared
 import ./procedure_picker { ProcedurePicker, ProcedureTiles }
+import ./reply { ClipboardNote, CopyButton, Wording }
 import ./steps { Steps }
 
 pub view ChatView(chat: Chat) {
@@ -17,11 +19,21 @@ pub view ChatView(chat: Chat) {
       <div class="guide">
         if chat.guide.procedures.is_empty() { <Opening chat={chat}/> } else { <Steps chat={chat}/> }
       </div>
+      <ClipboardNote chat={chat}/>
     </article>
   </div>
 }
 
 view Opening(chat: Chat) {
+  <section class="stack">
+    <h2>"Say hello"</h2>
+    <Wording chat={chat} text={prepared.greeting} is_reply/>
+    <div class="row">
+      <CopyButton chat={chat} text={prepared.greeting} then={:agent_asked} class="primary">
+        "Copy greeting"
+      </CopyButton>
+    </div>
+  </section>
   <section class="stack">
     <h2>"What does {chat.name()} need?"</h2>
     <ProcedureTiles chat={chat}/>

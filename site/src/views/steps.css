@@ -3,6 +3,10 @@
 .step { display: flex; gap: 0.6rem; margin: 0; }
 .body { flex: 1; min-width: 0; border: 1px solid transparent; border-radius: 12px; }
 
+.is-expanded .body { margin-bottom: 0.5rem; border-color: var(--border); }
+#open-step { scroll-margin: 3rem; }
+#open-step .body { border-color: var(--input); box-shadow: 0 6px 20px -8px #0004; }
+
 .heading {
   display: flex;
   gap: 0.55rem;
@@ -14,7 +18,7 @@
   text-align: start;
 }
 
-.heading:hover { background: var(--muted); }
+.step:not(.is-expanded) .heading:hover { background: var(--muted); }
 .title { font-weight: 600; }
 .step[data-stage="done"] .title,
 .step[data-stage="to_do"]:not(.is-ready) .title { color: var(--muted-foreground); font-weight: 400; }
@@ -22,6 +26,7 @@
 .answer { flex: 1; min-width: 0; overflow: hidden; text-overflow: ellipsis; white-space: nowrap; }
 .condition { color: var(--muted-foreground); font-size: 0.85rem; font-style: italic; }
 .flags { display: flex; flex: none; gap: 0.5rem; align-items: center; margin-inline-start: auto; }
+.tick { color: var(--success); }
 .shared { color: var(--muted-foreground); font-size: 0.8rem; }
 
 @media (max-width: 600px) {

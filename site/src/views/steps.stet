@@ -1,14 +1,24 @@
 // A chat's woven guide.
+import icons { Icon }
 import ../rules/chat { Chat }
 import ../rules/plan { Entry, plan }
 import ../rules/weave
+import ../state/cursor
 import ./kind_icon { KindIcon }
+import ./step_card { StepCard }
 import ./threads { Threads }
 
 pub view Steps(chat: Chat) {
   live entries = plan(chat.guide)
   live rows = @entries.map(entry => entry.row)
   live saved = weave.repeats_saved(@rows)
+
+  task follow_open_step {
+    restart on cursor.open_key
+
+    await next_draw()
+    Window.scroll_into_view("open-step")
+  }
 
   <section>
     <p class="progress">
@@ -19,7 +29,15 @@ pub view Steps(chat: Chat) {
     </p>
     <ol class="steps" aria-label="Steps" tabindex="-1">
       for at, entry in @entries key entry.row.key {
-        <li class="step" data-stage={entry.stage.name} class.is-ready={entry.is_ready}>
+        is_open = cursor.open_key == entry.row.key
+        is_expanded = is_open or entry.stage == :awaiting
+        <li
+          class="step"
+          id={if is_open { "open-step" }}
+          data-stage={entry.stage.name}
+          class.is-ready={entry.is_ready}
+          class.is-expanded={is_expanded}
+        >
           <Threads
             procedures={chat.guide.procedures}
             rows={@rows}
@@ -27,9 +45,17 @@ pub view Steps(chat: Chat) {
             is_done={entry.stage == :done}
           />
           <div class="body">
-            <button class="plain heading" aria-label="Step: {entry.row.step.title}">
+            <button
+              class="plain heading"
+              aria-label="Step: {entry.row.step.title}"
+              aria-expanded={is_expanded}
+              on.click={cursor.toggle(chat.id, entry.row.key)}
+            >
               <Heading chat={chat} entry={entry}/>
             </button>
+            if is_expanded {
+              <StepCard chat={chat} entry={entry} is_open={is_open}/>
+            }
           </div>
         </li>
       }
@@ -50,6 +76,13 @@ view Heading(chat: Chat, entry: Entry) {
   <span class="flags">
     if entry.row.threads.size > 1 {
       <span class="shared">"shared by {entry.row.threads.size}"</span>
+    }
+    match entry.stage {
+      :to_do => if entry.is_ready { <span class="badge primary">"Ready"</span> }
+      :awaiting => <span class="badge">"Asked"</span>
+      :reopened => <span class="badge warning">"Reopened"</span>
+      :obsolete => <span class="badge danger">"Take back"</span>
+      :done => <Icon class="tick" name={icons.check} aria-label="Done"/>
     }
   </span>
 }

@@ -1,0 +1,55 @@
+// Copies replies, and remembers whose is on the clipboard.
+import widgets/toasts
+import ../rules/chat { Chat, Event }
+import ../rules/desk { Reply }
+import ./cursor
+import ./work
+
+pub data Copied { chat: Int, name: Text, text: Text }
+
+pub var copied: Copied? = none
+
+// The clipboard is behind a port so that a test can have it refuse.
+pub port Copier {
+  write(text: Str) within 10m -> written | refused
+}
+
+pub data BrowserCopier {}
+
+pub BrowserCopier is Copier {
+  fn write(self, text: Str) -> Copier.write {
+    if await Clipboard.write(text) { :written } else { :refused }
+  }
+}
+
+pub fn write(reply: Reply) -> Bool { await Copier.write(reply.text()) is :written }
+
+// Fills in `wording` for the chat and copies it. `then` happens only if that worked, or the agent
+// would paste whatever she had copied before, and it would count as sent.
+pub action copy_reply(chat: Chat, wording: Text, then: Event?) {
+  skip if running
+
+  draft = work.desk.draft(chat, wording)
+  if draft is :withheld(clash) {
+    return toasts.show(
+      "Not copied: that reply has {clash.owner}'s {clash.detail} in it.",
+      kind: :error,
+    )
+  }
+
+  :ready(reply) = draft else return
+  if not await write(reply) {
+    return toasts.show(
+      "The browser wouldn't copy that. Don't paste: copy it by hand.",
+      kind: :error,
+    )
+  }
+
+  @copied = Copied { chat: chat.id, name: chat.name(), text: reply.text() }
+
+  // An answer may have been corrected while the browser was asking for permission.
+  if then is some(event) and work.desk.chat(chat.id)?.guide.answers == chat.guide.answers {
+    work.note(chat.id, event)
+    cursor.release()
+  }
+}

@@ -1,0 +1,68 @@
+// Takes the answer to a question, or a correction of it.
+import unicode
+import ../rules/chat { Chat }
+import ../rules/procedure { Step }
+import ../state/typing
+import ../state/work
+
+pub view AnswerForm(
+  chat: Chat,
+  question: Step,
+  label: Str,
+  field_id: HtmlName? = none,
+  takes_focus: Bool = false,
+  on.save,
+) {
+  var problem: Text? = none
+  live detail = question.detail()
+  live answer: Text? = chat.guide.answers.get(@detail)
+  live typed = typing.get(chat.id, @detail) else @answer else ""
+
+  fn save(text: Str) {
+    if text.is_empty() {
+      @problem = "Type the answer first."
+      return
+    }
+
+    work.apply(chat.id, :answer(@detail, text)) catch clash {
+      @problem = "That's {clash.owner}'s {clash.detail}, from another chat, so it wasn't saved."
+      return
+    }
+
+    @problem = none
+    typing.discard(chat.id, @detail)
+    on.save()
+  }
+
+  if question.choices.is_empty() {
+    <form on.submit={save(unicode.trim(@typed))}>
+      <input
+        id={field_id}
+        aria-label={label}
+        placeholder={label}
+        autocomplete="off"
+        autofocus={takes_focus}
+        value={@typed}
+        on.input={
+          typing.set(chat.id, @detail, value)
+          @problem = none
+        }
+      />
+      <button aria-label="Save {label}">"Save"</button>
+    </form>
+  } else {
+    <div class="choices" role="group" aria-label={label}>
+      for at, choice in question.choices key at {
+        <button
+          id={if at == 0 { field_id } else { none }}
+          aria-pressed={@answer == choice}
+          autofocus={takes_focus and at == 0}
+          on.click={if event.click_count < 2 { save(choice) }}
+        >
+          {choice}
+        </button>
+      }
+    </div>
+  }
+  if @problem is some(message) { <p class="problem" role="alert">{message}</p> }
+}

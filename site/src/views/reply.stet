@@ -1,0 +1,58 @@
+// Shows a filled wording, and copies it.
+import icons { Icon }
+import ../rules/chat { Chat, Event }
+import ../rules/wording { Part }
+import ../state/clipboard
+import ../state/work
+
+// A reply is drawn as a speech bubble, and an instruction for the agent as plain text.
+pub view Wording(chat: Chat, text: Str, is_reply: Bool = false) {
+  match work.desk.draft(chat, text) {
+    :ready(reply) => <p class="wording" class.bubble={is_reply}><Parts parts={reply.parts}/></p>
+    :incomplete(parts) => <p class="wording" class.bubble={is_reply}><Parts parts={parts}/></p>
+    :withheld(clash) => <p class="alert danger" role="alert">
+      "This is withheld, because it has {clash.owner}'s {clash.detail} in it. Correct whichever answer or procedure is wrong."
+    </p>
+  }
+}
+
+pub view Parts(parts: [Part]) {
+  for at, part in parts key at {
+    match part {
+      :words(words) => "{words}"
+      :answer(answer) => <mark>{answer}</mark>
+      :missing(detail) => <span class="blank">{detail}</span>
+    }
+  }
+}
+
+// The second click of a double click is ignored, since it may land on the next step's button.
+pub view CopyButton(chat: Chat, text: Str, then: Event?, children: view(), ...button) {
+  <button
+    type="button"
+    disabled={work.desk.draft(chat, text) is not :ready(_)}
+    on.click={if event.click_count < 2 { clipboard.copy_reply(chat, text, then) }}
+    ...
+  >
+    <Icon name={icons.copy_icon}/>
+    children()
+  </button>
+}
+
+// Pasting into the wrong window is the likeliest leak of all, so say whose reply was copied last.
+pub view ClipboardNote(chat: Chat) {
+  <footer role="status">
+    if clipboard.copied is some(copied) {
+      if copied.chat == chat.id {
+        <p class="own">
+          <Icon name={icons.clipboard_check}/><span>"Copied for {chat.name()}: {copied.text}"</span>
+        </p>
+      } else {
+        <p class="other">
+          <Icon name={icons.clipboard_x}/>
+          <span>"The last reply you copied is {copied.name}'s. Don't paste it in this chat."</span>
+        </p>
+      }
+    }
+  </footer>
+}

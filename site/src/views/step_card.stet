@@ -1,0 +1,72 @@
+// The inside of a step: its wording, what can be done with it, and a field for its answer.
+import ../rules/chat { Chat, Event }
+import ../rules/plan { Entry }
+import ../state/cursor
+import ../state/work
+import ./answer_form { AnswerForm }
+import ./reply { CopyButton, Wording }
+
+pub view StepCard(chat: Chat, entry: Entry, is_open: Bool) {
+  live step = entry.row.step
+
+  <div class="inside">
+    <Wording chat={chat} text={@step.full_wording()} is_reply={@step.kind.is_sent}/>
+    if entry.is_ready {
+      <div class="row buttons"><Buttons chat={chat} entry={entry}/></div>
+    } else if entry.stage != :done {
+      <small class="muted">
+        "This waits for the steps above it."
+        if @step.kind.is_question { " If you have the answer already, you can enter it now." }
+      </small>
+    }
+    if @step.kind.is_question {
+      <AnswerForm
+        chat={chat}
+        question={@step}
+        label={@step.title}
+        field_id={if is_open { "answer" } else { none }}
+        on.save={cursor.release()}
+      />
+    }
+  </div>
+}
+
+view Buttons(chat: Chat, entry: Entry) {
+  live key = entry.row.key
+  live kind = entry.row.step.kind
+  live text = entry.row.step.full_wording()
+
+  if entry.is_actionable() {
+    if @kind.is_sent {
+      <CopyButton chat={chat} text={@text} then={:carry_out(@key)} class="primary">
+        if @kind == :ask { "Copy question" } else { "Copy reply" }
+      </CopyButton>
+      <StepButton chat={chat} does={:carry_out(@key)} class="ghost">"I wrote it myself"</StepButton>
+    } else if @kind == :task {
+      <StepButton chat={chat} does={:carry_out(@key)} class="primary">"Mark as done"</StepButton>
+    }
+  } else {
+    if @kind.is_sent and (entry.stage == :awaiting or not @kind.is_question) {
+      <CopyButton chat={chat} text={@text} then={none} class="small">"Copy again"</CopyButton>
+    }
+    if not @kind.is_question {
+      <StepButton chat={chat} does={:take_back(@key)} class="small ghost">
+        "Mark as not done"
+      </StepButton>
+    }
+  }
+}
+
+// The second click of a double click is ignored, since it may land on the next step's button.
+view StepButton(chat: Chat, does: Event, children: view(), ...button) {
+  <button
+    on.click={
+      if event.click_count > 1 { return }
+      work.note(chat.id, does)
+      cursor.release()
+    }
+    ...
+  >
+    children()
+  </button>
+}
