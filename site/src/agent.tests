@@ -42,3 +42,8 @@ pub fn move_ben(tab: BrowserTab) {
   answer(tab, "Address", "4 Mill Lane")
   tab.click("Mark as done")
 }
+
+pub fn correct(tab: BrowserTab, detail: Str, text: Str) {
+  tab.click("Correct {detail}")
+  answer(tab, "Corrected {detail}", text)
+}

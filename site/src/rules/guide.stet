@@ -100,6 +100,11 @@ pub fn Guide.changes(self, key: Key) -> List<Change> {
   found
 }
 
+// How many steps have been done with this detail, which a correction would reopen.
+pub fn Guide.times_used(self, detail: Detail) -> Int {
+  @rows().count(row => @records.get(row.key) is some(record) and record.used.has(detail))
+}
+
 fn used_by(step: Step, answers: Map<Detail, Text>) -> Map<Detail, Text> {
   claim every detail in step.uses() { result.get(detail) == answers.get(detail) }
   claim every detail, text in result { step.uses().has(detail) and answers.get(detail) == text }

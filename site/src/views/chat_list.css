@@ -37,6 +37,9 @@ li { min-width: 0; margin: 0; }
 
 .reason { color: var(--tone); font-size: 0.85rem; font-variant-numeric: tabular-nums; }
 .strip { grid-column: 1 / -1; margin-top: 0.5rem; }
+.foot { display: flex; grid-column: 1 / -1; gap: 0.5rem; justify-content: space-between; margin-top: 0.3rem; color: var(--muted-foreground); font-size: 0.78rem; }
+.foot strong { color: var(--warning); }
+.dots { display: flex; flex-wrap: wrap; gap: 0.2rem; }
 
 .new-chat { display: flex; flex-flow: row; gap: 0.4rem; }
 .new-chat input { flex: 1; min-width: 0; width: 8rem; }

@@ -2,6 +2,7 @@
 import avatar { Avatar }
 import icons { Icon }
 import ../rules/chat { Chat }
+import ../rules/plan { plan }
 import ../rules/queue
 import ../state/clock
 import ../state/work
@@ -19,6 +20,8 @@ pub view ChatList() {
 
 view ChatCard(chat: Chat) {
   live place = queue.place_of(chat, clock.now)
+  live entries = plan(chat.guide)
+  live reopened = @entries.count(entry => entry.is_open_again())
 
   <button
     class="plain chat-card"
@@ -35,6 +38,21 @@ view ChatCard(chat: Chat) {
     </span>
     <span class="reason" id="reason-{chat.id}">{words.reason(@place, clock.now)}</span>
     <Timeline class="strip" turns={chat.turns}/>
+    <span class="foot">
+      <span class="dots">
+        for procedure in chat.guide.procedures {
+          <span class="swatch" data-color={procedure.color.name} data-tip={procedure.title}></span>
+        }
+      </span>
+      <span class="count">
+        if @entries.is_empty() {
+          "No procedures yet"
+        } else {
+          "{@entries.count(entry => entry.stage == :done)} of {@entries.size}"
+        }
+        if @reopened > 0 { <strong>" · {@reopened} reopened"</strong> }
+      </span>
+    </span>
   </button>
 }
 

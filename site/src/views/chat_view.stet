@@ -2,6 +2,7 @@
 import avatar { Avatar }
 import ../rules/chat { Chat }
 import ../rules/prepared
+import ./details { Details }
 import ./procedure_picker { ProcedurePicker, ProcedureTiles }
 import ./reply { ClipboardNote, CopyButton, Wording }
 import ./steps { Steps }
@@ -21,6 +22,7 @@ pub view ChatView(chat: Chat) {
       </div>
       <ClipboardNote chat={chat}/>
     </article>
+    <aside><Details chat={chat}/></aside>
   </div>
 }
 

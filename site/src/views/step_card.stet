@@ -10,8 +10,17 @@ pub view StepCard(chat: Chat, entry: Entry, is_open: Bool) {
   live step = entry.row.step
 
   <div class="inside">
-    <Wording chat={chat} text={@step.full_wording()} is_reply={@step.kind.is_sent}/>
-    if entry.is_ready {
+    if entry.is_open_again() { <WhyReopened chat={chat} entry={entry}/> }
+    if entry.stage != :obsolete {
+      <Wording chat={chat} text={@step.full_wording()} is_reply={@step.kind.is_sent}/>
+    }
+    if entry.stage == :obsolete {
+      <div class="row">
+        <StepButton chat={chat} does={:take_back(entry.row.key)} class="primary">
+          "I've taken it back"
+        </StepButton>
+      </div>
+    } else if entry.is_ready {
       <div class="row buttons"><Buttons chat={chat} entry={entry}/></div>
     } else if entry.stage != :done {
       <small class="muted">
@@ -31,6 +40,29 @@ pub view StepCard(chat: Chat, entry: Entry, is_open: Bool) {
   </div>
 }
 
+view WhyReopened(chat: Chat, entry: Entry) {
+  <div class="why" class.obsolete={entry.stage == :obsolete}>
+    for change in chat.guide.changes(entry.row.key) key change.detail {
+      <p>
+        "The {change.detail} was "
+        <del>{change.was}</del>
+        ", and is now "
+        <strong>{change.now}</strong> "."
+      </p>
+    }
+    if entry.stage == :obsolete {
+      <p>
+        "So this step no longer applies. "
+        if entry.row.step.kind.is_sent {
+          "Let {chat.name()} know."
+        } else {
+          "Undo it in the store."
+        }
+      </p>
+    }
+  </div>
+}
+
 view Buttons(chat: Chat, entry: Entry) {
   live key = entry.row.key
   live kind = entry.row.step.kind
@@ -44,6 +76,9 @@ view Buttons(chat: Chat, entry: Entry) {
       <StepButton chat={chat} does={:carry_out(@key)} class="ghost">"I wrote it myself"</StepButton>
     } else if @kind == :task {
       <StepButton chat={chat} does={:carry_out(@key)} class="primary">"Mark as done"</StepButton>
+    }
+    if entry.stage == :reopened {
+      <StepButton chat={chat} does={:let_stand(@key)}>"It still stands"</StepButton>
     }
   } else {
     if @kind.is_sent and (entry.stage == :awaiting or not @kind.is_question) {
