@@ -47,3 +47,11 @@ pub fn correct(tab: BrowserTab, detail: Str, text: Str) {
   tab.click("Correct {detail}")
   answer(tab, "Corrected {detail}", text)
 }
+
+// The agent's delay, and then the customer's time.
+pub fn clocks(tab: BrowserTab) -> List<Text> { tab.texts(css(".chess-clock time")) }
+
+pub fn promise(tab: BrowserTab, length: Str) {
+  tab.click(role(:button, "Promise"))
+  tab.click("Copy “back in {length}”")
+}

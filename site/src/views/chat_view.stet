@@ -2,8 +2,10 @@
 import avatar { Avatar }
 import ../rules/chat { Chat }
 import ../rules/prepared
+import ./chess_clock { ChessClock }
 import ./details { Details }
 import ./procedure_picker { ProcedurePicker, ProcedureTiles }
+import ./promises { PromiseMenu, Reminders }
 import ./reply { ClipboardNote, CopyButton, Wording }
 import ./steps { Steps }
 
@@ -14,8 +16,11 @@ pub view ChatView(chat: Chat) {
         <div class="top">
           <Avatar name={chat.name()}/>
           <h1>{chat.name()}</h1>
+          <ChessClock chat={chat}/>
+          <PromiseMenu chat={chat}/>
         </div>
         <ProcedurePicker chat={chat}/>
+        <Reminders chat={chat}/>
       </header>
       <div class="guide">
         if chat.guide.procedures.is_empty() { <Opening chat={chat}/> } else { <Steps chat={chat}/> }

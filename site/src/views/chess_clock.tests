@@ -1,0 +1,36 @@
+import test_tabs { css, open_tab, wait }
+import ../agent { answer, clocks, open_chat, open_maya, reasons, up_next }
+
+with test_tabs
+
+test "the wait for an answer is never the agent's delay, even across a reload" {
+  tab = open_tab("/")
+  open_maya(tab)
+  wait(12s)
+  tab.click("Copy question")
+  wait(50s)
+  tab.reload()
+  wait(50s)
+  expect clocks(tab) == ["0:12", "1:40"]
+  expect reasons(tab) == ["Their turn for 1:40"] and up_next(tab) == "Nobody is waiting on you."
+
+  answer(tab, "Order number", "48213")
+  wait(7s)
+  expect clocks(tab) == ["0:19", "1:40"] and reasons(tab) == ["Waiting on you for 0:07"]
+  for (at, party, seconds) in [(1, "agent", 12), (2, "customer", 100), (3, "agent", 7)] {
+    style = tab.attribute(css(".timeline :nth-child({at})[data-party={party}]"), "style") else ""
+    expect style.replace(";", "").replace(" ", "") == "flex-grow:{seconds}"
+  }
+}
+
+test "the turn can be passed by hand, and a second press changes nothing" {
+  tab = open_tab("/")
+  open_chat(tab, "Maya")
+  for side in ["customer", "customer", "agent", "agent", "customer"] {
+    tab.click(css(".chess-clock .{side}"))
+    wait(10s)
+  }
+
+  expect clocks(tab) == ["0:20", "0:30"]
+  expect tab.texts(css(".chess-clock [aria-pressed=true] span")) == ["Waiting on Maya"]
+}

@@ -1,0 +1,93 @@
+// Making a promise to check back, and the countdowns for those that are open.
+import icons { Icon }
+import widgets/menus
+import ../rules/chat { Chat }
+import ../rules/prepared
+import ../rules/procedure { Minutes, with_wait }
+import ../rules/promise { Promise }
+import ../rules/queue
+import ../state/clipboard
+import ../state/clock
+import ../state/work
+import ./reply { CopyButton }
+import ./words
+
+const lengths: List<Minutes> = [1, 2, 5, 10]
+
+pub const usual_length: Minutes = 2
+
+pub fn make_promise(chat: Chat, minutes: Minutes) {
+  clipboard.copy_reply(chat, with_wait(prepared.hold, minutes), :promise(none, minutes))
+}
+
+pub view PromiseMenu(chat: Chat) {
+  <menus.Menu>
+    view label() { <Icon name={icons.timer}/> "Promise" }
+    for minutes in lengths {
+      <menus.MenuItem on.click={make_promise(chat, minutes)}>
+        "Copy “back in {minutes.with_noun("minute", "minutes")}”"
+      </menus.MenuItem>
+    }
+  </menus.Menu>
+}
+
+pub view Reminders(chat: Chat) {
+  for promise in chat.open_promises().sorted_by(it => it.due) key (promise.topic, promise.made) {
+    <Countdown chat={chat} promise={promise}/>
+  }
+  if queue.place_of(chat, clock.now).need == :nudge {
+    <div class="reminder quiet">
+      <p>"{chat.name()} has gone quiet."</p>
+      <CopyButton chat={chat} text={prepared.nudge} then={:agent_asked} class="small">
+        "Copy “still there?”"
+      </CopyButton>
+    </div>
+  }
+}
+
+view Countdown(chat: Chat, promise: Promise) {
+  live left = promise.due - clock.now
+  live percent_left = (100 * @left / max(promise.due - promise.made, 1)).clamp(0, 100)
+  live lateness = promise.lateness(chat.turns, clock.now)
+
+  <div class="reminder" class.is-due={@left <= queue.warning_time}>
+    <svg viewBox="0 0 36 36" aria-hidden="true">
+      <circle class="track" cx="18" cy="18" r="15"/>
+      <circle
+        class="left"
+        cx="18"
+        cy="18"
+        r="15"
+        pathLength="100"
+        stroke-dasharray="{@percent_left} 100"
+      />
+    </svg>
+    <p>
+      <strong role="timer">"Promise {words.countdown(promise.due, clock.now)}"</strong>
+      <small>
+        if promise.topic is some(topic) { "{topic}" } else { "To check back" }
+        if @lateness > 0 {
+          " · {words.stopwatch(@lateness)} late"
+        } else if @left < 0 {
+          " · not late, as you were waiting on {chat.name()}"
+        }
+      </small>
+    </p>
+    <div class="row">
+      <CopyButton
+        chat={chat}
+        text={with_wait(prepared.more_time, usual_length)}
+        then={:promise(promise.topic, usual_length)}
+        class="small"
+      >
+        "Ask for {usual_length} more minutes"
+      </CopyButton>
+      <button
+        class="small"
+        on.click={if event.click_count < 2 { work.note(chat.id, :check_back(promise.topic)) }}
+      >
+        "I've checked back"
+      </button>
+    </div>
+  </div>
+}
