@@ -31,3 +31,18 @@ pub fn apply(id: Int, event: Event) {
 pub fn note(id: Int, event: Event) {
   apply(id, event) catch _ { panic("only an answer can clash") }
 }
+
+// Returns the chat, so that it can be restored. The most pressing of the others takes its place.
+pub fn wrap_up(id: Int) -> Chat? {
+  now = clock.refresh()
+  chat = @saved.change(it => it.wrap_up(id, now))
+  if @places.first() is some(place) { show(place.chat) }
+  chat
+}
+
+pub fn restore(chat: Chat) {
+  @saved.change(it => it.restore(chat))
+  show(chat.id)
+}
+
+pub fn clear_finished() { @saved.change(it => it.clear_finished()) }

@@ -3,6 +3,7 @@ import avatar { Avatar }
 import ../rules/chat { Chat }
 import ../rules/prepared
 import ./chess_clock { ChessClock }
+import ./closing { Closing, WrapUpButton }
 import ./details { Details }
 import ./procedure_picker { ProcedurePicker, ProcedureTiles }
 import ./promises { PromiseMenu, Reminders }
@@ -18,12 +19,18 @@ pub view ChatView(chat: Chat) {
           <h1>{chat.name()}</h1>
           <ChessClock chat={chat}/>
           <PromiseMenu chat={chat}/>
+          <WrapUpButton chat={chat} class="ghost">"Wrap up"</WrapUpButton>
         </div>
         <ProcedurePicker chat={chat}/>
         <Reminders chat={chat}/>
       </header>
       <div class="guide">
-        if chat.guide.procedures.is_empty() { <Opening chat={chat}/> } else { <Steps chat={chat}/> }
+        if chat.guide.procedures.is_empty() {
+          <Opening chat={chat}/>
+        } else {
+          <Steps chat={chat}/>
+          if chat.next_step() is none { <Closing chat={chat}/> }
+        }
       </div>
       <ClipboardNote chat={chat}/>
     </article>

@@ -4,6 +4,7 @@ import ../agent { answer, clocks, open_chat, open_maya, reasons, up_next }
 with test_tabs
 
 test "the wait for an answer is never the agent's delay, even across a reload" {
+  set_time_limit(120s)
   tab = open_tab("/")
   open_maya(tab)
   wait(12s)

@@ -17,7 +17,7 @@ pub view Steps(chat: Chat) {
     restart on cursor.open_key
 
     await next_draw()
-    Window.scroll_into_view("open-step")
+    Window.scroll_into_view(if cursor.open_key is none { "closing" } else { "open-step" })
   }
 
   <section>

@@ -1,0 +1,3 @@
+.time { font-weight: 600; }
+.agent { color: var(--agent-ink); }
+.customer { color: var(--customer-ink); }

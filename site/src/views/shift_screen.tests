@@ -1,0 +1,64 @@
+import test_tabs { css, open_tab, wait }
+import ../agent { assign, move_ben, open_chat, open_maya, promise, steps }
+
+with test_tabs
+
+test "the shift adds up the chats that were wrapped up" {
+  set_time_limit(120s)
+  tab = open_tab("/")
+  move_ben(tab)
+  assign(tab, "Reset a password")
+  promise(tab, "1 minute")
+  wait(40s)
+  for label in ["Copy reply", "Mark as done", "Copy reply", "Copy goodbye"] { tab.click(label) }
+  wait(25s)
+  tab.click("Wrap up with Ben")
+
+  open_maya(tab)
+  promise(tab, "1 minute")
+  wait(70s)
+  tab.click("Copy question")
+  wait(9s)
+  tab.click("Wrap up")
+  expect tab.is_visible("You'd leave 17 steps open.")
+  tab.click("Wrap up anyway")
+
+  tab.click("Shift")
+  expect tab.texts(css(".stats dd")) == ["2", "0:55", "1 of 2", "1"]
+  expect tab.texts(css("tbody .time")) == ["1:10", "0:09", "0:40", "0:25"]
+  expect tab.has_text(css("tbody"), "Change an address, Reset a password")
+
+  tab.click("Start a new shift")
+  tab.click("Clear")
+  expect tab.is_visible("Each chat that you wrap up will be listed here.")
+}
+
+test "wrapping up erases the answers from the browser, and Undo brings them back" {
+  tab = open_tab("/")
+  move_ben(tab)
+  tab.click("Copy reply")
+  expect (tab.stored(:local, "desk") else "").contains("Mill Lane")
+  tab.click("Wrap up")
+  expect not (tab.stored(:local, "desk") else "").contains("Mill Lane")
+  tab.click("Undo")
+  expect steps(tab, "done").size == 5
+  tab.click("Shift")
+  expect tab.count(css(".stats")) == 0
+}
+
+test "an open promise is pointed out before wrapping up" {
+  tab = open_tab("/")
+  open_chat(tab, "Ola")
+  promise(tab, "5 minutes")
+  tab.click("Wrap up")
+  expect tab.is_visible("You'd leave 1 promise open.")
+  tab.press("escape")
+  expect tab.texts(css("h1")) == ["Ola"]
+}
+
+test "a double click wraps up one chat" {
+  tab = open_tab("/")
+  for name in ["Ola", "Ben"] { open_chat(tab, name) }
+  tab.double_click("Wrap up")
+  expect tab.texts(css("h1")) == ["Ola"]
+}
