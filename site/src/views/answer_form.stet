@@ -57,7 +57,7 @@ pub view AnswerForm(
           id={if at == 0 { field_id } else { none }}
           aria-pressed={@answer == choice}
           autofocus={takes_focus and at == 0}
-          on.click={if event.click_count < 2 { save(choice) }}
+          on.click={save(choice)}
         >
           {choice}
         </button>

@@ -84,7 +84,7 @@ view Countdown(chat: Chat, promise: Promise) {
       </CopyButton>
       <button
         class="small"
-        on.click={if event.click_count < 2 { work.note(chat.id, :check_back(promise.topic)) }}
+        on.click={work.note(chat.id, :check_back(promise.topic))}
       >
         "I've checked back"
       </button>

@@ -26,12 +26,11 @@ pub view Parts(parts: [Part]) {
   }
 }
 
-// The second click of a double click is ignored, since it may land on the next step's button.
 pub view CopyButton(chat: Chat, text: Str, then: Event?, children: view(), ...button) {
   <button
     type="button"
     disabled={work.desk.draft(chat, text) is not :ready(_)}
-    on.click={if event.click_count < 2 { clipboard.copy_reply(chat, text, then) }}
+    on.click={clipboard.copy_reply(chat, text, then)}
     ...
   >
     <Icon name={icons.copy_icon}/>

@@ -92,11 +92,9 @@ view Buttons(chat: Chat, entry: Entry) {
   }
 }
 
-// The second click of a double click is ignored, since it may land on the next step's button.
 view StepButton(chat: Chat, does: Event, children: view(), ...button) {
   <button
     on.click={
-      if event.click_count > 1 { return }
       work.note(chat.id, does)
       cursor.release()
     }

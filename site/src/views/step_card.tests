@@ -105,3 +105,13 @@ test "a step that was marked by mistake can be marked as not done" {
   tab.click("Mark as not done")
   expect steps(tab, "to_do") == ["Update the address", "Confirm the address"]
 }
+
+test "a double click does one step, though the next button takes its place" {
+  tab = open_tab("/")
+  move_ben(tab)
+  assign(tab, "Reset a password")
+  tab.double_click("Copy reply")
+  expect steps(tab, "to_do") == ["Send a reset link", "Explain the link"]
+  tab.double_click("Mark as done")
+  expect steps(tab, "to_do") == ["Explain the link"]
+}
