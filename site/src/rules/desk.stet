@@ -123,3 +123,9 @@ pub fn Desk.restore(edit self, chat: Chat) {
 }
 
 pub fn Desk.clear_finished(edit self) { @finished.clear() }
+
+// Forgets a chat altogether, whether it's open or wrapped up.
+pub fn Desk.discard(edit self, id: Int) {
+  if @chats.find_where(chat => chat.id == id) is some(at) { _ = @chats.remove(at) }
+  @finished.retain(summary => summary.id != id)
+}
