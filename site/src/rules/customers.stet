@@ -75,7 +75,10 @@ const tomas = Customer {
   procedures: [],
   steps_done: 0,
   pace: 9,
-  facts: [("order number", "52019"), ("email", "tomas.rey@example.com"), ("packing status", "Not yet sent")],
+  facts: [
+    ("order number", "52019"), ("email", "tomas.rey@example.com"),
+    ("packing status", "Not yet sent"),
+  ],
 }
 
 pub const all: List<Customer> = [maya, ben, priya, tomas]

@@ -46,6 +46,7 @@ pub action copy_reply(chat: Chat, wording: Text, then: Event?) {
   }
 
   @copied = Copied { chat: chat.id, name: chat.name(), text: reply.text() }
+  work.overhear(chat.id, reply.text())
 
   // An answer may have been corrected while the browser was asking for permission.
   if then is some(event) and work.desk.chat(chat.id)?.guide.answers == chat.guide.answers {

@@ -1,14 +1,21 @@
 // The desk, which is saved in the browser, and the chat that this tab is showing.
+import json { Json }
 import storage
 import ../rules/chat { Chat, Event }
 import ../rules/desk { Desk }
+import ../rules/practice { Practice }
 import ../rules/queue
 import ./clock
 
-live saved = storage.slot("desk", Desk())
+data Saved { desk: Desk, practice: Practice }
+
+Saved is Json
+
+live saved = storage.slot("desk", Saved { desk: Desk(), practice: Practice {} })
 live chosen = storage.slot("chosen chat", 0, area: :session)
 
-pub live desk = @saved.value
+pub live desk = @saved.value.desk
+pub live scenes = @saved.value.practice.scenes
 pub live current: Chat? = @desk.chat(@chosen.value) else @desk.chats.first()
 pub live places = queue.queue(@desk.chats, clock.now)
 pub live next = queue.up_next(@desk.chats, clock.now)
@@ -18,13 +25,13 @@ pub fn show(id: Int) { @chosen.set(id) }
 
 pub fn open_chat(name: Str) {
   now = clock.refresh()
-  show(@saved.change(it => it.open(name, now)))
+  show(@saved.change(it => it.desk.open(name, now)))
 }
 
 // Fails with a Clash if the event is an answer that's another customer's.
 pub fn apply(id: Int, event: Event) {
   now = clock.refresh()
-  @saved.change(it => it.apply(id, event, now))
+  @saved.change(it => it.desk.apply(id, event, now))
 }
 
 // For every event but an answer, which is the only kind that can be refused.
@@ -35,14 +42,35 @@ pub fn note(id: Int, event: Event) {
 // Returns the chat, so that it can be restored. The most pressing of the others takes its place.
 pub fn wrap_up(id: Int) -> Chat? {
   now = clock.refresh()
-  chat = @saved.change(it => it.wrap_up(id, now))
+  chat = @saved.change(it => it.desk.wrap_up(id, now))
   if @places.first() is some(place) { show(place.chat) }
   chat
 }
 
 pub fn restore(chat: Chat) {
-  @saved.change(it => it.restore(chat))
+  @saved.change(it => it.desk.restore(chat))
   show(chat.id)
 }
 
-pub fn clear_finished() { @saved.change(it => it.clear_finished()) }
+pub fn clear_finished() { @saved.change(it => it.desk.clear_finished()) }
+
+pub fn start_practice() {
+  now = clock.refresh()
+  show(@saved.change(it => it.practice.start(edit it.desk, now)))
+}
+
+pub fn end_practice() { @saved.change(it => it.practice.end(edit it.desk)) }
+
+// A made-up customer reads whatever is copied for them.
+pub fn overhear(id: Int, text: Str) {
+  if @scenes.has(id) { @saved.change(it => it.practice.overhear(id, text)) }
+}
+
+task play_practice {
+  restart on clock.now
+
+  now = clock.now
+  if @saved.value.practice.has_news(@desk, now) {
+    @saved.change(it => it.practice.play(edit it.desk, now))
+  }
+}

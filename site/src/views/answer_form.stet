@@ -64,5 +64,12 @@ pub view AnswerForm(
       }
     </div>
   }
+  if work.scenes.get(chat.id)?.hint(question) is some(hint) and hint != @answer {
+    <button class="plain hint" aria-label="Use {hint}" on.click={save(hint)}>
+      if question.kind == :look_up { "The practice store shows " } else { "{chat.name()} wrote " }
+      <strong>{hint}</strong>
+      <span>"Use it"</span>
+    </button>
+  }
   if @problem is some(message) { <p class="problem" role="alert">{message}</p> }
 }

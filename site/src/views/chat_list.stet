@@ -15,6 +15,9 @@ pub view ChatList() {
       for chat in work.desk.chats { <li><ChatCard chat={chat}/></li> }
     </ul>
     <NewChat/>
+    if work.desk.chats.any(chat => work.scenes.has(chat.id)) {
+      <button class="ghost small" on.click={work.end_practice()}>"End the practice shift"</button>
+    }
   </section>
 }
 

@@ -2,6 +2,7 @@
 import avatar { Avatar }
 import ../rules/chat { Chat }
 import ../rules/prepared
+import ../state/work
 import ./chess_clock { ChessClock }
 import ./closing { Closing, WrapUpButton }
 import ./details { Details }
@@ -9,6 +10,7 @@ import ./procedure_picker { ProcedurePicker, ProcedureTiles }
 import ./promises { PromiseMenu, Reminders }
 import ./reply { ClipboardNote, CopyButton, Wording }
 import ./steps { Steps }
+import ./transcript { Transcript }
 
 pub view ChatView(chat: Chat) {
   <div class="chat">
@@ -34,7 +36,10 @@ pub view ChatView(chat: Chat) {
       </div>
       <ClipboardNote chat={chat}/>
     </article>
-    <aside><Details chat={chat}/></aside>
+    <aside>
+      if work.scenes.get(chat.id) is some(scene) { <Transcript name={chat.name()} scene={scene}/> }
+      <Details chat={chat}/>
+    </aside>
   </div>
 }
 

@@ -3,10 +3,15 @@ import ../state/work
 import ./chat_list { ChatList }
 import ./chat_view { ChatView }
 import ./layout { Layout }
+import ./welcome { Welcome }
 
 view DeskScreen() at "/" in Layout {
-  <div class="desk">
-    <ChatList/>
-    if work.current is some(chat) { <ChatView key={chat.id} chat={chat}/> }
-  </div>
+  if work.current is some(chat) {
+    <div class="desk">
+      <ChatList/>
+      <ChatView key={chat.id} chat={chat}/>
+    </div>
+  } else {
+    <Welcome/>
+  }
 }

@@ -82,10 +82,7 @@ view Countdown(chat: Chat, promise: Promise) {
       >
         "Ask for {usual_length} more minutes"
       </CopyButton>
-      <button
-        class="small"
-        on.click={work.note(chat.id, :check_back(promise.topic))}
-      >
+      <button class="small" on.click={work.note(chat.id, :check_back(promise.topic))}>
         "I've checked back"
       </button>
     </div>

@@ -22,7 +22,7 @@ Line is fields.Fields
 fn line_for(summary: Summary) -> Line {
   Line {
     id: summary.id,
-    name: summary.name,
+    name: if work.scenes.has(summary.id) { "{summary.name} (practice)" } else { summary.name },
     procedures: summary.procedures.join(", "),
     delay: summary.agent_time,
     waited: summary.customer_time,

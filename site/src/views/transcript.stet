@@ -1,0 +1,19 @@
+// In a practice shift, this stands in for the store's own chat window.
+import ../rules/practice { Scene }
+
+pub view Transcript(name: Str, scene: Scene) {
+  <section>
+    <h2 class="eyebrow">"{name}'s window · practice"</h2>
+    <div
+      class="messages"
+      role="log"
+      aria-label="Practice chat"
+      tabindex="0"
+      follow={scene.messages.size}
+    >
+      for at, message in scene.messages key at {
+        <p data-speaker={message.speaker.name}>{message.text}</p>
+      }
+    </div>
+  </section>
+}
