@@ -11,6 +11,7 @@
   --customer: light-dark(#9fb4c7, #5d7488);
   --customer-ink: light-dark(#46607a, #a9bfd3);
   --promise: light-dark(#6b3fd4, #bba2fb);
+  --bubble: light-dark(#e4edff, #1f3156);
   --desk: light-dark(#f6f3ee, #131211);
 }
 

@@ -5,7 +5,7 @@ import ../rules/desk { Reply }
 import ./cursor
 import ./work
 
-pub data Copied { chat: Int, name: Text, text: Text }
+pub data Copied { name: Text, reply: Reply, wording: Text }
 
 pub var copied: Copied? = none
 
@@ -45,7 +45,7 @@ pub action copy_reply(chat: Chat, wording: Text, then: Event?) {
     )
   }
 
-  @copied = Copied { chat: chat.id, name: chat.name(), text: reply.text() }
+  @copied = Copied { name: chat.name(), reply, wording }
   work.overhear(chat.id, reply.text())
 
   // An answer may have been corrected while the browser was asking for permission.

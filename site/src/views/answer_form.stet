@@ -39,7 +39,7 @@ pub view AnswerForm(
       <input
         id={field_id}
         aria-label={label}
-        placeholder={label}
+        placeholder={if question.kind == :ask { "{chat.name()}'s answer" } else { "What you found" }}
         autocomplete="off"
         autofocus={takes_focus}
         value={@typed}

@@ -1,7 +1,8 @@
 .chess-clock { display: flex; gap: 3px; padding: 3px; border-radius: 12px; background: var(--secondary); }
 
-button { display: grid; min-width: 7rem; max-width: 10rem; padding: 0.2rem 0.7rem; border-radius: 9px; color: var(--muted-foreground); text-align: start; transition: background 0.2s; }
+button { display: grid; gap: 0; justify-content: start; min-width: 7rem; max-width: 10rem; padding: 0.2rem 0.7rem; border-radius: 9px; color: var(--muted-foreground); text-align: start; transition: background 0.2s; }
 span { overflow: hidden; font-size: 0.72rem; text-overflow: ellipsis; white-space: nowrap; }
+small { font-size: 0.72rem; }
 time { font-size: 1.15rem; font-weight: 700; line-height: 1.15; }
 
 .agent[aria-pressed="true"] { background: light-dark(#ffd9b3, #5a3410); color: light-dark(#6b3000, #ffdcb8); }

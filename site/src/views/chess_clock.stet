@@ -13,7 +13,9 @@ pub view ChessClock(chat: Chat) {
       on.click={work.note(chat.id, :customer_wrote)}
     >
       <span>"Waiting on you"</span>
-      <time>{stopwatch(chat.turns.time_of(:agent, clock.now))}</time>
+      <div>
+        <time>{stopwatch(chat.turns.time_of(:agent, clock.now))}</time> <small>" in all"</small>
+      </div>
     </button>
     <button
       class="plain customer"
@@ -22,7 +24,9 @@ pub view ChessClock(chat: Chat) {
       on.click={work.note(chat.id, :agent_asked)}
     >
       <span>"Waiting on {chat.name()}"</span>
-      <time>{stopwatch(chat.turns.time_of(:customer, clock.now))}</time>
+      <div>
+        <time>{stopwatch(chat.turns.time_of(:customer, clock.now))}</time> <small>" in all"</small>
+      </div>
     </button>
   </div>
 }

@@ -16,6 +16,7 @@ test "a correction reopens just the steps that used the answer, and says why" {
 
   correct(tab, "address", "9 Kiln Road")
   expect steps(tab, "reopened") == ["Update the address", "Confirm the address"]
+  expect tab.is_visible("The last reply you copied is out of date. Don't paste it.")
   expect steps(tab, "done") == ["Order number", "Email", "Address"]
   expect tab.texts(css(".why")) == ["The address was 4 Mill Lane, and is now 9 Kiln Road."]
   expect tab.texts(css(".count")) == ["3 of 5 · 2 reopened"]

@@ -42,16 +42,20 @@ pub view CopyButton(chat: Chat, text: Str, then: Event?, children: view(), ...bu
 pub view ClipboardNote(chat: Chat) {
   <footer role="status">
     if clipboard.copied is some(copied) {
-      if copied.chat == chat.id {
-        <p class="own">
-          <Icon name={icons.clipboard_check}/><span>"Copied for {chat.name()}: {copied.text}"</span>
-        </p>
+      if copied.reply.chat != chat.id {
+        <Warning>"The last reply you copied is {copied.name}'s. Don't paste it in this chat."</Warning>
+      } else if work.desk.draft(chat, copied.wording) != :ready(copied.reply) {
+        <Warning>"The last reply you copied is out of date. Don't paste it."</Warning>
       } else {
-        <p class="other">
-          <Icon name={icons.clipboard_x}/>
-          <span>"The last reply you copied is {copied.name}'s. Don't paste it in this chat."</span>
+        <p class="own">
+          <Icon name={icons.clipboard_check}/>
+          <span>"Copied for {chat.name()}: {copied.reply.text()}"</span>
         </p>
       }
     }
   </footer>
+}
+
+view Warning(children: view()) {
+  <p class="warning"><Icon name={icons.clipboard_x}/><span>children()</span></p>
 }

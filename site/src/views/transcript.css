@@ -13,5 +13,5 @@
 
 p { max-width: 88%; margin: 0; padding: 0.4rem 0.65rem; border-radius: 13px; font-size: 0.85rem; line-height: 1.35; overflow-wrap: anywhere; }
 [data-speaker="customer"] { align-self: start; border-end-start-radius: 3px; background: var(--secondary); }
-[data-speaker="agent"] { align-self: end; border-end-end-radius: 3px; background: var(--selected); }
+[data-speaker="agent"] { align-self: end; border-end-end-radius: 3px; background: var(--bubble); }
 [data-speaker="coach"] { align-self: center; background: var(--warning-soft); color: var(--warning); text-align: center; }
