@@ -11,7 +11,7 @@ pub fn reasons(tab: BrowserTab) -> List<Text> { tab.texts(css(".chat-card .reaso
 pub fn up_next(tab: BrowserTab) -> Text { tab.texts(css(".up-next p")).join("") }
 
 pub fn assign(tab: BrowserTab, title: Str) {
-  tab.type("Procedures", title)
+  tab.type("Add a procedure", title)
   tab.click(role(:option, title))
   tab.press("escape")
 }

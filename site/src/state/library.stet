@@ -1,7 +1,13 @@
-// The procedures that can be assigned.
-import ../rules/prepared
+// The procedures that can be assigned, which are saved in the browser.
+import storage
 import ../rules/procedure { Procedure }
+import ../rules/shelf { Shelf }
 
-pub live procedures: List<Procedure> = prepared.all
+live saved = storage.slot("procedures", Shelf())
 
-pub fn find(id: Int) -> Procedure? { @procedures.first_where(procedure => procedure.id == id) }
+pub live shelf = @saved.value
+pub live procedures = @shelf.procedures
+
+pub fn save(procedure: Procedure) -> Bool { @saved.change(it => it.save(procedure)) }
+
+pub fn remove(id: Int) { @saved.change(it => it.remove(id)) }

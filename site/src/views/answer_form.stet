@@ -39,7 +39,9 @@ pub view AnswerForm(
       <input
         id={field_id}
         aria-label={label}
-        placeholder={if question.kind == :ask { "{chat.name()}'s answer" } else { "What you found" }}
+        placeholder={
+          if question.kind == :ask { "{chat.name()}'s answer" } else { "What you found" }
+        }
         autocomplete="off"
         autofocus={takes_focus}
         value={@typed}

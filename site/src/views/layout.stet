@@ -17,6 +17,9 @@ pub view Layout(children: view()) {
         <a href="/" aria-current={if @screen == "" { "page" }}>
           <Icon name={icons.messages_square}/>"Desk"
         </a>
+        <a href="/procedures" aria-current={if @screen == "procedures" { "page" }}>
+          <Icon name={icons.list_checks}/>"Procedures"
+        </a>
         <a href="/shift" aria-current={if @screen == "shift" { "page" }}>
           <Icon name={icons.chart_no_axes_column}/>"Shift"
         </a>

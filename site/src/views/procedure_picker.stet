@@ -21,7 +21,7 @@ pub view ProcedurePicker(chat: Chat) {
     }
 
     for id in ids {
-      if not chat.guide.has(id) and library.find(id) is some(procedure) {
+      if not chat.guide.has(id) and library.shelf.find(id) is some(procedure) {
         work.note(chat.id, :assign(procedure))
       }
     }
@@ -29,7 +29,7 @@ pub view ProcedurePicker(chat: Chat) {
 
   <MultiSelect
     id="procedures"
-    aria-label="Procedures"
+    aria-label="Add a procedure"
     placeholder="Add a procedure…"
     chosen={chat.guide.procedures.map(option_for)}
     options={@matches.map(option_for)}

@@ -43,7 +43,9 @@ pub view ClipboardNote(chat: Chat) {
   <footer role="status">
     if clipboard.copied is some(copied) {
       if copied.reply.chat != chat.id {
-        <Warning>"The last reply you copied is {copied.name}'s. Don't paste it in this chat."</Warning>
+        <Warning>
+          "The last reply you copied is {copied.name}'s. Don't paste it in this chat."
+        </Warning>
       } else if work.desk.draft(chat, copied.wording) != :ready(copied.reply) {
         <Warning>"The last reply you copied is out of date. Don't paste it."</Warning>
       } else {
