@@ -5,6 +5,7 @@
 import calls { CallError }
 import ./state/clipboard { BrowserCopier, Copier }
 import ./views/desk_screen
+import ./views/editor_screen
 import ./views/layout { Layout }
 import ./views/library_screen
 import ./views/shift_screen

@@ -1,4 +1,5 @@
 // A procedure is a list of prepared steps, such as those for returning an item.
+import json { Json }
 import ./wording { Detail }
 
 // A question has an answer to record, and a step that's sent has a reply for the customer.
@@ -36,6 +37,8 @@ pub data Step {
 pub type Color = blue | orange | green | pink | violet | teal | gold | slate
 
 pub data Procedure { key id: Int, title: Text, color: Color, steps: List<Step> }
+
+pub Procedure is Json
 
 // Every chat begins with the answer to this.
 pub const name_question = Step { id: 0, kind: :look_up, title: "Name", wording: "" }

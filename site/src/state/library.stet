@@ -1,13 +1,35 @@
-// The procedures that can be assigned, which are saved in the browser.
+// The procedures that can be assigned, and any changes to them that aren't saved yet.
 import storage
 import ../rules/procedure { Procedure }
-import ../rules/shelf { Shelf }
+import ../rules/shelf { Shelf, unsaved_id }
 
 live saved = storage.slot("procedures", Shelf())
+
+// A customer can call the agent away at any moment, so a draft outlasts its screen, and a reload.
+live drafts = storage.slot("procedure drafts", Map<Int, Procedure>(), area: :session)
 
 pub live shelf = @saved.value
 pub live procedures = @shelf.procedures
 
-pub fn save(procedure: Procedure) -> Bool { @saved.change(it => it.save(procedure)) }
+pub fn has_draft(id: Int) -> Bool { @drafts.value.has(id) }
 
-pub fn remove(id: Int) { @saved.change(it => it.remove(id)) }
+// The procedure as the editor should show it.
+pub fn working_copy(id: Int) -> Procedure? {
+  @drafts.value.get(id) else if id == unsaved_id { @shelf.blank() } else { @shelf.find(id) }
+}
+
+pub fn keep_draft(draft: Procedure) { @drafts.change(it => it[draft.id] = draft) }
+
+pub fn discard_draft(id: Int) { @drafts.change(it => it.retain((other, _) => other != id)) }
+
+// Returns false if the procedure has problems.
+pub fn save(draft: Procedure) -> Bool {
+  is_saved = @saved.change(it => it.save(draft))
+  if is_saved { discard_draft(draft.id) }
+  is_saved
+}
+
+pub fn remove(id: Int) {
+  @saved.change(it => it.remove(id))
+  discard_draft(id)
+}

@@ -2,6 +2,7 @@
 import icons { Icon }
 import widgets/dialog
 import ../rules/procedure { Procedure }
+import ../rules/shelf { unsaved_id }
 import ../rules/weave
 import ../state/library
 import ./kind_icon { KindIcon }
@@ -29,6 +30,10 @@ view LibraryScreen() at "/procedures" in Layout {
         <h1>"Procedures"</h1>
         <p>"Questions that have the same name are shared, and a customer is asked them once."</p>
       </hgroup>
+      <a class="button primary" href="/procedures/{unsaved_id}">
+        <Icon name={icons.plus}/>
+        if library.has_draft(unsaved_id) { "Finish your new procedure" } else { "New procedure" }
+      </a>
     </header>
     if library.procedures.is_empty() {
       <p class="empty">"There are no procedures. Write one to begin."</p>
@@ -45,6 +50,10 @@ view ProcedureCard(procedure: Procedure) {
   <article data-color={procedure.color.name}>
     <header>
       <h2>{procedure.title}</h2>
+      if library.has_draft(procedure.id) { <span class="badge warning">"Unsaved changes"</span> }
+      <a class="button small" href="/procedures/{procedure.id}" aria-label="Edit {procedure.title}">
+        "Edit"
+      </a>
       <button
         class="ghost icon small"
         aria-label="Delete {procedure.title}"

@@ -1,0 +1,145 @@
+// Writes a new procedure, or changes one.
+import icons { Icon }
+import router
+import extra/sortable { Sortable }
+import widgets/menus
+import widgets/toasts
+import ../rules/procedure { Color, Kind, Procedure, Step, wait_blank }
+import ../rules/review
+import ../rules/shelf { add_step, unsaved_id }
+import ../state/library
+import ./layout { Layout }
+import ./step_editor { StepEditor }
+
+view EditorScreen(id: Int) at "/procedures/{id}" in Layout {
+  if library.working_copy(id) is some(draft) {
+    <Editor draft={draft}/>
+  } else {
+    <p class="empty">"There's no such procedure. " <a href="/procedures">"See them all"</a></p>
+  }
+}
+
+view Editor(draft: Procedure) {
+  var has_tried_to_save = false
+  live problems = if @has_tried_to_save { library.shelf.problems(draft) } else { [] }
+
+  // `draft` is as it was last drawn, and a field that's being left may have changed it since.
+  fn change(make_change: fn(edit Procedure)) {
+    var newest = library.working_copy(draft.id) else return
+    make_change(edit newest)
+    library.keep_draft(newest)
+  }
+
+  fn replace_step(step: Step) {
+    change(it => if it.steps.find_where(other => other.id == step.id) is some(at) {
+      it.steps[at] = step
+    })
+  }
+
+  fn save() {
+    newest = library.working_copy(draft.id) else return
+    if library.save(newest) {
+      toasts.show("Saved. Chats that already have it keep the version that they began with.")
+      return router.push("/procedures")
+    }
+
+    @has_tried_to_save = true
+    await next_draw()
+    Window.focus_match(".problem", 0)
+  }
+
+  fn discard() {
+    library.discard_draft(draft.id)
+    router.push("/procedures")
+  }
+
+  <div class="page editor" data-color={draft.color.name}>
+    <h1>
+      if draft.id == unsaved_id { "New procedure" } else { "Edit a procedure" }
+    </h1>
+    <div class="row about">
+      <label>
+        "Title" <input value={draft.title} on.input={change(it => it.title = copy value)}/>
+      </label>
+      <ColorPicker chosen={draft.color} on.pick={change(it => it.color = value)}/>
+    </div>
+    for problem in @problems if problem.step is none key problem.message {
+      <p class="alert danger problem" tabindex="-1">{problem.message}</p>
+    }
+    <Sortable
+      items={draft.steps}
+      id={step => step.id}
+      name={step => step.title}
+      label="Steps"
+      by_handle_only
+      on.move={change(it => value.apply(edit it.steps, step => step.id))}
+    >
+      view row(step) {
+        <StepEditor
+          step={step}
+          draft={draft}
+          problem={@problems.first_where(it => it.step == step.id)?.message}
+          on.change={replace_step(value)}
+          on.remove={change(it => it.steps.retain(other => other.id != step.id))}
+        />
+      }
+    </Sortable>
+    <footer class="row">
+      <AddStep draft={draft} on.add={change(it => add_step(edit it, value))}/>
+      <button class="ghost end" on.click={discard()}>"Discard changes"</button>
+      <button class="primary" on.click={await save()}>"Save"</button>
+    </footer>
+  </div>
+}
+
+view ColorPicker(chosen: Color, on.pick: Color) {
+  <div class="colors" role="radiogroup" aria-label="Color">
+    for color in Color.all {
+      <input
+        type="radio"
+        name="color"
+        data-color={color.name}
+        aria-label={color.name}
+        checked={color == chosen}
+        on.change={on.pick(color)}
+      />
+    }
+  </div>
+}
+
+table purpose(kind: Kind) -> Str {
+  :ask     => "Ask the customer something"
+  :look_up => "Look something up"
+  :task    => "Do something in the store"
+  :say     => "Tell the customer something"
+  :promise => "Promise to check back"
+}
+
+fn blank_step(kind: Kind) -> Step {
+  if kind != :promise { return Step { id: 0, kind, title: "", wording: "" } }
+  Step {
+    id: 0,
+    kind,
+    title: "Promise to check back",
+    wording: "I'll check back with you in {wait_blank}.",
+  }
+}
+
+view AddStep(draft: Procedure, on.add: Step) {
+  live shareable = library.shelf.questions().filter(question => {
+    not draft.steps.any(step => review.is_about(step, question.detail()))
+  })
+
+  <menus.Menu>
+    view label() { <Icon name={icons.plus}/> "Add a step" }
+    for kind in Kind.all {
+      <menus.MenuItem on.click={on.add(blank_step(kind))}>{purpose(kind)}</menus.MenuItem>
+    }
+  </menus.Menu>
+  <menus.Menu disabled={@shareable.is_empty()}>
+    view label() { <Icon name={icons.git_merge}/> "Share a question" }
+    for question in @shareable key question.title {
+      <menus.MenuItem on.click={on.add(question)}>{question.title}</menus.MenuItem>
+    }
+  </menus.Menu>
+}

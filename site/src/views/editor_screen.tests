@@ -1,0 +1,89 @@
+import test_tabs { BrowserTab, css, open_tab, role, wait }
+import ../agent { answer, assign, move_ben, open_chat, open_step, steps }
+
+with test_tabs
+
+fn write_step(tab: BrowserTab, purpose: Str, number: Int, name: Str, wording: Str) {
+  tab.click("Add a step")
+  tab.click(role(:menuitem, purpose))
+  tab.type("Name of step {number}", name)
+  tab.type("Wording of step {number}", wording)
+}
+
+test "a new procedure shares a question, branches, and counts down" {
+  set_time_limit(120s)
+  tab = open_tab("/procedures")
+  tab.click("New procedure")
+  tab.type("Title", "Gift wrap")
+  tab.click("Share a question")
+  tab.click(role(:menuitem, "Order number"))
+  write_step(tab, "Ask the customer something", 2, "Paper", "Which paper for order ")
+  tab.click("Add [order number] to step 2")
+  tab.paste("Choices of step 2", "Red, Gold,")
+  write_step(tab, "Promise to check back", 3, "Find gold", "[paper] is rare. Give me [wait].")
+  tab.type("When step 3 is needed", "if the paper is “Gold”")
+  tab.type("Minutes", "7")
+  tab.click("Save")
+
+  tab.click("Desk")
+  open_chat(tab, "Ola")
+  tab.click("Gift wrap")
+  assign(tab, "Cancel an order")
+  answer(tab, "Order number", "7007")
+  expect tab.texts(css("#open-step .wording")) == ["Which paper for order 7007"]
+  expect tab.texts(css(".condition")).first() == "if “Gold”"
+  tab.click("Gold")
+  tab.click("Copy reply")
+  expect tab.copied() == "Gold is rare. Give me 7 minutes."
+  expect tab.texts(css(".reminder strong")) == ["Promise due in 7:00"]
+}
+
+test "a step that's moved above the question it needs can't be saved" {
+  tab = open_tab("/procedures/6")
+  tab.drag(css("li:nth-child(2) > button"), css("li:nth-child(1) > button"))
+  expect tab.value("Name of step 1") == "Send a reset link"
+  tab.click("Save")
+  expect tab.texts(css(".problem")) == ["No earlier step is sure to have found out [email]."]
+  expect tab.is_focused(css(".problem"))
+  tab.click("Discard changes")
+  expect tab.texts(css("article:last-child .name")).first() == "Email"
+}
+
+test "a draft survives being called away, and saving it leaves a chat as it was" {
+  tab = open_tab("/")
+  move_ben(tab)
+  tab.visit("/procedures/2")
+  tab.type("Wording of step 5", "Moved to [address].")
+  tab.click("Go to Ben")
+  tab.visit("/procedures")
+  expect tab.is_visible("Unsaved changes")
+  tab.click("Edit Change an address")
+  expect tab.value("Wording of step 5") == "Moved to [address]."
+  tab.click("Save")
+  expect not tab.is_visible("Unsaved changes")
+
+  tab.click("Go to Ben")
+  expect tab.has_text(css("#open-step .wording"), "That's changed, Ben.")
+  tab.click("Remove: Change an address")
+  tab.click("Change an address")
+  expect tab.texts(css("#open-step .wording")) == ["Moved to 4 Mill Lane."]
+}
+
+test "a customer's detail that's typed into a procedure stays out of other replies" {
+  tab = open_tab("/procedures/6")
+  tab.type("Wording of step 1", "What's your email? Is it ben@example.com?")
+  tab.click("Save")
+  tab.click("Desk")
+  move_ben(tab)
+  open_chat(tab, "Ola")
+  tab.click("Reset a password")
+  expect tab.is_disabled("Copy question") and not tab.screen().contains("ben@example.com")
+}
+
+test "an empty procedure says what it lacks, and a missing one says so" {
+  tab = open_tab("/procedures/0")
+  tab.click("Save")
+  expect tab.texts(css(".problem")) == ["Give the procedure a title."]
+  tab.visit("/procedures/77")
+  expect tab.is_visible("See them all")
+}
