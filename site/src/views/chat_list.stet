@@ -66,6 +66,7 @@ pub view NewChat() {
     if @name.is_blank() { return Window.focus("new-chat") }
     work.open_chat(@name.trim())
     @name = ""
+    Window.focus("guide")
   }
 
   <form class="new-chat" on.submit={open()}>

@@ -26,7 +26,7 @@ pub view ChatView(chat: Chat) {
         <ProcedurePicker chat={chat}/>
         <Reminders chat={chat}/>
       </header>
-      <div class="guide">
+      <div class="guide" id="guide" tabindex="-1">
         if chat.guide.procedures.is_empty() {
           <Opening chat={chat}/>
         } else {

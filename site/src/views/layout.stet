@@ -5,12 +5,13 @@ import widgets/dialog
 import widgets/toasts
 import widgets/tooltips
 import ../state/work
+import ./commands
 import ./up_next { UpNext }
 
 pub view Layout(children: view()) {
   live screen: Text = router.segments().first() else ""
 
-  <div class="shell">
+  <div class="shell" on.keydown={commands.press(event)}>
     <header>
       <a class="brand" href="/"><img src="/icon.svg" alt=""/>"Several Chats at Once"</a>
       <nav>
@@ -24,11 +25,23 @@ pub view Layout(children: view()) {
           <Icon name={icons.chart_no_axes_column}/>"Shift"
         </a>
       </nav>
+      <div class="row">
+        <button
+          class="ghost icon wide-only"
+          aria-label="Shortcuts"
+          data-tip="Shortcuts"
+          data-tip-keys="?"
+          on.click={commands.show_help()}
+        >
+          <Icon name={icons.keyboard}/>
+        </button>
+      </div>
     </header>
     <main>
       if not work.desk.chats.is_empty() { <UpNext/> }
       <div class="screen">children()</div>
     </main>
+    <commands.CommandPanels/>
     <toasts.ToastList/>
     <tooltips.Tooltips/>
     <dialog.ConfirmDialog/>

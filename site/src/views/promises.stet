@@ -16,7 +16,7 @@ const lengths: List<Minutes> = [1, 2, 5, 10]
 
 pub const usual_length: Minutes = 2
 
-pub fn make_promise(chat: Chat, minutes: Minutes) {
+fn make_promise(chat: Chat, minutes: Minutes) {
   clipboard.copy_reply(chat, with_wait(prepared.hold, minutes), :promise(none, minutes))
 }
 

@@ -1,5 +1,5 @@
 .progress { margin: 0 0 0.4rem; color: var(--muted-foreground); font-size: 0.85rem; }
-.steps { margin: 0; padding: 0; outline: none; list-style: none; }
+.steps { margin: 0; padding: 0; list-style: none; }
 .step { display: flex; gap: 0.6rem; margin: 0; }
 .body { flex: 1; min-width: 0; border: 1px solid transparent; border-radius: 12px; }
 

@@ -27,7 +27,7 @@ pub view Steps(chat: Chat) {
         " · {@saved.with_noun("repeat question", "repeat questions")} saved"
       }
     </p>
-    <ol class="steps" aria-label="Steps" tabindex="-1">
+    <ol class="steps" aria-label="Steps">
       for at, entry in @entries key entry.row.key {
         is_open = cursor.open_key == entry.row.key
         is_expanded = is_open or entry.stage == :awaiting

@@ -31,6 +31,7 @@ p span { color: var(--glow); font-variant-numeric: tabular-nums; }
 button { max-width: 40%; border-color: #fff5; background: none; color: #fff; }
 button span { overflow: hidden; text-overflow: ellipsis; white-space: nowrap; }
 button.is-first { background: #fff; color: #1d1a17; }
+kbd { border-color: currentColor; background: none; color: inherit; opacity: 0.7; }
 
 @media (max-width: 600px) {
   .up-next[data-need] .label { display: none; }

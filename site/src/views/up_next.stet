@@ -1,5 +1,4 @@
 // The bar that says who needs the agent next. It's on every screen, and in the tab's title.
-import icons { Icon }
 import router
 import ../rules/queue { Place }
 import ../state/clock
@@ -28,11 +27,11 @@ pub view UpNext() {
         <span>{words.reason(next, clock.now)}</span>
       </p>
       if @elsewhere is some(other) {
-        <button class.is-first={other == next} on.click={go_to(other.chat)}>
+        <button class.is-first={other == next} aria-keyshortcuts="n" on.click={go_to(other.chat)}>
           <span>
             if other == next { "Go to {name_of(other)}" } else { "Then {name_of(other)}" }
           </span>
-          <Icon name={icons.arrow_right}/>
+          <kbd class="wide-only" aria-hidden="true">"N"</kbd>
         </button>
       }
     } else {
