@@ -17,7 +17,7 @@ import ./up_next
 type Action =
   | go_next
   | show_chat(Int)
-  | copy_reply(Text, then: Event)
+  | copy_reply(Text, then: Event?)
   | mark_done(Key)
   | note(Event)
   | focus(Text)

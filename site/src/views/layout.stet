@@ -5,6 +5,7 @@ import widgets/dialog
 import widgets/toasts
 import widgets/tooltips
 import ../state/work
+import ./chime { ChimeSwitch }
 import ./commands
 import ./up_next { UpNext }
 
@@ -26,6 +27,7 @@ pub view Layout(children: view()) {
         </a>
       </nav>
       <div class="row">
+        <ChimeSwitch/>
         <button
           class="ghost icon wide-only"
           aria-label="Shortcuts"
