@@ -32,3 +32,18 @@ test "an address that isn't a screen leads back to the desk" {
   tab.click("Back to the desk")
   expect tab.is_visible("Open chat")
 }
+
+test "every screen fits a phone, and the strip of chats stays in sight" {
+  set_time_limit(120s)
+  tab = open_tab("/")
+  tab.resize(360, 740)
+  expect not tab.overflows_horizontally(css(".screen"))
+  tab.click("Try a practice shift")
+  tab.click("Step: Send it again")
+  expect 0.0 < tab.bounding_box("Chat with Maya").y < 200.0
+  for address in ["/", "/procedures", "/procedures/3", "/shift"] {
+    tab.visit(address)
+    expect not tab.overflows_horizontally(css(".screen"))
+    expect not tab.overflows_horizontally(css("html"))
+  }
+}

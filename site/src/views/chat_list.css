@@ -1,4 +1,4 @@
-.chats { display: grid; gap: 0.75rem; align-content: start; padding: 1rem; }
+.chats { display: grid; grid-template-columns: minmax(0, 1fr); gap: 0.75rem; align-content: start; padding: 1rem; }
 ul { display: grid; gap: 0.6rem; margin: 0; padding: 0; list-style: none; }
 li { min-width: 0; margin: 0; }
 
@@ -41,14 +41,32 @@ li { min-width: 0; margin: 0; }
 .foot strong { color: var(--warning); }
 .dots { display: flex; flex-wrap: wrap; gap: 0.2rem; }
 
+.more { display: flex; flex: 1; flex-wrap: wrap; gap: 0.5rem; align-items: center; justify-content: space-between; }
+.more .new-chat { flex: 1 1 14rem; min-width: 0; max-width: 22rem; }
 .new-chat { display: flex; flex-flow: row; gap: 0.4rem; }
-.new-chat input { flex: 1; min-width: 0; width: 8rem; }
+.new-chat input { flex: 1; min-width: 0; width: 5rem; }
 .new-chat button { flex: none; }
 
+/* Beside a chat tool there's no room for a column, so the chats become a strip along the top. */
 @media (max-width: 1100px) {
-  .chats { gap: 0.5rem; padding: 0.75rem; grid-template-columns: minmax(0, 1fr); }
-  ul { grid-template-columns: repeat(auto-fit, minmax(10.5rem, 1fr)); gap: 0.5rem; }
-  .chat-card { padding: 0.5rem 0.65rem; grid-template-columns: minmax(0, 1fr); }
-  .chat-card > :global(.avatar) { display: none; }
+  .chats { display: flex; flex-wrap: wrap; gap: 0.5rem; align-items: center; padding: 0.6rem 0.75rem; }
+  ul { display: flex; flex: 1 0 100%; gap: 0.4rem; min-width: 0; max-width: 100%; padding: 2px; overflow-x: auto; }
+  li { display: flex; flex: 1 0 5rem; }
+  .chat-card { grid-template-columns: minmax(0, 1fr); align-content: space-between; padding: 0.45rem 0.6rem; }
+  .chat-card > :global(.avatar), .foot { display: none; }
   .reason { font-size: 0.78rem; }
+  .strip { margin-top: 0.25rem; }
+}
+
+/* The strip stays in sight, so that it's always plain whose chat this is. */
+@media (max-width: 800px) {
+  .chats { display: contents; }
+  ul { position: sticky; z-index: 4; top: 0; padding: 0.5rem 0.75rem; background: var(--desk); }
+  .more { padding: 0 0.75rem 0.6rem; }
+}
+
+@media (max-width: 600px) {
+  .chat-card { padding-inline: 0.45rem; }
+  .reason { font-size: 0.7rem; line-height: 1.25; }
+  .next-flag { width: 0.55rem; height: 0.55rem; padding: 0; font-size: 0; }
 }

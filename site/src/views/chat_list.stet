@@ -14,10 +14,12 @@ pub view ChatList() {
     <ul>
       for chat in work.desk.chats { <li><ChatCard chat={chat}/></li> }
     </ul>
-    <NewChat/>
-    if work.desk.chats.any(chat => work.scenes.has(chat.id)) {
-      <button class="ghost small" on.click={work.end_practice()}>"End the practice shift"</button>
-    }
+    <div class="more">
+      <NewChat/>
+      if work.desk.chats.any(chat => work.scenes.has(chat.id)) {
+        <button class="ghost small" on.click={work.end_practice()}>"End practice"</button>
+      }
+    </div>
   </section>
 }
 
@@ -73,7 +75,7 @@ pub view NewChat() {
     <input
       id="new-chat"
       aria-label="New customer's name"
-      placeholder="Customer's name"
+      placeholder="Their name"
       autocomplete="off"
       value={edit @name}
     />

@@ -10,7 +10,7 @@ import ./procedure_picker { ProcedurePicker, ProcedureTiles }
 import ./promises { PromiseMenu, Reminders }
 import ./reply { ClipboardNote, CopyButton, Wording }
 import ./steps { Steps }
-import ./transcript { Transcript }
+import ./transcript { LatestMessage, Transcript }
 
 pub view ChatView(chat: Chat) {
   <div class="chat">
@@ -34,7 +34,12 @@ pub view ChatView(chat: Chat) {
           if chat.next_step() is none { <Closing chat={chat}/> }
         }
       </div>
-      <ClipboardNote chat={chat}/>
+      <div class="notes">
+        if work.scenes.get(chat.id) is some(scene) {
+          <LatestMessage name={chat.name()} scene={scene}/>
+        }
+        <ClipboardNote chat={chat}/>
+      </div>
     </article>
     <aside>
       if work.scenes.get(chat.id) is some(scene) { <Transcript name={chat.name()} scene={scene}/> }

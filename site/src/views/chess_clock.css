@@ -1,6 +1,6 @@
 .chess-clock { display: flex; gap: 3px; padding: 3px; border-radius: 12px; background: var(--secondary); }
 
-button { display: grid; gap: 0; justify-content: start; min-width: 7rem; max-width: 10rem; padding: 0.2rem 0.7rem; border-radius: 9px; color: var(--muted-foreground); text-align: start; transition: background 0.2s; }
+button { display: grid; grid-template-columns: minmax(0, 1fr); gap: 0; justify-content: start; min-width: 7rem; max-width: 8.25rem; padding: 0.2rem 0.7rem; border-radius: 9px; color: var(--muted-foreground); text-align: start; transition: background 0.2s; }
 span { overflow: hidden; font-size: 0.72rem; text-overflow: ellipsis; white-space: nowrap; }
 small { font-size: 0.72rem; }
 time { font-size: 1.15rem; font-weight: 700; line-height: 1.15; }

@@ -6,4 +6,4 @@ ol { margin: 0; padding: 0; list-style: none; }
 li { display: flex; gap: 0.5rem; align-items: center; height: 1.9rem; margin: 0; white-space: nowrap; }
 li > :global(.threads) { --knot: 0.95rem; align-self: stretch; }
 .name, li small { overflow: hidden; text-overflow: ellipsis; }
-li small { color: var(--muted-foreground); font-style: italic; }
+li small { padding-inline-end: 2px; color: var(--muted-foreground); font-style: italic; }

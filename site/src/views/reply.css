@@ -5,7 +5,6 @@
 mark { padding: 0; border-bottom: 2px solid var(--ring); border-radius: 0; background: none; color: inherit; font-weight: 600; }
 .blank { padding: 0 0.35rem; border: 1px dashed var(--input); border-radius: 6px; color: var(--muted-foreground); font-size: 0.9em; }
 
-footer { position: sticky; z-index: 3; bottom: 0; }
 footer p { display: flex; gap: 0.5rem; align-items: center; margin: 0; padding: 0.55rem 1.25rem; font-size: 0.88rem; }
 footer :global(svg) { flex: none; }
 .own span { overflow: hidden; text-overflow: ellipsis; white-space: nowrap; }

@@ -4,7 +4,7 @@
 .body { flex: 1; min-width: 0; border: 1px solid transparent; border-radius: 12px; }
 
 .is-expanded .body { margin-bottom: 0.5rem; border-color: var(--border); }
-#open-step { scroll-margin: 3rem; }
+#open-step { scroll-margin-block: 3rem; }
 #open-step .body { border-color: var(--input); box-shadow: 0 6px 20px -8px #0004; }
 
 .heading {
@@ -28,6 +28,11 @@
 .flags { display: flex; flex: none; gap: 0.5rem; align-items: center; margin-inline-start: auto; }
 .tick { color: var(--success); }
 .shared { color: var(--muted-foreground); font-size: 0.8rem; }
+
+/* The strip of chats and the notes stick to the edges of a narrow window. */
+@media (max-width: 800px) {
+  #open-step { scroll-margin-block: 6rem 8rem; }
+}
 
 @media (max-width: 600px) {
   .shared { display: none; }

@@ -11,7 +11,8 @@
 
 .thread { position: relative; }
 
-.thread::before {
+.from-above::before,
+.goes-on::before {
   content: "";
   position: absolute;
   top: var(--knot);

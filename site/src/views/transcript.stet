@@ -17,3 +17,11 @@ pub view Transcript(name: Str, scene: Scene) {
     </div>
   </section>
 }
+
+// A narrow window has the transcript below the guide, so the customer's last words are repeated.
+pub view LatestMessage(name: Str, scene: Scene) {
+  if scene.messages.last_where(message => message.speaker != :coach) is some(last)
+      and last.speaker == :customer {
+    <div class="latest" aria-hidden="true"><strong>"{name}: "</strong>{last.text}</div>
+  }
+}

@@ -50,6 +50,6 @@ test "a real chat has no made-up customer, and outlasts the practice" {
   expect tab.count(css(".messages")) == 1
   open_chat(tab, "Ola")
   expect tab.count(css(".messages")) == 0
-  tab.click("End the practice shift")
+  tab.click("End practice")
   expect tab.texts(css(".who strong")) == ["Ola"]
 }

@@ -34,7 +34,8 @@ button.is-first { background: #fff; color: #1d1a17; }
 kbd { border-color: currentColor; background: none; color: inherit; opacity: 0.7; }
 
 @media (max-width: 600px) {
-  .up-next[data-need] .label { display: none; }
+  .up-next { gap: 0.6rem; padding-inline: 0.75rem; }
+  .label { width: min-content; line-height: 1.2; }
   p strong { font-size: 1rem; }
-  p span { flex-basis: 100%; font-size: 0.85rem; }
+  p span { flex-basis: 100%; font-size: 0.8rem; }
 }
