@@ -83,6 +83,18 @@ pub fn Chat.apply(edit self, event: Event, now: Time) {
   claim if event is :agent_asked { @turns.party == :customer }
   claim if event is :customer_wrote { @turns.party == :agent }
 
+  // The customer is taken to have written only if she says so, or enters an answer.
+  claim if @last_word == :customer and old @last_word != :customer {
+    event is :customer_wrote | :answer(_, _)
+  }
+
+  // Putting a question hands the turn over.
+  tested claim if event is :carry_out(key) and (old self).entry(key) is some(entry) {
+    if entry.row.step.kind == :ask and entry.is_ready and entry.stage == :to_do {
+      @turns.party == :customer
+    }
+  }
+
   // Nothing that happens turns a wait that's already over into her delay.
   claim @turns.time_of(:agent, now) == (old @turns).time_of(:agent, now)
 

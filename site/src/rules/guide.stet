@@ -55,6 +55,14 @@ pub fn Guide.drop(edit self, id: Int) {
 }
 
 pub fn Guide.rows(self) -> List<Row> {
+  // Every step that's needed has a row, and so does one that was done before it was ruled out.
+  claim every strand in weave.strands(@procedures) {
+    was_done = strand.key is :step(_, _) and @records.has(strand.key)
+    if was_done or not strand.step.is_ruled_out(@answers) {
+      any row in result { row.key == strand.key }
+    }
+  }
+
   // No two rows are questions about the same detail.
   claim every later in 0..result.size {
     every earlier in 0..later {
@@ -173,6 +181,11 @@ pub fn Guide.carry_out(edit self, row: Row) -> Bool {
 // The agent has looked at a reopened step, and what she did is still right.
 pub fn Guide.let_stand(edit self, row: Row) {
   claim every key, record in old @records { key == row.key or @records.get(key) == record }
+  claim every detail in row.step.uses() {
+    if (old @records).has(row.key) and @answers.get(detail) is some(text) {
+      @relied_on(row.key, detail, text)
+    }
+  }
 
   if edit @records.get(row.key) is some(record) { record.used = used_by(row.step, @answers) }
 }
