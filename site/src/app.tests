@@ -1,5 +1,5 @@
 import test_tabs { css, open_tab, wait }
-import ./agent { open_chat, reasons, up_next }
+import ./agent { answer, correct, move_ben, open_chat, reasons, steps, up_next }
 
 with test_tabs
 
@@ -45,5 +45,50 @@ test "every screen fits a phone, and the strip of chats stays in sight" {
     tab.visit(address)
     expect not tab.overflows_horizontally(css(".screen"))
     expect not tab.overflows_horizontally(css("html"))
+  }
+}
+
+test "two tabs share one desk, and each keeps its own place" {
+  first = open_tab("/")
+  move_ben(first)
+  second = open_tab("/")
+  open_chat(second, "Ola")
+  second.click("Return an item")
+  answer(second, "Order number", "B-2002")
+  expect second.has_text(css(".problem"), "Ben's order number")
+
+  second.click("Chat with Ben")
+  correct(second, "address", "9 Kiln Road")
+  expect steps(first, "reopened") == ["Update the address"]
+  second.click("Chat with Ola")
+  expect first.texts(css("h1")) == ["Ben"]
+}
+
+test "a tab that hasn't heard the news can't mark a reply with the old answer as sent" {
+  tab = open_tab("/")
+  move_ben(tab)
+  corrected = (tab.stored(:local, "desk") else "").replace("4 Mill Lane", "9 Kiln Road")
+  tab.store(:local, "desk", corrected, is_heard: false)
+  tab.click("Copy reply")
+  expect steps(tab, "to_do") == ["Confirm the address"]
+  expect tab.is_visible("The last reply you copied is out of date. Don't paste it.")
+}
+
+test "damaged storage is pointed out, and the desk still works" {
+  tab = open_tab("/")
+  tab.store(:local, "desk", `{"desk": 7}`)
+  expect tab.is_visible("The chats that this browser had saved couldn't be read.")
+  open_chat(tab, "Maya")
+  expect reasons(tab) == ["Waiting on you for 0:00"]
+}
+
+test "random clicks, keys and reloads never break the page" {
+  set_time_limit(240s)
+  for address in ["/", "/procedures/3"] {
+    tab = open_tab("/", browser: address)
+    tab.click("Try a practice shift")
+    tab.visit(address)
+    tab.run_random_steps(60)
+    tab.close()
   }
 }

@@ -48,9 +48,8 @@ pub action copy_reply(chat: Chat, wording: Text, then: Event?) {
   @copied = Copied { name: chat.name(), reply, wording }
   work.overhear(chat.id, reply.text())
 
-  // An answer may have been corrected while the browser was asking for permission.
-  if then is some(event) and work.desk.chat(chat.id)?.guide.answers == chat.guide.answers {
-    work.note(chat.id, event)
+  if then is some(event) {
+    work.note_as_seen(chat, event)
     cursor.release()
   }
 }

@@ -15,6 +15,7 @@ live saved = storage.slot("desk", Saved { desk: Desk(), practice: Practice {} })
 live chosen = storage.slot("chosen chat", 0, area: :session)
 
 pub live desk = @saved.value.desk
+pub live is_unreadable = @saved.is_unreadable
 pub live scenes = @saved.value.practice.scenes
 pub live current: Chat? = @desk.chat(@chosen.value) else @desk.chats.first()
 pub live places = queue.queue(@desk.chats, clock.now)
@@ -37,6 +38,15 @@ pub fn apply(id: Int, event: Event) {
 // For every event but an answer, which is the only kind that can be refused.
 pub fn note(id: Int, event: Event) {
   apply(id, event) catch _ { panic("only an answer can clash") }
+}
+
+// For an event that vouches for the answers in `seen`, such as sending a reply. It's dropped if one
+// has been corrected since, in another tab or while the browser was asking for permission to copy.
+pub fn note_as_seen(seen: Chat, event: Event) {
+  now = clock.refresh()
+  @saved.change(it => if it.desk.chat(seen.id)?.guide.answers == seen.guide.answers {
+    it.desk.apply(seen.id, event, now) catch _ { panic("only an answer can clash") }
+  })
 }
 
 // Returns the chat, so that it can be restored. The most pressing of the others takes its place.

@@ -25,7 +25,7 @@ pub view AnswerForm(
     }
 
     work.apply(chat.id, :answer(@detail, text)) catch clash {
-      @problem = "That's {clash.owner}'s {clash.detail}, from another chat, so it wasn't saved."
+      @problem = "That's {clash.owner}'s {clash.detail}, so it wasn't saved. If it belongs here, correct or wrap up that chat first."
       return
     }
 

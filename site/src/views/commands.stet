@@ -130,7 +130,7 @@ action copy_once(chat: Chat, text: Text, then: Event?) {
 action mark_once(chat: Chat, key: Key) {
   skip if running
 
-  work.note(chat.id, :carry_out(key))
+  work.note_as_seen(chat, :carry_out(key))
   cursor.release()
   await sleep(bounce_time)
 }

@@ -41,6 +41,11 @@ pub view Layout(children: view()) {
     </header>
     <main>
       if not work.desk.chats.is_empty() { <UpNext/> }
+      if work.is_unreadable {
+        <p class="alert warning" role="alert">
+          "The chats that this browser had saved couldn't be read."
+        </p>
+      }
       <div class="screen">children()</div>
     </main>
     <commands.CommandPanels/>

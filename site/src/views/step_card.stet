@@ -68,7 +68,11 @@ view Buttons(chat: Chat, entry: Entry) {
   live kind = entry.row.step.kind
   live text = entry.row.step.full_wording()
 
-  if entry.is_actionable() {
+  if entry.stage == :reopened and @kind == :ask {
+    // The question has been put once already, so putting it again is the second choice.
+    <StepButton chat={chat} does={:let_stand(@key)} class="primary">"It still stands"</StepButton>
+    <CopyButton chat={chat} text={@text} then={:carry_out(@key)}>"Ask again"</CopyButton>
+  } else if entry.is_actionable() {
     if @kind.is_sent {
       <CopyButton chat={chat} text={@text} then={:carry_out(@key)} class="primary">
         if @kind == :ask { "Copy question" } else { "Copy reply" }
@@ -95,7 +99,7 @@ view Buttons(chat: Chat, entry: Entry) {
 view StepButton(chat: Chat, does: Event, children: view(), ...button) {
   <button
     on.click={
-      work.note(chat.id, does)
+      work.note_as_seen(chat, does)
       cursor.release()
     }
     ...

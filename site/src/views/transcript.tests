@@ -32,6 +32,9 @@ test "Maya answers, and then corrects her order number" {
   tab.click("Correct order number")
   tab.click("Use 48231")
   expect steps(tab, "reopened") == ["Item", "Email a return label"]
+  tab.click("Ask again")
+  expect tab.copied() == "I have order 48231 open. Which item is this about?"
+  expect steps(tab, "awaiting") == ["Item"]
 }
 
 test "with two tabs open, a customer still answers once" {
