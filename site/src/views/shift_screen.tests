@@ -26,6 +26,7 @@ test "the shift adds up the chats that were wrapped up" {
   tab.click("Shift")
   expect tab.texts(css(".stats dd")) == ["2", "0:55", "1 of 2", "1"]
   expect tab.texts(css("tbody .time")) == ["1:10", "0:09", "0:40", "0:25"]
+  expect tab.texts(css("tbody td:last-child")) == ["0 of 1", "1 of 1"]
   expect tab.has_text(css("tbody"), "Change an address, Reset a password")
 
   tab.click("Start a new shift")
@@ -60,5 +61,14 @@ test "a double click wraps up one chat" {
   tab = open_tab("/")
   for name in ["Ola", "Ben"] { open_chat(tab, name) }
   tab.double_click("Wrap up")
+  expect tab.texts(css("h1")) == ["Ola"]
+}
+
+test "wrapping up brings on the most pressing chat, and not the first" {
+  tab = open_tab("/")
+  open_chat(tab, "Maya")
+  tab.click("Copy greeting")
+  for name in ["Ola", "Ben"] { open_chat(tab, name) }
+  tab.click("Wrap up")
   expect tab.texts(css("h1")) == ["Ola"]
 }

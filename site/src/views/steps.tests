@@ -1,5 +1,5 @@
 import test_tabs { BrowserTab, css, open_tab }
-import ../agent { assign, open_chat, open_maya, steps }
+import ../agent { answer, assign, open_chat, open_maya, steps }
 
 with test_tabs
 
@@ -34,7 +34,30 @@ test "a thread runs from its first step to its last, with a knot at each" {
   expect rows_with(tab, "teal", "goes-on") == [1, 2]
   expect rows_with(tab, "green", "knot") == [1, 4, 5, 6, 7]
   expect rows_with(tab, "green", "from-above") == [2, 3, 4, 5, 6, 7]
-  expect tab.count(css(".tie")) == 1
+}
+
+test "a tie spans just the threads that share the question" {
+  tab = open_tab("/")
+  open_maya(tab)
+  lane = tab.bounding_box(css(".step:first-child [data-color=blue]"))
+  spans = tab.bounding_boxes(css(".tie")).map(tie => {
+    (((tie.x - lane.x) / lane.width).round(), (tie.width / lane.width).round())
+  })
+
+  expect spans == [(0.0, 3.0), (0.0, 2.0), (1.0, 2.0)]
+}
+
+test "each row shows its answer, and whether it's done, asked or ready" {
+  tab = open_tab("/")
+  open_maya(tab)
+  answer(tab, "Order number", "48213")
+  tab.click("Copy question")
+  expect tab.texts(css(".step .answer")) == ["48213"]
+  expect tab.texts(css(".step:has(.threads.is-done) .title")) == ["Order number"]
+  expect tab.texts(css(".step:has(.badge) .title")) == ["Email"]
+  answer(tab, "Email", "maya@example.com")
+  expect tab.texts(css(".step:has(.badge) .title")) == ["Item", "Address"]
+  expect tab.texts(css(".step .badge")) == ["Ready", "Ready"]
 }
 
 test "removing a procedure leaves the questions that the others need" {
