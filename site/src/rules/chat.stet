@@ -44,6 +44,8 @@ pub fn Chat.entry(self, key: Key) -> Entry? { plan(@guide).first_where(it => it.
 
 pub fn Chat.open_promises(self) -> List<Promise> { @promises.filter(promise => promise.is_open()) }
 
+pub fn Chat.steps_reopened(self) -> Int { plan(@guide).count(entry => entry.is_open_again()) }
+
 // When the present silence began, whichever side it's on.
 pub fn Chat.waiting_since(self) -> Time { max(@last_word_at, @turns.since) }
 
@@ -170,11 +172,12 @@ fn Chat.answer(edit self, detail: Detail, text: Str, now: Time) {
   question = @question(detail) else return
   stage = @entry(:question(detail))?.stage
   was_asked_by_hand = @last_word == :agent_asked and question.kind == :ask and stage == :to_do
+  reopened_before = @steps_reopened()
   @guide.answer(question, text)
 
   if stage == :awaiting or was_asked_by_hand {
     if @has_question_out() { @last_word = :agent } else { @hear(now) }
-  } else if plan(@guide).any(entry => entry.is_open_again()) {
+  } else if @steps_reopened() > reopened_before {
     @resume()
   }
 }

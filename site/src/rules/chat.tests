@@ -83,6 +83,11 @@ test "a correction ends a wait by hand only if it makes work" {
   expect chat.turns.party == :customer
   chat.apply(:answer("order", "1002"), 20)
   expect chat.turns.party == :agent
+
+  // A step that was reopened already isn't new work.
+  chat.apply(:agent_asked, 30)
+  chat.apply(:answer("name", "Maya"), 40)
+  expect chat.turns.party == :customer
 }
 
 test "a promise is kept by the next reply about its own procedure" {

@@ -26,7 +26,7 @@ pub view ChatList() {
 view ChatCard(chat: Chat) {
   live place = queue.place_of(chat, clock.now)
   live entries = plan(chat.guide)
-  live reopened = @entries.count(entry => entry.is_open_again())
+  live reopened = chat.steps_reopened()
 
   <button
     class="plain chat-card"
