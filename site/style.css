@@ -39,8 +39,30 @@ time { font-variant-numeric: tabular-nums; }
 
 /* A procedure's title, after a dot of its color. */
 .swatch { display: inline-flex; gap: 0.45rem; align-items: center; }
-.swatch::before { content: ""; flex: none; width: 0.65rem; height: 0.65rem; border-radius: 50%; background: var(--thread); }
+
+.swatch::before {
+  content: "";
+  flex: none;
+  width: 0.65rem;
+  height: 0.65rem;
+  border-radius: 50%;
+  background: var(--thread);
+}
 
 /* A screen that's read from top to bottom. */
-.page { display: grid; gap: 1.5rem; grid-template-columns: minmax(0, 1fr); max-width: 70rem; margin-inline: auto; padding: 1.75rem 1rem 3rem; }
-.page > header { display: flex; flex-wrap: wrap; gap: 0.75rem; align-items: center; justify-content: space-between; }
+.page {
+  display: grid;
+  gap: 1.5rem;
+  grid-template-columns: minmax(0, 1fr);
+  max-width: 70rem;
+  margin-inline: auto;
+  padding: 1.75rem 1rem 3rem;
+}
+
+.page > header {
+  display: flex;
+  flex-wrap: wrap;
+  gap: 0.75rem;
+  align-items: center;
+  justify-content: space-between;
+}

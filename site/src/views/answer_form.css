@@ -6,7 +6,24 @@ input { flex: 1; width: 6rem; min-width: 0; }
 .choices button[aria-pressed="true"] { background: var(--foreground); color: var(--card); }
 .problem { margin: 0; color: var(--destructive); font-size: 0.88rem; }
 
-.hint { display: block; justify-self: start; padding: 0.35rem 0.7rem; border: 1px dashed var(--input); border-radius: 10px; color: var(--muted-foreground); font-size: 0.88rem; text-align: start; overflow-wrap: anywhere; }
+.hint {
+  display: block;
+  justify-self: start;
+  padding: 0.35rem 0.7rem;
+  border: 1px dashed var(--input);
+  border-radius: 10px;
+  color: var(--muted-foreground);
+  font-size: 0.88rem;
+  text-align: start;
+  overflow-wrap: anywhere;
+}
+
 .hint:hover { background: var(--muted); }
 .hint strong { display: inline-block; color: var(--foreground); }
-.hint span { margin-inline-start: 0.6rem; color: var(--primary-text); font-weight: 600; white-space: nowrap; }
+
+.hint span {
+  margin-inline-start: 0.6rem;
+  color: var(--primary-text);
+  font-weight: 600;
+  white-space: nowrap;
+}

@@ -1,4 +1,11 @@
-.chats { display: grid; grid-template-columns: minmax(0, 1fr); gap: 0.75rem; align-content: start; padding: 1rem; }
+.chats {
+  display: grid;
+  grid-template-columns: minmax(0, 1fr);
+  gap: 0.75rem;
+  align-content: start;
+  padding: 1rem;
+}
+
 ul { display: grid; gap: 0.6rem; margin: 0; padding: 0; list-style: none; }
 li { min-width: 0; margin: 0; }
 
@@ -17,7 +24,12 @@ li { min-width: 0; margin: 0; }
 }
 
 .chat-card:hover { border-color: var(--input); }
-.chat-card[aria-current] { border-color: var(--foreground); box-shadow: 0 0 0 1px var(--foreground); }
+
+.chat-card[aria-current] {
+  border-color: var(--foreground);
+  box-shadow: 0 0 0 1px var(--foreground);
+}
+
 .chat-card[data-need="reply"] { --tone: var(--agent-ink); }
 .chat-card[data-need="promise_ahead"] { --tone: var(--promise); }
 .chat-card[data-need="promise_due"] { --tone: var(--destructive); }
@@ -37,11 +49,29 @@ li { min-width: 0; margin: 0; }
 
 .reason { color: var(--tone); font-size: 0.85rem; font-variant-numeric: tabular-nums; }
 .strip { grid-column: 1 / -1; margin-top: 0.5rem; }
-.foot { display: flex; grid-column: 1 / -1; gap: 0.5rem; justify-content: space-between; margin-top: 0.3rem; color: var(--muted-foreground); font-size: 0.78rem; }
+
+.foot {
+  display: flex;
+  grid-column: 1 / -1;
+  gap: 0.5rem;
+  justify-content: space-between;
+  margin-top: 0.3rem;
+  color: var(--muted-foreground);
+  font-size: 0.78rem;
+}
+
 .foot strong { color: var(--warning); }
 .dots { display: flex; flex-wrap: wrap; gap: 0.2rem; }
 
-.more { display: flex; flex: 1; flex-wrap: wrap; gap: 0.5rem; align-items: center; justify-content: space-between; }
+.more {
+  display: flex;
+  flex: 1;
+  flex-wrap: wrap;
+  gap: 0.5rem;
+  align-items: center;
+  justify-content: space-between;
+}
+
 .more .new-chat { flex: 1 1 14rem; min-width: 0; max-width: 22rem; }
 .new-chat { display: flex; flex-flow: row; gap: 0.4rem; }
 .new-chat input { flex: 1; min-width: 0; width: 5rem; }
@@ -49,10 +79,32 @@ li { min-width: 0; margin: 0; }
 
 /* Beside a chat tool there's no room for a column, so the chats become a strip along the top. */
 @media (max-width: 1100px) {
-  .chats { display: flex; flex-wrap: wrap; gap: 0.5rem; align-items: center; padding: 0.6rem 0.75rem; }
-  ul { display: flex; flex: 1 0 100%; gap: 0.4rem; min-width: 0; max-width: 100%; padding: 2px; overflow-x: auto; }
+  .chats {
+    display: flex;
+    flex-wrap: wrap;
+    gap: 0.5rem;
+    align-items: center;
+    padding: 0.6rem 0.75rem;
+  }
+
+  ul {
+    display: flex;
+    flex: 1 0 100%;
+    gap: 0.4rem;
+    min-width: 0;
+    max-width: 100%;
+    padding: 2px;
+    overflow-x: auto;
+  }
+
   li { display: flex; flex: 1 0 5rem; }
-  .chat-card { grid-template-columns: minmax(0, 1fr); align-content: space-between; padding: 0.45rem 0.6rem; }
+
+  .chat-card {
+    grid-template-columns: minmax(0, 1fr);
+    align-content: space-between;
+    padding: 0.45rem 0.6rem;
+  }
+
   .chat-card > :global(.avatar), .foot { display: none; }
   .reason { font-size: 0.78rem; }
   .strip { margin-top: 0.25rem; }

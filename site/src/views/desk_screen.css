@@ -1,4 +1,10 @@
-.desk { display: grid; grid-template-columns: clamp(15.5rem, 21vw, 18.5rem) minmax(0, 1fr); height: 100%; background: var(--desk); }
+.desk {
+  display: grid;
+  grid-template-columns: clamp(15.5rem, 21vw, 18.5rem) minmax(0, 1fr);
+  height: 100%;
+  background: var(--desk);
+}
+
 .desk > :global(*) { min-height: 0; overflow-y: auto; }
 
 @media (max-width: 1100px) {

@@ -18,6 +18,14 @@ p { display: grid; flex: 1 1 9rem; margin: 0; line-height: 1.3; overflow-wrap: a
 strong { color: var(--tone); font-size: 1.05rem; font-variant-numeric: tabular-nums; }
 small { color: var(--muted-foreground); }
 
-.reminder > svg { width: 2.25rem; height: 2.25rem; rotate: -90deg; fill: none; stroke: var(--tone); stroke-width: 5; }
+.reminder > svg {
+  width: 2.25rem;
+  height: 2.25rem;
+  rotate: -90deg;
+  fill: none;
+  stroke: var(--tone);
+  stroke-width: 5;
+}
+
 .track { opacity: 0.2; }
 .left { transition: stroke-dasharray 1s linear; }

@@ -21,7 +21,10 @@
 .step:not(.is-expanded) .heading:hover { background: var(--muted); }
 .title { font-weight: 600; }
 .step[data-stage="done"] .title,
-.step[data-stage="to_do"]:not(.is-ready) .title { color: var(--muted-foreground); font-weight: 400; }
+.step[data-stage="to_do"]:not(.is-ready) .title {
+  color: var(--muted-foreground);
+  font-weight: 400;
+}
 
 .answer { flex: 1; min-width: 0; overflow: hidden; text-overflow: ellipsis; white-space: nowrap; }
 .condition { color: var(--muted-foreground); font-size: 0.85rem; font-style: italic; }

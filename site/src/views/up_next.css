@@ -24,8 +24,24 @@
   text-transform: uppercase;
 }
 
-p { display: flex; flex: 1; flex-wrap: wrap; column-gap: 0.75rem; align-items: baseline; min-width: 0; margin: 0; }
-p strong { max-width: 100%; overflow: hidden; font-size: 1.25rem; text-overflow: ellipsis; white-space: nowrap; }
+p {
+  display: flex;
+  flex: 1;
+  flex-wrap: wrap;
+  column-gap: 0.75rem;
+  align-items: baseline;
+  min-width: 0;
+  margin: 0;
+}
+
+p strong {
+  max-width: 100%;
+  overflow: hidden;
+  font-size: 1.25rem;
+  text-overflow: ellipsis;
+  white-space: nowrap;
+}
+
 p span { color: var(--glow); font-variant-numeric: tabular-nums; }
 
 button { max-width: 40%; border-color: #fff5; background: none; color: #fff; }
