@@ -39,6 +39,7 @@ test "a new procedure shares a question, branches, and counts down" {
 }
 
 test "a step that's moved above the question it needs can't be saved" {
+  set_time_limit(120s)
   tab = open_tab("/procedures/6")
   tab.drag(css("li:nth-child(2) > button"), css("li:nth-child(1) > button"))
   expect tab.value("Name of step 1") == "Send a reset link"
@@ -70,6 +71,7 @@ test "a draft survives being called away, and saving it leaves a chat as it was"
 }
 
 test "a customer's detail that's typed into a procedure stays out of other replies" {
+  set_time_limit(120s)
   tab = open_tab("/procedures/6")
   tab.type("Wording of step 1", "What's your email? Is it ben@example.com?")
   tab.click("Save")

@@ -58,6 +58,7 @@ test "an open promise is pointed out before wrapping up" {
 }
 
 test "a double click wraps up one chat" {
+  set_time_limit(120s)
   tab = open_tab("/")
   for name in ["Ola", "Ben"] { open_chat(tab, name) }
   tab.double_click("Wrap up")

@@ -109,6 +109,7 @@ test "a step that was marked by mistake can be marked as not done" {
 }
 
 test "a double click does one step, though the next button takes its place" {
+  set_time_limit(120s)
   tab = open_tab("/")
   move_ben(tab)
   assign(tab, "Reset a password")

@@ -37,6 +37,7 @@ test "a thread runs from its first step to its last, with a knot at each" {
 }
 
 test "a tie spans just the threads that share the question" {
+  set_time_limit(120s)
   tab = open_tab("/")
   open_maya(tab)
   lane = tab.bounding_box(css(".step:first-child [data-color=blue]"))

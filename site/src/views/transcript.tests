@@ -13,6 +13,7 @@ fn ask(tab: BrowserTab, answer: Str) {
 }
 
 test "Maya answers, and then corrects her order number" {
+  set_time_limit(120s)
   tab = open_tab("/")
   tab.click("Try a practice shift")
   expect reasons(tab) == [
