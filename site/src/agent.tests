@@ -55,3 +55,10 @@ pub fn promise(tab: BrowserTab, length: Str) {
   tab.click(role(:button, "Promise"))
   tab.click("Copy “back in {length}”")
 }
+
+pub fn write_step(tab: BrowserTab, purpose: Str, number: Int, name: Str, wording: Str) {
+  tab.click("Add a step")
+  tab.click(role(:menuitem, purpose))
+  tab.type("Name of step {number}", name)
+  tab.type("Wording of step {number}", wording)
+}

@@ -1,14 +1,7 @@
-import test_tabs { BrowserTab, css, open_tab, role, wait }
-import ../agent { answer, assign, move_ben, open_chat, open_step, steps }
+import test_tabs { css, open_tab, role, wait }
+import ../agent { answer, assign, move_ben, open_chat, open_step, steps, write_step }
 
 with test_tabs
-
-fn write_step(tab: BrowserTab, purpose: Str, number: Int, name: Str, wording: Str) {
-  tab.click("Add a step")
-  tab.click(role(:menuitem, purpose))
-  tab.type("Name of step {number}", name)
-  tab.type("Wording of step {number}", wording)
-}
 
 test "a new procedure shares a question, branches, and counts down" {
   set_time_limit(120s)
