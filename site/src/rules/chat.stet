@@ -70,6 +70,20 @@ fn Chat.is_promised(self, row: Row) -> Bool {
   @open_promises().any(promise => promise.topic is some(topic) and @topics(row).has(topic))
 }
 
+pub spec fn Chat.customer_wrote_last(self) -> Bool { @last_word == :customer }
+
+pub spec fn Chat.has_work(self) -> Bool {
+  any entry in plan(@guide) { entry.is_actionable() }
+}
+
+// Whether the event answers a question that the agent has put, from the guide or in her own words.
+pub spec fn Chat.is_answered_by(self, event: Event) -> Bool {
+  event is :answer(detail, _)
+    and @entry(:question(detail)) is some(entry)
+    and (@guide.is_unanswered(:question(detail))
+      or (@last_word == :agent_asked and entry.row.step.kind == :ask and entry.stage == :to_do))
+}
+
 // Every change to a chat comes through here. An event that no longer makes sense, as when another
 // tab has got there first, does nothing.
 pub fn Chat.apply(edit self, event: Event, now: Time) {
@@ -85,9 +99,22 @@ pub fn Chat.apply(edit self, event: Event, now: Time) {
   claim if event is :agent_asked { @turns.party == :customer }
   claim if event is :customer_wrote { @turns.party == :agent }
 
-  // The customer is taken to have written only if she says so, or enters an answer.
-  claim if @last_word == :customer and old @last_word != :customer {
-    event is :customer_wrote | :answer(_, _)
+  // The customer is taken to have written exactly when she says so, or enters the answer to a
+  // question that she has put. That stands until she writes back.
+  spec is_heard = event is :customer_wrote or (old self).is_answered_by(event)
+  claim if is_heard { @customer_wrote_last() }
+  claim if @customer_wrote_last() { is_heard or (old self).customer_wrote_last() }
+  claim if (old self).customer_wrote_last() and not @customer_wrote_last() {
+    event is :carry_out(_) | :promise(_, _) | :check_back(_) | :agent_asked
+  }
+
+  // A customer who wrote last is never waited for while there's something to do for them.
+  claim if @customer_wrote_last() and @has_work() { @turns.party == :agent }
+
+  // An answer begins a new wait, unless the customer was waiting already and still is.
+  claim if (old self).is_answered_by(event) and now >= old @waiting_since() {
+    is_same_wait = old @turns.party == :agent and @turns.party == :agent
+    @waiting_since() == if is_same_wait { old @waiting_since() } else { now }
   }
 
   // Putting a question hands the turn over.

@@ -87,9 +87,16 @@ fn Guide.is_stale(self, key: Key) -> Bool {
     and record.used.any((detail, text) => @answers.get(detail) != text)
 }
 
+// Whether a question has been put and not answered since, even if a correction has reopened it.
+pub fn Guide.is_unanswered(self, key: Key) -> Bool {
+  @records.get(key) is some(record) and record.is_awaiting
+}
+
 pub fn Guide.stage(self, row: Row) -> Stage {
   claim if @is_stale(row.key) { result is :reopened | :obsolete } else { result != :reopened }
   claim (result == :to_do) == not @records.has(row.key)
+  claim if result == :awaiting { @is_unanswered(row.key) }
+  claim if result is :to_do | :done { not @is_unanswered(row.key) }
 
   record = @records.get(row.key) else return :to_do
   if row.step.is_ruled_out(@answers) { return :obsolete }

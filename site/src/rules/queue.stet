@@ -1,5 +1,5 @@
 // Says who needs the agent next.
-import ./chat { Chat }
+import ./chat { Chat, Event }
 import ./turns { Time }
 
 // A promise goes to the front this many seconds before it's due, so that there's time to keep it.
@@ -24,6 +24,12 @@ pub fn place_of(chat: Chat, now: Time) -> Place {
 
   claim if result.need is :promise_due | :promise_ahead {
     any promise in chat.promises { promise.kept is none and promise.due == result.time }
+  }
+
+  // A customer who is waiting for a reply takes their place by how long they've waited, promise or
+  // no.
+  claim if chat.customer_wrote_last() and chat.turns.party == :agent {
+    result.need == :promise_due or (result.need == :reply and result.time == chat.waiting_since())
   }
 
   claim (result.need is :nudge | :nothing)
@@ -87,4 +93,21 @@ pub fn up_next(chats: [Chat], now: Time) -> Place? {
 
   first = try queue(chats, now).first()
   if first.need == :nothing { none } else { first }
+}
+
+fn after(before: Chat, event: Event, now: Time) -> Chat {
+  var chat = before
+  chat.apply(event, now)
+  chat
+}
+
+// From end to end: whatever happens in a chat, if it leaves the customer with the last word and the
+// agent with a step to do, she isn't told that all is clear.
+pub proof fn nobody_is_forgotten(chats: [Chat], before: Chat, event: Event, at: Time, now: Time) {
+  spec chat = after(before, event, at)
+
+  require chats.has(chat) and chat.has_work()
+  require before.is_answered_by(event) or chat.customer_wrote_last()
+
+  claim up_next(chats, now) is some(next) and next.need is not (:nudge | :nothing)
 }

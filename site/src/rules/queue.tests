@@ -1,4 +1,6 @@
-import ./chat { Event }
+import ./plan { Entry, plan }
+import ./procedure { Procedure, Step }
+import ./samples { parcel, returns }
 
 fn chat_after(id: Int, events: [(Event, Time)]) -> Chat {
   var chat = Chat(id, "Someone", 0)
@@ -39,4 +41,135 @@ test "nobody is next until a quiet customer needs a nudge" {
 test "a promise that has been kept no longer counts" {
   chat = chat_after(1, [(:promise(none, 1), 0), (:check_back(none), 30), (:agent_asked, 31)])
   expect up_next([chat], 100) is none
+}
+
+const gift = Procedure {
+  ..parcel,
+  id: 3,
+  title: "Gift",
+  steps: [
+    Step { id: 1, kind: :ask, title: "Message", wording: "What should it say?" },
+    Step { id: 2, kind: :task, title: "Print", wording: "Print [message]." },
+  ],
+}
+
+const survey = Procedure {
+  ..parcel,
+  id: 4,
+  title: "Survey",
+  steps: [Step { id: 1, kind: :ask, title: "Rating", wording: "How was it, [name]?" }],
+}
+
+const offered: List<Procedure> = [returns, gift, survey, parcel]
+
+type Move =
+  | work
+  | answer_question
+  | enter_detail
+  | undo
+  | toggle_procedure
+  | press_agent
+  | press_customer
+  | promise
+  | check_back
+
+fn buttons(entry: Entry) -> List<Event> {
+  key = entry.row.key
+  match entry.stage {
+    :obsolete => [:take_back(key)]
+    :reopened => [:let_stand(key), :carry_out(key)]
+    else => [:carry_out(key)]
+  }
+}
+
+fn answers(detail: Text) -> List<Event> { [:answer(detail, "Refund"), :answer(detail, "Exchange")] }
+
+// What the agent could do on the page for this move. `put` has the questions that she has put.
+fn choices(chat: Chat, move: Move, put: Set<Text>) -> List<Event> {
+  entries = plan(chat.guide)
+  questions = entries.map(it => it.row.step).filter(it => it.kind.is_question)
+  details = questions.map(it => it.detail())
+  match move {
+    :work => entries.filter(it => it.is_actionable()).flat_map(buttons)
+    :answer_question => details.filter(it => put.has(it)).map(it => Event.answer(it, "Refund"))
+    :enter_detail => (details + ["name"]).flat_map(answers)
+    :undo => entries.filter(it => it.stage == :done).map(it => Event.take_back(it.row.key))
+    :toggle_procedure =>
+      offered.map(it => if chat.guide.has(it.id) { Event.drop(it.id) } else { :assign(it) })
+    :press_agent => [:customer_wrote]
+    :press_customer => [:agent_asked]
+    :promise => [:promise(none, 5)]
+    :check_back => [:check_back(none)]
+  }
+}
+
+// What last happened in the conversation itself, as the test keeps track of it.
+type Latest = message | answer | reply | own_question
+
+test "whatever the agent does, the right side is waiting" (moves: List<(Move, u8, u8)>) {
+  var chat = chat_after(1, [
+    (:assign(returns), 0),
+    (:assign(gift), 0),
+    (:assign(survey), 0),
+    (:answer("order", "1001"), 0),
+  ])
+
+  var put = Set.of<Text>(["remedy", "message", "rating"]), latest = Latest.reply, now = 0
+  var last_answer: Int? = none
+  for detail in put { chat.apply(:carry_out(:question(detail)), 0) }
+
+  for (move, pick, seconds) in moves {
+    events = choices(chat, move, put)
+    if events.is_empty() { continue }
+    event = events[pick % events.size]
+    now += seconds
+    before = copy chat
+    chat.apply(event, now)
+
+    var is_answer = false
+    match event {
+      :customer_wrote => latest = :message
+      :agent_asked => latest = :own_question
+      :promise(_, _) => latest = :reply
+      :check_back(_) => if latest != :own_question { latest = :reply }
+      :assign(_) => if latest == :own_question { latest = :reply }
+      :carry_out(key) => if before.entry(key)?.row.step is some(step) and step.kind.is_sent {
+        latest = :reply
+        if step.kind == :ask { put.add(step.detail()) }
+      }
+      :answer(detail, _) => {
+        is_first = before.question(detail)?.kind == :ask and not before.guide.answers.has(detail)
+        is_answer = put.has(detail) or (is_first and latest == :own_question)
+        put.swap_remove(detail)
+        if is_answer {
+          (latest, last_answer) = (:answer, now)
+        } else if latest == :own_question and chat.steps_reopened() > before.steps_reopened() {
+          latest = :reply
+        }
+      }
+      else => {}
+    }
+
+    can_work = plan(chat.guide).any(entry => entry.is_actionable())
+    is_asking = plan(chat.guide).any(entry => entry.stage == :awaiting)
+    is_owed = latest == :message or (latest == :answer and (can_work or not is_asking))
+    is_theirs = not is_owed and (is_asking or latest == :own_question)
+    expect chat.turns.time_of(:agent, now + 60) - before.turns.time_of(:agent, now)
+      == if is_theirs { 0 } else { 60 }
+
+    place = place_of(chat, now)
+    if is_owed {
+      expect up_next([chat], now)?.need is some(:reply | :promise_due)
+    }
+
+    if is_theirs { expect place.need != :reply }
+    if is_answer and place.need is :reply | :nothing {
+      was_waiting = before.turns.party == :agent
+      expect place.time == if is_owed and was_waiting { before.waiting_since() } else { now }
+    }
+
+    if last_answer is some(time) and now < time + 180 {
+      expect place_of(chat, time + 179).need != :nudge
+    }
+  }
 }
