@@ -1,5 +1,5 @@
 import test_tabs { css, open_tab, wait }
-import ./agent { answer, correct, move_ben, open_chat, reasons, steps, up_next }
+import ./agent { answer, clocks, correct, move_ben, open_chat, reasons, steps, up_next }
 
 with test_tabs
 
@@ -72,6 +72,19 @@ test "a tab that hasn't heard the news can't mark a reply with the old answer as
   tab.click("Copy reply")
   expect steps(tab, "to_do") == ["Confirm the address"]
   expect tab.is_visible("The last reply you copied is out of date. Don't paste it.")
+}
+
+// The first version of the page saved this, five seconds after the tests' clock starts.
+const early_desk: [u8] = embed "golden/early_desk.json"
+
+test "a chat that an earlier version saved still opens, and goes on" {
+  tab = open_tab("/")
+  tab.store(:local, "desk", early_desk.utf8_lossy())
+  wait(65s)
+  expect reasons(tab) == ["Their turn for 1:00"] and clocks(tab) == ["0:05", "1:00"]
+  answer(tab, "Email", "ola@example.com")
+  wait(10s)
+  expect up_next(tab) == "Ola Waiting on you for 0:10" and clocks(tab) == ["0:15", "1:00"]
 }
 
 test "damaged storage is pointed out, and the desk still works" {

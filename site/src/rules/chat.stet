@@ -8,8 +8,9 @@ import ./turns { Party, Time, Turns }
 import ./weave { Key, Row }
 import ./wording { Detail }
 
-// Who wrote last. `agent_asked` is for a question that isn't one of the guide's.
-pub type LastWord = customer | agent | agent_asked
+// Who wrote last. `customer_answered` is for the answer to a question, and `customer` for anything
+// else that they wrote. `agent_asked` is for a question that isn't one of the guide's.
+pub type LastWord = customer | customer_answered | agent | agent_asked
 
 pub type Event =
   | assign(Procedure)
@@ -49,6 +50,11 @@ pub fn Chat.steps_reopened(self) -> Int { plan(@guide).count(entry => entry.is_o
 // When the present silence began, whichever side it's on.
 pub fn Chat.waiting_since(self) -> Time { max(@last_word_at, @turns.since) }
 
+// Whether the customer wrote last, and it's for the agent to go on.
+pub fn Chat.is_owed_reply(self) -> Bool {
+  @last_word == :customer or (@last_word == :customer_answered and @turns.party == :agent)
+}
+
 // The question about `detail`, whether it's in the guide now or was answered earlier.
 pub fn Chat.question(self, detail: Detail) -> Step? {
   if @entry(:question(detail)) is some(entry) { return entry.row.step }
@@ -70,7 +76,11 @@ fn Chat.is_promised(self, row: Row) -> Bool {
   @open_promises().any(promise => promise.topic is some(topic) and @topics(row).has(topic))
 }
 
-pub spec fn Chat.customer_wrote_last(self) -> Bool { @last_word == :customer }
+pub spec fn Chat.customer_wrote_last(self) -> Bool { @last_word is :customer | :customer_answered }
+
+spec fn Chat.is_asking(self) -> Bool {
+  any row in @guide.rows() { @guide.stage(row) == :awaiting }
+}
 
 pub spec fn Chat.has_work(self) -> Bool {
   any entry in plan(@guide) { entry.is_actionable() }
@@ -89,11 +99,13 @@ pub spec fn Chat.is_answered_by(self, event: Event) -> Bool {
 pub fn Chat.apply(edit self, event: Event, now: Time) {
   claim @id == old @id
 
-  // While she's waiting for an answer it's the customer's clock that runs, whatever else she does.
+  // While she's waiting for an answer it's the customer's clock that runs, whatever else she does,
+  // unless they've answered another question and there's a step that she can do.
   claim (@turns.party == :customer) == match @last_word {
     :customer => false
+    :customer_answered => @is_asking() and not @has_work()
     :agent_asked => true
-    :agent => any row in @guide.rows() { @guide.stage(row) == :awaiting }
+    :agent => @is_asking()
   }
 
   claim if event is :agent_asked { @turns.party == :customer }
@@ -133,9 +145,12 @@ pub fn Chat.apply(edit self, event: Event, now: Time) {
 
 fn Chat.has_question_out(self) -> Bool { @guide.rows().any(row => @guide.stage(row) == :awaiting) }
 
+fn Chat.can_go_on(self) -> Bool { plan(@guide).any(entry => entry.is_actionable()) }
+
 fn Chat.whose_turn(self) -> Party {
   match @last_word {
     :customer => :agent
+    :customer_answered => if @has_question_out() and not @can_go_on() { :customer } else { :agent }
     :agent_asked => :customer
     :agent => if @has_question_out() { :customer } else { :agent }
   }
@@ -174,7 +189,12 @@ fn Chat.speak(edit self, word: LastWord, now: Time) { (@last_word, @last_word_at
 
 // A customer who writes twice has been waiting since the first time.
 fn Chat.hear(edit self, now: Time) {
-  if @last_word != :customer { @speak(:customer, now) }
+  @speak(:customer, if @is_owed_reply() { @last_word_at } else { now })
+}
+
+// An answer doesn't restart the wait of a customer who was waiting for the agent already.
+fn Chat.hear_answer(edit self, now: Time) {
+  @speak(:customer_answered, if @turns.party == :agent { @last_word_at } else { now })
 }
 
 // There's new work, so a question such as "Anything else?" has had its answer.
@@ -198,12 +218,13 @@ fn Chat.carry_out(edit self, key: Key, now: Time) {
 fn Chat.answer(edit self, detail: Detail, text: Str, now: Time) {
   question = @question(detail) else return
   stage = @entry(:question(detail))?.stage
+  was_put = stage is not none and @guide.is_unanswered(:question(detail))
   was_asked_by_hand = @last_word == :agent_asked and question.kind == :ask and stage == :to_do
   reopened_before = @steps_reopened()
   @guide.answer(question, text)
 
-  if stage == :awaiting or was_asked_by_hand {
-    if @has_question_out() { @last_word = :agent } else { @hear(now) }
+  if was_put or was_asked_by_hand {
+    @hear_answer(now)
   } else if @steps_reopened() > reopened_before {
     @resume()
   }

@@ -55,15 +55,49 @@ test "the wait for an answer is the customer's, even if the agent works meanwhil
   expect chat.times(305) == (15, 290)
 }
 
-test "with two questions out, one answer leaves the turn with the customer" {
-  email = Step { id: 1, kind: :ask, title: "Email", wording: "" }
+const email = Procedure {
+  ..parcel,
+  id: 3,
+  steps: [Step { id: 1, kind: :ask, title: "Email", wording: "" }],
+}
+
+// Remedy and Email are both out.
+fn asked_twice() -> Chat {
   var chat = started()
-  chat.apply(:assign(Procedure { ..parcel, id: 3, steps: [email] }), 0)
-  chat.apply(:carry_out(:question("remedy")), 0)
-  chat.apply(:carry_out(:question("email")), 0)
+  chat.apply(:assign(email), 0)
+  for detail in ["remedy", "email"] { chat.apply(:carry_out(:question(detail)), 0) }
+  chat
+}
+
+test "with two questions out, the first answer begins the wait if there's a step to do" {
+  var chat = asked_twice()
   chat.apply(:answer("email", "maya@example.com"), 30)
   chat.apply(:answer("remedy", "Refund"), 50)
-  expect chat.times(60) == (10, 50)
+  expect chat.times(60) == (30, 30) and chat.waiting_since() == 30
+}
+
+test "with two questions out and no step to do, one answer leaves the turn with the customer" {
+  var chat = asked_twice()
+  chat.apply(:drop(parcel.id), 0)
+  chat.apply(:answer("email", "maya@example.com"), 30)
+  chat.apply(:answer("remedy", "Refund"), 50)
+  expect chat.times(60) == (10, 50) and chat.waiting_since() == 50
+}
+
+test "a customer who answered last is waiting again as soon as there's a step to do" {
+  var chat = asked_twice()
+  chat.apply(:drop(parcel.id), 0)
+  chat.apply(:answer("email", "maya@example.com"), 30)
+  chat.apply(:assign(parcel), 50)
+  expect chat.times(60) == (10, 50) and chat.waiting_since() == 50
+}
+
+test "a press after an answer keeps the wait, and the turn even with no step to do" {
+  var chat = asked_twice()
+  chat.apply(:answer("email", "maya@example.com"), 30)
+  chat.apply(:customer_wrote, 40)
+  chat.apply(:drop(parcel.id), 50)
+  expect chat.times(60) == (30, 30) and chat.waiting_since() == 30
 }
 
 test "a customer who writes twice has waited since the first time" {

@@ -37,7 +37,7 @@ pub fn place_of(chat: Chat, now: Time) -> Place {
       and chat.last_word != :customer
       and chat.promises.all(promise => promise.kept is not none))
 
-  (id, since, has_written) = (chat.id, chat.waiting_since(), chat.last_word == :customer)
+  (id, since, has_written) = (chat.id, chat.waiting_since(), chat.is_owed_reply())
   if chat.open_promises().min_by(promise => promise.due) is some(soonest) {
     if soonest.due <= now + warning_time {
       return Place { chat: id, need: :promise_due, time: soonest.due }
