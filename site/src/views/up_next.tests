@@ -140,3 +140,18 @@ test "an answer counts even if a correction reopened its question while it was o
   wait(10s)
   expect up_next(tab) == "Maya Waiting on you for 0:10" and clocks(tab) == ["0:10", "2:50"]
 }
+
+test "an answer that wasn't asked for leaves the turn alone, but its customer isn't quiet" {
+  tab = open_tab("/")
+  open_maya(tab)
+  tab.click("Copy question")
+  wait(170s)
+  tab.click("Step: Email")
+  answer(tab, "Email", "maya@example.com")
+  wait(10s)
+  expect reasons(tab) == ["Their turn for 3:00"] and clocks(tab) == ["0:00", "3:00"]
+  wait(169s)
+  expect not tab.screen().lower_ascii().contains("quiet")
+  wait(1s)
+  expect reasons(tab) == ["Quiet for 3:00"] and tab.is_visible("Maya has gone quiet.")
+}
