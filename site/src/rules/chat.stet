@@ -94,6 +94,14 @@ pub spec fn Chat.is_answered_by(self, event: Event) -> Bool {
       or (@last_word == :agent_asked and entry.row.step.kind == :ask and entry.stage == :to_do))
 }
 
+// Whether the event is the customer's first answer to a question, which may not have been put yet.
+pub spec fn Chat.is_first_told_by(self, event: Event) -> Bool {
+  event is :answer(detail, _)
+    and @entry(:question(detail)) is some(entry)
+    and entry.row.step.kind == :ask
+    and entry.stage == :to_do
+}
+
 // Every change to a chat comes through here. An event that no longer makes sense, as when another
 // tab has got there first, does nothing.
 pub fn Chat.apply(edit self, event: Event, now: Time) {

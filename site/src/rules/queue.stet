@@ -111,3 +111,10 @@ pub proof fn nobody_is_forgotten(chats: [Chat], before: Chat, event: Event, at: 
 
   claim up_next(chats, now) is some(next) and next.need is not (:nudge | :nothing)
 }
+
+// Nobody is called quiet within three minutes of an answer that they gave, asked for or not.
+pub proof fn an_answer_ends_the_quiet(before: Chat, event: Event, at: Time, now: Time) {
+  require before.is_answered_by(event) or before.is_first_told_by(event)
+  require now < at + 180
+  claim place_of(after(before, event, at), now).need != :nudge
+}

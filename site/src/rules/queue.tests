@@ -50,6 +50,7 @@ const gift = Procedure {
   steps: [
     Step { id: 1, kind: :ask, title: "Message", wording: "What should it say?" },
     Step { id: 2, kind: :task, title: "Print", wording: "Print [message]." },
+    Step { id: 3, kind: :ask, title: "Paper", wording: "Which paper?" },
   ],
 }
 
@@ -141,8 +142,9 @@ test "whatever the agent does, the right side is waiting" (moves: List<(Move, u8
         is_first = before.question(detail)?.kind == :ask and not before.guide.answers.has(detail)
         is_answer = put.has(detail) or (is_first and latest == :own_question)
         put.swap_remove(detail)
+        if is_answer or is_first { last_answer = now }
         if is_answer {
-          (latest, last_answer) = (:answer, now)
+          latest = :answer
         } else if latest == :own_question and chat.steps_reopened() > before.steps_reopened() {
           latest = :reply
         }
