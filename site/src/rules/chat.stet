@@ -31,6 +31,8 @@ pub type Chat {
   pub readonly promises: List<Promise> = [],
   pub readonly last_word: LastWord = :customer,
   last_word_at: Time,
+  // When the customer last gave an answer, whether or not its question had been put.
+  pub readonly last_answer_at: Time = 0,
 }
 
 pub Chat is Json
@@ -47,8 +49,11 @@ pub fn Chat.open_promises(self) -> List<Promise> { @promises.filter(promise => p
 
 pub fn Chat.steps_reopened(self) -> Int { plan(@guide).count(entry => entry.is_open_again()) }
 
-// When the present silence began, whichever side it's on.
+// When the present wait began, whichever side it's on.
 pub fn Chat.waiting_since(self) -> Time { max(@last_word_at, @turns.since) }
+
+// An answer that wasn't asked for doesn't end the wait, but it shows that the customer is there.
+pub fn Chat.quiet_since(self) -> Time { max(@waiting_since(), @last_answer_at) }
 
 // Whether the customer wrote last, and it's for the agent to go on.
 pub fn Chat.is_owed_reply(self) -> Bool {
@@ -136,6 +141,10 @@ pub fn Chat.apply(edit self, event: Event, now: Time) {
     is_same_wait = old @turns.party == :agent and @turns.party == :agent
     @waiting_since() == if is_same_wait { old @waiting_since() } else { now }
   }
+
+  // Each answer that the customer gives is noted, and nothing else disturbs that.
+  spec is_told = (old self).is_answered_by(event) or (old self).is_first_told_by(event)
+  claim @last_answer_at == if is_told { now } else { old @last_answer_at }
 
   // Putting a question hands the turn over.
   tested claim if event is :carry_out(key) and (old self).entry(key) is some(entry) {
@@ -227,10 +236,12 @@ fn Chat.answer(edit self, detail: Detail, text: Str, now: Time) {
   question = @question(detail) else return
   stage = @entry(:question(detail))?.stage
   was_put = stage is not none and @guide.is_unanswered(:question(detail))
-  was_asked_by_hand = @last_word == :agent_asked and question.kind == :ask and stage == :to_do
+  is_first_answer = question.kind == :ask and stage == :to_do
+  was_asked_by_hand = is_first_answer and @last_word == :agent_asked
   reopened_before = @steps_reopened()
   @guide.answer(question, text)
 
+  if was_put or is_first_answer { @last_answer_at = now }
   if was_put or was_asked_by_hand {
     @hear_answer(now)
   } else if @steps_reopened() > reopened_before {

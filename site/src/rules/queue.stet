@@ -11,7 +11,8 @@ pub const quiet_time = 180
 // The most pressing comes first.
 pub type Need = promise_due | reply | promise_ahead | nudge | nothing
 
-// `time` is when the promise is due, or else when the wait began. Earlier is more pressing.
+// `time` is when the promise is due, or else when the wait or the quiet began. Earlier is more
+// pressing.
 pub data Place { key chat: Int, need: Need, time: Time }
 
 pub fn place_of(chat: Chat, now: Time) -> Place {
@@ -32,6 +33,7 @@ pub fn place_of(chat: Chat, now: Time) -> Place {
     result.need == :promise_due or (result.need == :reply and result.time == chat.waiting_since())
   }
 
+  claim if result.need == :nudge { now >= chat.last_answer_at + 180 }
   claim (result.need is :nudge | :nothing)
     == (chat.turns.party == :customer
       and chat.last_word != :customer
@@ -53,7 +55,11 @@ pub fn place_of(chat: Chat, now: Time) -> Place {
     return Place { chat: id, need: :reply, time: since }
   }
 
-  Place { chat: id, need: if now - since >= quiet_time { :nudge } else { :nothing }, time: since }
+  if now - chat.quiet_since() >= quiet_time {
+    return Place { chat: id, need: :nudge, time: chat.quiet_since() }
+  }
+
+  Place { chat: id, need: :nothing, time: since }
 }
 
 // A tie goes to the chat that was opened first.
@@ -116,5 +122,5 @@ pub proof fn nobody_is_forgotten(chats: [Chat], before: Chat, event: Event, at: 
 pub proof fn an_answer_ends_the_quiet(before: Chat, event: Event, at: Time, now: Time) {
   require before.is_answered_by(event) or before.is_first_told_by(event)
   require now < at + 180
-  claim place_of(after(before, event, at), now).need != :nudge
+  claim if after(before, event, at) returns chat { place_of(chat, now).need != :nudge }
 }

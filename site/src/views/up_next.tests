@@ -41,6 +41,7 @@ fn ask_ola(has_task: Bool) -> BrowserTab {
 }
 
 test "a customer who answers one of two questions is waiting, and not quiet" {
+  set_time_limit(120s)
   tab = ask_maya()
   wait(170s)
   answer(tab, "Item", "linen jacket")
@@ -53,6 +54,7 @@ test "a customer who answers one of two questions is waiting, and not quiet" {
 }
 
 test "entering an answer keeps the wait that a press began, until a reply is sent" {
+  set_time_limit(120s)
   tab = ask_maya()
   wait(20s)
   tab.click(css(".chess-clock .agent"))
@@ -66,6 +68,7 @@ test "entering an answer keeps the wait that a press began, until a reply is sen
 }
 
 test "a task doesn't hand the turn back while there's more to do, and a reply does" {
+  set_time_limit(120s)
   tab = ask_maya()
   wait(20s)
   answer(tab, "Address", "27 Larch Avenue")
@@ -80,6 +83,7 @@ test "a task doesn't hand the turn back while there's more to do, and a reply do
 }
 
 test "a customer who has answered is ranked with the others who are waiting" {
+  set_time_limit(120s)
   tab = ask_maya()
   wait(20s)
   answer(tab, "Item", "linen jacket")
@@ -91,6 +95,7 @@ test "a customer who has answered is ranked with the others who are waiting" {
 }
 
 test "a customer who answers during a promise is owed a reply, and the countdown goes on" {
+  set_time_limit(120s)
   tab = ask_maya()
   promise(tab, "5 minutes")
   wait(60s)
@@ -101,6 +106,7 @@ test "a customer who answers during a promise is owed a reply, and the countdown
 }
 
 test "a correction isn't the customer writing" {
+  set_time_limit(120s)
   tab = ask_maya()
   wait(20s)
   correct(tab, "name", "Maia")
@@ -109,6 +115,7 @@ test "a correction isn't the customer writing" {
 }
 
 test "an answer that leaves nothing to do begins the customer's wait afresh" {
+  set_time_limit(120s)
   tab = ask_ola(false)
   wait(170s)
   answer(tab, "Message", "Happy birthday")
@@ -121,6 +128,7 @@ test "an answer that leaves nothing to do begins the customer's wait afresh" {
 }
 
 test "the turn goes back to the customer with the last step that can be done" {
+  set_time_limit(120s)
   tab = ask_ola(true)
   wait(20s)
   answer(tab, "Message", "Happy birthday")
@@ -132,6 +140,7 @@ test "the turn goes back to the customer with the last step that can be done" {
 }
 
 test "an answer counts even if a correction reopened its question while it was out" {
+  set_time_limit(120s)
   tab = ask_maya()
   wait(20s)
   correct(tab, "order number", "48231")
@@ -142,6 +151,7 @@ test "an answer counts even if a correction reopened its question while it was o
 }
 
 test "an answer that wasn't asked for leaves the turn alone, but its customer isn't quiet" {
+  set_time_limit(120s)
   tab = open_tab("/")
   open_maya(tab)
   tab.click("Copy question")
