@@ -130,7 +130,10 @@ pub fn Chat.apply(edit self, event: Event, now: Time) {
   claim if is_heard { @customer_wrote_last() }
   claim if @customer_wrote_last() { is_heard or (old self).customer_wrote_last() }
   claim if (old self).customer_wrote_last() and not @customer_wrote_last() {
-    event is :carry_out(_) | :promise(_, _) | :check_back(_) | :agent_asked
+    event is :promise(_, _) | :check_back(_) | :agent_asked
+      or (event is :carry_out(key)
+        and (old self).entry(key) is some(entry)
+        and entry.row.step.kind.is_sent)
   }
 
   // A customer who wrote last is never waited for while there's something to do for them.
