@@ -1,0 +1,63 @@
+// Text as the search sees it: a list of characters, and where its words begin and end.
+import unicode
+
+// Capitals and look-alike forms, such as ＡＢ for ab, are all made the same.
+pub fn folded(text: Str) -> List<Char> { unicode.fold_full(unicode.nfkc(text)).char_list() }
+
+// Digits count as letters here, and nothing invisible does.
+pub fn is_letter(c: Char) -> Bool {
+  not is_joiner(c) and unicode.is_word_char(c) and not unicode.is_default_ignorable(c)
+}
+
+pub fn is_joiner(c: Char) -> Bool { c is '.' | '@' | '_' | '+' | '-' }
+
+pub fn is_letter_at(text: [Char], at: Int) -> Bool { 0 <= at < text.size and is_letter(text[at]) }
+
+pub fn is_at(text: [Char], at: Int, c: Char) -> Bool { 0 <= at < text.size and text[at] == c }
+
+// One dot or hyphen holds a word together, as in "jo.ann", and several don't, as in "it's...ben".
+pub fn is_joint(text: [Char], at: Size) -> Bool {
+  (at < text.size
+    and is_joiner(text[at])
+    and is_letter_at(text, at - 1)
+    and is_letter_at(text, at + 1))
+    or ends_a_name(text, at)
+    or ends_a_name(text, at - 1)
+}
+
+// The underscore in "ben_@example.com" is part of the address.
+fn ends_a_name(text: [Char], at: Int) -> Bool {
+  is_at(text, at, '_') and is_at(text, at + 1, '@') and is_letter_at(text, at - 1)
+}
+
+pub fn is_in_word(text: [Char], at: Int) -> Bool {
+  0 <= at < text.size and (is_letter(text[at]) or is_joint(text, at))
+}
+
+// Whether `at` is in the middle of a run of digits, or of a run of other letters.
+pub fn is_mid_run(text: [Char], at: Size) -> Bool {
+  is_letter_at(text, at - 1)
+    and is_letter_at(text, at)
+    and unicode.is_digit(text[at - 1]) == unicode.is_digit(text[at])
+}
+
+// From the first letter to the last.
+pub fn trimmed(text: [Char]) -> [Char] {
+  from = text.find_where(is_letter) else return text[..0]
+  last = text.find_last_where(is_letter) else panic("it has a letter")
+  text[from..last + 1]
+}
+
+pub fn is_email(text: [Char]) -> Bool {
+  text.has('@') and text.all(c => is_letter(c) or is_joiner(c))
+}
+
+// Such as 10.01 or 1,250.00.
+pub fn is_price(text: [Char]) -> Bool {
+  point = text.size - 3
+  point > 0
+    and text[point] == '.'
+    and text[point - 1].is_digit()
+    and text[..point].all(c => c.is_digit() or c == ',')
+    and text[point + 1..].all(c => c.is_digit())
+}
