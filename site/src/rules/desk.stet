@@ -42,13 +42,16 @@ pub fn Desk.open(edit self, name: Str, now: Time) -> Int {
   @next_id - 1
 }
 
+// This goes by the name, so that it covers the agent's own questions, such as "Billing address".
+fn is_address(detail: Detail) -> Bool { detail.contains("address") }
+
 // Whether `text` has an order number, an address or the like from any open chat but `id`.
 spec fn Desk.leaks(self, id: Int, text: Str) -> Bool {
   any other in @chats {
     other.id != id and any detail, answer in other.guide.answers {
       other.guide.questions.get(detail) is some(question)
         and question.is_personal
-        and mentions(text, answer)
+        and mentions(text, answer, is_address: is_address(detail))
     }
   }
 }
@@ -68,7 +71,7 @@ fn Desk.clash(self, id: Int, text: Str) -> Clash? {
 fn mentioned_detail(chat: Chat, text: Str) -> Detail? {
   for detail, answer in chat.guide.answers {
     is_personal = chat.guide.questions.get(detail)?.is_personal else false
-    if is_personal and mentions(text, answer) { return detail }
+    if is_personal and mentions(text, answer, is_address: is_address(detail)) { return detail }
   }
 
   none

@@ -1,3 +1,5 @@
+import ./prepared
+import ./procedure { Procedure }
 import ./samples { parcel, returns }
 
 const maya = 1
@@ -43,6 +45,18 @@ test "two customers can share a name or a choice" {
   desk.apply(ben, :answer("remedy", "Refund"), 0)
   desk.apply(ben, :answer("name", "Maya"), 0)
   expect desk.draft_for(ben, "[name]: [remedy]") is :ready(_)
+}
+
+test "neighbors can share a postal code, and can't share the number in an order" {
+  var desk = two_chats()
+  moving = Procedure { ..prepared.new_address, id: 3 }
+  for id in [maya, ben] { desk.apply(id, :assign(moving), 0) }
+  desk.apply(maya, :answer("address", "4 Mill Lane, Dover 19901"), 0)
+  desk.apply(ben, :answer("address", "7 Oak Street, Dover 19901"), 0)
+  expect desk.draft_for(ben, "[address]") is :ready(_)
+
+  desk.apply(maya, :answer("order number", "Purchase 48213, from Dover"), 0)
+  expect desk.apply(ben, :answer("order number", "48213"), 0) fails Clash { .. }
 }
 
 test "a detail that got in before its owner gave it is withheld from then on" {

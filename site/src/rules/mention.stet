@@ -1,12 +1,14 @@
 // Finds a customer's detail in a text, however it has been capitalized, spaced or punctuated.
 import ./letters { folded, is_at, is_in_word, is_joiner, is_letter, is_letter_at, is_mid_run }
+import ./sought
 
 // Anything shorter, such as the "12" of a house, would turn up in everyone's replies by chance.
 const shortest_detail = 4
 
 // "AB-1234" is mentioned by "ab 1234" and by "#AB1234", but not by "AB-12345".
-pub fn mentions(text: Str, detail: Str) -> Bool {
-  has_detail(folded(text), letters.trimmed(folded(detail)))
+pub fn mentions(text: Str, answer: Str, is_address: Bool = false) -> Bool {
+  chars = folded(text)
+  sought.details_in(folded(answer), is_address).any(detail => has_detail(chars, detail))
 }
 
 fn has_detail(text: [Char], detail: [Char]) -> Bool {

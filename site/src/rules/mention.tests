@@ -55,3 +55,68 @@ test "a detail that's too short to point to anyone is never found" {
 test "a detail is found between any other words" (before: Text, detail: Text, after: Text) {
   expect mentions("{before} {detail}1234 {after}", "{detail}1234")
 }
+
+test "a number is guarded whatever was saved around it" {
+  for answer in [
+    "Order #48213", "order48213", "Order-48213 (blue)", "No.48213", "It's 48213, thanks!",
+    "Bestellung 48213 vom 3. Januar", "48213 and 48214", "51877/48213", "ben@example.com, 48213",
+  ] {
+    expect mentions("48213", answer) and mentions("I have order 48213 open.", answer)
+    expect not mentions("I have order 482130 open.", answer)
+  }
+
+  expect mentions("7007", "Purchase 7007 (the blue one)")
+  expect mentions("tr3058826", "Parcel TR-305-8826, sent on 3 May")
+  expect mentions("940010000042", "Sent as 9400 1000 0042 by air")
+}
+
+test "an email address is guarded whatever was saved around it" (is_address: Bool) {
+  for answer in [
+    "Ben <ben@example.com>",
+    "it's...ben@example.com",
+    "ann@example.com or ben@example.com.",
+  ] {
+    expect mentions("ben@example.com", answer, is_address: is_address)
+    expect not mentions("Ben, it's jo.ben@example.com", answer, is_address: is_address)
+  }
+
+  expect mentions("ben_@example.com", "Ben <ben_@example.com>", is_address: is_address)
+}
+
+test "an address is guarded without the small talk around it" {
+  for answer in [
+    "My address is 4 Mill Lane, Dover",
+    "Please send it to 4 Mill Lane, Dover. Thank you!",
+    "It’s 4 Mill Lane, Dover",
+    "4 Mill Lane, Dover. Please leave it at number 6.",
+  ] {
+    expect mentions("We'll deliver to 4 Mill Lane, Dover.", answer, is_address: true)
+  }
+}
+
+test "what two customers may well share isn't guarded" {
+  for (text, answer) in [
+    ("7 Oak Street, Dover 19901", "4 Mill Lane, Dover 19901"),
+    ("12000 Oak Street", "12000 Mill Lane"),
+    ("Lark House, Dover 19901", "It's Rose Cottage, Dover 19901"),
+    ("Flat C, 4 Mill Lane", "Flat B, 4 Mill Lane"),
+    ("Elm Court, 4 Mill Lane", "Isis Court, 4 Mill Lane"),
+    ("4 Oak Street, Leeds", "4 Oak Street, Pleasenton"),
+  ] {
+    expect not mentions(text, answer, is_address: true)
+  }
+
+  for (text, answer) in [
+    ("I have order 51877 open.", "Order #48213"),
+    ("I have your order number.", "I have no order number"),
+    ("CD-48213", "AB-48213"),
+    ("ORD-20270108-002", "ORD-20270108-001"),
+    ("9400 1000 0077", "9400 1000 0042"),
+    ("by 15 January 2027", "48213, from 2027"),
+    ("I've refunded $120.50.", "48213, for $120.50"),
+    ("I've refunded $120.50.", "Not sure, I paid $120.50"),
+    ("ann@no1mail.com", "ben@no1mail.com"),
+  ] {
+    expect not mentions(text, answer)
+  }
+}

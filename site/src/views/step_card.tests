@@ -61,6 +61,21 @@ test "an answer that's pasted into the wrong chat is refused" {
   expect steps(tab, "done") == []
 }
 
+test "other words around a detail don't get it into the wrong chat" {
+  tab = open_tab("/")
+  open_chat(tab, "Ben")
+  tab.click("Change an address")
+  answer(tab, "Order number", "Order #48213")
+  answer(tab, "Email", "ben@example.com")
+  open_maya(tab)
+  answer(tab, "Order number", "48213")
+  expect tab.has_text(css(".problem"), "That's Ben's order number")
+  answer(tab, "Order number", "Order #51877")
+  answer(tab, "Email", "it's...ben@example.com")
+  expect tab.has_text(css(".problem"), "That's Ben's email")
+  expect steps(tab, "done") == ["Order number"]
+}
+
 test "a reply with another customer's detail in it is neither shown nor copied" {
   tab = open_tab("/")
   move_ben(tab)
