@@ -6,6 +6,8 @@ pub fn folded(text: Str) -> List<Char> { unicode.fold_full(unicode.nfkc(text)).c
 
 // Digits count as letters here, and nothing invisible does.
 pub fn is_letter(c: Char) -> Bool {
+  claim if c <= '~' { result == (c is 'a'..='z' | 'A'..='Z' | '0'..='9') }
+
   not is_joiner(c) and unicode.is_word_char(c) and not unicode.is_default_ignorable(c)
 }
 
@@ -18,9 +20,9 @@ pub fn is_at(text: [Char], at: Int, c: Char) -> Bool { 0 <= at < text.size and t
 // One dot or hyphen holds a word together, as in "jo.ann", and several don't, as in "it's...ben".
 pub fn is_joint(text: [Char], at: Size) -> Bool {
   (at < text.size
-    and is_joiner(text[at])
-    and is_letter_at(text, at - 1)
-    and is_letter_at(text, at + 1))
+      and is_joiner(text[at])
+      and is_letter_at(text, at - 1)
+      and is_letter_at(text, at + 1))
     or ends_a_name(text, at)
     or ends_a_name(text, at - 1)
 }
@@ -43,6 +45,8 @@ pub fn is_mid_run(text: [Char], at: Size) -> Bool {
 
 // From the first letter to the last.
 pub fn trimmed(text: [Char]) -> [Char] {
+  claim result.filter(is_letter) == text.filter(is_letter)
+
   from = text.find_where(is_letter) else return text[..0]
   last = text.find_last_where(is_letter) else panic("it has a letter")
   text[from..last + 1]
@@ -60,4 +64,29 @@ pub fn is_price(text: [Char]) -> Bool {
     and text[point - 1].is_digit()
     and text[..point].all(c => c.is_digit() or c == ',')
     and text[point + 1..].all(c => c.is_digit())
+}
+
+// Whether a stretch begins and ends with a letter, and any reader would see that it's separate. So
+// it has blanks, brackets or the like around it, or an ellipsis, or a period that ends a sentence.
+pub spec fn is_set_apart(text: [Char], from: Int, to: Int) -> Bool {
+  0 <= from < to <= text.size
+    and is_letter(text[from])
+    and is_letter(text[to - 1])
+    and (is_gap(text, from - 1) or (from >= 2 and text[from - 2] == '.' and text[from - 1] == '.'))
+    and (is_gap(text, to) or (text[to] == '.' and (is_gap(text, to + 1) or text[to + 1] == '.')))
+}
+
+pub spec fn is_gap(text: [Char], at: Int) -> Bool {
+  at < 0 or at >= text.size or not (is_letter(text[at]) or is_joiner(text[at]))
+}
+
+// Whether a stretch is all letters, apart from single dots, hyphens or the like between them.
+pub spec fn is_one_word(text: [Char]) -> Bool {
+  every at, c in text {
+    is_letter(c)
+      or (is_joiner(c)
+        and 0 < at < text.size - 1
+        and is_letter(text[at - 1])
+        and is_letter(text[at + 1]))
+  }
 }

@@ -120,3 +120,11 @@ test "what two customers may well share isn't guarded" {
     expect not mentions(text, answer)
   }
 }
+
+// The proofs begin once capitals and look-alikes have been folded, and this test begins before.
+test "an answer is found in a reply that's been filled with it" (answer: Text, is_address: Bool) {
+  if folded(answer).count(is_letter) < 4 { return }
+  for reply in [answer, "It's {answer}.", "({answer.upper_ascii()})", "it's...{answer}...thanks"] {
+    expect mentions(reply, answer, is_address: is_address)
+  }
+}
