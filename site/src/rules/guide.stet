@@ -63,6 +63,31 @@ pub fn Guide.rows(self) -> List<Row> {
     }
   }
 
+  // Nothing else has one, and a row is tied only to the procedures that need it.
+  claim every row in result {
+    weave.strands(@procedures).any(it => it.key == row.key and it.step == row.step)
+      and (not row.step.is_ruled_out(@answers)
+        or (row.key is :step(_, _) and @records.has(row.key)))
+  }
+
+  claim every row in result {
+    every thread in row.threads {
+      weave.strands(@procedures).any(it => it.key == row.key and it.thread == thread)
+    }
+  }
+
+  claim every row in result {
+    if row.step.kind.is_question {
+      row.key == :question(row.step.detail())
+    } else {
+      row.key is :step(_, _)
+    }
+  }
+
+  claim every later in 0..result.size {
+    every earlier in 0..later { result[earlier].key != result[later].key }
+  }
+
   // No two rows are questions about the same detail.
   claim every later in 0..result.size {
     every earlier in 0..later {
@@ -97,6 +122,7 @@ pub fn Guide.stage(self, row: Row) -> Stage {
   claim (result == :to_do) == not @records.has(row.key)
   claim if result == :awaiting { @is_unanswered(row.key) }
   claim if result is :to_do | :done { not @is_unanswered(row.key) }
+  claim (result == :obsolete) == (@records.has(row.key) and row.step.is_ruled_out(@answers))
 
   record = @records.get(row.key) else return :to_do
   if row.step.is_ruled_out(@answers) { return :obsolete }

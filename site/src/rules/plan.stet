@@ -1,6 +1,7 @@
 // A guide as the agent sees it: each row, how far it has got, and whether it can be done now.
 import ./guide { Guide, Stage }
 import ./weave { Row }
+import ./wording
 
 pub data Entry { row: Row, stage: Stage, is_ready: Bool }
 
@@ -8,6 +9,17 @@ pub data Entry { row: Row, stage: Stage, is_ready: Bool }
 pub fn plan(guide: Guide) -> List<Entry> {
   claim result.map(entry => entry.row) == guide.rows()
   claim every entry in result { entry.stage == guide.stage(entry.row) }
+
+  // A step is ready exactly when it has every answer that it uses, and nothing above it in any of
+  // its procedures is left undone.
+  claim every at, entry in result {
+    has_answers = every detail in entry.row.step.uses() { guide.answers.has(detail) }
+    is_held_up = any above in 0..at {
+      result[above].stage != :done and are_tied(result[above].row, entry.row)
+    }
+
+    entry.is_ready == (has_answers and not is_held_up)
+  }
 
   rows = guide.rows()
   List.filled_by(rows.size, at => Entry {
@@ -17,6 +29,10 @@ pub fn plan(guide: Guide) -> List<Entry> {
   })
 }
 
+spec fn are_tied(a: Row, b: Row) -> Bool {
+  any thread in a.threads { b.threads.has(thread) }
+}
+
 fn can_start(guide: Guide, row: Row, before: [Row]) -> Bool {
   row.step.uses().all(detail => guide.answers.has(detail))
     and before.all(other => not other.shares_thread(row) or guide.stage(other) == :done)
@@ -24,7 +40,21 @@ fn can_start(guide: Guide, row: Row, before: [Row]) -> Bool {
 
 // Whether there's something for the agent to do here, right now.
 pub fn Entry.is_actionable(self) -> Bool {
+  claim result == match @stage {
+    :to_do | :reopened => @is_ready
+    :awaiting | :done => false
+    :obsolete => true
+  }
+
   @stage == :obsolete or (@is_ready and @stage is :to_do | :reopened)
 }
 
 pub fn Entry.is_open_again(self) -> Bool { @stage is :reopened | :obsolete }
+
+// Her clock never runs for a reply that she couldn't copy for want of an answer.
+pub proof fn a_ready_step_has_no_empty_blank(guide: Guide, entry: Entry) {
+  require plan(guide).has(entry) and entry.is_ready
+  claim every part in wording.fill(entry.row.step.full_wording(), guide.answers) {
+    part is not :missing(_)
+  }
+}

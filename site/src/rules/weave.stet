@@ -26,6 +26,12 @@ pub fn strands(procedures: [Procedure]) -> List<Strand> {
     if strand.step.kind.is_question { strand.key == :question(strand.step.detail()) }
   }
 
+  claim every strand in result {
+    strand.thread < procedures.size
+      and procedures[strand.thread].steps.has(strand.step)
+      and strand.key == key_of(procedures[strand.thread], strand.step)
+  }
+
   var all = List<Strand>()
   for thread, procedure in procedures {
     for step in procedure.steps {
@@ -49,6 +55,12 @@ pub fn weave(all: [Strand]) -> List<Row> {
 
   claim every row in result {
     any strand in all { strand.key == row.key and strand.step == row.step }
+  }
+
+  claim every row in result {
+    every thread in row.threads {
+      any strand in all { strand.key == row.key and strand.thread == thread }
+    }
   }
 
   var rows = List<Row>()
