@@ -4,7 +4,7 @@
 // reopened for as long as one of them differs from today's. So no correction can miss one.
 import json { Json }
 import ./procedure { Procedure, Step, name_question }
-import ./weave { Key, Row }
+import ./weave { Key, Row, Strand }
 import ./wording { Detail }
 
 pub type Stage =
@@ -96,10 +96,38 @@ pub fn Guide.rows(self) -> List<Row> {
     }
   }
 
-  weave.weave(weave.strands(@procedures).filter(strand => {
-    not strand.step.is_ruled_out(@answers)
-      or (strand.key is :step(_, _) and @records.has(strand.key))
-  }))
+  claim every at in 0..result.size { @is_led_up_to(result, at) }
+
+  proof @leaving_out_keeps_the_order(weave.strands(@procedures))
+  weave.weave(weave.strands(@procedures).filter(strand => @needs(strand)))
+}
+
+fn Guide.needs(self, strand: Strand) -> Bool {
+  not strand.step.is_ruled_out(@answers) or (strand.key is :step(_, _) and @records.has(strand.key))
+}
+
+// Whether a row is below every needed step that's before it in the first procedure to have it.
+pub spec fn Guide.is_led_up_to(self, rows: [Row], at: Size) -> Bool {
+  require at < rows.size
+
+  rows[at].threads.first() is some(thread)
+    and thread < @procedures.size
+    and every place, step in @procedures[thread].steps {
+      if weave.comes_before(@procedures[thread], place, rows[at].step)
+          and not step.is_ruled_out(@answers) {
+        any above in 0..at {
+          rows[above].key == weave.key_of(@procedures[thread], step)
+            and rows[above].threads.has(thread)
+        }
+      }
+    }
+}
+
+proof fn Guide.leaving_out_keeps_the_order(self, all: [Strand]) {
+  require weave.is_in_order(all, @procedures, Map())
+  claim weave.is_in_order(all.filter(strand => @needs(strand)), @procedures, @answers)
+
+  if all.size > 0 { @leaving_out_keeps_the_order(all[..all.size - 1]) }
 }
 
 // Whether the step was done, or its question was put, while `detail` had the answer `text`.

@@ -58,3 +58,27 @@ pub proof fn a_ready_step_has_no_empty_blank(guide: Guide, entry: Entry) {
     part is not :missing(_)
   }
 }
+
+// No step can be done out of turn: if one is ready, then every needed step before it in its
+// procedure is done. A shared question goes by the first procedure that has it.
+pub proof fn no_step_jumps_ahead(guide: Guide, at: Size, thread: Size, place: Size) {
+  spec entries = plan(guide)
+
+  require at < entries.size and entries[at].is_ready and entries[at].row.threads.first() == thread
+  require thread < guide.procedures.size
+  require weave.comes_before(guide.procedures[thread], place, entries[at].row.step)
+  require not guide.procedures[thread].steps[place].is_ruled_out(guide.answers)
+
+  claim any entry in entries {
+    entry.row.key == weave.strand_at(guide.procedures, thread, place).key and entry.stage == :done
+  }
+
+  spec rows = guide.rows()
+  prove every i in 0..entries.size { entries[i].row == rows[i] }
+  prove guide.is_led_up_to(rows, at)
+  prove every above in 0..at {
+    if rows[above].threads.has(thread) {
+      are_tied(entries[above].row, entries[at].row) and entries[above].stage == :done
+    }
+  }
+}

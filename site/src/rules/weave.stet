@@ -15,6 +15,34 @@ pub fn key_of(procedure: Procedure, step: Step) -> Key {
   if step.kind.is_question { :question(step.detail()) } else { :step(procedure.id, step.id) }
 }
 
+// Whether a procedure gets as far as its step at `place` without having come to `step`.
+pub spec fn comes_before(procedure: Procedure, place: Int, step: Step) -> Bool {
+  0 <= place < procedure.steps.size and every at in 0..=place { procedure.steps[at] != step }
+}
+
+pub spec fn strand_at(procedures: [Procedure], thread: Size, place: Int) -> Strand {
+  require thread < procedures.size and 0 <= place < procedures[thread].steps.size
+
+  step = procedures[thread].steps[place]
+  Strand { key: key_of(procedures[thread], step), step, thread }
+}
+
+// Whether each strand comes after the needed steps that are before it in its procedure.
+pub spec fn is_in_order(
+  all: [Strand],
+  procedures: [Procedure],
+  answers: Map<Detail, Text>,
+) -> Bool {
+  every at, strand in all {
+    strand.thread < procedures.size and every place, step in procedures[strand.thread].steps {
+      if comes_before(procedures[strand.thread], place, strand.step)
+          and not step.is_ruled_out(answers) {
+        any above in 0..at { all[above] == strand_at(procedures, strand.thread, place) }
+      }
+    }
+  }
+}
+
 pub fn strands(procedures: [Procedure]) -> List<Strand> {
   claim every thread, procedure in procedures {
     every step in procedure.steps {
@@ -31,6 +59,8 @@ pub fn strands(procedures: [Procedure]) -> List<Strand> {
       and procedures[strand.thread].steps.has(strand.step)
       and strand.key == key_of(procedures[strand.thread], strand.step)
   }
+
+  claim is_in_order(result, procedures, Map())
 
   var all = List<Strand>()
   for thread, procedure in procedures {
@@ -60,6 +90,20 @@ pub fn weave(all: [Strand]) -> List<Row> {
   claim every row in result {
     every thread in row.threads {
       any strand in all { strand.key == row.key and strand.thread == thread }
+    }
+  }
+
+  // The rows are in the order in which they're first needed.
+  claim every at, row in result {
+    any first, strand in all {
+      strand.key == row.key
+        and strand.step == row.step
+        and row.threads.first() == strand.thread
+        and every earlier in 0..first {
+          any above in 0..at {
+            result[above].key == all[earlier].key and result[above].threads.has(all[earlier].thread)
+          }
+        }
     }
   }
 
