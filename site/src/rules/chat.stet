@@ -43,7 +43,13 @@ pub fn Chat.new(id: Int, name: Str, now: Time) -> Chat {
 
 pub fn Chat.name(self) -> Text { @guide.name() }
 
-pub fn Chat.entry(self, key: Key) -> Entry? { plan(@guide).first_where(it => it.row.key == key) }
+pub fn Chat.entry(self, key: Key) -> Entry? {
+  claim if result is some(entry) {
+    entry.row.key == key and entry.stage == @guide.stage(entry.row) and @guide.rows().has(entry.row)
+  }
+
+  plan(@guide).first_where(it => it.row.key == key)
+}
 
 pub fn Chat.open_promises(self) -> List<Promise> { @promises.filter(promise => promise.is_open()) }
 
@@ -107,6 +113,14 @@ pub spec fn Chat.is_first_told_by(self, event: Event) -> Bool {
     and entry.stage == :to_do
 }
 
+// The step that the event carries out, if it's one that the agent can do.
+pub spec fn Chat.step_done_by(self, event: Event) -> Step? {
+  :carry_out(key) = event else return none
+  entry = try @entry(key)
+  can_do = entry.is_ready and entry.stage is :to_do | :reopened and entry.row.step.kind != :look_up
+  if can_do { entry.row.step } else { none }
+}
+
 // Every change to a chat comes through here. An event that no longer makes sense, as when another
 // tab has got there first, does nothing.
 pub fn Chat.apply(edit self, event: Event, now: Time) {
@@ -149,11 +163,15 @@ pub fn Chat.apply(edit self, event: Event, now: Time) {
   spec is_told = (old self).is_answered_by(event) or (old self).is_first_told_by(event)
   claim @last_answer_at == if is_told { now } else { old @last_answer_at }
 
-  // Putting a question hands the turn over.
-  tested claim if event is :carry_out(key) and (old self).entry(key) is some(entry) {
-    if entry.row.step.kind == :ask and entry.is_ready and entry.stage == :to_do {
-      @turns.party == :customer
-    }
+  // Any reply makes her the last to write, and a question is out from when she puts it.
+  spec done = (old self).step_done_by(event)
+  claim if done is some(step) and step.kind.is_sent { @last_word == :agent }
+  claim if done is some(step) and step.kind == :ask { @guide.is_out(step.detail()) }
+  claim if event is :promise(_, _) | :check_back(_) { not @customer_wrote_last() }
+
+  // A step that she can't do isn't done, whoever asks.
+  claim if event is :carry_out(_) and done is none {
+    identical(self, Chat { ..old self, turns: @turns })
   }
 
   // Nothing that happens turns a wait that's already over into her delay.
@@ -161,6 +179,13 @@ pub fn Chat.apply(edit self, event: Event, now: Time) {
 
   @follow(event, now)
   @turns.pass_to(@whose_turn(), now)
+}
+
+// A claim can't edit a chat, so this is how one speaks of an event.
+pub fn Chat.after(self, event: Event, now: Time) -> Chat {
+  var chat = self
+  chat.apply(event, now)
+  chat
 }
 
 fn Chat.has_question_out(self) -> Bool { @guide.rows().any(row => @guide.stage(row) == :awaiting) }
@@ -223,8 +248,20 @@ fn Chat.resume(edit self) {
 }
 
 fn Chat.carry_out(edit self, key: Key, now: Time) {
+  spec done = (old self).step_done_by(:carry_out(key))
+  claim @id == old @id and identical(@turns, old @turns) and @last_answer_at == old @last_answer_at
+  claim if done is none { identical(self, old self) }
+  claim @last_word == if done is some(step) and step.kind.is_sent { :agent } else { old @last_word }
+  claim if done is some(step) and step.kind == :ask { @guide.is_out(step.detail()) }
+
   entry = @entry(key) else return
   step = entry.row.step
+  prove if step.kind == :ask {
+    key == :question(step.detail()) and @guide.wants(step.detail())
+  } by {
+    @guide.a_question_shown_is_wanted(entry.row)
+  }
+
   if not entry.is_ready or not @guide.carry_out(entry.row) or not step.kind.is_sent { return }
 
   // A reply keeps the promises about its own procedures, and the one about the whole chat.
@@ -236,6 +273,18 @@ fn Chat.carry_out(edit self, key: Key, now: Time) {
 }
 
 fn Chat.answer(edit self, detail: Detail, text: Str, now: Time) {
+  spec is_heard = (old self).is_answered_by(:answer(detail, text))
+  spec is_told = is_heard or (old self).is_first_told_by(:answer(detail, text))
+  claim @id == old @id and identical(@turns, old @turns) and identical(@promises, old @promises)
+  claim @last_answer_at == if is_told { now } else { old @last_answer_at }
+  claim @last_word_at
+    == if is_heard and @turns.party == :customer { now } else { old @last_word_at }
+  claim if is_heard {
+    @last_word == :customer_answered
+  } else {
+    @last_word == old @last_word or (old @last_word == :agent_asked and @last_word == :agent)
+  }
+
   question = @question(detail) else return
   stage = @entry(:question(detail))?.stage
   was_put = stage is not none and @guide.is_unanswered(:question(detail))

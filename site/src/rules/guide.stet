@@ -145,6 +145,30 @@ pub fn Guide.is_unanswered(self, key: Key) -> Bool {
   @records.get(key) is some(record) and record.is_awaiting
 }
 
+// Whether a procedure still needs the answer to this question.
+pub spec fn Guide.wants(self, detail: Detail) -> Bool {
+  any procedure in @procedures {
+    any step in procedure.steps {
+      step.kind.is_question and step.detail() == detail and not step.is_ruled_out(@answers)
+    }
+  }
+}
+
+// Whether a question has been put, and still stands as it was put.
+pub spec fn Guide.is_out(self, detail: Detail) -> Bool {
+  @wants(detail) and @is_unanswered(:question(detail)) and not @is_stale(:question(detail))
+}
+
+pub proof fn Guide.a_question_shown_is_wanted(self, row: Row) {
+  require @rows().has(row) and row.step.kind.is_question
+  claim row.key == :question(row.step.detail()) and @wants(row.step.detail())
+}
+
+pub proof fn Guide.a_question_out_is_awaited(self, detail: Detail) {
+  claim @is_out(detail)
+    == any row in @rows() { row.key == :question(detail) and @stage(row) == :awaiting }
+}
+
 pub fn Guide.stage(self, row: Row) -> Stage {
   claim if @is_stale(row.key) { result is :reopened | :obsolete } else { result != :reopened }
   claim (result == :to_do) == not @records.has(row.key)
@@ -222,7 +246,11 @@ pub fn Guide.answer(edit self, question: Step, text: Str) {
 pub fn Guide.carry_out(edit self, row: Row) -> Bool {
   claim result == ((old self).stage(row) is :to_do | :reopened and row.step.kind != :look_up)
   claim if not result { identical(self, old self) }
-  claim identical(@answers, old @answers)
+  claim identical(self, Guide { ..old self, records: @records })
+  claim if result {
+    @is_unanswered(row.key) == (row.step.kind == :ask) and not @is_stale(row.key)
+  }
+
   claim every key, record in old @records { key == row.key or @records.get(key) == record }
   claim if result {
     every detail in row.step.uses() {

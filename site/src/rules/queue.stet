@@ -101,16 +101,10 @@ pub fn up_next(chats: [Chat], now: Time) -> Place? {
   if first.need == :nothing { none } else { first }
 }
 
-fn after(before: Chat, event: Event, now: Time) -> Chat {
-  var chat = before
-  chat.apply(event, now)
-  chat
-}
-
 // From end to end: whatever happens in a chat, if it leaves the customer with the last word and the
 // agent with a step to do, she isn't told that all is clear.
 pub proof fn nobody_is_forgotten(chats: [Chat], before: Chat, event: Event, at: Time, now: Time) {
-  spec chat = after(before, event, at)
+  spec chat = before.after(event, at)
 
   require chats.has(chat) and chat.has_work()
   require before.is_answered_by(event) or chat.customer_wrote_last()
@@ -122,5 +116,5 @@ pub proof fn nobody_is_forgotten(chats: [Chat], before: Chat, event: Event, at: 
 pub proof fn an_answer_ends_the_quiet(before: Chat, event: Event, at: Time, now: Time) {
   require before.is_answered_by(event) or before.is_first_told_by(event)
   require now < at + 180
-  claim if after(before, event, at) returns chat { place_of(chat, now).need != :nudge }
+  claim if before.after(event, at) returns chat { place_of(chat, now).need != :nudge }
 }
