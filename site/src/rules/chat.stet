@@ -68,6 +68,8 @@ pub fn Chat.is_owed_reply(self) -> Bool {
 
 // The question about `detail`, whether it's in the guide now or was answered earlier.
 pub fn Chat.question(self, detail: Detail) -> Step? {
+  claim if result is some(question) { question.detail() == detail }
+
   if @entry(:question(detail)) is some(entry) { return entry.row.step }
   @guide.questions.get(detail)
 }
@@ -121,6 +123,17 @@ pub spec fn Chat.step_done_by(self, event: Event) -> Step? {
   if can_do { entry.row.step } else { none }
 }
 
+// Whether the event is the answer to the question about `detail`, or a change to an answer that it
+// depends on, or removes a procedure that has it.
+pub spec fn Chat.is_withdrawn_by(self, detail: Detail, event: Event) -> Bool {
+  match event {
+    :answer(other, text) =>
+      other == detail or (@guide.depends_on(detail, other) and @guide.answers.get(other) != text)
+    :drop(id) => @guide.is_asked_by(id, detail)
+    else => false
+  }
+}
+
 // Every change to a chat comes through here. An event that no longer makes sense, as when another
 // tab has got there first, does nothing.
 pub fn Chat.apply(edit self, event: Event, now: Time) {
@@ -168,6 +181,13 @@ pub fn Chat.apply(edit self, event: Event, now: Time) {
   claim if done is some(step) and step.kind.is_sent { @last_word == :agent }
   claim if done is some(step) and step.kind == :ask { @guide.is_out(step.detail()) }
   claim if event is :promise(_, _) | :check_back(_) { not @customer_wrote_last() }
+
+  // It stays out until it's answered, corrected or removed.
+  claim every detail: Detail {
+    if (old @guide).is_out(detail) and not (old self).is_withdrawn_by(detail, event) {
+      @guide.is_out(detail)
+    }
+  }
 
   // A step that she can't do isn't done, whoever asks.
   claim if event is :carry_out(_) and done is none {
@@ -253,6 +273,13 @@ fn Chat.carry_out(edit self, key: Key, now: Time) {
   claim if done is none { identical(self, old self) }
   claim @last_word == if done is some(step) and step.kind.is_sent { :agent } else { old @last_word }
   claim if done is some(step) and step.kind == :ask { @guide.is_out(step.detail()) }
+  claim every detail: Detail {
+    if (old @guide).is_unanswered(:question(detail)) { @guide.is_unanswered(:question(detail)) }
+  }
+
+  claim every detail: Detail {
+    if (old @guide).is_out(detail) { @guide.is_out(detail) }
+  }
 
   entry = @entry(key) else return
   step = entry.row.step
@@ -283,6 +310,12 @@ fn Chat.answer(edit self, detail: Detail, text: Str, now: Time) {
     @last_word == :customer_answered
   } else {
     @last_word == old @last_word or (old @last_word == :agent_asked and @last_word == :agent)
+  }
+
+  claim every other: Detail {
+    is_untouched =
+      (old @guide.answers).get(detail) == text or not (old @guide).depends_on(other, detail)
+    if (old @guide).is_out(other) and other != detail and is_untouched { @guide.is_out(other) }
   }
 
   question = @question(detail) else return

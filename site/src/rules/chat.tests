@@ -55,6 +55,44 @@ test "the wait for an answer is the customer's, even if the agent works meanwhil
   expect chat.times(305) == (15, 290)
 }
 
+test "a correction that reopens the only question out ends the wait, until she puts it again" (
+  is_put_again: Bool,
+) {
+  var chat = started()
+  remedy = Key.question("remedy")
+  chat.apply(:carry_out(remedy), 10)
+  chat.apply(:answer("name", "Maia"), 30)
+  expect chat.turns.party == :agent and chat.actionable().has("Remedy")
+  chat.apply(if is_put_again { :carry_out(remedy) } else { :let_stand(remedy) }, 35)
+  expect chat.times(100) == (15, 85)
+}
+
+test "removing the procedure of the only question out ends the wait, until it's added again" {
+  var chat = started()
+  chat.apply(:carry_out(:question("remedy")), 10)
+  chat.apply(:drop(parcel.id), 20)
+  chat.apply(:drop(returns.id), 30)
+  chat.apply(:assign(returns), 35)
+  expect chat.times(100) == (15, 85)
+}
+
+test "a shared question stays out while any of its procedures is left" {
+  var chat = Chat(1, "Maya", 0)
+  for procedure in [returns, parcel] { chat.apply(:assign(procedure), 0) }
+  chat.apply(:carry_out(:question("order")), 10)
+  chat.apply(:drop(returns.id), 30)
+  expect chat.times(100) == (10, 90)
+}
+
+test "a correction that rules out the only question out ends the wait" {
+  var chat = started(), procedure = Procedure { ..email, steps: [samples.remedy] + email.steps }
+  procedure.steps[1].only_if = returns.steps[2].only_if
+  for event in [Event.assign(procedure), :answer("remedy", "Refund")] { chat.apply(event, 0) }
+  chat.apply(:carry_out(:question("email")), 10)
+  chat.apply(:answer("remedy", "Exchange"), 30)
+  expect chat.times(100) == (80, 20) and chat.entry(:question("email")) is none
+}
+
 const email = Procedure {
   ..parcel,
   id: 3,

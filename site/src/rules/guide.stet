@@ -27,6 +27,9 @@ pub type Guide {
 }
   // A question that has an answer never goes back to being one that's still to do.
   claim every detail, _ in @answers { @records.has(:question(detail)) }
+  // So a correction is filed under the detail that it corrects, and is guarded as the answer was.
+  claim every detail, _ in @answers { @questions.has(detail) }
+  claim every detail, question in @questions { question.detail() == detail }
 
 pub Guide is Json
 
@@ -43,6 +46,9 @@ pub fn Guide.has(self, id: Int) -> Bool { @procedures.any(procedure => procedure
 // The guide keeps its own copy, so editing a procedure doesn't disturb a chat that's under way.
 pub fn Guide.assign(edit self, procedure: Procedure) {
   claim identical(self, Guide { ..old self, procedures: @procedures })
+  claim every detail: Detail {
+    if (old self).is_out(detail) { @is_out(detail) }
+  }
 
   if not @has(procedure.id) { @procedures.push(procedure) }
 }
@@ -50,6 +56,9 @@ pub fn Guide.assign(edit self, procedure: Procedure) {
 // What was asked and done is remembered, in case the procedure is assigned again.
 pub fn Guide.drop(edit self, id: Int) {
   claim identical(self, Guide { ..old self, procedures: @procedures })
+  claim every detail: Detail {
+    if (old self).is_out(detail) and not (old self).is_asked_by(id, detail) { @is_out(detail) }
+  }
 
   @procedures.retain(procedure => procedure.id != id)
 }
@@ -147,16 +156,31 @@ pub fn Guide.is_unanswered(self, key: Key) -> Bool {
 
 // Whether a procedure still needs the answer to this question.
 pub spec fn Guide.wants(self, detail: Detail) -> Bool {
+  opaque
   any procedure in @procedures {
-    any step in procedure.steps {
-      step.kind.is_question and step.detail() == detail and not step.is_ruled_out(@answers)
-    }
+    any step in procedure.steps { step.is_about(detail) and not step.is_ruled_out(@answers) }
   }
 }
 
 // Whether a question has been put, and still stands as it was put.
 pub spec fn Guide.is_out(self, detail: Detail) -> Bool {
+  opaque
   @wants(detail) and @is_unanswered(:question(detail)) and not @is_stale(:question(detail))
+}
+
+// Whether the question was put in words that used `other`, or is only for one of its choices.
+pub spec fn Guide.depends_on(self, detail: Detail, other: Detail) -> Bool {
+  opaque
+  (@records.get(:question(detail)) is some(record) and record.used.has(other))
+    or any procedure in @procedures {
+      any step in procedure.steps { step.is_about(detail) and step.only_if?.detail == other }
+    }
+}
+
+pub spec fn Guide.is_asked_by(self, id: Int, detail: Detail) -> Bool {
+  any procedure in @procedures {
+    procedure.id == id and any step in procedure.steps { step.is_about(detail) }
+  }
 }
 
 pub proof fn Guide.a_question_shown_is_wanted(self, row: Row) {
@@ -165,8 +189,12 @@ pub proof fn Guide.a_question_shown_is_wanted(self, row: Row) {
 }
 
 pub proof fn Guide.a_question_out_is_awaited(self, detail: Detail) {
-  claim @is_out(detail)
-    == any row in @rows() { row.key == :question(detail) and @stage(row) == :awaiting }
+  require @is_out(detail)
+  claim any row in @rows() { row.key == :question(detail) and @stage(row) == :awaiting }
+
+  prove any strand in weave.strands(@procedures) {
+    strand.key == :question(detail) and not strand.step.is_ruled_out(@answers)
+  }
 }
 
 pub fn Guide.stage(self, row: Row) -> Stage {
@@ -222,6 +250,17 @@ pub fn Guide.answer(edit self, question: Step, text: Str) {
     other == question.detail() or @answers.get(other) == was
   }
 
+  claim identical(@procedures, old @procedures) and @questions.get(question.detail()) == question
+  claim every key: Key {
+    @is_unanswered(key) == (key != asked and (old self).is_unanswered(key))
+  }
+
+  claim every other: Detail {
+    is_untouched = (old @answers).get(question.detail()) == text
+      or not (old self).depends_on(other, question.detail())
+    if (old self).is_out(other) and other != question.detail() and is_untouched { @is_out(other) }
+  }
+
   // Every step that relied on another answer to it is reopened, and no other step is.
   claim every key, record in old @records {
     if key != asked and record.used.get(question.detail()) is some(was) and was != text {
@@ -258,6 +297,17 @@ pub fn Guide.carry_out(edit self, row: Row) -> Bool {
     }
   }
 
+  claim every key: Key {
+    key == row.key
+      or (@is_unanswered(key) == (old self).is_unanswered(key)
+        and @is_stale(key) == (old self).is_stale(key))
+  }
+
+  claim every detail: Detail { if (old self).is_out(detail) { @is_out(detail) } }
+  claim if result and row.step.kind == :ask and row.key is :question(detail) and (old self).wants(detail) {
+    @is_out(detail)
+  }
+
   if @stage(row) is not (:to_do | :reopened) or row.step.kind == :look_up { return false }
   @records[row.key] = Record {
     used: used_by(row.step, @answers),
@@ -276,11 +326,19 @@ pub fn Guide.let_stand(edit self, row: Row) {
     }
   }
 
+  claim every detail: Detail {
+    if (old self).is_out(detail) { @is_out(detail) }
+  }
+
   if edit @records.get(row.key) is some(record) { record.used = used_by(row.step, @answers) }
 }
 
 // Forgets that a step was done. A question can only be corrected, so that it isn't asked twice.
 pub fn Guide.take_back(edit self, key: Key) {
+  claim every detail: Detail {
+    if (old self).is_out(detail) { @is_out(detail) }
+  }
+
   if key is :step(_, _) { @records.swap_remove(key) }
 }
 

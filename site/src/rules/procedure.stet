@@ -45,6 +45,10 @@ pub const name_question = Step { id: 0, kind: :look_up, title: "Name", wording: 
 
 pub fn Step.detail(self) -> Detail { wording.detail_named(@title) }
 
+pub spec fn Step.is_about(self, detail: Detail) -> Bool {
+  @kind.is_question and @detail() == detail
+}
+
 pub fn with_wait(text: Str, minutes: Minutes) -> Text {
   text.replace(wait_blank, minutes.with_noun("minute", "minutes"))
 }

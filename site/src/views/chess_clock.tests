@@ -1,5 +1,5 @@
 import test_tabs { css, open_tab, wait }
-import ../agent { answer, clocks, open_chat, open_maya, reasons, up_next }
+import ../agent { answer, assign, clocks, correct, open_chat, open_maya, reasons, up_next }
 
 with test_tabs
 
@@ -34,4 +34,26 @@ test "the turn can be passed by hand, and a second press changes nothing" {
 
   expect clocks(tab) == ["0:20", "0:30"]
   expect tab.texts(css(".chess-clock [aria-pressed=true] span")) == ["Waiting on Maya"]
+}
+
+test "a question that's reopened or removed is no longer waited for" {
+  tab = open_tab("/")
+  open_chat(tab, "Maya")
+  tab.click("Report damage")
+  answer(tab, "Order number", "48213")
+  tab.click("Copy question")
+  wait(20s)
+  correct(tab, "order number", "48231")
+  wait(5s)
+  expect reasons(tab) == ["Waiting on you for 0:05"] and clocks(tab) == ["0:05", "0:20"]
+
+  tab.click("It still stands")
+  wait(30s)
+  tab.click("Remove: Report damage")
+  wait(7s)
+  expect reasons(tab) == ["Waiting on you for 0:07"] and clocks(tab) == ["0:12", "0:50"]
+
+  assign(tab, "Return an item")
+  wait(10s)
+  expect reasons(tab) == ["Their turn for 0:10"] and clocks(tab) == ["0:12", "1:00"]
 }
