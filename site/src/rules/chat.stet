@@ -196,6 +196,9 @@ pub fn Chat.apply(edit self, event: Event, now: Time) {
 
   // Nothing that happens turns a wait that's already over into her delay.
   claim @turns.time_of(:agent, now) == (old @turns).time_of(:agent, now)
+  claim @turns.keeps_the_past_of(old @turns)
+  claim @turns.since
+    == if @turns.party == old @turns.party { old @turns.since } else { max(now, old @turns.since) }
 
   @follow(event, now)
   @turns.pass_to(@whose_turn(), now)

@@ -303,8 +303,14 @@ pub fn Guide.carry_out(edit self, row: Row) -> Bool {
         and @is_stale(key) == (old self).is_stale(key))
   }
 
-  claim every detail: Detail { if (old self).is_out(detail) { @is_out(detail) } }
-  claim if result and row.step.kind == :ask and row.key is :question(detail) and (old self).wants(detail) {
+  claim every detail: Detail {
+    if (old self).is_out(detail) { @is_out(detail) }
+  }
+
+  claim if result
+      and row.step.kind == :ask
+      and row.key is :question(detail)
+      and (old self).wants(detail) {
     @is_out(detail)
   }
 

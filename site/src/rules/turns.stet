@@ -27,10 +27,28 @@ fn Span.time_of(self, party: Party, until: Time) -> Int {
   if @party == party { max(0, min(@to, until) - @from) } else { 0 }
 }
 
+// What a party's clock reads at `moment`. A claim about every moment needs a sum that can't
+// overflow.
+pub spec fn Turns.reading(self, party: Party, moment: Time) -> Int {
+  @past.sum(span => span.time_of(party, moment))
+    + if @party == party and moment > @since { moment - @since } else { 0 }
+}
+
 // How many seconds had been that party's turn by `until`.
 pub fn Turns.time_of(self, party: Party, until: Time) -> Int {
+  claim result == @reading(party, until)
+
   running = if @party == party { max(0, until - @since) } else { 0 }
   @past.sum(span => span.time_of(party, until)) + running
+}
+
+// Whether the two clocks read as `earlier`'s did at every moment before this turn began.
+pub spec fn Turns.keeps_the_past_of(self, earlier: Turns) -> Bool {
+  @since >= earlier.since and every side: Party {
+    every moment: Time {
+      moment > @since or @reading(side, moment) == earlier.reading(side, moment)
+    }
+  }
 }
 
 // If the device's clock has been set back, the new turn begins where the last one did.
@@ -40,6 +58,7 @@ pub fn Turns.pass_to(edit self, party: Party, now: Time) {
 
   // Passing the turn never moves time that has already gone from one side to the other.
   claim every side: Party { @time_of(side, now) == (old self).time_of(side, now) }
+  claim @keeps_the_past_of(old self)
 
   if party == @party { return }
   to = max(now, @since)

@@ -1,7 +1,8 @@
 // Time spent waiting for the customer is never the agent's delay. These lemmas follow one wait from
-// the question that begins it. Nothing here runs.
+// the question that begins it to long after it's over. The page calls nothing here.
 import ./chat { Chat, Event }
-import ./turns { Time }
+import ./promise { Promise }
+import ./turns { Time, Turns }
 import ./wording { Detail }
 
 // Putting a question hands the turn over, and so does putting a reopened one again.
@@ -47,4 +48,56 @@ pub proof fn a_wait_by_hand_goes_on(before: Chat, event: Event, now: Time) {
     (chat.turns.party == :customer and chat.last_word == :agent_asked)
       or (event is :answer(_, _) and chat.steps_reopened() > before.steps_reopened())
   }
+}
+
+// Whether her delay was `delay` all through a wait, and has since grown by no more than the time
+// that has passed.
+spec fn leaves_out(turns: Turns, from: Time, to: Time, delay: Int) -> Bool {
+  to <= turns.since and every moment: Time {
+    moment < from or delay <= turns.reading(:agent, moment) <= delay + max(0, moment - to)
+  }
+}
+
+proof fn a_wait_stays_out(earlier: Turns, turns: Turns, from: Time, to: Time, delay: Int) {
+  require from <= to and leaves_out(earlier, from, to, delay) and turns.keeps_the_past_of(earlier)
+  claim leaves_out(turns, from, to, delay)
+
+  // Up to this turn the clocks read as they did, and from then on hers runs no faster than time.
+  spec settled = turns.reading(:agent, turns.since)
+  prove delay <= settled <= delay + turns.since - to
+  prove every moment: Time {
+    moment <= turns.since
+      or settled <= turns.reading(:agent, moment) <= settled + moment - turns.since
+  }
+}
+
+// A wait that ends at `end` stays out of her delay at every later time, whatever happens next, and
+// even if the device's clock is set back.
+pub fn after_a_wait(waiting: Chat, last: Event, end: Time, later: [(Event, Time)]) -> Chat {
+  spec from = waiting.turns.since
+  spec delay = waiting.turns.reading(:agent, from)
+
+  proved require waiting.turns.party == :customer and from <= end
+  proved require waiting.after(last, end).turns.party == :agent
+  claim leaves_out(result.turns, from, end, delay)
+
+  // So a promise that fell due during the wait is late only by the time since its end.
+  claim every promise: Promise {
+    every now: Time {
+      if from <= promise.due <= end and (promise.kept else now) >= from {
+        promise.lateness(result.turns, now) <= max(0, (promise.kept else now) - end)
+      }
+    }
+  }
+
+  var chat = waiting.after(last, end)
+  for (event, time) in later {
+    invariant leaves_out(chat.turns, from, end, delay)
+
+    spec earlier = chat.turns
+    chat.apply(event, time)
+    proof a_wait_stays_out(earlier, chat.turns, from, end, delay)
+  }
+
+  chat
 }
