@@ -32,7 +32,12 @@ pub type Draft = ready(Reply) | incomplete(List<Part>) | withheld(Clash)
 
 pub fn Desk.new() -> Desk { Desk {} }
 
-pub fn Desk.chat(self, id: Int) -> Chat? { @chats.first_where(chat => chat.id == id) }
+pub fn Desk.chat(self, id: Int) -> Chat? {
+  claim if result is some(chat) { chat.id == id and @chats.has(chat) }
+  claim (result is none) == @chats.all(chat => chat.id != id)
+
+  @chats.first_where(chat => chat.id == id)
+}
 
 pub fn Desk.open(edit self, name: Str, now: Time) -> Int {
   claim @chats == old @chats + [Chat(result, name, now)]
@@ -87,6 +92,11 @@ pub fn Desk.apply(edit self, id: Int, event: Event, now: Time) {
   claim @chats.size == old @chats.size
   claim every at, chat in old @chats { chat.id == id or identical(@chats[at], chat) }
 
+  // The chat that it's meant for does get it, so what's proved of a chat holds on the desk.
+  claim every at, chat in old @chats {
+    if succeeds and chat.id == id { identical(@chats[at], chat.after(event, now)) }
+  }
+
   if event is :answer(_, text) and @clash(id, text) is some(clash) { fail clash }
   at = @chats.find_where(chat => chat.id == id) else return
   @chats[at].apply(event, now)
@@ -112,6 +122,9 @@ pub fn Desk.draft(self, chat: Chat, text: Str) -> Draft {
 pub fn Desk.wrap_up(edit self, id: Int, now: Time) -> Chat? {
   claim every chat in @chats { chat.id != id and (old @chats).has(chat) }
   claim every chat in old @chats { chat.id == id or @chats.has(chat) }
+  claim identical(result, (old self).chat(id))
+  claim @finished
+    == if result is some(chat) { old @finished + [summarize(chat, now)] } else { old @finished }
 
   chat = @chats.remove(try @chats.find_where(it => it.id == id))
   @finished.push(summarize(chat, now))
@@ -120,6 +133,9 @@ pub fn Desk.wrap_up(edit self, id: Int, now: Time) -> Chat? {
 
 // Undoes `wrap_up`, and puts the chat back in its place.
 pub fn Desk.restore(edit self, chat: Chat) {
+  claim every open in old @chats { @chats.has(open) }
+  claim if chat.id < @next_id and (old self).chat(chat.id) is none { @chats.has(chat) }
+
   if chat.id >= @next_id or @chats.any(it => it.id == chat.id) { return }
   @finished.retain(summary => summary.id != chat.id)
   @chats.insert(@chats.count(it => it.id < chat.id), chat)
@@ -129,6 +145,8 @@ pub fn Desk.clear_finished(edit self) { @finished.clear() }
 
 // Forgets a chat altogether, whether it's open or wrapped up.
 pub fn Desk.discard(edit self, id: Int) {
+  claim every chat in old @chats { chat.id == id or @chats.has(chat) }
+
   if @chats.find_where(chat => chat.id == id) is some(at) { _ = @chats.remove(at) }
   @finished.retain(summary => summary.id != id)
 }

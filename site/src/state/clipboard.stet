@@ -22,7 +22,11 @@ pub BrowserCopier is Copier {
   }
 }
 
-pub fn write(reply: Reply) -> Bool { await Copier.write(reply.text()) is :written }
+pub fn write(reply: Reply) -> Bool {
+  claim before Copier.write(text) { text == reply.text() }
+
+  await Copier.write(reply.text()) is :written
+}
 
 // Fills in `wording` for the chat and copies it. `then` happens only if that worked, or the agent
 // would paste whatever she had copied before, and it would count as sent.
