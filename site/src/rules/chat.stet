@@ -274,6 +274,15 @@ fn Chat.carry_out(edit self, key: Key, now: Time) {
   spec done = (old self).step_done_by(:carry_out(key))
   claim @id == old @id and identical(@turns, old @turns) and @last_answer_at == old @last_answer_at
   claim if done is none { identical(self, old self) }
+  claim identical(@guide.answers, old @guide.answers)
+    and identical(@guide.questions, old @guide.questions)
+  claim @guide.remembers_as(old @guide, key)
+  claim if done is some(step) {
+    every detail in step.uses() {
+      if @guide.answers.get(detail) is some(text) { @guide.relied_on(key, detail, text) }
+    }
+  }
+
   claim @last_word == if done is some(step) and step.kind.is_sent { :agent } else { old @last_word }
   claim if done is some(step) and step.kind == :ask { @guide.is_out(step.detail()) }
   claim every detail: Detail {
@@ -306,6 +315,14 @@ fn Chat.answer(edit self, detail: Detail, text: Str, now: Time) {
   spec is_heard = (old self).is_answered_by(:answer(detail, text))
   spec is_told = is_heard or (old self).is_first_told_by(:answer(detail, text))
   claim @id == old @id and identical(@turns, old @turns) and identical(@promises, old @promises)
+  claim identical(
+    @guide,
+    if (old self).question(detail) is some(asked) {
+      (old @guide).with_answer(asked, text)
+    } else {
+      old @guide
+    },
+  )
   claim @last_answer_at == if is_told { now } else { old @last_answer_at }
   claim @last_word_at
     == if is_heard and @turns.party == :customer { now } else { old @last_word_at }

@@ -140,8 +140,15 @@ proof fn Guide.leaving_out_keeps_the_order(self, all: [Strand]) {
 }
 
 // Whether the step was done, or its question was put, while `detail` had the answer `text`.
-spec fn Guide.relied_on(self, key: Key, detail: Detail, text: Text) -> Bool {
+pub spec fn Guide.relied_on(self, key: Key, detail: Detail, text: Text) -> Bool {
   @records.get(key) is some(record) and record.used.get(detail) == text
+}
+
+// Whether every step but `changed` has the record that it had in `earlier`.
+pub spec fn Guide.remembers_as(self, earlier: Guide, changed: Key) -> Bool {
+  every key, record in earlier.records {
+    key == changed or identical(@records.get(key), some(record))
+  }
 }
 
 fn Guide.is_stale(self, key: Key) -> Bool {
@@ -286,6 +293,7 @@ pub fn Guide.carry_out(edit self, row: Row) -> Bool {
   claim result == ((old self).stage(row) is :to_do | :reopened and row.step.kind != :look_up)
   claim if not result { identical(self, old self) }
   claim identical(self, Guide { ..old self, records: @records })
+  claim @remembers_as(old self, row.key)
   claim if result {
     @is_unanswered(row.key) == (row.step.kind == :ask) and not @is_stale(row.key)
   }
@@ -348,9 +356,15 @@ pub fn Guide.take_back(edit self, key: Key) {
   if key is :step(_, _) { @records.swap_remove(key) }
 }
 
-fn done_then_corrected(before: Guide, row: Row, question: Step, text: Text) -> Guide {
-  var guide = before
+// A claim can't edit a guide, so it speaks of these copies.
+fn Guide.with_done(self, row: Row) -> Guide {
+  var guide = self
   _ = guide.carry_out(row)
+  guide
+}
+
+pub fn Guide.with_answer(self, question: Step, text: Str) -> Guide {
+  var guide = self
   guide.answer(question, text)
   guide
 }
@@ -360,5 +374,5 @@ pub proof fn a_correction_reopens(before: Guide, row: Row, question: Step, text:
   require before.stage(row) is :to_do | :reopened and row.step.kind != :look_up
   require row.key != :question(question.detail()) and row.step.uses().has(question.detail())
   require before.answers.get(question.detail()) is some(was) and was != text
-  claim done_then_corrected(before, row, question, text).stage(row) is :reopened | :obsolete
+  claim before.with_done(row).with_answer(question, text).stage(row) is :reopened | :obsolete
 }
