@@ -134,6 +134,10 @@ pub spec fn Chat.is_withdrawn_by(self, detail: Detail, event: Event) -> Bool {
   }
 }
 
+spec fn Chat.has_just_promised(self, minutes: Minutes, now: Time) -> Bool {
+  @promises.last() is some(promise) and promise.kept is none and promise.due == now + 60 * minutes
+}
+
 // Every change to a chat comes through here. An event that no longer makes sense, as when another
 // tab has got there first, does nothing.
 pub fn Chat.apply(edit self, event: Event, now: Time) {
@@ -193,6 +197,13 @@ pub fn Chat.apply(edit self, event: Event, now: Time) {
   claim if event is :carry_out(_) and done is none {
     identical(self, Chat { ..old self, turns: @turns })
   }
+
+  // A promise starts a countdown of the length that she said, and only writing back can stop one.
+  claim if event is :promise(_, minutes) { @has_just_promised(minutes, now) }
+  claim if done is some(step) and step.kind == :promise { @has_just_promised(step.minutes, now) }
+  claim identical(@promises, old @promises)
+    or event is :promise(_, _) | :check_back(_)
+    or (done is some(step) and step.kind.is_sent)
 
   // Nothing that happens turns a wait that's already over into her delay.
   claim @turns.time_of(:agent, now) == (old @turns).time_of(:agent, now)
@@ -283,6 +294,8 @@ fn Chat.carry_out(edit self, key: Key, now: Time) {
     }
   }
 
+  claim if done is some(step) and step.kind == :promise { @has_just_promised(step.minutes, now) }
+  claim if done is some(step) and not step.kind.is_sent { identical(@promises, old @promises) }
   claim @last_word == if done is some(step) and step.kind.is_sent { :agent } else { old @last_word }
   claim if done is some(step) and step.kind == :ask { @guide.is_out(step.detail()) }
   claim every detail: Detail {
@@ -362,6 +375,12 @@ fn Chat.promise(edit self, topic: Text?, minutes: Minutes, now: Time) {
 }
 
 fn Chat.keep(edit self, topic: Text?, now: Time) {
+  claim @promises == (old @promises).map(it => if it.kept is none and it.topic == topic {
+    Promise { ..it, kept: now }
+  } else {
+    it
+  })
+
   for edit promise in @promises {
     if promise.is_open() and promise.topic == topic { promise.kept = now }
   }

@@ -18,11 +18,12 @@ pub data Place { key chat: Int, need: Need, time: Time }
 pub fn place_of(chat: Chat, now: Time) -> Place {
   claim result.chat == chat.id
   claim every promise in chat.promises {
-    if promise.kept is none and promise.due <= now + warning_time {
+    if promise.kept is none and promise.due <= now + 30 {
       result.need == :promise_due and result.time <= promise.due
     }
   }
 
+  claim if result.need == :promise_due { result.time <= now + 30 }
   claim if result.need is :promise_due | :promise_ahead {
     any promise in chat.promises { promise.kept is none and promise.due == result.time }
   }
@@ -76,6 +77,15 @@ pub fn queue(chats: [Chat], now: Time) -> List<Place> {
   chats.map(chat => place_of(chat, now)).sorted_by(place => (Int(place.need), place.time))
 }
 
+// The order that README.md gives. The claims above go by the order of Need's cases.
+pub proof fn needs_are_in_order() {
+  claim Int(Need.promise_due)
+    < Int(Need.reply)
+    < Int(Need.promise_ahead)
+    < Int(Need.nudge)
+    < Int(Need.nothing)
+}
+
 pub fn up_next(chats: [Chat], now: Time) -> Place? {
   // Nothing comes before a promise that has run out, except one that ran out sooner.
   claim every chat in chats {
@@ -90,6 +100,15 @@ pub fn up_next(chats: [Chat], now: Time) -> Place? {
   claim every chat in chats {
     if chat.turns.party == :agent {
       result is some(next) and next.need is not (:nudge | :nothing)
+    }
+  }
+
+  claim every chat in chats {
+    place = place_of(chat, now)
+    if result is some(next) {
+      Int(next.need) < Int(place.need) or (next.need == place.need and next.time <= place.time)
+    } else {
+      place.need == :nothing
     }
   }
 
