@@ -93,3 +93,60 @@ test "wrapping up keeps the figures, and can be undone" {
   desk.restore(chat)
   expect desk == before
 }
+
+type Customer = maya | ben | ola
+type Guarded = order_number | email | address
+type Wrapping = bare | labeled | chatty | run_on | shouted
+
+// The three have much in common, as neighbors who ordered on the same day would.
+table detail_of(who: Customer, guarded: Guarded) -> Str {
+  :maya | :order_number => "48213"
+  :ben  | :order_number => "482130"
+  :ola  | :order_number => "148213"
+  :maya | :email        => "ann@example.com"
+  :ben  | :email        => "jo.ann@example.com"
+  :ola  | :email        => "joann@example.com"
+  :maya | :address      => "4 Mill Lane, Dover 19901"
+  :ben  | :address      => "14 Mill Lane, Dover 19901"
+  :ola  | :address      => "4 Oak Street, Dover 19901"
+}
+
+fn wrapped(detail: Str, wrapping: Wrapping) -> Text {
+  match wrapping {
+    :bare => detail
+    :labeled => "Number: #{detail}"
+    :chatty => "Sure, I think it's {detail}. Thanks!"
+    :run_on => "it's...{detail}...thanks"
+    :shouted => "({detail.upper_ascii()})"
+  }
+}
+
+// One customer's detail is pasted into some chat, as the answer to the question that it fits.
+data Paste { owner: Customer, guarded: Guarded, wrapping: Wrapping, into: Customer }
+
+test "a detail stays in the first chat that has it, however it's pasted" (pastes: List<Paste>) {
+  var desk = Desk(), held = Map<(Customer, Guarded), Customer>()
+  for who in Customer.all {
+    desk.apply(desk.open(who.name, 0), :assign(prepared.new_address), 0)
+  }
+
+  for paste in pastes {
+    (id, detail) = (Int(paste.into) + 1, detail_of(paste.owner, paste.guarded))
+    event = Event.answer(paste.guarded.name.replace("_", " "), wrapped(detail, paste.wrapping))
+    if held.any(
+      (key, owner) => key.0 != paste.into and key.1 == paste.guarded and owner == paste.owner
+    ) {
+      expect desk.apply(id, event, 0) fails Clash { .. }
+    } else {
+      desk.apply(id, event, 0)
+      held[(paste.into, paste.guarded)] = paste.owner
+    }
+  }
+
+  for (holder, guarded), owner in held {
+    for reader in Customer.all {
+      draft = desk.draft_for(Int(reader) + 1, "I have {detail_of(owner, guarded)} here.")
+      expect if reader == holder { draft is :ready(_) } else { draft is :withheld(_) }
+    }
+  }
+}

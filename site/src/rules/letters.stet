@@ -52,8 +52,18 @@ pub fn trimmed(text: [Char]) -> [Char] {
   text[from..last + 1]
 }
 
-pub fn is_email(text: [Char]) -> Bool {
-  text.has('@') and text.all(c => is_letter(c) or is_joiner(c))
+// An @ that's inside a word is taken for an email address.
+pub fn has_email(text: [Char]) -> Bool {
+  claim if result { text.has('@') }
+  claim every at, c in text {
+    if c == '@' and is_letter_at(text, at - 1) and is_letter_at(text, at + 1) { result }
+  }
+
+  for at, c in text {
+    if c == '@' and is_joint(text, at) { return true }
+  }
+
+  false
 }
 
 // Such as 10.01 or 1,250.00.

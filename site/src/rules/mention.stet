@@ -65,7 +65,7 @@ fn has_detail(text: [Char], detail: [Char]) -> Bool {
 
 // jo.ann@example.com and joann@example.com may be two people, and 10.01 isn't 1001.
 fn needs_its_joiners(detail: [Char]) -> Bool {
-  letters.is_email(detail) or letters.is_price(detail)
+  letters.has_email(detail) or letters.is_price(detail)
 }
 
 fn counts(c: Char, is_exact: Bool) -> Bool { is_letter(c) or (is_exact and is_joiner(c)) }
@@ -155,7 +155,7 @@ pub proof fn spacing_hides_nothing(text: Str, from: Size, to: Size, answer: Str,
   require is_set_apart(chars, from, to) and not letters.is_price(chars[from..to])
   require chars[from..to].filter(is_letter) == folded(answer).filter(is_letter)
   require folded(answer).count(is_letter) >= 4
-  require not letters.is_email(detail) and not letters.is_price(detail)
+  require not detail.has('@') and not letters.is_price(detail)
 
   claim mentions(text, answer, is_address: is_address)
 

@@ -116,6 +116,7 @@ test "what two customers may well share isn't guarded" {
     ("I've refunded $120.50.", "48213, for $120.50"),
     ("I've refunded $120.50.", "Not sure, I paid $120.50"),
     ("ann@no1mail.com", "ben@no1mail.com"),
+    ("Email: jo.ann@example.com", "Email: joann@example.com"),
   ] {
     expect not mentions(text, answer)
   }

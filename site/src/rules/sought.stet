@@ -1,7 +1,7 @@
 // What to search for, given a guarded answer. An answer is often pasted with the customer's own
 // words around it, and those mustn't hide the detail.
 import unicode
-import ./letters { is_email, is_in_word, is_mid_run, is_price, trimmed }
+import ./letters { is_in_word, is_mid_run, is_price, trimmed }
 
 // A number with fewer digits may be a year, or a group that many tracking numbers begin with.
 const long_number = 5
@@ -30,7 +30,7 @@ pub fn details_in(answer: [Char], is_address: Bool) -> List<List<Char>> {
   number = trimmed(numbered_part(core))
   if not is_address and not is_price(number) { details.push(number) }
   for word in words(answer) {
-    if is_email(word) or (not is_address and is_long_number(word)) { details.push(word) }
+    if word.has('@') or (not is_address and is_long_number(word)) { details.push(word) }
   }
 
   details
@@ -38,7 +38,7 @@ pub fn details_in(answer: [Char], is_address: Bool) -> List<List<Char>> {
 
 // An email address, or a number of five digits or more that's no price and no part of an address.
 pub spec fn points_to_one(word: [Char], is_address: Bool) -> Bool {
-  is_email(word) or (not is_address and word.count(unicode.is_digit) >= 5 and not is_price(word))
+  word.has('@') or (not is_address and word.count(unicode.is_digit) >= 5 and not is_price(word))
 }
 
 pub spec fn is_whole_word(text: [Char], from: Int, to: Int) -> Bool {
