@@ -64,6 +64,9 @@ pub fn Step.uses(self) -> List<Detail> {
   }
 
   claim if @only_if is some(condition) { result.has(condition.detail) }
+  claim every detail in result {
+    wording.pieces(@full_wording()).has(:blank(detail)) or @only_if?.detail == detail
+  }
 
   var details = wording.blanks(@full_wording())
   if @only_if is some(condition) { details.push(condition.detail) }

@@ -30,6 +30,8 @@ pub fn blanks(wording: Str) -> List<Detail> {
     if piece is :blank(detail) { result.has(detail) }
   }
 
+  claim every detail in result { pieces(wording).has(:blank(detail)) }
+
   var details = List<Detail>()
   for piece in pieces(wording) {
     if piece is :blank(detail) { details.push(detail) }
