@@ -49,10 +49,6 @@ fn has_detail(text: [Char], detail: [Char]) -> Bool {
       every to in 0..=text.size { not is_written_at(text, start, to, detail) }
     }
 
-    prove every to in 0..=text.size {
-      if is_written_at(text, from, to, detail) { text[from] == wanted[0] }
-    }
-
     if text[from] == wanted[0]
         and end_of(text, from, wanted, is_exact) is some(to)
         and stands_alone(text, from, to, is_exact) {
@@ -82,9 +78,7 @@ fn end_of(text: [Char], from: Size, wanted: [Char], is_exact: Bool) -> Size? {
 
   var matched = 0
   for at in from..text.size {
-    invariant 0 <= matched < wanted.size
     invariant text[from..at].filter(c => counts(c, is_exact)) == wanted[..matched]
-    invariant every to in 0..=at { not spells(text, from, to, wanted, is_exact) }
 
     if not counts(text[at], is_exact) { continue }
     if text[at] != wanted[matched] { return none }

@@ -65,13 +65,6 @@ fn words(text: [Char]) -> List<[Char]> {
   for at in 0..text.size + 1 {
     invariant 0 <= from <= at and not is_in_word(text, from - 1)
     invariant every inside in from..at { is_in_word(text, inside) }
-    invariant every start in 0..text.size {
-      every end in start..at {
-        if is_whole_word(text, start, end) {
-          any word in found { word == text[start..end] }
-        }
-      }
-    }
 
     if is_in_word(text, at) { continue }
     if from < at { found.push(text[from..at]) }

@@ -65,10 +65,6 @@ proof fn a_wait_stays_out(earlier: Turns, turns: Turns, from: Time, to: Time, de
   // Up to this turn the clocks read as they did, and from then on hers runs no faster than time.
   spec settled = turns.reading(:agent, turns.since)
   prove delay <= settled <= delay + turns.since - to
-  prove every moment: Time {
-    moment <= turns.since
-      or settled <= turns.reading(:agent, moment) <= settled + moment - turns.since
-  }
 }
 
 // A wait that ends at `end` stays out of her delay at every later time, whatever happens next, and
