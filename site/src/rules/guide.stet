@@ -184,6 +184,7 @@ pub spec fn Guide.depends_on(self, detail: Detail, other: Detail) -> Bool {
     }
 }
 
+// Whether the procedure `id` has this question.
 pub spec fn Guide.is_asked_by(self, id: Int, detail: Detail) -> Bool {
   any procedure in @procedures {
     procedure.id == id and any step in procedure.steps { step.is_about(detail) }

@@ -89,7 +89,7 @@ fn end_of(text: [Char], from: Size, wanted: [Char], is_exact: Bool) -> Size? {
   none
 }
 
-// Whether a stretch is more than a part of a longer number, word, email address or price.
+// A stretch doesn't count if it's only part of a longer number, word, email address or price.
 fn stands_alone(text: [Char], from: Size, to: Size, is_exact: Bool) -> Bool {
   // Order 1001 isn't found in 21001, or in 10012.
   claim every edge in [from, to] {
