@@ -66,3 +66,18 @@ test "a change of mind asks for the old branch to be taken back first" {
   tab.click("I've taken it back")
   expect steps(tab, "obsolete") == [] and steps(tab, "to_do") == ["Say that it has left"]
 }
+
+test "a correction reopens a question that was answered ahead of its turn" {
+  tab = open_tab("/")
+  open_chat(tab, "Ben")
+  tab.click("Trace a parcel")
+  tab.click("Step: Tracking number")
+  answer(tab, "Tracking number", "TR-118-7450")
+  answer(tab, "Order number", "48213")
+  expect steps(tab, "done") == ["Order number", "Tracking number"]
+  correct(tab, "order number", "48231")
+  expect steps(tab, "reopened") == ["Tracking number"]
+
+  tab.click("Step: Tracking number")
+  expect tab.texts(css(".why")) == ["The order number was 48213, and is now 48231."]
+}
