@@ -34,6 +34,25 @@ pub proof fn a_step_notes_its_answers(
   }
 }
 
+// A question can be answered before the details that it uses are. Whichever came first, it isn't
+// left done once one of them is corrected.
+pub proof fn no_answer_outlives_a_correction(
+  before: Chat,
+  row: Row,
+  detail: Detail,
+  text: Text,
+  now: Time,
+) {
+  require before.guide.stage(row) == :done and row.key != :question(detail)
+  require row.key is :question(answered)
+    and before.guide.questions.get(answered) is some(question)
+    and question.uses().has(detail)
+  require before.guide.answers.get(detail) is some(was) and was != text
+  claim if before.after(:answer(detail, text), now) returns chat {
+    chat.guide.stage(row) is :reopened | :obsolete
+  }
+}
+
 spec fn is_about_step(event: Event, key: Key) -> Bool {
   match event {
     :carry_out(other) | :let_stand(other) | :take_back(other) => other == key
