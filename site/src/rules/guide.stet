@@ -246,6 +246,39 @@ fn used_by(step: Step, answers: Map<Detail, Text>) -> Map<Detail, Text> {
   used
 }
 
+// Whether this is a question that uses `detail`, and was answered before that was known.
+fn is_ahead_of(detail: Detail, key: Key, record: Record, questions: Map<Detail, Step>) -> Bool {
+  key is :question(answered)
+    and questions.get(answered) is some(question)
+    and question.uses().has(detail)
+    and not record.is_awaiting
+    and not record.used.has(detail)
+}
+
+// Such a question is taken to have used `text`, so that a correction of it isn't missed.
+fn catch_up(
+  edit records: Map<Key, Record>,
+  questions: Map<Detail, Step>,
+  detail: Detail,
+  text: Str,
+) {
+  claim every key: Key { records.has(key) == (old records).has(key) }
+  claim every key, was in old records {
+    records.get(key) is some(record)
+      and if is_ahead_of(detail, key, was, questions) {
+        not record.is_awaiting and record.used.get(detail) == text and every other: Detail {
+          other == detail or record.used.get(other) == was.used.get(other)
+        }
+      } else {
+        identical(record, was)
+      }
+  }
+
+  for key, edit record in records {
+    if is_ahead_of(detail, key, record, questions) { record.used[detail] = text }
+  }
+}
+
 // Gives a question its first answer, or corrects it.
 pub fn Guide.answer(edit self, question: Step, text: Str) {
   spec asked = Key.question(question.detail())
@@ -278,11 +311,14 @@ pub fn Guide.answer(edit self, question: Step, text: Str) {
 
   claim every key, record in old @records {
     if key != asked and not record.used.has(question.detail()) {
-      @is_stale(key) == (old self).is_stale(key)
+      is_correction = (old @answers).get(question.detail()) is some(was) and was != text
+      is_reopened = is_correction and is_ahead_of(question.detail(), key, record, old @questions)
+      @is_stale(key) == (is_reopened or (old self).is_stale(key))
     }
   }
 
   detail = question.detail()
+  catch_up(edit @records, @questions, detail, @answers.get(detail) else text)
   @answers[detail] = text
   @questions[detail] = question
   @records[:question(detail)] = Record { used: used_by(question, @answers), is_awaiting: false }
