@@ -57,3 +57,17 @@ test "a question that's reopened or removed is no longer waited for" {
   wait(10s)
   expect reasons(tab) == ["Their turn for 0:10"] and clocks(tab) == ["0:12", "1:00"]
 }
+
+test "a customer who writes while waiting keeps their place" {
+  tab = open_tab("/")
+  open_chat(tab, "Maya")
+  tab.click("Copy greeting")
+  tab.click("Return an item")
+  wait(60s)
+  open_chat(tab, "Ben")
+  wait(30s)
+  tab.click("Chat with Maya")
+  expect up_next(tab) == "Maya Waiting on you for 1:30"
+  tab.click(css(".chess-clock .agent"))
+  expect up_next(tab) == "Maya Waiting on you for 1:30"
+}
