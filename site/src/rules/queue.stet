@@ -131,6 +131,19 @@ pub proof fn nobody_is_forgotten(chats: [Chat], before: Chat, event: Event, at: 
   claim up_next(chats, now) is some(next) and next.need is not (:nudge | :nothing)
 }
 
+// A customer who is waiting for a reply never goes further back in the queue by writing.
+pub proof fn writing_costs_no_place(before: Chat, event: Event, now: Time) {
+  spec place = place_of(before, now)
+
+  require before.turns.party == :agent and place.need == :reply
+  require event is :customer_wrote or before.is_answered_by(event)
+  require now >= place.time
+
+  claim if before.after(event, now) returns chat and chat.turns.party == :agent {
+    place_of(chat, now) == place
+  }
+}
+
 // Nobody is called quiet within three minutes of an answer that they gave, asked for or not.
 pub proof fn an_answer_ends_the_quiet(before: Chat, event: Event, at: Time, now: Time) {
   require before.is_answered_by(event) or before.is_first_told_by(event)
