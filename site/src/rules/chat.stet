@@ -266,9 +266,11 @@ fn Chat.follow(edit self, event: Event, now: Time) {
 
 fn Chat.speak(edit self, word: LastWord, now: Time) { (@last_word, @last_word_at) = (word, now) }
 
-// A customer who writes twice has been waiting since the first time.
+// Writing doesn't restart the wait of a customer who was waiting for a reply already. One who had
+// only been asked to hold begins to wait for a reply now.
 fn Chat.hear(edit self, now: Time) {
-  @speak(:customer, if @is_owed_reply() { @last_word_at } else { now })
+  was_waiting = @is_owed_reply() or (@turns.party == :agent and @open_promises().is_empty())
+  @speak(:customer, if was_waiting { @last_word_at } else { now })
 }
 
 // An answer doesn't restart the wait of a customer who was waiting for the agent already.
