@@ -1,6 +1,6 @@
 // The agent may have the page open twice, and both tabs share one desk and one clipboard.
-import test_tabs { BrowserTab, css, open_tab }
-import ./agent { move_ben, open_chat }
+import test_tabs { BrowserTab, css, open_tab, wait }
+import ./agent { move_ben, open_chat, promise }
 
 with test_tabs
 
@@ -17,4 +17,38 @@ test "a tab says whose reply was copied last, even if that was in another tab" {
   expect clipboard_note(first) == warning
   first.reload()
   expect clipboard_note(first) == warning
+}
+
+type Side = left | right
+type Customer = maya | ben
+type CopyMove = show(Customer) | greet | hold | reload
+
+test "what each tab says of the clipboard is true" (moves: [(Side, CopyMove); 8]) {
+  set_time_limit(120s)
+  tabs = [open_tab("/"), open_tab("/")]
+  for who in Customer.all { open_chat(tabs[0], who.name) }
+  var owner: Text? = none
+  for (side, move) in moves {
+    tab = tabs[Int(side)]
+    wait(1s)
+    match move {
+      :show(who) => tab.click("Chat with {who.name}")
+      :greet => tab.click("Copy greeting")
+      :hold => promise(tab, "5 minutes")
+      :reload => tab.reload()
+    }
+
+    if move is :greet | :hold { owner = tab.texts(css("h1"))[0] }
+    name = owner else continue
+    for reader in tabs {
+      note = clipboard_note(reader)
+      if reader.texts(css("h1")) != [name] {
+        expect note == "The last reply you copied is {name}'s. Don't paste it in this chat."
+      } else if note.starts_with("Copied for") {
+        expect note == "Copied for {name}: {reader.copied() else ""}"
+      } else {
+        expect note == "The last reply you copied is {name}'s."
+      }
+    }
+  }
 }
