@@ -1,4 +1,5 @@
 // The agent may have the page open twice, and both tabs share one desk and one clipboard.
+import random
 import test_tabs { BrowserTab, css, open_tab, wait }
 import ./agent { move_ben, open_chat, promise }
 
@@ -19,20 +20,20 @@ test "a tab says whose reply was copied last, even if that was in another tab" {
   expect clipboard_note(first) == warning
 }
 
-type Side = left | right
-type Customer = maya | ben
-type CopyMove = show(Customer) | greet | hold | reload
+type CopyMove = show_maya | show_ben | greet | hold | reload
 
-test "what each tab says of the clipboard is true" (moves: [(Side, CopyMove); 8]) {
+// Opening tabs is slow, so this draws one long run of moves, and not many short ones.
+test "what each tab says of the clipboard is true" {
   set_time_limit(120s)
   tabs = [open_tab("/"), open_tab("/")]
-  for who in Customer.all { open_chat(tabs[0], who.name) }
-  var owner: Text? = none
-  for (side, move) in moves {
-    tab = tabs[Int(side)]
+  for name in ["Maya", "Ben"] { open_chat(tabs[0], name) }
+  var rng = random.new(1), owner: Text? = none
+  for _ in 0..80 {
+    (tab, move) = (tabs[rng.below(2)], CopyMove.all[rng.below(CopyMove.all.size)])
     wait(1s)
     match move {
-      :show(who) => tab.click("Chat with {who.name}")
+      :show_maya => tab.click("Chat with Maya")
+      :show_ben => tab.click("Chat with Ben")
       :greet => tab.click("Copy greeting")
       :hold => promise(tab, "5 minutes")
       :reload => tab.reload()

@@ -39,6 +39,11 @@ pub fn Desk.chat(self, id: Int) -> Chat? {
   @chats.first_where(chat => chat.id == id)
 }
 
+// The customer's name, whether their chat is open or wrapped up.
+pub fn Desk.name_of(self, id: Int) -> Text? {
+  @chat(id)?.name() else @finished.first_where(summary => summary.id == id)?.name
+}
+
 pub fn Desk.open(edit self, name: Str, now: Time) -> Int {
   claim @chats == old @chats + [Chat(result, name, now)]
 

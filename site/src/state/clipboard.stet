@@ -1,13 +1,33 @@
 // Copies replies, and remembers whose is on the clipboard.
+import json { Json }
+import storage
 import widgets/toasts
 import ../rules/chat { Chat, Event }
 import ../rules/desk { Reply }
 import ./cursor
 import ./work
 
-pub data Copied { name: Text, reply: Reply, wording: Text }
+// All tabs share the clipboard, so the latest copy is saved where each can see it. Its text isn't,
+// since wrapping up has to erase the answers.
+data Stamp { chat: Int, count: Int }
 
-pub var copied: Copied? = none
+Stamp is Json
+
+live latest = storage.slot("last copy", Stamp { chat: 0, count: 0 })
+
+// The chat whose reply was copied last.
+pub live owner: Int? = @latest.found?.chat
+
+pub data Copied { reply: Reply, wording: Text }
+
+var copied_here: (Stamp, Copied)? = none
+
+// What's on the clipboard, if this tab put it there.
+pub live copied: Copied? = if @copied_here is some((stamp, last)) and stamp == @latest.value {
+  last
+} else {
+  none
+}
 
 // The clipboard is behind a port so that a test can have it refuse.
 pub port Copier {
@@ -49,7 +69,8 @@ pub action copy_reply(chat: Chat, wording: Text, then: Event?) {
     )
   }
 
-  @copied = Copied { name: chat.name(), reply, wording }
+  @latest.change(it => it = Stamp { chat: reply.chat, count: it.count + 1 })
+  @copied_here = (@latest.value, Copied { reply, wording })
   work.overhear(chat.id, reply.text())
 
   if then is some(event) {

@@ -41,18 +41,18 @@ pub view CopyButton(chat: Chat, text: Str, then: Event?, children: view(), ...bu
 // Pasting into the wrong window is the likeliest leak of all, so say whose reply was copied last.
 pub view ClipboardNote(chat: Chat) {
   <footer role="status">
-    if clipboard.copied is some(copied) {
-      if copied.reply.chat != chat.id {
-        <Warning>
-          "The last reply you copied is {copied.name}'s. Don't paste it in this chat."
-        </Warning>
-      } else if work.desk.draft(chat, copied.wording) != :ready(copied.reply) {
-        <Warning>"The last reply you copied is out of date. Don't paste it."</Warning>
+    if clipboard.owner is some(owner) {
+      if owner != chat.id {
+        name = work.desk.name_of(owner) else "another customer"
+        <Warning>"The last reply you copied is {name}'s. Don't paste it in this chat."</Warning>
+      } else if clipboard.copied is some(copied) {
+        if work.desk.draft(chat, copied.wording) != :ready(copied.reply) {
+          <Warning>"The last reply you copied is out of date. Don't paste it."</Warning>
+        } else {
+          <Note>"Copied for {chat.name()}: {copied.reply.text()}"</Note>
+        }
       } else {
-        <p class="own">
-          <Icon name={icons.clipboard_check}/>
-          <span>"Copied for {chat.name()}: {copied.reply.text()}"</span>
-        </p>
+        <Note>"The last reply you copied is {chat.name()}'s."</Note>
       }
     }
   </footer>
@@ -60,4 +60,8 @@ pub view ClipboardNote(chat: Chat) {
 
 view Warning(children: view()) {
   <p class="warning"><Icon name={icons.clipboard_x}/><span>children()</span></p>
+}
+
+view Note(children: view()) {
+  <p class="own"><Icon name={icons.clipboard_check}/><span>children()</span></p>
 }

@@ -100,6 +100,18 @@ test "the page says whose reply was copied last" {
   expect tab.is_visible("The last reply you copied is Maya's. Don't paste it in this chat.")
 }
 
+test "the warning outlasts the chat that the reply was for, and then its name" {
+  set_time_limit(120s)
+  tab = open_tab("/")
+  open_chat(tab, "Ben")
+  open_chat(tab, "Maya")
+  tab.click("Copy greeting")
+  tab.click("Wrap up")
+  expect tab.is_visible("The last reply you copied is Maya's. Don't paste it in this chat.")
+  for label in ["Shift", "Start a new shift", "Clear", "Desk"] { tab.click(label) }
+  expect tab.has_text(css(".notes"), "The last reply you copied is another customer's.")
+}
+
 type RefusingCopier {}
 
 RefusingCopier is Copier {

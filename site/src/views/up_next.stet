@@ -10,7 +10,7 @@ pub live elsewhere: Place? = work.places.first_where(place => {
   place.need != :nothing and (place.chat != work.current?.id or not router.segments().is_empty())
 })
 
-fn name_of(place: Place) -> Text { work.desk.chat(place.chat)?.name() else "" }
+fn name_of(place: Place) -> Text { work.desk.name_of(place.chat) else "" }
 
 pub fn go_to(id: Int) {
   work.show(id)
