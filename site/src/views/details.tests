@@ -81,3 +81,24 @@ test "a correction reopens a question that was answered ahead of its turn" {
   tab.click("Step: Tracking number")
   expect tab.texts(css(".why")) == ["The order number was 48213, and is now 48231."]
 }
+
+test "an answer that has a lock is guarded, though it was entered before that was ticked" {
+  set_time_limit(120s)
+  tab = open_tab("/")
+  open_chat(tab, "Ben")
+  tab.click("Report damage")
+  tab.click("Step: Damage")
+  answer(tab, "Damage", "See photo IMG-99812")
+  tab.visit("/procedures/4")
+  tab.click(css("li:nth-child(3) input[type=checkbox]"))
+  tab.click("Save")
+  tab.visit("/")
+  tab.click("Remove: Report damage")
+  tab.click("Report damage")
+  expect tab.count(css(".known .lock")) == 1
+
+  open_chat(tab, "Maya")
+  tab.click("Report damage")
+  answer(tab, "Order number", "See photo IMG-99812")
+  expect steps(tab, "done") == [] and tab.has_text(css(".problem"), "That's Ben's damage")
+}
