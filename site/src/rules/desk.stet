@@ -59,9 +59,7 @@ fn is_address(detail: Detail) -> Bool { detail.contains("address") }
 spec fn Desk.leaks(self, id: Int, text: Str) -> Bool {
   any other in @chats {
     other.id != id and any detail, answer in other.guide.answers {
-      other.guide.questions.get(detail) is some(question)
-        and question.is_personal
-        and mentions(text, answer, is_address: is_address(detail))
+      other.guide.is_ticked(detail) and mentions(text, answer, is_address: is_address(detail))
     }
   }
 }

@@ -43,6 +43,15 @@ pub fn Guide.name(self) -> Text { @answers.get(name_question.detail()) else "" }
 
 pub fn Guide.has(self, id: Int) -> Bool { @procedures.any(procedure => procedure.id == id) }
 
+// Whether the agent has ticked this detail as one to keep out of other chats, in any of this chat's
+// procedures or in the question that it was the answer to.
+pub spec fn Guide.is_ticked(self, detail: Detail) -> Bool {
+  (@questions.get(detail) is some(question) and question.is_personal)
+    or any procedure in @procedures {
+      any step in procedure.steps { step.is_about(detail) and step.is_personal }
+    }
+}
+
 // The guide keeps its own copy, so editing a procedure doesn't disturb a chat that's under way.
 pub fn Guide.assign(edit self, procedure: Procedure) {
   claim identical(self, Guide { ..old self, procedures: @procedures })
