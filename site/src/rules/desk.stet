@@ -78,8 +78,9 @@ fn Desk.clash(self, id: Int, text: Str) -> Clash? {
 
 fn mentioned_detail(chat: Chat, text: Str) -> Detail? {
   for detail, answer in chat.guide.answers {
-    is_personal = chat.guide.questions.get(detail)?.is_personal else false
-    if is_personal and mentions(text, answer, is_address: is_address(detail)) { return detail }
+    if chat.guide.is_guarded(detail) and mentions(text, answer, is_address: is_address(detail)) {
+      return detail
+    }
   }
 
   none

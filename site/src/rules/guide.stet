@@ -52,6 +52,14 @@ pub spec fn Guide.is_ticked(self, detail: Detail) -> Bool {
     }
 }
 
+pub fn Guide.is_guarded(self, detail: Detail) -> Bool {
+  claim result == @is_ticked(detail)
+
+  (@questions.get(detail)?.is_personal else false) or @procedures.any(procedure => {
+    procedure.steps.any(it => it.is_personal and it.kind.is_question and it.detail() == detail)
+  })
+}
+
 // The guide keeps its own copy, so editing a procedure doesn't disturb a chat that's under way.
 pub fn Guide.assign(edit self, procedure: Procedure) {
   claim identical(self, Guide { ..old self, procedures: @procedures })

@@ -31,7 +31,7 @@ view Known(chat: Chat, question: Step, answer: Str) {
   <div class="known">
     <dt>
       {question.title}
-      if question.is_personal {
+      if chat.guide.is_guarded(question.detail()) {
         <span class="lock" data-tip="Kept out of every other chat"><Icon name={icons.lock}/></span>
       }
       if @uses > 0 { <small>"used in {@uses.with_noun("step", "steps")}"</small> }
