@@ -39,6 +39,26 @@ test "another customer's order number is refused, in any answer" {
   expect desk == two_chats()
 }
 
+test "a detail is refused if it's part of what another customer gave" {
+  for (detail, bens, pasted) in [
+    ("email", "ben@example.com.Thanks", "ben@example.com"),
+    ("order number", "ORD-48213", "48213"),
+    ("order number", "48213.Cheers", "It's 48213"),
+    ("order number", "7007 and 7008", "7007"),
+    ("address", "27 Larch Avenue, Portland", "27 Larch Avenue"),
+    ("address", "Sure, 4 Mill Lane", "My address is 4 Mill Lane"),
+    ("address", "Mi dirección es 4 Mill Lane", "4 Mill Lane"),
+  ] {
+    var desk = Desk()
+    for name in ["Maya", "Ben"] {
+      desk.apply(desk.open(name, 0), :assign(prepared.new_address), 0)
+    }
+
+    desk.apply(ben, :answer(detail, bens), 0)
+    expect desk.apply(maya, :answer(detail, pasted), 0) fails Clash { owner: "Ben", .. }
+  }
+}
+
 test "two customers can share a name or a choice" {
   var desk = two_chats()
   desk.apply(maya, :answer("remedy", "Refund"), 0)
