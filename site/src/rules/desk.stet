@@ -64,6 +64,16 @@ spec fn Desk.leaks(self, id: Int, text: Str) -> Bool {
   }
 }
 
+// Whether `text`, as a guarded answer in the chat `id`, would be found in another chat's. Two
+// guarded answers clash whichever of them comes first.
+spec fn Desk.takes_over(self, id: Int, detail: Detail, text: Str) -> Bool {
+  @chat(id) is some(own) and own.guide.is_ticked(detail) and any other in @chats {
+    other.id != id and any theirs, answer in other.guide.answers {
+      other.guide.is_ticked(theirs) and mentions(answer, text, is_address: is_address(detail))
+    }
+  }
+}
+
 fn Desk.clash(self, id: Int, text: Str) -> Clash? {
   claim (result is not none) == @leaks(id, text)
 
@@ -89,7 +99,9 @@ fn mentioned_detail(chat: Chat, text: Str) -> Detail? {
 // Fails if the event is an answer that belongs to another customer, as when it's pasted into the
 // wrong chat.
 pub fn Desk.apply(edit self, id: Int, event: Event, now: Time) {
-  claim fails == (event is :answer(_, text) and (old self).leaks(id, text))
+  claim fails
+    == (event is :answer(detail, text)
+      and ((old self).leaks(id, text) or (old self).takes_over(id, detail, text)))
   claim if fails { identical(self, old self) }
 
   // Whatever happens in one chat, the others stay exactly as they were.
