@@ -77,19 +77,31 @@ spec fn Desk.takes_over(self, id: Int, detail: Detail, text: Str) -> Bool {
 fn Desk.clash(self, id: Int, text: Str) -> Clash? {
   claim (result is not none) == @leaks(id, text)
 
-  for other in @chats {
-    if other.id != id and mentioned_detail(other, text) is some(detail) {
-      return Clash { owner: other.name(), detail }
+  @find_guarded(id, (detail, answer) => mentions(text, answer, is_address: is_address(detail)))
+}
+
+// Finds another chat's answer that this one is part of, as "48213" is of "ORD-48213".
+fn Desk.longer_answer(self, id: Int, detail: Detail, text: Str) -> Clash? {
+  claim (result is not none) == @takes_over(id, detail, text)
+
+  own = try @chat(id)
+  if not own.guide.is_guarded(detail) { return none }
+  @find_guarded(id, (_, answer) => mentions(answer, text, is_address: is_address(detail)))
+}
+
+// Goes through the guarded answers of every open chat but `id`.
+fn Desk.find_guarded(self, id: Int, is_match: pure fn(Detail, Text) -> Bool) -> Clash? {
+  claim (result is not none) == any other in @chats {
+    other.id != id and any detail, answer in other.guide.answers {
+      other.guide.is_ticked(detail) and is_match(detail, answer)
     }
   }
 
-  none
-}
-
-fn mentioned_detail(chat: Chat, text: Str) -> Detail? {
-  for detail, answer in chat.guide.answers {
-    if chat.guide.is_guarded(detail) and mentions(text, answer, is_address: is_address(detail)) {
-      return detail
+  for other in @chats {
+    for detail, answer in other.guide.answers {
+      if other.id != id and other.guide.is_guarded(detail) and is_match(detail, answer) {
+        return Clash { owner: other.name(), detail }
+      }
     }
   }
 
@@ -113,7 +125,11 @@ pub fn Desk.apply(edit self, id: Int, event: Event, now: Time) {
     if succeeds and chat.id == id { identical(@chats[at], chat.after(event, now)) }
   }
 
-  if event is :answer(_, text) and @clash(id, text) is some(clash) { fail clash }
+  if event is :answer(detail, text) {
+    if @clash(id, text) is some(clash) { fail clash }
+    if @longer_answer(id, detail, text) is some(clash) { fail clash }
+  }
+
   at = @chats.find_where(chat => chat.id == id) else return
   @chats[at].apply(event, now)
 }

@@ -59,6 +59,13 @@ test "a detail is refused if it's part of what another customer gave" {
   }
 }
 
+test "an answer that isn't guarded can be part of one that is" {
+  var desk = two_chats()
+  desk.apply(maya, :answer("order", "Gift for Benjamin"), 0)
+  desk.apply(ben, :answer("name", "Benjamin"), 0)
+  expect desk.draft_for(ben, "[name]") is :ready(_)
+}
+
 test "two customers can share a name or a choice" {
   var desk = two_chats()
   desk.apply(maya, :answer("remedy", "Refund"), 0)

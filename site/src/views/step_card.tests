@@ -1,5 +1,5 @@
 import test_tabs { css, open_tab, role }
-import ../agent { answer, assign, move_ben, open_chat, open_maya, open_step, steps }
+import ../agent { answer, assign, correct, move_ben, open_chat, open_maya, open_step, steps }
 import ../state/clipboard { Copier }
 
 with test_tabs
@@ -79,12 +79,10 @@ test "other words around a detail don't get it into the wrong chat" {
 test "a reply with another customer's detail in it is neither shown nor copied" {
   tab = open_tab("/")
   move_ben(tab)
-  tab.click("Step: Address")
-  answer(tab, "Address", "4 Mill Lane 48213")
-  tab.click("Mark as done")
+  correct(tab, "name", "Ben 48213")
   open_maya(tab)
   answer(tab, "Order number", "48213")
-  tab.click("Chat with Ben")
+  tab.click("Chat with Ben 48213")
   expect tab.has_text(css("#open-step"), "has Maya's order number in it")
   expect not tab.has_text(css("#open-step"), "48213") and tab.is_disabled("Copy reply")
 }
