@@ -129,3 +129,9 @@ test "an answer is found in a reply that's been filled with it" (answer: Text, i
     expect mentions(reply, answer, is_address: is_address)
   }
 }
+
+test "a detail is guarded in a language that has no spaces" {
+  expect mentions("我的邮箱是ben@example.com", "ben@example.com")
+  expect mentions("ben@example.com", "メールはben@example.comです")
+  expect mentions("I have order 48213 open.", "オーダー48213です")
+}
