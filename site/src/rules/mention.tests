@@ -135,3 +135,17 @@ test "a detail is guarded in a language that has no spaces" {
   expect mentions("ben@example.com", "メールはben@example.comです")
   expect mentions("I have order 48213 open.", "オーダー48213です")
 }
+
+const unspaced: List<Text> = ["", "是", "です", "オーダー", "ﾒｰﾙ", "입니다", "ค่ะ"]
+
+test "words that take no spaces neither hide a detail nor make two alike" {
+  (detail, other) = each(("ann@example.com", "joann@example.com"), ("48213", "482130"))
+  (before, after) = (unspaced[each(0..unspaced.size)], unspaced[each(0..unspaced.size)])
+  run_on = before + detail + after
+  for spaced in [detail, "It's {detail}, thanks"] {
+    expect mentions(run_on, spaced) and mentions(spaced, run_on)
+  }
+
+  expect not mentions(run_on, before + other + after)
+    and not mentions(before + other + after, run_on)
+}
