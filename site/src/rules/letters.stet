@@ -1,8 +1,29 @@
 // Text as the search sees it: a list of characters, and where its words begin and end.
 import unicode
 
-// Capitals and look-alike forms, such as ＡＢ for ab, are all made the same.
-pub fn folded(text: Str) -> List<Char> { unicode.fold_full(unicode.nfkc(text)).char_list() }
+// Capitals and look-alike forms, such as ＡＢ for ab, are all made the same. Chinese and the like
+// put no space beside a number or an email address, so one is added.
+pub fn folded(text: Str) -> List<Char> {
+  var chars = List<Char>()
+  for c in unicode.fold_full(unicode.nfkc(text)).chars {
+    if chars.last() is some(last) and (needs_space(last, c) or needs_space(c, last)) {
+      chars.push(' ')
+    }
+
+    chars.push(c)
+  }
+
+  chars
+}
+
+// The wide characters are those of Chinese, Japanese and Korean.
+fn needs_space(plain: Char, other: Char) -> Bool {
+  plain <= '~'
+    and plain != '@'
+    and other > '~'
+    and (unicode.char_width(other) == 2
+      or unicode.script(other) is :thai | :lao | :khmer | :myanmar)
+}
 
 // Digits count as letters here, and nothing invisible does.
 pub fn is_letter(c: Char) -> Bool {
