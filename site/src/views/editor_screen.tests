@@ -82,3 +82,30 @@ test "an empty procedure says what it lacks, and a missing one says so" {
   tab.visit("/procedures/77")
   expect tab.is_visible("See them all")
 }
+
+test "an answer that's no longer one of the choices has to be chosen again" {
+  set_time_limit(120s)
+  tab = open_tab("/")
+  open_chat(tab, "Ben")
+  tab.click("Trace a parcel")
+  answer(tab, "Order number", "48213")
+  answer(tab, "Address", "4 Mill Lane")
+  tab.click("Copy reply")
+  answer(tab, "Tracking number", "TR-118-7450")
+  tab.click("On its way")
+
+  tab.visit("/procedures/3")
+  tab.click("Remove: On its way")
+  tab.paste("Choices of step 5", "In transit,")
+  tab.type("When step 6 is needed", "if the parcel status is “In transit”")
+  tab.click("Save")
+  tab.visit("/")
+  tab.click("Remove: Trace a parcel")
+  tab.click("Trace a parcel")
+  expect steps(tab, "reopened") == ["Parcel status"]
+  expect tab.texts(css(".why")) == ["“On its way” isn't one of the choices, so choose again."]
+  expect tab.texts(css("#open-step button")).all(label => label != "It still stands")
+
+  tab.click("In transit")
+  expect open_step(tab) == "Say that it's coming"
+}
