@@ -229,6 +229,13 @@ pub fn Guide.stage(self, row: Row) -> Stage {
   claim if result is :to_do | :done { not @is_unanswered(row.key) }
   claim (result == :obsolete) == (@records.has(row.key) and row.step.is_ruled_out(@answers))
 
+  // A question with choices is done only by one of them, or it would rule out all of its branches.
+  claim if result == :done
+      and row.key is :question(detail)
+      and @answers.get(detail) is some(answer) {
+    row.step.choices.is_empty() or row.step.choices.has(answer)
+  }
+
   record = @records.get(row.key) else return :to_do
   if row.step.is_ruled_out(@answers) { return :obsolete }
   if @is_stale(row.key) { return :reopened }
