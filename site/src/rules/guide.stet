@@ -11,7 +11,7 @@ pub type Stage =
   | to_do
   | awaiting  // The question has been asked, and has no answer yet.
   | done
-  | reopened  // An answer that it used has been corrected.
+  | reopened  // An answer that it used has been corrected, or its own is no longer a choice.
   | obsolete  // It was done, and then a correction ruled it out, so it has to be taken back.
 
 data Record { used: Map<Detail, Text>, is_awaiting: Bool }
@@ -223,7 +223,8 @@ pub proof fn Guide.a_question_out_is_awaited(self, detail: Detail) {
 }
 
 pub fn Guide.stage(self, row: Row) -> Stage {
-  claim if @is_stale(row.key) { result is :reopened | :obsolete } else { result != :reopened }
+  claim if @is_stale(row.key) { result is :reopened | :obsolete }
+  claim if result == :reopened { @is_stale(row.key) or @stray_answer(row) is not none }
   claim (result == :to_do) == not @records.has(row.key)
   claim if result == :awaiting { @is_unanswered(row.key) }
   claim if result is :to_do | :done { not @is_unanswered(row.key) }
@@ -239,7 +240,15 @@ pub fn Guide.stage(self, row: Row) -> Stage {
   record = @records.get(row.key) else return :to_do
   if row.step.is_ruled_out(@answers) { return :obsolete }
   if @is_stale(row.key) { return :reopened }
-  if record.is_awaiting { :awaiting } else { :done }
+  if record.is_awaiting { return :awaiting }
+  if @stray_answer(row) is none { :done } else { :reopened }
+}
+
+// The question's answer, if that isn't one of its choices, as when they've been edited since.
+pub fn Guide.stray_answer(self, row: Row) -> Text? {
+  :question(detail) = row.key else return none
+  answer = try @answers.get(detail)
+  if row.step.choices.is_empty() or row.step.choices.has(answer) { none } else { answer }
 }
 
 // The corrections that have reopened a step.

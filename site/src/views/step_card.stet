@@ -50,6 +50,9 @@ view WhyReopened(chat: Chat, entry: Entry) {
         <strong>{change.now}</strong> "."
       </p>
     }
+    if chat.guide.stray_answer(entry.row) is some(answer) {
+      <p>"“{answer}” isn't one of the choices, so choose again."</p>
+    }
     if entry.stage == :obsolete {
       <p>
         "So this step no longer applies. "
@@ -67,10 +70,13 @@ view Buttons(chat: Chat, entry: Entry) {
   live key = entry.row.key
   live kind = entry.row.step.kind
   live text = entry.row.step.full_wording()
+  live can_stand = entry.stage == :reopened and chat.guide.stray_answer(entry.row) is none
 
   if entry.stage == :reopened and @kind == :ask {
     // The question has been put once already, so putting it again is the second choice.
-    <StepButton chat={chat} does={:let_stand(@key)} class="primary">"It still stands"</StepButton>
+    if @can_stand {
+      <StepButton chat={chat} does={:let_stand(@key)} class="primary">"It still stands"</StepButton>
+    }
     <CopyButton chat={chat} text={@text} then={:carry_out(@key)}>"Ask again"</CopyButton>
   } else if entry.is_actionable() {
     if @kind.is_sent {
@@ -81,7 +87,7 @@ view Buttons(chat: Chat, entry: Entry) {
     } else if @kind == :task {
       <StepButton chat={chat} does={:carry_out(@key)} class="primary">"Mark as done"</StepButton>
     }
-    if entry.stage == :reopened {
+    if @can_stand {
       <StepButton chat={chat} does={:let_stand(@key)}>"It still stands"</StepButton>
     }
   } else {
