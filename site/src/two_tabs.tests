@@ -53,3 +53,22 @@ test "what each tab says of the clipboard is true" {
     }
   }
 }
+
+fn saved_procedures(tab: BrowserTab) -> Text { tab.stored(:local, "procedures") else "" }
+
+test "saving an old draft asks before it replaces what another tab has saved" {
+  set_time_limit(120s)
+  first = open_tab("/procedures/6")
+  first.type("Wording of step 1", "Which email?")
+  second = open_tab("/procedures/6")
+  second.type("Wording of step 3", "Look out for the link.")
+  second.click("Save")
+  first.click("Save")
+  expect saved_procedures(first).contains("Look out for the link.")
+
+  first.press("escape")
+  expect first.value("Wording of step 1") == "Which email?"
+  first.click("Save")
+  first.click("Replace")
+  expect saved_procedures(first).contains("Which email?")
+}
