@@ -72,3 +72,42 @@ test "saving an old draft asks before it replaces what another tab has saved" {
   first.click("Replace")
   expect saved_procedures(first).contains("Which email?")
 }
+
+type EditMove = write | save | discard
+
+test "no saved wording is lost without a question, and none is asked needlessly" {
+  set_time_limit(120s)
+  tabs = [open_tab("/procedures/6"), open_tab("/procedures/6")]
+  var rng = random.new(1)
+
+  // Each tab writes in a step of its own. These are the wordings that are saved, and those that
+  // each draft began with and has now.
+  var saved: [Text; 2] = ["", ""], drafts: List<([Text; 2], Text)?> = [none, none]
+  for turn in 0..40 {
+    side = rng.below(2)
+    tab = tabs[side]
+    match EditMove.all[rng.below(EditMove.all.size)] {
+      :write => {
+        tab.type("Wording of step {side + 1}", "Wording {turn}.")
+        drafts[side] = (drafts[side]?.0 else saved, "Wording {turn}.")
+      }
+      :save => {
+        tab.click("Save")
+        draft = drafts[side].take()
+        expect tab.is_visible("Replace") == (draft is some((began, _)) and began != saved)
+        if tab.is_visible("Replace") { tab.click("Replace") }
+        if draft is some((began, wording)) {
+          saved = began
+          saved[side] = wording
+        }
+      }
+      :discard => {
+        tab.click("Discard changes")
+        drafts[side] = none
+      }
+    }
+
+    expect saved.all(wording => saved_procedures(tab).contains(wording))
+    tab.visit("/procedures/6")
+  }
+}
