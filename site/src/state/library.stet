@@ -8,6 +8,9 @@ live saved = storage.slot("procedures", Shelf())
 // A customer can call the agent away at any moment, so a draft outlasts its screen, and a reload.
 live drafts = storage.slot("procedure drafts", Map<Int, Procedure>(), area: :session)
 
+// Each draft's procedure as it was saved when the draft began.
+live originals = storage.slot("draft originals", Map<Int, Procedure>(), area: :session)
+
 pub live shelf = @saved.value
 pub live procedures = @shelf.procedures
 
@@ -18,9 +21,23 @@ pub fn working_copy(id: Int) -> Procedure? {
   @drafts.value.get(id) else if id == unsaved_id { @shelf.blank() } else { @shelf.find(id) }
 }
 
-pub fn keep_draft(draft: Procedure) { @drafts.change(it => it[draft.id] = draft) }
+pub fn keep_draft(draft: Procedure) {
+  if not has_draft(draft.id) and @shelf.find(draft.id) is some(original) {
+    @originals.change(it => it[draft.id] = original)
+  }
 
-pub fn discard_draft(id: Int) { @drafts.change(it => it.retain((other, _) => other != id)) }
+  @drafts.change(it => it[draft.id] = draft)
+}
+
+pub fn discard_draft(id: Int) {
+  @drafts.change(it => it.retain((other, _) => other != id))
+  @originals.change(it => it.retain((other, _) => other != id))
+}
+
+// Whether another tab has saved changes to the procedure since its draft began.
+pub fn is_overtaken(id: Int) -> Bool {
+  @originals.value.get(id) is some(original) and @shelf.find(id) is some(newest) and newest != original
+}
 
 // Returns false if the procedure has problems.
 pub fn save(draft: Procedure) -> Bool {

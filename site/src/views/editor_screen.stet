@@ -2,6 +2,7 @@
 import icons { Icon }
 import router
 import extra/sortable { Sortable }
+import widgets/dialog
 import widgets/menus
 import widgets/toasts
 import ../rules/procedure { Color, Kind, Procedure, Step, wait_blank }
@@ -37,6 +38,16 @@ view Editor(draft: Procedure) {
   }
 
   fn save() {
+    if library.is_overtaken(draft.id)
+        and not await dialog.confirm(
+          "Replace the newer version?",
+          detail: "This procedure was changed in another tab after you began. Saving loses those changes.",
+          accept: "Replace",
+          is_destructive: true,
+        ) {
+      return
+    }
+
     newest = library.working_copy(draft.id) else return
     if library.save(newest) {
       toasts.show("Saved. Chats that already have it keep the version that they began with.")
