@@ -111,3 +111,14 @@ test "no saved wording is lost without a question, and none is asked needlessly"
     tab.visit("/procedures/6")
   }
 }
+
+test "a tab stays on its chat when another tab brings back an older one" {
+  first = open_tab("/")
+  for name in ["Maya", "Ben"] { open_chat(first, name) }
+  first.click("Chat with Maya")
+  first.click("Wrap up")
+  second = open_tab("/")
+  expect second.texts(css("h1")) == ["Ben"]
+  first.click("Undo")
+  expect first.texts(css("h1")) == ["Maya"] and second.texts(css("h1")) == ["Ben"]
+}
