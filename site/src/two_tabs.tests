@@ -122,3 +122,32 @@ test "a tab stays on its chat when another tab brings back an older one" {
   first.click("Undo")
   expect first.texts(css("h1")) == ["Maya"] and second.texts(css("h1")) == ["Ben"]
 }
+
+type DeskMove = open | show_first | wrap_up | wrap_up_and_undo | reload
+
+test "whatever one tab does, the other leaves its chat only if that's wrapped up" {
+  set_time_limit(120s)
+  tabs = [open_tab("/"), open_tab("/")]
+  var rng = random.new(1)
+  for turn in 0..50 {
+    side = rng.below(2)
+    (tab, other) = (tabs[side], tabs[1 - side])
+    wait(30s)
+    names = tab.texts(css(".who strong"))
+    move = if names.size < 2 { :open } else { DeskMove.all[rng.below(DeskMove.all.size)] }
+    expect_to_stay(other, () => match move {
+      :open => open_chat(tab, "Customer {turn}")
+      :show_first => tab.click("Chat with {names[0]}")
+      :wrap_up | :wrap_up_and_undo => tab.click("Wrap up")
+      :reload => tab.reload()
+    })
+
+    if move == :wrap_up_and_undo { expect_to_stay(other, () => tab.click("Undo")) }
+  }
+}
+
+fn expect_to_stay(tab: BrowserTab, meanwhile: fn()) {
+  shown = tab.texts(css("h1"))[0]
+  meanwhile()
+  if tab.texts(css(".who strong")).has(shown) { expect tab.texts(css("h1")) == [shown] }
+}
