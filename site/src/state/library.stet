@@ -36,7 +36,9 @@ pub fn discard_draft(id: Int) {
 
 // Whether another tab has saved changes to the procedure since its draft began.
 pub fn is_overtaken(id: Int) -> Bool {
-  @originals.value.get(id) is some(original) and @shelf.find(id) is some(newest) and newest != original
+  @originals.value.get(id) is some(original)
+    and @shelf.find(id) is some(newest)
+    and newest != original
 }
 
 // Returns false if the procedure has problems.

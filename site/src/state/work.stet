@@ -24,6 +24,13 @@ pub live next = queue.up_next(@desk.chats, clock.now)
 // The page never changes chats by itself, or an answer could be typed into the wrong one.
 pub fn show(id: Int) { @chosen.set(id) }
 
+// A tab that has fallen back on the first chat stays with it, even if an older one is restored.
+task keep_place {
+  restart on @current?.id
+
+  if @current is some(chat) { show(chat.id) }
+}
+
 pub fn open_chat(name: Str) {
   now = clock.refresh()
   show(@saved.change(it => it.desk.open(name, now)))
