@@ -49,10 +49,14 @@ pub view ClipboardNote(chat: Chat) {
         if work.desk.draft(chat, copied.wording) != :ready(copied.reply) {
           <Warning>"The last reply you copied is out of date. Don't paste it."</Warning>
         } else {
-          <Note>"Copied for {chat.name()}: {copied.reply.text()}"</Note>
+          <p class="own">
+            <Icon name={icons.clipboard_check}/>
+            <span>"Copied for {chat.name()}: {copied.reply.text()}"</span>
+          </p>
         }
       } else {
-        <Note>"The last reply you copied is {chat.name()}'s."</Note>
+        // This tab hasn't got the text, so it can't vouch that it's up to date.
+        <p class="muted">"The last reply you copied is {chat.name()}'s."</p>
       }
     }
   </footer>
@@ -60,8 +64,4 @@ pub view ClipboardNote(chat: Chat) {
 
 view Warning(children: view()) {
   <p class="warning"><Icon name={icons.clipboard_x}/><span>children()</span></p>
-}
-
-view Note(children: view()) {
-  <p class="own"><Icon name={icons.clipboard_check}/><span>children()</span></p>
 }
