@@ -4,13 +4,14 @@
 // views/ draws them.
 import calls { CallError }
 import ./state/clipboard { BrowserCopier, Copier }
+import ./views/chime { Bell, BrowserBell }
 import ./views/desk_screen
 import ./views/editor_screen
 import ./views/layout { Layout }
 import ./views/library_screen
 import ./views/shift_screen
 
-with Copier = BrowserCopier {}
+with Bell = BrowserBell {}, Copier = BrowserCopier {}
 
 // Nothing is copied but a reply that the desk has drafted and searched.
 claim never uses Clipboard.write except [clipboard.write]

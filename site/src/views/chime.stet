@@ -7,8 +7,6 @@ import ../state/work
 live is_on = storage.slot("chime", false)
 live pressing = work.places.filter(place => place.need == :promise_due)
 
-// A browser allows sound only after a click or a key press, so this is made for the first note.
-var audio: AudioContext? = none
 var announced: List<(Int, Int)> = []
 
 task announce {
@@ -19,7 +17,23 @@ task announce {
   @announced = now_pressing
 }
 
-fn ring() {
+fn ring() { Bell.ring() }
+
+// The sound is behind a port so that a test can hear it.
+pub port Bell {
+  ring()
+}
+
+pub data BrowserBell {}
+
+pub BrowserBell is Bell {
+  fn ring(self) { play_chime() }
+}
+
+// A browser allows sound only after a click or a key press, so this is made for the first note.
+var audio: AudioContext? = none
+
+fn play_chime() {
   if @audio is none and window.supports("AudioContext") { @audio = AudioContext() }
   context = @audio else return
   play(context, 659.25, context.current_time)

@@ -1,10 +1,13 @@
-import test_tabs { open_tab, wait }
-import ../agent { open_chat, promise, up_next }
+import test_tabs { BrowserTab, open_tab, wait }
+import ../agent { answer, open_chat, promise, up_next }
 
-// A test can't hear, so this only sees that ringing doesn't break the page.
-test "the chime is remembered, and the page goes on after it rings" with test_tabs {
+with test_tabs
+
+const switch = "Chime before a promise is due"
+
+// This one has the browser's own bell, which a test can't hear.
+test "the chime is remembered, and the page goes on after it rings" {
   set_time_limit(120s)
-  switch = "Chime before a promise is due"
   tab = open_tab("/")
   expect tab.attribute(switch, "aria-pressed") == "false"
   tab.click(switch)
@@ -14,4 +17,41 @@ test "the chime is remembered, and the page goes on after it rings" with test_ta
   promise(tab, "1 minute")
   wait(31s)
   expect up_next(tab) == "Maya Promise due in 0:29"
+}
+
+type FakeBell {}
+
+FakeBell is Bell {
+  fn ring(self) {}
+}
+
+// Waits, and returns the second of each chime, counted from the start of the wait.
+fn listen(seconds: Int) -> List<Int> {
+  var heard = List<Int>()
+  for second in 1..=seconds {
+    before = Bell.ring.calls.size
+    wait(1s)
+    for _ in before..Bell.ring.calls.size { heard.push(second) }
+  }
+
+  heard
+}
+
+// Copies Cancel an order's promise of 1 minute.
+fn promise_ben(tab: BrowserTab) {
+  open_chat(tab, "Ben")
+  tab.click("Cancel an order")
+  answer(tab, "Order number", "51877")
+  answer(tab, "Email", "ben@example.com")
+  tab.click("Copy reply")
+}
+
+test "a promise chimes when it has 30 seconds left, if the bell is on" with Bell = FakeBell {} {
+  set_time_limit(120s)
+  has_bell = each(true, false)
+  tab = open_tab("/")
+  if has_bell { tab.click(switch) }
+  promise_ben(tab)
+  expect listen(90) == if has_bell { [30] } else { [] }
+  expect Bell.ring.calls.size == if has_bell { 2 } else { 0 }  // The switch rings too.
 }
