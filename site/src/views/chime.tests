@@ -46,12 +46,13 @@ fn promise_ben(tab: BrowserTab) {
   tab.click("Copy reply")
 }
 
-test "a promise chimes when it has 30 seconds left, if the bell is on" with Bell = FakeBell {} {
+test "each promise chimes when it has 30 seconds left, if the bell is on" with Bell = FakeBell {} {
   set_time_limit(120s)
   has_bell = each(true, false)
   tab = open_tab("/")
   if has_bell { tab.click(switch) }
   promise_ben(tab)
-  expect listen(90) == if has_bell { [30] } else { [] }
-  expect Bell.ring.calls.size == if has_bell { 2 } else { 0 }  // The switch rings too.
+  promise(tab, "5 minutes")
+  expect listen(360) == if has_bell { [30, 270] } else { [] }
+  expect Bell.ring.calls.size == if has_bell { 3 } else { 0 }  // The switch rings too.
 }
