@@ -1,4 +1,5 @@
-import test_tabs { BrowserTab, open_tab, wait }
+import random
+import test_tabs { BrowserTab, css, open_tab, wait }
 import ../agent { answer, open_chat, promise, up_next }
 
 with test_tabs
@@ -55,4 +56,44 @@ test "each promise chimes when it has 30 seconds left, if the bell is on" with B
   promise(tab, "5 minutes")
   expect listen(360) == if has_bell { [30, 270] } else { [] }
   expect Bell.ring.calls.size == if has_bell { 3 } else { 0 }  // The switch rings too.
+}
+
+type Move = hold_for_one | hold_for_two | keep_one | reload | wrap_up_and_undo
+
+// Opening tabs is slow, so this draws one long run of moves, and not many short ones.
+test "whatever two tabs do, each open promise chimes once and on time" with Bell = FakeBell {} {
+  set_time_limit(120s)
+  tabs = [open_tab("/"), open_tab("/")]
+  tabs[0].click(switch)
+  promise_ben(tabs[0])
+  open_chat(tabs[1], "Maya")
+
+  // The seconds that are left of Ben's hold, of Maya's, and of the procedure's promise to Ben.
+  var rng = random.new(1), left: [Int?; 3] = [none, none, 60]
+  for _ in 0..40 {
+    side = rng.below(2)
+    tab = tabs[side]
+    match Move.all[rng.below(Move.all.size)] {
+      :hold_for_one => {
+        promise(tab, "1 minute")
+        left[side] = 60
+      }
+      :hold_for_two => {
+        promise(tab, "2 minutes")
+        left[side] = 120
+      }
+      :keep_one => if left[side].take() is not none {
+        tab.click(css(".reminder:last-of-type button", text: "I've checked back"))
+      }
+      :reload => tab.reload()
+      :wrap_up_and_undo => if left[side] is not none {
+        for label in ["Wrap up", "Wrap up anyway", "Undo"] { tab.click(label) }
+      }
+    }
+
+    seconds = 1 + rng.below(25)
+    chimes = left.filter_map(it => it.map(time => time - 30)).filter(at => 0 < at <= seconds)
+    expect listen(seconds) == Set.of(chimes).map(at => at).sorted()
+    for edit time in left { time = time.map(it => it - seconds) }
+  }
 }
