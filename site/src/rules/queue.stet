@@ -120,6 +120,15 @@ pub fn up_next(chats: [Chat], now: Time) -> Place? {
   if first.need == :nothing { none } else { first }
 }
 
+// Whether an open promise has come within `warning_time` of being due, after `from` and by `to`.
+pub fn any_promise_nears(chats: [Chat], from: Int, to: Int) -> Bool {
+  claim result == any chat in chats {
+    any promise in chat.promises { promise.kept is none and from < promise.due - 30 <= to }
+  }
+
+  chats.any(chat => chat.open_promises().any(it => from < it.due - warning_time <= to))
+}
+
 // From end to end: whatever happens in a chat, if it leaves the customer with the last word and the
 // agent with a step to do, she isn't told that all is clear.
 pub proof fn nobody_is_forgotten(chats: [Chat], before: Chat, event: Event, at: Time, now: Time) {

@@ -2,42 +2,54 @@
 import browser
 import icons { Icon }
 import storage
+import ../rules/queue
+import ../state/clock
 import ../state/work
 
 live is_on = storage.slot("chime", false)
-live pressing = work.places.filter(place => place.need == :promise_due)
 
-var announced: List<(Int, Int)> = []
+// When a tab last sounded the bell, so that another doesn't chime for the same promise.
+live last_chime = storage.slot("last chime", 0)
+
+// A browser slows the timers of a hidden tab, so this may be many seconds ago.
+var last_check = clock.now
 
 task announce {
-  restart on @pressing
+  restart on clock.now
 
-  now_pressing = @pressing.map(place => (place.chat, Int(place.time)))
-  if @is_on.value and now_pressing.any(it => not @announced.has(it)) { ring() }
-  @announced = now_pressing
+  (now, chimed) = (clock.now, @last_chime.value)
+  from = if @last_check < chimed <= now { chimed } else { @last_check }
+  if @is_on.value and queue.any_promise_nears(work.desk.chats, from, now) { ring() }
+  @last_check = now
 }
 
-fn ring() { Bell.ring() }
+fn ring() {
+  if Bell.ring() is :sounded { @last_chime.set(clock.now) }
+}
 
 // The sound is behind a port so that a test can hear it.
 pub port Bell {
-  ring()
+  ring() -> sounded | silent
 }
 
 pub data BrowserBell {}
 
 pub BrowserBell is Bell {
-  fn ring(self) { play_chime() }
+  fn ring(self) -> Bell.ring {
+    if play_chime() { :sounded } else { :silent }
+  }
 }
 
 // A browser allows sound only after a click or a key press, so this is made for the first note.
 var audio: AudioContext? = none
 
-fn play_chime() {
+// Returns false if the browser may have kept it silent.
+fn play_chime() -> Bool {
   if @audio is none and window.supports("AudioContext") { @audio = AudioContext() }
-  context = @audio else return
+  context = @audio else return false
   play(context, 659.25, context.current_time)
   play(context, 880.0, context.current_time + 0.16)
+  navigator.supports("userActivation") and navigator.user_activation.has_been_active
 }
 
 fn play(context: AudioContext, frequency: F64, start: F64) {

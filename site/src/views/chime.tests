@@ -23,7 +23,7 @@ test "the chime is remembered, and the page goes on after it rings" {
 type FakeBell {}
 
 FakeBell is Bell {
-  fn ring(self) {}
+  fn ring(self) -> Bell.ring { :sounded }
 }
 
 // Waits, and returns the second of each chime, counted from the start of the wait.
@@ -96,4 +96,13 @@ test "whatever two tabs do, each open promise chimes once and on time" with Bell
     expect listen(seconds) == Set.of(chimes).map(at => at).sorted()
     for edit time in left { time = time.map(it => it - seconds) }
   }
+}
+
+test "a tab that the browser keeps silent leaves the chime to another" with Bell = FakeBell {} {
+  tab = open_tab("/")
+  tab.click(switch)
+  promise_ben(tab)
+  _ = open_tab("/")
+  Bell.ring.answer_next(:silent)
+  expect listen(60) == [30, 30]
 }
