@@ -1,5 +1,5 @@
 // What an agent does on the page, for the page tests to share.
-import test_tabs { BrowserTab, css, role }
+import test_tabs { BrowserTab, css, role, wait }
 
 pub fn open_chat(tab: BrowserTab, name: Str) {
   tab.type("New customer's name", name)
@@ -61,4 +61,11 @@ pub fn write_step(tab: BrowserTab, purpose: Str, number: Int, name: Str, wording
   tab.click(role(:menuitem, purpose))
   tab.type("Name of step {number}", name)
   tab.type("Wording of step {number}", wording)
+}
+
+// Wraps up the chat that's shown, whatever is left open in it.
+pub fn wrap_up(tab: BrowserTab) {
+  wait(1s)  // Or this would be taken for the second half of a double click.
+  tab.click("Wrap up")
+  if tab.is_visible("Wrap up anyway") { tab.click("Wrap up anyway") }
 }

@@ -1,5 +1,5 @@
 import test_tabs { css, open_tab, wait }
-import ../agent { assign, move_ben, open_chat, open_maya, promise, steps }
+import ../agent { answer, assign, move_ben, open_chat, open_maya, promise, steps, wrap_up }
 
 with test_tabs
 
@@ -72,4 +72,23 @@ test "wrapping up brings on the most pressing chat, and not the first" {
   for name in ["Ola", "Ben"] { open_chat(tab, name) }
   tab.click("Wrap up")
   expect tab.texts(css("h1")) == ["Ola"]
+}
+
+test "practice chats are listed as practice, and count in no total" {
+  set_time_limit(120s)
+  tab = open_tab("/")
+  tab.click("Try a practice shift")
+  for _ in 0..4 { wrap_up(tab) }
+  open_chat(tab, "Ola")
+  tab.click("Trace a parcel")
+  answer(tab, "Order number", "51877")
+  expect steps(tab, "done") == ["Order number"]
+  wait(29s)
+  wrap_up(tab)
+
+  tab.click("Shift")
+  names = tab.texts(css("tbody tr > :first-child"))
+  expect names.sorted()
+    == ["Ben (practice)", "Maya (practice)", "Ola", "Priya (practice)", "Tomás (practice)"]
+  expect tab.texts(css(".stats dd")) == ["1", "0:30", "None made", "0"]
 }
