@@ -5,6 +5,7 @@ import ../rules/chat { Chat, Event }
 import ../rules/desk { Desk }
 import ../rules/practice { Practice }
 import ../rules/queue
+import ../rules/totals { totals }
 import ./clock
 
 data Saved { desk: Desk, practice: Practice }
@@ -17,6 +18,7 @@ live chosen = storage.slot("chosen chat", 0, area: :session)
 pub live desk = @saved.value.desk
 pub live is_unreadable = @saved.is_unreadable
 pub live scenes = @saved.value.practice.scenes
+pub live shift_totals = totals(@desk.finished, @saved.value.practice)
 pub live current: Chat? = @desk.chat(@chosen.value) else @desk.chats.first()
 pub live places = queue.queue(@desk.chats, clock.now)
 pub live next = queue.up_next(@desk.chats, clock.now)

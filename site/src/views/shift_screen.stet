@@ -3,6 +3,7 @@ import fields
 import extra/data_table
 import widgets/dialog
 import ../rules/summary { Summary }
+import ../rules/totals { Totals }
 import ../state/work
 import ./layout { Layout }
 import ./words { stopwatch }
@@ -62,24 +63,24 @@ view ShiftScreen() at "/shift" in Layout {
     if work.desk.finished.is_empty() {
       <p class="empty">"Each chat that you wrap up will be listed here."</p>
     } else {
-      <Totals finished={work.desk.finished}/>
+      <Figures totals={work.shift_totals}/>
       <Finished lines={work.desk.finished.reversed().map(line_for)}/>
     }
   </div>
 }
 
-view Totals(finished: [Summary]) {
+view Figures(totals: Totals) {
   <dl class="stats">
-    <div><dt>"Chats wrapped up"</dt><dd>{finished.size}</dd></div>
+    <div><dt>"Chats wrapped up"</dt><dd>{totals.chats}</dd></div>
     <div>
       <dt>"Your delay per chat"</dt>
-      <dd>{stopwatch(finished.sum(it => it.agent_time) / max(finished.size, 1))}</dd>
+      <dd>{stopwatch(totals.agent_time / max(totals.chats, 1))}</dd>
     </div>
     <div>
       <dt>"Promises kept on time"</dt>
-      <dd>{share(finished.sum(it => it.promises_on_time), finished.sum(it => it.promises))}</dd>
+      <dd>{share(totals.promises_on_time, totals.promises)}</dd>
     </div>
-    <div><dt>"Repeat questions saved"</dt><dd>{finished.sum(it => it.repeats_saved)}</dd></div>
+    <div><dt>"Repeat questions saved"</dt><dd>{totals.repeats_saved}</dd></div>
   </dl>
 }
 
