@@ -10,13 +10,14 @@ pub data Totals {
   repeats_saved: Int,
 }
 
-pub fn totals(finished: [Summary], _practice: Practice) -> Totals {
+pub fn totals(finished: [Summary], practice: Practice) -> Totals {
+  real = finished.filter(it => not practice.scenes.has(it.id))
   Totals {
-    chats: finished.size,
-    agent_time: finished.sum(it => it.agent_time),
-    promises: finished.sum(it => it.promises),
-    promises_on_time: finished.sum(it => it.promises_on_time),
-    repeats_saved: finished.sum(it => it.repeats_saved),
+    chats: real.size,
+    agent_time: real.sum(it => it.agent_time),
+    promises: real.sum(it => it.promises),
+    promises_on_time: real.sum(it => it.promises_on_time),
+    repeats_saved: real.sum(it => it.repeats_saved),
   }
 }
 
