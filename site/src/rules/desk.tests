@@ -177,3 +177,49 @@ test "a detail stays in the first chat that has it, however it's pasted" (pastes
     }
   }
 }
+
+type Ending = wrap_up | wrap_up_many | wrap_up_and_undo | new_shift
+
+fn order_of(id: Int) -> Text { "{50000 + id}" }
+
+fn Desk.serve(edit self) -> Int {
+  id = @open("Customer", 0)
+  @apply(id, :assign(returns), 0)
+  @apply(id, :answer("order", order_of(id)), 0)
+  @apply(id, :answer("remedy", "Exchange"), 0)
+  id
+}
+
+test "just the last 20 chats wrapped up in a shift are guarded and kept" (endings: [Ending; 8]) {
+  set_time_limit(120s)
+  var desk = Desk(), served = List<Int>(), wrapped_up = List<Int>()
+  reader = desk.open("Reader", 0)
+  for ending in endings {
+    match ending {
+      :wrap_up | :wrap_up_many => for _ in 0..if ending == :wrap_up { 1 } else { 10 } {
+        id = desk.serve()
+        _ = desk.wrap_up(id, 0)
+        served.push(id)
+        wrapped_up.push(id)
+      }
+      :wrap_up_and_undo => {
+        id = desk.serve()
+        desk.restore(desk.wrap_up(id, 0) else panic("it was open"))
+        desk.discard(id)
+        served.push(id)
+      }
+      :new_shift => {
+        desk.clear_finished()
+        wrapped_up.clear()
+      }
+    }
+  }
+
+  saved = json.encode(desk)
+  expect not saved.contains("Exchange")
+  for id in served {
+    is_guarded = wrapped_up[max(0, wrapped_up.size - 20)..].has(id)
+    expect (desk.draft_for(reader, "It's {order_of(id)}.") is :withheld(_)) == is_guarded
+    expect saved.contains(order_of(id)) == is_guarded
+  }
+}
