@@ -54,3 +54,14 @@ test "a new shift ends the guard, and erases what was kept" {
   answer(tab, "Order number", "51877")
   expect steps(tab, "done") == ["Order number"]
 }
+
+test "a practice chat that's wrapped up keeps nothing to guard, and says so" {
+  tab = open_tab("/")
+  tab.click("Try a practice shift")
+  tab.click("Chat with Ben")
+  wrap_up(tab)
+  expect tab.is_visible("Wrapped up with Ben, and erased the answers.")
+  trace_parcel(tab, "Ola")
+  answer(tab, "Order number", "51877")
+  expect steps(tab, "done") == ["Order number"]
+}

@@ -1,14 +1,22 @@
 // All of the agent's chats, and the walls between them.
 import json { Json }
 import ./chat { Chat, Event }
-import ./mention { mentions }
+import ./guarded { GuardedAnswer, guarded_answers }
 import ./summary { Summary, summarize }
 import ./turns { Time }
 import ./wording { Detail, Part }
 
+// This many of the real chats that were wrapped up last are still guarded.
+const chats_kept = 20
+
+// What's kept of such a chat, for the search alone.
+data Kept { id: Int, answers: List<GuardedAnswer> }
+
 pub type Desk {
   pub readonly chats: List<Chat> = [],
   pub readonly finished: List<Summary> = [],
+  // The oldest comes first. This is private, so that nothing can show it or fill it in.
+  kept: List<Kept> = [],
   next_id: Int = 1,
 }
   // No two chats have the same id, so nothing that's meant for one can reach another.
@@ -52,60 +60,53 @@ pub fn Desk.open(edit self, name: Str, now: Time) -> Int {
   @next_id - 1
 }
 
-// This goes by the name, so that it covers the agent's own questions, such as "Billing address".
-fn is_address(detail: Detail) -> Bool { detail.contains("address") }
-
-// Whether `text` has an order number, an address or the like from any open chat but `id`.
-spec fn Desk.leaks(self, id: Int, text: Str) -> Bool {
-  any other in @chats {
-    other.id != id and any detail, answer in other.guide.answers {
-      other.guide.is_ticked(detail) and mentions(text, answer, is_address: is_address(detail))
-    }
+// The guarded answers of every customer but `id`, whether their chat is open or has been kept.
+fn Desk.guarded_from(self, id: Int) -> List<GuardedAnswer> {
+  claim every other in @chats {
+    other.id == id or every it in guarded_answers(other) { result.has(it) }
   }
+
+  claim every other in @kept {
+    other.id == id or every it in other.answers { result.has(it) }
+  }
+
+  claim every it in result {
+    (any other in @chats { other.id != id and guarded_answers(other).has(it) })
+      or any other in @kept { other.id != id and other.answers.has(it) }
+  }
+
+  @chats.filter(other => other.id != id).flat_map(guarded_answers)
+    + @kept.filter(other => other.id != id).flat_map(other => other.answers)
 }
 
-// Whether `text`, as a guarded answer in the chat `id`, would be found in another chat's. Two
+// Whether `text` has an order number, an address or the like of any customer but `id`.
+spec fn Desk.leaks(self, id: Int, text: Str) -> Bool {
+  any theirs in @guarded_from(id) { theirs.is_in(text) }
+}
+
+// Whether `text`, as a guarded answer in the chat `id`, would be found in another customer's. Two
 // guarded answers clash whichever of them comes first.
 spec fn Desk.takes_over(self, id: Int, detail: Detail, text: Str) -> Bool {
-  @chat(id) is some(own) and own.guide.is_ticked(detail) and any other in @chats {
-    other.id != id and any theirs, answer in other.guide.answers {
-      other.guide.is_ticked(theirs) and mentions(answer, text, is_address: is_address(detail))
-    }
-  }
+  @chat(id) is some(own)
+    and own.guide.is_ticked(detail)
+    and any theirs in @guarded_from(id) { theirs.has(detail, text) }
 }
 
 fn Desk.clash(self, id: Int, text: Str) -> Clash? {
   claim (result is not none) == @leaks(id, text)
 
-  @find_guarded(id, (detail, answer) => mentions(text, answer, is_address: is_address(detail)))
+  theirs = try @guarded_from(id).first_where(it => it.is_in(text))
+  Clash { owner: theirs.owner, detail: theirs.detail }
 }
 
-// Finds another chat's answer that this one is part of, as "48213" is of "ORD-48213".
+// Finds another customer's answer that this one is part of.
 fn Desk.longer_answer(self, id: Int, detail: Detail, text: Str) -> Clash? {
   claim (result is not none) == @takes_over(id, detail, text)
 
   own = try @chat(id)
   if not own.guide.is_guarded(detail) { return none }
-  @find_guarded(id, (_, answer) => mentions(answer, text, is_address: is_address(detail)))
-}
-
-// Goes through the guarded answers of every open chat but `id`.
-fn Desk.find_guarded(self, id: Int, is_match: pure fn(Detail, Text) -> Bool) -> Clash? {
-  claim (result is not none) == any other in @chats {
-    other.id != id and any detail, answer in other.guide.answers {
-      other.guide.is_ticked(detail) and is_match(detail, answer)
-    }
-  }
-
-  for other in @chats {
-    for detail, answer in other.guide.answers {
-      if other.id != id and other.guide.is_guarded(detail) and is_match(detail, answer) {
-        return Clash { owner: other.name(), detail }
-      }
-    }
-  }
-
-  none
+  theirs = try @guarded_from(id).first_where(it => it.has(detail, text))
+  Clash { owner: theirs.owner, detail: theirs.detail }
 }
 
 // Fails if the event is an answer that belongs to another customer, as when it's pasted into the
@@ -150,34 +151,89 @@ pub fn Desk.draft(self, chat: Chat, text: Str) -> Draft {
   :ready(Reply { chat: chat.id, parts })
 }
 
-// Returns the chat, which the desk then forgets, apart from its summary.
-pub fn Desk.wrap_up(edit self, id: Int, now: Time) -> Chat? {
+// A chat that has just been wrapped up, with all that it takes to undo that.
+pub type Closed {
+  pub readonly chat: Chat,
+  // The details whose answers have been kept.
+  pub readonly details_kept: List<Detail>,
+  kept_before: List<Kept>,
+}
+
+fn latest(kept: [Kept]) -> List<Kept> { kept[max(0, kept.size - chats_kept)..] }
+
+// The desk forgets the chat, apart from its summary, and its guarded answers if it's a real one.
+pub fn Desk.wrap_up(edit self, id: Int, now: Time, is_practice: Bool = false) -> Closed? {
   claim every chat in @chats { chat.id != id and (old @chats).has(chat) }
   claim every chat in old @chats { chat.id == id or @chats.has(chat) }
-  claim identical(result, (old self).chat(id))
+  claim identical(result?.chat, (old self).chat(id))
   claim @finished
-    == if result is some(chat) { old @finished + [summarize(chat, now)] } else { old @finished }
+    == if result is some(closed) {
+      old @finished + [summarize(closed.chat, now)]
+    } else {
+      old @finished
+    }
+
+  // A real chat is kept, and if that makes 21, the oldest is erased.
+  claim @kept
+    == if result is some(closed) and not is_practice {
+      others = (old @kept)[max(0, (old @kept).size - 19)..]
+      others + [Kept { id, answers: guarded_answers(closed.chat) }]
+    } else {
+      old @kept
+    }
+
+  // So whatever the search found of this customer's, it still finds.
+  claim if result is some(closed) and not is_practice {
+    every reader: Int {
+      reader == id or every it in guarded_answers(closed.chat) { @guarded_from(reader).has(it) }
+    }
+  }
 
   chat = @chats.remove(try @chats.find_where(it => it.id == id))
   @finished.push(summarize(chat, now))
-  chat
+  kept_before = copy @kept
+  if is_practice { return Closed { chat, details_kept: [], kept_before } }
+
+  answers = guarded_answers(chat)
+  @kept = latest(@kept + [Kept { id, answers }])
+  Closed { chat, details_kept: answers.map(it => it.detail), kept_before }
 }
 
-// Undoes `wrap_up`, and puts the chat back in its place.
-pub fn Desk.restore(edit self, chat: Chat) {
+// Undoes `wrap_up`, and puts the chat back in its place. A chat whose guard it ended is guarded
+// again, unless a new shift has begun since.
+pub fn Desk.restore(edit self, closed: Closed) {
   claim every open in old @chats { @chats.has(open) }
-  claim if chat.id < @next_id and (old self).chat(chat.id) is none { @chats.has(chat) }
+  claim if closed.chat.id < @next_id and (old self).chat(closed.chat.id) is none {
+    @chats.has(closed.chat)
+  }
 
+  claim if (old @kept).size <= 20 {
+    @kept.size <= 20 and every other in old @kept { other.id == closed.chat.id or @kept.has(other) }
+  }
+
+  chat = closed.chat
   if chat.id >= @next_id or @chats.any(it => it.id == chat.id) { return }
   @finished.retain(summary => summary.id != chat.id)
+  @kept.retain(other => other.id != chat.id)
+  ended = closed.kept_before.filter(other => {
+    @finished.any(it => it.id == other.id) and not @kept.any(it => it.id == other.id)
+  })
+
+  @kept = latest(ended + @kept)
   @chats.insert(@chats.count(it => it.id < chat.id), chat)
 }
 
-pub fn Desk.clear_finished(edit self) { @finished.clear() }
+pub fn Desk.start_new_shift(edit self) {
+  claim identical(self, Desk { ..old self, finished: [], kept: [] })
 
-// Forgets a chat altogether, whether it's open or wrapped up.
+  @finished.clear()
+  @kept.clear()
+}
+
+// Forgets a practice chat altogether, whether it's open or wrapped up.
 pub fn Desk.discard(edit self, id: Int) {
   claim every chat in old @chats { chat.id == id or @chats.has(chat) }
+  claim identical(@kept, old @kept)
 
   if @chats.find_where(chat => chat.id == id) is some(at) { _ = @chats.remove(at) }
   @finished.retain(summary => summary.id != id)

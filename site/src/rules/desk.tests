@@ -101,7 +101,7 @@ test "wrapping up keeps the figures, and can be undone" {
   desk.apply(maya, :carry_out(:question("remedy")), 70)
   desk.apply(maya, :promise(none, 9), 80)
   before = copy desk
-  chat = desk.wrap_up(maya, 100) else panic("it was open")
+  closed = desk.wrap_up(maya, 100) else panic("it was open")
   expect desk.wrap_up(maya, 100) is none
   expect desk.finished == [
     Summary {
@@ -116,8 +116,8 @@ test "wrapping up keeps the figures, and can be undone" {
     },
   ]
 
-  desk.restore(chat)
-  desk.restore(chat)
+  desk.restore(closed)
+  desk.restore(closed)
   expect desk == before
 }
 
@@ -209,7 +209,7 @@ test "just the last 20 chats wrapped up in a shift are guarded and kept" (ending
         served.push(id)
       }
       :new_shift => {
-        desk.clear_finished()
+        desk.start_new_shift()
         wrapped_up.clear()
       }
     }
@@ -222,4 +222,23 @@ test "just the last 20 chats wrapped up in a shift are guarded and kept" (ending
     expect (desk.draft_for(reader, "It's {order_of(id)}.") is :withheld(_)) == is_guarded
     expect saved.contains(order_of(id)) == is_guarded
   }
+}
+
+test "a practice chat isn't kept, and pushes no real one out" {
+  var desk = Desk()
+  for _ in 0..20 { _ = desk.wrap_up(desk.serve(), 0) }
+  practice = desk.serve()
+  _ = desk.wrap_up(practice, 0, is_practice: true)
+  reader = desk.open("Reader", 0)
+  expect desk.draft_for(reader, order_of(1)) is :withheld(_)
+  expect not json.encode(desk).contains(order_of(practice))
+}
+
+test "after a new shift, Undo brings back its own chat and no other guard" {
+  var desk = Desk()
+  for _ in 0..20 { _ = desk.wrap_up(desk.serve(), 0) }
+  closed = desk.wrap_up(desk.serve(), 0) else panic("it was open")
+  desk.start_new_shift()
+  desk.restore(closed)
+  expect desk.chats.size == 1 and desk.kept == []
 }

@@ -2,7 +2,7 @@
 import json { Json }
 import storage
 import ../rules/chat { Chat, Event }
-import ../rules/desk { Desk }
+import ../rules/desk { Closed, Desk }
 import ../rules/practice { Practice }
 import ../rules/queue
 import ../rules/totals { totals }
@@ -58,20 +58,20 @@ pub fn note_as_seen(seen: Chat, event: Event) {
   })
 }
 
-// Returns the chat, so that it can be restored. The most pressing of the others takes its place.
-pub fn wrap_up(id: Int) -> Chat? {
+// Returns what it takes to restore the chat. The most pressing of the others takes its place.
+pub fn wrap_up(id: Int) -> Closed? {
   now = clock.refresh()
-  chat = @saved.change(it => it.desk.wrap_up(id, now))
+  closed = @saved.change(it => it.desk.wrap_up(id, now, is_practice: it.practice.scenes.has(id)))
   if @places.first() is some(place) { show(place.chat) }
-  chat
+  closed
 }
 
-pub fn restore(chat: Chat) {
-  @saved.change(it => it.desk.restore(chat))
-  show(chat.id)
+pub fn restore(closed: Closed) {
+  @saved.change(it => it.desk.restore(closed))
+  show(closed.chat.id)
 }
 
-pub fn clear_finished() { @saved.change(it => it.desk.clear_finished()) }
+pub fn start_new_shift() { @saved.change(it => it.desk.start_new_shift()) }
 
 pub fn start_practice() {
   now = clock.refresh()

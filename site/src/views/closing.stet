@@ -3,11 +3,13 @@ import icons { Icon }
 import widgets/dialog
 import widgets/toasts
 import ../rules/chat { Chat }
+import ../rules/desk { Closed }
 import ../rules/plan { plan }
 import ../rules/prepared
 import ../state/typing
 import ../state/work
 import ./reply { CopyButton, Wording }
+import ./words
 
 fn loose_ends(chat: Chat) -> List<Text> {
   (steps, promises) = (plan(chat.guide).count(it => it.stage != :done), chat.open_promises().size)
@@ -34,12 +36,13 @@ pub action wrap_up(chat: Chat) {
 
   closed = work.wrap_up(chat.id) else return
   typing.forget_chat(chat.id)
-  if await toasts.show_with_button(
-    "Wrapped up with {closed.name()}, and erased the answers.",
-    "Undo",
-  ) {
-    work.restore(closed)
-  }
+  if await toasts.show_with_button(what_is_kept(closed), "Undo") { work.restore(closed) }
+}
+
+fn what_is_kept(closed: Closed) -> Text {
+  (name, kept) = (closed.chat.name(), closed.details_kept)
+  if kept.is_empty() { return "Wrapped up with {name}, and erased the answers." }
+  "Wrapped up with {name}. Kept the {words.listed(kept)} for guarding only, and erased the other answers."
 }
 
 pub view WrapUpButton(chat: Chat, children: view(), ...button) {

@@ -41,11 +41,11 @@ action clear() {
 
   if await dialog.confirm(
     "Clear these figures?",
-    detail: "Your open chats stay as they are.",
+    detail: "The details of these customers are erased, and no longer guarded. Your open chats stay as they are.",
     accept: "Clear",
     is_destructive: true,
   ) {
-    work.clear_finished()
+    work.start_new_shift()
   }
 }
 

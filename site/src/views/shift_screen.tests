@@ -34,15 +34,22 @@ test "the shift adds up the chats that were wrapped up" {
   expect tab.is_visible("Each chat that you wrap up will be listed here.")
 }
 
-test "wrapping up erases the answers from the browser, and Undo brings them back" {
+test "wrapping up erases all but the guarded answers, says so, and Undo brings them back" {
   tab = open_tab("/")
   move_ben(tab)
   tab.click("Copy reply")
-  expect (tab.stored(:local, "desk") else "").contains("Mill Lane")
-  tab.click("Wrap up")
-  expect not (tab.stored(:local, "desk") else "").contains("Mill Lane")
+  assign(tab, "Report damage")
+  answer(tab, "Item", "blue teapot")
+  expect (tab.stored(:local, "desk") else "").contains("teapot")
+  wrap_up(tab)
+  expect not (tab.stored(:local, "desk") else "").contains("teapot")
+  expect not tab.screen().contains("Mill Lane")
+  expect tab.is_visible(
+    "Wrapped up with Ben. Kept the order number, email and address for guarding only, and erased the other answers."
+  )
+
   tab.click("Undo")
-  expect steps(tab, "done").size == 5
+  expect steps(tab, "done").size == 6
   tab.click("Shift")
   expect tab.count(css(".stats")) == 0
 }
