@@ -137,12 +137,15 @@ fn Scene.catch_up(edit self, edit desk: Desk, id: Int, now: Time) {
     if row.step.kind != :ask or time + who.pace > now { return }
 
     time += who.pace
-    @say(:customer, @fact(row.step))
-    act(edit desk, id, :answer(row.step.detail(), @fact(row.step)), time)
+    answer = @fact(row.step)
+
+    // If a real customer happens to have this detail, the question stays out.
+    desk.apply(id, :answer(row.step.detail(), answer), time) catch _ { return }
+    @say(:customer, answer)
   }
 }
 
-// If a real chat happens to have a made-up customer's detail, that question stays unanswered.
+// For every event but an answer, which is the only kind that can be refused.
 fn act(edit desk: Desk, id: Int, event: Event, time: Time) {
-  desk.apply(id, event, time) catch _ {}
+  desk.apply(id, event, time) catch _ { panic("only an answer can clash") }
 }
