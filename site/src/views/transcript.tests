@@ -1,5 +1,5 @@
 import test_tabs { BrowserTab, css, open_tab, wait }
-import ../agent { open_chat, reasons, steps }
+import ../agent { open_chat, reasons, steps, wrap_up }
 
 with test_tabs
 
@@ -56,4 +56,16 @@ test "a real chat has no made-up customer, and outlasts the practice" {
   expect tab.count(css(".messages")) == 0
   tab.click("End practice")
   expect tab.texts(css(".who strong")) == ["Ola"]
+}
+
+test "Undo doesn't bring a practice chat back as a real one" {
+  tab = open_tab("/")
+  tab.click("Try a practice shift")
+  wrap_up(tab)
+  tab.click("Undo")
+  expect tab.texts(css("h1")) == ["Maya"] and tab.count(css(".messages")) == 1
+  wrap_up(tab)
+  tab.click("End practice")
+  tab.click("Undo")
+  expect tab.texts(css(".who strong")) == []
 }
