@@ -154,6 +154,7 @@ pub fn Desk.draft(self, chat: Chat, text: Str) -> Draft {
 // A chat that has just been wrapped up, with all that it takes to undo that.
 pub type Closed {
   pub readonly chat: Chat,
+  pub readonly is_practice: Bool,
   // The details whose answers have been kept.
   pub readonly details_kept: List<Detail>,
   kept_before: List<Kept>,
@@ -192,11 +193,11 @@ pub fn Desk.wrap_up(edit self, id: Int, now: Time, is_practice: Bool = false) ->
   chat = @chats.remove(try @chats.find_where(it => it.id == id))
   @finished.push(summarize(chat, now))
   kept_before = copy @kept
-  if is_practice { return Closed { chat, details_kept: [], kept_before } }
+  if is_practice { return Closed { chat, is_practice, details_kept: [], kept_before } }
 
   answers = guarded_answers(chat)
   @kept = latest(@kept + [Kept { id, answers }])
-  Closed { chat, details_kept: answers.map(it => it.detail), kept_before }
+  Closed { chat, is_practice, details_kept: answers.map(it => it.detail), kept_before }
 }
 
 // Undoes `wrap_up`, and puts the chat back in its place. A chat whose guard it ended is guarded

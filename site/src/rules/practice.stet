@@ -1,7 +1,7 @@
 // A practice shift, in which made-up customers answer what the agent copies.
 import ./chat { Chat, Event }
 import ./customers { Customer }
-import ./desk { Desk }
+import ./desk { Closed, Desk }
 import ./plan { plan }
 import ./procedure { Step }
 import ./turns { Time }
@@ -120,6 +120,11 @@ pub fn Practice.start(edit self, edit desk: Desk, now: Time) -> Int {
 pub fn Practice.end(edit self, edit desk: Desk) {
   for id, _ in @scenes { desk.discard(id) }
   @scenes.clear()
+}
+
+// Undoes a wrap-up, unless it would bring back a made-up customer whose practice has ended.
+pub fn Practice.restore(self, edit desk: Desk, closed: Closed) {
+  if not closed.is_practice or @scenes.has(closed.chat.id) { desk.restore(closed) }
 }
 
 // Plays the part of the chat that came before the shift began.

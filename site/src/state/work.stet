@@ -67,8 +67,8 @@ pub fn wrap_up(id: Int) -> Closed? {
 }
 
 pub fn restore(closed: Closed) {
-  @saved.change(it => it.desk.restore(closed))
-  show(closed.chat.id)
+  @saved.change(it => it.practice.restore(edit it.desk, closed))
+  if @desk.chat(closed.chat.id) is not none { show(closed.chat.id) }
 }
 
 pub fn start_new_shift() { @saved.change(it => it.desk.start_new_shift()) }
