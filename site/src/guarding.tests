@@ -20,7 +20,8 @@ fn after_ben() -> BrowserTab {
 
 fn is_refused_as_bens(tab: BrowserTab) -> Bool {
   answer(tab, "Order number", "51877")
-  steps(tab, "done") == [] and tab.has_text(css(".problem"), "That's Ben's order number")
+  steps(tab, "done") == []
+    and tab.has_text(css(".problem"), "That's Ben's order number (wrapped up)")
 }
 
 fn wrap_up_another(tab: BrowserTab) {

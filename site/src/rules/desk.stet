@@ -29,14 +29,17 @@ pub type Desk {
 pub Desk is Json
 
 // A text has this detail of another customer's in it.
-pub data Clash { owner: Text, detail: Detail }
+pub data Clash { owner: Text, detail: Detail, is_wrapped_up: Bool = false }
+
+// An answer wasn't saved, because of each of these.
+pub data Refusal { clashes: List<Clash> }
 
 // Only `Desk.draft` can make one of these, and the page copies nothing else.
 pub type Reply { pub readonly chat: Int, pub readonly parts: List<Part> }
 
 pub fn Reply.text(self) -> Text { wording.plain_text(@parts) }
 
-pub type Draft = ready(Reply) | incomplete(List<Part>) | withheld(Clash)
+pub type Draft = ready(Reply) | incomplete(List<Part>) | withheld(List<Clash>)
 
 pub fn Desk.new() -> Desk { Desk {} }
 
@@ -79,42 +82,44 @@ fn Desk.guarded_from(self, id: Int) -> List<GuardedAnswer> {
     + @kept.filter(other => other.id != id).flat_map(other => other.answers)
 }
 
-// Whether `text` has an order number, an address or the like of any customer but `id`.
-spec fn Desk.leaks(self, id: Int, text: Str) -> Bool {
-  any theirs in @guarded_from(id) { theirs.is_in(text) }
+fn Desk.clash_with(self, theirs: GuardedAnswer) -> Clash {
+  claim result.owner == theirs.owner and result.detail == theirs.detail
+
+  Clash { owner: theirs.owner, detail: theirs.detail, is_wrapped_up: @chat(theirs.chat) is none }
 }
 
-// Whether `text`, as a guarded answer in the chat `id`, would be found in another customer's. Two
-// guarded answers clash whichever of them comes first.
-spec fn Desk.takes_over(self, id: Int, detail: Detail, text: Str) -> Bool {
-  @chat(id) is some(own)
-    and own.guide.is_ticked(detail)
-    and any theirs in @guarded_from(id) { theirs.has(detail, text) }
+// Whether `text`, as an answer in the chat `id`, has another customer's answer in it. If it's
+// guarded itself, it's enough to be in theirs, since two such clash whichever of them comes first.
+spec fn Desk.is_match(self, id: Int, detail: Detail, text: Str, theirs: GuardedAnswer) -> Bool {
+  theirs.is_in(text)
+    or (@chat(id) is some(own) and own.guide.is_ticked(detail) and theirs.has(detail, text))
 }
 
-fn Desk.clash(self, id: Int, text: Str) -> Clash? {
-  claim (result is not none) == @leaks(id, text)
+fn Desk.matches(self, id: Int, detail: Detail, text: Str) -> List<GuardedAnswer> {
+  claim every it in @guarded_from(id) { result.has(it) == @is_match(id, detail, text, it) }
+  claim every it in result { @guarded_from(id).has(it) }
 
-  theirs = try @guarded_from(id).first_where(it => it.is_in(text))
-  Clash { owner: theirs.owner, detail: theirs.detail }
+  is_guarded = @chat(id) is some(own) and own.guide.is_guarded(detail)
+  @guarded_from(id).filter(it => it.is_in(text) or (is_guarded and it.has(detail, text)))
 }
 
-// Finds another customer's answer that this one is part of.
-fn Desk.longer_answer(self, id: Int, detail: Detail, text: Str) -> Clash? {
-  claim (result is not none) == @takes_over(id, detail, text)
+// All that stands in the way of saving this answer.
+pub fn Desk.clashes(self, id: Int, detail: Detail, text: Str) -> List<Clash> {
+  claim every it in @guarded_from(id) {
+    if @is_match(id, detail, text, it) { result.has(@clash_with(it)) }
+  }
 
-  own = try @chat(id)
-  if not own.guide.is_guarded(detail) { return none }
-  theirs = try @guarded_from(id).first_where(it => it.has(detail, text))
-  Clash { owner: theirs.owner, detail: theirs.detail }
+  claim every clash in result {
+    any it in @guarded_from(id) { @is_match(id, detail, text, it) and clash == @clash_with(it) }
+  }
+
+  @matches(id, detail, text).map(it => @clash_with(it))
 }
 
 // Fails if the event is an answer that belongs to another customer, as when it's pasted into the
 // wrong chat.
 pub fn Desk.apply(edit self, id: Int, event: Event, now: Time) {
-  claim fails
-    == (event is :answer(detail, text)
-      and ((old self).leaks(id, text) or (old self).takes_over(id, detail, text)))
+  claim fails == (event is :answer(detail, text) and (old self).clashes(id, detail, text).size > 0)
   claim if fails { identical(self, old self) }
 
   // Whatever happens in one chat, the others stay exactly as they were.
@@ -127,8 +132,8 @@ pub fn Desk.apply(edit self, id: Int, event: Event, now: Time) {
   }
 
   if event is :answer(detail, text) {
-    if @clash(id, text) is some(clash) { fail clash }
-    if @longer_answer(id, detail, text) is some(clash) { fail clash }
+    clashes = @clashes(id, detail, text)
+    if not clashes.is_empty() { fail Refusal { clashes } }
   }
 
   at = @chats.find_where(chat => chat.id == id) else return
@@ -139,14 +144,18 @@ pub fn Desk.apply(edit self, id: Int, event: Event, now: Time) {
 // typed into a procedure, or into one chat before its owner has given it in another.
 pub fn Desk.draft(self, chat: Chat, text: Str) -> Draft {
   spec own = wording.fill(text, chat.guide.answers)
-  claim (result is :withheld(_)) == @leaks(chat.id, wording.plain_text(own))
+  spec found = @guarded_from(chat.id).filter(it => it.is_in(wording.plain_text(own)))
+  claim (result is :withheld(_)) == (found.size > 0)
+  claim if result is :withheld(clashes) { clashes == found.map(it => @clash_with(it)) }
   claim if result is :incomplete(parts) { parts == own and own.any(part => part is :missing(_)) }
   claim if result is :ready(reply) {
     reply.chat == chat.id and reply.parts == own and own.all(part => part is not :missing(_))
   }
 
   parts = wording.fill(text, chat.guide.answers)
-  if @clash(chat.id, wording.plain_text(parts)) is some(clash) { return :withheld(clash) }
+  filled = wording.plain_text(parts)
+  matches = @guarded_from(chat.id).filter(it => it.is_in(filled))
+  if not matches.is_empty() { return :withheld(matches.map(it => @clash_with(it))) }
   if parts.any(part => part is :missing(_)) { return :incomplete(parts) }
   :ready(Reply { chat: chat.id, parts })
 }
@@ -193,7 +202,9 @@ pub fn Desk.wrap_up(edit self, id: Int, now: Time, is_practice: Bool = false) ->
   chat = @chats.remove(try @chats.find_where(it => it.id == id))
   @finished.push(summarize(chat, now))
   kept_before = copy @kept
-  if is_practice { return Closed { chat, is_practice, details_kept: [], kept_before } }
+  if is_practice {
+    return Closed { chat, is_practice, details_kept: [], kept_before }
+  }
 
   answers = guarded_answers(chat)
   @kept = latest(@kept + [Kept { id, answers }])

@@ -4,6 +4,7 @@ import ./samples { parcel, returns }
 
 const maya = 1
 const ben = 2
+const mayas_order = Clash { owner: "Maya", detail: "order" }
 
 fn two_chats() -> Desk {
   var desk = Desk()
@@ -30,13 +31,23 @@ test "a reply is filled from its own chat alone" {
 
 test "another customer's order number is refused, in any answer" {
   var desk = two_chats()
-  expect desk.apply(ben, :answer("order", "ab1001"), 0) fails Clash {
-    owner: "Maya",
-    detail: "order",
-  }
+  expect desk.apply(ben, :answer("order", "ab1001"), 0) fails Refusal { clashes: [mayas_order] }
 
-  expect desk.apply(ben, :answer("tracking", "see AB 1001"), 0) fails Clash { .. }
+  expect desk.apply(ben, :answer("tracking", "see AB 1001"), 0) fails Refusal { .. }
   expect desk == two_chats()
+}
+
+test "a refusal and a withheld reply name every customer and detail that they match" {
+  var desk = two_chats()
+  desk.apply(ben, :assign(prepared.sign_in), 0)
+  desk.apply(ben, :answer("order", "AB-2002"), 0)
+  desk.apply(ben, :answer("email", "ben@example.com"), 0)
+  _ = desk.wrap_up(ben, 0)
+  ola = desk.open("Ola", 0)
+  text = "AB-1001, AB-2002 or ben@example.com"
+  bens = ["order", "email"].map(detail => Clash { owner: "Ben", detail, is_wrapped_up: true })
+  expect desk.clashes(ola, "name", text) == [mayas_order] + bens
+  expect desk.draft_for(ola, text) == :withheld([mayas_order] + bens)
 }
 
 test "a detail is refused if it's part of what another customer gave" {
@@ -55,7 +66,9 @@ test "a detail is refused if it's part of what another customer gave" {
     }
 
     desk.apply(ben, :answer(detail, bens), 0)
-    expect desk.apply(maya, :answer(detail, pasted), 0) fails Clash { owner: "Ben", .. }
+    expect desk.apply(maya, :answer(detail, pasted), 0) fails Refusal {
+      clashes: [Clash { owner: "Ben", .. }],
+    }
   }
 }
 
@@ -83,7 +96,7 @@ test "neighbors can share a postal code, and can't share the number in an order"
   expect desk.draft_for(ben, "[address]") is :ready(_)
 
   desk.apply(maya, :answer("order number", "Purchase 48213, from Dover"), 0)
-  expect desk.apply(ben, :answer("order number", "48213"), 0) fails Clash { .. }
+  expect desk.apply(ben, :answer("order number", "48213"), 0) fails Refusal { .. }
 }
 
 test "a detail that got in before its owner gave it is withheld from then on" {
@@ -91,7 +104,7 @@ test "a detail that got in before its owner gave it is withheld from then on" {
   desk.apply(ben, :answer("tracking", "for order AB-2002"), 0)
   expect desk.draft_for(ben, "[tracking]") is :ready(_)
   desk.apply(maya, :answer("order", "AB-2002"), 0)
-  expect desk.draft_for(ben, "[tracking]") == :withheld(Clash { owner: "Maya", detail: "order" })
+  expect desk.draft_for(ben, "[tracking]") == :withheld([mayas_order])
 }
 
 test "wrapping up keeps the figures, and can be undone" {
@@ -163,7 +176,7 @@ test "a detail stays in the first chat that has it, however it's pasted" (pastes
     if held.any(
       (key, owner) => key.0 != paste.into and key.1 == paste.guarded and owner == paste.owner
     ) {
-      expect desk.apply(id, event, 0) fails Clash { .. }
+      expect desk.apply(id, event, 0) fails Refusal { .. }
     } else {
       desk.apply(id, event, 0)
       held[(paste.into, paste.guarded)] = paste.owner

@@ -4,6 +4,7 @@ import storage
 import widgets/toasts
 import ../rules/chat { Chat, Event }
 import ../rules/desk { Reply }
+import ../rules/phrases { whose }
 import ./cursor
 import ./work
 
@@ -54,9 +55,9 @@ pub action copy_reply(chat: Chat, wording: Text, then: Event?) {
   skip if running
 
   draft = work.desk.draft(chat, wording)
-  if draft is :withheld(clash) {
+  if draft is :withheld(clashes) {
     return toasts.show(
-      "Not copied: that reply has {clash.owner}'s {clash.detail} in it.",
+      "Not copied: that reply has {whose(clashes)} in it.",
       kind: :error,
     )
   }

@@ -38,7 +38,7 @@ pub fn open_chat(name: Str) {
   show(@saved.change(it => it.desk.open(name, now)))
 }
 
-// Fails with a Clash if the event is an answer that's another customer's.
+// Fails with a Refusal if the event is an answer that's another customer's.
 pub fn apply(id: Int, event: Event) {
   now = clock.refresh()
   @saved.change(it => it.desk.apply(id, event, now))

@@ -1,6 +1,7 @@
 // Takes the answer to a question, or a correction of it.
 import unicode
 import ../rules/chat { Chat }
+import ../rules/phrases { whose }
 import ../rules/procedure { Step }
 import ../state/typing
 import ../state/work
@@ -24,8 +25,8 @@ pub view AnswerForm(
       return
     }
 
-    work.apply(chat.id, :answer(@detail, text)) catch clash {
-      @problem = "That's {clash.owner}'s {clash.detail}, so it wasn't saved. If it belongs here, correct or wrap up that chat first."
+    work.apply(chat.id, :answer(@detail, text)) catch refusal {
+      @problem = "That's {whose(refusal.clashes)}, so it wasn't saved. If it belongs here, correct or wrap up that chat first."
       return
     }
 

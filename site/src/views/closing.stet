@@ -4,12 +4,12 @@ import widgets/dialog
 import widgets/toasts
 import ../rules/chat { Chat }
 import ../rules/desk { Closed }
+import ../rules/phrases { listed }
 import ../rules/plan { plan }
 import ../rules/prepared
 import ../state/typing
 import ../state/work
 import ./reply { CopyButton, Wording }
-import ./words
 
 fn loose_ends(chat: Chat) -> List<Text> {
   (steps, promises) = (plan(chat.guide).count(it => it.stage != :done), chat.open_promises().size)
@@ -42,7 +42,7 @@ pub action wrap_up(chat: Chat) {
 fn what_is_kept(closed: Closed) -> Text {
   (name, kept) = (closed.chat.name(), closed.details_kept)
   if kept.is_empty() { return "Wrapped up with {name}, and erased the answers." }
-  "Wrapped up with {name}. Kept the {words.listed(kept)} for guarding only, and erased the other answers."
+  "Wrapped up with {name}. Kept the {listed(kept)} for guarding only, and erased the other answers."
 }
 
 pub view WrapUpButton(chat: Chat, children: view(), ...button) {

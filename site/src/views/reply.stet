@@ -1,6 +1,7 @@
 // Shows a filled wording, and copies it.
 import icons { Icon }
 import ../rules/chat { Chat, Event }
+import ../rules/phrases { whose }
 import ../rules/wording { Part }
 import ../state/clipboard
 import ../state/work
@@ -10,8 +11,8 @@ pub view Wording(chat: Chat, text: Str, is_reply: Bool = false) {
   match work.desk.draft(chat, text) {
     :ready(reply) => <p class="wording" class.bubble={is_reply}><Parts parts={reply.parts}/></p>
     :incomplete(parts) => <p class="wording" class.bubble={is_reply}><Parts parts={parts}/></p>
-    :withheld(clash) => <p class="alert danger" role="alert">
-      "This is withheld, because it has {clash.owner}'s {clash.detail} in it. Correct whichever answer or procedure is wrong."
+    :withheld(clashes) => <p class="alert danger" role="alert">
+      "This is withheld, because it has {whose(clashes)} in it. Correct whichever answer or procedure is wrong."
     </p>
   }
 }

@@ -1,4 +1,4 @@
-// How times, needs and lists are put into words.
+// How times and needs are put into words.
 import ../rules/queue { Place }
 import ../rules/turns { Time }
 
@@ -28,11 +28,3 @@ pub fn reason(place: Place, now: Time) -> Text {
     :nothing => "Their turn for {stopwatch(now - place.time)}"
   }
 }
-
-pub fn listed(items: [Text]) -> Text {
-  if items.size <= 2 { return items.join(" and ") }
-  "{items[..items.size - 1].join(", ")} and {items[items.size - 1]}"
-}
-
-expect listed(["a"]) == "a" and listed(["a", "b"]) == "a and b"
-expect listed(["a", "b", "c"]) == "a, b and c"
