@@ -5,6 +5,7 @@ import ./plan { Entry, plan }
 import ./procedure { Minutes, Procedure, Step }
 import ./promise { Promise }
 import ./turns { Party, Time, Turns }
+import ./vouched { Vouched }
 import ./weave { Key, Row }
 import ./wording { Detail }
 
@@ -33,6 +34,7 @@ pub type Chat {
   last_word_at: Time,
   // When the customer last gave an answer, whether or not its question had been put.
   pub readonly last_answer_at: Time = 0,
+  pub readonly vouched: Vouched = Vouched(),
 }
 
 pub Chat is Json
@@ -215,6 +217,13 @@ pub fn Chat.apply(edit self, event: Event, now: Time) {
   @turns.pass_to(@whose_turn(), now)
 }
 
+// The agent says that the answer for `detail` belongs here, though it matches those of `matched`.
+pub fn Chat.vouch_for_answer(edit self, detail: Detail, matched: List<Int>) {
+  claim identical(self, Chat { ..old self, vouched: @vouched })
+
+  @vouched.add_answer(detail, matched)
+}
+
 // A claim can't edit a chat, so this is how one speaks of an event.
 pub fn Chat.after(self, event: Event, now: Time) -> Chat {
   var chat = self
@@ -359,6 +368,7 @@ fn Chat.answer(edit self, detail: Detail, text: Str, now: Time) {
   is_first_answer = question.kind == :ask and stage == :to_do
   was_asked_by_hand = is_first_answer and @last_word == :agent_asked
   reopened_before = @steps_reopened()
+  if @guide.answers.get(detail) != text { @vouched.forget(detail) }
   @guide.answer(question, text)
 
   if was_put or is_first_answer { @last_answer_at = now }

@@ -103,17 +103,32 @@ fn Desk.matches(self, id: Int, detail: Detail, text: Str) -> List<GuardedAnswer>
   @guarded_from(id).filter(it => it.is_in(text) or (is_guarded and it.has(detail, text)))
 }
 
+// Whether this answer is saved already, and the agent has overruled its match with `theirs`.
+fn Desk.is_settled(self, id: Int, detail: Detail, text: Str, theirs: GuardedAnswer) -> Bool {
+  @chat(id) is some(own)
+    and own.guide.answers.get(detail) == text
+    and (own.vouched.answers.has(detail) or theirs.matched.has(id))
+}
+
 // All that stands in the way of saving this answer.
 pub fn Desk.clashes(self, id: Int, detail: Detail, text: Str) -> List<Clash> {
   claim every it in @guarded_from(id) {
-    if @is_match(id, detail, text, it) { result.has(@clash_with(it)) }
+    if @is_match(id, detail, text, it) and not @is_settled(id, detail, text, it) {
+      result.has(@clash_with(it))
+    }
   }
 
   claim every clash in result {
-    any it in @guarded_from(id) { @is_match(id, detail, text, it) and clash == @clash_with(it) }
+    any it in @guarded_from(id) {
+      @is_match(id, detail, text, it)
+        and not @is_settled(id, detail, text, it)
+        and clash == @clash_with(it)
+    }
   }
 
-  @matches(id, detail, text).map(it => @clash_with(it))
+  @matches(id, detail, text)
+    .filter(it => not @is_settled(id, detail, text, it))
+    .map(it => @clash_with(it))
 }
 
 // Fails if the event is an answer that belongs to another customer, as when it's pasted into the
@@ -140,11 +155,20 @@ pub fn Desk.apply(edit self, id: Int, event: Event, now: Time) {
   @chats[at].apply(event, now)
 }
 
+// Saves an answer that the agent says belongs in this chat, whatever it matches.
+pub fn Desk.vouch_for_answer(edit self, id: Int, detail: Detail, text: Str, now: Time) {
+  at = @chats.find_where(chat => chat.id == id) else return
+  if @chats[at].question(detail) is none { return }
+  matched = @matches(id, detail, text).map(it => it.chat)
+  @chats[at].apply(:answer(detail, text), now)
+  @chats[at].vouch_for_answer(detail, matched)
+}
+
 // Fills in a wording for one chat. The finished text is searched as well, since a detail can be
 // typed into a procedure, or into one chat before its owner has given it in another.
 pub fn Desk.draft(self, chat: Chat, text: Str) -> Draft {
   spec own = wording.fill(text, chat.guide.answers)
-  spec found = @guarded_from(chat.id).filter(it => it.is_in(wording.plain_text(own)))
+  spec found = @guarded_from(chat.id).filter(it => it.holds_up(chat, text))
   claim (result is :withheld(_)) == (found.size > 0)
   claim if result is :withheld(clashes) { clashes == found.map(it => @clash_with(it)) }
   claim if result is :incomplete(parts) { parts == own and own.any(part => part is :missing(_)) }
@@ -153,8 +177,7 @@ pub fn Desk.draft(self, chat: Chat, text: Str) -> Draft {
   }
 
   parts = wording.fill(text, chat.guide.answers)
-  filled = wording.plain_text(parts)
-  matches = @guarded_from(chat.id).filter(it => it.is_in(filled))
+  matches = @guarded_from(chat.id).filter(it => it.holds_up(chat, text))
   if not matches.is_empty() { return :withheld(matches.map(it => @clash_with(it))) }
   if parts.any(part => part is :missing(_)) { return :incomplete(parts) }
   :ready(Reply { chat: chat.id, parts })

@@ -3,7 +3,14 @@ import ./chat { Chat }
 import ./mention { mentions }
 import ./wording { Detail }
 
-pub data GuardedAnswer { chat: Int, owner: Text, detail: Detail, answer: Text }
+pub data GuardedAnswer {
+  chat: Int,
+  owner: Text,
+  detail: Detail,
+  answer: Text,
+  // If the agent has said that it belongs to its owner, the chats that it matched then.
+  matched: List<Int> = [],
+}
 
 // This goes by the name, so that it covers the agent's own questions, such as "Billing address".
 fn is_address(detail: Detail) -> Bool { detail.contains("address") }
@@ -20,7 +27,9 @@ pub fn GuardedAnswer.has(self, detail: Detail, text: Str) -> Bool {
 pub fn guarded_answers(chat: Chat) -> List<GuardedAnswer> {
   claim every detail, answer in chat.guide.answers {
     if chat.guide.is_ticked(detail) {
-      any it in result { it.chat == chat.id and it.detail == detail and it.answer == answer }
+      any it in result {
+        it.chat == chat.id and it.detail == detail and it.answer == answer
+      }
     }
   }
 
@@ -29,14 +38,40 @@ pub fn guarded_answers(chat: Chat) -> List<GuardedAnswer> {
       and it.owner == chat.name()
       and chat.guide.is_ticked(it.detail)
       and chat.guide.answers.get(it.detail) == it.answer
+      and it.matched == (chat.vouched.answers.get(it.detail) else [])
   }
 
   var found = List<GuardedAnswer>()
   for detail, answer in chat.guide.answers {
     if chat.guide.is_guarded(detail) {
-      found.push(GuardedAnswer { chat: chat.id, owner: chat.name(), detail, answer })
+      matched = chat.vouched.answers.get(detail) else []
+      found.push(GuardedAnswer { chat: chat.id, owner: chat.name(), detail, answer, matched })
     }
   }
 
   found
+}
+
+// Whether `chat` has this detail as a guarded one of its own, and the agent has said that it
+// belongs to the other customer as well.
+fn GuardedAnswer.is_shared_with(self, chat: Chat) -> Bool {
+  @matched.has(chat.id) and guarded_answers(chat).any(own => @is_in(own.answer))
+}
+
+// Whether the chat's answer for `detail` has this one in it, and may go in its replies even so.
+fn GuardedAnswer.is_excused_in(self, chat: Chat, detail: Detail) -> Bool {
+  (chat.vouched.answers.has(detail) or @is_shared_with(chat))
+    and chat.guide.answers.get(detail) is some(own)
+    and @is_in(own)
+}
+
+// Whether it's in the reply that `text` makes for `chat`, other than in answers that are excused.
+pub fn GuardedAnswer.holds_up(self, chat: Chat, text: Str) -> Bool {
+  if not @is_in(wording.filled_text(text, chat.guide.answers)) { return false }
+  excused = wording.blanks(text).filter(detail => @is_excused_in(chat, detail))
+  if excused.is_empty() { return true }
+
+  var rest = chat.guide.answers
+  for detail in excused { rest[detail] = " " }
+  @is_in(wording.filled_text(text, rest))
 }

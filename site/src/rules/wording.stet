@@ -70,3 +70,7 @@ pub fn Part.text(self) -> Text {
 }
 
 pub fn plain_text(parts: [Part]) -> Text { parts.map(part => part.text()).join("") }
+
+pub fn filled_text(wording: Str, answers: Map<Detail, Text>) -> Text {
+  plain_text(fill(wording, answers))
+}

@@ -1,0 +1,92 @@
+// What saying that an answer belongs in a chat covers, and what it doesn't.
+import ./desk { Desk, Refusal }
+import ./prepared
+
+const ben = 1
+const maya = 2
+const priya = 3
+
+fn three_chats() -> Desk {
+  var desk = Desk()
+  for name in ["Ben", "Maya", "Priya"] {
+    id = desk.open(name, 0)
+    for procedure in [prepared.parcel, prepared.damage] { desk.apply(id, :assign(procedure), 0) }
+  }
+
+  desk
+}
+
+fn is_ready(desk: Desk, id: Int, text: Str) -> Bool {
+  desk.draft(desk.chat(id) else panic("there's no such chat"), text) is :ready(_)
+}
+
+// Ben's order is 1001, and the agent has said that Maya's address is 1001 Main Street.
+fn main_street() -> Desk {
+  var desk = three_chats()
+  desk.apply(ben, :answer("order number", "1001"), 0)
+  desk.vouch_for_answer(maya, "address", "1001 Main Street", 0)
+  desk
+}
+
+test "the rest of a reply is searched as before" {
+  desk = main_street()
+  expect is_ready(desk, maya, "To [address], yes, [address].")
+  expect not is_ready(desk, maya, "Order 1001 goes to [address].")
+  expect is_ready(desk, ben, "Order [order number].")
+  expect not is_ready(desk, ben, "It goes to [order number] Main Street.")
+}
+
+test "another answer, a correction and a third chat are searched as before" {
+  var desk = main_street()
+  for (id, detail) in [(maya, "item"), (ben, "item"), (priya, "address")] {
+    expect desk.apply(id, :answer(detail, "1001 Main Street"), 0) fails Refusal { .. }
+  }
+
+  expect desk.apply(maya, :answer("address", "1001 High Street"), 0) fails Refusal { .. }
+  expect desk == main_street() and not is_ready(desk, priya, "1001 Main Street")
+  desk.apply(maya, :answer("address", "9 Quay Road"), 0)
+  expect desk.apply(maya, :answer("address", "1001 Main Street"), 0) fails Refusal { .. }
+}
+
+test "saving either answer again as it stands isn't refused, and changes nothing" {
+  var desk = main_street()
+  desk.apply(maya, :answer("address", "1001 Main Street"), 0)
+  desk.apply(ben, :answer("order number", "1001"), 0)
+  desk.vouch_for_answer(maya, "address", "1001 Main Street", 0)
+  expect desk == main_street()
+}
+
+test "an answer that was there before isn't covered, though it says the same" {
+  var desk = three_chats()
+  for id in [maya, priya] { desk.apply(id, :answer("item", "10281"), 0) }
+  desk.apply(ben, :answer("order number", "10281"), 0)
+  desk.vouch_for_answer(maya, "order number", "10281", 0)
+  expect is_ready(desk, maya, "[order number]") and not is_ready(desk, maya, "[item]")
+  expect not is_ready(desk, priya, "[item]")
+}
+
+test "a chat that was matched keeps the use of its own detail, and gains no other" {
+  var desk = three_chats()
+  desk.apply(ben, :answer("order number", "10281"), 0)
+  desk.apply(ben, :answer("item", "Lego set 10281"), 0)
+  desk.apply(ben, :answer("damage", "10281 Main Street"), 0)
+  desk.vouch_for_answer(maya, "order number", "10281", 0)
+  expect is_ready(desk, ben, "[order number]: [item], [damage]")
+  desk.vouch_for_answer(maya, "address", "10281 Main Street", 0)
+  expect is_ready(desk, ben, "[order number]: [item]") and not is_ready(desk, ben, "[damage]")
+}
+
+test "both can use a shared detail, whatever was saved around it and whoever is wrapped up" {
+  (first, second) = each(("Order #51877", "51877"), ("51877", "Order 51877"), ("none", "none"))
+  var desk = three_chats()
+  desk.apply(ben, :answer("order number", first), 0)
+  desk.vouch_for_answer(maya, "order number", second, 0)
+  reply = "Let me ask about order [order number]."
+  expect is_ready(desk, ben, reply) and is_ready(desk, maya, reply)
+
+  (gone, left) = each((ben, maya), (maya, ben))
+  closed = desk.wrap_up(gone, 0) else panic("it was open")
+  expect is_ready(desk, left, reply)
+  desk.restore(closed)
+  expect is_ready(desk, gone, reply)
+}
