@@ -22,6 +22,11 @@ pub fn open_maya(tab: BrowserTab) {
   for title in ["Return an item", "Change an address", "Trace a parcel"] { assign(tab, title) }
 }
 
+pub fn trace_parcel(tab: BrowserTab, name: Str) {
+  open_chat(tab, name)
+  tab.click("Trace a parcel")
+}
+
 pub fn steps(tab: BrowserTab, stage: Str) -> List<Text> {
   tab.texts(css(".step[data-stage={stage}] .title"))
 }

@@ -1,13 +1,8 @@
 // How long a customer's details are guarded.
 import test_tabs { BrowserTab, css, open_tab }
-import ./agent { answer, open_chat, steps, wrap_up }
+import ./agent { answer, open_chat, steps, trace_parcel, wrap_up }
 
 with test_tabs
-
-fn trace_parcel(tab: BrowserTab, name: Str) {
-  open_chat(tab, name)
-  tab.click("Trace a parcel")
-}
 
 // Ben, whose order was 51877, is wrapped up, and Maya's chat is shown.
 fn after_ben() -> BrowserTab {

@@ -6,6 +6,7 @@ import ../rules/desk { Closed, Desk }
 import ../rules/practice { Practice }
 import ../rules/queue
 import ../rules/totals { totals }
+import ../rules/wording { Detail }
 import ./clock
 
 data Saved { desk: Desk, practice: Practice }
@@ -42,6 +43,11 @@ pub fn open_chat(name: Str) {
 pub fn apply(id: Int, event: Event) {
   now = clock.refresh()
   @saved.change(it => it.desk.apply(id, event, now))
+}
+
+pub fn vouch_for_answer(id: Int, detail: Detail, text: Text) {
+  now = clock.refresh()
+  @saved.change(it => it.desk.vouch_for_answer(id, detail, text, now))
 }
 
 // For every event but an answer, which is the only kind that can be refused.

@@ -4,7 +4,8 @@ input { flex: 1; width: 6rem; min-width: 0; }
 .choices button { border: 1px solid var(--input); border-radius: 2rem; background: var(--card); }
 .choices button:hover { background: var(--secondary); }
 .choices button[aria-pressed="true"] { background: var(--foreground); color: var(--card); }
-.problem { margin: 0; color: var(--destructive); font-size: 0.88rem; }
+.problem { margin: 0; color: var(--destructive); font-size: 0.88rem; overflow-wrap: anywhere; }
+.refusal { display: flex; flex-wrap: wrap; gap: 0.4rem 0.7rem; align-items: center; }
 
 .hint {
   display: block;

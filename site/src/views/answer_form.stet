@@ -1,10 +1,13 @@
 // Takes the answer to a question, or a correction of it.
 import unicode
 import ../rules/chat { Chat }
+import ../rules/desk { Clash }
 import ../rules/phrases { whose }
 import ../rules/procedure { Step }
 import ../state/typing
 import ../state/work
+
+type Problem = empty | refused(Text, List<Clash>)
 
 pub view AnswerForm(
   chat: Chat,
@@ -14,22 +17,38 @@ pub view AnswerForm(
   takes_focus: Bool = false,
   on.save,
 ) {
-  var problem: Text? = none
+  var problem: Problem? = none
   live detail = question.detail()
   live answer: Text? = chat.guide.answers.get(@detail)
   live typed = typing.get(chat.id, @detail) else @answer else ""
 
+  // The same answer may be typed over in another field, or corrected in another tab.
+  task forget_problem {
+    restart on @typed
+
+    @problem = none
+  }
+
   fn save(text: Str) {
     if text.is_empty() {
-      @problem = "Type the answer first."
+      @problem = :empty
       return
     }
 
     work.apply(chat.id, :answer(@detail, text)) catch refusal {
-      @problem = "That's {whose(refusal.clashes)}, so it wasn't saved. If it belongs here, correct or wrap up that chat first."
+      @problem = :refused(text, refusal.clashes)
       return
     }
 
+    finish()
+  }
+
+  fn vouch_for(text: Str) {
+    work.vouch_for_answer(chat.id, @detail, text)
+    finish()
+  }
+
+  fn finish() {
     @problem = none
     typing.discard(chat.id, @detail)
     on.save()
@@ -46,10 +65,7 @@ pub view AnswerForm(
         autocomplete="off"
         autofocus={takes_focus}
         value={@typed}
-        on.input={
-          typing.set(chat.id, @detail, value)
-          @problem = none
-        }
+        on.input={typing.set(chat.id, @detail, value)}
       />
       <button aria-label="Save {label}">"Save"</button>
     </form>
@@ -74,5 +90,13 @@ pub view AnswerForm(
       <span>"Use it"</span>
     </button>
   }
-  if @problem is some(message) { <p class="problem" role="alert">{message}</p> }
+  if @problem is some(:empty) { <p class="problem" role="alert">"Type the answer first."</p> }
+  if @problem is some(:refused(text, clashes)) {
+    // It may match more by now, and she has to know of all that she's overruling.
+    matched = clashes + work.desk.clashes(chat.id, @detail, text)
+    <div class="refusal">
+      <p class="problem" role="alert">"That's {whose(matched)}, so it wasn't saved."</p>
+      <button class="small" on.click={vouch_for(text)}>"It belongs here"</button>
+    </div>
+  }
 }

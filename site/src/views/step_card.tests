@@ -55,9 +55,7 @@ test "an answer that's pasted into the wrong chat is refused" {
   move_ben(tab)
   open_maya(tab)
   answer(tab, "Order number", "b2002")
-  expect tab.is_visible(
-    "That's Ben's order number, so it wasn't saved. If it belongs here, correct or wrap up that chat first."
-  )
+  expect tab.is_visible("That's Ben's order number, so it wasn't saved.")
   expect steps(tab, "done") == []
 }
 
