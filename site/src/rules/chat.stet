@@ -224,6 +224,17 @@ pub fn Chat.vouch_for_answer(edit self, detail: Detail, matched: List<Int>) {
   @vouched.add_answer(detail, matched)
 }
 
+// The agent says that the reply which `text` makes belongs here, for as long as it's `filled`.
+pub fn Chat.vouch_for_reply(edit self, text: Str, filled: Str) {
+  claim identical(self, Chat { ..old self, vouched: @vouched })
+
+  @vouched.add_reply(text, filled)
+}
+
+pub fn Chat.has_vouched_for_reply(self, text: Str) -> Bool {
+  @vouched.replies.get(text) == wording.filled_text(text, @guide.answers)
+}
+
 // A claim can't edit a chat, so this is how one speaks of an event.
 pub fn Chat.after(self, event: Event, now: Time) -> Chat {
   var chat = self

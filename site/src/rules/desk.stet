@@ -164,12 +164,22 @@ pub fn Desk.vouch_for_answer(edit self, id: Int, detail: Detail, text: Str, now:
   @chats[at].vouch_for_answer(detail, matched)
 }
 
+// The agent says that the reply which `text` made for `seen` belongs there. It's not covered if
+// another tab has changed one of its answers since.
+pub fn Desk.vouch_for_reply(edit self, seen: Chat, text: Str) {
+  at = @chats.find_where(chat => chat.id == seen.id) else return
+  filled = wording.filled_text(text, seen.guide.answers)
+  if filled == wording.filled_text(text, @chats[at].guide.answers) {
+    @chats[at].vouch_for_reply(text, filled)
+  }
+}
+
 // Fills in a wording for one chat. The finished text is searched as well, since a detail can be
 // typed into a procedure, or into one chat before its owner has given it in another.
 pub fn Desk.draft(self, chat: Chat, text: Str) -> Draft {
   spec own = wording.fill(text, chat.guide.answers)
   spec found = @guarded_from(chat.id).filter(it => it.holds_up(chat, text))
-  claim (result is :withheld(_)) == (found.size > 0)
+  claim (result is :withheld(_)) == (found.size > 0 and not chat.has_vouched_for_reply(text))
   claim if result is :withheld(clashes) { clashes == found.map(it => @clash_with(it)) }
   claim if result is :incomplete(parts) { parts == own and own.any(part => part is :missing(_)) }
   claim if result is :ready(reply) {
@@ -178,7 +188,10 @@ pub fn Desk.draft(self, chat: Chat, text: Str) -> Draft {
 
   parts = wording.fill(text, chat.guide.answers)
   matches = @guarded_from(chat.id).filter(it => it.holds_up(chat, text))
-  if not matches.is_empty() { return :withheld(matches.map(it => @clash_with(it))) }
+  if not matches.is_empty() and not chat.has_vouched_for_reply(text) {
+    return :withheld(matches.map(it => @clash_with(it)))
+  }
+
   if parts.any(part => part is :missing(_)) { return :incomplete(parts) }
   :ready(Reply { chat: chat.id, parts })
 }

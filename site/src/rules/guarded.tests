@@ -1,4 +1,4 @@
-// What saying that an answer belongs in a chat covers, and what it doesn't.
+// What saying that an answer or a reply belongs in a chat covers, and what it doesn't.
 import ./desk { Desk, Refusal }
 import ./prepared
 
@@ -89,4 +89,24 @@ test "both can use a shared detail, whatever was saved around it and whoever is 
   expect is_ready(desk, left, reply)
   desk.restore(closed)
   expect is_ready(desk, gone, reply)
+}
+
+test "a reply that's overruled is covered in its own chat, while its text stays the same" {
+  var desk = three_chats()
+  reply = "[name], is it the [item]?"
+  for id in [maya, priya] { desk.apply(id, :answer("item", "Lego set 10281"), 0) }
+  desk.apply(priya, :answer("name", "Maya"), 0)
+  desk.apply(ben, :answer("order number", "10281"), 0)
+  seen = copy desk.chats[1]
+  desk.vouch_for_reply(seen, reply)
+  desk.apply(maya, :answer("damage", "It's cracked"), 0)
+  expect is_ready(desk, maya, reply)
+  expect not is_ready(desk, maya, "[item]") and not is_ready(desk, priya, reply)
+
+  // Nor does it help to press in a tab that hasn't heard of the change, or to change it back.
+  desk.apply(maya, :answer("name", "Maia"), 0)
+  desk.vouch_for_reply(seen, reply)
+  expect not is_ready(desk, maya, reply)
+  desk.apply(maya, :answer("name", "Maya"), 0)
+  expect not is_ready(desk, maya, reply)
 }

@@ -50,6 +50,10 @@ pub fn vouch_for_answer(id: Int, detail: Detail, text: Text) {
   @saved.change(it => it.desk.vouch_for_answer(id, detail, text, now))
 }
 
+pub fn vouch_for_reply(seen: Chat, text: Text) {
+  @saved.change(it => it.desk.vouch_for_reply(seen, text))
+}
+
 // For every event but an answer, which is the only kind that can be refused.
 pub fn note(id: Int, event: Event) {
   apply(id, event) catch _ { panic("only an answer can clash") }

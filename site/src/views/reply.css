@@ -14,7 +14,9 @@
   background: var(--bubble);
 }
 
-.alert { margin: 0; }
+.withheld { display: flex; flex-wrap: wrap; gap: 0.4rem 0.7rem; align-items: center; margin: 0; }
+.withheld p { flex: 1 1 14rem; margin: 0; overflow-wrap: anywhere; }
+.withheld button { background: var(--card); }
 
 mark {
   padding: 0;
