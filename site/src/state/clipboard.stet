@@ -30,6 +30,11 @@ pub live copied: Copied? = if @copied_here is some((stamp, last)) and stamp == @
   none
 }
 
+// The chat and the wording of the last reply that she tried to copy, if that was withheld.
+pub var stopped: (Int, Text)? = none
+
+pub fn forget_stopped() { @stopped = none }
+
 // The clipboard is behind a port so that a test can have it refuse.
 pub port Copier {
   write(text: Str) within 10m -> written | refused
@@ -55,6 +60,7 @@ pub action copy_reply(chat: Chat, wording: Text, then: Event?) {
   skip if running
 
   draft = work.desk.draft(chat, wording)
+  @stopped = if draft is :withheld(_) { (chat.id, wording) } else { none }
   if draft is :withheld(clashes) {
     return toasts.show(
       "Not copied: that reply has {whose(clashes)} in it.",

@@ -13,6 +13,7 @@
 .reminder.quiet { --tone: var(--customer-ink); }
 .reminder :global(button) { background: var(--card); }
 .row { --gap: 0.4rem; }
+.reply { flex-basis: 100%; }
 
 p { display: grid; flex: 1 1 9rem; margin: 0; line-height: 1.3; overflow-wrap: anywhere; }
 strong { color: var(--tone); font-size: 1.05rem; font-variant-numeric: tabular-nums; }

@@ -9,7 +9,7 @@ import ../rules/queue
 import ../state/clipboard
 import ../state/clock
 import ../state/work
-import ./reply { CopyButton }
+import ./reply { CopyButton, Wording }
 import ./words
 
 const lengths: List<Minutes> = [1, 2, 5, 10]
@@ -41,13 +41,34 @@ pub view Reminders(chat: Chat) {
       <CopyButton chat={chat} text={prepared.nudge} then={:agent_asked} class="small">
         "Copy “still there?”"
       </CopyButton>
+      <IfMatched chat={chat} text={prepared.nudge}/>
     </div>
+  }
+  for minutes in lengths {
+    text = with_wait(prepared.hold, minutes)
+    if clipboard.stopped == (chat.id, text) {
+      <div class="reminder">
+        <div class="reply"><Wording chat={chat} text={text} is_reply/></div>
+        <CopyButton chat={chat} text={text} then={:promise(none, minutes)} class="small">
+          "Copy promise"
+        </CopyButton>
+        <button class="small" on.click={clipboard.forget_stopped()}>"Cancel"</button>
+      </div>
+    }
+  }
+}
+
+// A reply that's usually copied unseen is shown if it's withheld, and once that's overruled.
+view IfMatched(chat: Chat, text: Str) {
+  if work.desk.draft(chat, text) is :withheld(_) or chat.has_vouched_for_reply(text) {
+    <div class="reply"><Wording chat={chat} text={text} is_reply/></div>
   }
 }
 
 view Countdown(chat: Chat, promise: Promise) {
   live left = promise.due - clock.now
   live percent_left = (100 * @left / max(promise.due - promise.made, 1)).clamp(0, 100)
+  live more_time = with_wait(prepared.more_time, usual_length)
   live lateness = promise.lateness(chat.turns, clock.now)
 
   <div class="reminder" class.is-due={@left <= queue.warning_time}>
@@ -76,7 +97,7 @@ view Countdown(chat: Chat, promise: Promise) {
     <div class="row">
       <CopyButton
         chat={chat}
-        text={with_wait(prepared.more_time, usual_length)}
+        text={@more_time}
         then={:promise(promise.topic, usual_length)}
         class="small"
       >
@@ -86,5 +107,6 @@ view Countdown(chat: Chat, promise: Promise) {
         "I've checked back"
       </button>
     </div>
+    <IfMatched chat={chat} text={@more_time}/>
   </div>
 }

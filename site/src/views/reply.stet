@@ -12,7 +12,9 @@ pub view Wording(chat: Chat, text: Str, is_reply: Bool = false) {
     :ready(reply) => <p class="wording" class.bubble={is_reply}><Parts parts={reply.parts}/></p>
     :incomplete(parts) => <p class="wording" class.bubble={is_reply}><Parts parts={parts}/></p>
     :withheld(clashes) => <div class="alert danger withheld">
-      <p role="alert">"This is withheld, because it has {whose(clashes)} in it."</p>
+      <p role="alert">
+        "This is withheld, because it has {whose(clashes)} in it. Correct whichever answer or procedure is wrong, if any is."
+      </p>
       <button class="small" on.click={work.vouch_for_reply(chat, text)}>"It belongs here"</button>
     </div>
   }
