@@ -9,6 +9,9 @@ pub fn listed(items: [Text]) -> Text {
 expect listed(["a"]) == "a" and listed(["a", "b"]) == "a and b"
 expect listed(["a", "b", "c"]) == "a, b and c"
 
+// Each is given once.
+pub fn quoted(items: [Text]) -> Text { listed(Set.of(items).map(item => "“{item}”")) }
+
 // A customer who has come back before may be there twice, and is named once.
 pub fn whose(clashes: [Clash]) -> Text {
   listed(Set.of(clashes).map(clash => {

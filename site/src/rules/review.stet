@@ -1,4 +1,5 @@
 // Finds the mistakes in a procedure that would leave an agent stuck in the middle of a chat.
+import ./phrases { quoted }
 import ./procedure { Procedure, Step, name_question, wait_blank }
 import ./wording { Detail }
 
@@ -77,18 +78,31 @@ fn question_problem(step: Step, before: [Step], others: [Procedure]) -> Text? {
 
   // One answer has to serve every procedure that shares the question.
   for other in others {
-    if other.steps.any(it => is_about(it, detail) and not is_same_question(it, step)) {
+    if other.steps.any(it => is_about(it, detail) and it.kind != step.kind) {
       return "“{other.title}” finds this out in another way. Match it, or choose another name."
     }
   }
 
-  none
+  // The others are given this step's choices, so it has to offer each that they depend on.
+  stranded = others.filter_map(other => {
+    lost = other.steps
+      .filter_map(it => it.only_if)
+      .filter(it => it.detail == detail and not step.choices.has(it.choice))
+      .map(it => it.choice)
+    if lost.is_empty() {
+      none
+    } else {
+      "“{other.title}” has a step that depends on {quoted(lost)}."
+    }
+  })
+
+  if stranded.is_empty() {
+    none
+  } else {
+    "{stranded.join(" ")} Change that first, or keep the choice."
+  }
 }
 
 pub fn is_about(step: Step, detail: Detail) -> Bool {
   step.kind.is_question and step.detail() == detail
-}
-
-fn is_same_question(a: Step, b: Step) -> Bool {
-  a.kind == b.kind and a.is_personal == b.is_personal and a.choices.sorted() == b.choices.sorted()
 }

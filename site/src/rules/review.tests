@@ -26,10 +26,20 @@ test "a question that may be skipped serves only the steps that are skipped with
   expect messages([remedy, maybe_order, Step { ..pay, only_if: none }]).size == 1
 }
 
-test "a shared question has to be the same question everywhere" {
+test "a shared question has to be found out in the same way everywhere" {
   expect messages([Step { ..order, wording: "Your order?" }], others: [parcel]) == []
-  expect messages([Step { ..order, is_personal: false }], others: [parcel])
+  expect messages([Step { ..order, kind: :look_up }], others: [parcel])
     == ["“Parcel” finds this out in another way. Match it, or choose another name."]
+}
+
+test "a choice can't be removed while another procedure depends on it" {
+  others = [Procedure { ..returns, title: "Damage" }, Procedure { ..returns, title: "Lost" }]
+  expect messages([Step { ..remedy, choices: ["Refund", "Credit"] }], others: others) == []
+  for choices in [remedy.choices[1..] + ["Credit"], []] {
+    expect messages([Step { ..remedy, choices }], others: others) == [
+      "“Damage” has a step that depends on “Refund”. “Lost” has a step that depends on “Refund”. Change that first, or keep the choice.",
+    ]
+  }
 }
 
 test "other slips are each explained" {

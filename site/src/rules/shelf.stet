@@ -3,6 +3,7 @@ import json { Json }
 import ./prepared
 import ./procedure { Color, Procedure, Step }
 import ./review { Problem }
+import ./sharing { SharedChange }
 
 // A procedure that hasn't been saved yet has this id, and a step that hasn't has a negative one.
 pub const unsaved_id = 0
@@ -20,6 +21,11 @@ pub fn Shelf.others(self, id: Int) -> List<Procedure> { @procedures.filter(it =>
 
 pub fn Shelf.problems(self, draft: Procedure) -> List<Problem> {
   review.problems(draft, @others(draft.id))
+}
+
+// What saving the draft would change in the other procedures.
+pub fn Shelf.shared_changes(self, draft: Procedure) -> List<SharedChange> {
+  sharing.shared_changes(draft, @others(draft.id))
 }
 
 // It gets the color that's least in use.
@@ -42,9 +48,10 @@ pub fn Shelf.questions(self) -> List<Step> {
   found
 }
 
-// Returns false, and changes nothing, if the procedure has problems.
-pub fn Shelf.save(edit self, take draft: Procedure) -> Bool {
-  if not @problems(draft).is_empty() { return false }
+// Returns false, and changes nothing, if the procedure has problems, or if what it would change in
+// the others isn't what the agent has accepted.
+pub fn Shelf.save(edit self, take draft: Procedure, accepted: List<SharedChange> = []) -> Bool {
+  if not @problems(draft).is_empty() or @shared_changes(draft) != accepted { return false }
   if draft.id == unsaved_id { draft.id = @fresh_id() }
   for edit step in draft.steps {
     if step.id < 0 { step.id = @fresh_id() }
@@ -56,6 +63,7 @@ pub fn Shelf.save(edit self, take draft: Procedure) -> Bool {
     @procedures.push(draft)
   }
 
+  @procedures = @procedures.map(it => sharing.following(it, draft.steps))
   true
 }
 

@@ -21,3 +21,59 @@ test "each question is offered for sharing once" {
     "Parcel status", "Damage", "Packing status",
   ]
 }
+
+test "another tick is saved in every procedure that has the question, once that's accepted" {
+  var shelf = Shelf(), draft = prepared.sign_in
+  draft.steps[0] = Step { ..draft.steps[0], wording: "Your email?", is_personal: false }
+  changes = shelf.shared_changes(draft)
+  expect changes.map(it => it.procedures.join(", "))
+    == ["Return an item, Change an address, Cancel an order"]
+  expect not shelf.save(draft) and shelf == Shelf()
+
+  expect shelf.save(draft, accepted: changes)
+  var expected = prepared.all
+  for at in [0, 1, 4] { expected[at].steps[1].is_personal = false }
+  expected[5] = draft
+  expect shelf.procedures == expected
+}
+
+test "the same choices in another order change no other procedure" {
+  var shelf = Shelf(), draft = prepared.returns
+  draft.steps[3].choices.reverse()
+  expect shelf.save(draft) and shelf.others(draft.id) == Shelf().others(draft.id)
+}
+
+type Edit = toggle_tick | toggle_choice(u8) | depend_on(u8) | duplicate | delete
+
+const remedies: List<Text> = ["Refund", "Replacement", "Store credit", "Repair"]
+
+test "whatever is saved, the procedures agree and have no problems" (edits: [(u8, u8, Edit); 8]) {
+  set_time_limit(120s)
+  var shelf = Shelf { procedures: [prepared.returns, prepared.damage], next_id: 100 }
+  for turn, (which, place, change) in edits {
+    var draft = copy shelf.procedures[Int(which) % shelf.procedures.size]
+    step = Int(place) % draft.steps.size
+    match change {
+      :toggle_tick => draft.steps[step].is_personal = not draft.steps[step].is_personal
+      :toggle_choice(pick) => {
+        edit choices = draft.steps[3].choices
+        choice = remedies[pick % 4]
+        if choices.has(choice) { choices.retain(it => it != choice) } else { choices.push(choice) }
+      }
+      :depend_on(pick) => for edit it in draft.steps {
+        if edit it.only_if is some(condition) { condition.choice = remedies[pick % 4] }
+      }
+      :duplicate => draft = Procedure { ..draft, id: unsaved_id, title: "Copy {turn}" }
+      :delete => if shelf.procedures.size > 2 { shelf.remove(draft.id) }
+    }
+
+    has_problems = not shelf.problems(draft).is_empty()
+    if change != :delete {
+      expect shelf.save(draft, accepted: shelf.shared_changes(draft)) == not has_problems
+    }
+
+    for saved in shelf.procedures {
+      expect shelf.problems(saved) == [] and shelf.shared_changes(saved) == []
+    }
+  }
+}

@@ -1,6 +1,7 @@
 // The procedures that can be assigned, and any changes to them that aren't saved yet.
 import storage
 import ../rules/procedure { Procedure }
+import ../rules/sharing { SharedChange }
 import ../rules/shelf { Shelf, unsaved_id }
 
 live saved = storage.slot("procedures", Shelf())
@@ -41,9 +42,15 @@ pub fn is_overtaken(id: Int) -> Bool {
     and newest != original
 }
 
-// Returns false if the procedure has problems.
-pub fn save(draft: Procedure) -> Bool {
-  is_saved = @saved.change(it => it.save(draft))
+// What saving would change in the other procedures. A draft with problems can't be saved at all.
+pub fn shared_changes(id: Int) -> List<SharedChange> {
+  draft = working_copy(id) else return []
+  if @shelf.problems(draft).is_empty() { @shelf.shared_changes(draft) } else { [] }
+}
+
+// Returns false if the procedure has problems, or would change the others in some other way.
+pub fn save(draft: Procedure, accepted: List<SharedChange>) -> Bool {
+  is_saved = @saved.change(it => it.save(draft, accepted: accepted))
   if is_saved { discard_draft(draft.id) }
   is_saved
 }

@@ -5,8 +5,10 @@ import extra/sortable { Sortable }
 import widgets/dialog
 import widgets/menus
 import widgets/toasts
+import ../rules/phrases { quoted }
 import ../rules/procedure { Color, Kind, Procedure, Step, wait_blank }
 import ../rules/review
+import ../rules/sharing { SharedChange }
 import ../rules/shelf { add_step, unsaved_id }
 import ../state/library
 import ./layout { Layout }
@@ -38,6 +40,16 @@ view Editor(draft: Procedure) {
   }
 
   fn save() {
+    changes = library.shared_changes(draft.id)
+    if not changes.is_empty()
+        and not await dialog.confirm(
+          "Change the other procedures too?",
+          detail: "{changes.flat_map(described).join(" ")} Their wordings and the chats under way stay as they are.",
+          accept: "Change them all",
+        ) {
+      return
+    }
+
     if library.is_overtaken(draft.id)
         and not await dialog.confirm(
           "Replace the newer version?",
@@ -49,9 +61,16 @@ view Editor(draft: Procedure) {
     }
 
     newest = library.working_copy(draft.id) else return
-    if library.save(newest) {
+    if library.save(newest, changes) {
       toasts.show("Saved. Chats that already have it keep the version that they began with.")
       return router.push("/procedures")
+    }
+
+    if library.shelf.problems(newest).is_empty() {
+      return toasts.show(
+        "Not saved: another tab has just changed a procedure that shares a question. Save again.",
+        kind: :error,
+      )
     }
 
     @has_tried_to_save = true
@@ -101,6 +120,30 @@ view Editor(draft: Procedure) {
       <button class="primary" on.click={await save()}>"Save"</button>
     </footer>
   </div>
+}
+
+fn described(change: SharedChange) -> List<Text> {
+  (was, now, others) = (change.was, change.now, quoted(change.procedures))
+  added = now.choices.filter(choice => not was.choices.has(choice))
+  removed = was.choices.filter(choice => not now.choices.has(choice))
+  var sentences: List<Text> = ["{now.title} is also in {others}."]
+
+  // A saved step can depend only on a choice that's offered, so none of them has one for these.
+  if not added.is_empty() {
+    have = if change.procedures.size == 1 { "has" } else { "have" }
+    sentences.push("{others} {have} no step for {quoted(added)}.")
+  }
+
+  if not removed.is_empty() {
+    sentences.push("{quoted(removed)} will no longer be offered.")
+  }
+
+  if now.is_personal != was.is_personal {
+    will = if now.is_personal { "will" } else { "will no longer" }
+    sentences.push("Its answer {will} be kept out of other chats.")
+  }
+
+  sentences
 }
 
 view ColorPicker(chosen: Color, on.pick: Color) {

@@ -1,0 +1,40 @@
+// Keeps the procedures that share a question agreed on its choices and its tick.
+import ./procedure { Procedure, Step }
+import ./review { is_about }
+
+// A question that a draft has changed, and the titles of the other procedures that have it.
+pub data SharedChange { was: Step, now: Step, procedures: List<Text> }
+
+// Each procedure may list the choices in its own order.
+fn agree(a: Step, b: Step) -> Bool {
+  a.is_personal == b.is_personal and a.choices.sorted() == b.choices.sorted()
+}
+
+fn version_in(steps: [Step], question: Step) -> Step? {
+  if question.kind.is_question { steps.first_where(it => is_about(it, question.detail())) } else { none }
+}
+
+pub fn shared_changes(draft: Procedure, others: [Procedure]) -> List<SharedChange> {
+  var changes = List<SharedChange>()
+  for now in draft.steps {
+    versions = others.filter_map(other => version_in(other.steps, now))
+    was = versions.first_where(it => not agree(it, now)) else continue
+    sharers = others.filter(other => version_in(other.steps, now) is not none)
+    changes.push(SharedChange { was, now, procedures: sharers.map(other => other.title) })
+  }
+
+  changes
+}
+
+// The procedure, with the choices and the tick of each question that it shares with `models`.
+pub fn following(procedure: Procedure, models: [Step]) -> Procedure {
+  Procedure { ..procedure, steps: procedure.steps.map(step => step_following(step, models)) }
+}
+
+fn step_following(step: Step, models: [Step]) -> Step {
+  if version_in(models, step) is some(model) and not agree(step, model) {
+    Step { ..step, choices: model.choices, is_personal: model.is_personal }
+  } else {
+    step
+  }
+}

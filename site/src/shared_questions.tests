@@ -1,0 +1,94 @@
+// Changing a question that several procedures have.
+import test_tabs { BrowserTab, css, open_tab }
+import ./agent { open_chat }
+
+with test_tabs
+
+const accept = "Change them all"
+
+fn add_store_credit(tab: BrowserTab) {
+  tab.visit("/procedures/1")
+  tab.paste("Choices of step 4", "Store credit,")
+  tab.click("Save")
+}
+
+fn remedies_in_new_chat(tab: BrowserTab, name: Str, procedure: Str) -> List<Text> {
+  tab.visit("/")
+  open_chat(tab, name)
+  tab.click(procedure)
+  remedies(tab)
+}
+
+fn remedies(tab: BrowserTab) -> List<Text> {
+  tab.click("Step: Remedy")
+  tab.texts(css(".choices button"))
+}
+
+test "a new choice goes into every procedure if that's accepted, and into no chat under way" {
+  set_time_limit(120s)
+  tab = open_tab("/")
+  expect remedies_in_new_chat(tab, "Ben", "Report damage") == ["Refund", "Replacement"]
+  add_store_credit(tab)
+  expect tab.is_visible(
+    "Remedy is also in “Report damage”. “Report damage” has no step for “Store credit”. Their wordings and the chats under way stay as they are."
+  )
+
+  tab.click("Cancel")
+  for procedure in ["Return an item", "Report damage"] {
+    expect remedies_in_new_chat(tab, "Ola", procedure) == ["Refund", "Replacement"]
+  }
+
+  tab.visit("/procedures/1")
+  for label in ["Save", accept] { tab.click(label) }
+  for procedure in ["Return an item", "Report damage"] {
+    expect remedies_in_new_chat(tab, "Ola", procedure) == ["Refund", "Replacement", "Store credit"]
+  }
+
+  tab.click("Chat with Ben")
+  expect remedies(tab) == ["Refund", "Replacement"]
+}
+
+test "a choice that another procedure depends on can't be renamed" {
+  set_time_limit(120s)
+  tab = open_tab("/procedures/1")
+  tab.click("Remove: Replacement")
+  tab.paste("Choices of step 4", "Exchange,")
+  tab.type("When step 8 is needed", "if the remedy is “Exchange”")
+  tab.click("Save")
+  expect tab.texts(css(".problem")) == [
+    "“Report damage” has a step that depends on “Replacement”. Change that first, or keep the choice.",
+  ]
+  expect not tab.is_visible(accept)
+  expect remedies_in_new_chat(tab, "Ola", "Return an item") == ["Refund", "Replacement"]
+}
+
+test "another tick is asked about too, and then guards the answer in each procedure" {
+  set_time_limit(120s)
+  tab = open_tab("/procedures/1")
+  tab.click(css("li:nth-child(3) input[type=checkbox]"))
+  tab.click("Save")
+  expect tab.has_text(
+    css("dialog"),
+    "Item is also in “Report damage”. Its answer will be kept out of other chats.",
+  )
+
+  tab.click(accept)
+  tab.visit("/procedures/4")
+  expect tab.is_checked(css("li:nth-child(2) input[type=checkbox]"))
+}
+
+test "nothing is saved if another tab changes what she was asked about" {
+  set_time_limit(120s)
+  first = open_tab("/")
+  add_store_credit(first)
+  second = open_tab("/procedures/4")
+  second.paste("Choices of step 4", "Repair,")
+  for label in ["Save", accept] { second.click(label) }
+  for label in [accept, "Replace"] { first.click(label) }
+  expect first.has_text(css(".toast"), "Not saved")
+  expect remedies_in_new_chat(second, "Ola", "Return an item")
+    == ["Refund", "Replacement", "Repair"]
+
+  first.click("Save")
+  expect first.has_text(css("dialog"), "“Repair” will no longer be offered.")
+}
