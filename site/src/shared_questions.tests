@@ -92,3 +92,29 @@ test "nothing is saved if another tab changes what she was asked about" {
   first.click("Save")
   expect first.has_text(css("dialog"), "“Repair” will no longer be offered.")
 }
+
+test "a draft that's waiting in this tab gets the new choice, and keeps its own changes" {
+  set_time_limit(120s)
+  tab = open_tab("/procedures/4")
+  tab.type("Wording of step 4", "What would you like?")
+  add_store_credit(tab)
+  tab.click(accept)
+  tab.click("Edit Report damage")
+  tab.click("Save")
+  expect tab.address() == "/procedures"
+  expect remedies_in_new_chat(tab, "Ola", "Report damage")
+    == ["Refund", "Replacement", "Store credit"]
+  expect tab.is_visible("What would you like?")
+}
+
+test "a draft that has other choices of its own keeps them, and is asked about in its turn" {
+  set_time_limit(120s)
+  tab = open_tab("/procedures/4")
+  tab.paste("Choices of step 4", "Repair,")
+  add_store_credit(tab)
+  for label in [accept, "Edit Report damage", "Save"] { tab.click(label) }
+  expect tab.has_text(
+    css("dialog"),
+    "“Return an item” has no step for “Repair”. “Store credit” will no longer be offered.",
+  )
+}

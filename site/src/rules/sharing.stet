@@ -38,3 +38,9 @@ fn step_following(step: Step, models: [Step]) -> Step {
     step
   }
 }
+
+// A draft that's waiting takes on each change, unless it has changed that question in its own way.
+pub fn caught_up(draft: Procedure, changes: [SharedChange]) -> Procedure {
+  untouched = changes.filter(it => version_in(draft.steps, it.was) is some(own) and agree(own, it.was))
+  following(draft, untouched.map(it => it.now))
+}

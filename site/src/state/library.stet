@@ -1,7 +1,7 @@
 // The procedures that can be assigned, and any changes to them that aren't saved yet.
 import storage
 import ../rules/procedure { Procedure }
-import ../rules/sharing { SharedChange }
+import ../rules/sharing { SharedChange, caught_up }
 import ../rules/shelf { Shelf, unsaved_id }
 
 live saved = storage.slot("procedures", Shelf())
@@ -50,9 +50,13 @@ pub fn shared_changes(id: Int) -> List<SharedChange> {
 
 // Returns false if the procedure has problems, or would change the others in some other way.
 pub fn save(draft: Procedure, accepted: List<SharedChange>) -> Bool {
-  is_saved = @saved.change(it => it.save(draft, accepted: accepted))
-  if is_saved { discard_draft(draft.id) }
-  is_saved
+  if not @saved.change(it => it.save(draft, accepted: accepted)) { return false }
+  discard_draft(draft.id)
+
+  // Otherwise saving one of this tab's other drafts would offer to undo the change.
+  @drafts.change(it => for _, edit other in it { other = caught_up(other, accepted) })
+  @originals.change(it => for _, edit other in it { other = caught_up(other, accepted) })
+  true
 }
 
 pub fn remove(id: Int) {
