@@ -217,16 +217,21 @@ pub fn Chat.apply(edit self, event: Event, now: Time) {
   @turns.pass_to(@whose_turn(), now)
 }
 
+// Whether the two are the same, apart from what the agent has vouched for.
+pub spec fn Chat.is_unchanged_from(self, earlier: Chat) -> Bool {
+  identical(self, Chat { ..earlier, vouched: @vouched })
+}
+
 // The agent says that the answer for `detail` belongs here, though it matches those of `matched`.
 pub fn Chat.vouch_for_answer(edit self, detail: Detail, matched: List<Int>) {
-  claim identical(self, Chat { ..old self, vouched: @vouched })
+  claim @is_unchanged_from(old self)
 
   @vouched.add_answer(detail, matched)
 }
 
 // The agent says that the reply which `text` makes belongs here, for as long as it's `filled`.
 pub fn Chat.vouch_for_reply(edit self, text: Str, filled: Str) {
-  claim identical(self, Chat { ..old self, vouched: @vouched })
+  claim @is_unchanged_from(old self)
 
   @vouched.add_reply(text, filled)
 }

@@ -157,6 +157,21 @@ pub fn Desk.apply(edit self, id: Int, event: Event, now: Time) {
 
 // Saves an answer that the agent says belongs in this chat, whatever it matches.
 pub fn Desk.vouch_for_answer(edit self, id: Int, detail: Detail, text: Str, now: Time) {
+  claim identical(self, Desk { ..old self, chats: @chats }) and @chats.size == old @chats.size
+  claim every at, chat in old @chats { chat.id == id or identical(@chats[at], chat) }
+
+  // It's saved just as it would have been with no match, and no other answer is vouched for.
+  claim every at, chat in old @chats {
+    if chat.id == id and chat.question(detail) is not none {
+      vouched = @chats[at].vouched
+      @chats[at].is_unchanged_from(chat.after(:answer(detail, text), now))
+        and vouched.answers.get(detail) == (old self).matches(id, detail, text).map(it => it.chat)
+        and every other: Detail {
+          other == detail or vouched.answers.get(other) == chat.vouched.answers.get(other)
+        }
+    }
+  }
+
   at = @chats.find_where(chat => chat.id == id) else return
   if @chats[at].question(detail) is none { return }
   matched = @matches(id, detail, text).map(it => it.chat)
@@ -167,6 +182,21 @@ pub fn Desk.vouch_for_answer(edit self, id: Int, detail: Detail, text: Str, now:
 // The agent says that the reply which `text` made for `seen` belongs there. It's not covered if
 // another tab has changed one of its answers since.
 pub fn Desk.vouch_for_reply(edit self, seen: Chat, text: Str) {
+  claim identical(self, Desk { ..old self, chats: @chats }) and @chats.size == old @chats.size
+  claim every at, chat in old @chats {
+    if chat.id == seen.id {
+      @chats[at].is_unchanged_from(chat)
+    } else {
+      identical(@chats[at], chat)
+    }
+  }
+
+  claim every at, chat in old @chats {
+    if chat.id == seen.id and identical(chat.guide.answers, seen.guide.answers) {
+      @chats[at].has_vouched_for_reply(text)
+    }
+  }
+
   at = @chats.find_where(chat => chat.id == seen.id) else return
   filled = wording.filled_text(text, seen.guide.answers)
   if filled == wording.filled_text(text, @chats[at].guide.answers) {
@@ -181,6 +211,19 @@ pub fn Desk.draft(self, chat: Chat, text: Str) -> Draft {
   spec found = @guarded_from(chat.id).filter(it => it.holds_up(chat, text))
   claim (result is :withheld(_)) == (found.size > 0 and not chat.has_vouched_for_reply(text))
   claim if result is :withheld(clashes) { clashes == found.map(it => @clash_with(it)) }
+
+  // If another customer's detail is in it and it isn't withheld, the agent has vouched for this very
+  // text, or for the answer here that has the detail, or for the detail as a match of this chat.
+  claim every theirs in @guarded_from(chat.id) {
+    if theirs.is_in(wording.plain_text(own)) and result is not :withheld(_) {
+      chat.vouched.replies.get(text) == wording.plain_text(own) or any detail in wording.blanks(text) {
+        chat.guide.answers.get(detail) is some(answer)
+          and theirs.is_in(answer)
+          and (chat.vouched.answers.has(detail) or theirs.matched.has(chat.id))
+      }
+    }
+  }
+
   claim if result is :incomplete(parts) { parts == own and own.any(part => part is :missing(_)) }
   claim if result is :ready(reply) {
     reply.chat == chat.id and reply.parts == own and own.all(part => part is not :missing(_))

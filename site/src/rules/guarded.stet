@@ -67,6 +67,19 @@ fn GuardedAnswer.is_excused_in(self, chat: Chat, detail: Detail) -> Bool {
 
 // Whether it's in the reply that `text` makes for `chat`, other than in answers that are excused.
 pub fn GuardedAnswer.holds_up(self, chat: Chat, text: Str) -> Bool {
+  spec is_found = @is_in(wording.filled_text(text, chat.guide.answers))
+  claim if result { is_found }
+
+  // It's let through only if it's in an answer that the agent has vouched for, or in the answer of
+  // a chat that it matched when she vouched for it.
+  claim if is_found and not result {
+    any detail in wording.blanks(text) {
+      chat.guide.answers.get(detail) is some(own)
+        and @is_in(own)
+        and (chat.vouched.answers.has(detail) or @matched.has(chat.id))
+    }
+  }
+
   if not @is_in(wording.filled_text(text, chat.guide.answers)) { return false }
   excused = wording.blanks(text).filter(detail => @is_excused_in(chat, detail))
   if excused.is_empty() { return true }

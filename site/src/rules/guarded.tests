@@ -110,3 +110,53 @@ test "a reply that's overruled is covered in its own chat, while its text stays 
   desk.apply(maya, :answer("name", "Maya"), 0)
   expect not is_ready(desk, maya, reply)
 }
+
+type Question = order_number | address | item
+type Said = none_at_all | number | other_number | labeled | street | lego
+
+table words_of(said: Said) -> Str {
+  :none_at_all  => "none"
+  :number       => "10281"
+  :other_number => "51877"
+  :labeled      => "Order 10281"
+  :street       => "10281 Main Street"
+  :lego         => "Lego set 51877"
+}
+
+type Move = save(Question, Said) | insist(Question, Said) | wrap_up
+
+test "everyone can use their own guarded answers, and none by a third's word" (
+  moves: [(u8, Move); 12],
+) {
+  set_time_limit(120s)
+  var desk = three_chats(), insisted = Set<(Int, Detail)>()
+  for (who, move) in moves {
+    id = Int(who % 3) + 1
+    match move {
+      :save(question, said) | :insist(question, said) => {
+        (detail, text) = (question.name.replace("_", " "), words_of(said))
+        own = desk.chat(id) else continue
+        if desk.clashes(id, detail, text).is_empty() {
+          if own.guide.answers.get(detail) != text { insisted.swap_remove((id, detail)) }
+          desk.apply(id, :answer(detail, text), 0)
+        } else if move is :insist(_, _) {
+          insisted.add((id, detail))
+          desk.vouch_for_answer(id, detail, text, 0)
+        }
+      }
+      :wrap_up => _ = desk.wrap_up(id, 0)
+    }
+  }
+
+  for chat in desk.chats {
+    for detail, answer in chat.guide.answers {
+      can_use = is_ready(desk, chat.id, "About order [{detail}].")
+      if detail != "item" or insisted.has((chat.id, detail)) {
+        expect can_use
+      } else if chat.guide.answers.size == 2 {
+        // It has no guarded answer to be matched by, so it's searched like any wording.
+        expect can_use == is_ready(desk, chat.id, "About order {answer}.")
+      }
+    }
+  }
+}

@@ -1,4 +1,5 @@
-// What the Shift screen has of a chat once it's wrapped up: a name and some figures, and none of the answers.
+// What the Shift screen has of a chat once it's wrapped up: a name and some figures, and none of
+// the answers.
 import ./chat { Chat }
 import ./turns { Time }
 import ./weave

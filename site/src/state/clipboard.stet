@@ -62,10 +62,7 @@ pub action copy_reply(chat: Chat, wording: Text, then: Event?) {
   draft = work.desk.draft(chat, wording)
   @stopped = if draft is :withheld(_) { (chat.id, wording) } else { none }
   if draft is :withheld(clashes) {
-    return toasts.show(
-      "Not copied: that reply has {whose(clashes)} in it.",
-      kind: :error,
-    )
+    return toasts.show("Not copied: that reply has {whose(clashes)} in it.", kind: :error)
   }
 
   :ready(reply) = draft else return
