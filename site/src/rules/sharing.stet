@@ -10,8 +10,35 @@ fn agree(a: Step, b: Step) -> Bool {
   a.is_personal == b.is_personal and a.choices.sorted() == b.choices.sorted()
 }
 
+pub spec fn all_agree(procedures: [Procedure]) -> Bool {
+  every first in procedures {
+    every second in procedures {
+      every a in first.steps {
+        every b in second.steps {
+          if a.kind.is_question and b.is_about(a.detail()) {
+            a.is_personal == b.is_personal and a.choices.sorted() == b.choices.sorted()
+          }
+        }
+      }
+    }
+  }
+}
+
+// Whether nothing but the steps' choices and ticks is different.
+pub spec fn is_worded_as(procedure: Procedure, earlier: Procedure) -> Bool {
+  procedure == Procedure { ..earlier, steps: procedure.steps }
+    and procedure.steps.size == earlier.steps.size
+    and every at, step in procedure.steps {
+      step == Step { ..earlier.steps[at], choices: step.choices, is_personal: step.is_personal }
+    }
+}
+
 fn version_in(steps: [Step], question: Step) -> Step? {
-  if question.kind.is_question { steps.first_where(it => is_about(it, question.detail())) } else { none }
+  if question.kind.is_question {
+    steps.first_where(it => is_about(it, question.detail()))
+  } else {
+    none
+  }
 }
 
 pub fn shared_changes(draft: Procedure, others: [Procedure]) -> List<SharedChange> {
@@ -41,6 +68,7 @@ fn step_following(step: Step, models: [Step]) -> Step {
 
 // A draft that's waiting takes on each change, unless it has changed that question in its own way.
 pub fn caught_up(draft: Procedure, changes: [SharedChange]) -> Procedure {
-  untouched = changes.filter(it => version_in(draft.steps, it.was) is some(own) and agree(own, it.was))
+  untouched =
+    changes.filter(it => version_in(draft.steps, it.was) is some(own) and agree(own, it.was))
   following(draft, untouched.map(it => it.now))
 }

@@ -51,6 +51,19 @@ pub fn Shelf.questions(self) -> List<Step> {
 // Returns false, and changes nothing, if the procedure has problems, or if what it would change in
 // the others isn't what the agent has accepted.
 pub fn Shelf.save(edit self, take draft: Procedure, accepted: List<SharedChange> = []) -> Bool {
+  claim result
+    == ((old self).problems(old draft).is_empty()
+      and (old self).shared_changes(old draft) == accepted)
+  claim if not result { identical(self, old self) }
+  claim if sharing.all_agree(old @procedures) { sharing.all_agree(@procedures) }
+
+  // Every other procedure keeps its wordings. A new one's id is above `next_id`.
+  claim every at, other in old @procedures {
+    if other.id != old draft.id and other.id <= old @next_id {
+      at < @procedures.size and sharing.is_worded_as(@procedures[at], other)
+    }
+  }
+
   if not @problems(draft).is_empty() or @shared_changes(draft) != accepted { return false }
   if draft.id == unsaved_id { draft.id = @fresh_id() }
   for edit step in draft.steps {
@@ -72,7 +85,11 @@ fn Shelf.fresh_id(edit self) -> Int {
   @next_id
 }
 
-pub fn Shelf.remove(edit self, id: Int) { @procedures.retain(it => it.id != id) }
+pub fn Shelf.remove(edit self, id: Int) {
+  claim if sharing.all_agree(old @procedures) { sharing.all_agree(@procedures) }
+
+  @procedures.retain(it => it.id != id)
+}
 
 pub fn add_step(edit draft: Procedure, step: Step) {
   lowest = draft.steps.map(it => it.id).min() else 0
