@@ -212,15 +212,17 @@ pub fn Desk.draft(self, chat: Chat, text: Str) -> Draft {
   claim (result is :withheld(_)) == (found.size > 0 and not chat.has_vouched_for_reply(text))
   claim if result is :withheld(clashes) { clashes == found.map(it => @clash_with(it)) }
 
-  // If another customer's detail is in it and it isn't withheld, the agent has vouched for this very
-  // text, or for the answer here that has the detail, or for the detail as a match of this chat.
+  // If another customer's detail is in it and it isn't withheld, the agent has vouched for this
+  // very text, or for the answer here that has the detail, or for the detail as a match of this
+  // chat.
   claim every theirs in @guarded_from(chat.id) {
     if theirs.is_in(wording.plain_text(own)) and result is not :withheld(_) {
-      chat.vouched.replies.get(text) == wording.plain_text(own) or any detail in wording.blanks(text) {
-        chat.guide.answers.get(detail) is some(answer)
-          and theirs.is_in(answer)
-          and (chat.vouched.answers.has(detail) or theirs.matched.has(chat.id))
-      }
+      chat.vouched.replies.get(text) == wording.plain_text(own)
+        or any detail in wording.blanks(text) {
+          chat.guide.answers.get(detail) is some(answer)
+            and theirs.is_in(answer)
+            and (chat.vouched.answers.has(detail) or theirs.matched.has(chat.id))
+        }
     }
   }
 

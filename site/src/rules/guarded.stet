@@ -16,11 +16,15 @@ pub data GuardedAnswer {
 fn is_address(detail: Detail) -> Bool { detail.contains("address") }
 
 pub fn GuardedAnswer.is_in(self, text: Str) -> Bool {
+  claim result == mentions(text, @answer, is_address: @detail.contains("address"))
+
   mentions(text, @answer, is_address: is_address(@detail))
 }
 
 // Whether `text`, as an answer for `detail`, is found in this one, as "48213" is in "ORD-48213".
 pub fn GuardedAnswer.has(self, detail: Detail, text: Str) -> Bool {
+  claim result == mentions(@answer, text, is_address: detail.contains("address"))
+
   mentions(@answer, text, is_address: is_address(detail))
 }
 

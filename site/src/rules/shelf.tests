@@ -22,6 +22,10 @@ test "each question is offered for sharing once" {
   ]
 }
 
+test "the prepared procedures agree on the questions that they share" {
+  for procedure in prepared.all { expect Shelf().shared_changes(procedure) == [] }
+}
+
 test "another tick is saved in every procedure that has the question, once that's accepted" {
   var shelf = Shelf(), draft = prepared.sign_in
   draft.steps[0] = Step { ..draft.steps[0], wording: "Your email?", is_personal: false }
