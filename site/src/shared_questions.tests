@@ -1,6 +1,6 @@
 // Changing a question that several procedures have.
 import test_tabs { BrowserTab, css, open_tab }
-import ./agent { open_chat }
+import ./agent { open_chat, write_step }
 
 with test_tabs
 
@@ -117,4 +117,49 @@ test "a draft that has other choices of its own keeps them, and is asked about i
     css("dialog"),
     "“Return an item” has no step for “Repair”. “Store credit” will no longer be offered.",
   )
+}
+
+test "what a question is about is changed in every procedure, once that's accepted" {
+  set_time_limit(120s)
+  tab = open_tab("/procedures/3")
+  expect tab.value("What step 2 is about") == "customer"
+  tab.type("What step 2 is about", "an order")
+  tab.click("Save")
+  expect tab.has_text(
+    css("dialog"),
+    "Address is also in “Change an address”. It will be about an order, and not the customer.",
+  )
+
+  tab.click(accept)
+  tab.visit("/procedures/2")
+  expect tab.value("What step 3 is about") == "order"
+}
+
+test "a new question is about an item, unless its name is known or the agent says otherwise" {
+  set_time_limit(120s)
+  tab = open_tab("/procedures/0")
+  write_step(tab, "Ask the customer something", 1, "Size", "Which size?")
+  expect tab.value("What step 1 is about") == "item"
+  for (name, scope) in [("Email", "customer"), ("Email of the giver", "item")] {
+    tab.type("Name of step 1", name)
+    expect tab.value("What step 1 is about") == scope
+  }
+
+  tab.type("What step 1 is about", "an order")
+  for name in ["Order number", "Order number on the box"] { tab.type("Name of step 1", name) }
+  expect tab.value("What step 1 is about") == "order"
+}
+
+test "a draft from before questions had a scope gets the usual ones, and keeps a change to them" {
+  set_time_limit(120s)
+  tab = open_tab("/")
+  email = `{"id":1,"kind":"ask","title":"Email","wording":"Which email?","is_personal":true}`
+  draft = `[[6,{"id":6,"title":"Reset a password","color":"teal","steps":[` + email + `]}]]`
+  tab.store(:session, "procedure drafts", draft)
+  tab.visit("/procedures/6")
+  expect tab.value("Wording of step 1") == "Which email?"
+  expect tab.value("What step 1 is about") == "customer"
+  tab.type("What step 1 is about", "an order")
+  tab.reload()
+  expect tab.value("What step 1 is about") == "order"
 }

@@ -1,12 +1,15 @@
 // The procedures that the page comes with, written for an online store.
 import ./procedure { Color, Condition, Minutes, Procedure, Step }
+import ./subject { usual_scope }
+import ./wording { detail_named }
 
 fn ask(title: Str, wording: Str, choices: List<Text> = [], is_personal: Bool = false) -> Step {
-  Step { id: 0, kind: :ask, title, wording, choices, is_personal }
+  scope = usual_scope(detail_named(title))
+  Step { id: 0, kind: :ask, title, wording, choices, is_personal, scope }
 }
 
 fn look_up(title: Str, wording: Str, choices: List<Text> = [], is_personal: Bool = false) -> Step {
-  Step { id: 0, kind: :look_up, title, wording, choices, is_personal }
+  Step { ..ask(title, wording, choices: choices, is_personal: is_personal), kind: :look_up }
 }
 
 fn task(title: Str, wording: Str) -> Step { Step { id: 0, kind: :task, title, wording } }

@@ -1,5 +1,7 @@
 // A procedure is a list of prepared steps, such as those for returning an item.
 import json { Json }
+import ./earlier { ProcedureV1 }
+import ./subject { Scope }
 import ./wording { Detail }
 
 // A question has an answer to record, and a step that's sent has a reply for the customer.
@@ -30,6 +32,8 @@ pub data Step {
   choices: List<Text> = [],
   // Whether the answer points to one customer, as an order number does and a shoe size doesn't.
   is_personal: Bool = false,
+  // How far the answer is shared.
+  scope: Scope = :item,
   minutes: Minutes = 2,
   only_if: Condition? = none,
 }
@@ -38,10 +42,20 @@ pub type Color = blue | orange | green | pink | violet | teal | gold | slate
 
 pub data Procedure { key id: Int, title: Text, color: Color, steps: List<Step> }
 
-pub Procedure is Json
+pub Procedure is Json {
+  is_saved = true
+  version = 2
+  fn upgrade(take old: ProcedureV1) -> Procedure { old.upgraded() }
+}
 
 // Every chat begins with the answer to this.
-pub const name_question = Step { id: 0, kind: :look_up, title: "Name", wording: "" }
+pub const name_question = Step {
+  id: 0,
+  kind: :look_up,
+  title: "Name",
+  wording: "",
+  scope: :customer,
+}
 
 pub fn Step.detail(self) -> Detail { wording.detail_named(@title) }
 

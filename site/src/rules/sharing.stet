@@ -1,4 +1,4 @@
-// Keeps the procedures that share a question agreed on its choices and its tick.
+// Keeps the procedures that share a question agreed on its choices, its tick and its scope.
 import ./procedure { Procedure, Step }
 import ./review { is_about }
 
@@ -7,7 +7,7 @@ pub data SharedChange { was: Step, now: Step, procedures: List<Text> }
 
 // Each procedure may list the choices in its own order.
 fn agree(a: Step, b: Step) -> Bool {
-  a.is_personal == b.is_personal and a.choices.sorted() == b.choices.sorted()
+  a.is_personal == b.is_personal and a.scope == b.scope and a.choices.sorted() == b.choices.sorted()
 }
 
 pub spec fn all_agree(procedures: [Procedure]) -> Bool {
@@ -16,7 +16,9 @@ pub spec fn all_agree(procedures: [Procedure]) -> Bool {
       every a in first.steps {
         every b in second.steps {
           if a.kind.is_question and b.is_about(a.detail()) {
-            a.is_personal == b.is_personal and a.choices.sorted() == b.choices.sorted()
+            a.is_personal == b.is_personal
+              and a.scope == b.scope
+              and a.choices.sorted() == b.choices.sorted()
           }
         }
       }
@@ -24,12 +26,17 @@ pub spec fn all_agree(procedures: [Procedure]) -> Bool {
   }
 }
 
-// Whether nothing but the steps' choices and ticks is different.
+// Whether nothing but the steps' choices, ticks and scopes is different.
 pub spec fn is_worded_as(procedure: Procedure, earlier: Procedure) -> Bool {
   procedure == Procedure { ..earlier, steps: procedure.steps }
     and procedure.steps.size == earlier.steps.size
     and every at, step in procedure.steps {
-      step == Step { ..earlier.steps[at], choices: step.choices, is_personal: step.is_personal }
+      step == Step {
+        ..earlier.steps[at],
+        choices: step.choices,
+        is_personal: step.is_personal,
+        scope: step.scope,
+      }
     }
 }
 
@@ -53,14 +60,14 @@ pub fn shared_changes(draft: Procedure, others: [Procedure]) -> List<SharedChang
   changes
 }
 
-// The procedure, with the choices and the tick of each question that it shares with `models`.
+// The procedure, with the choices, tick and scope of each question that it shares with `models`.
 pub fn following(procedure: Procedure, models: [Step]) -> Procedure {
   Procedure { ..procedure, steps: procedure.steps.map(step => step_following(step, models)) }
 }
 
 fn step_following(step: Step, models: [Step]) -> Step {
   if version_in(models, step) is some(model) and not agree(step, model) {
-    Step { ..step, choices: model.choices, is_personal: model.is_personal }
+    Step { ..step, choices: model.choices, is_personal: model.is_personal, scope: model.scope }
   } else {
     step
   }

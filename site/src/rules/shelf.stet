@@ -4,6 +4,8 @@ import ./prepared
 import ./procedure { Color, Procedure, Step }
 import ./review { Problem }
 import ./sharing { SharedChange }
+import ./subject { Scope, usual_scope }
+import ./wording { Detail }
 
 // A procedure that hasn't been saved yet has this id, and a step that hasn't has a negative one.
 pub const unsaved_id = 0
@@ -11,7 +13,7 @@ pub const unsaved_id = 0
 // Ids are never used twice, so a chat can't take a new step for one that it has already done.
 pub type Shelf { pub readonly procedures: List<Procedure>, next_id: Int }
 
-pub Shelf is Json
+pub Shelf is Json { is_saved = true }
 
 pub fn Shelf.new() -> Shelf { Shelf { procedures: prepared.all, next_id: 100 } }
 
@@ -46,6 +48,11 @@ pub fn Shelf.questions(self) -> List<Step> {
   }
 
   found
+}
+
+// What a new question of this name starts out as being about.
+pub fn Shelf.scope_for(self, detail: Detail) -> Scope {
+  @questions().first_where(it => it.detail() == detail)?.scope else usual_scope(detail)
 }
 
 // Returns false, and changes nothing, if the procedure has problems, or if what it would change in

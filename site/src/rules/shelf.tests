@@ -22,6 +22,17 @@ test "each question is offered for sharing once" {
   ]
 }
 
+test "each prepared question is about the customer, an order or an item" {
+  about = Scope.all.map(
+    scope => Shelf().questions().filter(it => it.scope == scope).map(it => it.title).join(", ")
+  )
+  expect about == [
+    "Email, Address",
+    "Order number, Tracking number, Parcel status, Packing status",
+    "Item, Remedy, Refund amount, Damage",
+  ]
+}
+
 test "the prepared procedures agree on the questions that they share" {
   for procedure in prepared.all { expect Shelf().shared_changes(procedure) == [] }
 }
@@ -47,7 +58,7 @@ test "the same choices in another order change no other procedure" {
   expect shelf.save(draft) and shelf.others(draft.id) == Shelf().others(draft.id)
 }
 
-type Edit = toggle_tick | toggle_choice(u8) | depend_on(u8) | duplicate | delete
+type Edit = toggle_tick | set_scope(Scope) | toggle_choice(u8) | depend_on(u8) | duplicate | delete
 
 const remedies: List<Text> = ["Refund", "Replacement", "Store credit", "Repair"]
 
@@ -59,6 +70,7 @@ test "whatever is saved, the procedures agree and have no problems" (edits: [(u8
     step = Int(place) % draft.steps.size
     match change {
       :toggle_tick => draft.steps[step].is_personal = not draft.steps[step].is_personal
+      :set_scope(scope) => draft.steps[step].scope = scope
       :toggle_choice(pick) => {
         edit choices = draft.steps[3].choices
         choice = remedies[pick % 4]

@@ -11,7 +11,7 @@ import ./clock
 
 data Saved { desk: Desk, practice: Practice }
 
-Saved is Json
+Saved is Json { is_saved = true }
 
 live saved = storage.slot("desk", Saved { desk: Desk(), practice: Practice {} })
 live chosen = storage.slot("chosen chat", 0, area: :session)

@@ -143,6 +143,10 @@ fn described(change: SharedChange) -> List<Text> {
     sentences.push("Its answer {will} be kept out of other chats.")
   }
 
+  if now.scope != was.scope {
+    sentences.push("It will be about {now.scope.label}, and not {was.scope.label}.")
+  }
+
   sentences
 }
 

@@ -28,7 +28,9 @@ view LibraryScreen() at "/procedures" in Layout {
     <header>
       <hgroup>
         <h1>"Procedures"</h1>
-        <p>"Questions that have the same name are shared, and a customer is asked them once."</p>
+        <p>
+          "Questions that have the same name are shared, and are asked once for the customer, order or item that they're about."
+        </p>
       </hgroup>
       <a class="button primary" href="/procedures/{unsaved_id}">
         <Icon name={icons.plus}/>

@@ -3,12 +3,31 @@ import icons { Icon }
 import widgets/combobox { MultiSelect, Option }
 import ../rules/procedure { Condition, Procedure, Step, max_minutes }
 import ../rules/review
+import ../rules/subject { Scope }
 import ../state/library
 import ./kind_icon { KindIcon }
 
 pub view StepEditor(step: Step, draft: Procedure, problem: Text?, on.change: Step, on.remove) {
+  var has_chosen_scope = false
   live before = draft.steps[..draft.steps.find_where(it => it.id == step.id) else 0]
   live number = @before.size + 1
+
+  // What a new question is about follows its name, until the agent says otherwise.
+  fn rename(title: Text) {
+    var renamed = Step { ..step, title }
+    if step.id < 0
+        and not @has_chosen_scope
+        and step.scope == library.shelf.scope_for(step.detail()) {
+      renamed.scope = library.shelf.scope_for(renamed.detail())
+    }
+
+    on.change(renamed)
+  }
+
+  fn choose_scope(scope: Scope) {
+    @has_chosen_scope = true
+    on.change(Step { ..step, scope })
+  }
 
   <div class="fields">
     <div class="top">
@@ -20,7 +39,7 @@ pub view StepEditor(step: Step, draft: Procedure, problem: Text?, on.change: Ste
         }
         autofocus={step.title.is_empty()}
         value={step.title}
-        on.input={on.change(Step { ..step, title: value })}
+        on.input={rename(value)}
       />
       <button class="ghost icon" aria-label="Remove step {@number}" on.click={on.remove()}>
         <Icon name={icons.x}/>
@@ -47,6 +66,16 @@ pub view StepEditor(step: Step, draft: Procedure, problem: Text?, on.change: Ste
       }
     </div>
     if step.kind.is_question {
+      <label class="inline">
+        "About"
+        <select
+          aria-label="What step {@number} is about"
+          value={step.scope}
+          on.change={choose_scope(value)}
+        >
+          for scope in Scope.all { <option value={scope.name}>{scope.label}</option> }
+        </select>
+      </label>
       <QuestionFields step={step} draft={draft} number={@number} on.change={on.change(value)}/>
     }
     if step.kind == :promise {
