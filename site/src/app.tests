@@ -1,5 +1,5 @@
 import test_tabs { css, open_tab, wait }
-import ./agent { answer, clocks, correct, move_ben, open_chat, reasons, steps, up_next }
+import ./agent { answer, assign, clocks, correct, move_ben, open_chat, reasons, steps, up_next }
 
 with test_tabs
 
@@ -85,6 +85,31 @@ test "a chat that an earlier version saved still opens, and goes on" {
   answer(tab, "Email", "ola@example.com")
   wait(10s)
   expect up_next(tab) == "Ola Waiting on you for 0:10" and clocks(tab) == ["0:15", "1:00"]
+}
+
+// The last version with one order to a chat saved this, two seconds after the tests' clock starts.
+const one_order_desk: [u8] = embed "golden/one_order_desk.json"
+
+test "a chat from before there were several orders keeps its steps, its guards and its overrules" {
+  set_time_limit(120s)
+  tab = open_tab("/")
+  tab.store(:local, "desk", one_order_desk.utf8_lossy())
+  wait(61s)
+  tab.reload()
+  expect reasons(tab)[0].starts_with("Promise due in")
+  expect tab.texts(css(".known dd"))
+    == ["Maya", "48231", "maya@example.com", "7007 Main Street", "Lego set 10281"]
+  expect steps(tab, "done") == ["Order number", "Address", "Item"]
+  expect steps(tab, "awaiting") == ["Paper"] and tab.is_enabled("Copy again")
+  expect tab.texts(css(".why")) == ["The order number was 48213, and is now 48231."]
+
+  // This was done before its procedure was removed, and has an address that matched Ola's order.
+  assign(tab, "Change an address")
+  expect steps(tab, "reopened") == ["Promise to check back", "Update the address"]
+  tab.click("Step: Update the address")
+  expect tab.has_text(css("#open-step .wording"), "Set the address to 7007 Main Street")
+  correct(tab, "order number", "7007")
+  expect tab.has_text(css(".problem"), "That's Ola's order number (wrapped up)")
 }
 
 test "damaged storage is pointed out, and the desk still works" {

@@ -2,12 +2,13 @@
 import json { Json }
 import ./guide { Guide }
 import ./plan { Entry, plan }
-import ./procedure { Minutes, Procedure, Step }
+import ./procedure { Minutes, Procedure, Question }
 import ./promise { Promise }
+import ./subject { Slot, Subject }
 import ./turns { Party, Time, Turns }
 import ./vouched { Vouched }
 import ./weave { Key, Row }
-import ./wording { Detail }
+import ./wording
 
 // Who wrote last. `customer_answered` is for the answer to a question, and `customer` for anything
 // else that they wrote. `agent_asked` is for a question that isn't one of the guide's.
@@ -19,7 +20,7 @@ pub type Event =
   | carry_out(Key)
   | let_stand(Key)
   | take_back(Key)
-  | answer(Detail, Text)
+  | answer(Slot, Text)
   | promise(topic: Text?, minutes: Minutes)
   | check_back(topic: Text?)
   | customer_wrote
@@ -68,12 +69,12 @@ pub fn Chat.is_owed_reply(self) -> Bool {
   @last_word == :customer or (@last_word == :customer_answered and @turns.party == :agent)
 }
 
-// The question about `detail`, whether it's in the guide now or was answered earlier.
-pub fn Chat.question(self, detail: Detail) -> Step? {
-  claim if result is some(question) { question.detail() == detail }
+// The question for `slot`, whether it's in the guide now or was answered earlier.
+pub fn Chat.question(self, slot: Slot) -> Question? {
+  claim if result is some(question) { question.slot() == slot }
 
-  if @entry(:question(detail)) is some(entry) { return entry.row.step }
-  @guide.questions.get(detail)
+  if @entry(:question(slot)) is some(entry) { return entry.row.question() }
+  @guide.questions.get(slot)
 }
 
 // Work that the customer has been promised comes first, and then the guide's own order.
@@ -84,7 +85,7 @@ pub fn Chat.next_step(self) -> Entry? {
 }
 
 fn Chat.topics(self, row: Row) -> List<Text> {
-  row.threads.map(thread => @guide.procedures[thread].title)
+  row.threads.map(thread => @guide.assignments[thread].procedure.title)
 }
 
 fn Chat.is_promised(self, row: Row) -> Bool {
@@ -103,35 +104,35 @@ pub spec fn Chat.has_work(self) -> Bool {
 
 // Whether the event answers a question that the agent has put, from the guide or in her own words.
 pub spec fn Chat.is_answered_by(self, event: Event) -> Bool {
-  event is :answer(detail, _)
-    and @entry(:question(detail)) is some(entry)
-    and (@guide.is_unanswered(:question(detail))
+  event is :answer(slot, _)
+    and @entry(:question(slot)) is some(entry)
+    and (@guide.is_unanswered(:question(slot))
       or (@last_word == :agent_asked and entry.row.step.kind == :ask and entry.stage == :to_do))
 }
 
 // Whether the event is the customer's first answer to a question, which may not have been put yet.
 pub spec fn Chat.is_first_told_by(self, event: Event) -> Bool {
-  event is :answer(detail, _)
-    and @entry(:question(detail)) is some(entry)
+  event is :answer(slot, _)
+    and @entry(:question(slot)) is some(entry)
     and entry.row.step.kind == :ask
     and entry.stage == :to_do
 }
 
 // The step that the event carries out, if it's one that the agent can do.
-pub spec fn Chat.step_done_by(self, event: Event) -> Step? {
+pub spec fn Chat.step_done_by(self, event: Event) -> Row? {
   :carry_out(key) = event else return none
   entry = try @entry(key)
   can_do = entry.is_ready and entry.stage is :to_do | :reopened and entry.row.step.kind != :look_up
-  if can_do { entry.row.step } else { none }
+  if can_do { entry.row } else { none }
 }
 
-// Whether the event is the answer to the question about `detail`, or a change to an answer that it
+// Whether the event is the answer to the question for `slot`, or a change to an answer that it
 // depends on, or removes a procedure that has it.
-pub spec fn Chat.is_withdrawn_by(self, detail: Detail, event: Event) -> Bool {
+pub spec fn Chat.is_withdrawn_by(self, slot: Slot, event: Event) -> Bool {
   match event {
     :answer(other, text) =>
-      other == detail or (@guide.depends_on(detail, other) and @guide.answers.get(other) != text)
-    :drop(id) => @guide.is_asked_by(id, detail)
+      other == slot or (@guide.depends_on(slot, other) and @guide.answers.get(other) != text)
+    :drop(id) => @guide.is_asked_by(id, slot)
     else => false
   }
 }
@@ -184,14 +185,14 @@ pub fn Chat.apply(edit self, event: Event, now: Time) {
 
   // Any reply makes her the last to write, and a question is out from when she puts it.
   spec done = (old self).step_done_by(event)
-  claim if done is some(step) and step.kind.is_sent { @last_word == :agent }
-  claim if done is some(step) and step.kind == :ask { @guide.is_out(step.detail()) }
+  claim if done is some(row) and row.step.kind.is_sent { @last_word == :agent }
+  claim if done is some(row) and row.step.kind == :ask { @guide.is_out(row.question().slot()) }
   claim if event is :promise(_, _) | :check_back(_) { not @customer_wrote_last() }
 
   // It stays out until it's answered, corrected or removed.
-  claim every detail: Detail {
-    if (old @guide).is_out(detail) and not (old self).is_withdrawn_by(detail, event) {
-      @guide.is_out(detail)
+  claim every slot: Slot {
+    if (old @guide).is_out(slot) and not (old self).is_withdrawn_by(slot, event) {
+      @guide.is_out(slot)
     }
   }
 
@@ -202,10 +203,13 @@ pub fn Chat.apply(edit self, event: Event, now: Time) {
 
   // A promise starts a countdown of the length that she said, and only writing back can stop one.
   claim if event is :promise(_, minutes) { @has_just_promised(minutes, now) }
-  claim if done is some(step) and step.kind == :promise { @has_just_promised(step.minutes, now) }
+  claim if done is some(row) and row.step.kind == :promise {
+    @has_just_promised(row.step.minutes, now)
+  }
+
   claim identical(@promises, old @promises)
     or event is :promise(_, _) | :check_back(_)
-    or (done is some(step) and step.kind.is_sent)
+    or (done is some(row) and row.step.kind.is_sent)
 
   // Nothing that happens turns a wait that's already over into her delay.
   claim @turns.time_of(:agent, now) == (old @turns).time_of(:agent, now)
@@ -222,22 +226,26 @@ pub spec fn Chat.is_unchanged_from(self, earlier: Chat) -> Bool {
   identical(self, Chat { ..earlier, vouched: @vouched })
 }
 
-// The agent says that the answer for `detail` belongs here, though it matches those of `matched`.
-pub fn Chat.vouch_for_answer(edit self, detail: Detail, matched: List<Int>) {
+// The agent says that the answer in `slot` belongs here, though it matches those of `matched`.
+pub fn Chat.vouch_for_answer(edit self, slot: Slot, matched: List<Int>) {
   claim @is_unchanged_from(old self)
 
-  @vouched.add_answer(detail, matched)
+  @vouched.add_answer(slot, matched)
 }
 
 // The agent says that the reply which `text` makes belongs here, for as long as it's `filled`.
-pub fn Chat.vouch_for_reply(edit self, text: Str, filled: Str) {
+pub fn Chat.vouch_for_reply(edit self, text: Str, subject: Subject, filled: Str) {
   claim @is_unchanged_from(old self)
 
-  @vouched.add_reply(text, filled)
+  @vouched.add_reply(text, subject, filled)
 }
 
-pub fn Chat.has_vouched_for_reply(self, text: Str) -> Bool {
-  @vouched.replies.get(text) == wording.filled_text(text, @guide.answers)
+pub fn Chat.has_vouched_for_reply(self, text: Str, subject: Subject) -> Bool {
+  @vouched.reply(text, subject) == @filled(text, subject)
+}
+
+pub fn Chat.filled(self, text: Str, subject: Subject) -> Text {
+  wording.filled_text(text, @guide.answers_for(subject))
 }
 
 // A claim can't edit a chat, so this is how one speaks of an event.
@@ -278,7 +286,7 @@ fn Chat.follow(edit self, event: Event, now: Time) {
       @guide.let_stand(entry.row)
     }
     :take_back(key) => @guide.take_back(key)
-    :answer(detail, text) => @answer(detail, text, now)
+    :answer(slot, text) => @answer(slot, text, now)
     :promise(topic, minutes) => @promise(topic, minutes, now)
     :check_back(topic) => {
       @keep(topic, now)
@@ -315,28 +323,28 @@ fn Chat.carry_out(edit self, key: Key, now: Time) {
   claim identical(@guide.answers, old @guide.answers)
     and identical(@guide.questions, old @guide.questions)
   claim @guide.remembers_as(old @guide, key)
-  claim if done is some(step) {
-    every detail in step.uses() {
-      if @guide.answers.get(detail) is some(text) { @guide.relied_on(key, detail, text) }
-    }
+  claim if done is some(row) { @guide.is_noted(key, row.step, row.subject) }
+
+  claim if done is some(row) and row.step.kind == :promise {
+    @has_just_promised(row.step.minutes, now)
   }
 
-  claim if done is some(step) and step.kind == :promise { @has_just_promised(step.minutes, now) }
-  claim if done is some(step) and not step.kind.is_sent { identical(@promises, old @promises) }
-  claim @last_word == if done is some(step) and step.kind.is_sent { :agent } else { old @last_word }
-  claim if done is some(step) and step.kind == :ask { @guide.is_out(step.detail()) }
-  claim every detail: Detail {
-    if (old @guide).is_unanswered(:question(detail)) { @guide.is_unanswered(:question(detail)) }
+  claim if done is some(row) and not row.step.kind.is_sent { identical(@promises, old @promises) }
+  claim @last_word
+    == if done is some(row) and row.step.kind.is_sent { :agent } else { old @last_word }
+  claim if done is some(row) and row.step.kind == :ask { @guide.is_out(row.question().slot()) }
+  claim every slot: Slot {
+    if (old @guide).is_unanswered(:question(slot)) { @guide.is_unanswered(:question(slot)) }
   }
 
-  claim every detail: Detail {
-    if (old @guide).is_out(detail) { @guide.is_out(detail) }
+  claim every slot: Slot {
+    if (old @guide).is_out(slot) { @guide.is_out(slot) }
   }
 
   entry = @entry(key) else return
   step = entry.row.step
   prove if step.kind == :ask {
-    key == :question(step.detail()) and @guide.wants(step.detail())
+    key == :question(entry.row.question().slot()) and @guide.wants(entry.row.question().slot())
   } by {
     @guide.a_question_shown_is_wanted(entry.row)
   }
@@ -351,13 +359,13 @@ fn Chat.carry_out(edit self, key: Key, now: Time) {
   if step.kind == :promise { @promise(topics.first(), step.minutes, now) }
 }
 
-fn Chat.answer(edit self, detail: Detail, text: Str, now: Time) {
-  spec is_heard = (old self).is_answered_by(:answer(detail, text))
-  spec is_told = is_heard or (old self).is_first_told_by(:answer(detail, text))
+fn Chat.answer(edit self, slot: Slot, text: Str, now: Time) {
+  spec is_heard = (old self).is_answered_by(:answer(slot, text))
+  spec is_told = is_heard or (old self).is_first_told_by(:answer(slot, text))
   claim @id == old @id and identical(@turns, old @turns) and identical(@promises, old @promises)
   claim identical(
     @guide,
-    if (old self).question(detail) is some(asked) {
+    if (old self).question(slot) is some(asked) {
       (old @guide).with_answer(asked, text)
     } else {
       old @guide
@@ -372,19 +380,19 @@ fn Chat.answer(edit self, detail: Detail, text: Str, now: Time) {
     @last_word == old @last_word or (old @last_word == :agent_asked and @last_word == :agent)
   }
 
-  claim every other: Detail {
+  claim every other: Slot {
     is_untouched =
-      (old @guide.answers).get(detail) == text or not (old @guide).depends_on(other, detail)
-    if (old @guide).is_out(other) and other != detail and is_untouched { @guide.is_out(other) }
+      (old @guide.answers).get(slot) == text or not (old @guide).depends_on(other, slot)
+    if (old @guide).is_out(other) and other != slot and is_untouched { @guide.is_out(other) }
   }
 
-  question = @question(detail) else return
-  stage = @entry(:question(detail))?.stage
-  was_put = stage is not none and @guide.is_unanswered(:question(detail))
-  is_first_answer = question.kind == :ask and stage == :to_do
+  question = @question(slot) else return
+  stage = @entry(:question(slot))?.stage
+  was_put = stage is not none and @guide.is_unanswered(:question(slot))
+  is_first_answer = question.step.kind == :ask and stage == :to_do
   was_asked_by_hand = is_first_answer and @last_word == :agent_asked
   reopened_before = @steps_reopened()
-  if @guide.answers.get(detail) != text { @vouched.forget(detail) }
+  if @guide.answers.get(slot) != text { @vouched.forget(slot) }
   @guide.answer(question, text)
 
   if was_put or is_first_answer { @last_answer_at = now }

@@ -1,12 +1,14 @@
+import ./procedure { Step }
+import ./one_order { answering, assigning, dropping, question_key, step_key }
 import ./samples { parcel, returns }
 
-const hold = Key.step(2, 2)
-const report = Key.step(2, 4)
+const hold = step_key(2, 2)
+const report = step_key(2, 4)
 
 // Maya has both procedures, and has given her order number.
 fn started() -> Chat {
   var chat = Chat(1, "Maya", 0)
-  for event in [Event.assign(returns), :assign(parcel), :answer("order", "1001")] {
+  for event in [assigning(returns), assigning(parcel), answering("order", "1001")] {
     chat.apply(event, 0)
   }
 
@@ -24,34 +26,34 @@ fn Chat.times(self, now: Time) -> (Int, Int) {
 test "one procedure can go on while another waits for an answer" {
   var chat = started()
   expect chat.actionable() == ["Remedy", "Hold"]
-  chat.apply(:carry_out(:question("remedy")), 0)
+  chat.apply(:carry_out(question_key("remedy")), 0)
   expect chat.actionable() == ["Hold"]
 
   // A step can't jump ahead of those before it.
-  chat.apply(:carry_out(:step(1, 4)), 0)
-  expect chat.entry(:step(1, 4))?.stage == :to_do
+  chat.apply(:carry_out(step_key(1, 4)), 0)
+  expect chat.entry(step_key(1, 4))?.stage == :to_do
 }
 
 test "a reply can't go out again until the lookup that it quotes has been checked" {
   var chat = started()
-  for event in [Event.carry_out(hold), :answer("tracking", "T-1"), :carry_out(report)] {
+  for event in [Event.carry_out(hold), answering("tracking", "T-1"), :carry_out(report)] {
     chat.apply(event, 0)
   }
 
-  chat.apply(:answer("order", "1002"), 0)
+  chat.apply(answering("order", "1002"), 0)
   expect chat.actionable() == ["Remedy", "Tracking"]
   chat.apply(:let_stand(report), 0)
-  chat.apply(:answer("tracking", "T-2"), 0)
+  chat.apply(answering("tracking", "T-2"), 0)
   expect chat.actionable() == ["Remedy", "Report"]
 }
 
 test "the wait for an answer is the customer's, even if the agent works meanwhile" {
   var chat = started()
-  chat.apply(:carry_out(:question("remedy")), 10)
+  chat.apply(:carry_out(question_key("remedy")), 10)
   chat.apply(:carry_out(hold), 20)
-  chat.apply(:answer("tracking", "T-1"), 50)
-  chat.apply(:answer("order", "1002"), 70)
-  chat.apply(:answer("remedy", "Refund"), 300)
+  chat.apply(answering("tracking", "T-1"), 50)
+  chat.apply(answering("order", "1002"), 70)
+  chat.apply(answering("remedy", "Refund"), 300)
   expect chat.times(305) == (15, 290)
 }
 
@@ -59,9 +61,9 @@ test "a correction that reopens the only question out ends the wait, until she p
   is_put_again: Bool,
 ) {
   var chat = started()
-  remedy = Key.question("remedy")
+  remedy = question_key("remedy")
   chat.apply(:carry_out(remedy), 10)
-  chat.apply(:answer("name", "Maia"), 30)
+  chat.apply(answering("name", "Maia"), 30)
   expect chat.turns.party == :agent and chat.actionable().has("Remedy")
   chat.apply(if is_put_again { :carry_out(remedy) } else { :let_stand(remedy) }, 35)
   expect chat.times(100) == (15, 85)
@@ -69,72 +71,72 @@ test "a correction that reopens the only question out ends the wait, until she p
 
 test "removing the procedure of the only question out ends the wait, until it's added again" {
   var chat = started()
-  chat.apply(:carry_out(:question("remedy")), 10)
-  chat.apply(:drop(parcel.id), 20)
-  chat.apply(:drop(returns.id), 30)
-  chat.apply(:assign(returns), 35)
+  chat.apply(:carry_out(question_key("remedy")), 10)
+  chat.apply(dropping(parcel), 20)
+  chat.apply(dropping(returns), 30)
+  chat.apply(assigning(returns), 35)
   expect chat.times(100) == (15, 85)
 }
 
 test "a shared question stays out while any of its procedures is left" {
   var chat = Chat(1, "Maya", 0)
-  for procedure in [returns, parcel] { chat.apply(:assign(procedure), 0) }
-  chat.apply(:carry_out(:question("order")), 10)
-  chat.apply(:drop(returns.id), 30)
+  for procedure in [returns, parcel] { chat.apply(assigning(procedure), 0) }
+  chat.apply(:carry_out(question_key("order")), 10)
+  chat.apply(dropping(returns), 30)
   expect chat.times(100) == (10, 90)
 }
 
 test "a correction that rules out the only question out ends the wait" {
   var chat = started(), procedure = Procedure { ..email, steps: [samples.remedy] + email.steps }
   procedure.steps[1].only_if = returns.steps[2].only_if
-  for event in [Event.assign(procedure), :answer("remedy", "Refund")] { chat.apply(event, 0) }
-  chat.apply(:carry_out(:question("email")), 10)
-  chat.apply(:answer("remedy", "Exchange"), 30)
-  expect chat.times(100) == (80, 20) and chat.entry(:question("email")) is none
+  for event in [assigning(procedure), answering("remedy", "Refund")] { chat.apply(event, 0) }
+  chat.apply(:carry_out(question_key("email")), 10)
+  chat.apply(answering("remedy", "Exchange"), 30)
+  expect chat.times(100) == (80, 20) and chat.entry(question_key("email")) is none
 }
 
 const email = Procedure {
   ..parcel,
   id: 3,
-  steps: [Step { id: 1, kind: :ask, title: "Email", wording: "" }],
+  steps: [Step { id: 1, kind: :ask, title: "Email", wording: "", scope: :customer }],
 }
 
 // Remedy and Email are both out.
 fn asked_twice() -> Chat {
   var chat = started()
-  chat.apply(:assign(email), 0)
-  for detail in ["remedy", "email"] { chat.apply(:carry_out(:question(detail)), 0) }
+  chat.apply(assigning(email), 0)
+  for detail in ["remedy", "email"] { chat.apply(:carry_out(question_key(detail)), 0) }
   chat
 }
 
 test "with two questions out, the first answer begins the wait if there's a step to do" {
   var chat = asked_twice()
-  chat.apply(:answer("email", "maya@example.com"), 30)
-  chat.apply(:answer("remedy", "Refund"), 50)
+  chat.apply(answering("email", "maya@example.com"), 30)
+  chat.apply(answering("remedy", "Refund"), 50)
   expect chat.times(60) == (30, 30) and chat.waiting_since() == 30
 }
 
 test "with two questions out and no step to do, one answer leaves the turn with the customer" {
   var chat = asked_twice()
-  chat.apply(:drop(parcel.id), 0)
-  chat.apply(:answer("email", "maya@example.com"), 30)
-  chat.apply(:answer("remedy", "Refund"), 50)
+  chat.apply(dropping(parcel), 0)
+  chat.apply(answering("email", "maya@example.com"), 30)
+  chat.apply(answering("remedy", "Refund"), 50)
   expect chat.times(60) == (10, 50) and chat.waiting_since() == 50
 }
 
 test "a customer who answered last is waiting again as soon as there's a step to do" {
   var chat = asked_twice()
-  chat.apply(:drop(parcel.id), 0)
-  chat.apply(:answer("email", "maya@example.com"), 30)
-  chat.apply(:assign(parcel), 50)
+  chat.apply(dropping(parcel), 0)
+  chat.apply(answering("email", "maya@example.com"), 30)
+  chat.apply(assigning(parcel), 50)
   expect chat.times(60) == (10, 50) and chat.waiting_since() == 50
 }
 
 test "a press after an answer keeps the wait, and the turn even with no step to do" {
   var chat = asked_twice()
-  chat.apply(:answer("email", "maya@example.com"), 30)
+  chat.apply(answering("email", "maya@example.com"), 30)
   chat.apply(:customer_wrote, 40)
-  chat.apply(:drop(parcel.id), 50)
+  chat.apply(dropping(parcel), 50)
   expect chat.times(60) == (30, 30) and chat.waiting_since() == 30
 }
 
@@ -149,16 +151,16 @@ test "a customer who writes twice has waited since the first time" {
 test "a correction ends a wait by hand only if it makes work" {
   var chat = started()
   chat.apply(:carry_out(hold), 0)
-  chat.apply(:answer("tracking", "T-1"), 0)
+  chat.apply(answering("tracking", "T-1"), 0)
   chat.apply(:agent_asked, 0)
-  chat.apply(:answer("name", "Maia"), 10)
+  chat.apply(answering("name", "Maia"), 10)
   expect chat.turns.party == :customer
-  chat.apply(:answer("order", "1002"), 20)
+  chat.apply(answering("order", "1002"), 20)
   expect chat.turns.party == :agent
 
   // A step that was reopened already isn't new work.
   chat.apply(:agent_asked, 30)
-  chat.apply(:answer("name", "Maya"), 40)
+  chat.apply(answering("name", "Maya"), 40)
   expect chat.turns.party == :customer
 }
 
@@ -166,8 +168,8 @@ test "a promise is kept by the next reply about its own procedure" {
   var chat = started()
   chat.apply(:carry_out(hold), 10)
   chat.apply(:promise(none, 5), 15)
-  chat.apply(:carry_out(:question("remedy")), 20)
-  chat.apply(:answer("tracking", "T-1"), 30)
+  chat.apply(:carry_out(question_key("remedy")), 20)
+  chat.apply(answering("tracking", "T-1"), 30)
   expect chat.open_promises() == [Promise { topic: "Parcel", made: 10, due: 130 }]
   chat.apply(:carry_out(report), 40)
   expect chat.promises.map(promise => promise.kept else 0) == [40, 20]
@@ -183,7 +185,7 @@ test "asking for more time replaces the countdown" {
 test "a promise is late only by the agent's own time" {
   var chat = started()
   chat.apply(:carry_out(hold), 0)
-  chat.apply(:carry_out(:question("remedy")), 60)
+  chat.apply(:carry_out(question_key("remedy")), 60)
   expect chat.promises[0].lateness(chat.turns, 500) == 0
   chat.apply(:customer_wrote, 500)
   chat.apply(:check_back("Parcel"), 507)

@@ -3,35 +3,27 @@
 import ./chat { Chat, Event }
 import ./turns { Time }
 import ./weave { Key, Row }
-import ./wording { Detail }
+import ./subject { Slot }
 
 // Only entering an answer changes one, and it's kept with its question, which says if it's guarded.
-pub proof fn an_answer_is_kept(before: Chat, detail: Detail, event: Event, now: Time) {
+pub proof fn an_answer_is_kept(before: Chat, slot: Slot, event: Event, now: Time) {
   claim if before.after(event, now) returns chat {
     if event is :answer(entered, text)
-        and entered == detail
-        and before.question(detail) is some(question) {
-      chat.guide.answers.get(detail) == text and chat.guide.questions.get(detail) == question
+        and entered == slot
+        and before.question(slot) is some(question) {
+      chat.guide.answers.get(slot) == text and chat.guide.questions.get(slot) == question
     } else {
-      chat.guide.answers.get(detail) == before.guide.answers.get(detail)
-        and chat.guide.questions.get(detail) == before.guide.questions.get(detail)
+      chat.guide.answers.get(slot) == before.guide.answers.get(slot)
+        and chat.guide.questions.get(slot) == before.guide.questions.get(slot)
     }
   }
 }
 
 // A step remembers each answer that it's done with.
-pub proof fn a_step_notes_its_answers(
-  before: Chat,
-  key: Key,
-  detail: Detail,
-  text: Text,
-  now: Time,
-) {
-  require before.step_done_by(:carry_out(key)) is some(step) and step.uses().has(detail)
-  require before.guide.answers.get(detail) == text
-  claim if before.after(:carry_out(key), now) returns chat {
-    chat.guide.relied_on(key, detail, text)
-  }
+pub proof fn a_step_notes_its_answers(before: Chat, key: Key, slot: Slot, text: Text, now: Time) {
+  require before.step_done_by(:carry_out(key)) is some(row) and row.step.draws_on(row.subject, slot)
+  require before.guide.answers.get(slot) == text
+  claim if before.after(:carry_out(key), now) returns chat { chat.guide.relied_on(key, slot, text) }
 }
 
 // A question can be answered before the details that it uses are. Whichever came first, it isn't
@@ -39,16 +31,16 @@ pub proof fn a_step_notes_its_answers(
 pub proof fn no_answer_outlives_a_correction(
   before: Chat,
   row: Row,
-  detail: Detail,
+  slot: Slot,
   text: Text,
   now: Time,
 ) {
-  require before.guide.stage(row) == :done and row.key != :question(detail)
+  require before.guide.stage(row) == :done and row.key != :question(slot)
   require row.key is :question(answered)
     and before.guide.questions.get(answered) is some(question)
-    and question.uses().has(detail)
-  require before.guide.answers.get(detail) is some(was) and was != text
-  claim if before.after(:answer(detail, text), now) returns chat {
+    and question.draws_on(slot)
+  require before.guide.answers.get(slot) is some(was) and was != text
+  claim if before.after(:answer(slot, text), now) returns chat {
     chat.guide.stage(row) is :reopened | :obsolete
   }
 }
@@ -56,7 +48,7 @@ pub proof fn no_answer_outlives_a_correction(
 spec fn is_about_step(event: Event, key: Key) -> Bool {
   match event {
     :carry_out(other) | :let_stand(other) | :take_back(other) => other == key
-    :answer(detail, _) => key == :question(detail)
+    :answer(slot, _) => key == :question(slot)
     else => false
   }
 }
@@ -66,14 +58,14 @@ spec fn is_about_step(event: Event, key: Key) -> Bool {
 pub proof fn a_step_never_forgets(
   before: Chat,
   row: Row,
-  detail: Detail,
+  slot: Slot,
   was: Text,
   event: Event,
   now: Time,
 ) {
-  require before.guide.relied_on(row.key, detail, was) and not is_about_step(event, row.key)
+  require before.guide.relied_on(row.key, slot, was) and not is_about_step(event, row.key)
   claim if before.after(event, now) returns chat {
-    chat.guide.relied_on(row.key, detail, was)
-      and (chat.guide.answers.get(detail) == was or chat.guide.stage(row) is :reopened | :obsolete)
+    chat.guide.relied_on(row.key, slot, was)
+      and (chat.guide.answers.get(slot) == was or chat.guide.stage(row) is :reopened | :obsolete)
   }
 }

@@ -1,7 +1,9 @@
 // All of the agent's chats, and the walls between them.
 import json { Json }
+import ./answers { slot_for }
 import ./chat { Chat, Event }
 import ./guarded { GuardedAnswer, guarded_answers }
+import ./subject { Slot, Subject }
 import ./summary { Summary, summarize }
 import ./turns { Time }
 import ./wording { Detail, Part }
@@ -90,51 +92,51 @@ fn Desk.clash_with(self, theirs: GuardedAnswer) -> Clash {
 
 // Whether `text`, as an answer in the chat `id`, has another customer's answer in it. If it's
 // guarded itself, it's enough to be in theirs, since two such clash whichever of them comes first.
-spec fn Desk.is_match(self, id: Int, detail: Detail, text: Str, theirs: GuardedAnswer) -> Bool {
+spec fn Desk.is_match(self, id: Int, slot: Slot, text: Str, theirs: GuardedAnswer) -> Bool {
   theirs.is_in(text)
-    or (@chat(id) is some(own) and own.guide.is_ticked(detail) and theirs.has(detail, text))
+    or (@chat(id) is some(own) and own.guide.is_ticked(slot) and theirs.has(slot.detail, text))
 }
 
-fn Desk.matches(self, id: Int, detail: Detail, text: Str) -> List<GuardedAnswer> {
-  claim every it in @guarded_from(id) { result.has(it) == @is_match(id, detail, text, it) }
+fn Desk.matches(self, id: Int, slot: Slot, text: Str) -> List<GuardedAnswer> {
+  claim every it in @guarded_from(id) { result.has(it) == @is_match(id, slot, text, it) }
   claim every it in result { @guarded_from(id).has(it) }
 
-  is_guarded = @chat(id) is some(own) and own.guide.is_guarded(detail)
-  @guarded_from(id).filter(it => it.is_in(text) or (is_guarded and it.has(detail, text)))
+  is_guarded = @chat(id) is some(own) and own.guide.is_guarded(slot)
+  @guarded_from(id).filter(it => it.is_in(text) or (is_guarded and it.has(slot.detail, text)))
 }
 
 // Whether this answer is saved already, and the agent has overruled its match with `theirs`.
-fn Desk.is_settled(self, id: Int, detail: Detail, text: Str, theirs: GuardedAnswer) -> Bool {
+fn Desk.is_settled(self, id: Int, slot: Slot, text: Str, theirs: GuardedAnswer) -> Bool {
   @chat(id) is some(own)
-    and own.guide.answers.get(detail) == text
-    and (own.vouched.answers.has(detail) or theirs.matched.has(id))
+    and own.guide.answers.get(slot) == text
+    and (own.vouched.answers.has(slot) or theirs.matched.has(id))
 }
 
 // All that stands in the way of saving this answer.
-pub fn Desk.clashes(self, id: Int, detail: Detail, text: Str) -> List<Clash> {
+pub fn Desk.clashes(self, id: Int, slot: Slot, text: Str) -> List<Clash> {
   claim every it in @guarded_from(id) {
-    if @is_match(id, detail, text, it) and not @is_settled(id, detail, text, it) {
+    if @is_match(id, slot, text, it) and not @is_settled(id, slot, text, it) {
       result.has(@clash_with(it))
     }
   }
 
   claim every clash in result {
     any it in @guarded_from(id) {
-      @is_match(id, detail, text, it)
-        and not @is_settled(id, detail, text, it)
+      @is_match(id, slot, text, it)
+        and not @is_settled(id, slot, text, it)
         and clash == @clash_with(it)
     }
   }
 
-  @matches(id, detail, text)
-    .filter(it => not @is_settled(id, detail, text, it))
+  @matches(id, slot, text)
+    .filter(it => not @is_settled(id, slot, text, it))
     .map(it => @clash_with(it))
 }
 
 // Fails if the event is an answer that belongs to another customer, as when it's pasted into the
 // wrong chat.
 pub fn Desk.apply(edit self, id: Int, event: Event, now: Time) {
-  claim fails == (event is :answer(detail, text) and (old self).clashes(id, detail, text).size > 0)
+  claim fails == (event is :answer(slot, text) and (old self).clashes(id, slot, text).size > 0)
   claim if fails { identical(self, old self) }
 
   // Whatever happens in one chat, the others stay exactly as they were.
@@ -146,8 +148,8 @@ pub fn Desk.apply(edit self, id: Int, event: Event, now: Time) {
     if succeeds and chat.id == id { identical(@chats[at], chat.after(event, now)) }
   }
 
-  if event is :answer(detail, text) {
-    clashes = @clashes(id, detail, text)
+  if event is :answer(slot, text) {
+    clashes = @clashes(id, slot, text)
     if not clashes.is_empty() { fail Refusal { clashes } }
   }
 
@@ -156,32 +158,32 @@ pub fn Desk.apply(edit self, id: Int, event: Event, now: Time) {
 }
 
 // Saves an answer that the agent says belongs in this chat, whatever it matches.
-pub fn Desk.vouch_for_answer(edit self, id: Int, detail: Detail, text: Str, now: Time) {
+pub fn Desk.vouch_for_answer(edit self, id: Int, slot: Slot, text: Str, now: Time) {
   claim identical(self, Desk { ..old self, chats: @chats }) and @chats.size == old @chats.size
   claim every at, chat in old @chats { chat.id == id or identical(@chats[at], chat) }
 
   // It's saved just as it would have been with no match, and no other answer is vouched for.
   claim every at, chat in old @chats {
-    if chat.id == id and chat.question(detail) is not none {
+    if chat.id == id and chat.question(slot) is not none {
       vouched = @chats[at].vouched
-      @chats[at].is_unchanged_from(chat.after(:answer(detail, text), now))
-        and vouched.answers.get(detail) == (old self).matches(id, detail, text).map(it => it.chat)
-        and every other: Detail {
-          other == detail or vouched.answers.get(other) == chat.vouched.answers.get(other)
+      @chats[at].is_unchanged_from(chat.after(:answer(slot, text), now))
+        and vouched.answers.get(slot) == (old self).matches(id, slot, text).map(it => it.chat)
+        and every other: Slot {
+          other == slot or vouched.answers.get(other) == chat.vouched.answers.get(other)
         }
     }
   }
 
   at = @chats.find_where(chat => chat.id == id) else return
-  if @chats[at].question(detail) is none { return }
-  matched = @matches(id, detail, text).map(it => it.chat)
-  @chats[at].apply(:answer(detail, text), now)
-  @chats[at].vouch_for_answer(detail, matched)
+  if @chats[at].question(slot) is none { return }
+  matched = @matches(id, slot, text).map(it => it.chat)
+  @chats[at].apply(:answer(slot, text), now)
+  @chats[at].vouch_for_answer(slot, matched)
 }
 
 // The agent says that the reply which `text` made for `seen` belongs there. It's not covered if
 // another tab has changed one of its answers since.
-pub fn Desk.vouch_for_reply(edit self, seen: Chat, text: Str) {
+pub fn Desk.vouch_for_reply(edit self, seen: Chat, text: Str, subject: Subject) {
   claim identical(self, Desk { ..old self, chats: @chats }) and @chats.size == old @chats.size
   claim every at, chat in old @chats {
     if chat.id == seen.id {
@@ -193,23 +195,24 @@ pub fn Desk.vouch_for_reply(edit self, seen: Chat, text: Str) {
 
   claim every at, chat in old @chats {
     if chat.id == seen.id and identical(chat.guide.answers, seen.guide.answers) {
-      @chats[at].has_vouched_for_reply(text)
+      @chats[at].has_vouched_for_reply(text, subject)
     }
   }
 
   at = @chats.find_where(chat => chat.id == seen.id) else return
-  filled = wording.filled_text(text, seen.guide.answers)
-  if filled == wording.filled_text(text, @chats[at].guide.answers) {
-    @chats[at].vouch_for_reply(text, filled)
+  filled = seen.filled(text, subject)
+  if filled == @chats[at].filled(text, subject) {
+    @chats[at].vouch_for_reply(text, subject, filled)
   }
 }
 
-// Fills in a wording for one chat. The finished text is searched as well, since a detail can be
-// typed into a procedure, or into one chat before its owner has given it in another.
-pub fn Desk.draft(self, chat: Chat, text: Str) -> Draft {
-  spec own = wording.fill(text, chat.guide.answers)
-  spec found = @guarded_from(chat.id).filter(it => it.holds_up(chat, text))
-  claim (result is :withheld(_)) == (found.size > 0 and not chat.has_vouched_for_reply(text))
+// Fills in a wording for one subject of one chat. The finished text is searched as well, since a
+// detail can be typed into a procedure, or into one chat before its owner has given it in another.
+pub fn Desk.draft(self, chat: Chat, text: Str, subject: Subject) -> Draft {
+  spec own = wording.fill(text, chat.guide.answers_for(subject))
+  spec found = @guarded_from(chat.id).filter(it => it.holds_up(chat, text, subject))
+  claim (result is :withheld(_))
+    == (found.size > 0 and not chat.has_vouched_for_reply(text, subject))
   claim if result is :withheld(clashes) { clashes == found.map(it => @clash_with(it)) }
 
   // If another customer's detail is in it and it isn't withheld, the agent has vouched for this
@@ -217,11 +220,11 @@ pub fn Desk.draft(self, chat: Chat, text: Str) -> Draft {
   // chat.
   claim every theirs in @guarded_from(chat.id) {
     if theirs.is_in(wording.plain_text(own)) and result is not :withheld(_) {
-      chat.vouched.replies.get(text) == wording.plain_text(own)
+      chat.vouched.reply(text, subject) == wording.plain_text(own)
         or any detail in wording.blanks(text) {
-          chat.guide.answers.get(detail) is some(answer)
-            and theirs.is_in(answer)
-            and (chat.vouched.answers.has(detail) or theirs.matched.has(chat.id))
+          slot_for(chat.guide.answers, subject, detail) is some(slot)
+            and theirs.is_in(chat.guide.answers[slot])
+            and (chat.vouched.answers.has(slot) or theirs.matched.has(chat.id))
         }
     }
   }
@@ -231,9 +234,9 @@ pub fn Desk.draft(self, chat: Chat, text: Str) -> Draft {
     reply.chat == chat.id and reply.parts == own and own.all(part => part is not :missing(_))
   }
 
-  parts = wording.fill(text, chat.guide.answers)
-  matches = @guarded_from(chat.id).filter(it => it.holds_up(chat, text))
-  if not matches.is_empty() and not chat.has_vouched_for_reply(text) {
+  parts = wording.fill(text, chat.guide.answers_for(subject))
+  matches = @guarded_from(chat.id).filter(it => it.holds_up(chat, text, subject))
+  if not matches.is_empty() and not chat.has_vouched_for_reply(text, subject) {
     return :withheld(matches.map(it => @clash_with(it)))
   }
 

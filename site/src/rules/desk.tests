@@ -1,3 +1,5 @@
+import ./one_order { answering, assigning, question_key, the_item }
+import ./subject { first_slot }
 import ./prepared
 import ./procedure { Procedure }
 import ./samples { parcel, returns }
@@ -10,16 +12,16 @@ fn two_chats() -> Desk {
   var desk = Desk()
   for name in ["Maya", "Ben"] {
     id = desk.open(name, 0)
-    desk.apply(id, :assign(returns), 0)
-    desk.apply(id, :assign(parcel), 0)
+    desk.apply(id, assigning(returns), 0)
+    desk.apply(id, assigning(parcel), 0)
   }
 
-  desk.apply(maya, :answer("order", "AB-1001"), 0)
+  desk.apply(maya, answering("order", "AB-1001"), 0)
   desk
 }
 
 fn Desk.draft_for(self, id: Int, text: Str) -> Draft {
-  @draft(@chat(id) else panic("there's no such chat"), text)
+  @draft(@chat(id) else panic("there's no such chat"), text, the_item)
 }
 
 test "a reply is filled from its own chat alone" {
@@ -31,22 +33,22 @@ test "a reply is filled from its own chat alone" {
 
 test "another customer's order number is refused, in any answer" {
   var desk = two_chats()
-  expect desk.apply(ben, :answer("order", "ab1001"), 0) fails Refusal { clashes: [mayas_order] }
+  expect desk.apply(ben, answering("order", "ab1001"), 0) fails Refusal { clashes: [mayas_order] }
 
-  expect desk.apply(ben, :answer("tracking", "see AB 1001"), 0) fails Refusal { .. }
+  expect desk.apply(ben, answering("tracking", "see AB 1001"), 0) fails Refusal { .. }
   expect desk == two_chats()
 }
 
 test "a refusal and a withheld reply name every customer and detail that they match" {
   var desk = two_chats()
-  desk.apply(ben, :assign(prepared.sign_in), 0)
-  desk.apply(ben, :answer("order", "AB-2002"), 0)
-  desk.apply(ben, :answer("email", "ben@example.com"), 0)
+  desk.apply(ben, assigning(prepared.sign_in), 0)
+  desk.apply(ben, answering("order", "AB-2002"), 0)
+  desk.apply(ben, answering("email", "ben@example.com"), 0)
   _ = desk.wrap_up(ben, 0)
   ola = desk.open("Ola", 0)
   text = "AB-1001, AB-2002 or ben@example.com"
   bens = ["order", "email"].map(detail => Clash { owner: "Ben", detail, is_wrapped_up: true })
-  expect desk.clashes(ola, "name", text) == [mayas_order] + bens
+  expect desk.clashes(ola, first_slot("name"), text) == [mayas_order] + bens
   expect desk.draft_for(ola, text) == :withheld([mayas_order] + bens)
 }
 
@@ -62,11 +64,11 @@ test "a detail is refused if it's part of what another customer gave" {
   ] {
     var desk = Desk()
     for name in ["Maya", "Ben"] {
-      desk.apply(desk.open(name, 0), :assign(prepared.new_address), 0)
+      desk.apply(desk.open(name, 0), assigning(prepared.new_address), 0)
     }
 
-    desk.apply(ben, :answer(detail, bens), 0)
-    expect desk.apply(maya, :answer(detail, pasted), 0) fails Refusal {
+    desk.apply(ben, answering(detail, bens), 0)
+    expect desk.apply(maya, answering(detail, pasted), 0) fails Refusal {
       clashes: [Clash { owner: "Ben", .. }],
     }
   }
@@ -74,36 +76,36 @@ test "a detail is refused if it's part of what another customer gave" {
 
 test "an answer that isn't guarded can be part of one that is" {
   var desk = two_chats()
-  desk.apply(maya, :answer("order", "Gift for Benjamin"), 0)
-  desk.apply(ben, :answer("name", "Benjamin"), 0)
+  desk.apply(maya, answering("order", "Gift for Benjamin"), 0)
+  desk.apply(ben, answering("name", "Benjamin"), 0)
   expect desk.draft_for(ben, "[name]") is :ready(_)
 }
 
 test "two customers can share a name or a choice" {
   var desk = two_chats()
-  desk.apply(maya, :answer("remedy", "Refund"), 0)
-  desk.apply(ben, :answer("remedy", "Refund"), 0)
-  desk.apply(ben, :answer("name", "Maya"), 0)
+  desk.apply(maya, answering("remedy", "Refund"), 0)
+  desk.apply(ben, answering("remedy", "Refund"), 0)
+  desk.apply(ben, answering("name", "Maya"), 0)
   expect desk.draft_for(ben, "[name]: [remedy]") is :ready(_)
 }
 
 test "neighbors can share a postal code, and can't share the number in an order" {
   var desk = two_chats()
   moving = Procedure { ..prepared.new_address, id: 3 }
-  for id in [maya, ben] { desk.apply(id, :assign(moving), 0) }
-  desk.apply(maya, :answer("address", "4 Mill Lane, Dover 19901"), 0)
-  desk.apply(ben, :answer("address", "7 Oak Street, Dover 19901"), 0)
+  for id in [maya, ben] { desk.apply(id, assigning(moving), 0) }
+  desk.apply(maya, answering("address", "4 Mill Lane, Dover 19901"), 0)
+  desk.apply(ben, answering("address", "7 Oak Street, Dover 19901"), 0)
   expect desk.draft_for(ben, "[address]") is :ready(_)
 
-  desk.apply(maya, :answer("order number", "Purchase 48213, from Dover"), 0)
-  expect desk.apply(ben, :answer("order number", "48213"), 0) fails Refusal { .. }
+  desk.apply(maya, answering("order number", "Purchase 48213, from Dover"), 0)
+  expect desk.apply(ben, answering("order number", "48213"), 0) fails Refusal { .. }
 }
 
 test "a detail that got in before its owner gave it is withheld from then on" {
   var desk = two_chats()
-  desk.apply(ben, :answer("tracking", "for order AB-2002"), 0)
+  desk.apply(ben, answering("tracking", "for order AB-2002"), 0)
   expect desk.draft_for(ben, "[tracking]") is :ready(_)
-  desk.apply(maya, :answer("order", "AB-2002"), 0)
+  desk.apply(maya, answering("order", "AB-2002"), 0)
   expect desk.draft_for(ben, "[tracking]") == :withheld([mayas_order])
 }
 
@@ -111,7 +113,7 @@ test "wrapping up keeps the figures, and can be undone" {
   var desk = two_chats()
   desk.apply(maya, :promise(none, 1), 0)
   desk.apply(maya, :promise(none, 1), 61)
-  desk.apply(maya, :carry_out(:question("remedy")), 70)
+  desk.apply(maya, :carry_out(question_key("remedy")), 70)
   desk.apply(maya, :promise(none, 9), 80)
   before = copy desk
   closed = desk.wrap_up(maya, 100) else panic("it was open")
@@ -167,12 +169,12 @@ data Paste { owner: Customer, guarded: Guarded, wrapping: Wrapping, into: Custom
 test "a detail stays in the first chat that has it, however it's pasted" (pastes: List<Paste>) {
   var desk = Desk(), held = Map<(Customer, Guarded), Customer>()
   for who in Customer.all {
-    desk.apply(desk.open(who.name, 0), :assign(prepared.new_address), 0)
+    desk.apply(desk.open(who.name, 0), assigning(prepared.new_address), 0)
   }
 
   for paste in pastes {
     (id, detail) = (Int(paste.into) + 1, detail_of(paste.owner, paste.guarded))
-    event = Event.answer(paste.guarded.name.replace("_", " "), wrapped(detail, paste.wrapping))
+    event = answering(paste.guarded.name.replace("_", " "), wrapped(detail, paste.wrapping))
     if held.any(
       (key, owner) => key.0 != paste.into and key.1 == paste.guarded and owner == paste.owner
     ) {
@@ -197,9 +199,9 @@ fn order_of(id: Int) -> Text { "{50000 + id}" }
 
 fn Desk.serve(edit self) -> Int {
   id = @open("Customer", 0)
-  @apply(id, :assign(returns), 0)
-  @apply(id, :answer("order", order_of(id)), 0)
-  @apply(id, :answer("remedy", "Exchange"), 0)
+  @apply(id, assigning(returns), 0)
+  @apply(id, answering("order", order_of(id)), 0)
+  @apply(id, answering("remedy", "Exchange"), 0)
   id
 }
 

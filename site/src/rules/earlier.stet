@@ -1,13 +1,86 @@
 // What the page saved while a chat had just one order and one item, and how that's read today.
 import json { Json }
-import ./procedure { Color, Procedure, Step }
-import ./subject { usual_scope }
+import ./guide { Record }
+import ./procedure { Color, Procedure, Question, Step }
+import ./subject { Scope, Slot, first_item, first_slot, usual_scope }
+import ./weave { Key }
+import ./wording { Detail }
+
+fn with_usual_scope(step: Step) -> Step { Step { ..step, scope: usual_scope(step.detail()) } }
 
 pub data ProcedureV1 { key id: Int, title: Text, color: Color, steps: List<Step> }
 
 pub ProcedureV1 is Json
 
 pub fn ProcedureV1.upgraded(self) -> Procedure {
-  steps = @steps.map(step => Step { ..step, scope: usual_scope(step.detail()) })
+  steps = @steps.map(with_usual_scope)
   Procedure { id: @id, title: @title, color: @color, steps }
 }
+
+type KeyV1 = question(Detail) | step(procedure: Int, step: Int)
+
+data RecordV1 { used: Map<Detail, Text>, is_awaiting: Bool }
+
+pub type GuideV1 {
+  pub readonly procedures: List<Procedure> = [],
+  pub readonly answers: Map<Detail, Text> = Map(),
+  questions: Map<Detail, Step> = Map(),
+  records: Map<KeyV1, RecordV1> = Map(),
+}
+  claim every detail, _ in @answers { @records.has(:question(detail)) }
+  claim every detail, _ in @answers { @questions.has(detail) }
+  claim every detail, question in @questions { question.detail() == detail }
+
+pub GuideV1 is Json
+
+pub fn by_slot<T: Copy + Owned>(by_detail: Map<Detail, T>) -> Map<Slot, T> {
+  var found = Map<Slot, T>()
+  for detail, value in by_detail { found[first_slot(detail)] = value }
+  found
+}
+
+// Those of its procedures' questions, and of any that was put before its procedure was removed.
+pub fn GuideV1.scopes(self) -> Map<Detail, Scope> {
+  var scopes = Map<Detail, Scope>()
+  for step in @procedures.flat_map(procedure => procedure.steps) {
+    if step.kind.is_question { scopes[step.detail()] = step.scope }
+  }
+
+  for key, _ in @records {
+    if key is :question(detail) { scopes[detail] = usual_scope(detail) }
+  }
+
+  scopes
+}
+
+pub fn GuideV1.questions_by_slot(self) -> Map<Slot, Question> {
+  var found = Map<Slot, Question>()
+  for detail, step in @questions {
+    found[first_slot(detail)] = Question {
+      step: with_usual_scope(step),
+      subject: :item(first_item),
+    }
+  }
+
+  found
+}
+
+fn KeyV1.upgraded(self) -> Key {
+  match self {
+    :question(detail) => :question(first_slot(detail))
+    :step(procedure, step) => :step(procedure, step, first_item)
+  }
+}
+
+pub fn GuideV1.records_by_key(self) -> Map<Key, Record> {
+  var found = Map<Key, Record>()
+  for key, record in @records {
+    found[key.upgraded()] = Record { used: by_slot(record.used), is_awaiting: record.is_awaiting }
+  }
+
+  found
+}
+
+pub data VouchedV1 { answers: Map<Detail, List<Int>> = Map(), replies: Map<Text, Text> = Map() }
+
+pub VouchedV1 is Json

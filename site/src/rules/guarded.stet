@@ -1,6 +1,8 @@
 // The answers that point to one customer, and are kept out of everyone else's chats.
+import ./answers { slot_for }
 import ./chat { Chat }
 import ./mention { mentions }
+import ./subject { Subject }
 import ./wording { Detail }
 
 pub data GuardedAnswer {
@@ -29,27 +31,34 @@ pub fn GuardedAnswer.has(self, detail: Detail, text: Str) -> Bool {
 }
 
 pub fn guarded_answers(chat: Chat) -> List<GuardedAnswer> {
-  claim every detail, answer in chat.guide.answers {
-    if chat.guide.is_ticked(detail) {
+  claim every slot, answer in chat.guide.answers {
+    if chat.guide.is_ticked(slot) {
       any it in result {
-        it.chat == chat.id and it.detail == detail and it.answer == answer
+        it.chat == chat.id and it.detail == slot.detail and it.answer == answer
       }
     }
   }
 
   claim every it in result {
-    it.chat == chat.id
-      and it.owner == chat.name()
-      and chat.guide.is_ticked(it.detail)
-      and chat.guide.answers.get(it.detail) == it.answer
-      and it.matched == (chat.vouched.answers.get(it.detail) else [])
+    it.chat == chat.id and it.owner == chat.name() and any slot, answer in chat.guide.answers {
+      chat.guide.is_ticked(slot)
+        and it.detail == slot.detail
+        and it.answer == answer
+        and it.matched == (chat.vouched.answers.get(slot) else [])
+    }
   }
 
   var found = List<GuardedAnswer>()
-  for detail, answer in chat.guide.answers {
-    if chat.guide.is_guarded(detail) {
-      matched = chat.vouched.answers.get(detail) else []
-      found.push(GuardedAnswer { chat: chat.id, owner: chat.name(), detail, answer, matched })
+  for slot, answer in chat.guide.answers {
+    if chat.guide.is_guarded(slot) {
+      matched = chat.vouched.answers.get(slot) else []
+      found.push(GuardedAnswer {
+        chat: chat.id,
+        owner: chat.name(),
+        detail: slot.detail,
+        answer,
+        matched,
+      })
     }
   }
 
@@ -62,33 +71,33 @@ fn GuardedAnswer.is_shared_with(self, chat: Chat) -> Bool {
   @matched.has(chat.id) and guarded_answers(chat).any(own => @is_in(own.answer))
 }
 
-// Whether the chat's answer for `detail` has this one in it, and may go in its replies even so.
-fn GuardedAnswer.is_excused_in(self, chat: Chat, detail: Detail) -> Bool {
-  (chat.vouched.answers.has(detail) or @is_shared_with(chat))
-    and chat.guide.answers.get(detail) is some(own)
-    and @is_in(own)
+// Whether the answer that fills `detail` has this one in it, and may go in a reply even so.
+fn GuardedAnswer.is_excused_in(self, chat: Chat, subject: Subject, detail: Detail) -> Bool {
+  slot_for(chat.guide.answers, subject, detail) is some(slot)
+    and (chat.vouched.answers.has(slot) or @is_shared_with(chat))
+    and @is_in(chat.guide.answers[slot])
 }
 
 // Whether it's in the reply that `text` makes for `chat`, other than in answers that are excused.
-pub fn GuardedAnswer.holds_up(self, chat: Chat, text: Str) -> Bool {
-  spec is_found = @is_in(wording.filled_text(text, chat.guide.answers))
+pub fn GuardedAnswer.holds_up(self, chat: Chat, text: Str, subject: Subject) -> Bool {
+  spec is_found = @is_in(chat.filled(text, subject))
   claim if result { is_found }
 
   // It's let through only if it's in an answer that the agent has vouched for, or in the answer of
   // a chat that it matched when she vouched for it.
   claim if is_found and not result {
     any detail in wording.blanks(text) {
-      chat.guide.answers.get(detail) is some(own)
-        and @is_in(own)
-        and (chat.vouched.answers.has(detail) or @matched.has(chat.id))
+      slot_for(chat.guide.answers, subject, detail) is some(slot)
+        and @is_in(chat.guide.answers[slot])
+        and (chat.vouched.answers.has(slot) or @matched.has(chat.id))
     }
   }
 
-  if not @is_in(wording.filled_text(text, chat.guide.answers)) { return false }
-  excused = wording.blanks(text).filter(detail => @is_excused_in(chat, detail))
+  if not @is_in(chat.filled(text, subject)) { return false }
+  excused = wording.blanks(text).filter(detail => @is_excused_in(chat, subject, detail))
   if excused.is_empty() { return true }
 
-  var rest = chat.guide.answers
+  var rest = chat.guide.answers_for(subject)
   for detail in excused { rest[detail] = " " }
   @is_in(wording.filled_text(text, rest))
 }

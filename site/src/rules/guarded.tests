@@ -1,4 +1,6 @@
 // What saying that an answer or a reply belongs in a chat covers, and what it doesn't.
+import ./one_order { answering, assigning, the_item }
+import ./subject { first_slot }
 import ./desk { Desk, Refusal }
 import ./prepared
 
@@ -10,21 +12,21 @@ fn three_chats() -> Desk {
   var desk = Desk()
   for name in ["Ben", "Maya", "Priya"] {
     id = desk.open(name, 0)
-    for procedure in [prepared.parcel, prepared.damage] { desk.apply(id, :assign(procedure), 0) }
+    for procedure in [prepared.parcel, prepared.damage] { desk.apply(id, assigning(procedure), 0) }
   }
 
   desk
 }
 
 fn is_ready(desk: Desk, id: Int, text: Str) -> Bool {
-  desk.draft(desk.chat(id) else panic("there's no such chat"), text) is :ready(_)
+  desk.draft(desk.chat(id) else panic("there's no such chat"), text, the_item) is :ready(_)
 }
 
 // Ben's order is 1001, and the agent has said that Maya's address is 1001 Main Street.
 fn main_street() -> Desk {
   var desk = three_chats()
-  desk.apply(ben, :answer("order number", "1001"), 0)
-  desk.vouch_for_answer(maya, "address", "1001 Main Street", 0)
+  desk.apply(ben, answering("order number", "1001"), 0)
+  desk.vouch_for_answer(maya, first_slot("address"), "1001 Main Street", 0)
   desk
 }
 
@@ -39,48 +41,48 @@ test "the rest of a reply is searched as before" {
 test "another answer, a correction and a third chat are searched as before" {
   var desk = main_street()
   for (id, detail) in [(maya, "item"), (ben, "item"), (priya, "address")] {
-    expect desk.apply(id, :answer(detail, "1001 Main Street"), 0) fails Refusal { .. }
+    expect desk.apply(id, answering(detail, "1001 Main Street"), 0) fails Refusal { .. }
   }
 
-  expect desk.apply(maya, :answer("address", "1001 High Street"), 0) fails Refusal { .. }
+  expect desk.apply(maya, answering("address", "1001 High Street"), 0) fails Refusal { .. }
   expect desk == main_street() and not is_ready(desk, priya, "1001 Main Street")
-  desk.apply(maya, :answer("address", "9 Quay Road"), 0)
-  expect desk.apply(maya, :answer("address", "1001 Main Street"), 0) fails Refusal { .. }
+  desk.apply(maya, answering("address", "9 Quay Road"), 0)
+  expect desk.apply(maya, answering("address", "1001 Main Street"), 0) fails Refusal { .. }
 }
 
 test "saving either answer again as it stands isn't refused, and changes nothing" {
   var desk = main_street()
-  desk.apply(maya, :answer("address", "1001 Main Street"), 0)
-  desk.apply(ben, :answer("order number", "1001"), 0)
-  desk.vouch_for_answer(maya, "address", "1001 Main Street", 0)
+  desk.apply(maya, answering("address", "1001 Main Street"), 0)
+  desk.apply(ben, answering("order number", "1001"), 0)
+  desk.vouch_for_answer(maya, first_slot("address"), "1001 Main Street", 0)
   expect desk == main_street()
 }
 
 test "an answer that was there before isn't covered, though it says the same" {
   var desk = three_chats()
-  for id in [maya, priya] { desk.apply(id, :answer("item", "10281"), 0) }
-  desk.apply(ben, :answer("order number", "10281"), 0)
-  desk.vouch_for_answer(maya, "order number", "10281", 0)
+  for id in [maya, priya] { desk.apply(id, answering("item", "10281"), 0) }
+  desk.apply(ben, answering("order number", "10281"), 0)
+  desk.vouch_for_answer(maya, first_slot("order number"), "10281", 0)
   expect is_ready(desk, maya, "[order number]") and not is_ready(desk, maya, "[item]")
   expect not is_ready(desk, priya, "[item]")
 }
 
 test "a chat that was matched keeps the use of its own detail, and gains no other" {
   var desk = three_chats()
-  desk.apply(ben, :answer("order number", "10281"), 0)
-  desk.apply(ben, :answer("item", "Lego set 10281"), 0)
-  desk.apply(ben, :answer("damage", "10281 Main Street"), 0)
-  desk.vouch_for_answer(maya, "order number", "10281", 0)
+  desk.apply(ben, answering("order number", "10281"), 0)
+  desk.apply(ben, answering("item", "Lego set 10281"), 0)
+  desk.apply(ben, answering("damage", "10281 Main Street"), 0)
+  desk.vouch_for_answer(maya, first_slot("order number"), "10281", 0)
   expect is_ready(desk, ben, "[order number]: [item], [damage]")
-  desk.vouch_for_answer(maya, "address", "10281 Main Street", 0)
+  desk.vouch_for_answer(maya, first_slot("address"), "10281 Main Street", 0)
   expect is_ready(desk, ben, "[order number]: [item]") and not is_ready(desk, ben, "[damage]")
 }
 
 test "both can use a shared detail, whatever was saved around it and whoever is wrapped up" {
   (first, second) = each(("Order #51877", "51877"), ("51877", "Order 51877"), ("none", "none"))
   var desk = three_chats()
-  desk.apply(ben, :answer("order number", first), 0)
-  desk.vouch_for_answer(maya, "order number", second, 0)
+  desk.apply(ben, answering("order number", first), 0)
+  desk.vouch_for_answer(maya, first_slot("order number"), second, 0)
   reply = "Let me ask about order [order number]."
   expect is_ready(desk, ben, reply) and is_ready(desk, maya, reply)
 
@@ -94,20 +96,20 @@ test "both can use a shared detail, whatever was saved around it and whoever is 
 test "a reply that's overruled is covered in its own chat, while its text stays the same" {
   var desk = three_chats()
   reply = "[name], is it the [item]?"
-  for id in [maya, priya] { desk.apply(id, :answer("item", "Lego set 10281"), 0) }
-  desk.apply(priya, :answer("name", "Maya"), 0)
-  desk.apply(ben, :answer("order number", "10281"), 0)
+  for id in [maya, priya] { desk.apply(id, answering("item", "Lego set 10281"), 0) }
+  desk.apply(priya, answering("name", "Maya"), 0)
+  desk.apply(ben, answering("order number", "10281"), 0)
   seen = copy desk.chats[1]
-  desk.vouch_for_reply(seen, reply)
-  desk.apply(maya, :answer("damage", "It's cracked"), 0)
+  desk.vouch_for_reply(seen, reply, the_item)
+  desk.apply(maya, answering("damage", "It's cracked"), 0)
   expect is_ready(desk, maya, reply)
   expect not is_ready(desk, maya, "[item]") and not is_ready(desk, priya, reply)
 
   // Nor does it help to press in a tab that hasn't heard of the change, or to change it back.
-  desk.apply(maya, :answer("name", "Maia"), 0)
-  desk.vouch_for_reply(seen, reply)
+  desk.apply(maya, answering("name", "Maia"), 0)
+  desk.vouch_for_reply(seen, reply, the_item)
   expect not is_ready(desk, maya, reply)
-  desk.apply(maya, :answer("name", "Maya"), 0)
+  desk.apply(maya, answering("name", "Maya"), 0)
   expect not is_ready(desk, maya, reply)
 }
 
@@ -136,12 +138,15 @@ test "everyone can use their own guarded answers, and none by a third's word" (
       :save(question, said) | :insist(question, said) => {
         (detail, text) = (question.name.replace("_", " "), words_of(said))
         own = desk.chat(id) else continue
-        if desk.clashes(id, detail, text).is_empty() {
-          if own.guide.answers.get(detail) != text { insisted.swap_remove((id, detail)) }
-          desk.apply(id, :answer(detail, text), 0)
+        if desk.clashes(id, first_slot(detail), text).is_empty() {
+          if own.guide.answers.get(first_slot(detail)) != text {
+            insisted.swap_remove((id, detail))
+          }
+
+          desk.apply(id, answering(detail, text), 0)
         } else if move is :insist(_, _) {
           insisted.add((id, detail))
-          desk.vouch_for_answer(id, detail, text, 0)
+          desk.vouch_for_answer(id, first_slot(detail), text, 0)
         }
       }
       :wrap_up => _ = desk.wrap_up(id, 0)
@@ -149,7 +154,8 @@ test "everyone can use their own guarded answers, and none by a third's word" (
   }
 
   for chat in desk.chats {
-    for detail, answer in chat.guide.answers {
+    for slot, answer in chat.guide.answers {
+      detail = slot.detail
       can_use = is_ready(desk, chat.id, "About order [{detail}].")
       if detail != "item" or insisted.has((chat.id, detail)) {
         expect can_use

@@ -3,7 +3,11 @@
 // No step is ever marked as reopened. Each remembers the answers that it was done with, and is
 // reopened for as long as one of them differs from today's. So no correction can miss one.
 import json { Json }
-import ./procedure { Procedure, Step, name_question }
+import ./answers { Answers, seen_by }
+import ./assignment { Assignment, assignment_for }
+import ./earlier { GuideV1 }
+import ./procedure { Procedure, Question, Step, name_question }
+import ./subject { Scope, Slot, Subject }
 import ./weave { Key, Row, Strand }
 import ./wording { Detail }
 
@@ -14,99 +18,134 @@ pub type Stage =
   | reopened  // An answer that it used has been corrected, or its own is no longer a choice.
   | obsolete  // It was done, and then a correction ruled it out, so it has to be taken back.
 
-data Record { used: Map<Detail, Text>, is_awaiting: Bool }
+pub data Record { used: Answers, is_awaiting: Bool }
 
 pub data Change { detail: Detail, was: Text, now: Text }
 
 pub type Guide {
-  pub readonly procedures: List<Procedure> = [],
-  pub readonly answers: Map<Detail, Text> = Map(),
+  pub readonly assignments: List<Assignment> = [],
+  // What each question was about when this chat first had it.
+  pub readonly scopes: Map<Detail, Scope> = Map(),
+  pub readonly answers: Answers = Map(),
   // The question that each answer was given to.
-  pub readonly questions: Map<Detail, Step> = Map(),
+  pub readonly questions: Map<Slot, Question> = Map(),
   records: Map<Key, Record> = Map(),
 }
   // A question that has an answer never goes back to being one that's still to do.
-  claim every detail, _ in @answers { @records.has(:question(detail)) }
-  // So a correction is filed under the detail that it corrects, and is guarded as the answer was.
-  claim every detail, _ in @answers { @questions.has(detail) }
-  claim every detail, question in @questions { question.detail() == detail }
+  claim every slot, _ in @answers { @records.has(:question(slot)) }
+  // So a correction is filed in the slot that it corrects, and is guarded as the answer was.
+  claim every slot, _ in @answers { @questions.has(slot) }
+  claim every slot, question in @questions { question.slot() == slot }
 
-pub Guide is Json
+pub Guide is Json {
+  version = 2
+  fn upgrade(take old: GuideV1) -> Guide {
+    Guide {
+      assignments: old.procedures.map(procedure => assignment_for(procedure)),
+      scopes: old.scopes(),
+      answers: earlier.by_slot(old.answers),
+      questions: old.questions_by_slot(),
+      records: old.records_by_key(),
+    }
+  }
+}
 
 pub fn Guide.new(name: Str) -> Guide {
   var guide = Guide {}
-  guide.answer(name_question, name)
+  guide.answer(Question { step: name_question, subject: :customer }, name)
   guide
 }
 
-pub fn Guide.name(self) -> Text { @answers.get(name_question.detail()) else "" }
+pub fn Guide.name(self) -> Text { @answers.get(name_question.slot(:customer)) else "" }
 
-pub fn Guide.has(self, id: Int) -> Bool { @procedures.any(procedure => procedure.id == id) }
+pub fn Guide.answers_for(self, subject: Subject) -> Map<Detail, Text> { seen_by(@answers, subject) }
 
-// Whether the agent has ticked this detail as one to keep out of other chats, in any of this chat's
+pub fn Guide.has(self, id: Int) -> Bool { @assignments.any(it => it.procedure.id == id) }
+
+// Whether the agent has ticked this answer as one to keep out of other chats, in any of this chat's
 // procedures or in the question that it was the answer to.
-pub spec fn Guide.is_ticked(self, detail: Detail) -> Bool {
-  (@questions.get(detail) is some(question) and question.is_personal)
-    or any procedure in @procedures {
-      any step in procedure.steps { step.is_about(detail) and step.is_personal }
+pub spec fn Guide.is_ticked(self, slot: Slot) -> Bool {
+  (@questions.get(slot) is some(question) and question.step.is_personal)
+    or any assignment in @assignments {
+      any step in assignment.procedure.steps { step.is_about(slot.detail) and step.is_personal }
     }
 }
 
-pub fn Guide.is_guarded(self, detail: Detail) -> Bool {
-  claim result == @is_ticked(detail)
+pub fn Guide.is_guarded(self, slot: Slot) -> Bool {
+  claim result == @is_ticked(slot)
 
-  (@questions.get(detail)?.is_personal else false) or @procedures.any(procedure => {
-    procedure.steps.any(it => it.is_personal and it.kind.is_question and it.detail() == detail)
+  (@questions.get(slot)?.step.is_personal else false) or @assignments.any(assignment => {
+    assignment.procedure.steps.any(
+      it => it.is_personal and it.kind.is_question and it.detail() == slot.detail
+    )
   })
+}
+
+// The procedure, with each question about what it was when this chat first had it.
+fn Guide.adopted(self, procedure: Procedure) -> Procedure {
+  steps = procedure.steps.map(step => if step.kind.is_question {
+    Step { ..step, scope: @scopes.get(step.detail()) else step.scope }
+  } else {
+    step
+  })
+
+  Procedure { ..procedure, steps }
 }
 
 // The guide keeps its own copy, so editing a procedure doesn't disturb a chat that's under way.
 pub fn Guide.assign(edit self, procedure: Procedure) {
-  claim identical(self, Guide { ..old self, procedures: @procedures })
-  claim every detail: Detail {
-    if (old self).is_out(detail) { @is_out(detail) }
+  claim identical(self, Guide { ..old self, assignments: @assignments, scopes: @scopes })
+  claim every slot: Slot {
+    if (old self).is_out(slot) { @is_out(slot) }
   }
 
-  if not @has(procedure.id) { @procedures.push(procedure) }
+  if @has(procedure.id) { return }
+  own = @adopted(procedure)
+  for step in own.steps {
+    if step.kind.is_question { @scopes[step.detail()] = step.scope }
+  }
+
+  @assignments.push(assignment_for(own))
 }
 
 // What was asked and done is remembered, in case the procedure is assigned again.
 pub fn Guide.drop(edit self, id: Int) {
-  claim identical(self, Guide { ..old self, procedures: @procedures })
-  claim every detail: Detail {
-    if (old self).is_out(detail) and not (old self).is_asked_by(id, detail) { @is_out(detail) }
+  claim identical(self, Guide { ..old self, assignments: @assignments })
+  claim every slot: Slot {
+    if (old self).is_out(slot) and not (old self).is_asked_by(id, slot) { @is_out(slot) }
   }
 
-  @procedures.retain(procedure => procedure.id != id)
+  @assignments.retain(it => it.procedure.id != id)
 }
 
 pub fn Guide.rows(self) -> List<Row> {
   // Every step that's needed has a row, and so does one that was done before it was ruled out.
-  claim every strand in weave.strands(@procedures) {
-    was_done = strand.key is :step(_, _) and @records.has(strand.key)
-    if was_done or not strand.step.is_ruled_out(@answers) {
+  claim every strand in weave.strands(@assignments) {
+    was_done = strand.key is :step(_, _, _) and @records.has(strand.key)
+    if was_done or not strand.step.is_ruled_out(strand.subject, @answers) {
       any row in result { row.key == strand.key }
     }
   }
 
   // Nothing else has one, and a row is tied only to the procedures that need it.
   claim every row in result {
-    weave.strands(@procedures).any(it => it.key == row.key and it.step == row.step)
-      and (not row.step.is_ruled_out(@answers)
-        or (row.key is :step(_, _) and @records.has(row.key)))
+    weave.strands(@assignments)
+        .any(it => it.key == row.key and it.step == row.step and it.subject == row.subject)
+      and (not row.step.is_ruled_out(row.subject, @answers)
+        or (row.key is :step(_, _, _) and @records.has(row.key)))
   }
 
   claim every row in result {
     every thread in row.threads {
-      weave.strands(@procedures).any(it => it.key == row.key and it.thread == thread)
+      weave.strands(@assignments).any(it => it.key == row.key and it.thread == thread)
     }
   }
 
   claim every row in result {
     if row.step.kind.is_question {
-      row.key == :question(row.step.detail())
+      row.key == :question(row.question().slot())
     } else {
-      row.key is :step(_, _)
+      row.key is :step(_, _, _)
     }
   }
 
@@ -114,22 +153,25 @@ pub fn Guide.rows(self) -> List<Row> {
     every earlier in 0..later { result[earlier].key != result[later].key }
   }
 
-  // No two rows are questions about the same detail.
+  // No two rows are questions with the same slot.
   claim every later in 0..result.size {
     every earlier in 0..later {
-      (first, second) = (result[earlier].step, result[later].step)
-      not (first.kind.is_question and second.kind.is_question and first.detail() == second.detail())
+      (first, second) = (result[earlier].question(), result[later].question())
+      not (first.step.kind.is_question
+        and second.step.kind.is_question
+        and first.slot() == second.slot())
     }
   }
 
   claim every at in 0..result.size { @is_led_up_to(result, at) }
 
-  proof @leaving_out_keeps_the_order(weave.strands(@procedures))
-  weave.weave(weave.strands(@procedures).filter(strand => @needs(strand)))
+  proof @leaving_out_keeps_the_order(weave.strands(@assignments))
+  weave.weave(weave.strands(@assignments).filter(strand => @needs(strand)))
 }
 
 fn Guide.needs(self, strand: Strand) -> Bool {
-  not strand.step.is_ruled_out(@answers) or (strand.key is :step(_, _) and @records.has(strand.key))
+  not strand.step.is_ruled_out(strand.subject, @answers)
+    or (strand.key is :step(_, _, _) and @records.has(strand.key))
 }
 
 // Whether a row is below every needed step that's before it in the first procedure to have it.
@@ -137,12 +179,12 @@ pub spec fn Guide.is_led_up_to(self, rows: [Row], at: Size) -> Bool {
   require at < rows.size
 
   rows[at].threads.first() is some(thread)
-    and thread < @procedures.size
-    and every place, step in @procedures[thread].steps {
-      if weave.comes_before(@procedures[thread], place, rows[at].step)
-          and not step.is_ruled_out(@answers) {
+    and thread < @assignments.size
+    and every place, step in @assignments[thread].procedure.steps {
+      if weave.comes_before(@assignments[thread].procedure, place, rows[at].step)
+          and not step.is_ruled_out(@assignments[thread].subject, @answers) {
         any above in 0..at {
-          rows[above].key == weave.key_of(@procedures[thread], step)
+          rows[above].key == weave.key_of(@assignments[thread], step)
             and rows[above].threads.has(thread)
         }
       }
@@ -150,15 +192,22 @@ pub spec fn Guide.is_led_up_to(self, rows: [Row], at: Size) -> Bool {
 }
 
 proof fn Guide.leaving_out_keeps_the_order(self, all: [Strand]) {
-  require weave.is_in_order(all, @procedures, Map())
-  claim weave.is_in_order(all.filter(strand => @needs(strand)), @procedures, @answers)
+  require weave.is_in_order(all, @assignments, Map())
+  claim weave.is_in_order(all.filter(strand => @needs(strand)), @assignments, @answers)
 
   if all.size > 0 { @leaving_out_keeps_the_order(all[..all.size - 1]) }
 }
 
-// Whether the step was done, or its question was put, while `detail` had the answer `text`.
-pub spec fn Guide.relied_on(self, key: Key, detail: Detail, text: Text) -> Bool {
-  @records.get(key) is some(record) and record.used.get(detail) == text
+// Whether the step was done, or its question was put, while `slot` had the answer `text`.
+pub spec fn Guide.relied_on(self, key: Key, slot: Slot, text: Text) -> Bool {
+  @records.get(key) is some(record) and record.used.get(slot) == text
+}
+
+// Whether `key` remembers just the answers that the step uses for `subject`, as they are now.
+pub spec fn Guide.is_noted(self, key: Key, step: Step, subject: Subject) -> Bool {
+  @records.get(key) is some(record) and every slot: Slot {
+    record.used.get(slot) == if step.draws_on(subject, slot) { @answers.get(slot) } else { none }
+  }
 }
 
 // Whether every step but `changed` has the record that it had in `earlier`.
@@ -169,8 +218,7 @@ pub spec fn Guide.remembers_as(self, earlier: Guide, changed: Key) -> Bool {
 }
 
 fn Guide.is_stale(self, key: Key) -> Bool {
-  @records.get(key) is some(record)
-    and record.used.any((detail, text) => @answers.get(detail) != text)
+  @records.get(key) is some(record) and record.used.any((slot, text) => @answers.get(slot) != text)
 }
 
 // Whether a question has been put and not answered since, even if a correction has reopened it.
@@ -179,46 +227,50 @@ pub fn Guide.is_unanswered(self, key: Key) -> Bool {
 }
 
 // Whether a procedure still needs the answer to this question.
-pub spec fn Guide.wants(self, detail: Detail) -> Bool {
+pub spec fn Guide.wants(self, slot: Slot) -> Bool {
   opaque
-  any procedure in @procedures {
-    any step in procedure.steps { step.is_about(detail) and not step.is_ruled_out(@answers) }
+  any it in @assignments {
+    any step in it.procedure.steps {
+      it.asks(step, slot) and not step.is_ruled_out(it.subject, @answers)
+    }
   }
 }
 
 // Whether a question has been put, and still stands as it was put.
-pub spec fn Guide.is_out(self, detail: Detail) -> Bool {
+pub spec fn Guide.is_out(self, slot: Slot) -> Bool {
   opaque
-  @wants(detail) and @is_unanswered(:question(detail)) and not @is_stale(:question(detail))
+  @wants(slot) and @is_unanswered(:question(slot)) and not @is_stale(:question(slot))
 }
 
 // Whether the question was put in words that used `other`, or is only for one of its choices.
-pub spec fn Guide.depends_on(self, detail: Detail, other: Detail) -> Bool {
+pub spec fn Guide.depends_on(self, slot: Slot, other: Slot) -> Bool {
   opaque
-  (@records.get(:question(detail)) is some(record) and record.used.has(other))
-    or any procedure in @procedures {
-      any step in procedure.steps { step.is_about(detail) and step.only_if?.detail == other }
+  (@records.get(:question(slot)) is some(record) and record.used.has(other))
+    or any it in @assignments {
+      other.subject.covers(it.subject) and any step in it.procedure.steps {
+        it.asks(step, slot) and step.only_if?.detail == other.detail
+      }
     }
 }
 
 // Whether the procedure `id` has this question.
-pub spec fn Guide.is_asked_by(self, id: Int, detail: Detail) -> Bool {
-  any procedure in @procedures {
-    procedure.id == id and any step in procedure.steps { step.is_about(detail) }
+pub spec fn Guide.is_asked_by(self, id: Int, slot: Slot) -> Bool {
+  any it in @assignments {
+    it.procedure.id == id and any step in it.procedure.steps { it.asks(step, slot) }
   }
 }
 
 pub proof fn Guide.a_question_shown_is_wanted(self, row: Row) {
   require @rows().has(row) and row.step.kind.is_question
-  claim row.key == :question(row.step.detail()) and @wants(row.step.detail())
+  claim row.key == :question(row.question().slot()) and @wants(row.question().slot())
 }
 
-pub proof fn Guide.a_question_out_is_awaited(self, detail: Detail) {
-  require @is_out(detail)
-  claim any row in @rows() { row.key == :question(detail) and @stage(row) == :awaiting }
+pub proof fn Guide.a_question_out_is_awaited(self, slot: Slot) {
+  require @is_out(slot)
+  claim any row in @rows() { row.key == :question(slot) and @stage(row) == :awaiting }
 
-  prove any strand in weave.strands(@procedures) {
-    strand.key == :question(detail) and not strand.step.is_ruled_out(@answers)
+  prove any strand in weave.strands(@assignments) {
+    strand.key == :question(slot) and not strand.step.is_ruled_out(strand.subject, @answers)
   }
 }
 
@@ -228,17 +280,16 @@ pub fn Guide.stage(self, row: Row) -> Stage {
   claim (result == :to_do) == not @records.has(row.key)
   claim if result == :awaiting { @is_unanswered(row.key) }
   claim if result is :to_do | :done { not @is_unanswered(row.key) }
-  claim (result == :obsolete) == (@records.has(row.key) and row.step.is_ruled_out(@answers))
+  claim (result == :obsolete)
+    == (@records.has(row.key) and row.step.is_ruled_out(row.subject, @answers))
 
   // A question with choices is done only by one of them, or it would rule out all of its branches.
-  claim if result == :done
-      and row.key is :question(detail)
-      and @answers.get(detail) is some(answer) {
+  claim if result == :done and row.key is :question(slot) and @answers.get(slot) is some(answer) {
     row.step.choices.is_empty() or row.step.choices.has(answer)
   }
 
   record = @records.get(row.key) else return :to_do
-  if row.step.is_ruled_out(@answers) { return :obsolete }
+  if row.step.is_ruled_out(row.subject, @answers) { return :obsolete }
   if @is_stale(row.key) { return :reopened }
   if record.is_awaiting { return :awaiting }
   if @stray_answer(row) is none { :done } else { :reopened }
@@ -246,8 +297,8 @@ pub fn Guide.stage(self, row: Row) -> Stage {
 
 // The question's answer, if that isn't one of its choices, as when they've been edited since.
 pub fn Guide.stray_answer(self, row: Row) -> Text? {
-  :question(detail) = row.key else return none
-  answer = try @answers.get(detail)
+  :question(slot) = row.key else return none
+  answer = try @answers.get(slot)
   if row.step.choices.is_empty() or row.step.choices.has(answer) { none } else { answer }
 }
 
@@ -255,52 +306,52 @@ pub fn Guide.stray_answer(self, row: Row) -> Text? {
 pub fn Guide.changes(self, key: Key) -> List<Change> {
   var found = List<Change>()
   record = @records.get(key) else return found
-  for detail, was in record.used {
-    if @answers.get(detail) is some(now) and now != was { found.push(Change { detail, was, now }) }
+  for slot, was in record.used {
+    if @answers.get(slot) is some(now) and now != was {
+      found.push(Change { detail: slot.detail, was, now })
+    }
   }
 
   found
 }
 
-// How many steps have been done with this detail, which a correction would reopen.
-pub fn Guide.times_used(self, detail: Detail) -> Int {
-  @rows().count(row => @records.get(row.key) is some(record) and record.used.has(detail))
+// How many steps have been done with this answer, which a correction would reopen.
+pub fn Guide.times_used(self, slot: Slot) -> Int {
+  @rows().count(row => @records.get(row.key) is some(record) and record.used.has(slot))
 }
 
-fn used_by(step: Step, answers: Map<Detail, Text>) -> Map<Detail, Text> {
-  claim every detail in step.uses() { result.get(detail) == answers.get(detail) }
-  claim every detail, text in result { step.uses().has(detail) and answers.get(detail) == text }
+fn used_by(step: Step, subject: Subject, answers: Answers) -> Answers {
+  claim every slot: Slot {
+    result.get(slot) == if step.draws_on(subject, slot) { answers.get(slot) } else { none }
+  }
 
-  var used = Map<Detail, Text>()
+  var used = Map<Slot, Text>()
   for detail in step.uses() {
-    if answers.get(detail) is some(text) { used[detail] = text }
+    for slot, text in answers {
+      if slot.detail == detail and slot.subject.covers(subject) { used[slot] = text }
+    }
   }
 
   used
 }
 
-// Whether this is a question that uses `detail`, and was answered before that was known.
-fn is_ahead_of(detail: Detail, key: Key, record: Record, questions: Map<Detail, Step>) -> Bool {
+// Whether this is a question that uses `slot`, and was answered before that was known.
+fn is_ahead_of(slot: Slot, key: Key, record: Record, questions: Map<Slot, Question>) -> Bool {
   key is :question(answered)
     and questions.get(answered) is some(question)
-    and question.uses().has(detail)
+    and question.draws_on(slot)
     and not record.is_awaiting
-    and not record.used.has(detail)
+    and not record.used.has(slot)
 }
 
 // Such a question is taken to have used `text`, so that a correction of it isn't missed.
-fn catch_up(
-  edit records: Map<Key, Record>,
-  questions: Map<Detail, Step>,
-  detail: Detail,
-  text: Str,
-) {
+fn catch_up(edit records: Map<Key, Record>, questions: Map<Slot, Question>, slot: Slot, text: Str) {
   claim every key: Key { records.has(key) == (old records).has(key) }
   claim every key, was in old records {
     records.get(key) is some(record)
-      and if is_ahead_of(detail, key, was, questions) {
-        not record.is_awaiting and record.used.get(detail) == text and every other: Detail {
-          other == detail or record.used.get(other) == was.used.get(other)
+      and if is_ahead_of(slot, key, was, questions) {
+        not record.is_awaiting and record.used.get(slot) == text and every other: Slot {
+          other == slot or record.used.get(other) == was.used.get(other)
         }
       } else {
         identical(record, was)
@@ -308,53 +359,54 @@ fn catch_up(
   }
 
   for key, edit record in records {
-    if is_ahead_of(detail, key, record, questions) { record.used[detail] = text }
+    if is_ahead_of(slot, key, record, questions) { record.used[slot] = text }
   }
 }
 
 // Gives a question its first answer, or corrects it.
-pub fn Guide.answer(edit self, question: Step, text: Str) {
-  spec asked = Key.question(question.detail())
-  claim @answers.get(question.detail()) == text
-  claim every detail in question.uses() {
-    if @answers.get(detail) is some(given) { @relied_on(asked, detail, given) }
-  }
+pub fn Guide.answer(edit self, question: Question, text: Str) {
+  spec asked = Key.question(question.slot())
+  claim @answers.get(question.slot()) == text
+  claim @is_noted(asked, question.step, question.subject)
 
-  claim every other, was in old @answers {
-    other == question.detail() or @answers.get(other) == was
-  }
+  claim every other, was in old @answers { other == question.slot() or @answers.get(other) == was }
 
-  claim identical(@procedures, old @procedures) and @questions.get(question.detail()) == question
+  claim identical(@assignments, old @assignments)
+    and identical(@scopes, old @scopes)
+    and @questions.get(question.slot()) == question
   claim every key: Key {
     @is_unanswered(key) == (key != asked and (old self).is_unanswered(key))
   }
 
-  claim every other: Detail {
-    is_untouched = (old @answers).get(question.detail()) == text
-      or not (old self).depends_on(other, question.detail())
-    if (old self).is_out(other) and other != question.detail() and is_untouched { @is_out(other) }
+  claim every other: Slot {
+    is_untouched = (old @answers).get(question.slot()) == text
+      or not (old self).depends_on(other, question.slot())
+    if (old self).is_out(other) and other != question.slot() and is_untouched { @is_out(other) }
   }
 
   // Every step that relied on another answer to it is reopened, and no other step is.
   claim every key, record in old @records {
-    if key != asked and record.used.get(question.detail()) is some(was) and was != text {
+    if key != asked and record.used.get(question.slot()) is some(was) and was != text {
       @is_stale(key)
     }
   }
 
   claim every key, record in old @records {
-    if key != asked and not record.used.has(question.detail()) {
-      is_correction = (old @answers).get(question.detail()) is some(was) and was != text
-      is_reopened = is_correction and is_ahead_of(question.detail(), key, record, old @questions)
+    if key != asked and not record.used.has(question.slot()) {
+      is_correction = (old @answers).get(question.slot()) is some(was) and was != text
+      is_reopened = is_correction and is_ahead_of(question.slot(), key, record, old @questions)
       @is_stale(key) == (is_reopened or (old self).is_stale(key))
     }
   }
 
-  detail = question.detail()
-  catch_up(edit @records, @questions, detail, @answers.get(detail) else text)
-  @answers[detail] = text
-  @questions[detail] = question
-  @records[:question(detail)] = Record { used: used_by(question, @answers), is_awaiting: false }
+  slot = question.slot()
+  catch_up(edit @records, @questions, slot, @answers.get(slot) else text)
+  @answers[slot] = text
+  @questions[slot] = question
+  @records[:question(slot)] = Record {
+    used: used_by(question.step, question.subject, @answers),
+    is_awaiting: false,
+  }
 }
 
 // Notes that a reply was sent, a question was put or a task was done. Returns false, and changes
@@ -369,11 +421,7 @@ pub fn Guide.carry_out(edit self, row: Row) -> Bool {
   }
 
   claim every key, record in old @records { key == row.key or @records.get(key) == record }
-  claim if result {
-    every detail in row.step.uses() {
-      if @answers.get(detail) is some(text) { @relied_on(row.key, detail, text) }
-    }
-  }
+  claim if result { @is_noted(row.key, row.step, row.subject) }
 
   claim every key: Key {
     key == row.key
@@ -381,20 +429,20 @@ pub fn Guide.carry_out(edit self, row: Row) -> Bool {
         and @is_stale(key) == (old self).is_stale(key))
   }
 
-  claim every detail: Detail {
-    if (old self).is_out(detail) { @is_out(detail) }
+  claim every slot: Slot {
+    if (old self).is_out(slot) { @is_out(slot) }
   }
 
   claim if result
       and row.step.kind == :ask
-      and row.key is :question(detail)
-      and (old self).wants(detail) {
-    @is_out(detail)
+      and row.key is :question(slot)
+      and (old self).wants(slot) {
+    @is_out(slot)
   }
 
   if @stage(row) is not (:to_do | :reopened) or row.step.kind == :look_up { return false }
   @records[row.key] = Record {
-    used: used_by(row.step, @answers),
+    used: used_by(row.step, row.subject, @answers),
     is_awaiting: row.step.kind == :ask,
   }
 
@@ -404,26 +452,24 @@ pub fn Guide.carry_out(edit self, row: Row) -> Bool {
 // The agent has looked at a reopened step, and what she did is still right.
 pub fn Guide.let_stand(edit self, row: Row) {
   claim every key, record in old @records { key == row.key or @records.get(key) == record }
-  claim every detail in row.step.uses() {
-    if (old @records).has(row.key) and @answers.get(detail) is some(text) {
-      @relied_on(row.key, detail, text)
-    }
+  claim if (old @records).has(row.key) { @is_noted(row.key, row.step, row.subject) }
+
+  claim every slot: Slot {
+    if (old self).is_out(slot) { @is_out(slot) }
   }
 
-  claim every detail: Detail {
-    if (old self).is_out(detail) { @is_out(detail) }
+  if edit @records.get(row.key) is some(record) {
+    record.used = used_by(row.step, row.subject, @answers)
   }
-
-  if edit @records.get(row.key) is some(record) { record.used = used_by(row.step, @answers) }
 }
 
 // Forgets that a step was done. A question can only be corrected, so that it isn't asked twice.
 pub fn Guide.take_back(edit self, key: Key) {
-  claim every detail: Detail {
-    if (old self).is_out(detail) { @is_out(detail) }
+  claim every slot: Slot {
+    if (old self).is_out(slot) { @is_out(slot) }
   }
 
-  if key is :step(_, _) { @records.swap_remove(key) }
+  if key is :step(_, _, _) { @records.swap_remove(key) }
 }
 
 // A claim can't edit a guide, so it speaks of these copies.
@@ -433,16 +479,16 @@ fn Guide.with_done(self, row: Row) -> Guide {
   guide
 }
 
-pub fn Guide.with_answer(self, question: Step, text: Str) -> Guide {
+pub fn Guide.with_answer(self, question: Question, text: Str) -> Guide {
   var guide = self
   guide.answer(question, text)
   guide
 }
 
 // The whole rule, from end to end: do a step, correct any answer that it used, and it's open again.
-pub proof fn a_correction_reopens(before: Guide, row: Row, question: Step, text: Text) {
+pub proof fn a_correction_reopens(before: Guide, row: Row, question: Question, text: Text) {
   require before.stage(row) is :to_do | :reopened and row.step.kind != :look_up
-  require row.key != :question(question.detail()) and row.step.uses().has(question.detail())
-  require before.answers.get(question.detail()) is some(was) and was != text
+  require row.key != :question(question.slot()) and row.step.draws_on(row.subject, question.slot())
+  require before.answers.get(question.slot()) is some(was) and was != text
   claim before.with_done(row).with_answer(question, text).stage(row) is :reopened | :obsolete
 }

@@ -1,19 +1,19 @@
 // What the agent has vouched for, from one event to the next. The page calls nothing here.
 import ./chat { Chat, Event }
 import ./turns { Time }
-import ./wording { Detail }
+import ./subject { Slot }
 
 // No event vouches for anything, so Save never does. An answer stays vouched for until it changes.
-pub proof fn her_word_is_for_one_answer(before: Chat, detail: Detail, event: Event, now: Time) {
+pub proof fn her_word_is_for_one_answer(before: Chat, slot: Slot, event: Event, now: Time) {
   claim if before.after(event, now) returns chat {
-    if chat.guide.answers.get(detail) == before.guide.answers.get(detail) {
-      chat.vouched.answers.get(detail) == before.vouched.answers.get(detail)
+    if chat.guide.answers.get(slot) == before.guide.answers.get(slot) {
+      chat.vouched.answers.get(slot) == before.vouched.answers.get(slot)
     } else {
-      not chat.vouched.answers.has(detail)
+      not chat.vouched.answers.has(slot)
     }
   }
 
   claim if before.after(event, now) returns chat {
-    every text, filled in chat.vouched.replies { before.vouched.replies.get(text) == filled }
+    every reply, filled in chat.vouched.replies { before.vouched.replies.get(reply) == filled }
   }
 }

@@ -1,4 +1,5 @@
 // A guide as the agent sees it: each row, how far it has got, and whether it can be done now.
+import ./answers { answer_for }
 import ./guide { Guide, Stage }
 import ./weave { Row }
 import ./wording
@@ -13,7 +14,10 @@ pub fn plan(guide: Guide) -> List<Entry> {
   // A step is ready exactly when it has every answer that it uses, and nothing above it in any of
   // its procedures is left undone.
   claim every at, entry in result {
-    has_answers = every detail in entry.row.step.uses() { guide.answers.has(detail) }
+    has_answers = every detail in entry.row.step.uses() {
+      answer_for(guide.answers, entry.row.subject, detail) is not none
+    }
+
     is_held_up = any above in 0..at {
       result[above].stage != :done and are_tied(result[above].row, entry.row)
     }
@@ -34,7 +38,7 @@ spec fn are_tied(a: Row, b: Row) -> Bool {
 }
 
 fn can_start(guide: Guide, row: Row, before: [Row]) -> Bool {
-  row.step.uses().all(detail => guide.answers.has(detail))
+  row.step.uses().all(detail => answer_for(guide.answers, row.subject, detail) is not none)
     and before.all(other => not other.shares_thread(row) or guide.stage(other) == :done)
 }
 
@@ -54,7 +58,10 @@ pub fn Entry.is_open_again(self) -> Bool { @stage is :reopened | :obsolete }
 // Her clock never runs for a reply that she couldn't copy for want of an answer.
 pub proof fn a_ready_step_has_no_empty_blank(guide: Guide, entry: Entry) {
   require plan(guide).has(entry) and entry.is_ready
-  claim every part in wording.fill(entry.row.step.full_wording(), guide.answers) {
+  claim every part in wording.fill(
+    entry.row.step.full_wording(),
+    guide.answers_for(entry.row.subject),
+  ) {
     part is not :missing(_)
   }
 }
@@ -63,14 +70,15 @@ pub proof fn a_ready_step_has_no_empty_blank(guide: Guide, entry: Entry) {
 // procedure is done. A shared question goes by the first procedure that has it.
 pub proof fn no_step_jumps_ahead(guide: Guide, at: Size, thread: Size, place: Size) {
   spec entries = plan(guide)
+  spec all = guide.assignments
 
   require at < entries.size and entries[at].is_ready and entries[at].row.threads.first() == thread
-  require thread < guide.procedures.size
-  require weave.comes_before(guide.procedures[thread], place, entries[at].row.step)
-  require not guide.procedures[thread].steps[place].is_ruled_out(guide.answers)
+  require thread < all.size
+  require weave.comes_before(all[thread].procedure, place, entries[at].row.step)
+  require not all[thread].procedure.steps[place].is_ruled_out(all[thread].subject, guide.answers)
 
   claim any entry in entries {
-    entry.row.key == weave.strand_at(guide.procedures, thread, place).key and entry.stage == :done
+    entry.row.key == weave.strand_at(all, thread, place).key and entry.stage == :done
   }
 
   spec rows = guide.rows()

@@ -1,9 +1,11 @@
 // A practice shift, in which made-up customers answer what the agent copies.
+import ./answers { slot_for }
 import ./chat { Chat, Event }
 import ./customers { Customer }
 import ./desk { Closed, Desk }
 import ./plan { plan }
 import ./procedure { Step }
+import ./subject { first_item }
 import ./turns { Time }
 import ./wording { Detail }
 
@@ -47,7 +49,8 @@ pub fn Scene.hint(self, question: Step) -> Text? {
 fn Scene.notices_slip(self, chat: Chat) -> Bool {
   not @has_noticed_slip
     and @who().slips.first() is some((detail, _))
-    and chat.guide.times_used(detail) >= 2
+    and slot_for(chat.guide.answers, :item(first_item), detail) is some(slot)
+    and chat.guide.times_used(slot) >= 2
 }
 
 fn Scene.is_due(self, chat: Chat, now: Time) -> Bool {
@@ -81,7 +84,7 @@ fn Scene.own_up(edit self) {
 }
 
 fn Scene.small_talk(self, chat: Chat) -> Text {
-  if chat.guide.procedures.is_empty() { return @who().opener }
+  if chat.guide.assignments.is_empty() { return @who().opener }
   if chat.next_step() is none { "No, that's everything. Thank you!" } else { "I'm still here." }
 }
 
@@ -137,7 +140,7 @@ fn Scene.catch_up(edit self, edit desk: Desk, id: Int, now: Time) {
     chat = desk.chat(id) else panic("it was just opened")
     row = chat.next_step()?.row else return
     time += agent_pace
-    @say(:agent, wording.plain_text(wording.fill(row.step.full_wording(), chat.guide.answers)))
+    @say(:agent, chat.filled(row.step.full_wording(), row.subject))
     act(edit desk, id, :carry_out(row.key), time)
     if row.step.kind != :ask or time + who.pace > now { return }
 
@@ -145,7 +148,7 @@ fn Scene.catch_up(edit self, edit desk: Desk, id: Int, now: Time) {
     answer = @fact(row.step)
 
     // If a real customer happens to have this detail, the question stays out.
-    desk.apply(id, :answer(row.step.detail(), answer), time) catch _ { return }
+    desk.apply(id, :answer(row.question().slot(), answer), time) catch _ { return }
     @say(:customer, answer)
   }
 }

@@ -1,3 +1,4 @@
+import ./one_order { answering, assigning }
 import ./queue
 
 const start = 1000
@@ -35,8 +36,8 @@ test "ending the practice leaves the real chats and their figures" {
 test "a made-up answer that a real customer has is left for the agent to deal with" {
   var practice = Practice {}, desk = Desk()
   real = desk.open("Real", 0)
-  desk.apply(real, :assign(customers.all[1].procedures[0]), 0)
-  desk.apply(real, :answer("order number", "51877"), 0)
+  desk.apply(real, assigning(customers.all[1].procedures[0]), 0)
+  desk.apply(real, answering("order number", "51877"), 0)
   _ = desk.wrap_up(real, 0)
   ben = practice.start(edit desk, start) + 1
   expect desk.chat(ben)?.next_step()?.stage == :awaiting

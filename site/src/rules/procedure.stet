@@ -1,7 +1,8 @@
 // A procedure is a list of prepared steps, such as those for returning an item.
 import json { Json }
+import ./answers { Answers, answer_for }
 import ./earlier { ProcedureV1 }
-import ./subject { Scope }
+import ./subject { Scope, Slot, Subject }
 import ./wording { Detail }
 
 // A question has an answer to record, and a step that's sent has a reply for the customer.
@@ -48,6 +49,12 @@ pub Procedure is Json {
   fn upgrade(take old: ProcedureV1) -> Procedure { old.upgraded() }
 }
 
+// That of its narrowest question.
+pub fn Procedure.scope(self) -> Scope {
+  scopes = @steps.filter(step => step.kind.is_question).map(question => question.scope)
+  if scopes.has(:item) { :item } else if scopes.has(:order) { :order } else { :customer }
+}
+
 // Every chat begins with the answer to this.
 pub const name_question = Step {
   id: 0,
@@ -61,6 +68,11 @@ pub fn Step.detail(self) -> Detail { wording.detail_named(@title) }
 
 pub spec fn Step.is_about(self, detail: Detail) -> Bool {
   @kind.is_question and @detail() == detail
+}
+
+// Where the answer goes, when the question is in a procedure for `subject`.
+pub fn Step.slot(self, subject: Subject) -> Slot {
+  Slot { detail: @detail(), subject: subject.widened(@scope) }
 }
 
 pub fn with_wait(text: Str, minutes: Minutes) -> Text {
@@ -87,9 +99,21 @@ pub fn Step.uses(self) -> List<Detail> {
   details
 }
 
+// Whether the step, in a procedure for `subject`, depends on the answer in `slot`.
+pub fn Step.draws_on(self, subject: Subject, slot: Slot) -> Bool {
+  slot.subject.covers(subject) and @uses().has(slot.detail)
+}
+
 // A step whose condition has no answer yet may still be needed.
-pub fn Step.is_ruled_out(self, answers: Map<Detail, Text>) -> Bool {
+pub fn Step.is_ruled_out(self, subject: Subject, answers: Answers) -> Bool {
   @only_if is some(condition)
-    and answers.get(condition.detail) is some(answer)
+    and answer_for(answers, subject, condition.detail) is some(answer)
     and answer != condition.choice
 }
+
+// A question, and the subject of the procedure that put it.
+pub data Question { step: Step, subject: Subject }
+
+pub fn Question.slot(self) -> Slot { @step.slot(@subject) }
+
+pub fn Question.draws_on(self, slot: Slot) -> Bool { @step.draws_on(@subject, slot) }

@@ -1,3 +1,6 @@
+import ./one_order { the_item }
+import ./subject { first_slot }
+
 const refund = Step {
   id: 1,
   kind: :promise,
@@ -15,10 +18,10 @@ test "a promise says how long it's for" {
 test "a step uses its blanks and its condition" { expect refund.uses() == ["item", "remedy"] }
 
 test "only another choice rules a step out" {
-  var answers = Map<Text, Text>()
-  expect not refund.is_ruled_out(answers)
-  answers["remedy"] = "Refund"
-  expect not refund.is_ruled_out(answers)
-  answers["remedy"] = "Exchange"
-  expect refund.is_ruled_out(answers)
+  var answers = Map<Slot, Text>()
+  expect not refund.is_ruled_out(the_item, answers)
+  answers[first_slot("remedy")] = "Refund"
+  expect not refund.is_ruled_out(the_item, answers)
+  answers[first_slot("remedy")] = "Exchange"
+  expect refund.is_ruled_out(the_item, answers)
 }

@@ -1,3 +1,4 @@
+import ./one_order { answering, assigning, dropping, question_key }
 import ./plan { Entry, plan }
 import ./procedure { Procedure, Step }
 import ./samples { parcel, returns }
@@ -83,7 +84,9 @@ fn buttons(entry: Entry) -> List<Event> {
   }
 }
 
-fn answers(detail: Text) -> List<Event> { [:answer(detail, "Refund"), :answer(detail, "Exchange")] }
+fn answers(detail: Text) -> List<Event> {
+  [answering(detail, "Refund"), answering(detail, "Exchange")]
+}
 
 // What the agent could do on the page for this move. `put` has the questions that she has put.
 fn choices(chat: Chat, move: Move, put: Set<Text>) -> List<Event> {
@@ -92,11 +95,11 @@ fn choices(chat: Chat, move: Move, put: Set<Text>) -> List<Event> {
   details = questions.map(it => it.detail())
   match move {
     :work => entries.filter(it => it.is_actionable()).flat_map(buttons)
-    :answer_question => details.filter(it => put.has(it)).map(it => Event.answer(it, "Refund"))
+    :answer_question => details.filter(it => put.has(it)).map(it => answering(it, "Refund"))
     :enter_detail => (details + ["name"]).flat_map(answers)
     :undo => entries.filter(it => it.stage == :done).map(it => Event.take_back(it.row.key))
     :toggle_procedure =>
-      offered.map(it => if chat.guide.has(it.id) { Event.drop(it.id) } else { :assign(it) })
+      offered.map(it => if chat.guide.has(it.id) { dropping(it) } else { assigning(it) })
     :press_agent => [:customer_wrote]
     :press_customer => [:agent_asked]
     :promise => [:promise(none, 5)]
@@ -109,15 +112,15 @@ type Latest = message | answer | reply | own_question
 
 test "whatever the agent does, the right side is waiting" (moves: List<(Move, u8, u8)>) {
   var chat = chat_after(1, [
-    (:assign(returns), 0),
-    (:assign(gift), 0),
-    (:assign(survey), 0),
-    (:answer("order", "1001"), 0),
+    (assigning(returns), 0),
+    (assigning(gift), 0),
+    (assigning(survey), 0),
+    (answering("order", "1001"), 0),
   ])
 
   var put = Set.of<Text>(["remedy", "message", "rating"]), latest = Latest.reply, now = 0
   var last_answer: Int? = none
-  for detail in put { chat.apply(:carry_out(:question(detail)), 0) }
+  for detail in put { chat.apply(:carry_out(question_key(detail)), 0) }
 
   for (move, pick, seconds) in moves {
     events = choices(chat, move, put)
@@ -138,8 +141,9 @@ test "whatever the agent does, the right side is waiting" (moves: List<(Move, u8
         latest = :reply
         if step.kind == :ask { put.add(step.detail()) }
       }
-      :answer(detail, _) => {
-        is_first = before.question(detail)?.kind == :ask and not before.guide.answers.has(detail)
+      :answer(slot, _) => {
+        detail = slot.detail
+        is_first = before.question(slot)?.step.kind == :ask and not before.guide.answers.has(slot)
         is_answer = put.has(detail) or (is_first and latest == :own_question)
         put.swap_remove(detail)
         if is_answer or is_first { last_answer = now }

@@ -1,3 +1,4 @@
+import ./one_order { answering, assigning, dropping }
 import ./chat { Chat }
 import ./plan { plan }
 import ./prepared
@@ -67,7 +68,7 @@ fn advance(edit chat: Chat) -> Bool {
   if entry.stage == :obsolete {
     chat.apply(:take_back(key), 0)
   } else if step.kind.is_question {
-    chat.apply(:answer(step.detail(), step.choices.first() else "text"), 0)
+    chat.apply(answering(step.detail(), step.choices.first() else "text"), 0)
   } else {
     chat.apply(:carry_out(key), 0)
   }
@@ -81,11 +82,11 @@ test "any mix of procedures and corrections can be worked to the end" (moves: Li
   for move in moves {
     questions = chat.guide.rows().map(row => row.step).filter(step => step.kind.is_question)
     match move {
-      :assign(n) => chat.apply(:assign(prepared.all[n % 6]), 0)
-      :drop(n) => chat.apply(:drop(n % 6 + 1), 0)
+      :assign(n) => chat.apply(assigning(prepared.all[n % 6]), 0)
+      :drop(n) => chat.apply(dropping(prepared.all[n % 6]), 0)
       :answer(n, text) => if not questions.is_empty() {
         question = questions[Int(n) % questions.size]
-        chat.apply(:answer(question.detail(), question.choices.get(text % 2) else "{text}"), 0)
+        chat.apply(answering(question.detail(), question.choices.get(text % 2) else "{text}"), 0)
       }
       :advance => _ = advance(edit chat)
     }

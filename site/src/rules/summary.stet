@@ -23,7 +23,7 @@ pub fn summarize(chat: Chat, now: Time) -> Summary {
   Summary {
     id: chat.id,
     name: chat.name(),
-    procedures: chat.guide.procedures.map(procedure => procedure.title),
+    procedures: chat.guide.assignments.map(it => it.procedure.title),
     agent_time: chat.turns.time_of(:agent, now),
     customer_time: chat.turns.time_of(:customer, now),
     promises: chat.promises.size,

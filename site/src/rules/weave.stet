@@ -1,18 +1,21 @@
 // Merges a customer's procedures into one list, in which a shared question has one row.
-import ./procedure { Procedure, Step }
-import ./wording { Detail }
+import ./answers { Answers }
+import ./assignment { Assignment }
+import ./procedure { Procedure, Question, Step }
+import ./subject { Item, Slot, Subject }
 
-// Questions about the same detail have the same key, whichever procedure they're in.
-pub type Key = question(Detail) | step(procedure: Int, step: Int)
+// Questions with the same slot have the same key, whichever procedure they're in.
+pub type Key = question(Slot) | step(procedure: Int, step: Int, item: Item)
 
-// One step of one procedure. `thread` is that procedure's position among the customer's.
-pub data Strand { key: Key, step: Step, thread: Size }
+// One step of a procedure for `subject`. `thread` is that procedure's position in the chat.
+pub data Strand { key: Key, step: Step, subject: Subject, thread: Size }
 
-// A shared question has several threads, and takes its wording from the first.
-pub data Row { key: Key, step: Step, threads: List<Size> }
+// A shared question has several threads, and takes its wording and its subject from the first.
+pub data Row { key: Key, step: Step, subject: Subject, threads: List<Size> }
 
-pub fn key_of(procedure: Procedure, step: Step) -> Key {
-  if step.kind.is_question { :question(step.detail()) } else { :step(procedure.id, step.id) }
+pub fn key_of(assignment: Assignment, step: Step) -> Key {
+  if step.kind.is_question { return :question(step.slot(assignment.subject)) }
+  :step(assignment.procedure.id, step.id, assignment.subject.filed_under())
 }
 
 // Whether a procedure gets as far as its step at `place` without having come to `step`.
@@ -20,52 +23,60 @@ pub spec fn comes_before(procedure: Procedure, place: Int, step: Step) -> Bool {
   0 <= place < procedure.steps.size and every at in 0..=place { procedure.steps[at] != step }
 }
 
-pub spec fn strand_at(procedures: [Procedure], thread: Size, place: Int) -> Strand {
-  require thread < procedures.size and 0 <= place < procedures[thread].steps.size
+pub spec fn strand_at(assignments: [Assignment], thread: Size, place: Int) -> Strand {
+  require thread < assignments.size and 0 <= place < assignments[thread].procedure.steps.size
 
-  step = procedures[thread].steps[place]
-  Strand { key: key_of(procedures[thread], step), step, thread }
+  step = assignments[thread].procedure.steps[place]
+  Strand {
+    key: key_of(assignments[thread], step),
+    step,
+    subject: assignments[thread].subject,
+    thread,
+  }
 }
 
 // Whether each strand comes after the needed steps that are before it in its procedure.
-pub spec fn is_in_order(
-  all: [Strand],
-  procedures: [Procedure],
-  answers: Map<Detail, Text>,
-) -> Bool {
+pub spec fn is_in_order(all: [Strand], assignments: [Assignment], answers: Answers) -> Bool {
   every at, strand in all {
-    strand.thread < procedures.size and every place, step in procedures[strand.thread].steps {
-      if comes_before(procedures[strand.thread], place, strand.step)
-          and not step.is_ruled_out(answers) {
-        any above in 0..at { all[above] == strand_at(procedures, strand.thread, place) }
+    strand.thread < assignments.size
+      and every place, step in assignments[strand.thread].procedure.steps {
+        if comes_before(assignments[strand.thread].procedure, place, strand.step)
+            and not step.is_ruled_out(assignments[strand.thread].subject, answers) {
+          any above in 0..at { all[above] == strand_at(assignments, strand.thread, place) }
+        }
       }
-    }
   }
 }
 
-pub fn strands(procedures: [Procedure]) -> List<Strand> {
-  claim every thread, procedure in procedures {
-    every step in procedure.steps {
-      result.has(Strand { key: key_of(procedure, step), step, thread })
+pub fn strands(assignments: [Assignment]) -> List<Strand> {
+  claim every thread, assignment in assignments {
+    every step in assignment.procedure.steps {
+      result.has(Strand {
+        key: key_of(assignment, step),
+        step,
+        subject: assignment.subject,
+        thread,
+      })
     }
   }
 
   claim every strand in result {
-    if strand.step.kind.is_question { strand.key == :question(strand.step.detail()) }
+    if strand.step.kind.is_question { strand.key == :question(strand.step.slot(strand.subject)) }
   }
 
   claim every strand in result {
-    strand.thread < procedures.size
-      and procedures[strand.thread].steps.has(strand.step)
-      and strand.key == key_of(procedures[strand.thread], strand.step)
+    strand.thread < assignments.size
+      and assignments[strand.thread].procedure.steps.has(strand.step)
+      and strand.subject == assignments[strand.thread].subject
+      and strand.key == key_of(assignments[strand.thread], strand.step)
   }
 
-  claim is_in_order(result, procedures, Map())
+  claim is_in_order(result, assignments, Map())
 
   var all = List<Strand>()
-  for thread, procedure in procedures {
-    for step in procedure.steps {
-      all.push(Strand { key: key_of(procedure, step), step, thread })
+  for thread, assignment in assignments {
+    for step in assignment.procedure.steps {
+      all.push(Strand { key: key_of(assignment, step), step, subject: assignment.subject, thread })
     }
   }
 
@@ -84,7 +95,9 @@ pub fn weave(all: [Strand]) -> List<Row> {
   }
 
   claim every row in result {
-    any strand in all { strand.key == row.key and strand.step == row.step }
+    any strand in all {
+      strand.key == row.key and strand.step == row.step and strand.subject == row.subject
+    }
   }
 
   claim every row in result {
@@ -98,6 +111,7 @@ pub fn weave(all: [Strand]) -> List<Row> {
     any first, strand in all {
       strand.key == row.key
         and strand.step == row.step
+        and strand.subject == row.subject
         and row.threads.first() == strand.thread
         and every earlier in 0..first {
           any above in 0..at {
@@ -112,12 +126,19 @@ pub fn weave(all: [Strand]) -> List<Row> {
     if rows.find_where(row => row.key == strand.key) is some(at) {
       rows[at].threads.push(strand.thread)
     } else {
-      rows.push(Row { key: strand.key, step: strand.step, threads: [strand.thread] })
+      rows.push(Row {
+        key: strand.key,
+        step: strand.step,
+        subject: strand.subject,
+        threads: [strand.thread],
+      })
     }
   }
 
   rows
 }
+
+pub fn Row.question(self) -> Question { Question { step: @step, subject: @subject } }
 
 pub fn Row.shares_thread(self, other: Row) -> Bool { @threads.any(it => other.threads.has(it)) }
 

@@ -5,6 +5,7 @@ import widgets/toasts
 import ../rules/chat { Chat, Event }
 import ../rules/desk { Reply }
 import ../rules/phrases { whose }
+import ../rules/subject { Subject }
 import ./cursor
 import ./work
 
@@ -19,7 +20,7 @@ live latest = storage.slot("last copy", Stamp { chat: 0, count: 0 })
 // The chat whose reply was copied last.
 pub live owner: Int? = @latest.found?.chat
 
-pub data Copied { reply: Reply, wording: Text }
+pub data Copied { reply: Reply, wording: Text, subject: Subject }
 
 var copied_here: (Stamp, Copied)? = none
 
@@ -56,10 +57,10 @@ pub fn write(reply: Reply) -> Bool {
 
 // Fills in `wording` for the chat and copies it. `then` happens only if that worked, or the agent
 // would paste whatever she had copied before, and it would count as sent.
-pub action copy_reply(chat: Chat, wording: Text, then: Event?) {
+pub action copy_reply(chat: Chat, wording: Text, subject: Subject, then: Event?) {
   skip if running
 
-  draft = work.desk.draft(chat, wording)
+  draft = work.desk.draft(chat, wording, subject)
   @stopped = if draft is :withheld(_) { (chat.id, wording) } else { none }
   if draft is :withheld(clashes) {
     return toasts.show("Not copied: that reply has {whose(clashes)} in it.", kind: :error)
@@ -74,7 +75,7 @@ pub action copy_reply(chat: Chat, wording: Text, then: Event?) {
   }
 
   @latest.change(it => it = Stamp { chat: reply.chat, count: it.count + 1 })
-  @copied_here = (@latest.value, Copied { reply, wording })
+  @copied_here = (@latest.value, Copied { reply, wording, subject })
   work.overhear(chat.id, reply.text())
 
   if then is some(event) {

@@ -5,8 +5,8 @@ import ../rules/chat { Chat, Event }
 import ../rules/desk { Closed, Desk }
 import ../rules/practice { Practice }
 import ../rules/queue
+import ../rules/subject { Slot, Subject }
 import ../rules/totals { totals }
-import ../rules/wording { Detail }
 import ./clock
 
 data Saved { desk: Desk, practice: Practice }
@@ -45,13 +45,13 @@ pub fn apply(id: Int, event: Event) {
   @saved.change(it => it.desk.apply(id, event, now))
 }
 
-pub fn vouch_for_answer(id: Int, detail: Detail, text: Text) {
+pub fn vouch_for_answer(id: Int, slot: Slot, text: Text) {
   now = clock.refresh()
-  @saved.change(it => it.desk.vouch_for_answer(id, detail, text, now))
+  @saved.change(it => it.desk.vouch_for_answer(id, slot, text, now))
 }
 
-pub fn vouch_for_reply(seen: Chat, text: Text) {
-  @saved.change(it => it.desk.vouch_for_reply(seen, text))
+pub fn vouch_for_reply(seen: Chat, text: Text, subject: Subject) {
+  @saved.change(it => it.desk.vouch_for_reply(seen, text, subject))
 }
 
 // For every event but an answer, which is the only kind that can be refused.

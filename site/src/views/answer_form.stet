@@ -3,7 +3,7 @@ import unicode
 import ../rules/chat { Chat }
 import ../rules/desk { Clash }
 import ../rules/phrases { whose }
-import ../rules/procedure { Step }
+import ../rules/procedure { Question }
 import ../state/typing
 import ../state/work
 
@@ -11,16 +11,16 @@ type Problem = empty | refused(Text, List<Clash>)
 
 pub view AnswerForm(
   chat: Chat,
-  question: Step,
+  question: Question,
   label: Str,
   field_id: HtmlName? = none,
   takes_focus: Bool = false,
   on.save,
 ) {
   var problem: Problem? = none
-  live detail = question.detail()
-  live answer: Text? = chat.guide.answers.get(@detail)
-  live typed = typing.get(chat.id, @detail) else @answer else ""
+  live slot = question.slot()
+  live answer: Text? = chat.guide.answers.get(@slot)
+  live typed = typing.get(chat.id, @slot) else @answer else ""
 
   // The same answer may be typed over in another field, or corrected in another tab.
   task forget_problem {
@@ -35,7 +35,7 @@ pub view AnswerForm(
       return
     }
 
-    work.apply(chat.id, :answer(@detail, text)) catch refusal {
+    work.apply(chat.id, :answer(@slot, text)) catch refusal {
       @problem = :refused(text, refusal.clashes)
       return
     }
@@ -44,34 +44,34 @@ pub view AnswerForm(
   }
 
   fn vouch_for(text: Str) {
-    work.vouch_for_answer(chat.id, @detail, text)
+    work.vouch_for_answer(chat.id, @slot, text)
     finish()
   }
 
   fn finish() {
     @problem = none
-    typing.discard(chat.id, @detail)
+    typing.discard(chat.id, @slot)
     on.save()
   }
 
-  if question.choices.is_empty() {
+  if question.step.choices.is_empty() {
     <form on.submit={save(unicode.trim(@typed))}>
       <input
         id={field_id}
         aria-label={label}
         placeholder={
-          if question.kind == :ask { "{chat.name()}'s answer" } else { "What you found" }
+          if question.step.kind == :ask { "{chat.name()}'s answer" } else { "What you found" }
         }
         autocomplete="off"
         autofocus={takes_focus}
         value={@typed}
-        on.input={typing.set(chat.id, @detail, value)}
+        on.input={typing.set(chat.id, @slot, value)}
       />
       <button aria-label="Save {label}">"Save"</button>
     </form>
   } else {
     <div class="choices" role="group" aria-label={label}>
-      for at, choice in question.choices key at {
+      for at, choice in question.step.choices key at {
         <button
           id={if at == 0 { field_id } else { none }}
           aria-pressed={@answer == choice}
@@ -83,9 +83,13 @@ pub view AnswerForm(
       }
     </div>
   }
-  if work.scenes.get(chat.id)?.hint(question) is some(hint) and hint != @answer {
+  if work.scenes.get(chat.id)?.hint(question.step) is some(hint) and hint != @answer {
     <button class="plain hint" aria-label="Use {hint}" on.click={save(hint)}>
-      if question.kind == :look_up { "The practice store shows " } else { "{chat.name()} wrote " }
+      if question.step.kind == :look_up {
+        "The practice store shows "
+      } else {
+        "{chat.name()} wrote "
+      }
       <strong>{hint}</strong>
       <span>"Use it"</span>
     </button>
@@ -93,7 +97,7 @@ pub view AnswerForm(
   if @problem is some(:empty) { <p class="problem" role="alert">"Type the answer first."</p> }
   if @problem is some(:refused(text, clashes)) {
     // It may match more by now, and she has to know of all that she's overruling.
-    matched = clashes + work.desk.clashes(chat.id, @detail, text)
+    matched = clashes + work.desk.clashes(chat.id, @slot, text)
     <div class="refusal">
       <p class="problem" role="alert">"That's {whose(matched)}, so it wasn't saved."</p>
       <button class="small" on.click={vouch_for(text)}>"It belongs here"</button>

@@ -45,7 +45,8 @@ view ChatCard(chat: Chat) {
     <Timeline class="strip" turns={chat.turns}/>
     <span class="foot">
       <span class="dots">
-        for procedure in chat.guide.procedures {
+        for at, assignment in chat.guide.assignments key at {
+          procedure = assignment.procedure
           <span class="swatch" data-color={procedure.color.name} data-tip={procedure.title}></span>
         }
       </span>

@@ -27,7 +27,7 @@ pub view ChatView(chat: Chat) {
         <Reminders chat={chat}/>
       </header>
       <div class="guide" id="guide" tabindex="-1">
-        if chat.guide.procedures.is_empty() {
+        if chat.guide.assignments.is_empty() {
           <Opening chat={chat}/>
         } else {
           <Steps chat={chat}/>

@@ -5,6 +5,7 @@ import widgets/shortcuts { Command }
 import ../rules/chat { Chat, Event }
 import ../rules/prepared
 import ../rules/procedure { with_wait }
+import ../rules/subject { Subject }
 import ../rules/weave { Key }
 import ../state/clipboard
 import ../state/cursor
@@ -17,7 +18,7 @@ import ./up_next
 type Action =
   | go_next
   | show_chat(Int)
-  | copy_reply(Text, then: Event?)
+  | copy_reply(Text, Subject, then: Event?)
   | mark_done(Key)
   | note(Event)
   | focus(Text)
@@ -63,7 +64,11 @@ fn desk_commands() -> List<Command<Action>> {
 }
 
 fn chat_commands(chat: Chat) -> List<Command<Action>> {
-  promise = Action.copy_reply(with_wait(prepared.hold, usual_length), :promise(none, usual_length))
+  promise = Action.copy_reply(
+    with_wait(prepared.hold, usual_length),
+    :customer,
+    :promise(none, usual_length),
+  )
   unassigned = library.procedures.filter(procedure => not chat.guide.has(procedure.id))
   step_commands(chat)
     + [
@@ -77,15 +82,17 @@ fn chat_commands(chat: Chat) -> List<Command<Action>> {
 
 fn step_commands(chat: Chat) -> List<Command<Action>> {
   entry = cursor.open_entry else {
-    text = if chat.guide.procedures.is_empty() { prepared.greeting } else { prepared.farewell }
-    return [command(:copy_reply(text, :agent_asked), "Copy the reply", "c")]
+    text = if chat.guide.assignments.is_empty() { prepared.greeting } else { prepared.farewell }
+    return [command(:copy_reply(text, :customer, :agent_asked), "Copy the reply", "c")]
   }
 
   var all = List<Command<Action>>()
   (step, done) = (entry.row.step, Event.carry_out(entry.row.key))
   if entry.is_actionable() and entry.stage != :obsolete {
     if step.kind.is_sent {
-      all.push(command(:copy_reply(step.full_wording(), done), "Copy the reply", "c"))
+      all.push(
+        command(:copy_reply(step.full_wording(), entry.row.subject, done), "Copy the reply", "c")
+      )
     }
 
     if step.kind == :task {
@@ -109,7 +116,7 @@ fn run(chosen: Action) {
 
 fn run_in(chat: Chat, chosen: Action) {
   match chosen {
-    :copy_reply(text, then) => copy_once(chat, text, then)
+    :copy_reply(text, subject, then) => copy_once(chat, text, subject, then)
     :mark_done(key) => mark_once(chat, key)
     :note(event) => work.note(chat.id, event)
     :wrap_up => closing.wrap_up(chat)
@@ -120,10 +127,10 @@ fn run_in(chat: Chat, chosen: Action) {
 // A key that's struck twice would otherwise do the next step too, before she had seen it.
 const bounce_time = 400ms
 
-action copy_once(chat: Chat, text: Text, then: Event?) {
+action copy_once(chat: Chat, text: Text, subject: Subject, then: Event?) {
   skip if running
 
-  clipboard.copy_reply(chat, text, then)
+  clipboard.copy_reply(chat, text, subject, then)
   await sleep(bounce_time)
 }
 

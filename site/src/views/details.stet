@@ -1,7 +1,7 @@
 // What's known about one customer, with a way to correct each answer.
 import icons { Icon }
 import ../rules/chat { Chat }
-import ../rules/procedure { Step }
+import ../rules/procedure { Question }
 import ../state/cursor
 import ../state/typing
 import ./answer_form { AnswerForm }
@@ -10,28 +10,29 @@ pub view Details(chat: Chat) {
   <section aria-label="Details">
     <h2 class="eyebrow">"What you know"</h2>
     <dl tabindex="-1">
-      for detail, answer in chat.guide.answers key detail {
-        question = chat.question(detail) else continue
+      for slot, answer in chat.guide.answers key slot {
+        question = chat.question(slot) else continue
         <Known chat={chat} question={question} answer={answer}/>
       }
     </dl>
   </section>
 }
 
-view Known(chat: Chat, question: Step, answer: Str) {
+view Known(chat: Chat, question: Question, answer: Str) {
   var is_correcting = false
-  live uses = chat.guide.times_used(question.detail())
+  live slot = question.slot()
+  live uses = chat.guide.times_used(@slot)
 
   fn finish() {
-    typing.discard(chat.id, question.detail())
+    typing.discard(chat.id, @slot)
     @is_correcting = false
     cursor.release()
   }
 
   <div class="known">
     <dt>
-      {question.title}
-      if chat.guide.is_guarded(question.detail()) {
+      {question.step.title}
+      if chat.guide.is_guarded(@slot) {
         <span class="lock" data-tip="Kept out of every other chat"><Icon name={icons.lock}/></span>
       }
       if @uses > 0 { <small>"used in {@uses.with_noun("step", "steps")}"</small> }
@@ -41,7 +42,7 @@ view Known(chat: Chat, question: Step, answer: Str) {
         <AnswerForm
           chat={chat}
           question={question}
-          label="Corrected {question.detail()}"
+          label="Corrected {@slot.detail}"
           takes_focus
           on.save={finish()}
         />
@@ -52,7 +53,7 @@ view Known(chat: Chat, question: Step, answer: Str) {
         <span>{answer}</span>
         <button
           class="ghost icon small"
-          aria-label="Correct {question.detail()}"
+          aria-label="Correct {@slot.detail}"
           data-tip="Correct"
           on.click={@is_correcting = true}
         >

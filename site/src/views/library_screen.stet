@@ -1,6 +1,7 @@
 // All of the procedures, each with its steps.
 import icons { Icon }
 import widgets/dialog
+import ../rules/assignment { assignment_for }
 import ../rules/procedure { Procedure }
 import ../rules/shelf { unsaved_id }
 import ../rules/weave
@@ -47,7 +48,7 @@ view LibraryScreen() at "/procedures" in Layout {
 }
 
 view ProcedureCard(procedure: Procedure) {
-  live rows = weave.weave(weave.strands([procedure]))
+  live rows = weave.weave(weave.strands([assignment_for(procedure)]))
 
   <article data-color={procedure.color.name}>
     <header>

@@ -12,11 +12,12 @@ fn option_for(procedure: Procedure) -> Option {
 
 pub view ProcedurePicker(chat: Chat) {
   var search = ""
+  live assigned = chat.guide.assignments.map(it => it.procedure)
   live matches = library.procedures.filter(it => text_search.contains(it.title, @search))
 
   fn choose(chosen: [Option]) {
     ids = chosen.filter_map(option => option.value.to_int())
-    for procedure in chat.guide.procedures {
+    for procedure in @assigned {
       if not ids.has(procedure.id) { work.note(chat.id, :drop(procedure.id)) }
     }
 
@@ -31,13 +32,13 @@ pub view ProcedurePicker(chat: Chat) {
     id="procedures"
     aria-label="Add a procedure"
     placeholder="Add a procedure…"
-    chosen={chat.guide.procedures.map(option_for)}
+    chosen={@assigned.map(option_for)}
     options={@matches.map(option_for)}
     on.search={@search = value}
     on.change={choose(value)}
   >
     view row(option) { <Swatch option={option} among={library.procedures}/> }
-    view chip(option) { <Swatch option={option} among={chat.guide.procedures}/> }
+    view chip(option) { <Swatch option={option} among={@assigned}/> }
   </MultiSelect>
 }
 

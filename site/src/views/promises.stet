@@ -17,7 +17,7 @@ const lengths: List<Minutes> = [1, 2, 5, 10]
 pub const usual_length: Minutes = 2
 
 fn make_promise(chat: Chat, minutes: Minutes) {
-  clipboard.copy_reply(chat, with_wait(prepared.hold, minutes), :promise(none, minutes))
+  clipboard.copy_reply(chat, with_wait(prepared.hold, minutes), :customer, :promise(none, minutes))
 }
 
 pub view PromiseMenu(chat: Chat) {
@@ -60,7 +60,8 @@ pub view Reminders(chat: Chat) {
 
 // A reply that's usually copied unseen is shown if it's withheld, and once that's overruled.
 view IfMatched(chat: Chat, text: Str) {
-  if work.desk.draft(chat, text) is :withheld(_) or chat.has_vouched_for_reply(text) {
+  if work.desk.draft(chat, text, :customer) is :withheld(_)
+      or chat.has_vouched_for_reply(text, :customer) {
     <div class="reply"><Wording chat={chat} text={text} is_reply/></div>
   }
 }

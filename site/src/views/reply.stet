@@ -2,20 +2,23 @@
 import icons { Icon }
 import ../rules/chat { Chat, Event }
 import ../rules/phrases { whose }
+import ../rules/subject { Subject }
 import ../rules/wording { Part }
 import ../state/clipboard
 import ../state/work
 
 // A reply is drawn as a speech bubble, and an instruction for the agent as plain text.
-pub view Wording(chat: Chat, text: Str, is_reply: Bool = false) {
-  match work.desk.draft(chat, text) {
+pub view Wording(chat: Chat, text: Str, subject: Subject = :customer, is_reply: Bool = false) {
+  match work.desk.draft(chat, text, subject) {
     :ready(reply) => <p class="wording" class.bubble={is_reply}><Parts parts={reply.parts}/></p>
     :incomplete(parts) => <p class="wording" class.bubble={is_reply}><Parts parts={parts}/></p>
     :withheld(clashes) => <div class="alert danger withheld">
       <p role="alert">
         "This is withheld, because it has {whose(clashes)} in it. Correct whichever answer or procedure is wrong, if any is."
       </p>
-      <button class="small" on.click={work.vouch_for_reply(chat, text)}>"It belongs here"</button>
+      <button class="small" on.click={work.vouch_for_reply(chat, text, subject)}>
+        "It belongs here"
+      </button>
     </div>
   }
 }
@@ -30,11 +33,18 @@ pub view Parts(parts: [Part]) {
   }
 }
 
-pub view CopyButton(chat: Chat, text: Str, then: Event?, children: view(), ...button) {
+pub view CopyButton(
+  chat: Chat,
+  text: Str,
+  subject: Subject = :customer,
+  then: Event?,
+  children: view(),
+  ...button,
+) {
   <button
     type="button"
-    disabled={work.desk.draft(chat, text) is not :ready(_)}
-    on.click={clipboard.copy_reply(chat, text, then)}
+    disabled={work.desk.draft(chat, text, subject) is not :ready(_)}
+    on.click={clipboard.copy_reply(chat, text, subject, then)}
     ...
   >
     <Icon name={icons.copy_icon}/>
@@ -50,7 +60,7 @@ pub view ClipboardNote(chat: Chat) {
         name = work.desk.name_of(owner) else "another customer"
         <Warning>"The last reply you copied is {name}'s. Don't paste it in this chat."</Warning>
       } else if clipboard.copied is some(copied) {
-        if work.desk.draft(chat, copied.wording) != :ready(copied.reply) {
+        if work.desk.draft(chat, copied.wording, copied.subject) != :ready(copied.reply) {
           <Warning>"The last reply you copied is out of date. Don't paste it."</Warning>
         } else {
           <p class="own">

@@ -12,7 +12,12 @@ pub view StepCard(chat: Chat, entry: Entry, is_open: Bool) {
   <div class="inside">
     if entry.is_open_again() { <WhyReopened chat={chat} entry={entry}/> }
     if entry.stage != :obsolete {
-      <Wording chat={chat} text={@step.full_wording()} is_reply={@step.kind.is_sent}/>
+      <Wording
+        chat={chat}
+        text={@step.full_wording()}
+        subject={entry.row.subject}
+        is_reply={@step.kind.is_sent}
+      />
     }
     if entry.stage == :obsolete {
       <div class="row">
@@ -31,7 +36,7 @@ pub view StepCard(chat: Chat, entry: Entry, is_open: Bool) {
     if @step.kind.is_question {
       <AnswerForm
         chat={chat}
-        question={@step}
+        question={entry.row.question()}
         label={@step.title}
         field_id={if is_open { "answer" } else { none }}
         on.save={cursor.release()}
@@ -42,7 +47,7 @@ pub view StepCard(chat: Chat, entry: Entry, is_open: Bool) {
 
 view WhyReopened(chat: Chat, entry: Entry) {
   <div class="why" class.obsolete={entry.stage == :obsolete}>
-    for change in chat.guide.changes(entry.row.key) key change.detail {
+    for at, change in chat.guide.changes(entry.row.key) key at {
       <p>
         "The {change.detail} was "
         <del>{change.was}</del>
@@ -77,10 +82,18 @@ view Buttons(chat: Chat, entry: Entry) {
     if @can_stand {
       <StepButton chat={chat} does={:let_stand(@key)} class="primary">"It still stands"</StepButton>
     }
-    <CopyButton chat={chat} text={@text} then={:carry_out(@key)}>"Ask again"</CopyButton>
+    <CopyButton chat={chat} text={@text} subject={entry.row.subject} then={:carry_out(@key)}>
+      "Ask again"
+    </CopyButton>
   } else if entry.is_actionable() {
     if @kind.is_sent {
-      <CopyButton chat={chat} text={@text} then={:carry_out(@key)} class="primary">
+      <CopyButton
+        chat={chat}
+        text={@text}
+        subject={entry.row.subject}
+        then={:carry_out(@key)}
+        class="primary"
+      >
         if @kind == :ask { "Copy question" } else { "Copy reply" }
       </CopyButton>
       <StepButton chat={chat} does={:carry_out(@key)} class="ghost">"I wrote it myself"</StepButton>
@@ -92,7 +105,9 @@ view Buttons(chat: Chat, entry: Entry) {
     }
   } else {
     if @kind.is_sent and (entry.stage == :awaiting or not @kind.is_question) {
-      <CopyButton chat={chat} text={@text} then={none} class="small">"Copy again"</CopyButton>
+      <CopyButton chat={chat} text={@text} subject={entry.row.subject} then={none} class="small">
+        "Copy again"
+      </CopyButton>
     }
     if not @kind.is_question {
       <StepButton chat={chat} does={:take_back(@key)} class="small ghost">

@@ -1,5 +1,6 @@
 // A chat's woven guide.
 import icons { Icon }
+import ../rules/answers { answer_for }
 import ../rules/chat { Chat }
 import ../rules/plan { Entry, plan }
 import ../rules/weave
@@ -11,6 +12,7 @@ import ./threads { Threads }
 pub view Steps(chat: Chat) {
   live entries = plan(chat.guide)
   live rows = @entries.map(entry => entry.row)
+  live procedures = chat.guide.assignments.map(it => it.procedure)
   live saved = weave.repeats_saved(@rows)
 
   task follow_open_step {
@@ -38,12 +40,7 @@ pub view Steps(chat: Chat) {
           class.is-ready={entry.is_ready}
           class.is-expanded={is_expanded}
         >
-          <Threads
-            procedures={chat.guide.procedures}
-            rows={@rows}
-            at={at}
-            is_done={entry.stage == :done}
-          />
+          <Threads procedures={@procedures} rows={@rows} at={at} is_done={entry.stage == :done}/>
           <div class="body">
             <button
               class="plain heading"
@@ -68,9 +65,10 @@ view Heading(chat: Chat, entry: Entry) {
 
   <KindIcon kind={@step.kind}/>
   <span class="title">{@step.title}</span>
-  if @step.kind.is_question and chat.guide.answers.get(@step.detail()) is some(answer) {
+  if entry.row.key is :question(slot) and chat.guide.answers.get(slot) is some(answer) {
     <span class="answer">{answer}</span>
-  } else if @step.only_if is some(condition) and not chat.guide.answers.has(condition.detail) {
+  } else if @step.only_if is some(condition)
+      and answer_for(chat.guide.answers, entry.row.subject, condition.detail) is none {
     <span class="condition">"if “{condition.choice}”"</span>
   }
   <span class="flags">

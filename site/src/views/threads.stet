@@ -7,7 +7,7 @@ pub view Threads(procedures: [Procedure], rows: [Row], at: Size, is_done: Bool) 
   live knots = rows.get(at)?.threads else []
 
   <span class="threads" class.is-done={is_done} aria-hidden="true">
-    for thread, procedure in procedures key procedure.id {
+    for thread, procedure in procedures key thread {
       <span
         class="thread"
         data-color={procedure.color.name}

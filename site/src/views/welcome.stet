@@ -1,5 +1,6 @@
 // What the desk shows while no chat is open.
 import icons { Icon }
+import ../rules/assignment { assignment_for }
 import ../rules/prepared
 import ../rules/procedure { Procedure }
 import ../rules/weave
@@ -47,7 +48,8 @@ pub view Welcome() {
 }
 
 view Example() {
-  live rows = weave.weave(weave.strands(example).filter(strand => strand.step.only_if is none))
+  live strands = weave.strands(example.map(procedure => assignment_for(procedure)))
+  live rows = weave.weave(@strands.filter(strand => strand.step.only_if is none))
 
   <figure>
     <figcaption>

@@ -1,0 +1,15 @@
+// A chat's own copy of a procedure, and the order or item that it's for.
+import ./procedure { Procedure, Step }
+import ./subject { Item, Slot, Subject, first_item }
+
+pub data Assignment { procedure: Procedure, subject: Subject }
+
+// The copy that serves `item`, which is for all of its order or the customer if it asks no less.
+pub fn assignment_for(procedure: Procedure, item: Item = first_item) -> Assignment {
+  Assignment { procedure, subject: Subject.item(item).widened(procedure.scope()) }
+}
+
+// Whether this step of the procedure is the question for `slot`.
+pub spec fn Assignment.asks(self, step: Step, slot: Slot) -> Bool {
+  step.kind.is_question and step.slot(@subject) == slot
+}
