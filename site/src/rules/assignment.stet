@@ -13,3 +13,8 @@ pub fn assignment_for(procedure: Procedure, item: Item = first_item) -> Assignme
 pub spec fn Assignment.asks(self, step: Step, slot: Slot) -> Bool {
   step.kind.is_question and step.slot(@subject) == slot
 }
+
+// Whether the two are copies of one procedure that would do the same work.
+pub fn Assignment.repeats(self, other: Assignment) -> Bool {
+  @procedure.id == other.procedure.id and @subject.overlaps(other.subject)
+}

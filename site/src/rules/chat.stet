@@ -1,6 +1,7 @@
 // One conversation: its guide, its promises, and who is waiting on whom.
 import json { Json }
 import ./guide { Guide }
+import ./orders { Target }
 import ./plan { Entry, plan }
 import ./procedure { Minutes, Procedure, Question }
 import ./promise { Promise }
@@ -15,8 +16,8 @@ import ./wording
 pub type LastWord = customer | customer_answered | agent | agent_asked
 
 pub type Event =
-  | assign(Procedure)
-  | drop(procedure: Int)
+  | assign(Procedure, Target)
+  | drop(procedure: Int, Subject)
   | carry_out(Key)
   | let_stand(Key)
   | take_back(Key)
@@ -132,7 +133,7 @@ pub spec fn Chat.is_withdrawn_by(self, slot: Slot, event: Event) -> Bool {
   match event {
     :answer(other, text) =>
       other == slot or (@guide.depends_on(slot, other) and @guide.answers.get(other) != text)
-    :drop(id) => @guide.is_asked_by(id, slot)
+    :drop(id, subject) => @guide.is_asked_by(id, subject, slot)
     else => false
   }
 }
@@ -274,11 +275,11 @@ fn Chat.follow(edit self, event: Event, now: Time) {
   claim if event is :customer_wrote { @last_word == :customer }
 
   match event {
-    :assign(procedure) => {
-      @guide.assign(procedure)
+    :assign(procedure, target) => {
+      @guide.assign(procedure, target)
       @resume()
     }
-    :drop(id) => @guide.drop(id)
+    :drop(id, subject) => @guide.drop(id, subject)
     :carry_out(key) => @carry_out(key, now)
     :let_stand(key) => if @entry(key) is some(entry)
         and entry.stage == :reopened

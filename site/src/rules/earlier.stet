@@ -34,6 +34,11 @@ pub type GuideV1 {
 pub GuideV1 is Json
 
 pub fn by_slot<T: Copy + Owned>(by_detail: Map<Detail, T>) -> Map<Slot, T> {
+  claim every detail, _ in by_detail { result.has(first_slot(detail)) }
+  claim every slot, _ in result {
+    by_detail.has(slot.detail) and slot == first_slot(slot.detail)
+  }
+
   var found = Map<Slot, T>()
   for detail, value in by_detail { found[first_slot(detail)] = value }
   found
@@ -54,6 +59,9 @@ pub fn GuideV1.scopes(self) -> Map<Detail, Scope> {
 }
 
 pub fn GuideV1.questions_by_slot(self) -> Map<Slot, Question> {
+  claim every detail, _ in @answers { result.has(first_slot(detail)) }
+  claim every slot, question in result { question.slot() == slot }
+
   var found = Map<Slot, Question>()
   for detail, step in @questions {
     found[first_slot(detail)] = Question {
@@ -73,6 +81,8 @@ fn KeyV1.upgraded(self) -> Key {
 }
 
 pub fn GuideV1.records_by_key(self) -> Map<Key, Record> {
+  claim every detail, _ in @answers { result.has(:question(first_slot(detail))) }
+
   var found = Map<Key, Record>()
   for key, record in @records {
     found[key.upgraded()] = Record { used: by_slot(record.used), is_awaiting: record.is_awaiting }

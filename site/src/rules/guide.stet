@@ -6,6 +6,7 @@ import json { Json }
 import ./answers { Answers, seen_by }
 import ./assignment { Assignment, assignment_for }
 import ./earlier { GuideV1 }
+import ./orders { Orders, Target }
 import ./procedure { Procedure, Question, Step, name_question }
 import ./subject { Scope, Slot, Subject }
 import ./weave { Key, Row, Strand }
@@ -24,6 +25,7 @@ pub data Change { detail: Detail, was: Text, now: Text }
 
 pub type Guide {
   pub readonly assignments: List<Assignment> = [],
+  pub readonly orders: Orders = Orders(),
   // What each question was about when this chat first had it.
   pub readonly scopes: Map<Detail, Scope> = Map(),
   pub readonly answers: Answers = Map(),
@@ -60,7 +62,9 @@ pub fn Guide.name(self) -> Text { @answers.get(name_question.slot(:customer)) el
 
 pub fn Guide.answers_for(self, subject: Subject) -> Map<Detail, Text> { seen_by(@answers, subject) }
 
-pub fn Guide.has(self, id: Int) -> Bool { @assignments.any(it => it.procedure.id == id) }
+fn Guide.has(self, assignment: Assignment) -> Bool {
+  @assignments.any(it => it.repeats(assignment))
+}
 
 // Whether the agent has ticked this answer as one to keep out of other chats, in any of this chat's
 // procedures or in the question that it was the answer to.
@@ -82,7 +86,7 @@ pub fn Guide.is_guarded(self, slot: Slot) -> Bool {
 }
 
 // The procedure, with each question about what it was when this chat first had it.
-fn Guide.adopted(self, procedure: Procedure) -> Procedure {
+pub fn Guide.adopted(self, procedure: Procedure) -> Procedure {
   steps = procedure.steps.map(step => if step.kind.is_question {
     Step { ..step, scope: @scopes.get(step.detail()) else step.scope }
   } else {
@@ -92,30 +96,55 @@ fn Guide.adopted(self, procedure: Procedure) -> Procedure {
   Procedure { ..procedure, steps }
 }
 
+// Each order or item that the procedure could still be added for, or just the customer.
+pub fn Guide.openings(self, procedure: Procedure) -> List<Subject> {
+  own = @adopted(procedure)
+  copies = @orders.items.sorted_by(item => item.order).map(item => assignment_for(own, item: item))
+  Set.of(copies.filter(it => not @has(it)).map(it => it.subject)).map(subject => subject)
+}
+
 // The guide keeps its own copy, so editing a procedure doesn't disturb a chat that's under way.
-pub fn Guide.assign(edit self, procedure: Procedure) {
-  claim identical(self, Guide { ..old self, assignments: @assignments, scopes: @scopes })
+pub fn Guide.assign(edit self, procedure: Procedure, target: Target) {
+  claim identical(self, Guide {
+    ..old self,
+    assignments: @assignments,
+    scopes: @scopes,
+    orders: @orders,
+  })
+
   claim every slot: Slot {
     if (old self).is_out(slot) { @is_out(slot) }
   }
 
-  if @has(procedure.id) { return }
-  own = @adopted(procedure)
-  for step in own.steps {
-    if step.kind.is_question { @scopes[step.detail()] = step.scope }
+  item = @orders.item_for(target) else return
+  added = assignment_for(@adopted(procedure), item: item)
+  if not @has(added) {
+    for step in added.procedure.steps {
+      if step.kind.is_question { @scopes[step.detail()] = step.scope }
+    }
+
+    @assignments.push(added)
   }
 
-  @assignments.push(assignment_for(own))
+  @orders.keep_only(@subjects_in_use())
 }
 
 // What was asked and done is remembered, in case the procedure is assigned again.
-pub fn Guide.drop(edit self, id: Int) {
-  claim identical(self, Guide { ..old self, assignments: @assignments })
+pub fn Guide.drop(edit self, id: Int, subject: Subject) {
+  claim identical(self, Guide { ..old self, assignments: @assignments, orders: @orders })
+  claim @assignments
+    == (old @assignments).filter(it => it.procedure.id != id or it.subject != subject)
   claim every slot: Slot {
-    if (old self).is_out(slot) and not (old self).is_asked_by(id, slot) { @is_out(slot) }
+    if (old self).is_out(slot) and not (old self).is_asked_by(id, subject, slot) { @is_out(slot) }
   }
 
-  @assignments.retain(it => it.procedure.id != id)
+  @assignments.retain(it => it.procedure.id != id or it.subject != subject)
+  @orders.keep_only(@subjects_in_use())
+}
+
+// Those that have a procedure or an answer.
+fn Guide.subjects_in_use(self) -> List<Subject> {
+  @assignments.map(it => it.subject) + @answers.keys().map(slot => slot.subject)
 }
 
 pub fn Guide.rows(self) -> List<Row> {
@@ -253,10 +282,12 @@ pub spec fn Guide.depends_on(self, slot: Slot, other: Slot) -> Bool {
     }
 }
 
-// Whether the procedure `id` has this question.
-pub spec fn Guide.is_asked_by(self, id: Int, slot: Slot) -> Bool {
+// Whether this copy of the procedure `id` has this question.
+pub spec fn Guide.is_asked_by(self, id: Int, subject: Subject, slot: Slot) -> Bool {
   any it in @assignments {
-    it.procedure.id == id and any step in it.procedure.steps { it.asks(step, slot) }
+    it.procedure.id == id
+      and it.subject == subject
+      and any step in it.procedure.steps { it.asks(step, slot) }
   }
 }
 

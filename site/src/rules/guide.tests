@@ -5,8 +5,8 @@ fn asked(step: Step) -> Question { Question { step, subject: the_item } }
 
 fn both() -> Guide {
   var guide = Guide("Maya")
-  guide.assign(returns)
-  guide.assign(parcel)
+  guide.assign(returns, :existing(the_item))
+  guide.assign(parcel, :existing(the_item))
   guide
 }
 
@@ -29,19 +29,19 @@ fn finished() -> Guide {
 
 test "a question is put once, and a procedure that's added later finds it answered" {
   var guide = Guide("Maya")
-  guide.assign(returns)
+  guide.assign(returns, :existing(the_item))
   expect guide.carry_out(guide.row_titled("Order"))
   expect not guide.carry_out(guide.row_titled("Order"))
   guide.answer(asked(order), "1001")
-  guide.drop(returns.id)
-  guide.assign(parcel)
+  guide.drop(returns.id, the_item)
+  guide.assign(parcel, :existing(the_item))
   expect guide.titles_at(:done) == ["Order"]
   expect not guide.carry_out(guide.row_titled("Order"))
 }
 
 test "a procedure that's assigned twice is there once" {
   var guide = both()
-  guide.assign(returns)
+  guide.assign(returns, :existing(the_item))
   expect guide.assignments.size == 2
 }
 

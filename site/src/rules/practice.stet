@@ -135,7 +135,10 @@ fn Scene.catch_up(edit self, edit desk: Desk, id: Int, now: Time) {
   who = @who()
   var time = now - who.seconds_ago
   @say(:customer, who.opener)
-  for assigned in who.procedures { act(edit desk, id, :assign(assigned), time) }
+  for assigned in who.procedures {
+    act(edit desk, id, :assign(assigned, :existing(:customer)), time)
+  }
+
   for _ in 0..who.steps_done {
     chat = desk.chat(id) else panic("it was just opened")
     row = chat.next_step()?.row else return

@@ -98,8 +98,11 @@ fn choices(chat: Chat, move: Move, put: Set<Text>) -> List<Event> {
     :answer_question => details.filter(it => put.has(it)).map(it => answering(it, "Refund"))
     :enter_detail => (details + ["name"]).flat_map(answers)
     :undo => entries.filter(it => it.stage == :done).map(it => Event.take_back(it.row.key))
-    :toggle_procedure =>
-      offered.map(it => if chat.guide.has(it.id) { dropping(it) } else { assigning(it) })
+    :toggle_procedure => offered.map(it => if chat.guide.openings(it).is_empty() {
+      dropping(it)
+    } else {
+      assigning(it)
+    })
     :press_agent => [:customer_wrote]
     :press_customer => [:agent_asked]
     :promise => [:promise(none, 5)]
@@ -136,7 +139,7 @@ test "whatever the agent does, the right side is waiting" (moves: List<(Move, u8
       :agent_asked => latest = :own_question
       :promise(_, _) => latest = :reply
       :check_back(_) => if latest != :own_question { latest = :reply }
-      :assign(_) => if latest == :own_question { latest = :reply }
+      :assign(_, _) => if latest == :own_question { latest = :reply }
       :carry_out(key) => if before.entry(key)?.row.step is some(step) and step.kind.is_sent {
         latest = :reply
         if step.kind == :ask { put.add(step.detail()) }

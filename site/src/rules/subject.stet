@@ -33,6 +33,8 @@ pub fn Subject.covers(self, other: Subject) -> Bool {
   }
 }
 
+pub fn Subject.overlaps(self, other: Subject) -> Bool { @covers(other) or other.covers(self) }
+
 pub fn Subject.order_id(self) -> Int? {
   match self {
     :customer => none

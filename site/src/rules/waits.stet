@@ -41,7 +41,7 @@ pub proof fn a_wait_goes_on(before: Chat, slot: Slot, event: Event, now: Time) {
 // makes a promise, adds a procedure or reopens steps.
 pub proof fn a_wait_by_hand_goes_on(before: Chat, event: Event, now: Time) {
   require before.last_word == :agent_asked
-  require event is not (:customer_wrote | :promise(_, _) | :assign(_))
+  require event is not (:customer_wrote | :promise(_, _) | :assign(_, _))
   require not before.is_answered_by(event)
   require not (before.step_done_by(event) is some(row) and row.step.kind.is_sent)
   claim if before.after(event, now) returns chat {

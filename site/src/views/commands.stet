@@ -69,7 +69,7 @@ fn chat_commands(chat: Chat) -> List<Command<Action>> {
     :customer,
     :promise(none, usual_length),
   )
-  unassigned = library.procedures.filter(procedure => not chat.guide.has(procedure.id))
+  unassigned = library.procedures.filter(procedure => not chat.guide.openings(procedure).is_empty())
   step_commands(chat)
     + [
       command(:note(:customer_wrote), "{chat.name()} has replied", "r"),
@@ -77,7 +77,12 @@ fn chat_commands(chat: Chat) -> List<Command<Action>> {
       command(promise, "Promise to be back in {usual_length} minutes", "p"),
       command(:wrap_up, "Wrap up with {chat.name()}"),
     ]
-    + unassigned.map(procedure => command(:note(:assign(procedure)), "Add “{procedure.title}”"))
+    + unassigned.map(
+      procedure => command(
+        :note(:assign(procedure, :existing(:customer))),
+        "Add “{procedure.title}”",
+      )
+    )
 }
 
 fn step_commands(chat: Chat) -> List<Command<Action>> {

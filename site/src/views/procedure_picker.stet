@@ -17,13 +17,13 @@ pub view ProcedurePicker(chat: Chat) {
 
   fn choose(chosen: [Option]) {
     ids = chosen.filter_map(option => option.value.to_int())
-    for procedure in @assigned {
-      if not ids.has(procedure.id) { work.note(chat.id, :drop(procedure.id)) }
+    for it in chat.guide.assignments {
+      if not ids.has(it.procedure.id) { work.note(chat.id, :drop(it.procedure.id, it.subject)) }
     }
 
     for id in ids {
-      if not chat.guide.has(id) and library.shelf.find(id) is some(procedure) {
-        work.note(chat.id, :assign(procedure))
+      if not @assigned.any(it => it.id == id) and library.shelf.find(id) is some(procedure) {
+        work.note(chat.id, :assign(procedure, :existing(:customer)))
       }
     }
   }
@@ -52,7 +52,7 @@ view Swatch(option: Option, among: [Procedure]) {
 pub view ProcedureTiles(chat: Chat) {
   <div class="tiles">
     for procedure in library.procedures {
-      <button on.click={work.note(chat.id, :assign(procedure))}>
+      <button on.click={work.note(chat.id, :assign(procedure, :existing(:customer)))}>
         <span class="swatch" data-color={procedure.color.name}>{procedure.title}</span>
       </button>
     }

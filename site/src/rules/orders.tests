@@ -1,0 +1,112 @@
+import ./chat { Chat, Event }
+import ./one_order { answering, assigning, dropping, question_key, the_item }
+import ./plan { plan }
+import ./prepared { cancel, damage, new_address, parcel, returns, sign_in }
+import ./subject { Slot }
+
+const second_order = Subject.order(2)
+const second_number = Slot { detail: "order number", subject: second_order }
+
+fn chat_after(events: [Event]) -> Chat {
+  var chat = Chat(1, "Maya", 0)
+  for event in events { chat.apply(event, 0) }
+  chat
+}
+
+fn Chat.subjects(self) -> List<Subject> { @guide.assignments.map(it => it.subject) }
+
+test "a procedure is there once for each item, for each order, or just once" {
+  var chat =
+    chat_after([assigning(returns), :assign(returns, :new_item(1)), :assign(damage, :new_order)])
+  items = chat.guide.orders.items.map(item => Subject.item(item))
+  expect chat.guide.openings(returns) == items[2..] and chat.guide.openings(damage) == items[..2]
+  expect chat.guide.openings(parcel) == [:order(1), :order(3)]
+  expect chat.guide.openings(sign_in) == [:customer]
+
+  for item in items {
+    for procedure in [returns, parcel, sign_in] {
+      chat.apply(:assign(procedure, :existing(item)), 0)
+    }
+  }
+
+  expect chat.subjects()[3..] == [:order(1), :customer, items[2], :order(3)]
+  expect [returns, parcel, sign_in].all(procedure => chat.guide.openings(procedure).is_empty())
+}
+
+test "an order or item with no procedure and no answer goes, and one with either stays" {
+  var chat =
+    chat_after([assigning(returns), :assign(parcel, :new_order), :assign(cancel, :new_order)])
+  chat.apply(:answer(second_number, "50112"), 0)
+  chat.apply(:assign(returns, :new_item(1)), 0)
+  expect chat.guide.orders.items.size == 4
+  for it in copy chat.guide.assignments[1..] { chat.apply(:drop(it.procedure.id, it.subject), 0) }
+  expect chat.guide.orders.items == [first_item, Item { order: 2, number: 1 }]
+  chat.apply(dropping(returns), 0)
+  expect chat.guide.orders.ids() == [2]
+}
+
+test "another order or item takes the place of one that nothing is for" {
+  chat = chat_after([
+    assigning(sign_in),
+    :assign(new_address, :new_order),
+    :assign(returns, :new_item(2)),
+  ])
+  expect chat.guide.orders.items == [Item { order: 2, number: 3 }]
+}
+
+test "the only order remembers what was asked, and a new one has been asked nothing" {
+  var chat = chat_after([assigning(parcel), :assign(parcel, :new_order)])
+  for key in [question_key("order number"), :question(second_number)] {
+    chat.apply(:carry_out(key), 0)
+  }
+
+  for event in [
+    Event.drop(parcel.id, second_order),
+    dropping(parcel),
+    assigning(parcel),
+    :assign(parcel, :new_order),
+  ] {
+    chat.apply(event, 0)
+  }
+
+  numbers = plan(chat.guide).filter(entry => entry.row.step.title == "Order number")
+  expect numbers.map(entry => entry.stage) == [:awaiting, :to_do]
+}
+
+test "a tab that still shows an order that has gone can't add to it or answer for it" {
+  before =
+    chat_after([assigning(returns), :assign(parcel, :new_order), :drop(parcel.id, second_order)])
+  for event in [
+    Event.assign(cancel, :existing(second_order)),
+    :assign(damage, :new_item(2)),
+    :answer(second_number, "50112"),
+  ] {
+    expect before.after(event, 0) == before
+  }
+}
+
+test "a chat keeps what it first had for a question, even once that procedure is removed" {
+  var edited = parcel
+  edited.steps[1].scope = :item
+  chat = chat_after([
+    assigning(parcel),
+    dropping(parcel),
+    assigning(edited),
+    :assign(edited, :new_order),
+  ])
+  expect chat.subjects() == [:order(1), second_order]
+  expect chat.guide.rows().count(row => row.step.title == "Address") == 1
+}
+
+test "what was done is remembered when an edit has made its procedure narrower" {
+  var edited = parcel
+  edited.steps.push(returns.steps[2])
+  edited.steps[8].id = 9
+  var chat =
+    chat_after([assigning(parcel), answering("order number", "1"), answering("address", "2")])
+  for event in [Event.carry_out(chat.guide.rows()[2].key), dropping(parcel), assigning(edited)] {
+    chat.apply(event, 0)
+  }
+
+  expect chat.subjects() == [the_item] and plan(chat.guide)[2].stage == :done
+}
