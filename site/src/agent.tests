@@ -16,6 +16,12 @@ pub fn assign(tab: BrowserTab, title: Str) {
   tab.press("escape")
 }
 
+// `what` is "order" or "item".
+pub fn add_for_another(tab: BrowserTab, what: Str, title: Str) {
+  tab.click("Another {what}")
+  tab.click(role(:menuitem, title))
+}
+
 // The customer in the brief, with a return, a new address and a missing parcel.
 pub fn open_maya(tab: BrowserTab) {
   open_chat(tab, "Maya")

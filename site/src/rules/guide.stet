@@ -103,6 +103,11 @@ pub fn Guide.openings(self, procedure: Procedure) -> List<Subject> {
   Set.of(copies.filter(it => not @has(it)).map(it => it.subject)).map(subject => subject)
 }
 
+// Every way in which one of the procedures could be added, short of a new order or item.
+pub fn Guide.offers(self, procedures: [Procedure]) -> List<Assignment> {
+  procedures.flat_map(procedure => @openings(procedure).map(subject => Assignment { procedure, subject }))
+}
+
 // The guide keeps its own copy, so editing a procedure doesn't disturb a chat that's under way.
 pub fn Guide.assign(edit self, procedure: Procedure, target: Target) {
   claim identical(self, Guide {

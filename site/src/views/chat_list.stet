@@ -2,6 +2,7 @@
 import avatar { Avatar }
 import icons { Icon }
 import ../rules/chat { Chat }
+import ../rules/labels { labeled }
 import ../rules/plan { plan }
 import ../rules/queue
 import ../state/clock
@@ -47,7 +48,7 @@ view ChatCard(chat: Chat) {
       <span class="dots">
         for at, assignment in chat.guide.assignments key at {
           procedure = assignment.procedure
-          <span class="swatch" data-color={procedure.color.name} data-tip={procedure.title}></span>
+          <span class="swatch" data-color={procedure.color.name} data-tip={labeled(procedure.title, chat.guide, assignment.subject)}></span>
         }
       </span>
       <span class="count">

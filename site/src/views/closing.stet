@@ -42,7 +42,7 @@ pub action wrap_up(chat: Chat) {
 fn what_is_kept(closed: Closed) -> Text {
   (name, kept) = (closed.chat.name(), closed.details_kept)
   if kept.is_empty() { return "Wrapped up with {name}, and erased the answers." }
-  "Wrapped up with {name}. Kept the {listed(kept)} for guarding only, and erased the other answers."
+  "Wrapped up with {name}. Kept the {listed(Set.of(kept).map(detail => detail))} for guarding only, and erased the other answers."
 }
 
 pub view WrapUpButton(chat: Chat, children: view(), ...button) {

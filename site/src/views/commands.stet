@@ -3,6 +3,7 @@ import router
 import widgets/dialog
 import widgets/shortcuts { Command }
 import ../rules/chat { Chat, Event }
+import ../rules/labels { labeled }
 import ../rules/prepared
 import ../rules/procedure { with_wait }
 import ../rules/subject { Subject }
@@ -69,7 +70,6 @@ fn chat_commands(chat: Chat) -> List<Command<Action>> {
     :customer,
     :promise(none, usual_length),
   )
-  unassigned = library.procedures.filter(procedure => not chat.guide.openings(procedure).is_empty())
   step_commands(chat)
     + [
       command(:note(:customer_wrote), "{chat.name()} has replied", "r"),
@@ -77,10 +77,10 @@ fn chat_commands(chat: Chat) -> List<Command<Action>> {
       command(promise, "Promise to be back in {usual_length} minutes", "p"),
       command(:wrap_up, "Wrap up with {chat.name()}"),
     ]
-    + unassigned.map(
-      procedure => command(
-        :note(:assign(procedure, :existing(:customer))),
-        "Add “{procedure.title}”",
+    + chat.guide.offers(library.procedures).map(
+      it => command(
+        :note(:assign(it.procedure, :existing(it.subject))),
+        labeled("Add “{it.procedure.title}”", chat.guide, it.subject),
       )
     )
 }

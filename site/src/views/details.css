@@ -12,7 +12,8 @@ dl {
 
 dt {
   display: flex;
-  gap: 0.3rem;
+  flex-wrap: wrap;
+  gap: 0.1rem 0.3rem;
   align-items: center;
   color: var(--muted-foreground);
   font-size: 0.78rem;

@@ -1,10 +1,12 @@
 // What's known about one customer, with a way to correct each answer.
 import icons { Icon }
 import ../rules/chat { Chat }
+import ../rules/labels { labeled }
 import ../rules/procedure { Question }
 import ../state/cursor
 import ../state/typing
 import ./answer_form { AnswerForm }
+import ./subject_tag { SubjectTag }
 
 pub view Details(chat: Chat) {
   <section aria-label="Details">
@@ -21,6 +23,7 @@ pub view Details(chat: Chat) {
 view Known(chat: Chat, question: Question, answer: Str) {
   var is_correcting = false
   live slot = question.slot()
+  live name = labeled(@slot.detail, chat.guide, @slot.subject)
   live uses = chat.guide.times_used(@slot)
 
   fn finish() {
@@ -35,6 +38,7 @@ view Known(chat: Chat, question: Question, answer: Str) {
       if chat.guide.is_guarded(@slot) {
         <span class="lock" data-tip="Kept out of every other chat"><Icon name={icons.lock}/></span>
       }
+      <SubjectTag guide={chat.guide} subject={@slot.subject}/>
       if @uses > 0 { <small>"used in {@uses.with_noun("step", "steps")}"</small> }
     </dt>
     if @is_correcting {
@@ -42,7 +46,7 @@ view Known(chat: Chat, question: Question, answer: Str) {
         <AnswerForm
           chat={chat}
           question={question}
-          label="Corrected {@slot.detail}"
+          label="Corrected {@name}"
           takes_focus
           on.save={finish()}
         />
@@ -53,7 +57,7 @@ view Known(chat: Chat, question: Question, answer: Str) {
         <span>{answer}</span>
         <button
           class="ghost icon small"
-          aria-label="Correct {@slot.detail}"
+          aria-label="Correct {@name}"
           data-tip="Correct"
           on.click={@is_correcting = true}
         >

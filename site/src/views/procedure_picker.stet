@@ -1,59 +1,102 @@
-// Assigns procedures to a chat, and takes them away.
+// Assigns procedures to a chat, each for an order or an item, and takes them away.
+import icons { Icon }
 import text_search
 import widgets/combobox { MultiSelect, Option }
+import widgets/menus
+import ../rules/assignment { Assignment }
 import ../rules/chat { Chat }
+import ../rules/labels { labeled }
+import ../rules/orders { Target }
 import ../rules/procedure { Procedure }
 import ../state/library
 import ../state/work
 
-fn option_for(procedure: Procedure) -> Option {
-  Option { value: "{procedure.id}", label: procedure.title }
+fn option_for(chat: Chat, assignment: Assignment) -> Option {
+  (procedure, item) = (assignment.procedure, assignment.subject.filed_under())
+  Option {
+    value: "{procedure.id} {item.order} {item.number}",
+    label: labeled(procedure.title, chat.guide, assignment.subject),
+  }
+}
+
+fn assign(chat: Chat, offer: Assignment) {
+  work.note(chat.id, :assign(offer.procedure, :existing(offer.subject)))
 }
 
 pub view ProcedurePicker(chat: Chat) {
   var search = ""
-  live assigned = chat.guide.assignments.map(it => it.procedure)
-  live matches = library.procedures.filter(it => text_search.contains(it.title, @search))
+  live offers = chat.guide.offers(library.procedures)
+  live options = @offers.map(it => option_for(chat, it))
 
   fn choose(chosen: [Option]) {
-    ids = chosen.filter_map(option => option.value.to_int())
-    for it in chat.guide.assignments {
-      if not ids.has(it.procedure.id) { work.note(chat.id, :drop(it.procedure.id, it.subject)) }
-    }
-
-    for id in ids {
-      if not @assigned.any(it => it.id == id) and library.shelf.find(id) is some(procedure) {
-        work.note(chat.id, :assign(procedure, :existing(:customer)))
-      }
-    }
+    values = chosen.map(option => option.value)
+    dropped = chat.guide.assignments.filter(it => not values.has(option_for(chat, it).value))
+    added = @offers.filter(it => values.has(option_for(chat, it).value))
+    for it in dropped { work.note(chat.id, :drop(it.procedure.id, it.subject)) }
+    for it in added { assign(chat, it) }
   }
 
-  <MultiSelect
-    id="procedures"
-    aria-label="Add a procedure"
-    placeholder="Add a procedure…"
-    chosen={@assigned.map(option_for)}
-    options={@matches.map(option_for)}
-    on.search={@search = value}
-    on.change={choose(value)}
-  >
-    view row(option) { <Swatch option={option} among={library.procedures}/> }
-    view chip(option) { <Swatch option={option} among={@assigned}/> }
-  </MultiSelect>
+  <div class="picker">
+    <div class="assigned">
+      <MultiSelect
+        id="procedures"
+        aria-label="Add a procedure"
+        placeholder="Add a procedure…"
+        chosen={chat.guide.assignments.map(it => option_for(chat, it))}
+        options={@options.filter(it => text_search.contains(it.label, @search))}
+        on.search={@search = value}
+        on.change={choose(value)}
+      >
+        view row(option) { <Swatch chat={chat} option={option} among={@offers}/> }
+        view chip(option) { <Swatch chat={chat} option={option} among={chat.guide.assignments}/> }
+      </MultiSelect>
+    </div>
+    <Another chat={chat}/>
+  </div>
 }
 
-view Swatch(option: Option, among: [Procedure]) {
-  <span class="swatch" data-color={among.first_where(it => option_for(it) == option)?.color.name}>
+view Swatch(chat: Chat, option: Option, among: [Assignment]) {
+  <span class="swatch" data-color={among.first_where(it => option_for(chat, it) == option)?.procedure.color.name}>
     {option.label}
   </span>
+}
+
+// A new order or item is made by adding its first procedure.
+view Another(chat: Chat) {
+  live for_orders = library.procedures.filter(it => chat.guide.adopted(it).scope() != :customer)
+  live for_items = library.procedures.filter(it => chat.guide.adopted(it).scope() == :item)
+
+  <div class="row another">
+    <menus.Menu class="ghost small" disabled={@for_orders.is_empty()}>
+      view label() { <Icon name={icons.plus}/> "Another order" }
+      for procedure in @for_orders {
+        <Choice chat={chat} procedure={procedure} target={:new_order} label={procedure.title}/>
+      }
+    </menus.Menu>
+    <menus.Menu class="ghost small" disabled={@for_items.is_empty()}>
+      view label() { <Icon name={icons.plus}/> "Another item" }
+      for order in chat.guide.orders.ids() {
+        for procedure in @for_items {
+          text = labeled(procedure.title, chat.guide, :order(order))
+          <Choice chat={chat} procedure={procedure} target={:new_item(order)} label={text}/>
+        }
+      }
+    </menus.Menu>
+  </div>
+}
+
+view Choice(chat: Chat, procedure: Procedure, target: Target, label: Str) {
+  <menus.MenuItem on.click={work.note(chat.id, :assign(procedure, target))}>
+    <span class="swatch" data-color={procedure.color.name}>{label}</span>
+  </menus.MenuItem>
 }
 
 // A chat that has no procedures yet offers them all, each one click away.
 pub view ProcedureTiles(chat: Chat) {
   <div class="tiles">
-    for procedure in library.procedures {
-      <button on.click={work.note(chat.id, :assign(procedure, :existing(:customer)))}>
-        <span class="swatch" data-color={procedure.color.name}>{procedure.title}</span>
+    for offer in chat.guide.offers(library.procedures) key (offer.procedure.id, offer.subject) {
+      <button on.click={assign(chat, offer)}>
+        <span class="swatch" data-color={offer.procedure.color.name}>{option_for(chat, offer).label}</span>
       </button>
     }
   </div>

@@ -1,5 +1,6 @@
 // The inside of a step: its wording, what can be done with it, and a field for its answer.
 import ../rules/chat { Chat, Event }
+import ../rules/labels { labeled }
 import ../rules/plan { Entry }
 import ../state/cursor
 import ../state/work
@@ -37,7 +38,7 @@ pub view StepCard(chat: Chat, entry: Entry, is_open: Bool) {
       <AnswerForm
         chat={chat}
         question={entry.row.question()}
-        label={@step.title}
+        label={labeled(@step.title, chat.guide, entry.row.about())}
         field_id={if is_open { "answer" } else { none }}
         on.save={cursor.release()}
       />

@@ -19,6 +19,7 @@
 }
 
 .step:not(.is-expanded) .heading:hover { background: var(--muted); }
+.name { display: flex; flex-wrap: wrap; gap: 0.1rem 0.5rem; align-items: center; }
 .title { font-weight: 600; }
 .step[data-stage="done"] .title,
 .step[data-stage="to_do"]:not(.is-ready) .title {

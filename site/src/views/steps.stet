@@ -2,11 +2,13 @@
 import icons { Icon }
 import ../rules/answers { answer_for }
 import ../rules/chat { Chat }
+import ../rules/labels { labeled }
 import ../rules/plan { Entry, plan }
 import ../rules/weave
 import ../state/cursor
 import ./kind_icon { KindIcon }
 import ./step_card { StepCard }
+import ./subject_tag { SubjectTag }
 import ./threads { Threads }
 
 pub view Steps(chat: Chat) {
@@ -44,7 +46,7 @@ pub view Steps(chat: Chat) {
           <div class="body">
             <button
               class="plain heading"
-              aria-label="Step: {entry.row.step.title}"
+              aria-label="Step: {labeled(entry.row.step.title, chat.guide, entry.row.about())}"
               aria-expanded={is_expanded}
               on.click={cursor.toggle(chat.id, entry.row.key)}
             >
@@ -64,7 +66,10 @@ view Heading(chat: Chat, entry: Entry) {
   live step = entry.row.step
 
   <KindIcon kind={@step.kind}/>
-  <span class="title">{@step.title}</span>
+  <span class="name">
+    <span class="title">{@step.title}</span>
+    <SubjectTag guide={chat.guide} subject={entry.row.about()}/>
+  </span>
   if entry.row.key is :question(slot) and chat.guide.answers.get(slot) is some(answer) {
     <span class="answer">{answer}</span>
   } else if @step.only_if is some(condition)

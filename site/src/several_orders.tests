@@ -1,0 +1,195 @@
+// A chat with several orders, or several items of one order.
+import test_tabs { BrowserTab, css, open_tab, role }
+import ./agent { add_for_another, answer, assign, correct, open_chat, steps, trace_parcel, wrap_up }
+
+with test_tabs
+
+fn progress(tab: BrowserTab) -> Text { tab.texts(css(".progress")).join("") }
+
+// Each step's title, and then its label.
+fn labeled_steps(tab: BrowserTab, stage: Str) -> List<Text> {
+  tab.texts(css(".step[data-stage={stage}] .name"))
+}
+
+fn copy_step(tab: BrowserTab, step: Str, button: Str) -> Text {
+  tab.click("Step: {step}")
+  tab.click(css("#open-step button", text: button))
+  tab.copied() else ""
+}
+
+fn enter(tab: BrowserTab, question: Str, text: Str) {
+  if not tab.is_visible(role(:field, question)) { tab.click("Step: {question}") }
+  answer(tab, question, text)
+}
+
+// Maya is returning something from order 48231, and the parcel of order 50112 is missing.
+fn two_orders() -> BrowserTab {
+  tab = open_tab("/")
+  open_chat(tab, "Maya")
+  tab.click("Return an item")
+  add_for_another(tab, "order", "Trace a parcel")
+  expect progress(tab) == "0 of 16 steps done"
+  enter(tab, "Order number · Order 1", "48231")
+  enter(tab, "Order number · Order 2", "50112")
+  enter(tab, "Email", "maya@example.com")
+  enter(tab, "Address", "4 Mill Lane")
+  tab
+}
+
+test "each order's steps are filled from its own answers, and the customer's" {
+  set_time_limit(120s)
+  tab = two_orders()
+  expect copy_step(tab, "Item · 48231", "Copy question")
+    == "I have order 48231 open. Which item is this about?"
+  expect copy_step(tab, "Promise to check back · 50112", "Copy reply")
+    == "Let me ask the carrier about order 50112. I'll check back with you in 2 minutes."
+
+  assign(tab, "Change an address · 50112")
+  for _ in 0..2 {
+    expect progress(tab) == "5 of 18 steps done · 3 repeat questions saved"
+    tab.click("Step: Update the address · 50112")
+    expect tab.texts(css("#open-step .wording"))
+      == ["Set the address to 4 Mill Lane, on order 50112 and on the account for maya@example.com."]
+    expect tab.texts(css(".known .subject")) == ["48231", "50112"]
+    tab.reload()
+  }
+}
+
+test "a copy that's removed leaves the others as they were, and its answers known and guarded" {
+  set_time_limit(120s)
+  tab = two_orders()
+  assign(tab, "Change an address · 50112")
+  returning = tab.texts(css(".step .name, .step .answer"))[..10]
+  for title in ["Change an address", "Trace a parcel"] { tab.click("Remove: {title} · 50112") }
+  expect progress(tab) == "2 of 8 steps done"
+    and tab.texts(css(".step .name, .step .answer")) == returning
+  expect tab.texts(css(".known dd")).has("50112")
+
+  // Nothing is left but answers, and each procedure is offered for each order that has one.
+  tab.click("Remove: Return an item · 48231")
+  expect tab.texts(css(".tiles button"))[..2]
+    == ["Return an item · 48231", "Return an item · 50112"]
+  trace_parcel(tab, "Ben")
+  answer(tab, "Order number", "50112")
+  expect tab.has_text(css(".problem"), "That's Maya's order number")
+}
+
+// Maya returns a kettle for a refund, and a lamp for a replacement. Every step is done.
+fn two_items() -> BrowserTab {
+  tab = open_tab("/")
+  open_chat(tab, "Maya")
+  tab.click("Return an item")
+  add_for_another(tab, "item", "Return an item")
+  expect progress(tab) == "0 of 14 steps done · 2 repeat questions saved"
+  answer(tab, "Order number", "48231")
+  answer(tab, "Email", "maya@example.com")
+  answer(tab, "Item · Item 1", "kettle")
+  for label in ["Refund", "Mark as done"] { tab.click(label) }
+  answer(tab, "Refund amount · kettle", "$30.00")
+  tab.click("Copy reply")
+  expect tab.copied()
+    == "Your return label is on its way to maya@example.com. Once the kettle reaches us, we'll refund $30.00 within five working days."
+
+  answer(tab, "Item · Item 2", "lamp")
+  for label in ["Replacement", "Mark as done", "Copy reply"] { tab.click(label) }
+  expect tab.copied()
+    == "Your return label is on its way to maya@example.com. We'll send a new lamp as soon as the carrier scans it."
+  expect tab.is_visible("Every step is done")
+  tab
+}
+
+test "a procedure isn't offered again for the same item, or for the customer" {
+  set_time_limit(120s)
+  tab = two_items()
+  assign(tab, "Reset a password")
+  tab.type("Add a procedure", "re")
+  expect tab.texts(role(:option)).filter(it => it.starts_with("Re"))
+    == ["Report damage · kettle", "Report damage · lamp"]
+  tab.press("escape")
+  tab.click("Another order")
+  expect tab.texts(role(:menuitem))
+    == ["Return an item", "Change an address", "Trace a parcel", "Report damage", "Cancel an order"]
+  tab.press("escape")
+  tab.click("Another item")
+  expect tab.texts(role(:menuitem)) == ["Return an item", "Report damage"]
+}
+
+test "a correction reopens the steps that used that answer, in its item, its order or all" {
+  set_time_limit(120s)
+  tab = two_items()
+  correct(tab, "item · lamp", "desk lamp")
+  expect labeled_steps(tab, "reopened")
+    == ["Remedy desk lamp", "Email a return label desk lamp", "Explain the exchange desk lamp"]
+
+  correct(tab, "item · desk lamp", "lamp")
+  correct(tab, "email", "maya@example.org")
+  expect labeled_steps(tab, "reopened") == [
+    "Email a return label kettle",
+    "Explain the refund kettle",
+    "Email a return label lamp",
+    "Explain the exchange lamp",
+  ]
+
+  correct(tab, "email", "maya@example.com")
+  correct(tab, "order number", "48213")
+  expect labeled_steps(tab, "reopened") == [
+    "Item kettle",
+    "Email a return label kettle",
+    "Refund amount kettle",
+    "Item lamp",
+    "Email a return label lamp",
+  ]
+}
+
+test "every order's number is guarded, open or wrapped up" {
+  set_time_limit(120s)
+  tab = two_orders()
+  trace_parcel(tab, "Ben")
+  for ending in ["", " (wrapped up)"] {
+    if ending != "" {
+      tab.click("Chat with Maya")
+      wrap_up(tab)
+      expect tab.has_text(
+        css(".toast"),
+        "Kept the order number, email and address for guarding only",
+      )
+    }
+
+    for number in ["48231", "50112"] {
+      answer(tab, "Order number", number)
+      expect tab.texts(css(".problem"))
+        == ["That's Maya's order number{ending}, so it wasn't saved."]
+    }
+  }
+}
+
+test "a question that's made one about an order is asked for each, but not in a chat under way" {
+  set_time_limit(120s)
+  tab = open_tab("/")
+  trace_parcel(tab, "Ben")
+  add_for_another(tab, "order", "Trace a parcel")
+  tab.visit("/procedures/3")
+  tab.type("What step 2 is about", "an order")
+  for label in ["Save", "Change them all", "Desk"] { tab.click(label) }
+  add_for_another(tab, "order", "Trace a parcel")
+  expect steps(tab, "to_do").count(it => it == "Order number") == 3
+  expect steps(tab, "to_do").count(it => it == "Address") == 1
+
+  trace_parcel(tab, "Ola")
+  add_for_another(tab, "order", "Trace a parcel")
+  for order in ["Order 1", "Order 2"] {
+    tab.click("Step: Address · {order}")
+    expect tab.texts(css("#open-step .wording"))
+      == ["What's the full address that we should be delivering to?"]
+  }
+}
+
+test "a half-typed answer stays in its own order" {
+  tab = open_tab("/")
+  trace_parcel(tab, "Ben")
+  tab.type(role(:field, "Order number"), "518")
+  add_for_another(tab, "order", "Trace a parcel")
+  expect tab.value(role(:field, "Order number · Order 1")) == "518"
+  tab.click("Step: Order number · Order 2")
+  expect tab.value(role(:field, "Order number · Order 2")) == ""
+}
