@@ -30,6 +30,8 @@ fn two_orders() -> BrowserTab {
   add_for_another(tab, "order", "Trace a parcel")
   expect progress(tab) == "0 of 16 steps done"
   enter(tab, "Order number · Order 1", "48231")
+  expect copy_step(tab, "Order number · Order 2", "Copy question")
+    == "And what's the number of the other order?"
   enter(tab, "Order number · Order 2", "50112")
   enter(tab, "Email", "maya@example.com")
   enter(tab, "Address", "4 Mill Lane")
@@ -90,6 +92,8 @@ fn two_items() -> BrowserTab {
   expect tab.copied()
     == "Your return label is on its way to maya@example.com. Once the kettle reaches us, we'll refund $30.00 within five working days."
 
+  tab.click("Copy question")
+  expect tab.copied() == "And which other item on order 48231?"
   answer(tab, "Item · Item 2", "lamp")
   for label in ["Replacement", "Mark as done", "Copy reply"] { tab.click(label) }
   expect tab.copied()
@@ -192,4 +196,16 @@ test "a half-typed answer stays in its own order" {
   expect tab.value(role(:field, "Order number · Order 1")) == "518"
   tab.click("Step: Order number · Order 2")
   expect tab.value(role(:field, "Order number · Order 2")) == ""
+}
+
+test "a second wording can be edited" {
+  set_time_limit(120s)
+  tab = open_tab("/procedures/3")
+  expect tab.value("Second wording of step 1") == "And what's the number of the other order?"
+  tab.type("Second wording of step 1", "And the next one, [name]?")
+  for label in ["Save", "Desk"] { tab.click(label) }
+  trace_parcel(tab, "Ben")
+  add_for_another(tab, "order", "Trace a parcel")
+  enter(tab, "Address", "4 Mill Lane")  // It's above the second order's steps, and one of them.
+  expect copy_step(tab, "Order number · Order 2", "Copy question") == "And the next one, Ben?"
 }

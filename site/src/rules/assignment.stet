@@ -1,4 +1,5 @@
 // A chat's own copy of a procedure, and the order or item that it's for.
+import ./orders { Orders }
 import ./procedure { Procedure, Step }
 import ./subject { Item, Slot, Subject, first_item }
 
@@ -17,4 +18,15 @@ pub spec fn Assignment.asks(self, step: Step, slot: Slot) -> Bool {
 // Whether the two are copies of one procedure that would do the same work.
 pub fn Assignment.repeats(self, other: Assignment) -> Bool {
   @procedure.id == other.procedure.id and @subject.overlaps(other.subject)
+}
+
+// With each question in the wording that its order or item is asked in.
+pub fn Assignment.as_worded(self, orders: Orders) -> Assignment {
+  steps = @procedure.steps.map(step => Step { ..step, wording: wording_for(step, @subject, orders) })
+  Assignment { procedure: Procedure { ..@procedure, steps }, subject: @subject }
+}
+
+fn wording_for(step: Step, subject: Subject, orders: Orders) -> Text {
+  is_again = not step.second_wording.is_blank() and orders.is_later(subject.widened(step.scope))
+  if is_again { step.second_wording } else { step.wording }
 }

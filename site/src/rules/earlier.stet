@@ -1,7 +1,9 @@
 // What the page saved while a chat had just one order and one item, and how that's read today.
 import json { Json }
 import ./guide { Record }
+import ./prepared
 import ./procedure { Color, Procedure, Question, Step }
+import ./review
 import ./subject { Scope, Slot, first_item, first_slot, usual_scope }
 import ./weave { Key }
 import ./wording { Detail }
@@ -12,8 +14,22 @@ pub data ProcedureV1 { key id: Int, title: Text, color: Color, steps: List<Step>
 
 pub ProcedureV1 is Json
 
+// Item's second wording needs the order number, which one of the agent's own procedures may lack.
+fn usual_second_wording(step: Step, before: [Step]) -> Text {
+  match step.detail() {
+    _ if step.kind != :ask => ""
+    "order number" => prepared.other_order
+    "item" if review.known_details(step, before).has("order number") => prepared.other_item
+    else => ""
+  }
+}
+
 pub fn ProcedureV1.upgraded(self) -> Procedure {
-  steps = @steps.map(with_usual_scope)
+  steps = List.filled_by(@steps.size, at => Step {
+    ..with_usual_scope(@steps[at]),
+    second_wording: usual_second_wording(@steps[at], @steps[..at]),
+  })
+
   Procedure { id: @id, title: @title, color: @color, steps }
 }
 

@@ -152,9 +152,12 @@ fn Guide.subjects_in_use(self) -> List<Subject> {
   @assignments.map(it => it.subject) + @answers.keys().map(slot => slot.subject)
 }
 
+// The wording isn't settled when a procedure is added, since an earlier order or item may go.
+pub fn Guide.threads(self) -> List<Assignment> { @assignments.map(it => it.as_worded(@orders)) }
+
 pub fn Guide.rows(self) -> List<Row> {
   // Every step that's needed has a row, and so does one that was done before it was ruled out.
-  claim every strand in weave.strands(@assignments) {
+  claim every strand in weave.strands(@threads()) {
     was_done = strand.key is :step(_, _, _) and @records.has(strand.key)
     if was_done or not strand.step.is_ruled_out(strand.subject, @answers) {
       any row in result { row.key == strand.key }
@@ -163,7 +166,7 @@ pub fn Guide.rows(self) -> List<Row> {
 
   // Nothing else has one, and a row is tied only to the procedures that need it.
   claim every row in result {
-    weave.strands(@assignments)
+    weave.strands(@threads())
         .any(it => it.key == row.key and it.step == row.step and it.subject == row.subject)
       and (not row.step.is_ruled_out(row.subject, @answers)
         or (row.key is :step(_, _, _) and @records.has(row.key)))
@@ -171,7 +174,7 @@ pub fn Guide.rows(self) -> List<Row> {
 
   claim every row in result {
     every thread in row.threads {
-      weave.strands(@assignments).any(it => it.key == row.key and it.thread == thread)
+      weave.strands(@threads()).any(it => it.key == row.key and it.thread == thread)
     }
   }
 
@@ -199,8 +202,8 @@ pub fn Guide.rows(self) -> List<Row> {
 
   claim every at in 0..result.size { @is_led_up_to(result, at) }
 
-  proof @leaving_out_keeps_the_order(weave.strands(@assignments))
-  weave.weave(weave.strands(@assignments).filter(strand => @needs(strand)))
+  proof @leaving_out_keeps_the_order(weave.strands(@threads()))
+  weave.weave(weave.strands(@threads()).filter(strand => @needs(strand)))
 }
 
 fn Guide.needs(self, strand: Strand) -> Bool {
@@ -213,12 +216,12 @@ pub spec fn Guide.is_led_up_to(self, rows: [Row], at: Size) -> Bool {
   require at < rows.size
 
   rows[at].threads.first() is some(thread)
-    and thread < @assignments.size
-    and every place, step in @assignments[thread].procedure.steps {
-      if weave.comes_before(@assignments[thread].procedure, place, rows[at].step)
-          and not step.is_ruled_out(@assignments[thread].subject, @answers) {
+    and thread < @threads().size
+    and every place, step in @threads()[thread].procedure.steps {
+      if weave.comes_before(@threads()[thread].procedure, place, rows[at].step)
+          and not step.is_ruled_out(@threads()[thread].subject, @answers) {
         any above in 0..at {
-          rows[above].key == weave.key_of(@assignments[thread], step)
+          rows[above].key == weave.key_of(@threads()[thread], step)
             and rows[above].threads.has(thread)
         }
       }
@@ -226,8 +229,8 @@ pub spec fn Guide.is_led_up_to(self, rows: [Row], at: Size) -> Bool {
 }
 
 proof fn Guide.leaving_out_keeps_the_order(self, all: [Strand]) {
-  require weave.is_in_order(all, @assignments, Map())
-  claim weave.is_in_order(all.filter(strand => @needs(strand)), @assignments, @answers)
+  require weave.is_in_order(all, @threads(), Map())
+  claim weave.is_in_order(all.filter(strand => @needs(strand)), @threads(), @answers)
 
   if all.size > 0 { @leaving_out_keeps_the_order(all[..all.size - 1]) }
 }
@@ -305,7 +308,7 @@ pub proof fn Guide.a_question_out_is_awaited(self, slot: Slot) {
   require @is_out(slot)
   claim any row in @rows() { row.key == :question(slot) and @stage(row) == :awaiting }
 
-  prove any strand in weave.strands(@assignments) {
+  prove any strand in weave.strands(@threads()) {
     strand.key == :question(slot) and not strand.step.is_ruled_out(strand.subject, @answers)
   }
 }

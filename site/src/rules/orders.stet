@@ -24,6 +24,15 @@ pub fn Orders.items_of(self, order: Int) -> List<Item> {
   @items.filter(item => item.order == order)
 }
 
+// Whether the chat has an earlier order, or the item's order has an earlier item.
+pub fn Orders.is_later(self, subject: Subject) -> Bool {
+  match subject {
+    :customer => false
+    :order(order) => @items.any(it => it.order < order)
+    :item(item) => @items.any(it => it.order == item.order and it.number < item.number)
+  }
+}
+
 // An item of the target, which is added if it's new. There's none if the target has gone.
 pub fn Orders.item_for(edit self, target: Target) -> Item? {
   claim every item in old @items { @items.has(item) }

@@ -1,4 +1,5 @@
 import ./chat { Chat, Event }
+import ./guide { Stage }
 import ./one_order { answering, assigning, dropping, question_key, the_item }
 import ./plan { plan }
 import ./prepared { cancel, damage, new_address, parcel, returns, sign_in }
@@ -109,4 +110,45 @@ test "what was done is remembered when an edit has made its procedure narrower" 
   }
 
   expect chat.subjects() == [the_item] and plan(chat.guide)[2].stage == :done
+}
+
+fn Chat.wordings(self, title: Str) -> List<Text> {
+  @guide.rows().filter(row => row.step.title == title).map(row => row.step.wording)
+}
+
+test "the second wording is for a later order, or a later item of the same order" {
+  (number, item) = (returns.steps[0], returns.steps[2])
+  var chat = chat_after([
+    assigning(returns),
+    :assign(returns, :new_order),
+    :assign(damage, :new_item(2)),
+    :assign(parcel, :new_order),
+  ])
+  expect chat.wordings("Order number")
+    == [number.wording, number.second_wording, number.second_wording]
+  expect chat.wordings("Item") == [item.wording, item.wording, item.second_wording]
+  expect chat.wordings("Remedy") == List.filled(3, returns.steps[3].wording)
+
+  // The second becomes the first.
+  for it in copy chat.guide.assignments[..2] { chat.apply(:drop(returns.id, it.subject), 0) }
+  expect chat.wordings("Order number") == [number.wording, number.second_wording]
+  expect chat.wordings("Item") == [item.wording]
+}
+
+test "a question is reopened by the answers in the wording that it was put in" {
+  var edited = returns
+  edited.steps[2].second_wording = "What else, [name]?"
+  var chat =
+    chat_after([assigning(edited), :assign(edited, :new_item(1)), answering("order number", "1")])
+  for item in copy chat.guide.orders.items {
+    chat.apply(:answer(Slot { detail: "item", subject: :item(item) }, "mug"), 0)
+  }
+
+  for (detail, stages) in [
+    ("order number", [Stage.reopened, :done]),
+    ("name", [Stage.done, :reopened]),
+  ] {
+    entries = plan(chat.after(answering(detail, "2"), 0).guide)
+    expect entries.filter(it => it.row.step.title == "Item").map(it => it.stage) == stages
+  }
 }

@@ -70,7 +70,7 @@ pub proof fn a_ready_step_has_no_empty_blank(guide: Guide, entry: Entry) {
 // procedure is done. A shared question goes by the first procedure that has it.
 pub proof fn no_step_jumps_ahead(guide: Guide, at: Size, thread: Size, place: Size) {
   spec entries = plan(guide)
-  spec all = guide.assignments
+  spec all = guide.threads()
 
   require at < entries.size and entries[at].is_ready and entries[at].row.threads.first() == thread
   require thread < all.size

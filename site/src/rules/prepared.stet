@@ -33,14 +33,21 @@ fn numbered(id: Int, title: Str, color: Color, steps: [Step]) -> Procedure {
   }
 }
 
-const order = ask(
-  "Order number",
-  "I can help with that. Could you give me your order number?",
+pub const other_order = "And what's the number of the other order?"
+pub const other_item = "And which other item on order [order number]?"
+
+const order = Step {
+  ..ask("Order number", "I can help with that. Could you give me your order number?"),
+  second_wording: other_order,
   is_personal: true,
-)
+}
 
 const email = ask("Email", "Thanks. And which email address did you order with?", is_personal: true)
-const item = ask("Item", "I have order [order number] open. Which item is this about?")
+
+const item = Step {
+  ..ask("Item", "I have order [order number] open. Which item is this about?"),
+  second_wording: other_item,
+}
 
 const address =
   ask("Address", "What's the full address that we should be delivering to?", is_personal: true)

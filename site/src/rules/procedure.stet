@@ -29,6 +29,8 @@ pub data Step {
   // A question's title is also the name of the detail that it finds out.
   title: Text,
   wording: Text,
+  // How a question is put for a later order or item, unless this is blank.
+  second_wording: Text = "",
   // A question with no choices takes any text.
   choices: List<Text> = [],
   // Whether the answer points to one customer, as an order number does and a shoe size doesn't.

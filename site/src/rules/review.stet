@@ -59,7 +59,8 @@ fn step_problem(step: Step, before: [Step], others: [Procedure]) -> Text? {
   }
 
   known = known_details(step, before)
-  if wording.blanks(step.full_wording()).first_where(it => not known.has(it)) is some(blank) {
+  blanks = wording.blanks(step.full_wording()) + wording.blanks(step.second_wording)
+  if blanks.first_where(it => not known.has(it)) is some(blank) {
     return "No earlier step is sure to have found out [{blank}]."
   }
 

@@ -21,6 +21,12 @@ test "a blank or a condition needs an earlier question" {
   expect messages([order, pay, remedy]) == ["No earlier step offers “Refund” for remedy."]
 }
 
+test "a second wording's blanks need an earlier question too" {
+  again = Step { ..remedy, second_wording: "And for [order]?" }
+  expect messages([order, again]) == []
+  expect messages([again, order]) == ["No earlier step is sure to have found out [order]."]
+}
+
 test "a question that may be skipped serves only the steps that are skipped with it" {
   (maybe_order, pay) = (Step { ..order, only_if: returns.steps[2].only_if }, returns.steps[2])
   expect messages([remedy, maybe_order, pay]) == []

@@ -76,6 +76,14 @@ pub view StepEditor(step: Step, draft: Procedure, problem: Text?, on.change: Ste
           for scope in Scope.all { <option value={scope.name}>{scope.label}</option> }
         </select>
       </label>
+      if step.scope != :customer or not step.second_wording.is_empty() {
+        <textarea
+          aria-label="Second wording of step {@number}"
+          placeholder="A second wording, for another order or item (optional)"
+          value={step.second_wording}
+          on.input={on.change(Step { ..step, second_wording: value })}
+        ></textarea>
+      }
       <QuestionFields step={step} draft={draft} number={@number} on.change={on.change(value)}/>
     }
     if step.kind == :promise {
