@@ -1,6 +1,8 @@
 // A chat with several orders, or several items of one order.
-import test_tabs { BrowserTab, css, open_tab, role }
-import ./agent { add_for_another, answer, assign, correct, open_chat, steps, trace_parcel, wrap_up }
+import test_tabs { BrowserTab, css, open_tab, role, wait }
+import ./agent {
+  add_for_another, answer, assign, correct, open_chat, reasons, steps, trace_parcel, wrap_up,
+}
 
 with test_tabs
 
@@ -208,4 +210,27 @@ test "a second wording can be edited" {
   add_for_another(tab, "order", "Trace a parcel")
   enter(tab, "Address", "4 Mill Lane")  // It's above the second order's steps, and one of them.
   expect copy_step(tab, "Order number · Order 2", "Copy question") == "And the next one, Ben?"
+}
+
+test "each copy of a procedure has its own countdown, and keeps only its own promise" {
+  set_time_limit(120s)
+  tab = open_tab("/")
+  trace_parcel(tab, "Ben")
+  add_for_another(tab, "order", "Trace a parcel")
+  enter(tab, "Order number · Order 1", "51877")
+  enter(tab, "Order number · Order 2", "51900")
+  enter(tab, "Address", "4 Mill Lane")
+  for order in ["51877", "51900"] {
+    _ = copy_step(tab, "Promise to check back · {order}", "Copy reply")
+    wait(30s)
+  }
+
+  first: List<Text> = ["Promise due in 1:00", "Trace a parcel · 51877"]
+  expect tab.texts(css(".reminder p > *"))
+    == first + ["Promise due in 1:30", "Trace a parcel · 51900"]
+  enter(tab, "Tracking number · 51900", "TR-305-8826")
+  tab.click("Step: Parcel status · 51900")
+  tab.click("On its way")
+  expect copy_step(tab, "Say that it's coming · 51900", "Copy reply").contains("TR-305-8826")
+  expect tab.texts(css(".reminder p > *")) == first and reasons(tab) == ["Promise due in 1:00"]
 }

@@ -4,7 +4,7 @@ import ./guide { Guide }
 import ./orders { Target }
 import ./plan { Entry, plan }
 import ./procedure { Minutes, Procedure, Question }
-import ./promise { Promise }
+import ./promise { Promise, Topic }
 import ./subject { Slot, Subject }
 import ./turns { Party, Time, Turns }
 import ./vouched { Vouched }
@@ -22,8 +22,8 @@ pub type Event =
   | let_stand(Key)
   | take_back(Key)
   | answer(Slot, Text)
-  | promise(topic: Text?, minutes: Minutes)
-  | check_back(topic: Text?)
+  | promise(topic: Topic?, minutes: Minutes)
+  | check_back(topic: Topic?)
   | customer_wrote
   | agent_asked
 
@@ -85,12 +85,15 @@ pub fn Chat.next_step(self) -> Entry? {
     else entries.first_where(entry => entry.stage != :done)
 }
 
-fn Chat.topics(self, row: Row) -> List<Text> {
-  row.threads.map(thread => @guide.assignments[thread].procedure.title)
+fn Chat.topics(self, row: Row) -> List<Topic> {
+  row.threads.map(thread => {
+    assignment = @guide.assignments[thread]
+    Topic { title: assignment.procedure.title, subject: assignment.subject }
+  })
 }
 
 fn Chat.is_promised(self, row: Row) -> Bool {
-  @open_promises().any(promise => promise.topic is some(topic) and @topics(row).has(topic))
+  @open_promises().any(promise => @topics(row).any(topic => promise.is_about(topic)))
 }
 
 pub spec fn Chat.customer_wrote_last(self) -> Bool { @last_word is :customer | :customer_answered }
@@ -352,7 +355,7 @@ fn Chat.carry_out(edit self, key: Key, now: Time) {
 
   if not entry.is_ready or not @guide.carry_out(entry.row) or not step.kind.is_sent { return }
 
-  // A reply keeps the promises about its own procedures, and the one about the whole chat.
+  // A reply keeps the promises of its own copies of procedures, and the one about the whole chat.
   topics = @topics(entry.row)
   for topic in topics { @keep(topic, now) }
   @keep(none, now)
@@ -405,20 +408,20 @@ fn Chat.answer(edit self, slot: Slot, text: Str, now: Time) {
 }
 
 // Asking for more time counts as checking back, so a topic has one countdown at most.
-fn Chat.promise(edit self, topic: Text?, minutes: Minutes, now: Time) {
+fn Chat.promise(edit self, topic: Topic?, minutes: Minutes, now: Time) {
   @keep(topic, now)
   @promises.push(Promise { topic, made: now, due: now + minutes * 60 })
   @speak(:agent, now)
 }
 
-fn Chat.keep(edit self, topic: Text?, now: Time) {
-  claim @promises == (old @promises).map(it => if it.kept is none and it.topic == topic {
+fn Chat.keep(edit self, topic: Topic?, now: Time) {
+  claim @promises == (old @promises).map(it => if it.kept is none and it.is_about(topic) {
     Promise { ..it, kept: now }
   } else {
     it
   })
 
   for edit promise in @promises {
-    if promise.is_open() and promise.topic == topic { promise.kept = now }
+    if promise.is_open() and promise.is_about(topic) { promise.kept = now }
   }
 }

@@ -1,7 +1,8 @@
 import ./procedure { Step }
-import ./one_order { answering, assigning, dropping, question_key, step_key }
+import ./one_order { answering, assigning, dropping, question_key, step_key, the_item }
 import ./samples { parcel, returns }
 
+const tracing = Topic { title: "Parcel", subject: the_item }
 const hold = step_key(2, 2)
 const report = step_key(2, 4)
 
@@ -170,7 +171,7 @@ test "a promise is kept by the next reply about its own procedure" {
   chat.apply(:promise(none, 5), 15)
   chat.apply(:carry_out(question_key("remedy")), 20)
   chat.apply(answering("tracking", "T-1"), 30)
-  expect chat.open_promises() == [Promise { topic: "Parcel", made: 10, due: 130 }]
+  expect chat.open_promises() == [Promise { topic: tracing, made: 10, due: 130 }]
   chat.apply(:carry_out(report), 40)
   expect chat.promises.map(promise => promise.kept else 0) == [40, 20]
 }
@@ -178,7 +179,7 @@ test "a promise is kept by the next reply about its own procedure" {
 test "asking for more time replaces the countdown" {
   var chat = started()
   chat.apply(:carry_out(hold), 0)
-  chat.apply(:promise("Parcel", 2), 100)
+  chat.apply(:promise(tracing, 2), 100)
   expect chat.open_promises().map(promise => promise.due) == [220]
 }
 
@@ -188,6 +189,6 @@ test "a promise is late only by the agent's own time" {
   chat.apply(:carry_out(question_key("remedy")), 60)
   expect chat.promises[0].lateness(chat.turns, 500) == 0
   chat.apply(:customer_wrote, 500)
-  chat.apply(:check_back("Parcel"), 507)
+  chat.apply(:check_back(tracing), 507)
   expect chat.promises[0].lateness(chat.turns, 900) == 7
 }

@@ -3,8 +3,10 @@ import json { Json }
 import ./guide { Record }
 import ./prepared
 import ./procedure { Color, Procedure, Question, Step }
+import ./promise { Promise, Topic }
 import ./review
 import ./subject { Scope, Slot, first_item, first_slot, usual_scope }
+import ./turns { Time }
 import ./weave { Key }
 import ./wording { Detail }
 
@@ -110,3 +112,12 @@ pub fn GuideV1.records_by_key(self) -> Map<Key, Record> {
 pub data VouchedV1 { answers: Map<Detail, List<Int>> = Map(), replies: Map<Text, Text> = Map() }
 
 pub VouchedV1 is Json
+
+pub data PromiseV1 { topic: Text?, made: Time, due: Time, kept: Time? = none }
+
+pub PromiseV1 is Json
+
+pub fn PromiseV1.upgraded(self) -> Promise {
+  topic = @topic.map(title => Topic { title, subject: :item(first_item) })
+  Promise { topic, made: @made, due: @due, kept: @kept }
+}

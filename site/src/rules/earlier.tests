@@ -1,4 +1,5 @@
-import ./prepared
+import ./desk { Desk }
+import ./practice { Practice }
 import ./shelf { Shelf }
 
 // The six prepared procedures, and Gift wrap, which asks for an Item and a Paper.
@@ -8,4 +9,22 @@ test "procedures that were saved with no scopes or second wordings get the usual
   shelf = json.decode_saved<Shelf>(saved_shelf)
   expect shelf.procedures[..6] == prepared.all
   expect shelf.procedures[6].steps.all(step => step.scope == :item and step.second_wording == "")
+}
+
+// Maya has been promised news of her parcel, and her order number has been corrected since.
+const saved_desk: [u8] = embed "../golden/one_order_desk.json"
+
+data Saved { desk: Desk, practice: Practice }
+
+Saved is Json { is_saved = true }
+
+test "a promise that was saved with no order is kept by its own procedure, and not by a new copy" {
+  var chat = copy json.decode_saved<Saved>(saved_desk).desk.chats[0]
+  now = chat.turns.since
+  chat.apply(:assign(prepared.parcel, :new_order), now)
+  chat.apply(:carry_out(:question(Slot { detail: "order number", subject: :order(2) })), now)
+  expect chat.guide.rows().count(row => chat.guide.stage(row) == :awaiting) == 2
+  expect chat.promises[0].is_open()
+  chat.apply(:carry_out(:step(3, 3, first_item)), now)
+  expect not chat.promises[0].is_open()
 }

@@ -152,3 +152,21 @@ test "a question is reopened by the answers in the wording that it was put in" {
     expect entries.filter(it => it.row.step.title == "Item").map(it => it.stage) == stages
   }
 }
+
+test "checking back or asking for more time is for one copy's promise, whose steps come first" {
+  var chat = chat_after([
+    assigning(parcel),
+    :assign(parcel, :new_order),
+    answering("order number", "1"),
+    :answer(second_number, "2"),
+    answering("address", "3"),
+  ])
+  holds = chat.guide.rows().filter(row => row.step.kind == :promise)
+  for hold in holds { chat.apply(:carry_out(hold.key), 0) }
+  (first, second) = (copy chat.promises[0].topic, copy chat.promises[1].topic)
+  chat.apply(:promise(second, 5), 10)
+  expect chat.open_promises().map(it => it.due) == [120, 310]
+  chat.apply(:check_back(first), 20)
+  expect chat.open_promises().map(it => it.topic) == [second]
+  expect chat.next_step()?.row.subject == second_order
+}

@@ -1,8 +1,28 @@
 // A promise to check back with the customer.
+import json { Json }
+import ./earlier { PromiseV1 }
+import ./subject { Subject }
 import ./turns { Time, Turns }
 
-// `topic` is the title of the procedure that it's about, or none if it's about the whole chat.
-pub data Promise { topic: Text?, made: Time, due: Time, kept: Time? = none }
+// One copy of a procedure, by its title and what it's for.
+pub data Topic { title: Text, subject: Subject }
+
+// One that has no topic is about the whole chat.
+pub data Promise { topic: Topic?, made: Time, due: Time, kept: Time? = none }
+
+pub Promise is Json {
+  version = 2
+  fn upgrade(take old: PromiseV1) -> Promise { old.upgraded() }
+}
+
+// The subjects can differ if the procedure was removed, edited and added again.
+pub fn Promise.is_about(self, topic: Topic?) -> Bool {
+  match (@topic, topic) {
+    (some(own), some(other)) => own.title == other.title and own.subject.overlaps(other.subject)
+    (none, none) => true
+    else => false
+  }
+}
 
 pub fn Promise.is_open(self) -> Bool { @kept is none }
 

@@ -2,10 +2,12 @@
 import icons { Icon }
 import widgets/menus
 import ../rules/chat { Chat }
+import ../rules/labels { labeled }
 import ../rules/prepared
 import ../rules/procedure { Minutes, with_wait }
 import ../rules/promise { Promise }
 import ../rules/queue
+import ../rules/subject { Subject }
 import ../state/clipboard
 import ../state/clock
 import ../state/work
@@ -59,10 +61,10 @@ pub view Reminders(chat: Chat) {
 }
 
 // A reply that's usually copied unseen is shown if it's withheld, and once that's overruled.
-view IfMatched(chat: Chat, text: Str) {
-  if work.desk.draft(chat, text, :customer) is :withheld(_)
-      or chat.has_vouched_for_reply(text, :customer) {
-    <div class="reply"><Wording chat={chat} text={text} is_reply/></div>
+view IfMatched(chat: Chat, text: Str, subject: Subject = :customer) {
+  if work.desk.draft(chat, text, subject) is :withheld(_)
+      or chat.has_vouched_for_reply(text, subject) {
+    <div class="reply"><Wording chat={chat} text={text} subject={subject} is_reply/></div>
   }
 }
 
@@ -70,6 +72,7 @@ view Countdown(chat: Chat, promise: Promise) {
   live left = promise.due - clock.now
   live percent_left = (100 * @left / max(promise.due - promise.made, 1)).clamp(0, 100)
   live more_time = with_wait(prepared.more_time, usual_length)
+  live subject = promise.topic?.subject else Subject.customer
   live lateness = promise.lateness(chat.turns, clock.now)
 
   <div class="reminder" class.is-due={@left <= queue.warning_time}>
@@ -87,7 +90,11 @@ view Countdown(chat: Chat, promise: Promise) {
     <p>
       <strong role="timer">"Promise {words.countdown(promise.due, clock.now)}"</strong>
       <small>
-        if promise.topic is some(topic) { "{topic}" } else { "To check back" }
+        if promise.topic is some(topic) {
+          "{labeled(topic.title, chat.guide, topic.subject)}"
+        } else {
+          "To check back"
+        }
         if @lateness > 0 {
           " · {words.stopwatch(@lateness)} late"
         } else if @left < 0 {
@@ -99,6 +106,7 @@ view Countdown(chat: Chat, promise: Promise) {
       <CopyButton
         chat={chat}
         text={@more_time}
+        subject={@subject}
         then={:promise(promise.topic, usual_length)}
         class="small"
       >
@@ -108,6 +116,6 @@ view Countdown(chat: Chat, promise: Promise) {
         "I've checked back"
       </button>
     </div>
-    <IfMatched chat={chat} text={@more_time}/>
+    <IfMatched chat={chat} text={@more_time} subject={@subject}/>
   </div>
 }
