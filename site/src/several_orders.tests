@@ -1,8 +1,7 @@
 // A chat with several orders, or several items of one order.
 import test_tabs { BrowserTab, css, open_tab, role, wait }
-import ./agent {
-  add_for_another, answer, assign, correct, open_chat, reasons, steps, trace_parcel, wrap_up,
-}
+import ./agent { add_for_another, answer, assign, clocks, correct, open_chat, open_step }
+import ./agent { reasons, steps, trace_parcel, wrap_up }
 
 with test_tabs
 
@@ -233,4 +232,29 @@ test "each copy of a procedure has its own countdown, and keeps only its own pro
   tab.click("On its way")
   expect copy_step(tab, "Say that it's coming · 51900", "Copy reply").contains("TR-305-8826")
   expect tab.texts(css(".reminder p > *")) == first and reasons(tab) == ["Promise due in 1:00"]
+}
+
+test "an answer opens a step that can be done, while another order's question stays out" {
+  set_time_limit(120s)
+  tab = open_tab("/")
+  trace_parcel(tab, "Ben")
+  add_for_another(tab, "order", "Return an item")
+  wait(10s)
+  for order in ["Order 1", "Order 2"] {
+    _ = copy_step(tab, "Order number · {order}", "Copy question")
+  }
+
+  wait(30s)
+  answer(tab, "Order number · Order 2", "51900")
+  for _ in 0..2 {
+    expect reasons(tab) == ["Waiting on you for 0:00"] and open_step(tab) == "Email"
+    expect labeled_steps(tab, "awaiting") == ["Order number Order 1"]
+    expect tab.is_visible(role(:field, "Order number · Order 1"))
+    tab.reload()
+  }
+
+  wait(10s)
+  tab.click(css("#open-step button", text: "Copy question"))
+  wait(40s)
+  expect clocks(tab) == ["0:20", "1:10"]
 }

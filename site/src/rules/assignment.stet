@@ -22,7 +22,8 @@ pub fn Assignment.repeats(self, other: Assignment) -> Bool {
 
 // With each question in the wording that its order or item is asked in.
 pub fn Assignment.as_worded(self, orders: Orders) -> Assignment {
-  steps = @procedure.steps.map(step => Step { ..step, wording: wording_for(step, @subject, orders) })
+  steps =
+    @procedure.steps.map(step => Step { ..step, wording: wording_for(step, @subject, orders) })
   Assignment { procedure: Procedure { ..@procedure, steps }, subject: @subject }
 }
 

@@ -36,6 +36,8 @@ pub type Chat {
   last_word_at: Time,
   // When the customer last gave an answer, whether or not its question had been put.
   pub readonly last_answer_at: Time = 0,
+  // Whether the agent has entered an answer since she last wrote. A correction doesn't count.
+  has_fresh_answer: Bool = false,
   pub readonly vouched: Vouched = Vouched(),
 }
 
@@ -78,10 +80,12 @@ pub fn Chat.question(self, slot: Slot) -> Question? {
   @guide.questions.get(slot)
 }
 
-// Work that the customer has been promised comes first, and then the guide's own order.
+// Work that the customer has been promised comes first, and then the guide's own order. After an
+// answer, that passes over a question that's still out if there's a step to do.
 pub fn Chat.next_step(self) -> Entry? {
   entries = plan(@guide)
   entries.first_where(entry => entry.is_actionable() and @is_promised(entry.row))
+    else entries.first_where(entry => entry.is_actionable() and @has_fresh_answer)
     else entries.first_where(entry => entry.stage != :done)
 }
 
@@ -301,7 +305,10 @@ fn Chat.follow(edit self, event: Event, now: Time) {
   }
 }
 
-fn Chat.speak(edit self, word: LastWord, now: Time) { (@last_word, @last_word_at) = (word, now) }
+fn Chat.speak(edit self, word: LastWord, now: Time) {
+  (@last_word, @last_word_at) = (word, now)
+  if word is :agent | :agent_asked { @has_fresh_answer = false }
+}
 
 // Writing doesn't restart the wait of a customer who was waiting for a reply already. One who had
 // only been asked to hold begins to wait for a reply now.
@@ -399,6 +406,7 @@ fn Chat.answer(edit self, slot: Slot, text: Str, now: Time) {
   if @guide.answers.get(slot) != text { @vouched.forget(slot) }
   @guide.answer(question, text)
 
+  if stage is not (none | some(:done)) { @has_fresh_answer = true }
   if was_put or is_first_answer { @last_answer_at = now }
   if was_put or was_asked_by_hand {
     @hear_answer(now)

@@ -192,3 +192,23 @@ test "a promise is late only by the agent's own time" {
   chat.apply(:check_back(tracing), 507)
   expect chat.promises[0].lateness(chat.turns, 900) == 7
 }
+
+fn Chat.open_step(self) -> Text { @next_step()?.row.step.title else "" }
+
+test "any answer but a correction opens a step that can be done, until she sends a reply" {
+  var chat = started()
+  chat.apply(assigning(email), 0)
+  chat.apply(:carry_out(question_key("remedy")), 0)
+  expect chat.open_step() == "Remedy"
+  expect chat.after(answering("order", "1002"), 0).open_step() == "Remedy"
+  for detail in ["email", "tracking"] {
+    expect chat.after(answering(detail, "x"), 0).open_step() == "Hold"
+  }
+
+  chat.apply(answering("tracking", "T-1"), 0)
+  expect chat.after(:promise(none, 1), 0).open_step() == "Remedy"
+
+  // With nothing left to do, it's the question that's out.
+  for event in [dropping(parcel), answering("email", "x")] { chat.apply(event, 0) }
+  expect chat.open_step() == "Remedy"
+}

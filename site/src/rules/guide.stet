@@ -105,7 +105,8 @@ pub fn Guide.openings(self, procedure: Procedure) -> List<Subject> {
 
 // Every way in which one of the procedures could be added, short of a new order or item.
 pub fn Guide.offers(self, procedures: [Procedure]) -> List<Assignment> {
-  procedures.flat_map(procedure => @openings(procedure).map(subject => Assignment { procedure, subject }))
+  procedures.flat_map(procedure => @openings(procedure)
+    .map(subject => Assignment { procedure, subject }))
 }
 
 // The guide keeps its own copy, so editing a procedure doesn't disturb a chat that's under way.

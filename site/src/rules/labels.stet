@@ -27,11 +27,16 @@ fn name_among(guide: Guide, subject: Subject, all: [Subject]) -> Text? {
 
 // An order's number, or an item's name.
 fn name_of(guide: Guide, subject: Subject) -> Text? {
-  guide.answers.get(Slot { detail: if subject is :item(_) { "item" } else { "order number" }, subject })
+  guide.answers.get(Slot {
+    detail: if subject is :item(_) { "item" } else { "order number" },
+    subject,
+  })
 }
 
 fn are_namesakes(guide: Guide, a: Subject, b: Subject) -> Bool {
-  a != b and name_of(guide, a) is some(first) and name_of(guide, b) is some(second)
+  a != b
+    and name_of(guide, a) is some(first)
+    and name_of(guide, b) is some(second)
     and squeezed(first) == squeezed(second)
 }
 

@@ -141,7 +141,9 @@ pub fn weave(all: [Strand]) -> List<Row> {
 pub fn Row.question(self) -> Question { Question { step: @step, subject: @subject } }
 
 // What the row is for. A shared question may be about more than its first procedure is.
-pub fn Row.about(self) -> Subject { if @key is :question(slot) { slot.subject } else { @subject } }
+pub fn Row.about(self) -> Subject {
+  if @key is :question(slot) { slot.subject } else { @subject }
+}
 
 pub fn Row.shares_thread(self, other: Row) -> Bool { @threads.any(it => other.threads.has(it)) }
 

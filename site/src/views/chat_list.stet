@@ -48,7 +48,11 @@ view ChatCard(chat: Chat) {
       <span class="dots">
         for at, assignment in chat.guide.assignments key at {
           procedure = assignment.procedure
-          <span class="swatch" data-color={procedure.color.name} data-tip={labeled(procedure.title, chat.guide, assignment.subject)}></span>
+          <span
+            class="swatch"
+            data-color={procedure.color.name}
+            data-tip={labeled(procedure.title, chat.guide, assignment.subject)}
+          ></span>
         }
       </span>
       <span class="count">

@@ -48,7 +48,9 @@ pub view ProcedurePicker(chat: Chat) {
         on.change={choose(value)}
       >
         view row(option) { <Swatch chat={chat} option={option} among={@offers}/> }
-        view chip(option) { <Swatch chat={chat} option={option} among={chat.guide.assignments}/> }
+        view chip(option) {
+          <Swatch chat={chat} option={option} among={chat.guide.assignments}/>
+        }
       </MultiSelect>
     </div>
     <Another chat={chat}/>
@@ -56,7 +58,10 @@ pub view ProcedurePicker(chat: Chat) {
 }
 
 view Swatch(chat: Chat, option: Option, among: [Assignment]) {
-  <span class="swatch" data-color={among.first_where(it => option_for(chat, it) == option)?.procedure.color.name}>
+  <span
+    class="swatch"
+    data-color={among.first_where(it => option_for(chat, it) == option)?.procedure.color.name}
+  >
     {option.label}
   </span>
 }
@@ -96,7 +101,9 @@ pub view ProcedureTiles(chat: Chat) {
   <div class="tiles">
     for offer in chat.guide.offers(library.procedures) key (offer.procedure.id, offer.subject) {
       <button on.click={assign(chat, offer)}>
-        <span class="swatch" data-color={offer.procedure.color.name}>{option_for(chat, offer).label}</span>
+        <span class="swatch" data-color={offer.procedure.color.name}>
+          {option_for(chat, offer).label}
+        </span>
       </button>
     }
   </div>
