@@ -258,3 +258,23 @@ test "an answer opens a step that can be done, while another order's question st
   wait(40s)
   expect clocks(tab) == ["0:20", "1:10"]
 }
+
+test "a number that belongs in one order is still refused in another, and then both are marked" {
+  set_time_limit(120s)
+  tab = open_tab("/")
+  trace_parcel(tab, "Ben")
+  answer(tab, "Order number", "1001")
+  trace_parcel(tab, "Priya")
+  add_for_another(tab, "order", "Return an item")
+  for order in ["Order 1", "Order 2"] {
+    enter(tab, "Order number · {order}", "1001")
+    expect tab.texts(css(".problem")) == ["That's Ben's order number, so it wasn't saved."]
+    expect tab.count(css(".twin")) == 0
+    tab.click("It belongs here")
+  }
+
+  expect tab.texts(css(".known:has(.twin) .subject")) == ["1001 (Order 1)", "1001 (Order 2)"]
+  expect tab.texts(css(".step:not(:has(.twin)) .title")) == ["Address", "Email"]
+  correct(tab, "order number · 1001 (Order 2)", "1002")
+  expect tab.count(css(".twin")) == 0 and tab.texts(css(".known .subject")) == ["1001", "1002"]
+}

@@ -1,7 +1,8 @@
 // What saying that an answer or a reply belongs in a chat covers, and what it doesn't.
 import ./one_order { answering, assigning, the_item }
-import ./subject { first_slot }
+import ./subject { Slot, first_slot }
 import ./desk { Desk, Refusal }
+import ./orders { Target }
 import ./prepared
 
 const ben = 1
@@ -164,5 +165,39 @@ test "everyone can use their own guarded answers, and none by a third's word" (
         expect can_use == is_ready(desk, chat.id, "About order {answer}.")
       }
     }
+  }
+}
+
+test "a reply that's overruled isn't covered in another order or item, though it says the same" {
+  var desk = three_chats()
+  desk.apply(ben, answering("order number", "10281"), 0)
+  desk.apply(maya, :assign(prepared.damage, each(Target.new_order, :new_item(1))), 0)
+  twin = copy desk.chats[1].guide.assignments[2].subject
+  reply = "Is it set 10281?"
+  desk.vouch_for_reply(copy desk.chats[1], reply, the_item)
+  expect is_ready(desk, maya, reply) and desk.draft(desk.chats[1], reply, twin) is :withheld(_)
+}
+
+test "an overruled answer excuses only the replies that it's filled into, and outlasts its twin" {
+  var desk = three_chats()
+  desk.apply(maya, :assign(prepared.damage, :new_item(1)), 0)
+  twin = Slot { detail: "item", subject: desk.chats[1].guide.assignments[2].subject }
+  desk.apply(maya, :answer(twin, "set 10281"), 0)
+  desk.apply(ben, answering("order number", "10281"), 0)
+  desk.vouch_for_answer(maya, first_slot("item"), "set 10281", 0)
+  expect is_ready(desk, maya, "[item]")
+    and desk.draft(desk.chats[1], "[item]", twin.subject) is :withheld(_)
+
+  desk.vouch_for_reply(copy desk.chats[1], "10281: [item]", the_item)
+  desk.apply(maya, :answer(twin, "lamp"), 0)
+  expect is_ready(desk, maya, "[item]") and is_ready(desk, maya, "10281: [item]")
+}
+
+test "a customer's own answers never match each other" {
+  var desk = three_chats()
+  desk.apply(maya, :assign(prepared.parcel, :new_order), 0)
+  for order in [1, 2] {
+    desk.apply(maya, :answer(Slot { detail: "order number", subject: :order(order) }, "48231"), 0)
+    expect desk.draft(desk.chats[1], "[order number]", :order(order)) is :ready(_)
   }
 }

@@ -18,6 +18,12 @@ pub fn labeled(text: Str, guide: Guide, subject: Subject) -> Text {
   if label(guide, subject) is some(which) { "{text} · {which}" } else { text }
 }
 
+// Whether another of the chat's orders has the same number as the subject's.
+pub fn has_twin(guide: Guide, subject: Subject) -> Bool {
+  subject.order_id() is some(order)
+    and guide.orders.items.any(other => are_namesakes(guide, :order(order), :order(other.order)))
+}
+
 fn name_among(guide: Guide, subject: Subject, all: [Subject]) -> Text? {
   if all.size < 2 { return none }
   place = "{if subject is :item(_) { "Item" } else { "Order" }} {(try all.find(subject)) + 1}"
