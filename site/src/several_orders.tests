@@ -278,3 +278,33 @@ test "a number that belongs in one order is still refused in another, and then b
   correct(tab, "order number · 1001 (Order 2)", "1002")
   expect tab.count(css(".twin")) == 0 and tab.texts(css(".known .subject")) == ["1001", "1002"]
 }
+
+test "three orders and six procedures fit a narrow window, and each step names its order" {
+  set_time_limit(120s)
+  tab = two_orders()
+  tab.resize(420, 900)
+  add_for_another(tab, "order", "Cancel an order")
+  add_for_another(tab, "item", "Report damage · 48231")
+  for title in ["Change an address · 50112", "Return an item · Order 3"] { assign(tab, title) }
+  enter(tab, "Item · 48231 · Item 1", "stainless steel kettle with the blue handle")
+  expect tab.texts(css(".step:not(:has(.subject)) .title")) == ["Email", "Address"]
+  expect Set.of(tab.texts(css(".step .subject"))).map(it => it) == [
+    "48231",
+    "48231 · stainless steel kettle with the blue handle",
+    "50112",
+    "Order 3",
+    "48231 · Item 2",
+  ]
+
+  for part in ["html", ".screen", ".guide", ".picker"] {
+    expect not tab.overflows_horizontally(css(part))
+  }
+
+  boxes = tab.bounding_boxes(
+    css(".step :is(.threads, .title, .subject, .answer, .condition, .badge, .tick, .inside)")
+  )
+  for at, box in boxes {
+    expect box.width > 10.0 and box.x + box.width <= 420.0
+    expect boxes[..at].all(other => not other.overlaps(box))
+  }
+}

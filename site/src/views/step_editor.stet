@@ -77,12 +77,15 @@ pub view StepEditor(step: Step, draft: Procedure, problem: Text?, on.change: Ste
         </select>
       </label>
       if step.scope != :customer or not step.second_wording.is_empty() {
-        <textarea
-          aria-label="Second wording of step {@number}"
-          placeholder="A second wording, for another order or item (optional)"
-          value={step.second_wording}
-          on.input={on.change(Step { ..step, second_wording: value })}
-        ></textarea>
+        <label>
+          <small>"Second wording, for a later order or item"</small>
+          <textarea
+            aria-label="Second wording of step {@number}"
+            placeholder="The same as the first"
+            value={step.second_wording}
+            on.input={on.change(Step { ..step, second_wording: value })}
+          ></textarea>
+        </label>
       }
       <QuestionFields step={step} draft={draft} number={@number} on.change={on.change(value)}/>
     }

@@ -19,6 +19,7 @@
 }
 
 .step:not(.is-expanded) .heading:hover { background: var(--muted); }
+.words { display: flex; flex: 1; gap: 0.1rem 0.55rem; align-items: center; min-width: 0; }
 .name { display: flex; flex-wrap: wrap; gap: 0.1rem 0.5rem; align-items: center; }
 .title { font-weight: 600; }
 .step[data-stage="done"] .title,
@@ -29,6 +30,11 @@
 
 .answer { flex: 1; min-width: 0; overflow: hidden; text-overflow: ellipsis; white-space: nowrap; }
 .condition { color: var(--muted-foreground); font-size: 0.85rem; font-style: italic; }
+
+/* A row that names its order or item gets more lines, so that nothing in it is cut off. */
+.can-wrap { flex-wrap: wrap; overflow-wrap: anywhere; }
+.can-wrap .answer { flex: 0 1 auto; white-space: normal; }
+
 .flags { display: flex; flex: none; gap: 0.5rem; align-items: center; margin-inline-start: auto; }
 .tick { color: var(--success); }
 .shared { color: var(--muted-foreground); font-size: 0.8rem; }

@@ -66,16 +66,18 @@ view Heading(chat: Chat, entry: Entry) {
   live step = entry.row.step
 
   <KindIcon kind={@step.kind}/>
-  <span class="name">
-    <span class="title">{@step.title}</span>
-    <SubjectTag guide={chat.guide} subject={entry.row.about()}/>
+  <span class="words" class.can-wrap={chat.guide.orders.items.size > 1}>
+    <span class="name">
+      <span class="title">{@step.title}</span>
+      <SubjectTag guide={chat.guide} subject={entry.row.about()}/>
+    </span>
+    if entry.row.key is :question(slot) and chat.guide.answers.get(slot) is some(answer) {
+      <span class="answer">{answer}</span>
+    } else if @step.only_if is some(condition)
+        and answer_for(chat.guide.answers, entry.row.subject, condition.detail) is none {
+      <span class="condition">"if “{condition.choice}”"</span>
+    }
   </span>
-  if entry.row.key is :question(slot) and chat.guide.answers.get(slot) is some(answer) {
-    <span class="answer">{answer}</span>
-  } else if @step.only_if is some(condition)
-      and answer_for(chat.guide.answers, entry.row.subject, condition.detail) is none {
-    <span class="condition">"if “{condition.choice}”"</span>
-  }
   <span class="flags">
     if entry.row.threads.size > 1 {
       <span class="shared">"shared by {entry.row.threads.size}"</span>

@@ -6,7 +6,9 @@
   display: grid;
   flex: none;
   grid-auto-flow: column;
-  grid-auto-columns: var(--lane);
+  /* The lanes close up when there are many, to leave room for the steps. */
+  grid-auto-columns: minmax(0, var(--lane));
+  max-width: 33%;
 }
 
 .thread { position: relative; }
