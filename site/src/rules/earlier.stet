@@ -1,6 +1,7 @@
 // What the page saved while a chat had just one order and one item, and how that's read today.
 import json { Json }
 import ./guide { Record }
+import ./practice { Message, Scene }
 import ./prepared
 import ./procedure { Color, Procedure, Question, Step }
 import ./promise { Promise, Topic }
@@ -120,4 +121,18 @@ pub PromiseV1 is Json
 pub fn PromiseV1.upgraded(self) -> Promise {
   topic = @topic.map(title => Topic { title, subject: :item(first_item) })
   Promise { topic, made: @made, due: @due, kept: @kept }
+}
+
+pub data SceneV1 {
+  customer: Size,
+  messages: List<Message> = [],
+  told: Set<Detail> = Set(),
+  has_noticed_slip: Bool = false,
+}
+
+pub SceneV1 is Json
+
+pub fn SceneV1.upgraded(self) -> Scene {
+  told = Set.of(@told.map(first_slot))
+  Scene { customer: @customer, messages: @messages, told, has_noticed_slip: @has_noticed_slip }
 }

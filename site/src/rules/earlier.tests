@@ -28,3 +28,12 @@ test "a promise that was saved with no order is kept by its own procedure, and n
   chat.apply(:carry_out(:step(3, 3, first_item)), now)
   expect not chat.promises[0].is_open()
 }
+
+test "a practice customer has still told what they had" {
+  saved = `{"desk":{},"practice":{"scenes":[[3,{"customer":2,"told":["order number","item"]}]]}}`
+  told = json.decode_saved<Saved>(saved).practice.scenes[3].told
+  expect told == Set.of([
+    Slot { detail: "order number", subject: :order(1) },
+    Slot { detail: "item", subject: :item(first_item) },
+  ])
+}

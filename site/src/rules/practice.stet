@@ -1,13 +1,13 @@
 // A practice shift, in which made-up customers answer what the agent copies.
-import ./answers { slot_for }
+import json { Json }
 import ./chat { Chat, Event }
 import ./customers { Customer }
 import ./desk { Closed, Desk }
+import ./earlier { SceneV1 }
 import ./plan { plan }
-import ./procedure { Step }
-import ./subject { first_item }
+import ./procedure { Question }
+import ./subject { Slot }
 import ./turns { Time }
-import ./wording { Detail }
 
 pub type Speaker = agent | customer | coach
 
@@ -17,8 +17,13 @@ pub data Message { speaker: Speaker, text: Text }
 pub data Scene {
   customer: Size,
   messages: List<Message> = [],
-  told: Set<Detail> = Set(),
+  told: Set<Slot> = Set(),
   has_noticed_slip: Bool = false,
+}
+
+pub Scene is Json {
+  version = 2
+  fn upgrade(take old: SceneV1) -> Scene { old.upgraded() }
 }
 
 // The scenes, by the ids of their chats.
@@ -31,51 +36,63 @@ fn Scene.who(self) -> Customer { customers.all[@customer] }
 
 fn Scene.say(edit self, speaker: Speaker, text: Str) { @messages.push(Message { speaker, text }) }
 
-// A question from one of the agent's own procedures gets a stand-in for an answer.
-fn Scene.fact(self, question: Step) -> Text {
-  (who, detail) = (@who(), question.detail())
+// A made-up customer has facts for just one order and one item.
+fn is_scripted(chat: Chat, slot: Slot) -> Bool {
+  [slot.subject, slot.subject.widened(:order)].all(it => not chat.guide.orders.is_later(it))
+}
+
+// Any other order or item gets a stand-in for an answer, and so does the agent's own question.
+fn Scene.fact(self, chat: Chat, question: Question) -> Text {
+  (who, slot, choice) = (@who(), question.slot(), question.step.choices.first())
+  if not is_scripted(chat, slot) {
+    item = slot.subject.filed_under()
+    return choice else "{who.name}'s {slot.detail} {max(item.order, item.number)}"
+  }
+
   facts = if @has_noticed_slip { who.facts } else { who.slips + who.facts }
-  if facts.first_where(fact => fact.0 == detail) is some((_, text)) { return text }
-  question.choices.first() else "{who.name}'s {detail}"
+  if facts.first_where(fact => fact.0 == slot.detail) is some((_, text)) { return text }
+  choice else "{who.name}'s {slot.detail}"
 }
 
 // What the customer has said to this question, or what the store shows for it.
-pub fn Scene.hint(self, question: Step) -> Text? {
-  is_known = question.kind == :look_up or @told.has(question.detail())
-  if is_known and question != procedure.name_question { @fact(question) } else { none }
+pub fn Scene.hint(self, chat: Chat, question: Question) -> Text? {
+  is_known = question.step.kind == :look_up or @told.has(question.slot())
+  if is_known and question.step != procedure.name_question { @fact(chat, question) } else { none }
 }
 
 // The slip comes to light once there are steps for its correction to reopen.
-fn Scene.notices_slip(self, chat: Chat) -> Bool {
-  not @has_noticed_slip
-    and @who().slips.first() is some((detail, _))
-    and slot_for(chat.guide.answers, :item(first_item), detail) is some(slot)
-    and chat.guide.times_used(slot) >= 2
+fn Scene.slip_noticed(self, chat: Chat) -> Slot? {
+  if @has_noticed_slip { return none }
+  (detail, _) = try @who().slips.first()
+  chat.guide.answers.keys().first_where(slot => {
+    slot.detail == detail and is_scripted(chat, slot) and chat.guide.times_used(slot) >= 2
+  })
 }
 
 fn Scene.is_due(self, chat: Chat, now: Time) -> Bool {
   now - chat.waiting_since() >= @who().pace
-    and (chat.turns.party == :customer or @notices_slip(chat))
+    and (chat.turns.party == :customer or @slip_noticed(chat) is not none)
 }
 
 fn Scene.speak(edit self, chat: Chat) {
-  asked = plan(chat.guide).filter(entry => entry.stage == :awaiting).map(entry => entry.row.step)
+  asked =
+    plan(chat.guide).filter(entry => entry.stage == :awaiting).map(entry => entry.row.question())
   for question in asked {
-    @told.add(question.detail())
-    @say(:customer, @fact(question))
+    @told.add(question.slot())
+    @say(:customer, @fact(chat, question))
   }
 
-  if @notices_slip(chat) {
-    @own_up()
+  if @slip_noticed(chat) is some(slot) {
+    @own_up(slot)
   } else if asked.is_empty() {
     @say(:customer, @small_talk(chat))
   }
 }
 
-fn Scene.own_up(edit self) {
-  (detail, _) = @who().slips[0]
+fn Scene.own_up(edit self, slot: Slot) {
+  detail = slot.detail
   @has_noticed_slip = true
-  @told.add(detail)
+  @told.add(slot)
   for (_, right) in @who().facts.filter(fact => fact.0 == detail) {
     @say(:customer, "Oh no, I mistyped the {detail}. It's {right}, sorry!")
   }
@@ -148,7 +165,7 @@ fn Scene.catch_up(edit self, edit desk: Desk, id: Int, now: Time) {
     if row.step.kind != :ask or time + who.pace > now { return }
 
     time += who.pace
-    answer = @fact(row.step)
+    answer = @fact(chat, row.question())
 
     // If a real customer happens to have this detail, the question stays out.
     desk.apply(id, :answer(row.question().slot(), answer), time) catch _ { return }

@@ -83,7 +83,7 @@ pub view AnswerForm(
       }
     </div>
   }
-  if work.scenes.get(chat.id)?.hint(question.step) is some(hint) and hint != @answer {
+  if work.scenes.get(chat.id)?.hint(chat, question) is some(hint) and hint != @answer {
     <button class="plain hint" aria-label="Use {hint}" on.click={save(hint)}>
       if question.step.kind == :look_up {
         "The practice store shows "
