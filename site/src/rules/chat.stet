@@ -83,6 +83,8 @@ pub fn Chat.question(self, slot: Slot) -> Question? {
 // Work that the customer has been promised comes first, and then the guide's own order. After an
 // answer, that passes over a question that's still out if there's a step to do.
 pub fn Chat.next_step(self) -> Entry? {
+  claim if @has_fresh_answer and @has_work() { result is some(entry) and entry.is_actionable() }
+
   entries = plan(@guide)
   entries.first_where(entry => entry.is_actionable() and @is_promised(entry.row))
     else entries.first_where(entry => entry.is_actionable() and @has_fresh_answer)
@@ -94,6 +96,14 @@ fn Chat.topics(self, row: Row) -> List<Topic> {
     assignment = @guide.assignments[thread]
     Topic { title: assignment.procedure.title, subject: assignment.subject }
   })
+}
+
+spec fn Chat.is_step_of(self, row: Row, topic: Topic) -> Bool {
+  any thread, it in @guide.assignments {
+    row.threads.has(thread)
+      and it.procedure.title == topic.title
+      and it.subject.overlaps(topic.subject)
+  }
 }
 
 fn Chat.is_promised(self, row: Row) -> Bool {
@@ -191,10 +201,16 @@ pub fn Chat.apply(edit self, event: Event, now: Time) {
   spec is_told = (old self).is_answered_by(event) or (old self).is_first_told_by(event)
   claim @last_answer_at == if is_told { now } else { old @last_answer_at }
 
+  // After an answer, the step that opens is one that she can do, if there is one.
+  claim if is_told { @has_fresh_answer }
+
   // Any reply makes her the last to write, and a question is out from when she puts it.
   spec done = (old self).step_done_by(event)
   claim if done is some(row) and row.step.kind.is_sent { @last_word == :agent }
-  claim if done is some(row) and row.step.kind == :ask { @guide.is_out(row.question().slot()) }
+  claim if done is some(row) and row.step.kind == :ask {
+    row.key is :question(slot) and @guide.is_out(slot)
+  }
+
   claim if event is :promise(_, _) | :check_back(_) { not @customer_wrote_last() }
 
   // It stays out until it's answered, corrected or removed.
@@ -343,7 +359,10 @@ fn Chat.carry_out(edit self, key: Key, now: Time) {
   claim if done is some(row) and not row.step.kind.is_sent { identical(@promises, old @promises) }
   claim @last_word
     == if done is some(row) and row.step.kind.is_sent { :agent } else { old @last_word }
-  claim if done is some(row) and row.step.kind == :ask { @guide.is_out(row.question().slot()) }
+  claim if done is some(row) and row.step.kind == :ask {
+    row.key is :question(slot) and @guide.is_out(slot)
+  }
+
   claim every slot: Slot {
     if (old @guide).is_unanswered(:question(slot)) { @guide.is_unanswered(:question(slot)) }
   }
@@ -352,11 +371,18 @@ fn Chat.carry_out(edit self, key: Key, now: Time) {
     if (old @guide).is_out(slot) { @guide.is_out(slot) }
   }
 
+  // A reply leaves alone the promise of any copy of a procedure that it isn't a step of.
+  claim every at, promise in old @promises {
+    if done is some(row)
+        and promise.topic is some(topic)
+        and not (old self).is_step_of(row, topic) {
+      at < @promises.size and @promises[at] == promise
+    }
+  }
+
   entry = @entry(key) else return
   step = entry.row.step
-  prove if step.kind == :ask {
-    key == :question(entry.row.question().slot()) and @guide.wants(entry.row.question().slot())
-  } by {
+  prove if step.kind == :ask { key is :question(slot) and @guide.wants(slot) } by {
     @guide.a_question_shown_is_wanted(entry.row)
   }
 
@@ -383,6 +409,7 @@ fn Chat.answer(edit self, slot: Slot, text: Str, now: Time) {
     },
   )
   claim @last_answer_at == if is_told { now } else { old @last_answer_at }
+  claim if is_told { @has_fresh_answer }
   claim @last_word_at
     == if is_heard and @turns.party == :customer { now } else { old @last_word_at }
   claim if is_heard {

@@ -3,7 +3,7 @@
 // No step is ever marked as reopened. Each remembers the answers that it was done with, and is
 // reopened for as long as one of them differs from today's. So no correction can miss one.
 import json { Json }
-import ./answers { Answers, seen_by }
+import ./answers { Answers, answer_for, seen_by }
 import ./assignment { Assignment, assignment_for }
 import ./earlier { GuideV1 }
 import ./orders { Orders, Target }
@@ -87,6 +87,10 @@ pub fn Guide.is_guarded(self, slot: Slot) -> Bool {
 
 // The procedure, with each question about what it was when this chat first had it.
 pub fn Guide.adopted(self, procedure: Procedure) -> Procedure {
+  claim every step in result.steps {
+    if step.kind.is_question and @scopes.get(step.detail()) is some(scope) { step.scope == scope }
+  }
+
   steps = procedure.steps.map(step => if step.kind.is_question {
     Step { ..step, scope: @scopes.get(step.detail()) else step.scope }
   } else {
@@ -120,6 +124,21 @@ pub fn Guide.assign(edit self, procedure: Procedure, target: Target) {
 
   claim every slot: Slot {
     if (old self).is_out(slot) { @is_out(slot) }
+  }
+
+  // At most one copy is added, and never beside one that does the same work.
+  claim @assignments == old @assignments
+    or (@assignments.last() is some(added)
+      and @assignments == old @assignments + [added]
+      and added.procedure == (old self).adopted(procedure)
+      and (old @assignments).all(
+        it => it.procedure.id != procedure.id or not it.subject.overlaps(added.subject)
+      ))
+
+  // The chat keeps what it first had for a question.
+  claim every detail, scope in old @scopes { @scopes.get(detail) == scope }
+  claim @assignments == old @assignments or every step in procedure.steps {
+    if step.kind.is_question { @scopes.has(step.detail()) }
   }
 
   item = @orders.item_for(target) else return
@@ -255,8 +274,12 @@ pub spec fn Guide.remembers_as(self, earlier: Guide, changed: Key) -> Bool {
   }
 }
 
+fn is_outdated(used: Answers, answers: Answers) -> Bool {
+  used.any((slot, text) => answers.get(slot) != text)
+}
+
 fn Guide.is_stale(self, key: Key) -> Bool {
-  @records.get(key) is some(record) and record.used.any((slot, text) => @answers.get(slot) != text)
+  @records.get(key) is some(record) and is_outdated(record.used, @answers)
 }
 
 // Whether a question has been put and not answered since, even if a correction has reopened it.
@@ -302,7 +325,19 @@ pub spec fn Guide.is_asked_by(self, id: Int, subject: Subject, slot: Slot) -> Bo
 
 pub proof fn Guide.a_question_shown_is_wanted(self, row: Row) {
   require @rows().has(row) and row.step.kind.is_question
-  claim row.key == :question(row.question().slot()) and @wants(row.question().slot())
+  claim row.key is :question(slot) and @wants(slot)
+
+  spec threads = @threads()
+  prove row.key == :question(row.question().slot())
+  prove not row.step.is_ruled_out(row.subject, @answers)
+  prove any it in threads {
+    it.subject == row.subject and it.procedure.steps.has(row.step)
+  }
+
+  prove any it in @assignments {
+    it.subject == row.subject
+      and any step in it.procedure.steps { row.step == Step { ..step, wording: row.step.wording } }
+  }
 }
 
 pub proof fn Guide.a_question_out_is_awaited(self, slot: Slot) {
@@ -403,6 +438,38 @@ fn catch_up(edit records: Map<Key, Record>, questions: Map<Slot, Question>, slot
   }
 }
 
+// Puts `text` in `slot`, which is all that it takes to reopen the steps that used another answer.
+fn file(
+  edit answers: Answers,
+  edit records: Map<Key, Record>,
+  questions: Map<Slot, Question>,
+  slot: Slot,
+  text: Str,
+) {
+  spec is_correction = (old answers).get(slot) is some(was) and was != text
+  claim every key, was in old records {
+    records.get(key) is some(record) and match was.used.get(slot) {
+      some(used) if used != text => is_outdated(record.used, answers)
+      some(_) => is_outdated(was.used, old answers) or not is_outdated(record.used, answers)
+      none => is_outdated(record.used, answers)
+        == (is_outdated(was.used, old answers)
+          or (is_correction and is_ahead_of(slot, key, was, questions)))
+    }
+  }
+
+  claim every subject: Subject {
+    every detail: Detail {
+      is_seen = detail == slot.detail and slot.subject.covers(subject)
+      if not is_seen or (old answers).get(slot) == text {
+        answer_for(answers, subject, detail) == answer_for(old answers, subject, detail)
+      }
+    }
+  }
+
+  catch_up(edit records, questions, slot, answers.get(slot) else text)
+  answers[slot] = text
+}
+
 // Gives a question its first answer, or corrects it.
 pub fn Guide.answer(edit self, question: Question, text: Str) {
   spec asked = Key.question(question.slot())
@@ -440,12 +507,21 @@ pub fn Guide.answer(edit self, question: Question, text: Str) {
   }
 
   slot = question.slot()
-  catch_up(edit @records, @questions, slot, @answers.get(slot) else text)
-  @answers[slot] = text
+  file(edit @answers, edit @records, @questions, slot, text)
   @questions[slot] = question
   @records[:question(slot)] = Record {
     used: used_by(question.step, question.subject, @answers),
     is_awaiting: false,
+  }
+
+  prove every key, was in old @records {
+    if key != asked and not was.used.has(question.slot()) {
+      is_correction = (old @answers).get(question.slot()) is some(earlier) and earlier != text
+      @records.get(key) is some(record)
+        and is_outdated(record.used, @answers)
+          == (is_outdated(was.used, old @answers)
+            or (is_correction and is_ahead_of(question.slot(), key, was, old @questions)))
+    }
   }
 }
 
@@ -513,7 +589,7 @@ pub fn Guide.take_back(edit self, key: Key) {
 }
 
 // A claim can't edit a guide, so it speaks of these copies.
-fn Guide.with_done(self, row: Row) -> Guide {
+pub fn Guide.with_done(self, row: Row) -> Guide {
   var guide = self
   _ = guide.carry_out(row)
   guide

@@ -7,7 +7,7 @@ pub type Target = existing(Subject) | new_order | new_item(order: Int)
 
 // An order is there for as long as it has an item, which may be one that nothing is for yet.
 pub type Orders { pub readonly items: List<Item> = [first_item], next_id: Int = 2 }
-  claim not @items.is_empty()
+  claim not @items.is_empty() and @next_id > 1
   // Ids are never used twice, so a new order or item can't inherit what was done for another.
   claim every item in @items { item.order < @next_id and item.number < @next_id }
 
@@ -58,12 +58,31 @@ pub fn Orders.item_for(edit self, target: Target) -> Item? {
 
 // Keeps what `in_use` has. An order always keeps one item, and the chat one order.
 pub fn Orders.keep_only(edit self, in_use: [Subject]) {
+  claim every item in old @items {
+    if in_use.has(:item(item)) { @items.has(item) }
+  }
+
+  claim every item in old @items {
+    if in_use.has(:order(item.order)) { @items.any(it => it.order == item.order) }
+  }
+
+  claim every item in @items {
+    (old @items).has(item)
+      and (in_use.has(:item(item)) or in_use.has(:order(item.order)) or @items.size == 1)
+  }
+
   kept = @items.filter(item => in_use.has(:item(item)) or @stands_for_its_order(item, in_use))
+  prove every item in @items {
+    @items.first_where(other => other.order == item.order) is some(first)
+      and @items.has(first)
+      and first.order == item.order
+  }
+
   if kept.is_empty() { @items.truncate(1) } else { @items = kept }
 }
 
 fn Orders.stands_for_its_order(self, item: Item, in_use: [Subject]) -> Bool {
-  in_use.has(:order(item.order)) and @items.all(other => {
-    other.order != item.order or (other.number >= item.number and not in_use.has(:item(other)))
-  })
+  in_use.has(:order(item.order))
+    and @items.first_where(other => other.order == item.order) == item
+    and @items.all(other => other.order != item.order or not in_use.has(:item(other)))
 }

@@ -10,8 +10,10 @@ pub proof fn a_question_hands_over(before: Chat, event: Event, now: Time) {
   require before.step_done_by(event) is some(row) and row.step.kind == :ask
   claim if before.after(event, now) returns chat { chat.turns.party == :customer }
 
-  if before.after(event, now) returns chat and before.step_done_by(event) is some(row) {
-    chat.guide.a_question_out_is_awaited(row.question().slot())
+  if before.after(event, now) returns chat
+      and before.step_done_by(event) is some(row)
+      and row.key is :question(slot) {
+    chat.guide.a_question_out_is_awaited(slot)
   }
 }
 

@@ -71,6 +71,10 @@ pub fn strands(assignments: [Assignment]) -> List<Strand> {
       and strand.key == key_of(assignments[strand.thread], strand.step)
   }
 
+  claim every strand in result {
+    if strand.key is :question(slot) { slot.subject.covers(strand.subject) }
+  }
+
   claim is_in_order(result, assignments, Map())
 
   var all = List<Strand>()

@@ -9,6 +9,8 @@ pub view SubjectTag(guide: Guide, subject: Subject) {
     <span class="subject"><Icon name={icons.package}/><span>{which}</span></span>
   }
   if has_twin(guide, subject) {
-    <span class="badge warning twin" data-tip="Another order in this chat has this number">"Same number"</span>
+    <span class="badge warning twin" data-tip="Another order in this chat has this number">
+      "Same number"
+    </span>
   }
 }
