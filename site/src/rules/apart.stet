@@ -44,7 +44,6 @@ pub proof fn a_question_is_shared_no_further(guide: Guide, row: Row, thread: Siz
   claim thread < guide.assignments.size
     and not are_apart(row.about(), guide.assignments[thread].subject)
 
-  prove row.key is :question(_)
   prove any strand in weave.strands(guide.threads()) {
     strand.key == row.key
       and strand.thread == thread

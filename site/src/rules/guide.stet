@@ -328,8 +328,6 @@ pub proof fn Guide.a_question_shown_is_wanted(self, row: Row) {
   claim row.key is :question(slot) and @wants(slot)
 
   spec threads = @threads()
-  prove row.key == :question(row.question().slot())
-  prove not row.step.is_ruled_out(row.subject, @answers)
   prove any it in threads {
     it.subject == row.subject and it.procedure.steps.has(row.step)
   }
