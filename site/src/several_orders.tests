@@ -308,3 +308,15 @@ test "three orders and six procedures fit a narrow window, and each step names i
     expect boxes[..at].all(other => not other.overlaps(box))
   }
 }
+
+test "the keys add a procedure for one order, and copy that order's reply" {
+  set_time_limit(120s)
+  tab = two_orders()
+  tab.press("control+k")
+  tab.type(css("dialog input"), "Report damage” · 50112")
+  tab.press("enter")
+  tab.click("Step: Item · 50112")
+  tab.press("c")
+  expect tab.copied() == "I have order 50112 open. Which item is this about?"
+  expect tab.is_visible("Copied for Maya: I have order 50112 open. Which item is this about?")
+}

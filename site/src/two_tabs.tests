@@ -1,7 +1,7 @@
 // The agent may have the page open twice, and both tabs share one desk and one clipboard.
 import random
 import test_tabs { BrowserTab, css, open_tab, wait }
-import ./agent { move_ben, open_chat, promise }
+import ./agent { add_for_another, answer, move_ben, open_chat, promise, trace_parcel }
 
 with test_tabs
 
@@ -150,4 +150,27 @@ fn expect_to_stay(tab: BrowserTab, meanwhile: fn()) {
   shown = tab.texts(css("h1"))[0]
   meanwhile()
   if tab.texts(css(".who strong")).has(shown) { expect tab.texts(css("h1")) == [shown] }
+}
+
+test "a tab that hasn't heard of another order neither replaces it nor answers for it" {
+  set_time_limit(120s)
+  tab = open_tab("/")
+  trace_parcel(tab, "Ben")
+  add_for_another(tab, "order", "Return an item")
+  seen = tab.stored(:local, "desk")
+
+  // The other tab removes the first order, so that the second is now called Order 1.
+  tab.click("Remove: Trace a parcel · Order 1")
+  add_for_another(tab, "order", "Report damage")
+  unseen = tab.stored(:local, "desk")
+  tab.store(:local, "desk", seen)
+  tab.store(:local, "desk", unseen, is_heard: false)
+  answer(tab, "Order number · Order 1", "51877")
+  expect tab.texts(css(".known dd")) == ["Ben"]
+
+  tab.store(:local, "desk", seen)
+  tab.store(:local, "desk", unseen, is_heard: false)
+  add_for_another(tab, "order", "Cancel an order")
+  expect tab.texts(css(".picker .swatch"))
+    == ["Return an item · Order 1", "Report damage · Order 2", "Cancel an order · Order 3"]
 }
