@@ -53,9 +53,29 @@ test "each order's steps are filled from its own answers, and the customer's" {
     tab.click("Step: Update the address · 50112")
     expect tab.texts(css("#open-step .wording"))
       == ["Set the address to 4 Mill Lane, on order 50112 and on the account for maya@example.com."]
-    expect tab.texts(css(".known .subject")) == ["48231", "50112"]
+    expect tab.texts(css(".known :is(.subject, dd)"))
+      == ["Maya", "48231", "50112", "maya@example.com", "4 Mill Lane"]
     tab.reload()
   }
+}
+
+test "a number or a name is shown once on its own line, and the other steps keep their labels" {
+  set_time_limit(120s)
+  tab = two_orders()
+  add_for_another(tab, "item", "Report damage · 48231")
+  enter(tab, "Item · 48231 · Item 1", "kettle")
+  lines = tab.texts(css(".step .words"))
+  expect lines.filter(it => ["Order number", "Item", "Remedy"].any(title => it.starts_with(title)))
+    == [
+      "Order number 48231",
+      "Item 48231 kettle",
+      "Remedy 48231 · kettle",
+      "Order number 50112",
+      "Item 48231 · Item 2",
+      "Remedy 48231 · Item 2",
+    ]
+  expect tab.texts(css(".known :is(.subject, dd)"))
+    == ["Maya", "48231", "50112", "maya@example.com", "4 Mill Lane", "48231", "kettle"]
 }
 
 test "a copy that's removed leaves the others as they were, and its answers known and guarded" {
@@ -137,10 +157,10 @@ test "a correction reopens the steps that used that answer, in its item, its ord
 
   correct(tab, "email", "maya@example.com")
   correct(tab, "order number", "48213")
-  expect labeled_steps(tab, "reopened") == [
+  expect tab.texts(css(".step[data-stage=reopened] .words")) == [
     "Item kettle",
     "Email a return label kettle",
-    "Refund amount kettle",
+    "Refund amount kettle $30.00",
     "Item lamp",
     "Email a return label lamp",
   ]
@@ -273,10 +293,13 @@ test "a number that belongs in one order is still refused in another, and then b
     tab.click("It belongs here")
   }
 
-  expect tab.texts(css(".known:has(.twin) .subject")) == ["1001 (Order 1)", "1001 (Order 2)"]
+  expect tab.texts(css(".known:has(.twin) .subject")) == ["Order 1", "Order 2"]
+  expect tab.texts(css(".picker .swatch"))
+    == ["Trace a parcel · 1001 (Order 1)", "Return an item · 1001 (Order 2)"]
   expect tab.texts(css(".step:not(:has(.twin)) .title")) == ["Address", "Email"]
   correct(tab, "order number · 1001 (Order 2)", "1002")
-  expect tab.count(css(".twin")) == 0 and tab.texts(css(".known .subject")) == ["1001", "1002"]
+  expect tab.count(css(".twin")) == 0
+  expect tab.texts(css(".known :is(.subject, dd)")) == ["Priya", "1001", "1002"]
 }
 
 test "three orders and six procedures fit a narrow window, and each step names its order" {
@@ -287,7 +310,9 @@ test "three orders and six procedures fit a narrow window, and each step names i
   add_for_another(tab, "item", "Report damage · 48231")
   for title in ["Change an address · 50112", "Return an item · Order 3"] { assign(tab, title) }
   enter(tab, "Item · 48231 · Item 1", "stainless steel kettle with the blue handle")
-  expect tab.texts(css(".step:not(:has(.subject)) .title")) == ["Email", "Address"]
+  expect tab.texts(css(".step:not(:has(.subject)) .words"))
+    == ["Order number 48231", "Email maya@example.com", "Order number 50112", "Address 4 Mill Lane"]
+
   expect Set.of(tab.texts(css(".step .subject"))).map(it => it) == [
     "48231",
     "48231 · stainless steel kettle with the blue handle",

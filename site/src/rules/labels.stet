@@ -1,14 +1,17 @@
 // How the agent tells a chat's orders and items apart. Nothing here is ever filled into a reply.
-import unicode
 import ./guide { Guide }
+import ./names { are_namesakes, name_slot }
 import ./subject { Slot, Subject }
 
-// Which order and item a subject is. There's none if there's no other to take it for.
-pub fn label(guide: Guide, subject: Subject) -> Text? {
+// Which order and item a subject is. There's none if there's no other to take it for. If it's shown
+// `beside` the answer that's its number or its name, it doesn't repeat that.
+pub fn label(guide: Guide, subject: Subject, beside: Slot? = none) -> Text? {
   order = try subject.order_id()
+  orders = guide.orders.ids().map(id => Subject.order(id))
+  items = guide.orders.items_of(order).map(item => Subject.item(item))
   parts = [
-    name_among(guide, :order(order), guide.orders.ids().map(id => Subject.order(id))),
-    name_among(guide, subject, guide.orders.items_of(order).map(item => Subject.item(item))),
+    name_among(guide, :order(order), orders, beside),
+    name_among(guide, subject, items, beside),
   ].filter_map(part => part)
 
   if parts.is_empty() { none } else { parts.join(" · ") }
@@ -21,29 +24,17 @@ pub fn labeled(text: Str, guide: Guide, subject: Subject) -> Text {
 // Whether another of the chat's orders has the same number as the subject's.
 pub fn has_twin(guide: Guide, subject: Subject) -> Bool {
   subject.order_id() is some(order)
-    and guide.orders.items.any(other => are_namesakes(guide, :order(order), :order(other.order)))
+    and guide.orders.items.any(it => are_namesakes(guide.answers, :order(order), :order(it.order)))
 }
 
-fn name_among(guide: Guide, subject: Subject, all: [Subject]) -> Text? {
+fn name_among(guide: Guide, subject: Subject, all: [Subject], beside: Slot?) -> Text? {
   if all.size < 2 { return none }
   place = "{if subject is :item(_) { "Item" } else { "Order" }} {(try all.find(subject)) + 1}"
-  name = name_of(guide, subject) else return place
-  if all.any(other => are_namesakes(guide, subject, other)) { "{name} ({place})" } else { name }
-}
+  name = guide.answers.get(name_slot(subject)) else return place
+  has_namesake = all.any(other => are_namesakes(guide.answers, subject, other))
+  if beside == name_slot(subject) {
+    return if has_namesake { place } else { none }
+  }
 
-// An order's number, or an item's name.
-fn name_of(guide: Guide, subject: Subject) -> Text? {
-  guide.answers.get(Slot {
-    detail: if subject is :item(_) { "item" } else { "order number" },
-    subject,
-  })
+  if has_namesake { "{name} ({place})" } else { name }
 }
-
-fn are_namesakes(guide: Guide, a: Subject, b: Subject) -> Bool {
-  a != b
-    and name_of(guide, a) is some(first)
-    and name_of(guide, b) is some(second)
-    and squeezed(first) == squeezed(second)
-}
-
-fn squeezed(text: Str) -> Text { unicode.lower(unicode.words(text).join("")) }

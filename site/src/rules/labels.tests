@@ -45,3 +45,25 @@ test "orders are marked if their numbers differ only in capitals and spaces" {
   expect [second_item, :order(1), other_orders_item].all(it => has_twin(guide, it) == is_same)
   expect not has_twin(guide, :customer)
 }
+
+fn beside(guide: Guide, detail: Text, subject: Subject) -> Text? {
+  label(guide, subject, beside: Slot { detail, subject })
+}
+
+test "a label doesn't repeat the number or the name that it's beside" {
+  var guide = three_items()
+  expect beside(guide, "order number", :order(1)) == "Order 1"
+  expect beside(guide, "item", second_item) == "Order 1 · Item 2"
+  tell(edit guide, 0, second_item, "48231")
+  tell(edit guide, 2, second_item, "lamp")
+  expect beside(guide, "order number", :order(1)) is none
+  expect beside(guide, "item", second_item) == "48231"
+  expect beside(guide, "tracking number", :order(1)) == "48231"
+  expect beside(guide, "remedy", second_item) == "48231 · lamp"
+
+  // Namesakes are still told apart.
+  tell(edit guide, 0, other_orders_item, "48231")
+  tell(edit guide, 2, guide.assignments[0].subject, "Lamp")
+  expect beside(guide, "order number", :order(1)) == "Order 1"
+  expect beside(guide, "item", second_item) == "48231 (Order 1) · Item 2"
+}

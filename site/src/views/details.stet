@@ -38,7 +38,7 @@ view Known(chat: Chat, question: Question, answer: Str) {
       if chat.guide.is_guarded(@slot) {
         <span class="lock" data-tip="Kept out of every other chat"><Icon name={icons.lock}/></span>
       }
-      <SubjectTag guide={chat.guide} subject={@slot.subject}/>
+      <SubjectTag guide={chat.guide} subject={@slot.subject} beside={@slot}/>
       if @uses > 0 { <small>"used in {@uses.with_noun("step", "steps")}"</small> }
     </dt>
     if @is_correcting {

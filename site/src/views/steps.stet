@@ -4,6 +4,7 @@ import ../rules/answers { answer_for }
 import ../rules/chat { Chat }
 import ../rules/labels { labeled }
 import ../rules/plan { Entry, plan }
+import ../rules/subject { Slot }
 import ../rules/weave
 import ../state/cursor
 import ./kind_icon { KindIcon }
@@ -64,14 +65,15 @@ pub view Steps(chat: Chat) {
 
 view Heading(chat: Chat, entry: Entry) {
   live step = entry.row.step
+  live slot: Slot? = if entry.row.key is :question(asked) { asked } else { none }
 
   <KindIcon kind={@step.kind}/>
   <span class="words" class.can-wrap={chat.guide.orders.items.size > 1}>
     <span class="name">
       <span class="title">{@step.title}</span>
-      <SubjectTag guide={chat.guide} subject={entry.row.about()}/>
+      <SubjectTag guide={chat.guide} subject={entry.row.about()} beside={@slot}/>
     </span>
-    if entry.row.key is :question(slot) and chat.guide.answers.get(slot) is some(answer) {
+    if @slot is some(slot) and chat.guide.answers.get(slot) is some(answer) {
       <span class="answer">{answer}</span>
     } else if @step.only_if is some(condition)
         and answer_for(chat.guide.answers, entry.row.subject, condition.detail) is none {
