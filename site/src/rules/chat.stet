@@ -302,7 +302,10 @@ fn Chat.follow(edit self, event: Event, now: Time) {
       @guide.assign(procedure, target)
       @resume()
     }
-    :drop(id, subject) => @guide.drop(id, subject)
+    :drop(id, subject) => {
+      @guide.drop(id, subject)
+      @vouched.keep_only(@guide.answers)
+    }
     :carry_out(key) => @carry_out(key, now)
     :let_stand(key) => if @entry(key) is some(entry)
         and entry.stage == :reopened

@@ -6,8 +6,10 @@ import json { Json }
 import ./answers { Answers, answer_for, seen_by }
 import ./assignment { Assignment, assignment_for }
 import ./earlier { GuideV1 }
+import ./names { are_namesakes, name_slot }
 import ./orders { Orders, Target }
 import ./procedure { Procedure, Question, Step, name_question }
+import ./records { redirect }
 import ./subject { Scope, Slot, Subject }
 import ./weave { Key, Row, Strand }
 import ./wording { Detail }
@@ -164,7 +166,35 @@ pub fn Guide.drop(edit self, id: Int, subject: Subject) {
   }
 
   @assignments.retain(it => it.procedure.id != id or it.subject != subject)
+  @clear_away()
+}
+
+// Clears away the orders and items that a procedure's leaving has made spare. The latest goes
+// first, so that of two spare orders with the same number, the earlier stays.
+fn Guide.clear_away(edit self) {
+  for order in reverse @orders.ids() {
+    if @twin_of_spare(order) is some(twin) {
+      @merge_number(name_slot(:order(order)), name_slot(:order(twin)))
+    }
+  }
+
   @orders.keep_only(@subjects_in_use())
+}
+
+// Another order with the same number, if this one has no procedure and no other answer.
+fn Guide.twin_of_spare(self, order: Int) -> Int? {
+  if @assignments.any(it => it.subject.order_id() == order) { return none }
+  number = name_slot(:order(order))
+  if @answers.any((slot, _) => slot.subject.order_id() == order and slot != number) { return none }
+  @orders.ids().first_where(other => are_namesakes(@answers, :order(order), :order(other)))
+}
+
+// The answer in `spare` goes. The one in `kept` takes over its guard, and the steps that used it.
+fn Guide.merge_number(edit self, spare: Slot, kept: Slot) {
+  redirect(edit @records, spare, @answers[spare], kept, @answers[kept])
+  if @questions[spare].step.is_personal { @questions[kept].step.is_personal = true }
+  @answers.retain((slot, _) => slot != spare)
+  @questions.swap_remove(spare)
 }
 
 // Those that have a procedure or an answer.

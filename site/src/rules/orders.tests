@@ -3,7 +3,8 @@ import ./guide { Stage }
 import ./one_order { answering, assigning, dropping, question_key, the_item }
 import ./plan { plan }
 import ./prepared { cancel, damage, new_address, parcel, returns, sign_in }
-import ./subject { Slot }
+import ./procedure { Procedure }
+import ./subject { Slot, first_slot }
 
 const second_order = Subject.order(2)
 const second_number = Slot { detail: "order number", subject: second_order }
@@ -169,4 +170,77 @@ test "checking back or asking for more time is for one copy's promise, whose ste
   chat.apply(:check_back(first), 20)
   expect chat.open_promises().map(it => it.topic) == [second]
   expect chat.next_step()?.row.subject == second_order
+}
+
+// Maya's return and her parcel are for two orders, which turn out to have the same number.
+fn twins(returning: Procedure, tracing: Procedure) -> Chat {
+  chat_after([
+    assigning(returning),
+    :assign(tracing, :new_order),
+    :answer(second_number, "ab 48231"),
+    answering("order number", "AB48231"),
+    answering("email", "maya@example.com"),
+  ])
+}
+
+test "an order with no procedure goes if all that it has is another order's number" {
+  chat = twins(returns, parcel)
+  gone = chat.after(:drop(parcel.id, second_order), 0)
+  expect gone.guide.orders.ids() == [1]
+  expect gone.guide.answers.values() == ["Maya", "AB48231", "maya@example.com"]
+  expect chat.after(dropping(returns), 0).guide.orders.ids() == [2]
+
+  // A tab that still shows its number can't bring that back.
+  expect gone.after(:answer(second_number, "50112"), 0) == gone
+
+  // Another answer keeps it, whether that's about the order or one of its items.
+  for events in [
+    [answering("item", "kettle"), dropping(returns)],
+    [:answer(Slot { ..second_number, detail: "tracking number" }, "T-1"), :drop(3, second_order)],
+  ] {
+    expect chat.after(events[0], 0).after(events[1], 0).guide.orders.ids() == [1, 2]
+  }
+}
+
+test "such an order waits for a removal, and the earlier of two stays" {
+  var chat = twins(returns, parcel)
+  chat.apply(:answer(second_number, "50112"), 0)
+  for event in [Event.drop(parcel.id, second_order), dropping(returns), assigning(sign_in)] {
+    chat.apply(event, 0)
+  }
+
+  for event in [Event.answer(second_number, "AB48231"), :assign(cancel, :new_order)] {
+    chat.apply(event, 0)
+    expect chat.guide.orders.ids()[..2] == [1, 2]
+  }
+
+  chat.apply(dropping(sign_in), 0)
+  expect chat.guide.orders.ids() == [1, 3]
+}
+
+test "a number stays guarded when the only order that had it ticked goes" {
+  var unticked = returns
+  unticked.steps[0].is_personal = false
+  var chat = twins(unticked, parcel)
+  chat.vouch_for_answer(second_number, [7])
+  chat.apply(:drop(parcel.id, second_order), 0)
+  expect chat.guide.orders.ids() == [1] and chat.guide.is_guarded(first_slot("order number"))
+  expect chat.vouched.answers.is_empty()
+}
+
+test "a shared question that was put with the number that goes then depends on the one that stays" {
+  var tracing = parcel
+  tracing.steps[1].wording = "Where should order [order number] go?"
+  var chat = twins(returns, tracing)
+  for event in [
+    answering("address", "4 Mill Lane"),
+    assigning(new_address),
+    :drop(parcel.id, second_order),
+  ] {
+    chat.apply(event, 0)
+  }
+
+  address = question_key("address")
+  expect chat.guide.orders.ids() == [1] and chat.entry(address)?.stage == :done
+  expect chat.after(answering("order number", "AB48213"), 0).entry(address)?.stage == :reopened
 }

@@ -1,5 +1,6 @@
 // What the agent has said belongs in one chat, though the search found another customer's detail.
 import json { Json }
+import ./answers { Answers }
 import ./earlier { VouchedV1 }
 import ./subject { Item, Slot, Subject, first_item }
 import ./wording
@@ -42,3 +43,6 @@ pub fn Vouched.forget(edit self, slot: Slot) {
       and wording.blanks(text).has(slot.detail))
   )
 }
+
+// An answer that has gone with its order is no longer vouched for.
+pub fn Vouched.keep_only(edit self, known: Answers) { @answers.retain((slot, _) => known.has(slot)) }
