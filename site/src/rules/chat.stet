@@ -18,6 +18,7 @@ pub type LastWord = customer | customer_answered | agent | agent_asked
 pub type Event =
   | assign(Procedure, Target)
   | drop(procedure: Int, Subject)
+  | move(procedure: Int, Subject, Target)
   | carry_out(Key)
   | let_stand(Key)
   | take_back(Key)
@@ -306,6 +307,7 @@ fn Chat.follow(edit self, event: Event, now: Time) {
       @guide.drop(id, subject)
       @vouched.keep_only(@guide.answers)
     }
+    :move(id, subject, target) => @move(id, subject, target)
     :carry_out(key) => @carry_out(key, now)
     :let_stand(key) => if @entry(key) is some(entry)
         and entry.stage == :reopened
@@ -344,6 +346,14 @@ fn Chat.hear_answer(edit self, now: Time) {
 // There's new work, so a question such as "Anything else?" has had its answer.
 fn Chat.resume(edit self) {
   if @last_word == :agent_asked { @last_word = :agent }
+}
+
+fn Chat.move(edit self, id: Int, subject: Subject, target: Target) {
+  moved = @guide.move(id, subject, target) else return
+  from = Topic { title: moved.procedure.title, subject }
+  for edit promise in @promises { promise.follow(from, moved.subject) }
+  @vouched.keep_only(@guide.answers)
+  @resume()
 }
 
 fn Chat.carry_out(edit self, key: Key, now: Time) {

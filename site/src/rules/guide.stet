@@ -9,7 +9,7 @@ import ./earlier { GuideV1 }
 import ./names { are_namesakes, name_slot }
 import ./orders { Orders, Target }
 import ./procedure { Procedure, Question, Step, name_question }
-import ./records { redirect }
+import ./records { carried, exchange, redirect }
 import ./subject { Scope, Slot, Subject }
 import ./weave { Key, Row, Strand }
 import ./wording { Detail }
@@ -167,6 +167,30 @@ pub fn Guide.drop(edit self, id: Int, subject: Subject) {
 
   @assignments.retain(it => it.procedure.id != id or it.subject != subject)
   @clear_away()
+}
+
+// Everywhere that one of the chat's procedures could be moved to.
+pub fn Guide.destinations(self, own: Assignment) -> List<Target> {
+  if own.subject == :customer { return [] }
+  var targets = @openings(own.procedure).map(subject => Target.existing(subject))
+  if own.subject is :item(_) { targets += @orders.ids().map(order => Target.new_item(order)) }
+  targets + [:new_order]
+}
+
+// Returns the copy in its new place. There's none, and nothing changes, if it or the target has gone,
+// or the target has that procedure already.
+pub fn Guide.move(edit self, id: Int, subject: Subject, target: Target) -> Assignment? {
+  at = try @assignments.find_where(it => it.procedure.id == id and it.subject == subject)
+  var orders = @orders
+  moved = assignment_for(copy @assignments[at].procedure, item: try orders.item_for(target))
+  if @has(moved) { return none }
+
+  (from, to) = (subject.filed_under(), moved.subject.filed_under())
+  progress = exchange(edit @records, id, from, Map())
+  _ = exchange(edit @records, id, to, carried(progress, from, to))
+  (@assignments[at], @orders) = (moved, orders)
+  @clear_away()
+  moved
 }
 
 // Clears away the orders and items that a procedure's leaving has made spare. The latest goes

@@ -26,6 +26,11 @@ pub fn Promise.is_about(self, topic: Topic?) -> Bool {
 
 pub fn Promise.is_open(self) -> Bool { @kept is none }
 
+// The copy `from` has been moved, and takes its countdown along.
+pub fn Promise.follow(edit self, from: Topic, to: Subject) {
+  if @is_open() and @is_about(from) { @topic = Topic { ..from, subject: to } }
+}
+
 // Lateness is measured on the agent's clock, so a wait for the customer never makes her late.
 pub fn Promise.lateness(self, turns: Turns, now: Time) -> Int {
   claim if turns.party == :customer and turns.since <= @due <= (@kept else now) { result == 0 }

@@ -64,6 +64,19 @@ pub fn Subject.filed_under(self) -> Item {
 // Where one answer goes, such as the tracking number of the second order.
 pub data Slot { detail: Detail, subject: Subject }
 
+// The same detail of the other item, or of its order. Doing this twice undoes it.
+pub fn Slot.traded(self, a: Item, b: Item) -> Slot {
+  subject: Subject = match @subject {
+    :order(order) if order == a.order => :order(b.order)
+    :order(order) if order == b.order => :order(a.order)
+    :item(item) if item == a => :item(b)
+    :item(item) if item == b => :item(a)
+    else => @subject
+  }
+
+  Slot { detail: @detail, subject }
+}
+
 // The slot that a detail usually has in a chat's first order and item.
 pub fn first_slot(detail: Detail) -> Slot {
   Slot { detail, subject: Subject.item(first_item).widened(usual_scope(detail)) }

@@ -1,0 +1,146 @@
+// Moving a procedure to another order or item.
+import ./chat { Chat, Event }
+import ./guide { Stage }
+import ./one_order { answering, assigning, question_key, step_key, the_item }
+import ./orders { Target }
+import ./plan { plan }
+import ./prepared { cancel, damage, new_address, parcel, returns, sign_in }
+import ./procedure { Procedure }
+import ./subject { Item, Slot, Subject }
+
+const first_order = Subject.order(1)
+const second_order = Subject.order(2)
+
+fn Chat.after_all(self, events: [Event]) -> Chat {
+  var chat = self
+  for event in events { chat.apply(event, 0) }
+  chat
+}
+
+fn chat_after(events: [Event]) -> Chat { Chat(1, "Maya", 0).after_all(events) }
+
+fn answering_second(detail: Text, text: Text) -> Event {
+  :answer(Slot { detail, subject: second_order }, text)
+}
+
+fn to_second(procedure: Procedure) -> Event {
+  :move(procedure.id, first_order, :existing(second_order))
+}
+
+fn to_first(procedure: Procedure) -> Event {
+  :move(procedure.id, second_order, :existing(first_order))
+}
+
+// Of a procedure's replies and tasks.
+fn Chat.stages(self, procedure: Procedure) -> List<Stage> {
+  plan(@guide)
+    .filter(it => it.row.key is :step(id, _, _) and id == procedure.id)
+    .map(it => it.stage)
+}
+
+test "a procedure is offered each place that hasn't got it, and new ones" {
+  guide = chat_after([
+    assigning(returns),
+    :assign(parcel, :new_order),
+    :assign(returns, :new_item(1)),
+    :assign(damage, :existing(the_item)),
+    :assign(parcel, :new_order),
+    assigning(sign_in),
+  ]).guide
+
+  items = [
+    Item { order: 1, number: 3 },
+    Item { order: 2, number: 1 },
+    Item { order: 4, number: 1 },
+  ].map(item => Target.existing(:item(item)))
+  fresh: List<Target> = [:new_item(1), :new_item(2), :new_item(4), :new_order]
+  tracing: List<Target> = [:existing(first_order), :new_order]
+  expect guide.assignments.map(it => guide.destinations(it))
+    == [items[1..] + fresh, tracing, items[1..] + fresh, items + fresh, tracing, []]
+}
+
+test "a move that no longer makes sense does nothing, not even end a wait" {
+  before =
+    chat_after([assigning(parcel), :assign(parcel, :new_order), assigning(sign_in), :agent_asked])
+  for event in [
+    to_second(parcel),
+    to_second(cancel),
+    :move(parcel.id, first_order, :existing(first_order)),
+    :move(parcel.id, first_order, :new_item(1)),
+    :move(parcel.id, first_order, :existing(:order(9))),
+    :move(sign_in.id, :customer, :new_order),
+  ] {
+    expect before.after(event, 5) == before
+  }
+
+  expect before.after(:move(parcel.id, first_order, :new_order), 5).turns.party == :agent
+}
+
+// Order 51877 has been canceled, and 51900 is to go to another address.
+fn canceled() -> Chat {
+  chat_after([
+    assigning(cancel),
+    :assign(new_address, :new_order),
+    answering("order number", "51877"),
+    answering_second("order number", "51900"),
+    answering("email", "ben@example.com"),
+    :carry_out(step_key(cancel.id, 3)),
+    answering("packing status", "Not yet sent"),
+    :carry_out(step_key(cancel.id, 5)),
+  ])
+}
+
+test "what was done with the old place's answers is judged by the new place's" {
+  before = canceled()
+  expect before.stages(cancel) == [:done, :done, :to_do]
+  moved = before.after(to_second(cancel), 0)
+  expect moved.guide.answers == before.guide.answers
+  expect moved.stages(cancel) == [:done, :reopened, :to_do, :to_do]
+  expect moved.after(answering_second("packing status", "Already sent"), 0).stages(cancel)
+    == [:done, :obsolete, :to_do]
+  expect moved.after(to_first(cancel), 0) == before
+
+  // With the same answers it stands, and then only the new place's can reopen it.
+  same = moved.after_all([
+    answering_second("packing status", "Not yet sent"),
+    answering_second("order number", "51877"),
+  ])
+  expect same.stages(cancel) == [:done, :done, :to_do]
+  expect same.after(answering("order number", "1"), 0).stages(cancel) == [:done, :done, :to_do]
+  expect same.after(answering_second("order number", "1"), 0).stages(cancel)
+    == [:done, :reopened, :to_do]
+}
+
+test "nothing that was done is left behind for the next copy" {
+  chat = canceled().after_all([to_second(cancel), assigning(cancel)])
+  expect chat.stages(cancel)[4..] == [:to_do, :to_do, :to_do]
+}
+
+test "a question stays out unless it's about the old place, and nothing there needs it" {
+  asking = chat_after([
+    assigning(parcel),
+    :assign(cancel, :new_order),
+    :carry_out(question_key("order number")),
+  ])
+  expect asking.after(to_second(parcel), 0).turns.party == :agent
+  expect asking.after_all([assigning(returns), to_second(parcel)]).turns.party == :customer
+  expect asking.after_all([
+    answering("order number", "1"),
+    :carry_out(question_key("address")),
+    to_second(parcel),
+  ]).turns.party == :customer
+}
+
+test "only its own countdown comes along, and the move keeps no promise" {
+  before = canceled().after_all([
+    assigning(parcel),
+    answering("address", "4 Mill Lane"),
+    :carry_out(step_key(parcel.id, 3)),
+    :promise(none, 5),
+    :customer_wrote,
+  ])
+  moved = before.after(to_second(cancel), 20)
+  expect moved.promises.map(it => (it.topic?.subject, it.due, it.kept))
+    == [(second_order, 60, none), (first_order, 120, none), (none, 300, none)]
+  expect moved.is_owed_reply() and moved.waiting_since() == 0
+}
