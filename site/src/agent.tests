@@ -80,3 +80,26 @@ pub fn wrap_up(tab: BrowserTab) {
   tab.click("Wrap up")
   if tab.is_visible("Wrap up anyway") { tab.click("Wrap up anyway") }
 }
+
+pub fn progress(tab: BrowserTab) -> Text { tab.texts(css(".progress")).join("") }
+
+// Each step's title, and then its label.
+pub fn labeled_steps(tab: BrowserTab, stage: Str) -> List<Text> {
+  tab.texts(css(".step[data-stage={stage}] .name"))
+}
+
+pub fn copy_step(tab: BrowserTab, step: Str, button: Str) -> Text {
+  tab.click("Step: {step}")
+  tab.click(css("#open-step button", text: button))
+  tab.copied() else ""
+}
+
+pub fn enter(tab: BrowserTab, question: Str, text: Str) {
+  if not tab.is_visible(role(:field, question)) { tab.click("Step: {question}") }
+  answer(tab, question, text)
+}
+
+pub fn move_to(tab: BrowserTab, procedure: Str, place: Str) {
+  tab.click("Move {procedure}")
+  tab.click(role(:menuitem, place))
+}

@@ -1,27 +1,10 @@
 // A chat with several orders, or several items of one order.
 import test_tabs { BrowserTab, css, open_tab, role, wait }
-import ./agent { add_for_another, answer, assign, clocks, correct, open_chat, open_step }
-import ./agent { reasons, steps, trace_parcel, wrap_up }
+import ./agent { add_for_another, answer, assign, clocks, copy_step, correct, enter }
+import ./agent { labeled_steps, open_chat, open_step, progress, reasons, steps, trace_parcel }
+import ./agent { wrap_up }
 
 with test_tabs
-
-fn progress(tab: BrowserTab) -> Text { tab.texts(css(".progress")).join("") }
-
-// Each step's title, and then its label.
-fn labeled_steps(tab: BrowserTab, stage: Str) -> List<Text> {
-  tab.texts(css(".step[data-stage={stage}] .name"))
-}
-
-fn copy_step(tab: BrowserTab, step: Str, button: Str) -> Text {
-  tab.click("Step: {step}")
-  tab.click(css("#open-step button", text: button))
-  tab.copied() else ""
-}
-
-fn enter(tab: BrowserTab, question: Str, text: Str) {
-  if not tab.is_visible(role(:field, question)) { tab.click("Step: {question}") }
-  answer(tab, question, text)
-}
 
 // Maya is returning something from order 48231, and the parcel of order 50112 is missing.
 fn two_orders() -> BrowserTab {

@@ -173,12 +173,15 @@ pub fn Guide.drop(edit self, id: Int, subject: Subject) {
 pub fn Guide.destinations(self, own: Assignment) -> List<Target> {
   if own.subject == :customer { return [] }
   var targets = @openings(own.procedure).map(subject => Target.existing(subject))
-  if own.subject is :item(_) { targets += @orders.ids().map(order => Target.new_item(order)) }
+  if own.subject is :item(_) {
+    targets += @orders.ids().map(order => Target.new_item(order))
+  }
+
   targets + [:new_order]
 }
 
-// Returns the copy in its new place. There's none, and nothing changes, if it or the target has gone,
-// or the target has that procedure already.
+// Returns the copy in its new place. There's none, and nothing changes, if it or the target has
+// gone, or the target has that procedure already.
 pub fn Guide.move(edit self, id: Int, subject: Subject, target: Target) -> Assignment? {
   at = try @assignments.find_where(it => it.procedure.id == id and it.subject == subject)
   var orders = @orders

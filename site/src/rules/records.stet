@@ -7,7 +7,12 @@ import ./weave { Key }
 pub type Progress = Map<Int, Record>
 
 // Files `incoming` as that of the procedure `id` for `item`, and returns what was there.
-pub fn exchange(edit records: Map<Key, Record>, id: Int, item: Item, incoming: Progress) -> Progress {
+pub fn exchange(
+  edit records: Map<Key, Record>,
+  id: Int,
+  item: Item,
+  incoming: Progress,
+) -> Progress {
   var outgoing = Map<Int, Record>()
   for key, record in records {
     if key is :step(_, step, _) and key == :step(id, step, item) { outgoing[step] = record }

@@ -1,11 +1,11 @@
-// Assigns procedures to a chat, each for an order or an item, and takes them away.
+// Assigns procedures to a chat, each for an order or an item, moves them, and takes them away.
 import icons { Icon }
 import text_search
 import widgets/combobox { MultiSelect, Option }
 import widgets/menus
 import ../rules/assignment { Assignment }
 import ../rules/chat { Chat }
-import ../rules/labels { labeled }
+import ../rules/labels { label, labeled }
 import ../rules/orders { Target }
 import ../rules/procedure { Procedure }
 import ../state/library
@@ -51,6 +51,11 @@ pub view ProcedurePicker(chat: Chat) {
         view chip(option) {
           <Swatch chat={chat} option={option} among={chat.guide.assignments}/>
         }
+        view buttons(option) {
+          if chat.guide.assignments.find_where(it => option_for(chat, it) == option) is some(at) {
+            <MoveMenu chat={chat} own={chat.guide.assignments[at]} id="move-{at}"/>
+          }
+        }
       </MultiSelect>
     </div>
     <Another chat={chat}/>
@@ -64,6 +69,42 @@ view Swatch(chat: Chat, option: Option, among: [Assignment]) {
   >
     {option.label}
   </span>
+}
+
+view MoveMenu(chat: Chat, own: Assignment, id: HtmlName) {
+  // Its chip is drawn afresh for the new place, and would otherwise lose the focus.
+  fn move_to(target: Target) {
+    work.note(chat.id, :move(own.procedure.id, own.subject, target))
+    Window.focus(id)
+  }
+
+  if own.subject != :customer {
+    <menus.Menu
+      id={id}
+      class="move"
+      popup_label="Move to"
+      aria-label="Move {option_for(chat, own).label}"
+    >
+      view label() { "Move" }
+      for target in chat.guide.destinations(own) key target {
+        <menus.MenuItem on.click={move_to(target)}>
+          <span class="place">{place_name(chat, target)}</span>
+        </menus.MenuItem>
+      }
+    </menus.Menu>
+  }
+}
+
+fn place_name(chat: Chat, target: Target) -> Text {
+  match target {
+    :existing(subject) => label(chat.guide, subject) else panic("there's another place")
+    :new_item(order) => if label(chat.guide, :order(order)) is some(name) {
+      "A new item of {name}"
+    } else {
+      "A new item"
+    }
+    :new_order => "A new order"
+  }
 }
 
 // A new order or item is made by adding its first procedure.
