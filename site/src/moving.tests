@@ -167,6 +167,26 @@ test "a moved procedure keeps its wordings, though the saved one has been edited
   expect tab.copied() == "And what's the number of the other order?"
 }
 
+test "a step that was done with the old order's number says so, until it's moved back" {
+  set_time_limit(120s)
+  tab = maya_returning()
+  assign(tab, "Trace a parcel")
+  enter(tab, "Address", "4 Mill Lane")
+  _ = copy_step(tab, "Promise to check back", "Copy reply")
+  move_to(tab, "Trace a parcel", "A new order")
+  tab.click("Step: Promise to check back · Order 2")
+  expect tab.texts(css(".why"))
+    == ["The order number was 48231 before the move, and isn't known here yet."]
+
+  enter(tab, "Order number · Order 2", "50112")
+  expect tab.texts(css(".why")) == ["The order number was 48231, and is now 50112."]
+  expect countdowns(tab) == ["Promise due in 2:00", "Trace a parcel · 50112"]
+
+  move_to(tab, "Trace a parcel · 50112", "48231")
+  expect steps(tab, "done") == ["Order number", "Address", "Promise to check back"]
+  expect countdowns(tab) == ["Promise due in 2:00", "Trace a parcel · 48231"]
+}
+
 // Three orders and six procedures.
 fn crowded() -> BrowserTab {
   tab = maya_returning()

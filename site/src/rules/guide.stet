@@ -23,7 +23,8 @@ pub type Stage =
 
 pub data Record { used: Answers, is_awaiting: Bool }
 
-pub data Change { detail: Detail, was: Text, now: Text }
+// `now` is none if the step has been moved to where the detail isn't known yet.
+pub data Change { detail: Detail, was: Text, now: Text? }
 
 pub type Guide {
   pub readonly assignments: List<Assignment> = [],
@@ -432,14 +433,13 @@ pub fn Guide.stray_answer(self, row: Row) -> Text? {
   if row.step.choices.is_empty() or row.step.choices.has(answer) { none } else { answer }
 }
 
-// The corrections that have reopened a step.
+// The corrections that have reopened a step, or what's different where it has been moved to.
 pub fn Guide.changes(self, key: Key) -> List<Change> {
   var found = List<Change>()
   record = @records.get(key) else return found
   for slot, was in record.used {
-    if @answers.get(slot) is some(now) and now != was {
-      found.push(Change { detail: slot.detail, was, now })
-    }
+    now = @answers.get(slot)
+    if now != was { found.push(Change { detail: slot.detail, was, now }) }
   }
 
   found

@@ -52,8 +52,12 @@ view WhyReopened(chat: Chat, entry: Entry) {
       <p>
         "The {change.detail} was "
         <del>{change.was}</del>
-        ", and is now "
-        <strong>{change.now}</strong> "."
+        if change.now is some(now) {
+          ", and is now "
+          <strong>{now}</strong> "."
+        } else {
+          " before the move, and isn't known here yet."
+        }
       </p>
     }
     if chat.guide.stray_answer(entry.row) is some(answer) {
