@@ -187,6 +187,26 @@ test "a step that was done with the old order's number says so, until it's moved
   expect countdowns(tab) == ["Promise due in 2:00", "Trace a parcel · 48231"]
 }
 
+test "a removed copy's countdown runs beside that of one that's moved in, and stays behind" {
+  set_time_limit(120s)
+  tab = open_tab("/")
+  trace_parcel(tab, "Ben")
+  answer(tab, "Order number", "51877")
+  answer(tab, "Address", "4 Mill Lane")
+  add_for_another(tab, "order", "Trace a parcel")
+  enter(tab, "Order number · Order 2", "51900")
+  for order in ["51877", "51900"] {
+    _ = copy_step(tab, "Promise to check back · {order}", "Copy reply")
+  }
+
+  tab.click("Remove: Trace a parcel · 51900")
+  move_to(tab, "Trace a parcel · 51877", "51900")
+  tab.reload()
+  expect tab.texts(css(".reminder small")) == ["Trace a parcel · 51900", "Trace a parcel · 51900"]
+  move_to(tab, "Trace a parcel · 51900", "51877")
+  expect tab.texts(css(".reminder small")) == ["Trace a parcel · 51877", "Trace a parcel · 51900"]
+}
+
 // Three orders and six procedures.
 fn crowded() -> BrowserTab {
   tab = maya_returning()

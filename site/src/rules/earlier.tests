@@ -1,6 +1,7 @@
 import ./desk { Desk }
 import ./practice { Practice }
 import ./shelf { Shelf }
+import ./subject { Subject }
 
 // The six prepared procedures, and Gift wrap, which asks for an Item and a Paper.
 const saved_shelf: [u8] = embed "../golden/one_order_shelf.json"
@@ -36,4 +37,17 @@ test "a practice customer has still told what they had" {
     Slot { detail: "order number", subject: :order(1) },
     Slot { detail: "item", subject: :item(first_item) },
   ])
+}
+
+// This was saved before there was a Move. Maya has been promised news of the parcel of 50112, and
+// her third order has nothing but the number of her first.
+const unmoved_desk: [u8] = embed "../golden/unmoved_desk.json"
+
+test "a procedure that was saved before it could be moved takes its steps and its promise along" {
+  var chat = copy json.decode_saved<Saved>(unmoved_desk).desk.chats[0]
+  expect chat.guide.orders.ids() == [1, 2, 3]
+  chat.apply(:move(3, :order(2), :existing(:order(1))), chat.turns.since)
+  expect chat.guide.orders.ids() == [1, 2]
+  expect chat.entry(:step(3, 3, first_item))?.stage == :reopened
+  expect chat.open_promises().map(it => it.topic?.subject) == [Subject.order(1)]
 }

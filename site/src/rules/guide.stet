@@ -9,8 +9,8 @@ import ./earlier { GuideV1 }
 import ./names { are_namesakes, name_slot }
 import ./orders { Orders, Target }
 import ./procedure { Procedure, Question, Step, name_question }
-import ./records { carried, exchange, redirect }
-import ./subject { Scope, Slot, Subject }
+import ./records { Progress, carried, exchange, redirect }
+import ./subject { Item, Scope, Slot, Subject }
 import ./weave { Key, Row, Strand }
 import ./wording { Detail }
 
@@ -35,6 +35,9 @@ pub type Guide {
   // The question that each answer was given to.
   pub readonly questions: Map<Slot, Question> = Map(),
   records: Map<Key, Record> = Map(),
+  // What a removed copy of a procedure had done for an item, while one that was moved there has its
+  // place in `records`.
+  set_aside: Map<(Int, Item), Progress> = Map(),
 }
   // A question that has an answer never goes back to being one that's still to do.
   claim every slot, _ in @answers { @records.has(:question(slot)) }
@@ -190,8 +193,8 @@ pub fn Guide.move(edit self, id: Int, subject: Subject, target: Target) -> Assig
   if @has(moved) { return none }
 
   (from, to) = (subject.filed_under(), moved.subject.filed_under())
-  progress = exchange(edit @records, id, from, Map())
-  _ = exchange(edit @records, id, to, carried(progress, from, to))
+  progress = exchange(edit @records, id, from, @set_aside.swap_remove((id, from)) else Map())
+  @set_aside[(id, to)] = exchange(edit @records, id, to, carried(progress, from, to))
   (@assignments[at], @orders) = (moved, orders)
   @clear_away()
   moved

@@ -1,7 +1,7 @@
 // Moving a procedure to another order or item.
 import ./chat { Chat, Event }
 import ./guide { Stage }
-import ./one_order { answering, assigning, question_key, step_key, the_item }
+import ./one_order { answering, assigning, dropping, question_key, step_key, the_item }
 import ./orders { Target }
 import ./plan { plan }
 import ./prepared { cancel, damage, new_address, parcel, returns, sign_in }
@@ -98,7 +98,8 @@ test "what was done with the old place's answers is judged by the new place's" {
   expect moved.stages(cancel) == [:done, :reopened, :to_do, :to_do]
   expect moved.after(answering_second("packing status", "Already sent"), 0).stages(cancel)
     == [:done, :obsolete, :to_do]
-  expect moved.after(to_first(cancel), 0) == before
+  back = moved.after(to_first(cancel), 0)
+  expect plan(back.guide) == plan(before.guide) and back.promises == before.promises
 
   // With the same answers it stands, and then only the new place's can reopen it.
   same = moved.after_all([
@@ -143,4 +144,28 @@ test "only its own countdown comes along, and the move keeps no promise" {
   expect moved.promises.map(it => (it.topic?.subject, it.due, it.kept))
     == [(second_order, 60, none), (first_order, 120, none), (none, 300, none)]
   expect moved.is_owed_reply() and moved.waiting_since() == 0
+}
+
+test "what a removed copy left at a place isn't taken on, carried off or lost by one that visits" {
+  removed = canceled().after_all([dropping(cancel), :assign(cancel, :existing(second_order))])
+  visiting = removed.after(to_first(cancel), 0)
+  expect visiting.stages(cancel) == [:to_do, :to_do, :to_do]
+  expect visiting.open_promises().size == 1
+
+  back = visiting.after_all([to_second(cancel), assigning(cancel)])
+  expect back.stages(cancel)[4..] == [:done, :done, :to_do] and back.promises == removed.promises
+
+  // The copy that's added takes both on, so they go with it.
+  again = back.after(:move(cancel.id, first_order, :new_order), 0)
+  expect again.promises[0].topic?.subject == Subject.order(3)
+  expect again.after(assigning(cancel), 0).stages(cancel)[8..] == [:to_do, :to_do, :to_do]
+}
+
+test "a moved procedure is remembered at its new place if it's removed and added again" {
+  chat = canceled().after_all([
+    to_second(cancel),
+    :drop(cancel.id, second_order),
+    :assign(cancel, :existing(second_order)),
+  ])
+  expect chat.stages(cancel) == [:done, :reopened, :to_do, :to_do]
 }

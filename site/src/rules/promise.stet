@@ -8,7 +8,14 @@ import ./turns { Time, Turns }
 pub data Topic { title: Text, subject: Subject }
 
 // One that has no topic is about the whole chat.
-pub data Promise { topic: Topic?, made: Time, due: Time, kept: Time? = none }
+pub data Promise {
+  topic: Topic?,
+  made: Time,
+  due: Time,
+  kept: Time? = none,
+  // Whether a removed copy made it, and the one that's there now was moved in afterward.
+  is_left_over: Bool = false,
+}
 
 pub Promise is Json {
   version = 2
@@ -26,9 +33,16 @@ pub fn Promise.is_about(self, topic: Topic?) -> Bool {
 
 pub fn Promise.is_open(self) -> Bool { @kept is none }
 
-// The copy `from` has been moved, and takes its countdown along.
+// The copy `from` has been moved. It takes its own countdown along, and none that it found there.
 pub fn Promise.follow(edit self, from: Topic, to: Subject) {
-  if @is_open() and @is_about(from) { @topic = Topic { ..from, subject: to } }
+  if not @is_open() { return }
+  moved = Topic { ..from, subject: to }
+  if @is_about(from) {
+    if not @is_left_over { @topic = moved }
+    @is_left_over = false
+  } else if @is_about(moved) {
+    @is_left_over = true
+  }
 }
 
 // Lateness is measured on the agent's clock, so a wait for the customer never makes her late.

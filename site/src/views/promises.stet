@@ -34,8 +34,11 @@ pub view PromiseMenu(chat: Chat) {
 }
 
 pub view Reminders(chat: Chat) {
-  for promise in chat.open_promises().sorted_by(it => it.due) key (promise.topic, promise.made) {
-    <Countdown chat={chat} promise={promise}/>
+  // Only its position tells a promise from another, since a move can give two the same topic.
+  open = List.filled_by(chat.promises.size, at => at).filter(at => chat.promises[at].is_open())
+
+  for at in open.sorted_by(it => chat.promises[it].due) key at {
+    <Countdown chat={chat} promise={chat.promises[at]}/>
   }
   if queue.place_of(chat, clock.now).need == :nudge {
     <div class="reminder quiet">
