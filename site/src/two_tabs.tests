@@ -1,7 +1,7 @@
 // The agent may have the page open twice, and both tabs share one desk and one clipboard.
 import random
-import test_tabs { BrowserTab, css, open_tab, wait }
-import ./agent { add_for_another, answer, move_ben, open_chat, promise, trace_parcel }
+import test_tabs { BrowserTab, css, open_tab, role, wait }
+import ./agent { add_for_another, answer, move_ben, move_to, open_chat, promise, trace_parcel }
 
 with test_tabs
 
@@ -173,4 +173,29 @@ test "a tab that hasn't heard of another order neither replaces it nor answers f
   add_for_another(tab, "order", "Cancel an order")
   expect tab.texts(css(".picker .swatch"))
     == ["Return an item · Order 1", "Report damage · Order 2", "Cancel an order · Order 3"]
+}
+
+test "two tabs that move procedures at once never put two copies in one place" {
+  set_time_limit(120s)
+  tab = open_tab("/")
+  trace_parcel(tab, "Ben")
+  for title in ["Trace a parcel", "Cancel an order"] { add_for_another(tab, "order", title) }
+  seen = tab.stored(:local, "desk")
+
+  // An open menu follows the other tab's move.
+  tab.click("Move Trace a parcel · Order 1")
+  expect tab.texts(role(:menuitem)) == ["Order 3", "A new order"]
+  move_to(open_tab("/"), "Trace a parcel · Order 2", "Order 3")
+  expect tab.texts(role(:menuitem)) == ["A new order"]
+  tab.press("escape")
+
+  // If it hasn't heard yet, neither copy goes where it's sent.
+  unseen = tab.stored(:local, "desk")
+  for (order, place) in [("Order 1", "Order 3"), ("Order 2", "A new order")] {
+    tab.store(:local, "desk", seen)
+    tab.store(:local, "desk", unseen, is_heard: false)
+    move_to(tab, "Trace a parcel · {order}", place)
+    expect tab.texts(css(".picker .swatch"))
+      == ["Trace a parcel · Order 1", "Trace a parcel · Order 2", "Cancel an order · Order 2"]
+  }
 }

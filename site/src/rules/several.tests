@@ -6,7 +6,7 @@ import ./prepared
 import ./subject { Subject }
 import ./weave { Key, Row }
 
-type Move = add | add_order | add_item | remove | answer | work
+type Move = add | add_order | add_item | remove | relocate | answer | work
 
 // A detail, and the order and the item that it's about. 0 is for none.
 type Place = (Text, Int, Int)
@@ -74,6 +74,10 @@ fn Model.play(edit self, move: Move, pick: Int) {
       @chat.apply(:drop(removed.procedure.id, removed.subject), 0)
       expect @chat.guide.assignments.size == guide.assignments.size - 1
     }
+    :relocate => if one_of(guide.assignments, pick) is some(own)
+        and one_of(guide.destinations(own), pick / 7) is some(target) {
+      @chat.apply(:move(own.procedure.id, own.subject, target), 0)
+    }
     :answer => if one_of(guide.rows().filter(it => it.step.kind.is_question), pick / 2)
         is some(row) {
       @answer(row, pick)
@@ -84,7 +88,7 @@ fn Model.play(edit self, move: Move, pick: Int) {
   }
 }
 
-fn one_of<T: Copy + Owned>(all: [T], pick: Int) -> T? {
+pub fn one_of<T: Copy + Owned>(all: [T], pick: Int) -> T? {
   if all.is_empty() { none } else { all[pick % all.size] }
 }
 
