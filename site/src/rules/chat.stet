@@ -5,6 +5,7 @@ import ./orders { Target }
 import ./plan { Entry, plan }
 import ./procedure { Minutes, Procedure, Question }
 import ./promise { Promise, Topic }
+import ./spares
 import ./subject { Slot, Subject }
 import ./turns { Party, Time, Turns }
 import ./vouched { Vouched }
@@ -146,18 +147,36 @@ pub spec fn Chat.step_done_by(self, event: Event) -> Row? {
 }
 
 // Whether the event is the answer to the question for `slot`, or a change to an answer that it
-// depends on, or removes a procedure that has it.
+// depends on, or removes or moves a procedure that has it.
 pub spec fn Chat.is_withdrawn_by(self, slot: Slot, event: Event) -> Bool {
   match event {
     :answer(other, text) =>
       other == slot or (@guide.depends_on(slot, other) and @guide.answers.get(other) != text)
-    :drop(id, subject) => @guide.is_asked_by(id, subject, slot)
+    :drop(id, subject) | :move(id, subject, _) => @guide.is_asked_by(id, subject, slot)
     else => false
   }
 }
 
 spec fn Chat.has_just_promised(self, minutes: Minutes, now: Time) -> Bool {
   @promises.last() is some(promise) and promise.kept is none and promise.due == now + 60 * minutes
+}
+
+// Whether each promise is due when it was in `earlier`, and none has been made or kept since.
+pub spec fn Chat.has_countdowns_of(self, earlier: Chat) -> Bool {
+  @promises.size == earlier.promises.size and every at, was in earlier.promises {
+    (@promises[at].made, @promises[at].due, @promises[at].kept) == (was.made, was.due, was.kept)
+  }
+}
+
+// Whether it has `earlier`'s answers, but for spare numbers, and her word for just those it still
+// has.
+spec fn Chat.keeps_answers_of(self, earlier: Chat) -> Bool {
+  spares.keeps_answers_of(@guide, earlier.guide)
+    and identical(@vouched.replies, earlier.vouched.replies)
+    and every slot: Slot {
+      has_gone = earlier.guide.answers.has(slot) and not @guide.answers.has(slot)
+      @vouched.answers.get(slot) == if has_gone { none } else { earlier.vouched.answers.get(slot) }
+    }
 }
 
 // Every change to a chat comes through here. An event that no longer makes sense, as when another
@@ -214,7 +233,7 @@ pub fn Chat.apply(edit self, event: Event, now: Time) {
 
   claim if event is :promise(_, _) | :check_back(_) { not @customer_wrote_last() }
 
-  // It stays out until it's answered, corrected or removed.
+  // It stays out until it's answered, corrected, removed or moved away.
   claim every slot: Slot {
     if (old @guide).is_out(slot) and not (old self).is_withdrawn_by(slot, event) {
       @guide.is_out(slot)
@@ -235,6 +254,7 @@ pub fn Chat.apply(edit self, event: Event, now: Time) {
   claim identical(@promises, old @promises)
     or event is :promise(_, _) | :check_back(_)
     or (done is some(row) and row.step.kind.is_sent)
+    or (event is :move(_, _, _) and @has_countdowns_of(old self))
 
   // Nothing that happens turns a wait that's already over into her delay.
   claim @turns.time_of(:agent, now) == (old @turns).time_of(:agent, now)
@@ -297,16 +317,18 @@ fn Chat.follow(edit self, event: Event, now: Time) {
   claim @id == old @id and identical(@turns, old @turns)
   claim if event is :agent_asked { @last_word == :agent_asked }
   claim if event is :customer_wrote { @last_word == :customer }
+  claim every slot: Slot {
+    if (old @guide).is_out(slot) and not (old self).is_withdrawn_by(slot, event) {
+      @guide.is_out(slot)
+    }
+  }
 
   match event {
     :assign(procedure, target) => {
       @guide.assign(procedure, target)
       @resume()
     }
-    :drop(id, subject) => {
-      @guide.drop(id, subject)
-      @vouched.keep_only(@guide.answers)
-    }
+    :drop(id, subject) => @drop(id, subject)
     :move(id, subject, target) => @move(id, subject, target)
     :carry_out(key) => @carry_out(key, now)
     :let_stand(key) => if @entry(key) is some(entry)
@@ -348,11 +370,42 @@ fn Chat.resume(edit self) {
   if @last_word == :agent_asked { @last_word = :agent }
 }
 
+fn Chat.drop(edit self, id: Int, subject: Subject) {
+  claim identical(self, Chat { ..old self, guide: @guide, vouched: @vouched })
+  claim @keeps_answers_of(old self)
+  claim every key: Key { @guide.remembers_still(old @guide, key) }
+  claim every slot: Slot {
+    if (old @guide).is_out(slot) and not (old @guide).is_asked_by(id, subject, slot) {
+      @guide.is_out(slot)
+    }
+  }
+
+  answers = copy @guide.answers
+  @guide.drop(id, subject)
+  @vouched.forget_gone(answers, @guide.answers)
+}
+
 fn Chat.move(edit self, id: Int, subject: Subject, target: Target) {
+  claim @id == old @id and identical(@turns, old @turns)
+  claim @last_word_at == old @last_word_at and @last_answer_at == old @last_answer_at
+  claim @last_word == old @last_word or (old @last_word == :agent_asked and @last_word == :agent)
+  claim @has_countdowns_of(old self) and @keeps_answers_of(old self)
+  claim identical(@guide, (old @guide).with_move(id, subject, target))
+  claim every key: Key {
+    (old @guide).is_left_to(id, subject, key) or @guide.remembers_still(old @guide, key)
+  }
+
+  claim every slot: Slot {
+    if (old @guide).is_out(slot) and not (old @guide).is_asked_by(id, subject, slot) {
+      @guide.is_out(slot)
+    }
+  }
+
+  answers = copy @guide.answers
   moved = @guide.move(id, subject, target) else return
   from = Topic { title: moved.procedure.title, subject }
   for edit promise in @promises { promise.follow(from, moved.subject) }
-  @vouched.keep_only(@guide.answers)
+  @vouched.forget_gone(answers, @guide.answers)
   @resume()
 }
 

@@ -3,15 +3,19 @@
 import ./chat { Chat, Event }
 import ./turns { Time }
 import ./weave { Key, Row }
+import ./spares
 import ./subject { Slot }
 
 // Only entering an answer changes one, and it's kept with its question, which says if it's guarded.
+// A move or a removal can take away an order's number, but only if another order still has it.
 pub proof fn an_answer_is_kept(before: Chat, slot: Slot, event: Event, now: Time) {
   claim if before.after(event, now) returns chat {
     if event is :answer(entered, text)
         and entered == slot
         and before.question(slot) is some(question) {
       chat.guide.answers.get(slot) == text and chat.guide.questions.get(slot) == question
+    } else if event is :drop(_, _) | :move(_, _, _) {
+      spares.keeps_answers_of(chat.guide, before.guide)
     } else {
       chat.guide.answers.get(slot) == before.guide.answers.get(slot)
         and chat.guide.questions.get(slot) == before.guide.questions.get(slot)
@@ -45,16 +49,17 @@ pub proof fn no_answer_outlives_a_correction(
   }
 }
 
-spec fn is_about_step(event: Event, key: Key) -> Bool {
+spec fn is_about_step(before: Chat, event: Event, key: Key) -> Bool {
   match event {
+    :move(id, subject, _) => before.guide.is_left_to(id, subject, key)
     :carry_out(other) | :let_stand(other) | :take_back(other) => other == key
     :answer(slot, _) => key == :question(slot)
     else => false
   }
 }
 
-// It goes on remembering until the agent deals with that very step, and is open for as long as the
-// answer is another.
+// It goes on remembering until the agent deals with that very step, or moves its procedure, or the
+// answer goes with its order. It's open for as long as the answer is another.
 pub proof fn a_step_never_forgets(
   before: Chat,
   row: Row,
@@ -63,9 +68,10 @@ pub proof fn a_step_never_forgets(
   event: Event,
   now: Time,
 ) {
-  require before.guide.relied_on(row.key, slot, was) and not is_about_step(event, row.key)
+  require before.guide.relied_on(row.key, slot, was) and not is_about_step(before, event, row.key)
   claim if before.after(event, now) returns chat {
-    chat.guide.relied_on(row.key, slot, was)
-      and (chat.guide.answers.get(slot) == was or chat.guide.stage(row) is :reopened | :obsolete)
+    (before.guide.answers.has(slot) and not chat.guide.answers.has(slot))
+      or (chat.guide.relied_on(row.key, slot, was)
+        and (chat.guide.answers.get(slot) == was or chat.guide.stage(row) is :reopened | :obsolete))
   }
 }

@@ -7,7 +7,6 @@ import ./orders { Target }
 import ./plan { plan }
 import ./prepared
 import ./several { one_of }
-import ./subject { Subject }
 
 type Act = add | add_order | add_item | remove | move | answer | work
 

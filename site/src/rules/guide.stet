@@ -6,10 +6,11 @@ import json { Json }
 import ./answers { Answers, answer_for, seen_by }
 import ./assignment { Assignment, assignment_for }
 import ./earlier { GuideV1 }
-import ./names { are_namesakes, name_slot }
+import ./names { name_slot, squeezed }
 import ./orders { Orders, Target }
 import ./procedure { Procedure, Question, Step, name_question }
-import ./records { Progress, carried, exchange, redirect }
+import ./records { Progress, carried, exchange, is_carried, redirect }
+import ./spares
 import ./subject { Item, Scope, Slot, Subject }
 import ./weave { Key, Row, Strand }
 import ./wording { Detail }
@@ -162,7 +163,12 @@ pub fn Guide.assign(edit self, procedure: Procedure, target: Target) {
 
 // What was asked and done is remembered, in case the procedure is assigned again.
 pub fn Guide.drop(edit self, id: Int, subject: Subject) {
-  claim identical(self, Guide { ..old self, assignments: @assignments, orders: @orders })
+  claim spares.keeps_answers_of(self, old self)
+  claim every key: Key { @remembers_still(old self, key) }
+  claim if @has_every_answer_of(old self) {
+    identical(self, Guide { ..old self, assignments: @assignments, orders: @orders })
+  }
+
   claim @assignments
     == (old @assignments).filter(it => it.procedure.id != id or it.subject != subject)
   claim every slot: Slot {
@@ -187,6 +193,44 @@ pub fn Guide.destinations(self, own: Assignment) -> List<Target> {
 // Returns the copy in its new place. There's none, and nothing changes, if it or the target has
 // gone, or the target has that procedure already.
 pub fn Guide.move(edit self, id: Int, subject: Subject, target: Target) -> Assignment? {
+  claim if result is none { identical(self, old self) }
+  claim spares.keeps_answers_of(self, old self)
+  claim if @has_every_answer_of(old self) { identical(@answers, old @answers) }
+
+  // It keeps its place and its wordings, and never lands beside a copy that does the same work.
+  claim if result is some(moved) {
+    (old @assignments).find_where(it => it.procedure.id == id and it.subject == subject) is some(at)
+      and @assignments.size == old @assignments.size
+      and moved.procedure == (old @assignments)[at].procedure
+      and (every other, it in old @assignments {
+        @assignments[other] == if other == at { moved } else { it }
+      })
+      and every it in old @assignments {
+        it.procedure.id != id or not it.subject.overlaps(moved.subject)
+      }
+  }
+
+  claim if result is some(moved) and target is :existing(place) { place.overlaps(moved.subject) }
+
+  // What was done in it comes along, and what was done in any other stays.
+  claim if @has_every_answer_of(old self) {
+    every slot: Slot {
+      identical(@records.get(:question(slot)), (old @records).get(:question(slot)))
+    }
+  }
+
+  claim if result is some(moved) and @has_every_answer_of(old self) {
+    every step: Int { @has_carried(old self, id, step, subject, moved.subject) }
+  }
+
+  claim every key: Key {
+    (old self).is_left_to(id, subject, key) or @remembers_still(old self, key)
+  }
+
+  claim every slot: Slot {
+    if (old self).is_out(slot) and not (old self).is_asked_by(id, subject, slot) { @is_out(slot) }
+  }
+
   at = try @assignments.find_where(it => it.procedure.id == id and it.subject == subject)
   var orders = @orders
   moved = assignment_for(copy @assignments[at].procedure, item: try orders.item_for(target))
@@ -203,29 +247,105 @@ pub fn Guide.move(edit self, id: Int, subject: Subject, target: Target) -> Assig
 // Clears away the orders and items that a procedure's leaving has made spare. The latest goes
 // first, so that of two spare orders with the same number, the earlier stays.
 fn Guide.clear_away(edit self) {
+  claim @is_cleared_from(old self)
+  claim every slot: Slot {
+    if (old self).is_out(slot) { @is_out(slot) }
+  }
+
   for order in reverse @orders.ids() {
-    if @twin_of_spare(order) is some(twin) {
+    invariant @is_cleared_from(old self)
+    invariant every slot: Slot {
+      if (old self).is_out(slot) { @is_out(slot) }
+    }
+
+    spec earlier = self
+    if spares.twin_of_spare(self, order) is some(twin) {
       @merge_number(name_slot(:order(order)), name_slot(:order(twin)))
+      proof spares.clearing_adds_up(old self, earlier, self)
     }
   }
 
   @orders.keep_only(@subjects_in_use())
 }
 
-// Another order with the same number, if this one has no procedure and no other answer.
-fn Guide.twin_of_spare(self, order: Int) -> Int? {
-  if @assignments.any(it => it.subject.order_id() == order) { return none }
-  number = name_slot(:order(order))
-  if @answers.any((slot, _) => slot.subject.order_id() == order and slot != number) { return none }
-  @orders.ids().first_where(other => are_namesakes(@answers, :order(order), :order(other)))
-}
-
 // The answer in `spare` goes. The one in `kept` takes over its guard, and the steps that used it.
 fn Guide.merge_number(edit self, spare: Slot, kept: Slot) {
+  proved require spares.could_spare(self, self, spare)
+    and kept != spare
+    and kept.detail == spare.detail
+  proved require @answers.has(spare) and @answers.has(kept)
+  proved require squeezed(@answers[spare]) == squeezed(@answers[kept])
+  claim @is_cleared_from(old self)
+  claim every slot: Slot {
+    if (old self).is_out(slot) { @is_out(slot) }
+  }
+
   redirect(edit @records, spare, @answers[spare], kept, @answers[kept])
   if @questions[spare].step.is_personal { @questions[kept].step.is_personal = true }
   @answers.retain((slot, _) => slot != spare)
   @questions.swap_remove(spare)
+
+  prove every slot: Slot {
+    @answers.get(slot) == if slot == spare { none } else { (old @answers).get(slot) }
+  }
+
+  prove every slot: Slot { spares.keeps_question_of(self, old self, slot) }
+  prove spares.stands_for(self, old self, spare, kept)
+  prove every key, was in old @records {
+    @records.get(key) is some(record)
+      and (is_outdated(was.used, old @answers)
+        or every slot, text in record.used { @answers.get(slot) == text })
+  }
+
+  prove every key: Key { @remembers_still(old self, key) }
+  prove every it in @assignments {
+    every detail: Detail {
+      answer_for(@answers, it.subject, detail) == answer_for(old @answers, it.subject, detail)
+    }
+  }
+}
+
+pub spec fn Guide.has_every_answer_of(self, earlier: Guide) -> Bool {
+  every slot, _ in earlier.answers { @answers.has(slot) }
+}
+
+// Whether a step is as far on as in `earlier`, and remembers each of its answers that hasn't gone.
+pub spec fn Guide.remembers_still(self, earlier: Guide, key: Key) -> Bool {
+  was = earlier.records.get(key) else return not @records.has(key)
+  @records.get(key) is some(record)
+    and record.is_awaiting == was.is_awaiting
+    and (earlier.is_stale(key) or not @is_stale(key))
+    and every slot, text in was.used {
+      record.used.get(slot) == text or (earlier.answers.has(slot) and not @answers.has(slot))
+    }
+}
+
+// Whether this is a reply or a task of the procedure `id`, and not of another copy than
+// `subject`'s.
+pub spec fn Guide.is_left_to(self, id: Int, subject: Subject, key: Key) -> Bool {
+  key is :step(own, _, item) and own == id and every it in @assignments {
+    it.procedure.id != id or it.subject.filed_under() != item or it.subject.overlaps(subject)
+  }
+}
+
+pub spec fn Guide.has_carried(
+  self,
+  earlier: Guide,
+  id: Int,
+  step: Int,
+  from: Subject,
+  to: Subject,
+) -> Bool {
+  (a, b) = (from.filed_under(), to.filed_under())
+  is_carried(earlier.records.get(:step(id, step, a)), @records.get(:step(id, step, b)), a, b)
+}
+
+pub spec fn Guide.is_cleared_from(self, earlier: Guide) -> Bool {
+  identical(@assignments, earlier.assignments)
+    and identical(@scopes, earlier.scopes)
+    and spares.keeps_answers_of(self, earlier)
+    and (every key: Key { @remembers_still(earlier, key) })
+    and if @has_every_answer_of(earlier) { identical(self, Guide { ..earlier, orders: @orders }) }
 }
 
 // Those that have a procedure or an answer.
@@ -377,6 +497,7 @@ pub spec fn Guide.depends_on(self, slot: Slot, other: Slot) -> Bool {
 
 // Whether this copy of the procedure `id` has this question.
 pub spec fn Guide.is_asked_by(self, id: Int, subject: Subject, slot: Slot) -> Bool {
+  opaque
   any it in @assignments {
     it.procedure.id == id
       and it.subject == subject
@@ -657,6 +778,35 @@ pub fn Guide.with_answer(self, question: Question, text: Str) -> Guide {
   var guide = self
   guide.answer(question, text)
   guide
+}
+
+pub fn Guide.with_move(self, id: Int, subject: Subject, target: Target) -> Guide {
+  var guide = self
+  _ = guide.move(id, subject, target)
+  guide
+}
+
+pub proof fn carrying_back(
+  before: Guide,
+  there: Guide,
+  back: Guide,
+  from: Subject,
+  to: Subject,
+  row: Row,
+) {
+  require identical(back.answers, before.answers)
+  require row.key is :step(id, step, item)
+    and item == from.filed_under()
+    and there.has_carried(before, id, step, from, to)
+    and back.has_carried(there, id, step, to, from)
+  claim back.stage(row) == before.stage(row)
+
+  spec (a, b) = (from.filed_under(), to.filed_under())
+  prove every slot: Slot { slot.traded(b, a).traded(a, b) == slot }
+  if before.records.get(row.key) is some(was) and back.records.get(row.key) is some(record) {
+    prove every slot: Slot { record.used.get(slot) == was.used.get(slot) }
+    prove is_outdated(record.used, back.answers) == is_outdated(was.used, before.answers)
+  }
 }
 
 // The whole rule, from end to end: do a step, correct any answer that it used, and it's open again.

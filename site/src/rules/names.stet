@@ -14,4 +14,4 @@ pub fn are_namesakes(answers: Answers, a: Subject, b: Subject) -> Bool {
     and squeezed(first) == squeezed(second)
 }
 
-fn squeezed(text: Str) -> Text { unicode.lower(unicode.words(text).join("")) }
+pub fn squeezed(text: Str) -> Text { unicode.lower(unicode.words(text).join("")) }

@@ -66,6 +66,9 @@ pub data Slot { detail: Detail, subject: Subject }
 
 // The same detail of the other item, or of its order. Doing this twice undoes it.
 pub fn Slot.traded(self, a: Item, b: Item) -> Slot {
+  claim result.detail == @detail
+  claim result.subject.covers(:item(b)) == @subject.covers(:item(a))
+
   subject: Subject = match @subject {
     :order(order) if order == a.order => :order(b.order)
     :order(order) if order == b.order => :order(a.order)

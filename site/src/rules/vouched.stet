@@ -45,6 +45,6 @@ pub fn Vouched.forget(edit self, slot: Slot) {
 }
 
 // An answer that has gone with its order is no longer vouched for.
-pub fn Vouched.keep_only(edit self, known: Answers) {
-  @answers.retain((slot, _) => known.has(slot))
+pub fn Vouched.forget_gone(edit self, before: Answers, after: Answers) {
+  @answers.retain((slot, _) => after.has(slot) or not before.has(slot))
 }

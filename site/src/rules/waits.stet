@@ -27,7 +27,7 @@ pub proof fn a_question_stays_put(before: Chat, slot: Slot, event: Event, now: T
 }
 
 // Once she has written, it's the customer's turn for as long as a question is out, whatever else
-// she does. It ends only if they write, or the question is corrected or removed.
+// she does. It ends only if they write, or the question is corrected, removed or moved away.
 pub proof fn a_wait_goes_on(before: Chat, slot: Slot, event: Event, now: Time) {
   require before.guide.is_out(slot) and not before.customer_wrote_last()
   require event is not :customer_wrote and not before.is_answered_by(event)
@@ -40,10 +40,10 @@ pub proof fn a_wait_goes_on(before: Chat, slot: Slot, event: Event, now: Time) {
 }
 
 // A wait that she began by hand ends only if the customer writes, or she sends a step's reply,
-// makes a promise, adds a procedure or reopens steps.
+// makes a promise, adds or moves a procedure, or reopens steps.
 pub proof fn a_wait_by_hand_goes_on(before: Chat, event: Event, now: Time) {
   require before.last_word == :agent_asked
-  require event is not (:customer_wrote | :promise(_, _) | :assign(_, _))
+  require event is not (:customer_wrote | :promise(_, _) | :assign(_, _) | :move(_, _, _))
   require not before.is_answered_by(event)
   require not (before.step_done_by(event) is some(row) and row.step.kind.is_sent)
   claim if before.after(event, now) returns chat {

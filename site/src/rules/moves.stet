@@ -1,0 +1,60 @@
+// What a move must never do, and that it can be undone. The page calls nothing here.
+import ./chat { Chat }
+import ./guide { Guide }
+import ./orders { Target }
+import ./procedure { Step }
+import ./subject { Subject }
+import ./turns { Time }
+import ./weave { Row }
+
+// It changes no deadline, keeps no promise, and isn't taken for a message from either side.
+pub proof fn a_move_sends_nothing(before: Chat, id: Int, from: Subject, target: Target, now: Time) {
+  claim if before.after(:move(id, from, target), now) returns chat {
+    chat.has_countdowns_of(before)
+      and chat.customer_wrote_last() == before.customer_wrote_last()
+      and chat.last_answer_at == before.last_answer_at
+  }
+}
+
+// Any other procedure stays where it is, and none of its steps is begun, forgotten or reopened.
+pub proof fn a_move_leaves_the_others(
+  before: Guide,
+  id: Int,
+  from: Subject,
+  target: Target,
+  at: Size,
+  step: Step,
+) {
+  spec other = before.assignments[at]
+
+  require at < before.assignments.size
+  require other.procedure.id != id or not other.subject.overlaps(from)
+
+  claim if before.with_move(id, from, target) returns guide {
+    guide.assignments.get(at) == other and guide.remembers_still(before, weave.key_of(other, step))
+  }
+}
+
+// Once it's back, each of its steps is at the stage that it was at, unless a number went meanwhile.
+pub proof fn moving_back_undoes_it(before: Guide, at: Size, target: Target, row: Row) {
+  spec own = before.assignments[at]
+  spec there = before.with_move(own.procedure.id, own.subject, target)
+  spec back =
+    there.with_move(own.procedure.id, there.assignments[at].subject, :existing(own.subject))
+
+  require at < before.assignments.size and at < there.assignments.size
+  require there.assignments[at] != own and back.assignments.get(at) == own
+  require back.has_every_answer_of(before)
+  require row.key == weave.key_of(own, row.step)
+
+  claim back.stage(row) == before.stage(row)
+
+  spec to = there.assignments[at].subject
+  prove there.has_every_answer_of(before) and back.has_every_answer_of(there)
+  prove identical(back.answers, before.answers)
+  if row.key is :step(id, step, _) {
+    prove there.has_carried(before, id, step, own.subject, to)
+    prove back.has_carried(there, id, step, to, own.subject)
+    guide.carrying_back(before, there, back, own.subject, to, row)
+  }
+}
