@@ -93,19 +93,6 @@ proof fn a_number_is_handed_on(first: Guide, second: Guide, third: Guide, slot: 
     and keeps_answers_of(third, second)
     and first.answers.has(slot)
   claim still_knows(third, first, slot)
-
-  if second.answers.has(slot) {
-    prove keeps_question_of(second, first, slot) and still_knows(third, second, slot)
-  } else {
-    prove every other, _ in second.answers {
-      if stands_for(second, first, slot, other) { still_knows(third, first, slot) }
-    } by {
-      prove keeps_question_of(third, second, other) and still_knows(third, second, other)
-      if third.answers.has(other) and stands_for(second, first, slot, other) {
-        prove stands_for(third, first, slot, other)
-      }
-    }
-  }
 }
 
 proof fn a_step_is_handed_on(first: Guide, second: Guide, third: Guide, key: Key) {
