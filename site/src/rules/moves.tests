@@ -7,6 +7,7 @@ import ./plan { plan }
 import ./prepared { cancel, damage, new_address, parcel, returns, sign_in }
 import ./procedure { Procedure }
 import ./subject { Item, Slot, Subject }
+import ./weave { Key }
 
 const first_order = Subject.order(1)
 const second_order = Subject.order(2)
@@ -110,6 +111,22 @@ test "what was done with the old place's answers is judged by the new place's" {
   expect same.after(answering("order number", "1"), 0).stages(cancel) == [:done, :done, :to_do]
   expect same.after(answering_second("order number", "1"), 0).stages(cancel)
     == [:done, :reopened, :to_do]
+}
+
+test "a procedure that comes first brings its own choices, and loses no answer by that" {
+  var edited = damage
+  edited.steps[3].choices.push("Repair")
+  (second, remedy) = (Subject.item(Item { order: 1, number: 2 }), edited.steps[3])
+  before = chat_after([
+    assigning(returns),
+    :assign(edited, :new_item(1)),
+    :answer(remedy.slot(second), "Repair"),
+  ])
+
+  key = Key.question(remedy.slot(second))
+  moved = before.after(:move(returns.id, the_item, :existing(second)), 0)
+  expect moved.entry(key)?.stage == :reopened and moved.guide.answers == before.guide.answers
+  expect moved.after(:move(returns.id, second, :new_order), 0).entry(key)?.stage == :done
 }
 
 test "nothing that was done is left behind for the next copy" {
