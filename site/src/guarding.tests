@@ -1,6 +1,6 @@
 // How long a customer's details are guarded.
 import test_tabs { BrowserTab, css, open_tab }
-import ./agent { answer, open_chat, steps, trace_parcel, wrap_up }
+import ./agent { answer, assign, correct, enter, open_chat, steps, trace_parcel, wrap_up }
 
 with test_tabs
 
@@ -60,4 +60,59 @@ test "a practice chat that's wrapped up keeps nothing to guard, and says so" {
   trace_parcel(tab, "Ola")
   answer(tab, "Order number", "51877")
   expect steps(tab, "done") == ["Order number"]
+}
+
+const ring = "Ring engraved SN-778899"
+
+// Item was ticked after Maya's return began, so only her Report damage had the tick.
+fn ring_with_no_ticked_procedure() -> BrowserTab {
+  tab = open_tab("/")
+  open_chat(tab, "Maya")
+  tab.click("Return an item")
+  tab.visit("/procedures/1")
+  tab.click(css("li:nth-child(3) input[type=checkbox]"))
+  for label in ["Save", "Change them all", "Desk"] { tab.click(label) }
+  assign(tab, "Report damage")
+  answer(tab, "Order number", "48231")
+  enter(tab, "Item", ring)
+  tab.click("Remove: Report damage")
+  tab
+}
+
+fn locked(tab: BrowserTab) -> List<Text> { tab.texts(css(".known:has(.lock) dd")) }
+
+fn ben_reports(tab: BrowserTab, item: Str) {
+  open_chat(tab, "Ben")
+  tab.click("Report damage")
+  answer(tab, "Order number", "51877")
+  answer(tab, "Item", item)
+}
+
+test "an answer keeps its lock when the procedure that ticked it is removed" {
+  set_time_limit(120s)
+  tab = ring_with_no_ticked_procedure()
+  expect locked(tab) == ["48231", ring]
+  tab.reload()
+  expect locked(tab) == ["48231", ring]
+  ben_reports(tab, ring)
+  expect tab.texts(css(".problem")) == ["That's Maya's item, so it wasn't saved."]
+
+  tab.click("Chat with Maya")
+  wrap_up(tab)
+  answer(tab, "Item", ring)
+  expect tab.has_text(css(".problem"), "That's Maya's item (wrapped up)")
+  for label in ["Shift", "Start a new shift", "Clear", "Desk"] { tab.click(label) }
+  answer(tab, "Item", ring)
+  expect steps(tab, "done") == ["Order number", "Item"]
+}
+
+test "a correction passes the lock to the new value, though no procedure has the tick" {
+  set_time_limit(120s)
+  tab = ring_with_no_ticked_procedure()
+  correct(tab, "item", "Ring engraved SN-112233")
+  expect locked(tab) == ["48231", "Ring engraved SN-112233"]
+  ben_reports(tab, "Ring engraved SN-112233")
+  expect tab.texts(css(".problem")) == ["That's Maya's item, so it wasn't saved."]
+  answer(tab, "Item", ring)
+  expect steps(tab, "done") == ["Order number", "Item"]
 }
