@@ -1,6 +1,7 @@
 // One conversation: its guide, its promises, and who is waiting on whom.
 import json { Json }
 import ./guide { Guide }
+import ./locks
 import ./orders { Target }
 import ./plan { Entry, plan }
 import ./procedure { Minutes, Procedure, Question }
@@ -373,6 +374,10 @@ fn Chat.resume(edit self) {
 fn Chat.drop(edit self, id: Int, subject: Subject) {
   claim identical(self, Chat { ..old self, guide: @guide, vouched: @vouched })
   claim @keeps_answers_of(old self)
+  claim every slot, _ in old @guide.answers {
+    if (old @guide).is_ticked(slot) { locks.is_still_locked(@guide, old @guide, slot) }
+  }
+
   claim every key: Key { @guide.remembers_still(old @guide, key) }
   claim every slot: Slot {
     if (old @guide).is_out(slot) and not (old @guide).is_asked_by(id, subject, slot) {
@@ -391,6 +396,7 @@ fn Chat.move(edit self, id: Int, subject: Subject, target: Target) {
   claim @last_word == old @last_word or (old @last_word == :agent_asked and @last_word == :agent)
   claim @has_countdowns_of(old self) and @keeps_answers_of(old self)
   claim identical(@guide, (old @guide).with_move(id, subject, target))
+  claim locks.has_procedures_of(@guide, old @guide)
   claim every key: Key {
     (old @guide).is_left_to(id, subject, key) or @guide.remembers_still(old @guide, key)
   }

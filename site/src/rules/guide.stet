@@ -6,6 +6,7 @@ import json { Json }
 import ./answers { Answers, answer_for, seen_by }
 import ./assignment { Assignment, assignment_for }
 import ./earlier { GuideV1 }
+import ./locks
 import ./names { name_slot, squeezed }
 import ./orders { Orders, Target }
 import ./procedure { Procedure, Question, Step, name_question }
@@ -33,7 +34,8 @@ pub type Guide {
   // What each question was about when this chat first had it.
   pub readonly scopes: Map<Detail, Scope> = Map(),
   pub readonly answers: Answers = Map(),
-  // The question that each answer was given to.
+  // The question that each answer was given to. It's ticked if the answer's lock has to outlast a
+  // procedure.
   pub readonly questions: Map<Slot, Question> = Map(),
   records: Map<Key, Record> = Map(),
   // What a removed copy of a procedure had done for an item, while one that was moved there has its
@@ -74,7 +76,7 @@ fn Guide.has(self, assignment: Assignment) -> Bool {
 }
 
 // Whether the agent has ticked this answer as one to keep out of other chats, in any of this chat's
-// procedures or in the question that it was the answer to.
+// procedures or in the question that's kept with it.
 pub spec fn Guide.is_ticked(self, slot: Slot) -> Bool {
   (@questions.get(slot) is some(question) and question.step.is_personal)
     or any assignment in @assignments {
@@ -90,6 +92,23 @@ pub fn Guide.is_guarded(self, slot: Slot) -> Bool {
       it => it.is_personal and it.kind.is_question and it.detail() == slot.detail
     )
   })
+}
+
+// Ticks the question of each answer that has a lock, so that it no longer needs a procedure's tick.
+fn Guide.keep_locks(edit self) {
+  claim identical(self, Guide { ..old self, questions: @questions })
+  claim every slot: Slot {
+    @questions.get(slot) == (old @questions).get(slot).map(it => {
+      if (old self).is_ticked(slot) { it.ticked() } else { it }
+    })
+  }
+
+  var questions = @questions
+  for slot, edit question in questions {
+    if @is_guarded(slot) { question = question.ticked() }
+  }
+
+  @questions = questions
 }
 
 // The procedure, with each question about what it was when this chat first had it.
@@ -165,8 +184,25 @@ pub fn Guide.assign(edit self, procedure: Procedure, target: Target) {
 pub fn Guide.drop(edit self, id: Int, subject: Subject) {
   claim spares.keeps_answers_of(self, old self)
   claim every key: Key { @remembers_still(old self, key) }
+
+  // It ends no answer's guard, and begins none but that of a number that stands for another.
+  claim every slot, _ in old @answers {
+    if (old self).is_ticked(slot) { locks.is_still_locked(self, old self, slot) }
+  }
+
+  claim every slot, _ in @answers {
+    if @is_ticked(slot) {
+      (old self).is_ticked(slot) or not @has_every_answer_of(old self)
+    }
+  }
+
   claim if @has_every_answer_of(old self) {
-    identical(self, Guide { ..old self, assignments: @assignments, orders: @orders })
+    identical(self, Guide {
+      ..old self,
+      assignments: @assignments,
+      orders: @orders,
+      questions: @questions,
+    })
   }
 
   claim @assignments
@@ -175,6 +211,7 @@ pub fn Guide.drop(edit self, id: Int, subject: Subject) {
     if (old self).is_out(slot) and not (old self).is_asked_by(id, subject, slot) { @is_out(slot) }
   }
 
+  @keep_locks()
   @assignments.retain(it => it.procedure.id != id or it.subject != subject)
   @clear_away()
 }
@@ -649,6 +686,12 @@ fn file(
   answers[slot] = text
 }
 
+// The question as it's kept with its answer. A correction passes the lock on.
+pub fn Guide.to_keep(self, question: Question) -> Question {
+  was_ticked = @questions.get(question.slot())?.step.is_personal else false
+  if was_ticked { question.ticked() } else { question }
+}
+
 // Gives a question its first answer, or corrects it.
 pub fn Guide.answer(edit self, question: Question, text: Str) {
   spec asked = Key.question(question.slot())
@@ -659,7 +702,7 @@ pub fn Guide.answer(edit self, question: Question, text: Str) {
 
   claim identical(@assignments, old @assignments)
     and identical(@scopes, old @scopes)
-    and @questions.get(question.slot()) == question
+    and @questions.get(question.slot()) == (old self).to_keep(question)
   claim every key: Key {
     @is_unanswered(key) == (key != asked and (old self).is_unanswered(key))
   }
@@ -685,9 +728,9 @@ pub fn Guide.answer(edit self, question: Question, text: Str) {
     }
   }
 
-  slot = question.slot()
+  (slot, kept) = (question.slot(), @to_keep(question))
   file(edit @answers, edit @records, @questions, slot, text)
-  @questions[slot] = question
+  @questions[slot] = kept
   @records[:question(slot)] = Record {
     used: used_by(question.step, question.subject, @answers),
     is_awaiting: false,

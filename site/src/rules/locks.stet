@@ -1,22 +1,43 @@
 // Nothing that happens in a chat ends an answer's guard. The page calls nothing here.
 import ./chat { Chat, Event }
+import ./corrections
+import ./guide { Guide }
 import ./names { squeezed }
+import ./spares
 import ./subject { Slot }
 import ./turns { Time }
 
-// An answer that has a lock still has one after any event, even a correction. If it's a doubled
-// order number that goes, the same number has a lock in another order.
+// Whether the answer that was in `slot` has a lock. If it was a doubled order number that has gone,
+// the same number has to have one in another order.
+pub spec fn is_still_locked(guide: Guide, earlier: Guide, slot: Slot) -> Bool {
+  opaque
+  if guide.answers.has(slot) { return guide.is_ticked(slot) }
+  earlier.answers.get(slot) is some(was) and any other, text in guide.answers {
+    other.detail == slot.detail and squeezed(text) == squeezed(was) and guide.is_ticked(other)
+  }
+}
+
+// An answer that has a lock still has one after any event, even a correction.
 pub proof fn a_lock_stays(before: Chat, slot: Slot, event: Event, now: Time) {
   require before.guide.answers.has(slot) and before.guide.is_ticked(slot)
-  claim if before.after(event, now) returns chat {
-    if chat.guide.answers.has(slot) {
-      chat.guide.is_ticked(slot)
-    } else {
-      any other, text in chat.guide.answers {
-        other.detail == slot.detail
-          and squeezed(text) == squeezed(before.guide.answers[slot])
-          and chat.guide.is_ticked(other)
-      }
-    }
+  claim if before.after(event, now) returns chat { is_still_locked(chat.guide, before.guide, slot) }
+
+  corrections.an_answer_is_kept(before, slot, event, now)
+  if event is :move(_, _, _) and before.after(event, now) returns chat {
+    the_same_procedures_keep_it(chat.guide, before.guide, slot)
+  }
+}
+
+pub spec fn has_procedures_of(guide: Guide, earlier: Guide) -> Bool {
+  every at, it in earlier.assignments { guide.assignments.get(at)?.procedure == it.procedure }
+}
+
+proof fn the_same_procedures_keep_it(guide: Guide, earlier: Guide, slot: Slot) {
+  require spares.keeps_answers_of(guide, earlier) and has_procedures_of(guide, earlier)
+  require earlier.answers.has(slot) and earlier.is_ticked(slot)
+  claim is_still_locked(guide, earlier, slot)
+
+  prove every other, _ in guide.answers {
+    if spares.stands_for(guide, earlier, slot, other) { guide.is_ticked(other) }
   }
 }

@@ -118,4 +118,8 @@ pub data Question { step: Step, subject: Subject }
 
 pub fn Question.slot(self) -> Slot { @step.slot(@subject) }
 
+pub fn Question.ticked(take self) -> Question {
+  Question { ..self, step: Step { ..@step, is_personal: true } }
+}
+
 pub fn Question.draws_on(self, slot: Slot) -> Bool { @step.draws_on(@subject, slot) }

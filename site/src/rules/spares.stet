@@ -2,7 +2,6 @@
 // guide has to keep as it clears one away.
 import ./guide { Guide }
 import ./names { are_namesakes, name_slot, squeezed }
-import ./procedure { Question, Step }
 import ./subject { Slot }
 import ./weave { Key }
 
@@ -40,15 +39,12 @@ spec fn still_knows(guide: Guide, earlier: Guide, slot: Slot) -> Bool {
     or any other, _ in guide.answers { stands_for(guide, earlier, slot, other) }
 }
 
-// A question goes only with its answer, and changes only by taking over another number's tick.
+// A question goes only with its answer, and changes only by gaining a tick.
 pub spec fn keeps_question_of(guide: Guide, earlier: Guide, slot: Slot) -> Bool {
   opaque
   (earlier.answers.has(slot) and not guide.answers.has(slot))
     or guide.questions.get(slot) == earlier.questions.get(slot)
-    or (slot.detail == "order number"
-      and earlier.questions.get(slot) is some(was)
-      and guide.questions.get(slot)
-        == Question { ..was, step: Step { ..was.step, is_personal: true } })
+    or (earlier.questions.get(slot) is some(was) and guide.questions.get(slot) == was.ticked())
 }
 
 // Whether `slot` had the number of an order that had no other answer, and now has no procedure.
