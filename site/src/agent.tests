@@ -83,6 +83,9 @@ pub fn wrap_up(tab: BrowserTab) {
 
 pub fn progress(tab: BrowserTab) -> Text { tab.texts(css(".progress")).join("") }
 
+// Each one's time, and then what it's for.
+pub fn countdowns(tab: BrowserTab) -> List<Text> { tab.texts(css(".reminder p > *")) }
+
 // Each step's title, and then its label.
 pub fn labeled_steps(tab: BrowserTab, stage: Str) -> List<Text> {
   tab.texts(css(".step[data-stage={stage}] .name"))

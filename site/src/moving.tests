@@ -1,15 +1,13 @@
 // Moving a procedure to another order or item.
 import test_tabs { BrowserTab, css, open_tab, role, wait }
-import ./agent { add_for_another, answer, assign, clocks, copy_step, enter, labeled_steps }
-import ./agent { move_to, open_chat, progress, reasons, steps, trace_parcel }
+import ./agent { add_for_another, answer, assign, clocks, copy_step, countdowns, enter }
+import ./agent { labeled_steps, move_to, open_chat, progress, reasons, steps, trace_parcel }
 
 with test_tabs
 
 fn procedures(tab: BrowserTab) -> List<Text> { tab.texts(css(".assigned .swatch")) }
 
 fn known(tab: BrowserTab) -> List<Text> { tab.texts(css(".known :is(.subject, dd)")) }
-
-fn countdowns(tab: BrowserTab) -> List<Text> { tab.texts(css(".reminder p > *")) }
 
 fn places_for(tab: BrowserTab, procedure: Str) -> List<Text> {
   tab.click("Move {procedure}")
