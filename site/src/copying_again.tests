@@ -1,7 +1,8 @@
 // What Copy again does to the turn, and to the answers that a step has used.
+import random
 import test_tabs { BrowserTab, css, open_tab, wait }
 import ./agent { answer, assign, clocks, copy_step, countdowns, open_chat, open_step, reasons }
-import ./agent { trace_parcel }
+import ./agent { correct, enter, open_maya, trace_parcel }
 
 with test_tabs
 
@@ -46,4 +47,36 @@ test "copying again keeps no promise, and only a question hands over the turn" {
   expect tab.texts(css(".chess-clock [aria-pressed=true] span")) == ["Waiting on Ben"]
   expect clocks(tab) == ["0:30", "0:30"]
   expect countdowns(tab) == ["Promise due in 1:00", "Trace a parcel"]
+}
+
+type Act = ask | write | wait_by_hand | correct_order
+
+// Drawing a tab is slow, so this is one long run of acts, and not many short ones.
+test "whichever button sends a question, and whatever came before, the wait for it isn't mine" {
+  set_time_limit(120s)
+  tab = open_tab("/")
+  open_maya(tab)
+  answer(tab, "Order number", "48231")
+  enter(tab, "Email", "maya@example.com")
+  var rng = random.new(1), buttons = Set<Text>()
+  for turn in 0..60 {
+    wait(1s)
+    match Act.all[rng.below(Act.all.size)] {
+      :write => customer_writes(tab)
+      :wait_by_hand => tab.click(css(".chess-clock .customer"))
+      :correct_order => correct(tab, "order number", "{50000 + turn}")
+      :ask => {
+        question = ["Item", "Address"][rng.below(2)]
+        if open_step(tab) != question { tab.click("Step: {question}") }
+        button = tab.texts(css("#open-step .buttons button:has(svg)"))[0]
+        tab.click(css("#open-step button", text: button))
+        buttons.add(button)
+        mine = clocks(tab)[0]
+        wait(5s)
+        expect clocks(tab)[0] == mine
+      }
+    }
+  }
+
+  expect buttons == Set.of(["Copy question", "Ask again", "Copy again"])
 }
