@@ -22,6 +22,7 @@ pub type Event =
   | drop(procedure: Int, Subject)
   | move(procedure: Int, Subject, Target)
   | carry_out(Key)
+  | copy_again(Key)
   | let_stand(Key)
   | take_back(Key)
   | answer(Slot, Text)
@@ -147,6 +148,11 @@ pub spec fn Chat.step_done_by(self, event: Event) -> Row? {
   if can_do { entry.row } else { none }
 }
 
+// Whether the event puts a question again while it's still out.
+pub spec fn Chat.is_repeated_by(self, event: Event) -> Bool {
+  event is :copy_again(key) and @entry(key)?.stage == :awaiting
+}
+
 // Whether the event is the answer to the question for `slot`, or a change to an answer that it
 // depends on, or removes or moves a procedure that has it.
 pub spec fn Chat.is_withdrawn_by(self, slot: Slot, event: Event) -> Bool {
@@ -204,6 +210,7 @@ pub fn Chat.apply(edit self, event: Event, now: Time) {
   claim if @customer_wrote_last() { is_heard or (old self).customer_wrote_last() }
   claim if (old self).customer_wrote_last() and not @customer_wrote_last() {
     event is :promise(_, _) | :check_back(_) | :agent_asked
+      or (old self).is_repeated_by(event)
       or (event is :carry_out(key)
         and (old self).entry(key) is some(entry)
         and entry.row.step.kind.is_sent)
@@ -233,6 +240,13 @@ pub fn Chat.apply(edit self, event: Event, now: Time) {
   }
 
   claim if event is :promise(_, _) | :check_back(_) { not @customer_wrote_last() }
+
+  // So does repeating a question, and copying any other step again doesn't.
+  claim if (old self).is_repeated_by(event) { not @customer_wrote_last() }
+  claim if event is :copy_again(_) {
+    @last_word_at == old @last_word_at
+      and (@last_word == old @last_word or (old self).is_repeated_by(event))
+  }
 
   // It stays out until it's answered, corrected, removed or moved away.
   claim every slot: Slot {
@@ -332,6 +346,7 @@ fn Chat.follow(edit self, event: Event, now: Time) {
     :drop(id, subject) => @drop(id, subject)
     :move(id, subject, target) => @move(id, subject, target)
     :carry_out(key) => @carry_out(key, now)
+    :copy_again(key) => @copy_again(key)
     :let_stand(key) => if @entry(key) is some(entry)
         and entry.stage == :reopened
         and entry.is_ready {
@@ -466,6 +481,13 @@ fn Chat.carry_out(edit self, key: Key, now: Time) {
   @keep(none, now)
   @speak(:agent, now)
   if step.kind == :promise { @promise(topics.first(), step.minutes, now) }
+}
+
+// Repeating a question makes her the last to write. A wait that has begun already goes on, so the
+// time of the last word stays.
+fn Chat.copy_again(edit self, key: Key) {
+  entry = @entry(key) else return
+  if entry.stage == :awaiting and @last_word != :agent_asked { @last_word = :agent }
 }
 
 fn Chat.answer(edit self, slot: Slot, text: Str, now: Time) {

@@ -133,6 +133,27 @@ test "a customer who answered last is waiting again as soon as there's a step to
   expect chat.times(60) == (10, 50) and chat.waiting_since() == 50
 }
 
+test "a question that's repeated stays the customer's, though a step turns up" {
+  var chat = asked_twice()
+  chat.apply(dropping(parcel), 0)
+  chat.apply(answering("email", "maya@example.com"), 30)
+  chat.apply(:copy_again(question_key("remedy")), 40)
+  chat.apply(assigning(parcel), 50)
+  expect chat.times(60) == (0, 60) and chat.waiting_since() == 30
+}
+
+test "repeating a question ends the turn that an answer gave her, and keeps no promise" {
+  var chat = asked_twice()
+  chat.apply(:promise(none, 5), 0)
+  chat.apply(answering("email", "maya@example.com"), 30)
+
+  // A tab may still show the one that has been answered as out.
+  expect chat.after(:copy_again(question_key("email")), 35) == chat
+  chat.apply(:copy_again(question_key("remedy")), 40)
+  expect chat.times(60) == (10, 50) and chat.waiting_since() == 40
+  expect chat.open_promises().size == 1 and chat.open_step() == "Hold"
+}
+
 test "a press after an answer keeps the wait, and the turn even with no step to do" {
   var chat = asked_twice()
   chat.apply(answering("email", "maya@example.com"), 30)

@@ -17,6 +17,23 @@ pub proof fn a_question_hands_over(before: Chat, event: Event, now: Time) {
   }
 }
 
+// Repeating a question that's out hands the turn over too, whoever wrote last. If the customer had
+// it already, their wait goes on from when it began.
+pub proof fn a_repeat_hands_over(before: Chat, slot: Slot, now: Time) {
+  require before.guide.is_out(slot)
+  claim if before.after(:copy_again(:question(slot)), now) returns chat {
+    chat.turns.party == :customer
+      and chat.guide.is_out(slot)
+      and not chat.customer_wrote_last()
+      and (before.turns.party == :agent or chat.quiet_since() == before.quiet_since())
+  }
+
+  before.guide.a_question_out_is_awaited(slot)
+  if before.after(:copy_again(:question(slot)), now) returns chat {
+    chat.guide.a_question_out_is_awaited(slot)
+  }
+}
+
 // A question counts as put until it's answered, even if a correction reopens it meanwhile.
 pub proof fn a_question_stays_put(before: Chat, slot: Slot, event: Event, now: Time) {
   require before.guide.is_unanswered(:question(slot))

@@ -57,7 +57,7 @@ pub fn write(reply: Reply) -> Bool {
 
 // Fills in `wording` for the chat and copies it. `then` happens only if that worked, or the agent
 // would paste whatever she had copied before, and it would count as sent.
-pub action copy_reply(chat: Chat, wording: Text, subject: Subject, then: Event?) {
+pub action copy_reply(chat: Chat, wording: Text, subject: Subject, then: Event) {
   skip if running
 
   draft = work.desk.draft(chat, wording, subject)
@@ -78,8 +78,6 @@ pub action copy_reply(chat: Chat, wording: Text, subject: Subject, then: Event?)
   @copied_here = (@latest.value, Copied { reply, wording, subject })
   work.overhear(chat.id, reply.text())
 
-  if then is some(event) {
-    work.note_as_seen(chat, event)
-    cursor.release()
-  }
+  work.note_as_seen(chat, then)
+  if then is not :copy_again(_) { cursor.release() }
 }

@@ -19,7 +19,7 @@ import ./up_next
 type Action =
   | go_next
   | show_chat(Int)
-  | copy_reply(Text, Subject, then: Event?)
+  | copy_reply(Text, Subject, then: Event)
   | mark_done(Key)
   | note(Event)
   | focus(Text)
@@ -132,7 +132,7 @@ fn run_in(chat: Chat, chosen: Action) {
 // A key that's struck twice would otherwise do the next step too, before she had seen it.
 const bounce_time = 400ms
 
-action copy_once(chat: Chat, text: Text, subject: Subject, then: Event?) {
+action copy_once(chat: Chat, text: Text, subject: Subject, then: Event) {
   skip if running
 
   clipboard.copy_reply(chat, text, subject, then)

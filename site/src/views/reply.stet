@@ -37,7 +37,7 @@ pub view CopyButton(
   chat: Chat,
   text: Str,
   subject: Subject = :customer,
-  then: Event?,
+  then: Event,
   children: view(),
   ...button,
 ) {
