@@ -102,6 +102,14 @@ pub fn enter(tab: BrowserTab, question: Str, text: Str) {
   answer(tab, question, text)
 }
 
+// Edits a step of the saved procedure `id`, and gives the chat that one in place of its own copy.
+pub fn reword(tab: BrowserTab, id: Int, title: Str, step: Int, wording: Str) {
+  tab.visit("/procedures/{id}")
+  tab.type("Wording of step {step}", wording)
+  for label in ["Save", "Desk", "Remove: {title}"] { tab.click(label) }
+  assign(tab, title)
+}
+
 pub fn move_to(tab: BrowserTab, procedure: Str, place: Str) {
   tab.click("Move {procedure}")
   tab.click(role(:menuitem, place))
