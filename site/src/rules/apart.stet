@@ -52,6 +52,7 @@ pub proof fn a_question_is_shared_no_further(guide: Guide, row: Row, thread: Siz
 }
 
 // Another order's or item's answer doesn't rule a step in or out, or reopen it once it's done.
+// Doing a step keeps the answers that it had used, and adds none that's another's.
 pub proof fn a_correction_stays_apart(before: Guide, row: Row, question: Question, text: Text) {
   spec done = before.with_done(row)
 
@@ -59,6 +60,8 @@ pub proof fn a_correction_stays_apart(before: Guide, row: Row, question: Questio
     and row.key is :step(_, _, _)
     and not row.step.kind.is_question
   require are_apart(question.slot().subject, row.subject)
+  require not before.has_used(row.key, question.slot())
 
+  claim not done.has_used(row.key, question.slot())
   claim done.with_answer(question, text).stage(row) == done.stage(row)
 }

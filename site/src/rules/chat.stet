@@ -437,7 +437,7 @@ fn Chat.carry_out(edit self, key: Key, now: Time) {
   claim identical(@guide.answers, old @guide.answers)
     and identical(@guide.questions, old @guide.questions)
   claim @guide.remembers_as(old @guide, key)
-  claim if done is some(row) { @guide.is_noted(key, row.step, row.subject) }
+  claim if done is some(row) { @guide.is_noted(old @guide, key, row.step, row.subject) }
 
   claim if done is some(row) and row.step.kind == :promise {
     @has_just_promised(row.step.minutes, now)
@@ -487,6 +487,7 @@ fn Chat.carry_out(edit self, key: Key, now: Time) {
 // time of the last word stays.
 fn Chat.copy_again(edit self, key: Key) {
   entry = @entry(key) else return
+  @guide.copy_again(entry.row)
   if entry.stage == :awaiting and @last_word != :agent_asked { @last_word = :agent }
 }
 

@@ -31,8 +31,17 @@ pub proof fn a_step_notes_its_answers(before: Chat, key: Key, slot: Slot, text: 
   claim if before.after(:carry_out(key), now) returns chat { chat.guide.relied_on(key, slot, text) }
 }
 
-// A question can be answered before the details that it uses are. Whichever came first, it isn't
-// left done once one of them is corrected.
+// So does one that's copied again, in whichever wording it has by then.
+pub proof fn a_copy_notes_its_answers(before: Chat, key: Key, slot: Slot, now: Time) {
+  require before.entry(key) is some(entry)
+    and entry.stage is :done | :awaiting
+    and entry.row.step.draws_on(entry.row.subject, slot)
+  require before.guide.answers.has(slot)
+  claim if before.after(:copy_again(key), now) returns chat { chat.guide.has_used(key, slot) }
+}
+
+// A question that isn't put can be answered before the details that it uses are. Whichever came
+// first, it isn't left done once one of them is corrected.
 pub proof fn no_answer_outlives_a_correction(
   before: Chat,
   row: Row,
@@ -41,6 +50,7 @@ pub proof fn no_answer_outlives_a_correction(
   now: Time,
 ) {
   require before.guide.stage(row) == :done and row.key != :question(slot)
+  require not before.guide.was_put(row.key)
   require row.key is :question(answered)
     and before.guide.questions.get(answered) is some(question)
     and question.draws_on(slot)
@@ -75,4 +85,18 @@ pub proof fn a_step_never_forgets(
       or (chat.guide.relied_on(row.key, slot, was)
         and (chat.guide.answers.get(slot) == was or chat.guide.stage(row) is :reopened | :obsolete))
   }
+}
+
+// Doing a step again, answering it or letting it stand never makes it forget an answer that's
+// known.
+pub proof fn an_earlier_wording_still_counts(
+  before: Chat,
+  key: Key,
+  slot: Slot,
+  event: Event,
+  now: Time,
+) {
+  require before.guide.has_used(key, slot) and before.guide.answers.has(slot)
+  require event is :carry_out(_) | :copy_again(_) | :let_stand(_) | :answer(_, _)
+  claim if before.after(event, now) returns chat { chat.guide.has_used(key, slot) }
 }

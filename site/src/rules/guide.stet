@@ -23,7 +23,13 @@ pub type Stage =
   | reopened  // An answer that it used has been corrected, or its own is no longer a choice.
   | obsolete  // It was done, and then a correction ruled it out, so it has to be taken back.
 
-pub data Record { used: Answers, is_awaiting: Bool }
+pub data Record {
+  // The answers in every wording that the step was done in, or copied again in.
+  used: Answers,
+  is_awaiting: Bool,
+  // Whether it's an answered question that had been put, so that no other wording of it counts.
+  was_put: Bool = false,
+}
 
 // `now` is none if the step has been moved to where the detail isn't known yet.
 pub data Change { detail: Detail, was: Text, now: Text? }
@@ -478,10 +484,17 @@ pub spec fn Guide.relied_on(self, key: Key, slot: Slot, text: Text) -> Bool {
   @records.get(key) is some(record) and record.used.get(slot) == text
 }
 
-// Whether `key` remembers just the answers that the step uses for `subject`, as they are now.
-pub spec fn Guide.is_noted(self, key: Key, step: Step, subject: Subject) -> Bool {
+// Whether a change to the answer in `slot` would reopen the step.
+pub spec fn Guide.has_used(self, key: Key, slot: Slot) -> Bool {
+  @records.get(key) is some(record) and record.used.has(slot)
+}
+
+// Whether `key` remembers just the answers that it had used in `earlier`, and any that `step` uses
+// for `subject`, as they are now.
+pub spec fn Guide.is_noted(self, earlier: Guide, key: Key, step: Step?, subject: Subject) -> Bool {
   @records.get(key) is some(record) and every slot: Slot {
-    record.used.get(slot) == if step.draws_on(subject, slot) { @answers.get(slot) } else { none }
+    is_used = earlier.has_used(key, slot) or (step is some(it) and it.draws_on(subject, slot))
+    record.used.get(slot) == if is_used { @answers.get(slot) } else { none }
   }
 }
 
@@ -503,6 +516,11 @@ fn Guide.is_stale(self, key: Key) -> Bool {
 // Whether a question has been put and not answered since, even if a correction has reopened it.
 pub fn Guide.is_unanswered(self, key: Key) -> Bool {
   @records.get(key) is some(record) and record.is_awaiting
+}
+
+// Whether a question has ever been put, even if it has been answered since.
+pub fn Guide.was_put(self, key: Key) -> Bool {
+  @records.get(key) is some(record) and (record.is_awaiting or record.was_put)
 }
 
 // Whether a procedure still needs the answer to this question.
@@ -611,27 +629,43 @@ pub fn Guide.times_used(self, slot: Slot) -> Int {
   @rows().count(row => @records.get(row.key) is some(record) and record.used.has(slot))
 }
 
-fn used_by(step: Step, subject: Subject, answers: Answers) -> Answers {
+// Adds the answers that the step uses for `subject`, and leaves those that are there as they are.
+fn add_used(edit used: Answers, step: Step, subject: Subject, answers: Answers) {
   claim every slot: Slot {
-    result.get(slot) == if step.draws_on(subject, slot) { answers.get(slot) } else { none }
+    is_added = step.draws_on(subject, slot) and not (old used).has(slot)
+    used.get(slot) == if is_added { answers.get(slot) } else { (old used).get(slot) }
   }
 
-  var used = Map<Slot, Text>()
   for detail in step.uses() {
     for slot, text in answers {
-      if slot.detail == detail and slot.subject.covers(subject) { used[slot] = text }
+      if slot.detail == detail and slot.subject.covers(subject) and not used.has(slot) {
+        used[slot] = text
+      }
     }
   }
-
-  used
 }
 
-// Whether this is a question that uses `slot`, and was answered before that was known.
+// Today's answers in place of those that were used. One that isn't known since a move is left out.
+fn brought_up_to_date(used: Answers, answers: Answers) -> Answers {
+  claim every slot: Slot {
+    result.get(slot) == if used.has(slot) { answers.get(slot) } else { none }
+  }
+
+  var found = Map<Slot, Text>()
+  for slot, _ in used {
+    if answers.get(slot) is some(text) { found[slot] = text }
+  }
+
+  found
+}
+
+// Whether this is a question that uses `slot`, and was answered before that was known. One that was
+// put had every answer that it uses.
 fn is_ahead_of(slot: Slot, key: Key, record: Record, questions: Map<Slot, Question>) -> Bool {
   key is :question(answered)
     and questions.get(answered) is some(question)
     and question.draws_on(slot)
-    and not record.is_awaiting
+    and not (record.is_awaiting or record.was_put)
     and not record.used.has(slot)
 }
 
@@ -696,7 +730,8 @@ pub fn Guide.to_keep(self, question: Question) -> Question {
 pub fn Guide.answer(edit self, question: Question, text: Str) {
   spec asked = Key.question(question.slot())
   claim @answers.get(question.slot()) == text
-  claim @is_noted(asked, question.step, question.subject)
+  spec wording = if (old self).was_put(asked) { none } else { some(question.step) }
+  claim @is_noted(old self, asked, wording, question.subject)
 
   claim every other, was in old @answers { other == question.slot() or @answers.get(other) == was }
 
@@ -729,12 +764,17 @@ pub fn Guide.answer(edit self, question: Question, text: Str) {
   }
 
   (slot, kept) = (question.slot(), @to_keep(question))
+  was_put = @was_put(:question(slot))
+  used_before = copy @records.get(:question(slot))?.used else Map()
   file(edit @answers, edit @records, @questions, slot, text)
   @questions[slot] = kept
-  @records[:question(slot)] = Record {
-    used: used_by(question.step, question.subject, @answers),
-    is_awaiting: false,
+
+  var used = brought_up_to_date(used_before, @answers)
+  if not was_put {
+    add_used(edit used, question.step, question.subject, @answers)
   }
+
+  @records[:question(slot)] = Record { used, is_awaiting: false, was_put }
 
   prove every key, was in old @records {
     if key != asked and not was.used.has(question.slot()) {
@@ -759,7 +799,7 @@ pub fn Guide.carry_out(edit self, row: Row) -> Bool {
   }
 
   claim every key, record in old @records { key == row.key or @records.get(key) == record }
-  claim if result { @is_noted(row.key, row.step, row.subject) }
+  claim if result { @is_noted(old self, row.key, row.step, row.subject) }
 
   claim every key: Key {
     key == row.key
@@ -779,25 +819,43 @@ pub fn Guide.carry_out(edit self, row: Row) -> Bool {
   }
 
   if @stage(row) is not (:to_do | :reopened) or row.step.kind == :look_up { return false }
-  @records[row.key] = Record {
-    used: used_by(row.step, row.subject, @answers),
-    is_awaiting: row.step.kind == :ask,
-  }
-
+  var used = brought_up_to_date(@records.get(row.key)?.used else Map(), @answers)
+  add_used(edit used, row.step, row.subject, @answers)
+  @records[row.key] = Record { used, is_awaiting: row.step.kind == :ask }
   true
 }
 
-// The agent has looked at a reopened step, and what she did is still right.
-pub fn Guide.let_stand(edit self, row: Row) {
-  claim every key, record in old @records { key == row.key or @records.get(key) == record }
-  claim if (old @records).has(row.key) { @is_noted(row.key, row.step, row.subject) }
+// The step may have been reworded since it was done, and has now used this wording's answers too.
+pub fn Guide.copy_again(edit self, row: Row) {
+  claim identical(self, Guide { ..old self, records: @records })
+  claim @remembers_as(old self, row.key)
+  claim every key: Key { @remembers_still(old self, key) }
+  claim every slot: Slot {
+    is_added =
+      (old @records).has(row.key) and row.step.draws_on(row.subject, slot) and @answers.has(slot)
+    @has_used(row.key, slot) == (is_added or (old self).has_used(row.key, slot))
+  }
 
   claim every slot: Slot {
     if (old self).is_out(slot) { @is_out(slot) }
   }
 
   if edit @records.get(row.key) is some(record) {
-    record.used = used_by(row.step, row.subject, @answers)
+    add_used(edit record.used, row.step, row.subject, @answers)
+  }
+}
+
+// The agent has looked at a reopened step, and what she did is still right.
+pub fn Guide.let_stand(edit self, row: Row) {
+  claim every key, record in old @records { key == row.key or @records.get(key) == record }
+  claim if (old @records).has(row.key) { @is_noted(old self, row.key, none, row.subject) }
+
+  claim every slot: Slot {
+    if (old self).is_out(slot) { @is_out(slot) }
+  }
+
+  if edit @records.get(row.key) is some(record) {
+    record.used = brought_up_to_date(record.used, @answers)
   }
 }
 

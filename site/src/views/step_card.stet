@@ -110,7 +110,13 @@ view Buttons(chat: Chat, entry: Entry) {
     }
   } else {
     if @kind.is_sent and (entry.stage == :awaiting or not @kind.is_question) {
-      <CopyButton chat={chat} text={@text} subject={entry.row.subject} then={:copy_again(@key)} class="small">
+      <CopyButton
+        chat={chat}
+        text={@text}
+        subject={entry.row.subject}
+        then={:copy_again(@key)}
+        class="small"
+      >
         "Copy again"
       </CopyButton>
     }
