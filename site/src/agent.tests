@@ -86,6 +86,8 @@ pub fn progress(tab: BrowserTab) -> Text { tab.texts(css(".progress")).join("") 
 // Each one's time, and then what it's for.
 pub fn countdowns(tab: BrowserTab) -> List<Text> { tab.texts(css(".reminder p > *")) }
 
+pub fn clipboard_note(tab: BrowserTab) -> Text { tab.texts(css(".notes footer")).join("") }
+
 // Each step's title, and then its label.
 pub fn labeled_steps(tab: BrowserTab, stage: Str) -> List<Text> {
   tab.texts(css(".step[data-stage={stage}] .name"))
@@ -102,9 +104,9 @@ pub fn enter(tab: BrowserTab, question: Str, text: Str) {
   answer(tab, question, text)
 }
 
-// Edits a step of the saved procedure `id`, and gives the chat that one in place of its own copy.
-pub fn reword(tab: BrowserTab, id: Int, title: Str, step: Int, wording: Str) {
-  tab.visit("/procedures/{id}")
+// Edits a step of a saved procedure, and gives the chat that one in place of its own copy.
+pub fn reword(tab: BrowserTab, title: Str, step: Int, wording: Str) {
+  for label in ["Procedures", "Edit {title}"] { tab.click(label) }
   tab.type("Wording of step {step}", wording)
   for label in ["Save", "Desk", "Remove: {title}"] { tab.click(label) }
   assign(tab, title)

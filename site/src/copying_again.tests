@@ -92,7 +92,7 @@ fn ben_reworded() -> BrowserTab {
   answer(tab, "Email", "ben@example.com")
   answer(tab, "Address", "4 Mill Lane")
   for label in ["Mark as done", "Copy reply"] { tab.click(label) }
-  reword(tab, 2, "Change an address", 5, with_number)
+  reword(tab, "Change an address", 5, with_number)
   tab
 }
 
@@ -136,7 +136,7 @@ test "a question has used the wording that it was put in, and not the one that i
   tab.click("Report damage")
   answer(tab, "Order number", "48213")
   tab.click("Copy question")
-  reword(tab, 4, "Report damage", 2, "Which item, [name]?")
+  reword(tab, "Report damage", 2, "Which item, [name]?")
   answer(tab, "Item", "kettle")
   correct(tab, "name", "Maia")
   expect steps(tab, "reopened").is_empty()

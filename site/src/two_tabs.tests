@@ -1,11 +1,10 @@
 // The agent may have the page open twice, and both tabs share one desk and one clipboard.
 import random
 import test_tabs { BrowserTab, css, open_tab, role, wait }
-import ./agent { add_for_another, answer, move_ben, move_to, open_chat, promise, trace_parcel }
+import ./agent { add_for_another, answer, clipboard_note, move_ben, move_to, open_chat, promise }
+import ./agent { trace_parcel }
 
 with test_tabs
-
-fn clipboard_note(tab: BrowserTab) -> Text { tab.texts(css(".notes footer")).join("") }
 
 test "a tab says whose reply was copied last, even if that was in another tab" {
   first = open_tab("/")

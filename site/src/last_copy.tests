@@ -1,0 +1,119 @@
+// What the note about the last copy says after a correction or a move.
+import test_tabs { BrowserTab, open_tab }
+import ./agent { add_for_another, answer, assign, clipboard_note, copy_step, correct, enter }
+import ./agent { move_to, open_chat, reword, steps, trace_parcel }
+
+with test_tabs
+
+const warning = "The last reply you copied is out of date. Don't paste it."
+
+fn promised(name: Str, order: Str) -> Text {
+  "Copied for {name}: Let me ask the carrier about order {order}. I'll check back with you in 2 minutes."
+}
+
+fn ben_promised() -> BrowserTab {
+  tab = open_tab("/")
+  trace_parcel(tab, "Ben")
+  answer(tab, "Order number", "51877")
+  answer(tab, "Address", "4 Mill Lane")
+  tab.click("Copy reply")
+  tab
+}
+
+test "a reply is out of date while a move, in any tab, leaves it with no number or another" {
+  set_time_limit(120s)
+  is_other_tab = each(false, true)
+  tab = ben_promised()
+  mover = if is_other_tab { open_tab("/") } else { tab }
+  move_to(mover, "Trace a parcel", "A new order")
+  expect clipboard_note(tab) == warning
+  enter(mover, "Order number · Order 2", "51900")
+  expect clipboard_note(tab) == warning
+  move_to(mover, "Trace a parcel · 51900", "51877")
+  expect clipboard_note(tab) == promised("Ben", "51877")
+}
+
+test "a reply that a correction rules out is out of date, even once it's taken back" {
+  set_time_limit(120s)
+  tab = open_tab("/")
+  open_chat(tab, "Ben")
+  tab.click("Cancel an order")
+  answer(tab, "Order number", "51877")
+  answer(tab, "Email", "ben@example.com")
+  for label in ["Copy reply", "Not yet sent", "Mark as done", "Copy reply"] { tab.click(label) }
+  note = clipboard_note(tab)
+  expect note.starts_with("Copied for Ben: Order 51877 is canceled")
+  for label in ["Correct packing status", "Already sent"] { tab.click(label) }
+  expect clipboard_note(tab) == warning
+  for step in ["Confirm it's canceled", "Cancel the order"] {
+    _ = copy_step(tab, step, "I've taken it back")
+  }
+
+  expect steps(tab, "obsolete").is_empty() and clipboard_note(tab) == warning
+  for label in ["Correct packing status", "Not yet sent"] { tab.click(label) }
+  expect clipboard_note(tab) == note
+}
+
+test "a reply that's still right isn't out of date when its doubled order goes" {
+  set_time_limit(120s)
+  is_moved = each(true, false)
+  tab = open_tab("/")
+  open_chat(tab, "Maya")
+  tab.click("Return an item")
+  answer(tab, "Order number", "48231")
+  add_for_another(tab, "order", "Trace a parcel")
+  enter(tab, "Order number · Order 2", "48231")
+  enter(tab, "Address", "4 Mill Lane")
+  _ = copy_step(tab, "Promise to check back · 48231 (Order 2)", "Copy reply")
+  if is_moved {
+    move_to(tab, "Trace a parcel · 48231 (Order 2)", "48231 (Order 1)")
+    expect steps(tab, "done").has("Promise to check back")
+  } else {
+    tab.click("Remove: Trace a parcel · 48231 (Order 2)")
+  }
+
+  expect clipboard_note(tab) == promised("Maya", "48231")
+  correct(tab, "order number", "48213")
+  expect clipboard_note(tab) == warning
+}
+
+test "a question is out of date while a move has it off the list, and not if it's shared" {
+  set_time_limit(120s)
+  tab = open_tab("/")
+  open_chat(tab, "Maya")
+  tab.click("Report damage")
+  answer(tab, "Order number", "48231")
+  tab.click("Copy question")
+  note = "Copied for Maya: I have order 48231 open. Which item is this about?"
+  move_to(tab, "Report damage", "A new order")
+  expect clipboard_note(tab) == warning
+  assign(tab, "Return an item · 48231")
+  expect clipboard_note(tab) == note
+  move_to(tab, "Report damage · Order 2", "48231")
+  move_to(tab, "Report damage", "A new order")
+  expect clipboard_note(tab) == note
+}
+
+test "a removal or a new wording brings no warning, and a later move still does" {
+  set_time_limit(120s)
+  tab = ben_promised()
+  reword(tab, "Trace a parcel", 3, "I'll be back in [wait].")
+  correct(tab, "address", "9 Kiln Road")
+  expect clipboard_note(tab) == promised("Ben", "51877")
+  move_to(tab, "Trace a parcel", "A new order")
+  expect clipboard_note(tab) == warning
+}
+
+test "a reply that has since turned out to have another customer's detail isn't to be pasted" {
+  set_time_limit(120s)
+  tab = open_tab("/")
+  open_chat(tab, "Maya")
+  tab.click("Report damage")
+  answer(tab, "Order number", "48231")
+  answer(tab, "Item", "Lego set 10281")
+  tab.click("Copy question")
+  trace_parcel(tab, "Ben")
+  answer(tab, "Order number", "10281")
+  tab.click("Chat with Maya")
+  expect clipboard_note(tab) == warning
+}
