@@ -1,7 +1,8 @@
 // What the note about the last copy says after a correction or a move.
-import test_tabs { BrowserTab, open_tab }
+import random
+import test_tabs { BrowserTab, css, open_tab, wait }
 import ./agent { add_for_another, answer, assign, clipboard_note, copy_step, correct, enter }
-import ./agent { move_to, open_chat, reword, steps, trace_parcel }
+import ./agent { move_to, open_chat, open_step, reword, steps, trace_parcel }
 
 with test_tabs
 
@@ -116,4 +117,74 @@ test "a reply that has since turned out to have another customer's detail isn't 
   answer(tab, "Order number", "10281")
   tab.click("Chat with Maya")
   expect clipboard_note(tab) == warning
+}
+
+fn toggle(tab: BrowserTab, step: Str) {
+  wait(1s)
+  tab.click(css(".step .title", text: step))
+}
+
+// What the step would copy as now, with any empty blank's name. There's none if it's ruled out.
+fn reading(tab: BrowserTab, step: Text) -> Text? {
+  if not tab.texts(css(".step .title")).has(step) { return none }
+  toggle(tab, step)
+  text = copy tab.texts(css("#open-step .wording")).first()
+  toggle(tab, step)
+  text
+}
+
+// Gives the open question one of two answers, so that orders often have the same.
+fn answer_open(tab: BrowserTab, pick: Int) {
+  if open_step(tab) == "Order number" {
+    tab.type(css("#answer"), ["51877", "51900"][pick])
+    tab.press_in(css("#answer"), "enter")
+  } else {
+    tab.click(css(".choices button:nth-child({pick + 1})"))
+  }
+}
+
+type Act = work | move | correct_number | correct_status
+
+// Drawing a tab is slow, so this is one long run of acts, and not many short ones.
+test "the note warns exactly while the step that was copied no longer reads the same" {
+  set_time_limit(240s)
+  tab = open_tab("/")
+  open_chat(tab, "Ben")
+  tab.click("Cancel an order")
+  answer(tab, "Order number", "51877")
+  answer(tab, "Email", "ben@example.com")
+  var rng = random.new(1), copied: (Text, Text)? = none, warnings = Set<Bool>()
+  for _ in 0..50 {
+    wait(1s)
+    (act, pick) = (Act.all[rng.below(Act.all.size)], rng.below(2))
+    match act {
+      :work => for _ in 0..3 {
+        wait(1s)
+        step = open_step(tab)
+        if ["Order number", "Packing status"].has(step) {
+          answer_open(tab, pick)
+        } else if tab.texts(css("#open-step button.primary")) is [button] {
+          tab.click(css("#open-step button.primary"))
+          if button == "Copy reply" { copied = (step, tab.copied() else "") }
+        }
+      }
+      :move => {
+        tab.click(css("#move-0"))
+        tab.click(
+          css("[role=menuitem]:nth-child({min(pick + 1, tab.count(css("[role=menuitem]")))})")
+        )
+      }
+      :correct_number | :correct_status => {
+        toggle(tab, if act == :correct_number { "Order number" } else { "Packing status" })
+        answer_open(tab, pick)
+      }
+    }
+
+    (step, text) = copied else continue
+    is_right = reading(tab, step) == text
+    expect clipboard_note(tab) == if is_right { "Copied for Ben: {text}" } else { warning }
+    warnings.add(not is_right)
+  }
+
+  expect warnings.size == 2
 }
