@@ -1,6 +1,7 @@
 // One conversation: its guide, its promises, and who is waiting on whom.
 import json { Json }
 import ./guide { Guide }
+import ./last_copy { CopiedStep }
 import ./locks
 import ./orders { Target }
 import ./plan { Entry, plan }
@@ -23,6 +24,7 @@ pub type Event =
   | move(procedure: Int, Subject, Target)
   | carry_out(Key)
   | copy_again(Key)
+  | copied(Key)  // The step's reply is on the clipboard, whether or not it counts as sent.
   | let_stand(Key)
   | take_back(Key)
   | answer(Slot, Text)
@@ -43,6 +45,7 @@ pub type Chat {
   // Whether the agent has entered an answer since she last wrote. A correction doesn't count.
   has_fresh_answer: Bool = false,
   pub readonly vouched: Vouched = Vouched(),
+  pub readonly last_copied: CopiedStep? = none,
 }
 
 pub Chat is Json
@@ -277,7 +280,13 @@ pub fn Chat.apply(edit self, event: Event, now: Time) {
   claim @turns.since
     == if @turns.party == old @turns.party { old @turns.since } else { max(now, old @turns.since) }
 
+  before = copy @guide
   @follow(event, now)
+  if event is :assign(_, _) | :drop(_, _) | :move(_, _, _) | :answer(_, _)
+      and edit @last_copied is some(step) {
+    step.follow(event, before, @guide)
+  }
+
   @turns.pass_to(@whose_turn(), now)
 }
 
@@ -347,6 +356,7 @@ fn Chat.follow(edit self, event: Event, now: Time) {
     :move(id, subject, target) => @move(id, subject, target)
     :carry_out(key) => @carry_out(key, now)
     :copy_again(key) => @copy_again(key)
+    :copied(key) => @last_copied = CopiedStep(@guide, key)
     :let_stand(key) => if @entry(key) is some(entry)
         and entry.stage == :reopened
         and entry.is_ready {

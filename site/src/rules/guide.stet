@@ -7,7 +7,7 @@ import ./answers { Answers, answer_for, seen_by }
 import ./assignment { Assignment, assignment_for }
 import ./earlier { GuideV1 }
 import ./locks
-import ./names { name_slot, squeezed }
+import ./names { are_namesakes, name_slot, squeezed }
 import ./orders { Orders, Target }
 import ./procedure { Procedure, Question, Step, name_question }
 import ./records { Progress, carried, exchange, is_carried, redirect }
@@ -389,6 +389,16 @@ pub spec fn Guide.is_cleared_from(self, earlier: Guide) -> Bool {
     and spares.keeps_answers_of(self, earlier)
     and (every key: Key { @remembers_still(earlier, key) })
     and if @has_every_answer_of(earlier) { identical(self, Guide { ..earlier, orders: @orders }) }
+}
+
+// What stands for a subject that may have gone: an item's order, or else an order that had the same
+// number in `earlier`, or else the customer.
+pub fn Guide.heir_of(self, subject: Subject, earlier: Answers) -> Subject {
+  if @orders.has(subject) { return subject }
+  order = subject.widened(:order)
+  if @orders.has(order) { return order }
+  orders = @orders.ids().map(id => Subject.order(id))
+  orders.first_where(other => are_namesakes(earlier, order, other)) else :customer
 }
 
 // Those that have a procedure or an answer.

@@ -24,6 +24,8 @@ pub fn Orders.items_of(self, order: Int) -> List<Item> {
   @items.filter(item => item.order == order)
 }
 
+pub fn Orders.has(self, subject: Subject) -> Bool { @items.any(it => subject.covers(:item(it))) }
+
 // Whether the chat has an earlier order, or the item's order has an earlier item.
 pub fn Orders.is_later(self, subject: Subject) -> Bool {
   match subject {

@@ -4,8 +4,10 @@ import storage
 import widgets/toasts
 import ../rules/chat { Chat, Event }
 import ../rules/desk { Reply }
+import ../rules/last_copy { Copied }
 import ../rules/phrases { whose }
 import ../rules/subject { Subject }
+import ../rules/weave { Key }
 import ./cursor
 import ./work
 
@@ -19,8 +21,6 @@ live latest = storage.slot("last copy", Stamp { chat: 0, count: 0 })
 
 // The chat whose reply was copied last.
 pub live owner: Int? = @latest.found?.chat
-
-pub data Copied { reply: Reply, wording: Text, subject: Subject }
 
 var copied_here: (Stamp, Copied)? = none
 
@@ -75,7 +75,9 @@ pub action copy_reply(chat: Chat, wording: Text, subject: Subject, then: Event) 
   }
 
   @latest.change(it => it = Stamp { chat: reply.chat, count: it.count + 1 })
-  @copied_here = (@latest.value, Copied { reply, wording, subject })
+  step: Key? = if then is :carry_out(key) | :copy_again(key) { key } else { none }
+  @copied_here = (@latest.value, Copied { reply, wording, subject, is_step: step is not none })
+  if step is some(key) { work.note(chat.id, :copied(key)) }
   work.overhear(chat.id, reply.text())
 
   work.note_as_seen(chat, then)

@@ -60,7 +60,7 @@ pub view ClipboardNote(chat: Chat) {
         name = work.desk.name_of(owner) else "another customer"
         <Warning>"The last reply you copied is {name}'s. Don't paste it in this chat."</Warning>
       } else if clipboard.copied is some(copied) {
-        if work.desk.draft(chat, copied.wording, copied.subject) != :ready(copied.reply) {
+        if not copied.is_up_to_date(work.desk, chat) {
           <Warning>"The last reply you copied is out of date. Don't paste it."</Warning>
         } else {
           <p class="own">

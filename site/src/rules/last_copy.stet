@@ -1,0 +1,100 @@
+// Whether the reply that was copied last can still be pasted.
+import json { Json }
+import ./chat { Chat, Event }
+import ./desk { Desk, Reply }
+import ./guide { Guide }
+import ./procedure { Step }
+import ./subject { Item, Subject }
+import ./weave { Key, Row }
+
+// The step that was copied last in a chat, as corrections and moves have left it. The chat keeps
+// this, since another tab may make those.
+pub type CopiedStep {
+  key: Key,
+  // There's none while a correction or a move has its question off the list.
+  step: Step?,
+  subject: Subject,
+  // Whether its procedure was removed, and the copy that's there now was moved in afterward.
+  is_left_over: Bool = false,
+}
+
+pub CopiedStep is Json
+
+fn row_for(guide: Guide, key: Key) -> Row? { guide.rows().first_where(row => row.key == key) }
+
+pub fn CopiedStep.new(guide: Guide, key: Key) -> CopiedStep {
+  row = row_for(guide, key)
+  CopiedStep { key, step: row?.step, subject: row?.subject else :customer }
+}
+
+// A removal, or a procedure that's added in a new wording, leaves the step as it was copied.
+pub fn CopiedStep.follow(edit self, event: Event, before: Guide, after: Guide) {
+  if @key is :question(_) {
+    if event is :answer(_, _) | :move(_, _, _) or @step is none {
+      @follow_question(row_for(before, @key), row_for(after, @key))
+    }
+  } else if event is :move(id, from, _)
+      and before.assignments.find_where(it => it.procedure.id == id and it.subject == from)
+        is some(at)
+      and after.assignments[at].subject != from {
+    @follow_procedure(id, from.filed_under(), after.assignments[at].subject.filed_under())
+  }
+
+  @subject = after.heir_of(@subject, before.answers)
+}
+
+// A question stays where it was put, but goes by whichever procedure is now the first to need it.
+fn CopiedStep.follow_question(edit self, was: Row?, now: Row?) {
+  if was?.step != now?.step { @step = now?.step }
+  if now is some(row) and was?.subject != row.subject { @subject = row.subject }
+}
+
+// A reply goes along with its own copy of the procedure, and with none that only visits its place.
+fn CopiedStep.follow_procedure(edit self, moved: Int, from: Item, to: Item) {
+  :step(id, step, item) = copy @key else return
+  if id != moved { return }
+  if item == from {
+    if not @is_left_over { (@key, @subject) = (:step(id, step, to), :item(to)) }
+    @is_left_over = false
+  } else if item == to {
+    @is_left_over = true
+  }
+}
+
+// The step as it has been left, and as it's listed now. There's neither if it's ruled out.
+fn CopiedStep.versions(self, guide: Guide) -> List<(Text, Subject)> {
+  var found = List<(Text, Subject)>()
+  if row_for(guide, @key) is some(row) {
+    if row.step.is_ruled_out(row.subject, guide.answers) { return found }
+    found.push((row.step.full_wording(), row.subject))
+  }
+
+  if @step is some(step) and not step.is_ruled_out(@subject, guide.answers) {
+    found.push((step.full_wording(), @subject))
+  }
+
+  found
+}
+
+// A reply, and what it was drafted from. One that isn't a step's is a greeting or the like.
+pub data Copied { reply: Reply, wording: Text, subject: Subject, is_step: Bool }
+
+pub fn Copied.is_up_to_date(self, desk: Desk, chat: Chat) -> Bool {
+  versions: List<(Text, Subject)> = if @is_step and chat.last_copied is some(step) {
+    step.versions(chat.guide)
+  } else {
+    [(@wording, @subject)]
+  }
+
+  versions.any(((wording, subject)) => match desk.draft(chat, wording, subject) {
+    :ready(reply) => reply.text() == @reply.text()
+    :withheld(_) => chat.filled(wording, subject) == @reply.text() and @is_overruled(desk, chat)
+    :incomplete(_) => false
+  })
+}
+
+// It belongs here stays where it was said, and still covers the text that was copied there.
+fn Copied.is_overruled(self, desk: Desk, chat: Chat) -> Bool {
+  chat.vouched.reply(@wording, @subject) == @reply.text()
+    or desk.draft(chat, @wording, @subject) == :ready(@reply)
+}

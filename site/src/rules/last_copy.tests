@@ -1,0 +1,111 @@
+import ./one_order { answering, assigning, dropping, question_key, step_key }
+import ./prepared { new_address, parcel, returns }
+import ./subject { Slot }
+
+const maya = 1
+const second_order = Subject.order(2)
+const hold = step_key(parcel.id, 3)
+
+// Maya's chat, and what was copied from it last.
+data Seat { desk: Desk = Desk(), copied: Copied? = none }
+
+fn Seat.chat(self) -> Chat { @desk.chats[0] }
+
+fn Seat.after(self, events: [Event]) -> Seat {
+  var seat = self
+  for event in events { seat.desk.apply(maya, event, 0) }
+  seat
+}
+
+fn seat_after(events: [Event]) -> Seat {
+  var seat = Seat {}
+  _ = seat.desk.open("Maya", 0)
+  seat.after(events)
+}
+
+fn Seat.copying(self, key: Key) -> Seat {
+  row = row_for(@chat().guide, key) else panic("it isn't listed")
+  (wording, subject) = (row.step.full_wording(), row.subject)
+  :ready(reply) = @desk.draft(@chat(), wording, subject) else panic("it can't be copied")
+  Seat {
+    desk: @after([:copied(key)]).desk,
+    copied: Copied { reply, wording, subject, is_step: true },
+  }
+}
+
+fn Seat.warns(self) -> Bool {
+  @copied is some(copied) and not copied.is_up_to_date(@desk, @chat())
+}
+
+fn numbering_second(text: Text) -> Event {
+  :answer(Slot { detail: "order number", subject: second_order }, text)
+}
+
+test "a removed copy's reply isn't carried off by one that visits its place" {
+  visited = seat_after([
+    assigning(parcel),
+    :assign(parcel, :new_order),
+    answering("order number", "48231"),
+    numbering_second("50112"),
+  ])
+    .copying(hold)
+    .after([dropping(parcel), :move(parcel.id, second_order, :existing(:order(1)))])
+  left = visited.after([:move(parcel.id, :order(1), :existing(second_order))])
+  expect not visited.warns() and not left.warns()
+  expect left.after([answering("order number", "48213")]).warns()
+  expect left.after([assigning(parcel), :move(parcel.id, :order(1), :new_order)]).warns()
+}
+
+test "a shared question is out of date if a move gives it other text, and not if a removal does" {
+  var tracing = parcel
+  tracing.steps[1].wording = "Where should order [order number] go?"
+  seat = seat_after([
+    assigning(tracing),
+    :assign(new_address, :new_order),
+    answering("order number", "48231"),
+    numbering_second("50112"),
+  ]).copying(question_key("address"))
+  moved = seat.after([:move(parcel.id, :order(1), :existing(second_order))])
+  expect moved.warns() and not moved.after([numbering_second("48231")]).warns()
+  expect not seat.after([:move(new_address.id, second_order, :new_order)]).warns()
+  expect not seat.after([dropping(tracing), numbering_second("50113")]).warns()
+}
+
+test "a question that a correction takes off the list is out of date, until it's needed again" {
+  var asking = returns
+  asking.steps[5].kind = :ask
+  seat = seat_after([
+    assigning(asking),
+    answering("order number", "48231"),
+    answering("item", "kettle"),
+    answering("remedy", "Refund"),
+  ]).copying(question_key("refund amount"))
+  changed = seat.after([answering("remedy", "Replacement")])
+  expect changed.warns() and not changed.after([answering("remedy", "Refund")]).warns()
+  expect not seat.after([answering("refund amount", "$20"), dropping(asking)]).warns()
+}
+
+test "an overruled reply isn't out of date when it's moved to where it reads the same" {
+  var tracing = parcel
+  tracing.steps[2].wording = "Call 10281 about [order number], or wait [wait]."
+  var seat = seat_after([
+    assigning(tracing),
+    :assign(returns, :new_order),
+    answering("order number", "48231"),
+    numbering_second("48231"),
+  ])
+  ben = seat.desk.open("Ben", 0)
+  for event in [assigning(parcel), answering("order number", "10281")] {
+    seat.desk.apply(ben, event, 0)
+  }
+
+  seat.desk.vouch_for_reply(seat.chat(), tracing.steps[2].full_wording(), :order(1))
+  moved = seat.copying(hold).after([:move(parcel.id, :order(1), :existing(second_order))])
+  expect not moved.warns() and moved.after([numbering_second("50112")]).warns()
+}
+
+test "a step that another tab had moved away before it was copied is out of date" {
+  seen = seat_after([assigning(parcel), answering("order number", "48231")])
+  moved = seen.after([:move(parcel.id, :order(1), :new_order), :copied(hold)])
+  expect Seat { ..seen.copying(hold), desk: moved.desk }.warns()
+}
