@@ -274,6 +274,15 @@ pub fn Chat.apply(edit self, event: Event, now: Time) {
     or (done is some(row) and row.step.kind.is_sent)
     or (event is :move(_, _, _) and @has_countdowns_of(old self))
 
+  // No countdown is left on an order or item that has gone, where no reply could keep it.
+  claim if event is :assign(_, _) | :drop(_, _) | :move(_, _, _) | :promise(_, _) {
+    every promise in @promises {
+      if promise.kept is none and promise.topic is some(topic) { @guide.orders.has(topic.subject) }
+    }
+  } else {
+    identical(@guide.orders, old @guide.orders)
+  }
+
   // Nothing that happens turns a wait that's already over into her delay.
   claim @turns.time_of(:agent, now) == (old @turns).time_of(:agent, now)
   claim @turns.keeps_the_past_of(old @turns)

@@ -1,11 +1,12 @@
-// Every move that's offered in a drawn chat, against what a move must never do. The answers come
-// from a short list, so that orders often have the same number.
+// Every move and removal that's offered in a drawn chat, against what it must never do. The answers
+// come from a short list, so that orders often have the same number.
 import ./assignment { Assignment }
 import ./chat { Chat, Event }
 import ./guide { Stage }
 import ./orders { Target }
 import ./plan { plan }
 import ./prepared
+import ./promise { Promise }
 import ./several { one_of }
 
 type Act = add | add_order | add_item | remove | move | answer | work
@@ -33,6 +34,17 @@ fn choices(chat: Chat, act: Act, pick: Int) -> List<Event> {
         else => if it.stage == :obsolete { :take_back(it.row.key) } else { :carry_out(it.row.key) }
       })
   }
+}
+
+fn drawn(acts: [(Act, u8)]) -> Chat {
+  var chat = Chat(1, "Maya", 0)
+  for (act, pick) in acts {
+    for _ in 0..if act == :work { 4 } else { 1 } {
+      chat.apply(one_of(choices(chat, act, pick), pick) else break, 0)
+    }
+  }
+
+  chat
 }
 
 // The steps of one procedure, as the agent sees them.
@@ -101,14 +113,59 @@ test "a move leaves the other procedures and the promises alone, and can be undo
   acts: [(Act, u8); 10],
 ) {
   set_time_limit(240s)
-  var chat = Chat(1, "Maya", 0)
-  for (act, pick) in opening + acts[..] {
-    for _ in 0..if act == :work { 4 } else { 1 } {
-      chat.apply(one_of(choices(chat, act, pick), pick) else break, 0)
-    }
-  }
-
+  chat = drawn(opening + acts[..])
   for at, own in chat.guide.assignments {
     for target in chat.guide.destinations(own) { check_move(chat, at, target) }
+  }
+}
+
+fn Chat.number_for(self, promise: Promise) -> Text? {
+  @guide.answers_for(try promise.topic?.subject).get("order number")
+}
+
+// Whether the promise is kept once its procedure is there, and has sent whatever it has to.
+fn Chat.can_keep(self, at: Size) -> Bool {
+  topic = @promises[at].topic else panic("only procedures make promises here")
+  procedure =
+    procedures.first_where(it => it.title == topic.title) else panic("there's no such one")
+  var chat = @after(:assign(procedure, :existing(topic.subject)), 0)
+  thread = chat.guide.assignments.find_where(it => it.repeats(Assignment {
+    procedure,
+    subject: topic.subject,
+  })) else return false
+
+  for _ in 0..40 {
+    if not chat.promises[at].is_open() { return true }
+    entry = plan(chat.guide).first_where(it => it.row.threads.has(thread) and it.stage != :done)
+      else break
+    chat.apply(
+      match entry.row.key {
+        :question(slot) => :answer(slot, entry.row.step.choices.first() else "10000")
+        key if entry.stage == :obsolete => :take_back(key)
+        key => :carry_out(key)
+      },
+      0,
+    )
+  }
+
+  not chat.promises[at].is_open()
+}
+
+test "after any removal, each countdown has its time and its order's number, and can be kept" (
+  acts: [(Act, u8); 6],
+) {
+  set_time_limit(240s)
+  var before = drawn(opening + acts[..])
+  for own in copy before.guide.assignments {
+    chat = before.after(:drop(own.procedure.id, own.subject), 0)
+    expect chat.promises.map(it => (it.due, it.kept))
+      == before.promises.map(it => (it.due, it.kept))
+    for at, promise in chat.promises {
+      if not promise.is_open() { continue }
+      expect chat.number_for(promise) == before.number_for(before.promises[at])
+      expect chat.can_keep(at)
+    }
+
+    before = chat
   }
 }
