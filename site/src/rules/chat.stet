@@ -272,7 +272,7 @@ pub fn Chat.apply(edit self, event: Event, now: Time) {
   claim identical(@promises, old @promises)
     or event is :promise(_, _) | :check_back(_)
     or (done is some(row) and row.step.kind.is_sent)
-    or (event is :move(_, _, _) and @has_countdowns_of(old self))
+    or (event is :assign(_, _) | :drop(_, _) | :move(_, _, _) and @has_countdowns_of(old self))
 
   // No countdown is left on an order or item that has gone, where no reply could keep it.
   claim if event is :assign(_, _) | :drop(_, _) | :move(_, _, _) | :promise(_, _) {
@@ -291,11 +291,7 @@ pub fn Chat.apply(edit self, event: Event, now: Time) {
 
   before = copy @guide
   @follow(event, now)
-  if event is :assign(_, _) | :drop(_, _) | :move(_, _, _) | :answer(_, _)
-      and edit @last_copied is some(step) {
-    step.follow(event, before, @guide)
-  }
-
+  @keep_track(event, before)
   @turns.pass_to(@whose_turn(), now)
 }
 
@@ -375,11 +371,24 @@ fn Chat.follow(edit self, event: Event, now: Time) {
     :answer(slot, text) => @answer(slot, text, now)
     :promise(topic, minutes) => @promise(topic, minutes, now)
     :check_back(topic) => {
-      @keep(topic, now)
+      @check_back(topic, now)
       @speak(if @last_word == :agent_asked { :agent_asked } else { :agent }, now)
     }
     :customer_wrote => @hear(now)
     :agent_asked => @speak(:agent_asked, now)
+  }
+}
+
+// The countdowns and the step that was copied last point into the guide, which may have changed.
+// A tab that hasn't heard may also ask for more time on an order that has gone.
+fn Chat.keep_track(edit self, event: Event, before: Guide) {
+  if event is :assign(_, _) | :drop(_, _) | :move(_, _, _) | :promise(_, _) {
+    for edit promise in @promises { promise.settle_in(@guide, before.answers) }
+  }
+
+  if event is :assign(_, _) | :drop(_, _) | :move(_, _, _) | :answer(_, _)
+      and edit @last_copied is some(step) {
+    step.follow(event, before, @guide)
   }
 }
 
@@ -558,9 +567,16 @@ fn Chat.answer(edit self, slot: Slot, text: Str, now: Time) {
 
 // Asking for more time counts as checking back, so a topic has one countdown at most.
 fn Chat.promise(edit self, topic: Topic?, minutes: Minutes, now: Time) {
-  @keep(topic, now)
+  @check_back(topic, now)
   @promises.push(Promise { topic, made: now, due: now + minutes * 60 })
   @speak(:agent, now)
+}
+
+// A countdown's own buttons keep no wider or narrower one, as a step's reply would.
+fn Chat.check_back(edit self, topic: Topic?, now: Time) {
+  for edit promise in @promises {
+    if promise.is_open() and promise.topic == topic { promise.kept = now }
+  }
 }
 
 fn Chat.keep(edit self, topic: Topic?, now: Time) {

@@ -105,7 +105,10 @@ fn check_move(before: Chat, at: Size, target: Target) {
   if chat.guide.destinations(moved).has(back) {
     returned = chat.after(moving(moved, back), 0)
     expect returned.thread(at) == before.thread(at)
-    expect returned.promises.map(it => it.topic) == before.promises.map(it => it.topic)
+    for place, was in before.promises {
+      has_gone = was.topic is some(topic) and not returned.guide.orders.has(topic.subject)
+      expect has_gone or returned.promises[place].topic == was.topic
+    }
   }
 }
 

@@ -394,6 +394,9 @@ pub spec fn Guide.is_cleared_from(self, earlier: Guide) -> Bool {
 // What stands for a subject that may have gone: an item's order, or else an order that had the same
 // number in `earlier`, or else the customer.
 pub fn Guide.heir_of(self, subject: Subject, earlier: Answers) -> Subject {
+  claim @orders.has(result)
+  claim if @orders.has(subject) { result == subject }
+
   if @orders.has(subject) { return subject }
   order = subject.widened(:order)
   if @orders.has(order) { return order }

@@ -5,7 +5,8 @@ import ./one_order { answering, assigning, dropping, question_key, step_key, the
 import ./orders { Target }
 import ./plan { plan }
 import ./prepared { cancel, damage, new_address, parcel, returns, sign_in }
-import ./procedure { Procedure }
+import ./procedure { Procedure, Step }
+import ./promise { Topic }
 import ./subject { Item, Slot, Subject }
 import ./weave { Key }
 
@@ -185,4 +186,76 @@ test "a moved procedure is remembered at its new place if it's removed and added
     :assign(cancel, :existing(second_order)),
   ])
   expect chat.stages(cancel) == [:done, :reopened, :to_do, :to_do]
+}
+
+fn Chat.countdowns(self) -> List<(Subject?, Int)> {
+  @open_promises().map(it => (it.topic?.subject, Int(it.due)))
+}
+
+// A parcel is being traced for each of two orders, and only the second has a promise.
+fn tracing_both(second_number: Text) -> Chat {
+  chat_after([
+    assigning(parcel),
+    :assign(parcel, :new_order),
+    answering("order number", "48231"),
+    answering_second("order number", second_number),
+    answering("address", "4 Mill Lane"),
+    :carry_out(:step(parcel.id, 3, second_order.filed_under())),
+  ])
+}
+
+test "a doubled order's countdown goes on with a copy that's added, and not one that was there" {
+  beside = tracing_both("48231").after(:drop(parcel.id, second_order), 20)
+  expect beside.countdowns() == [(first_order, 120)]
+  expect beside.after(:carry_out(step_key(parcel.id, 3)), 30).countdowns() == [(first_order, 150)]
+  away = Event.move(parcel.id, first_order, :new_order)
+  expect beside.after(away, 30).countdowns() == [(first_order, 120)]
+
+  added = tracing_both("48231").after_all([
+    assigning(returns),
+    dropping(parcel),
+    :drop(parcel.id, second_order),
+    assigning(parcel),
+  ])
+  expect added.after(away, 30).countdowns() == [(Subject.order(3), 120)]
+}
+
+test "a countdown also passes on when it's another procedure's move that clears its order away" {
+  chat = tracing_both("48231")
+    .after_all([:assign(cancel, :existing(second_order)), :drop(parcel.id, second_order)])
+  expect chat.countdowns() == [(second_order, 120)]
+  expect chat.after(to_first(cancel), 20).countdowns() == [(first_order, 120)]
+}
+
+test "the buttons of a countdown that names no order keep no other, and no other's keep it" {
+  (anywhere, first) = (
+    Topic { title: parcel.title, subject: :customer },
+    Topic { title: parcel.title, subject: first_order },
+  )
+  var chat = tracing_both("50112").after(:move(parcel.id, second_order, :new_order), 0)
+  chat.apply(:carry_out(step_key(parcel.id, 3)), 10)
+  chat.apply(:drop(parcel.id, :order(3)), 20)
+  expect chat.countdowns() == [(Subject.customer, 120), (first_order, 130)]
+  expect chat.after(:check_back(anywhere), 30).countdowns() == [(first_order, 130)]
+  expect chat.after(:check_back(first), 30).countdowns() == [(Subject.customer, 120)]
+  expect chat.after(:promise(anywhere, 2), 30).countdowns()
+    == [(first_order, 130), (Subject.customer, 150)]
+}
+
+test "a countdown passes to its item's order when the item goes, and then to any order" {
+  holding = Procedure { ..damage, steps: [Step { ..cancel.steps[2], id: 20 }, damage.steps[2]] }
+  second = Item { order: 1, number: 2 }
+  chat = chat_after([
+    assigning(returns),
+    :assign(holding, :new_item(1)),
+    :carry_out(:step(holding.id, 20, second)),
+    :drop(holding.id, :item(second)),
+  ])
+  expect chat.countdowns() == [(first_order, 60)]
+  expect chat.after_all([assigning(holding), :carry_out(step_key(holding.id, 20))]).promises[0].kept
+    == 0
+
+  // The only order stays until there's another.
+  expect chat.after_all([dropping(returns), :assign(parcel, :new_order)]).countdowns()
+    == [(Subject.customer, 60)]
 }

@@ -1,6 +1,8 @@
 // A promise to check back with the customer.
 import json { Json }
+import ./answers { Answers }
 import ./earlier { PromiseV1 }
+import ./guide { Guide }
 import ./subject { Subject }
 import ./turns { Time, Turns }
 
@@ -13,7 +15,7 @@ pub data Promise {
   made: Time,
   due: Time,
   kept: Time? = none,
-  // Whether a removed copy made it, and the one that's there now was moved in afterward.
+  // Whether a removed copy made it, and the one that's there now didn't take it on by being added.
   is_left_over: Bool = false,
 }
 
@@ -22,7 +24,8 @@ pub Promise is Json {
   fn upgrade(take old: PromiseV1) -> Promise { old.upgraded() }
 }
 
-// The subjects can differ if the procedure was removed, edited and added again.
+// The subjects can differ if the procedure was removed, edited and added again, or if the promise
+// has outlived its order or item.
 pub fn Promise.is_about(self, topic: Topic?) -> Bool {
   match (@topic, topic) {
     (some(own), some(other)) => own.title == other.title and own.subject.overlaps(other.subject)
@@ -34,15 +37,27 @@ pub fn Promise.is_about(self, topic: Topic?) -> Bool {
 pub fn Promise.is_open(self) -> Bool { @kept is none }
 
 // The copy `from` has been moved. It takes its own countdown along, and none that it found there.
+// One that's for no order stays so.
 pub fn Promise.follow(edit self, from: Topic, to: Subject) {
-  if not @is_open() { return }
+  if not @is_open() or @topic?.subject == Subject.customer { return }
   moved = Topic { ..from, subject: to }
   if @is_about(from) {
     if not @is_left_over { @topic = moved }
-    @is_left_over = false
+    @is_left_over = @is_left_over and @is_about(moved)
   } else if @is_about(moved) {
     @is_left_over = true
   }
+}
+
+// If its order or item has gone, it passes to whatever stands for that, where a reply can keep it.
+pub fn Promise.settle_in(edit self, guide: Guide, earlier: Answers) {
+  if not @is_open() { return }
+  topic = copy @topic else return
+  heir = guide.heir_of(topic.subject, earlier)
+  if heir == topic.subject { return }
+  @topic = Topic { ..topic, subject: heir }
+  @is_left_over =
+    guide.assignments.any(it => it.procedure.title == topic.title and it.subject.overlaps(heir))
 }
 
 // Lateness is measured on the agent's clock, so a wait for the customer never makes her late.
