@@ -1,5 +1,6 @@
 // One conversation: its guide, its promises, and who is waiting on whom.
 import json { Json }
+import ./corrections
 import ./guide { Guide }
 import ./last_copy { CopiedStep }
 import ./locks
@@ -346,6 +347,14 @@ fn Chat.follow(edit self, event: Event, now: Time) {
   claim @id == old @id and identical(@turns, old @turns)
   claim if event is :agent_asked { @last_word == :agent_asked }
   claim if event is :customer_wrote { @last_word == :customer }
+  claim every key: Key {
+    corrections.is_about_step(old self, event, key) or @guide.still_relies(old @guide, key)
+  }
+
+  claim if event is :carry_out(_) | :copy_again(_) | :let_stand(_) | :answer(_, _) {
+    @guide.has_uses_of(old @guide)
+  }
+
   claim every slot: Slot {
     if (old @guide).is_out(slot) and not (old self).is_withdrawn_by(slot, event) {
       @guide.is_out(slot)
@@ -382,6 +391,9 @@ fn Chat.follow(edit self, event: Event, now: Time) {
 // The countdowns and the step that was copied last point into the guide, which may have changed.
 // A tab that hasn't heard may also ask for more time on an order that has gone.
 fn Chat.keep_track(edit self, event: Event, before: Guide) {
+  claim identical(self, Chat { ..old self, promises: @promises, last_copied: @last_copied })
+  claim @has_countdowns_of(old self)
+
   if event is :assign(_, _) | :drop(_, _) | :move(_, _, _) | :promise(_, _) {
     for edit promise in @promises { promise.settle_in(@guide, before.answers) }
   }

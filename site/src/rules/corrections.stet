@@ -60,7 +60,7 @@ pub proof fn no_answer_outlives_a_correction(
   }
 }
 
-spec fn is_about_step(before: Chat, event: Event, key: Key) -> Bool {
+pub spec fn is_about_step(before: Chat, event: Event, key: Key) -> Bool {
   match event {
     :move(id, subject, _) => before.guide.is_left_to(id, subject, key)
     :carry_out(other) | :let_stand(other) | :take_back(other) => other == key

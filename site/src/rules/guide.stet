@@ -400,8 +400,8 @@ pub fn Guide.heir_of(self, subject: Subject, earlier: Answers) -> Subject {
   if @orders.has(subject) { return subject }
   order = subject.widened(:order)
   if @orders.has(order) { return order }
-  orders = @orders.ids().map(id => Subject.order(id))
-  orders.first_where(other => are_namesakes(earlier, order, other)) else :customer
+  twin = @orders.items.first_where(it => are_namesakes(earlier, order, :order(it.order)))
+  if twin is some(item) { :order(item.order) } else { :customer }
 }
 
 // Those that have a procedure or an answer.
@@ -497,6 +497,15 @@ pub spec fn Guide.relied_on(self, key: Key, slot: Slot, text: Text) -> Bool {
   @records.get(key) is some(record) and record.used.get(slot) == text
 }
 
+// Whether the step relies on each answer that it did in `earlier`, unless that has gone.
+pub spec fn Guide.still_relies(self, earlier: Guide, key: Key) -> Bool {
+  opaque
+  was = earlier.records.get(key) else return true
+  every slot, text in was.used {
+    @relied_on(key, slot, text) or (earlier.answers.has(slot) and not @answers.has(slot))
+  }
+}
+
 // Whether a change to the answer in `slot` would reopen the step.
 pub spec fn Guide.has_used(self, key: Key, slot: Slot) -> Bool {
   @records.get(key) is some(record) and record.used.has(slot)
@@ -508,6 +517,14 @@ pub spec fn Guide.is_noted(self, earlier: Guide, key: Key, step: Step?, subject:
   @records.get(key) is some(record) and every slot: Slot {
     is_used = earlier.has_used(key, slot) or (step is some(it) and it.draws_on(subject, slot))
     record.used.get(slot) == if is_used { @answers.get(slot) } else { none }
+  }
+}
+
+// Whether every step has still used each answer that it had, if that's known.
+pub spec fn Guide.has_uses_of(self, earlier: Guide) -> Bool {
+  opaque
+  every key: Key {
+    every slot, _ in earlier.answers { @has_used(key, slot) or not earlier.has_used(key, slot) }
   }
 }
 
@@ -532,7 +549,7 @@ pub fn Guide.is_unanswered(self, key: Key) -> Bool {
 }
 
 // Whether a question has ever been put, even if it has been answered since.
-pub fn Guide.was_put(self, key: Key) -> Bool {
+pub spec fn Guide.was_put(self, key: Key) -> Bool {
   @records.get(key) is some(record) and (record.is_awaiting or record.was_put)
 }
 
@@ -658,18 +675,25 @@ fn add_used(edit used: Answers, step: Step, subject: Subject, answers: Answers) 
   }
 }
 
-// Today's answers in place of those that were used. One that isn't known since a move is left out.
-fn brought_up_to_date(used: Answers, answers: Answers) -> Answers {
+// The answers that a step had used, as they are today, and any that `step` adds. One that isn't
+// known since a move is left out.
+fn used_in_all(earlier: Answers, step: read Step?, subject: Subject, answers: Answers) -> Answers {
   claim every slot: Slot {
-    result.get(slot) == if used.has(slot) { answers.get(slot) } else { none }
+    is_used = earlier.has(slot) or (step is some(it) and it.draws_on(subject, slot))
+    result.get(slot) == if is_used { answers.get(slot) } else { none }
   }
 
-  var found = Map<Slot, Text>()
-  for slot, _ in used {
-    if answers.get(slot) is some(text) { found[slot] = text }
+  var used = Map<Slot, Text>()
+  for slot, _ in earlier {
+    invariant every it: Slot {
+      used.get(it) == if earlier.has(it) and not _rest.has(it) { answers.get(it) } else { none }
+    }
+
+    if answers.get(slot) is some(text) { used[slot] = text }
   }
 
-  found
+  if step is some(it) { add_used(edit used, it, subject, answers) }
+  used
 }
 
 // Whether this is a question that uses `slot`, and was answered before that was known. One that was
@@ -733,8 +757,27 @@ fn file(
   answers[slot] = text
 }
 
+// The record of a question that has just been answered. If it was put, it may have been reworded
+// since, so the wording that it's answered in adds nothing.
+fn answered(earlier: Record?, question: Question, answers: Answers) -> Record {
+  claim not result.is_awaiting
+    and result.was_put == (earlier is some(it) and (it.is_awaiting or it.was_put))
+  claim every slot: Slot {
+    is_used = (earlier is some(it) and it.used.has(slot))
+      or (not result.was_put and question.draws_on(slot))
+    result.used.get(slot) == if is_used { answers.get(slot) } else { none }
+  }
+
+  was_put = earlier is some(it) and (it.is_awaiting or it.was_put)
+  step: read Step? = if was_put { none } else { question.step }
+  used = used_in_all(earlier?.used else Map(), step, question.subject, answers)
+  Record { used, is_awaiting: false, was_put }
+}
+
 // The question as it's kept with its answer. A correction passes the lock on.
 pub fn Guide.to_keep(self, question: Question) -> Question {
+  claim result.slot() == question.slot()
+
   was_ticked = @questions.get(question.slot())?.step.is_personal else false
   if was_ticked { question.ticked() } else { question }
 }
@@ -743,8 +786,12 @@ pub fn Guide.to_keep(self, question: Question) -> Question {
 pub fn Guide.answer(edit self, question: Question, text: Str) {
   spec asked = Key.question(question.slot())
   claim @answers.get(question.slot()) == text
-  spec wording = if (old self).was_put(asked) { none } else { some(question.step) }
-  claim @is_noted(old self, asked, wording, question.subject)
+  claim identical(
+    @records.get(asked),
+    some(answered((old @records).get(asked), question, @answers)),
+  )
+  claim @has_uses_of(old self)
+  claim every key: Key { key == asked or @still_relies(old self, key) }
 
   claim every other, was in old @answers { other == question.slot() or @answers.get(other) == was }
 
@@ -777,21 +824,23 @@ pub fn Guide.answer(edit self, question: Question, text: Str) {
   }
 
   (slot, kept) = (question.slot(), @to_keep(question))
-  was_put = @was_put(:question(slot))
-  used_before = copy @records.get(:question(slot))?.used else Map()
+  earlier = copy @records.get(:question(slot))
   file(edit @answers, edit @records, @questions, slot, text)
   @questions[slot] = kept
+  @records[:question(slot)] = answered(earlier, question, @answers)
 
-  var used = brought_up_to_date(used_before, @answers)
-  if not was_put {
-    add_used(edit used, question.step, question.subject, @answers)
+  prove every key, was in old @records {
+    if key != asked
+        and was.is_awaiting
+        and not is_outdated(was.used, old @answers)
+        and (not was.used.has(question.slot()) or (old @answers).get(question.slot()) == text) {
+      @records.get(key) is some(record) and not is_outdated(record.used, @answers)
+    }
   }
-
-  @records[:question(slot)] = Record { used, is_awaiting: false, was_put }
 
   prove every key, was in old @records {
     if key != asked and not was.used.has(question.slot()) {
-      is_correction = (old @answers).get(question.slot()) is some(earlier) and earlier != text
+      is_correction = (old @answers).get(question.slot()) is some(first) and first != text
       @records.get(key) is some(record)
         and is_outdated(record.used, @answers)
           == (is_outdated(was.used, old @answers)
@@ -813,6 +862,7 @@ pub fn Guide.carry_out(edit self, row: Row) -> Bool {
 
   claim every key, record in old @records { key == row.key or @records.get(key) == record }
   claim if result { @is_noted(old self, row.key, row.step, row.subject) }
+  claim @has_uses_of(old self)
 
   claim every key: Key {
     key == row.key
@@ -832,8 +882,7 @@ pub fn Guide.carry_out(edit self, row: Row) -> Bool {
   }
 
   if @stage(row) is not (:to_do | :reopened) or row.step.kind == :look_up { return false }
-  var used = brought_up_to_date(@records.get(row.key)?.used else Map(), @answers)
-  add_used(edit used, row.step, row.subject, @answers)
+  used = used_in_all(@records.get(row.key)?.used else Map(), row.step, row.subject, @answers)
   @records[row.key] = Record { used, is_awaiting: row.step.kind == :ask }
   true
 }
@@ -842,7 +891,7 @@ pub fn Guide.carry_out(edit self, row: Row) -> Bool {
 pub fn Guide.copy_again(edit self, row: Row) {
   claim identical(self, Guide { ..old self, records: @records })
   claim @remembers_as(old self, row.key)
-  claim every key: Key { @remembers_still(old self, key) }
+  claim @has_uses_of(old self) and every key: Key { @remembers_still(old self, key) }
   claim every slot: Slot {
     is_added =
       (old @records).has(row.key) and row.step.draws_on(row.subject, slot) and @answers.has(slot)
@@ -862,13 +911,14 @@ pub fn Guide.copy_again(edit self, row: Row) {
 pub fn Guide.let_stand(edit self, row: Row) {
   claim every key, record in old @records { key == row.key or @records.get(key) == record }
   claim if (old @records).has(row.key) { @is_noted(old self, row.key, none, row.subject) }
+  claim @has_uses_of(old self)
 
   claim every slot: Slot {
     if (old self).is_out(slot) { @is_out(slot) }
   }
 
   if edit @records.get(row.key) is some(record) {
-    record.used = brought_up_to_date(record.used, @answers)
+    record.used = used_in_all(record.used, none, row.subject, @answers)
   }
 }
 
