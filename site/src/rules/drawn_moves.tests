@@ -137,6 +137,10 @@ fn Chat.can_keep(self, at: Size) -> Bool {
     subject: topic.subject,
   })) else return false
 
+  // The order that a countdown passes to may have had all of its replies, so the last is sent anew.
+  own = plan(chat.guide).filter(it => it.row.threads.has(thread))
+  if own.all(it => it.stage == :done) { chat.apply(:take_back(own[own.size - 1].row.key), 0) }
+
   for _ in 0..40 {
     if not chat.promises[at].is_open() { return true }
     entry = plan(chat.guide).first_where(it => it.row.threads.has(thread) and it.stage != :done)
