@@ -49,6 +49,23 @@ test "copying again keeps no promise, and only a question hands over the turn" {
   expect countdowns(tab) == ["Promise due in 1:00", "Trace a parcel"]
 }
 
+test "a wait that was begun by hand outlasts a repeated question, and its removal" {
+  tab = open_tab("/")
+  open_chat(tab, "Maya")
+  tab.click("Return an item")
+  wait(10s)
+  tab.click("Copy question")
+  wait(20s)
+  tab.click(css(".chess-clock .customer"))
+  for label in ["Copy again", "Remove: Return an item"] {
+    wait(10s)
+    tab.click(label)
+  }
+
+  wait(10s)
+  expect reasons(tab) == ["Their turn for 0:30"] and clocks(tab) == ["0:10", "0:50"]
+}
+
 type Act = ask | write | wait_by_hand | correct_order
 
 // Drawing a tab is slow, so this is one long run of acts, and not many short ones.

@@ -119,6 +119,17 @@ test "a reply that has since turned out to have another customer's detail isn't 
   expect clipboard_note(tab) == warning
 }
 
+test "a greeting is out of date while the name in it is another" {
+  tab = open_tab("/")
+  open_chat(tab, "Maia")
+  tab.click("Copy greeting")
+  correct(tab, "name", "Maya")
+  expect clipboard_note(tab) == warning
+  correct(tab, "name", "Maia")
+  expect clipboard_note(tab)
+    == "Copied for Maia: Hi Maia, thanks for getting in touch. What can I do for you today?"
+}
+
 fn toggle(tab: BrowserTab, step: Str) {
   wait(1s)
   tab.click(css(".step .title", text: step))

@@ -205,6 +205,38 @@ test "a removed copy's countdown runs beside that of one that's moved in, and st
   expect tab.texts(css(".reminder small")) == ["Trace a parcel · 51877", "Trace a parcel · 51900"]
 }
 
+// An earlier version saved this, 40 seconds after the tests' clock starts. Ben was promised news of
+// 51877 at 0:00, and of 51900 at 0:30. Then the second copy was removed, and the first moved there.
+const left_over_desk: [u8] = embed "golden/left_over_desk.json"
+
+test "what a removed copy left is still its own in a chat that an earlier version saved" {
+  set_time_limit(120s)
+  tab = open_tab("/")
+  wait(40s)
+  tab.store(:local, "desk", left_over_desk.utf8_lossy())
+  tab.reload()
+  expect labeled_steps(tab, "reopened") == ["Promise to check back 51900"]
+  expect countdowns(tab) == both_countdowns("51900", "51900")
+
+  move_to(tab, "Trace a parcel · 51900", "51877")
+  expect labeled_steps(tab, "done").has("Promise to check back 51877")
+  expect countdowns(tab) == both_countdowns("51877", "51900")
+
+  assign(tab, "Trace a parcel · 51900")
+  expect labeled_steps(tab, "done").has("Promise to check back 51900")
+  move_to(tab, "Trace a parcel · 51900", "A new order")
+  expect countdowns(tab) == both_countdowns("51877", "Order 3")
+}
+
+fn both_countdowns(first: Str, second: Str) -> List<Text> {
+  [
+    "Promise due in 1:20",
+    "Trace a parcel · {first}",
+    "Promise due in 1:50",
+    "Trace a parcel · {second}",
+  ]
+}
+
 // Three orders and six procedures.
 fn crowded() -> BrowserTab {
   tab = maya_returning()

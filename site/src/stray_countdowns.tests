@@ -1,7 +1,7 @@
 // A countdown whose order has gone.
 import test_tabs { BrowserTab, open_tab, wait }
 import ./agent { add_for_another, answer, assign, copy_step, countdowns, enter, move_to, open_chat }
-import ./agent { reasons }
+import ./agent { reasons, trace_parcel }
 
 with test_tabs
 
@@ -54,4 +54,26 @@ test "a countdown whose order went with no number is kept by its procedure's rep
   assign(tab, "Trace a parcel · 48231")
   _ = copy_step(tab, "Promise to check back · 48231", "Copy reply")
   expect countdowns(tab) == ["Promise due in 2:00", "Trace a parcel · 48231"]
+}
+
+test "a countdown that passes to a finished procedure runs until the agent has checked back" {
+  set_time_limit(120s)
+  tab = open_tab("/")
+  trace_parcel(tab, "Maya")
+  answer(tab, "Order number", "48231")
+  answer(tab, "Address", "4 Mill Lane")
+  tab.click("Copy reply")
+  answer(tab, "Tracking number", "TR-118-7450")
+  for label in ["On its way", "Copy reply"] { tab.click(label) }
+  add_for_another(tab, "order", "Trace a parcel")
+  enter(tab, "Order number · Order 2", "48231")
+  tab.click("Copy reply")
+  wait(20s)
+  tab.click("Remove: Trace a parcel · 48231 (Order 2)")
+  running: List<Text> = ["Promise due in 1:40", "Trace a parcel"]
+  expect countdowns(tab) == running
+  _ = copy_step(tab, "Say that it's coming", "Copy again")
+  expect countdowns(tab) == running
+  tab.click("I've checked back")
+  expect countdowns(tab).is_empty()
 }

@@ -51,3 +51,14 @@ test "a procedure that was saved before it could be moved takes its steps and it
   expect chat.entry(:step(3, 3, first_item))?.stage == :reopened
   expect chat.open_promises().map(it => it.topic?.subject) == [Subject.order(1)]
 }
+
+// Between them, these have a question that's out, one that was put and one that never was, an
+// overruled answer, and the steps and the countdown that a removed copy left.
+const two_flags_desk: [u8] = embed "../golden/two_flags_desk.json"
+const left_over_desk: [u8] = embed "../golden/left_over_desk.json"
+
+// The browser keeps a copy of a desk that loses anything in a save, and no wrap-up erases that.
+test "a desk is saved just as it was before its fields were renamed" {
+  saved = each(two_flags_desk, left_over_desk)
+  expect json.encode(json.decode_saved<Saved>(saved)) == saved.utf8_lossy().trim()
+}

@@ -1,5 +1,5 @@
 import test_tabs { css, open_tab, role, wait }
-import ../agent { assign, move_ben, open_chat, open_maya, reasons, steps }
+import ../agent { assign, clocks, move_ben, open_chat, open_maya, reasons, steps }
 
 with test_tabs
 
@@ -50,4 +50,18 @@ test "Escape leaves a field, and the help lists what works now" {
   expect reasons(tab) == ["Their turn for 0:00"]
   tab.press("?")
   expect tab.is_visible("Enter the answer") and not tab.is_visible("Mark the step as done")
+}
+
+test "C and R pass the turn back and forth, and O goes to the new customer's name" {
+  tab = open_tab("/")
+  open_chat(tab, "Maya")
+  tab.click("Return an item")
+  wait(10s)
+  tab.press("c")
+  wait(20s)
+  tab.press("r")
+  wait(15s)
+  expect reasons(tab) == ["Waiting on you for 0:15"] and clocks(tab) == ["0:25", "0:20"]
+  tab.press("o")
+  expect tab.is_focused("New customer's name")
 }

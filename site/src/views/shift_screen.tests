@@ -1,5 +1,6 @@
 import test_tabs { css, open_tab, wait }
-import ../agent { answer, assign, move_ben, open_chat, open_maya, promise, steps, wrap_up }
+import ../agent { answer, assign, clocks, countdowns, move_ben, open_chat, open_maya, promise }
+import ../agent { steps, trace_parcel, wrap_up }
 
 with test_tabs
 
@@ -62,6 +63,27 @@ test "an open promise is pointed out before wrapping up" {
   expect tab.is_visible("You'd leave 1 promise open.")
   tab.press("escape")
   expect tab.texts(css("h1")) == ["Ola"]
+}
+
+test "a promise that's left open for an hour is late, and isn't counted as kept" {
+  set_time_limit(120s)
+  first = open_tab("/")
+  trace_parcel(first, "Ben")
+  answer(first, "Order number", "51877")
+  answer(first, "Address", "4 Mill Lane")
+  first.click("Copy reply")
+
+  // Drawing each second is slow, so the page is open only as the hour turns.
+  first.close()
+  wait(3590s)
+  tab = open_tab("/")
+  wait(110s)
+  expect clocks(tab) == ["1:01:40", "0:00"]
+  expect countdowns(tab) == ["Promise due 59:40 ago", "Trace a parcel · 59:40 late"]
+  tab.click("Wrap up")
+  expect tab.is_visible("You'd leave 5 steps and 1 promise open.")
+  for label in ["Wrap up anyway", "Shift"] { tab.click(label) }
+  expect tab.texts(css("tbody td:last-child")) == ["0 of 1"]
 }
 
 test "a double click wraps up one chat" {
