@@ -1,5 +1,5 @@
-// What an agent does on the page, for the page tests to share.
-import test_tabs { BrowserTab, css, role, wait }
+// What an agent does on the page, and then the chats that several page tests begin with.
+import test_tabs { BrowserTab, css, open_tab, role, wait }
 
 pub fn open_chat(tab: BrowserTab, name: Str) {
   tab.type("New customer's name", name)
@@ -22,17 +22,6 @@ pub fn add_for_another(tab: BrowserTab, what: Str, title: Str) {
   tab.click(role(:menuitem, title))
 }
 
-// The customer in the brief, with a return, a new address and a missing parcel.
-pub fn open_maya(tab: BrowserTab) {
-  open_chat(tab, "Maya")
-  for title in ["Return an item", "Change an address", "Trace a parcel"] { assign(tab, title) }
-}
-
-pub fn trace_parcel(tab: BrowserTab, name: Str) {
-  open_chat(tab, name)
-  tab.click("Trace a parcel")
-}
-
 pub fn steps(tab: BrowserTab, stage: Str) -> List<Text> {
   tab.texts(css(".step[data-stage={stage}] .title"))
 }
@@ -43,16 +32,6 @@ pub fn answer(tab: BrowserTab, question: Str, text: Str) {
 }
 
 pub fn open_step(tab: BrowserTab) -> Text { tab.texts(css("#open-step .title")).join("") }
-
-// Takes Ben as far as the reply that confirms his new address.
-pub fn move_ben(tab: BrowserTab) {
-  open_chat(tab, "Ben")
-  tab.click("Change an address")
-  answer(tab, "Order number", "B-2002")
-  answer(tab, "Email", "ben@example.com")
-  answer(tab, "Address", "4 Mill Lane")
-  tab.click("Mark as done")
-}
 
 pub fn correct(tab: BrowserTab, detail: Str, text: Str) {
   tab.click("Correct {detail}")
@@ -115,4 +94,59 @@ pub fn reword(tab: BrowserTab, title: Str, step: Int, wording: Str) {
 pub fn move_to(tab: BrowserTab, procedure: Str, place: Str) {
   tab.click("Move {procedure}")
   tab.click(role(:menuitem, place))
+}
+
+// The customer in the brief, with a return, a new address and a missing parcel.
+pub fn open_maya(tab: BrowserTab) {
+  open_chat(tab, "Maya")
+  for title in ["Return an item", "Change an address", "Trace a parcel"] { assign(tab, title) }
+}
+
+pub fn trace_parcel(tab: BrowserTab, name: Str) {
+  open_chat(tab, name)
+  tab.click("Trace a parcel")
+}
+
+pub fn trace_order(tab: BrowserTab, name: Str, number: Str) {
+  trace_parcel(tab, name)
+  answer(tab, "Order number", number)
+}
+
+// Takes Trace a parcel as far as copying its promise, which is for two minutes.
+pub fn promise_parcel(tab: BrowserTab, name: Str, number: Str) {
+  trace_order(tab, name, number)
+  answer(tab, "Address", "4 Mill Lane")
+  tab.click("Copy reply")
+}
+
+pub fn trace_bens_two_parcels(tab: BrowserTab) {
+  trace_order(tab, "Ben", "51877")
+  add_for_another(tab, "order", "Trace a parcel")
+  enter(tab, "Order number · Order 2", "51900")
+}
+
+// Takes Ben as far as the reply that confirms his new address.
+pub fn change_bens_address(tab: BrowserTab, order: Str = "B-2002") {
+  open_chat(tab, "Ben")
+  tab.click("Change an address")
+  answer(tab, "Order number", order)
+  answer(tab, "Email", "ben@example.com")
+  answer(tab, "Address", "4 Mill Lane")
+  tab.click("Mark as done")
+}
+
+pub fn maya_returning() -> BrowserTab {
+  tab = open_tab("/")
+  open_chat(tab, "Maya")
+  tab.click("Return an item")
+  answer(tab, "Order number", "48231")
+  tab
+}
+
+// She also has a parcel to trace, for a second order. That's a doubled one if its number is 48231.
+pub fn maya_with_parcel(number: Str) -> BrowserTab {
+  tab = maya_returning()
+  add_for_another(tab, "order", "Trace a parcel")
+  enter(tab, "Order number · Order 2", number)
+  tab
 }

@@ -1,5 +1,6 @@
 import test_tabs { css, open_tab, wait }
-import ./agent { answer, assign, clocks, correct, move_ben, open_chat, reasons, steps, up_next }
+import ./agent { answer, assign, change_bens_address, clocks, correct, open_chat, reasons, steps }
+import ./agent { up_next }
 
 with test_tabs
 
@@ -50,7 +51,7 @@ test "every screen fits a phone, and the strip of chats stays in sight" {
 
 test "two tabs share one desk, and each keeps its own place" {
   first = open_tab("/")
-  move_ben(first)
+  change_bens_address(first)
   second = open_tab("/")
   open_chat(second, "Ola")
   second.click("Return an item")
@@ -66,7 +67,7 @@ test "two tabs share one desk, and each keeps its own place" {
 
 test "a tab that hasn't heard the news can't mark a reply with the old answer as sent" {
   tab = open_tab("/")
-  move_ben(tab)
+  change_bens_address(tab)
   corrected = (tab.stored(:local, "desk") else "").replace("4 Mill Lane", "9 Kiln Road")
   tab.store(:local, "desk", corrected, is_heard: false)
   tab.click("Copy reply")

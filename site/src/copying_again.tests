@@ -1,8 +1,8 @@
 // What Copy again does to the turn, and to the answers that a step has used.
 import random
 import test_tabs { BrowserTab, css, open_tab, wait }
-import ./agent { answer, assign, clocks, copy_step, countdowns, open_chat, open_step, reasons }
-import ./agent { correct, enter, open_maya, reword, steps, trace_parcel }
+import ./agent { answer, assign, change_bens_address, clocks, copy_step, correct, countdowns }
+import ./agent { enter, open_chat, open_maya, open_step, promise_parcel, reasons, reword, steps }
 
 with test_tabs
 
@@ -28,10 +28,7 @@ test "the wait for a question that's repeated is the customer's, and doesn't beg
 test "copying again keeps no promise, and only a question hands over the turn" {
   set_time_limit(120s)
   tab = open_tab("/")
-  trace_parcel(tab, "Ben")
-  answer(tab, "Order number", "51877")
-  answer(tab, "Address", "4 Mill Lane")
-  tab.click("Copy reply")
+  promise_parcel(tab, "Ben", "51877")
   assign(tab, "Return an item")
   wait(10s)
   _ = copy_step(tab, "Email", "Copy question")
@@ -103,12 +100,8 @@ const with_number = "Order [order number] now goes to [address]."
 // Ben has been through all of Change an address, whose last step has been reworded since.
 fn ben_reworded() -> BrowserTab {
   tab = open_tab("/")
-  open_chat(tab, "Ben")
-  tab.click("Change an address")
-  answer(tab, "Order number", "51877")
-  answer(tab, "Email", "ben@example.com")
-  answer(tab, "Address", "4 Mill Lane")
-  for label in ["Mark as done", "Copy reply"] { tab.click(label) }
+  change_bens_address(tab, order: "51877")
+  tab.click("Copy reply")
   reword(tab, "Change an address", 5, with_number)
   tab
 }

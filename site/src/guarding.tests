@@ -1,6 +1,7 @@
 // How long a customer's details are guarded.
 import test_tabs { BrowserTab, css, open_tab }
-import ./agent { answer, assign, correct, enter, open_chat, steps, trace_parcel, wrap_up }
+import ./agent { answer, assign, correct, enter, open_chat, steps, trace_order, trace_parcel }
+import ./agent { wrap_up }
 
 with test_tabs
 
@@ -57,8 +58,7 @@ test "a practice chat that's wrapped up keeps nothing to guard, and says so" {
   tab.click("Chat with Ben")
   wrap_up(tab)
   expect tab.is_visible("Wrapped up with Ben, and erased the answers.")
-  trace_parcel(tab, "Ola")
-  answer(tab, "Order number", "51877")
+  trace_order(tab, "Ola", "51877")
   expect steps(tab, "done") == ["Order number"]
 }
 

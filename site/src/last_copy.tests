@@ -1,8 +1,8 @@
 // What the note about the last copy says after a correction or a move.
 import random
 import test_tabs { BrowserTab, css, open_tab, wait }
-import ./agent { add_for_another, answer, assign, clipboard_note, copy_step, correct, enter }
-import ./agent { move_to, open_chat, open_step, reword, steps, trace_parcel }
+import ./agent { answer, assign, clipboard_note, copy_step, correct, enter, maya_with_parcel }
+import ./agent { move_to, open_chat, open_step, promise_parcel, reword, steps, trace_order }
 
 with test_tabs
 
@@ -12,19 +12,11 @@ fn promised(name: Str, order: Str) -> Text {
   "Copied for {name}: Let me ask the carrier about order {order}. I'll check back with you in 2 minutes."
 }
 
-fn ben_promised() -> BrowserTab {
-  tab = open_tab("/")
-  trace_parcel(tab, "Ben")
-  answer(tab, "Order number", "51877")
-  answer(tab, "Address", "4 Mill Lane")
-  tab.click("Copy reply")
-  tab
-}
-
 test "a reply is out of date while a move, in any tab, leaves it with no number or another" {
   set_time_limit(120s)
   is_other_tab = each(false, true)
-  tab = ben_promised()
+  tab = open_tab("/")
+  promise_parcel(tab, "Ben", "51877")
   mover = if is_other_tab { open_tab("/") } else { tab }
   move_to(mover, "Trace a parcel", "A new order")
   expect clipboard_note(tab) == warning
@@ -58,12 +50,7 @@ test "a reply that a correction rules out is out of date, even once it's taken b
 test "a reply that's still right isn't out of date when its doubled order goes" {
   set_time_limit(120s)
   is_moved = each(true, false)
-  tab = open_tab("/")
-  open_chat(tab, "Maya")
-  tab.click("Return an item")
-  answer(tab, "Order number", "48231")
-  add_for_another(tab, "order", "Trace a parcel")
-  enter(tab, "Order number · Order 2", "48231")
+  tab = maya_with_parcel("48231")
   enter(tab, "Address", "4 Mill Lane")
   _ = copy_step(tab, "Promise to check back · 48231 (Order 2)", "Copy reply")
   if is_moved {
@@ -97,7 +84,8 @@ test "a question is out of date while a move has it off the list, and not if it'
 
 test "a removal or a new wording brings no warning, and a later move still does" {
   set_time_limit(120s)
-  tab = ben_promised()
+  tab = open_tab("/")
+  promise_parcel(tab, "Ben", "51877")
   reword(tab, "Trace a parcel", 3, "I'll be back in [wait].")
   correct(tab, "address", "9 Kiln Road")
   expect clipboard_note(tab) == promised("Ben", "51877")
@@ -113,8 +101,7 @@ test "a reply that has since turned out to have another customer's detail isn't 
   answer(tab, "Order number", "48231")
   answer(tab, "Item", "Lego set 10281")
   tab.click("Copy question")
-  trace_parcel(tab, "Ben")
-  answer(tab, "Order number", "10281")
+  trace_order(tab, "Ben", "10281")
   tab.click("Chat with Maya")
   expect clipboard_note(tab) == warning
 }

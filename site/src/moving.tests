@@ -1,7 +1,8 @@
 // Moving a procedure to another order or item.
 import test_tabs { BrowserTab, css, open_tab, role, wait }
 import ./agent { add_for_another, answer, assign, clocks, copy_step, countdowns, enter }
-import ./agent { labeled_steps, move_to, open_chat, progress, reasons, steps, trace_parcel }
+import ./agent { labeled_steps, maya_returning, maya_with_parcel, move_to, open_chat, progress }
+import ./agent { reasons, steps, trace_bens_two_parcels, trace_order }
 
 with test_tabs
 
@@ -14,14 +15,6 @@ fn places_for(tab: BrowserTab, procedure: Str) -> List<Text> {
   places = tab.texts(role(:menuitem))
   tab.press("escape")
   places
-}
-
-fn maya_returning() -> BrowserTab {
-  tab = open_tab("/")
-  open_chat(tab, "Maya")
-  tab.click("Return an item")
-  answer(tab, "Order number", "48231")
-  tab
 }
 
 test "a procedure that's moved to a new order asks for its number, and uses that" {
@@ -68,8 +61,7 @@ test "a procedure keeps its place, its done steps and its countdown, and leaves 
   expect tab.copied()
     == "I'm sorry, Ben, order 51900 has just left us. Refuse it at the door, and we'll refund it in full."
   expect countdowns(tab).is_empty() and known(tab).has("51877")
-  trace_parcel(tab, "Ola")
-  answer(tab, "Order number", "51877")
+  trace_order(tab, "Ola", "51877")
   expect tab.texts(css(".problem")) == ["That's Ben's order number, so it wasn't saved."]
 }
 
@@ -91,9 +83,7 @@ test "a question that only the moved procedure needed stops being out, and its o
 test "an order that has only another's number goes with its last procedure, and so do the marks" {
   set_time_limit(120s)
   (is_moved, is_tracked) = each((true, false), (false, false), (false, true))
-  tab = maya_returning()
-  add_for_another(tab, "order", "Trace a parcel")
-  enter(tab, "Order number · Order 2", "48231")
+  tab = maya_with_parcel("48231")
   expect tab.count(css(".known .twin")) == 2
   if is_tracked {
     enter(tab, "Tracking number · 48231 (Order 2)", "TR-305-8826")
@@ -135,10 +125,7 @@ test "a procedure that's moved to a new item asks about that, and leaves the oth
 test "a procedure isn't offered a place that has it, and one about the customer has no Move" {
   set_time_limit(120s)
   tab = open_tab("/")
-  trace_parcel(tab, "Ben")
-  answer(tab, "Order number", "51877")
-  add_for_another(tab, "order", "Trace a parcel")
-  enter(tab, "Order number · Order 2", "51900")
+  trace_bens_two_parcels(tab)
   assign(tab, "Reset a password")
   for order in ["51877", "51900"] {
     expect places_for(tab, "Trace a parcel · {order}") == ["A new order"]
@@ -155,8 +142,7 @@ test "a procedure isn't offered a place that has it, and one about the customer 
 test "a moved procedure keeps its wordings, though the saved one has been edited since" {
   set_time_limit(120s)
   tab = open_tab("/")
-  trace_parcel(tab, "Ben")
-  answer(tab, "Order number", "51877")
+  trace_order(tab, "Ben", "51877")
   tab.visit("/procedures/3")
   tab.type("Second wording of step 1", "And the next one, [name]?")
   for label in ["Save", "Desk"] { tab.click(label) }
@@ -188,11 +174,8 @@ test "a step that was done with the old order's number says so, until it's moved
 test "a removed copy's countdown runs beside that of one that's moved in, and stays behind" {
   set_time_limit(120s)
   tab = open_tab("/")
-  trace_parcel(tab, "Ben")
-  answer(tab, "Order number", "51877")
-  answer(tab, "Address", "4 Mill Lane")
-  add_for_another(tab, "order", "Trace a parcel")
-  enter(tab, "Order number · Order 2", "51900")
+  trace_bens_two_parcels(tab)
+  enter(tab, "Address", "4 Mill Lane")
   for order in ["51877", "51900"] {
     _ = copy_step(tab, "Promise to check back · {order}", "Copy reply")
   }

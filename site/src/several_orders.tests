@@ -1,8 +1,8 @@
 // A chat with several orders, or several items of one order.
 import test_tabs { BrowserTab, css, open_tab, role, wait }
-import ./agent { add_for_another, answer, assign, clocks, copy_step, correct, enter }
-import ./agent { labeled_steps, open_chat, open_step, progress, reasons, steps, trace_parcel }
-import ./agent { wrap_up }
+import ./agent { add_for_another, answer, assign, clocks, copy_step, correct, countdowns, enter }
+import ./agent { labeled_steps, open_chat, open_step, progress, reasons, steps }
+import ./agent { trace_bens_two_parcels, trace_order, trace_parcel, wrap_up }
 
 with test_tabs
 
@@ -75,8 +75,7 @@ test "a copy that's removed leaves the others as they were, and its answers know
   tab.click("Remove: Return an item · 48231")
   expect tab.texts(css(".tiles button"))[..2]
     == ["Return an item · 48231", "Return an item · 50112"]
-  trace_parcel(tab, "Ben")
-  answer(tab, "Order number", "50112")
+  trace_order(tab, "Ben", "50112")
   expect tab.has_text(css(".problem"), "That's Maya's order number")
 }
 
@@ -217,10 +216,7 @@ test "a second wording can be edited" {
 test "each copy of a procedure has its own countdown, and keeps only its own promise" {
   set_time_limit(120s)
   tab = open_tab("/")
-  trace_parcel(tab, "Ben")
-  add_for_another(tab, "order", "Trace a parcel")
-  enter(tab, "Order number · Order 1", "51877")
-  enter(tab, "Order number · Order 2", "51900")
+  trace_bens_two_parcels(tab)
   enter(tab, "Address", "4 Mill Lane")
   for order in ["51877", "51900"] {
     _ = copy_step(tab, "Promise to check back · {order}", "Copy reply")
@@ -228,13 +224,12 @@ test "each copy of a procedure has its own countdown, and keeps only its own pro
   }
 
   first: List<Text> = ["Promise due in 1:00", "Trace a parcel · 51877"]
-  expect tab.texts(css(".reminder p > *"))
-    == first + ["Promise due in 1:30", "Trace a parcel · 51900"]
+  expect countdowns(tab) == first + ["Promise due in 1:30", "Trace a parcel · 51900"]
   enter(tab, "Tracking number · 51900", "TR-305-8826")
   tab.click("Step: Parcel status · 51900")
   tab.click("On its way")
   expect copy_step(tab, "Say that it's coming · 51900", "Copy reply").contains("TR-305-8826")
-  expect tab.texts(css(".reminder p > *")) == first and reasons(tab) == ["Promise due in 1:00"]
+  expect countdowns(tab) == first and reasons(tab) == ["Promise due in 1:00"]
 }
 
 test "an answer opens a step that can be done, while another order's question stays out" {
@@ -265,8 +260,7 @@ test "an answer opens a step that can be done, while another order's question st
 test "a number that belongs in one order is still refused in another, and then both are marked" {
   set_time_limit(120s)
   tab = open_tab("/")
-  trace_parcel(tab, "Ben")
-  answer(tab, "Order number", "1001")
+  trace_order(tab, "Ben", "1001")
   trace_parcel(tab, "Priya")
   add_for_another(tab, "order", "Return an item")
   for order in ["Order 1", "Order 2"] {

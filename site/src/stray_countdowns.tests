@@ -1,20 +1,16 @@
 // A countdown whose order has gone.
 import test_tabs { BrowserTab, open_tab, wait }
-import ./agent { add_for_another, answer, assign, copy_step, countdowns, enter, move_to, open_chat }
-import ./agent { reasons, trace_parcel }
+import ./agent { add_for_another, answer, assign, copy_step, countdowns, enter, maya_with_parcel }
+import ./agent { move_to, promise_parcel, reasons }
 
 with test_tabs
 
 // Maya has a return for 48231, a parcel for a second order with `number`, and a cancellation for
 // 50112. She has just been promised news of the parcel.
 fn promised_for(number: Str) -> BrowserTab {
-  tab = open_tab("/")
-  open_chat(tab, "Maya")
-  tab.click("Return an item")
-  answer(tab, "Order number", "48231")
-  for title in ["Trace a parcel", "Cancel an order"] { add_for_another(tab, "order", title) }
+  tab = maya_with_parcel(number)
+  add_for_another(tab, "order", "Cancel an order")
   enter(tab, "Order number · Order 3", "50112")
-  enter(tab, "Order number · Order 2", number)
   enter(tab, "Address", "4 Mill Lane")
   label = if number == "48231" { "48231 (Order 2)" } else { number }
   _ = copy_step(tab, "Promise to check back · {label}", "Copy reply")
@@ -59,10 +55,7 @@ test "a countdown whose order went with no number is kept by its procedure's rep
 test "a countdown that passes to a finished procedure runs until the agent has checked back" {
   set_time_limit(120s)
   tab = open_tab("/")
-  trace_parcel(tab, "Maya")
-  answer(tab, "Order number", "48231")
-  answer(tab, "Address", "4 Mill Lane")
-  tab.click("Copy reply")
+  promise_parcel(tab, "Maya", "48231")
   answer(tab, "Tracking number", "TR-118-7450")
   for label in ["On its way", "Copy reply"] { tab.click(label) }
   add_for_another(tab, "order", "Trace a parcel")

@@ -1,8 +1,8 @@
 // The agent may have the page open twice, and both tabs share one desk and one clipboard.
 import random
 import test_tabs { BrowserTab, css, open_tab, role, wait }
-import ./agent { add_for_another, answer, clipboard_note, move_ben, move_to, open_chat, promise }
-import ./agent { trace_parcel }
+import ./agent { add_for_another, answer, change_bens_address, clipboard_note, move_to, open_chat }
+import ./agent { promise, trace_parcel }
 
 with test_tabs
 
@@ -11,7 +11,7 @@ test "a tab says whose reply was copied last, even if that was in another tab" {
   open_chat(first, "Maya")
   first.click("Copy greeting")
   second = open_tab("/")
-  move_ben(second)
+  change_bens_address(second)
   second.click("Copy reply")
   warning = "The last reply you copied is Ben's. Don't paste it in this chat."
   expect clipboard_note(first) == warning

@@ -1,6 +1,7 @@
 // Overruling a refused answer.
 import test_tabs { BrowserTab, css, open_tab, role, wait }
-import ../agent { answer, clocks, correct, open_chat, reasons, steps, trace_parcel, wrap_up }
+import ../agent { answer, clocks, correct, open_chat, reasons, steps, trace_order, trace_parcel }
+import ../agent { wrap_up }
 
 with test_tabs
 
@@ -17,8 +18,7 @@ fn copies_promise(tab: BrowserTab, name: Str, order: Str) -> Bool {
 test "a customer who comes back can use their order number, and waits from when it's saved" {
   set_time_limit(120s)
   tab = open_tab("/")
-  trace_parcel(tab, "Ben")
-  answer(tab, "Order number", "51877")
+  trace_order(tab, "Ben", "51877")
   wrap_up(tab)
   trace_parcel(tab, "Ben")
   tab.click("Copy question")
@@ -37,8 +37,7 @@ test "an overruled answer outlasts a reload, and covers no other answer and no c
   set_time_limit(120s)
   refusal = "That's Ben's order number, so it wasn't saved."
   tab = open_tab("/")
-  trace_parcel(tab, "Ben")
-  answer(tab, "Order number", "1001")
+  trace_order(tab, "Ben", "1001")
   answer(tab, "Address", "4 Mill Lane")
   open_chat(tab, "Maya")
   tab.click("Change an address")
@@ -67,11 +66,9 @@ test "an overruled answer outlasts a reload, and covers no other answer and no c
 test "three customers can give the same answer, each by the agent's word" {
   set_time_limit(120s)
   tab = open_tab("/")
-  trace_parcel(tab, "Ben")
-  answer(tab, "Order number", "none")
+  trace_order(tab, "Ben", "none")
   answer(tab, "Address", "4 Mill Lane")
-  trace_parcel(tab, "Maya")
-  answer(tab, "Order number", "none")
+  trace_order(tab, "Maya", "none")
   tab.click("It belongs here")
   answer(tab, "Address", "27 Larch Avenue")
   for name in ["Ben", "Maya"] {
@@ -79,8 +76,7 @@ test "three customers can give the same answer, each by the agent's word" {
     expect tab.is_enabled("Copy reply")
   }
 
-  trace_parcel(tab, "Priya")
-  answer(tab, "Order number", "none")
+  trace_order(tab, "Priya", "none")
   expect problems(tab) == ["That's Ben's order number and Maya's order number, so it wasn't saved."]
   tab.click("It belongs here")
   answer(tab, "Address", "9 Quay Road")
@@ -89,10 +85,8 @@ test "three customers can give the same answer, each by the agent's word" {
 
 test "the offer goes when the answer is typed over, in either of its fields" {
   tab = open_tab("/")
-  trace_parcel(tab, "Ben")
-  answer(tab, "Order number", "1001")
-  trace_parcel(tab, "Maya")
-  answer(tab, "Order number", "48231")
+  trace_order(tab, "Ben", "1001")
+  trace_order(tab, "Maya", "48231")
   for field in ["Corrected order number", "Order number"] {
     tab.click("Step: Order number")
     correct(tab, "order number", "1001")
@@ -105,13 +99,10 @@ test "the offer goes when the answer is typed over, in either of its fields" {
 
 test "a refusal names a match that another tab makes while it's shown" {
   first = open_tab("/")
-  trace_parcel(first, "Ben")
-  answer(first, "Order number", "none")
-  trace_parcel(first, "Maya")
-  answer(first, "Order number", "none")
+  trace_order(first, "Ben", "none")
+  trace_order(first, "Maya", "none")
   second = open_tab("/")
-  trace_parcel(second, "Priya")
-  answer(second, "Order number", "none")
+  trace_order(second, "Priya", "none")
   second.click("It belongs here")
   expect problems(first)
     == ["That's Ben's order number and Priya's order number, so it wasn't saved."]

@@ -1,5 +1,5 @@
 import test_tabs { BrowserTab, css, open_tab }
-import ../agent { answer, assign, correct, move_ben, open_chat, promise, reasons, steps }
+import ../agent { answer, assign, change_bens_address, correct, open_chat, promise, reasons, steps }
 
 with test_tabs
 
@@ -9,7 +9,7 @@ fn shown_chat(tab: BrowserTab) -> List<Text> { tab.texts(css(".chat header, .gui
 test "each control acts on the chat that's shown, and on no other" {
   set_time_limit(120s)
   tab = open_tab("/")
-  move_ben(tab)
+  change_bens_address(tab)
   promise(tab, "5 minutes")
   bens = shown_chat(tab)
   for name in ["Ola", "Zoe"] {

@@ -1,5 +1,5 @@
 import test_tabs { css, open_tab, role, wait }
-import ../agent { assign, clocks, move_ben, open_chat, open_maya, reasons, steps }
+import ../agent { assign, change_bens_address, clocks, open_chat, open_maya, reasons, steps }
 
 with test_tabs
 
@@ -25,7 +25,7 @@ test "a chat can be worked from the keyboard" {
 
 test "a key that's struck twice or held does one step" {
   tab = open_tab("/")
-  move_ben(tab)
+  change_bens_address(tab)
   tab.click("Copy reply")
   assign(tab, "Trace a parcel")
   assign(tab, "Cancel an order")

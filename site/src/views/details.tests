@@ -1,11 +1,11 @@
 import test_tabs { css, open_tab, role }
-import ../agent { answer, correct, move_ben, open_chat, open_step, steps }
+import ../agent { answer, change_bens_address, correct, open_chat, open_step, steps }
 
 with test_tabs
 
 test "a correction reopens just the steps that used the answer, and says why" {
   tab = open_tab("/")
-  move_ben(tab)
+  change_bens_address(tab)
   tab.click("Copy reply")
   expect tab.texts(css(".known dt")) == [
     "Name used in 1 step",
@@ -30,7 +30,7 @@ test "a correction reopens just the steps that used the answer, and says why" {
 
 test "a reopened step can be left to stand" {
   tab = open_tab("/")
-  move_ben(tab)
+  change_bens_address(tab)
   tab.click("Copy reply")
   correct(tab, "name", "Benjamin")
   expect tab.texts(css("h1")) == ["Benjamin"] and open_step(tab) == "Confirm the address"
@@ -40,7 +40,7 @@ test "a reopened step can be left to stand" {
 
 test "a correction that's abandoned, or that changes nothing, reopens nothing" {
   tab = open_tab("/")
-  move_ben(tab)
+  change_bens_address(tab)
   tab.click("Correct address")
   tab.type(role(:field, "Corrected address"), "9 Kil")
   tab.press("escape")

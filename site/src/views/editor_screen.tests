@@ -1,5 +1,5 @@
 import test_tabs { css, open_tab, role, wait }
-import ../agent { answer, assign, move_ben, open_chat, open_step, steps, write_step }
+import ../agent { answer, assign, change_bens_address, open_chat, open_step, steps, write_step }
 
 with test_tabs
 
@@ -45,7 +45,7 @@ test "a step that's moved above the question it needs can't be saved" {
 
 test "a draft survives being called away, and saving it leaves a chat as it was" {
   tab = open_tab("/")
-  move_ben(tab)
+  change_bens_address(tab)
   tab.visit("/procedures/2")
   tab.type("Wording of step 5", "Moved to [address].")
   tab.click("Go to Ben")
@@ -69,7 +69,7 @@ test "a customer's detail that's typed into a procedure stays out of other repli
   tab.type("Wording of step 1", "What's your email? Is it ben@example.com?")
   tab.click("Save")
   tab.click("Desk")
-  move_ben(tab)
+  change_bens_address(tab)
   open_chat(tab, "Ola")
   tab.click("Reset a password")
   expect tab.is_disabled("Copy question") and not tab.screen().contains("ben@example.com")

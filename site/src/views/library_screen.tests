@@ -1,11 +1,11 @@
 import test_tabs { css, open_tab }
-import ../agent { move_ben, open_chat, steps }
+import ../agent { change_bens_address, open_chat, steps }
 
 with test_tabs
 
 test "a deleted procedure is no longer offered, but a chat that has it goes on" {
   tab = open_tab("/")
-  move_ben(tab)
+  change_bens_address(tab)
   tab.click(css("nav a", text: "Procedures"))
   expect tab.texts(css("article:last-child .name"))
     == ["Email", "Send a reset link", "Explain the link"]

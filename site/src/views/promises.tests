@@ -1,9 +1,8 @@
-import test_tabs { BrowserTab, css, open_tab, wait }
-import ../agent { answer, assign, move_ben, open_chat, open_step, promise, reasons, up_next }
+import test_tabs { css, open_tab, wait }
+import ../agent { answer, assign, change_bens_address, countdowns, open_chat, open_step, promise }
+import ../agent { reasons, up_next }
 
 with test_tabs
-
-fn reminders(tab: BrowserTab) -> List<Text> { tab.texts(css(".reminder p > *")) }
 
 test "a promise counts down, and brings its chat up next as it falls due" {
   tab = open_tab("/")
@@ -20,11 +19,11 @@ test "a promise counts down, and brings its chat up next as it falls due" {
   tab.click("Go to Maya")
   expect tab.attribute(css(".reminder .left"), "stroke-dasharray") == "25 100"
   wait(38s)
-  expect reminders(tab) == ["Promise due 0:08 ago", "To check back · 0:08 late"]
+  expect countdowns(tab) == ["Promise due 0:08 ago", "To check back · 0:08 late"]
   tab.click("Ask for 2 more minutes")
-  expect reminders(tab) == ["Promise due in 2:00", "To check back"]
+  expect countdowns(tab) == ["Promise due in 2:00", "To check back"]
   tab.click("I've checked back")
-  expect reminders(tab) == [] and up_next(tab) == "Ben Waiting on you for 2:08"
+  expect countdowns(tab) == [] and up_next(tab) == "Ben Waiting on you for 2:08"
 }
 
 test "a promise that runs out while the customer is answering isn't late" {
@@ -33,23 +32,23 @@ test "a promise that runs out while the customer is answering isn't late" {
   promise(tab, "1 minute")
   tab.click(css(".chess-clock .customer"))
   wait(75s)
-  expect reminders(tab)
+  expect countdowns(tab)
     == ["Promise due 0:15 ago", "To check back · not late, as you were waiting on Maya"]
   expect up_next(tab) == "Maya Promise due 0:15 ago"
 }
 
 test "a procedure's promise puts its steps first, and its next reply keeps it" {
   tab = open_tab("/")
-  move_ben(tab)
+  change_bens_address(tab)
   assign(tab, "Trace a parcel")
   tab.click("Step: Promise to check back")
   tab.click("Copy reply")
   expect open_step(tab) == "Tracking number"
   answer(tab, "Tracking number", "RM5501")
   tab.click("On its way")
-  expect reminders(tab) == ["Promise due in 2:00", "Trace a parcel"]
+  expect countdowns(tab) == ["Promise due in 2:00", "Trace a parcel"]
   tab.click("Copy reply")
-  expect reminders(tab) == [] and open_step(tab) == "Confirm the address"
+  expect countdowns(tab) == [] and open_step(tab) == "Confirm the address"
 }
 
 test "a customer who has been quiet for three minutes gets a nudge" {

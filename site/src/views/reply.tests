@@ -1,6 +1,7 @@
 // Overruling a withheld reply.
 import test_tabs { BrowserTab, css, open_tab, wait }
-import ../agent { answer, open_chat, open_step, promise, reasons, steps, trace_parcel, wrap_up }
+import ../agent { answer, open_chat, open_step, promise, reasons, steps, trace_order, trace_parcel }
+import ../agent { wrap_up }
 
 with test_tabs
 
@@ -13,8 +14,7 @@ fn lego_set() -> BrowserTab {
   tab.click("Report damage")
   answer(tab, "Order number", "48231")
   answer(tab, "Item", "Lego set 10281")
-  trace_parcel(tab, "Ben")
-  answer(tab, "Order number", "10281")
+  trace_order(tab, "Ben", "10281")
   tab.click("Chat with Maya")
   tab.set_clipboard("As it was")
   tab
@@ -51,8 +51,7 @@ test "a double click shows the reply, and doesn't copy it" {
 // Every reply that has this customer's name is withheld, and the open step's doesn't have it.
 fn named_for_a_number() -> BrowserTab {
   tab = open_tab("/")
-  trace_parcel(tab, "Ben")
-  answer(tab, "Order number", "10281")
+  trace_order(tab, "Ben", "10281")
   trace_parcel(tab, "Guest 10281")
   tab
 }

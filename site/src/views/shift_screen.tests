@@ -1,13 +1,13 @@
 import test_tabs { css, open_tab, wait }
-import ../agent { answer, assign, clocks, countdowns, move_ben, open_chat, open_maya, promise }
-import ../agent { steps, trace_parcel, wrap_up }
+import ../agent { answer, assign, change_bens_address, clocks, countdowns, open_chat, open_maya }
+import ../agent { promise, promise_parcel, steps, wrap_up }
 
 with test_tabs
 
 test "the shift adds up the chats that were wrapped up" {
   set_time_limit(120s)
   tab = open_tab("/")
-  move_ben(tab)
+  change_bens_address(tab)
   assign(tab, "Reset a password")
   promise(tab, "1 minute")
   wait(40s)
@@ -37,7 +37,7 @@ test "the shift adds up the chats that were wrapped up" {
 
 test "wrapping up erases all but the guarded answers, says so, and Undo brings them back" {
   tab = open_tab("/")
-  move_ben(tab)
+  change_bens_address(tab)
   tab.click("Copy reply")
   assign(tab, "Report damage")
   answer(tab, "Item", "blue teapot")
@@ -68,10 +68,7 @@ test "an open promise is pointed out before wrapping up" {
 test "a promise that's left open for an hour is late, and isn't counted as kept" {
   set_time_limit(120s)
   first = open_tab("/")
-  trace_parcel(first, "Ben")
-  answer(first, "Order number", "51877")
-  answer(first, "Address", "4 Mill Lane")
-  first.click("Copy reply")
+  promise_parcel(first, "Ben", "51877")
 
   // Drawing each second is slow, so the page is open only as the hour turns.
   first.close()

@@ -1,5 +1,6 @@
 import test_tabs { css, open_tab, role }
-import ../agent { answer, assign, correct, move_ben, open_chat, open_maya, open_step, steps }
+import ../agent { answer, assign, change_bens_address, correct, open_chat, open_maya, open_step }
+import ../agent { steps }
 import ../state/clipboard { Copier }
 
 with test_tabs
@@ -19,7 +20,7 @@ test "a question is copied, answered, and filled into later replies" {
 
 test "a procedure that's added later doesn't ask again" {
   tab = open_tab("/")
-  move_ben(tab)
+  change_bens_address(tab)
   tab.click("Copy reply")
   expect tab.copied() == "That's changed, Ben. From now on, we'll deliver to 4 Mill Lane."
   assign(tab, "Trace a parcel")
@@ -52,7 +53,7 @@ test "a half-typed answer stays in its own chat" {
 
 test "an answer that's pasted into the wrong chat is refused" {
   tab = open_tab("/")
-  move_ben(tab)
+  change_bens_address(tab)
   open_maya(tab)
   answer(tab, "Order number", "b2002")
   expect tab.is_visible("That's Ben's order number, so it wasn't saved.")
@@ -76,7 +77,7 @@ test "other words around a detail don't get it into the wrong chat" {
 
 test "a reply with another customer's detail in it is neither shown nor copied" {
   tab = open_tab("/")
-  move_ben(tab)
+  change_bens_address(tab)
   correct(tab, "name", "Ben 48213")
   open_maya(tab)
   answer(tab, "Order number", "48213")
@@ -125,7 +126,7 @@ test "a reply that couldn't be copied doesn't count as sent" with Copier = Refus
 
 test "a step that was marked by mistake can be marked as not done" {
   tab = open_tab("/")
-  move_ben(tab)
+  change_bens_address(tab)
   tab.click("Step: Update the address")
   tab.click("Mark as not done")
   expect steps(tab, "to_do") == ["Update the address", "Confirm the address"]
@@ -134,7 +135,7 @@ test "a step that was marked by mistake can be marked as not done" {
 test "a double click does one step, though the next button takes its place" {
   set_time_limit(120s)
   tab = open_tab("/")
-  move_ben(tab)
+  change_bens_address(tab)
   assign(tab, "Reset a password")
   tab.double_click("Copy reply")
   expect steps(tab, "to_do") == ["Send a reset link", "Explain the link"]

@@ -1,7 +1,7 @@
 // What the page says when a customer answers one of two questions.
 import test_tabs { BrowserTab, css, open_tab, wait }
-import ../agent { answer, assign, clocks, correct, open_chat, open_maya, promise }
-import ../agent { reasons, up_next, write_step }
+import ../agent { answer, assign, clocks, correct, open_chat, open_maya, promise, reasons, up_next }
+import ../agent { write_step }
 
 with test_tabs
 
