@@ -1,5 +1,5 @@
 import ./procedure { Step }
-import ./one_order { answering, assigning, dropping, question_key, step_key, the_item }
+import ./events { answering, assigning, chat_after, dropping, question_key, step_key, the_item }
 import ./samples { parcel, returns }
 
 const tracing = Topic { title: "Parcel", subject: the_item }
@@ -8,12 +8,7 @@ const report = step_key(2, 4)
 
 // Maya has both procedures, and has given her order number.
 fn started() -> Chat {
-  var chat = Chat(1, "Maya", 0)
-  for event in [assigning(returns), assigning(parcel), answering("order", "1001")] {
-    chat.apply(event, 0)
-  }
-
-  chat
+  chat_after([assigning(returns), assigning(parcel), answering("order", "1001")])
 }
 
 fn Chat.actionable(self) -> List<Text> {

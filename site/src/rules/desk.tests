@@ -1,4 +1,4 @@
-import ./one_order { answering, assigning, question_key, the_item }
+import ./events { answering, assigning, question_key, the_item }
 import ./subject { first_slot }
 import ./prepared
 import ./procedure { Procedure }

@@ -2,12 +2,12 @@
 // come from a short list, so that orders often have the same number.
 import ./assignment { Assignment }
 import ./chat { Chat, Event }
+import ./events { one_of }
 import ./guide { Stage }
 import ./orders { Target }
 import ./plan { plan }
 import ./prepared
 import ./promise { Promise }
-import ./several { one_of }
 
 type Act = add | add_order | add_item | remove | move | answer | work
 

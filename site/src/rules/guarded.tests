@@ -1,5 +1,5 @@
 // What saying that an answer or a reply belongs in a chat covers, and what it doesn't.
-import ./one_order { answering, assigning, the_item }
+import ./events { answering, assigning, the_item }
 import ./subject { Slot, first_slot }
 import ./desk { Desk, Refusal }
 import ./orders { Target }

@@ -1,4 +1,4 @@
-import ./one_order { step_key, the_item }
+import ./events { step_key, the_item }
 import ./samples { order, parcel, remedy, returns, tracking }
 
 fn asked(step: Step) -> Question { Question { step, subject: the_item } }

@@ -1,9 +1,8 @@
-import ./one_order { answering, assigning, dropping, question_key, step_key }
+import ./events { answering, answering_second, assigning, dropping, first_order, question_key }
+import ./events { second_order, step_key }
 import ./prepared { new_address, parcel, returns }
-import ./subject { Slot }
 
 const maya = 1
-const second_order = Subject.order(2)
 const hold = step_key(parcel.id, 3)
 
 // Maya's chat, and what was copied from it last.
@@ -37,23 +36,19 @@ fn Seat.warns(self) -> Bool {
   @copied is some(copied) and not copied.is_up_to_date(@desk, @chat())
 }
 
-fn numbering_second(text: Text) -> Event {
-  :answer(Slot { detail: "order number", subject: second_order }, text)
-}
-
 test "a removed copy's reply isn't carried off by one that visits its place" {
   visited = seat_after([
     assigning(parcel),
     :assign(parcel, :new_order),
     answering("order number", "48231"),
-    numbering_second("50112"),
+    answering_second("order number", "50112"),
   ])
     .copying(hold)
-    .after([dropping(parcel), :move(parcel.id, second_order, :existing(:order(1)))])
-  left = visited.after([:move(parcel.id, :order(1), :existing(second_order))])
+    .after([dropping(parcel), :move(parcel.id, second_order, :existing(first_order))])
+  left = visited.after([:move(parcel.id, first_order, :existing(second_order))])
   expect not visited.warns() and not left.warns()
   expect left.after([answering("order number", "48213")]).warns()
-  expect left.after([assigning(parcel), :move(parcel.id, :order(1), :new_order)]).warns()
+  expect left.after([assigning(parcel), :move(parcel.id, first_order, :new_order)]).warns()
 }
 
 test "a shared question is out of date if a move gives it other text, and not if a removal does" {
@@ -63,12 +58,12 @@ test "a shared question is out of date if a move gives it other text, and not if
     assigning(tracing),
     :assign(new_address, :new_order),
     answering("order number", "48231"),
-    numbering_second("50112"),
+    answering_second("order number", "50112"),
   ]).copying(question_key("address"))
-  moved = seat.after([:move(parcel.id, :order(1), :existing(second_order))])
-  expect moved.warns() and not moved.after([numbering_second("48231")]).warns()
+  moved = seat.after([:move(parcel.id, first_order, :existing(second_order))])
+  expect moved.warns() and not moved.after([answering_second("order number", "48231")]).warns()
   expect not seat.after([:move(new_address.id, second_order, :new_order)]).warns()
-  expect not seat.after([dropping(tracing), numbering_second("50113")]).warns()
+  expect not seat.after([dropping(tracing), answering_second("order number", "50113")]).warns()
 }
 
 test "a question that a correction takes off the list is out of date, until it's needed again" {
@@ -92,20 +87,20 @@ test "an overruled reply isn't out of date when it's moved to where it reads the
     assigning(tracing),
     :assign(returns, :new_order),
     answering("order number", "48231"),
-    numbering_second("48231"),
+    answering_second("order number", "48231"),
   ])
   ben = seat.desk.open("Ben", 0)
   for event in [assigning(parcel), answering("order number", "10281")] {
     seat.desk.apply(ben, event, 0)
   }
 
-  seat.desk.vouch_for_reply(seat.chat(), tracing.steps[2].full_wording(), :order(1))
-  moved = seat.copying(hold).after([:move(parcel.id, :order(1), :existing(second_order))])
-  expect not moved.warns() and moved.after([numbering_second("50112")]).warns()
+  seat.desk.vouch_for_reply(seat.chat(), tracing.steps[2].full_wording(), first_order)
+  moved = seat.copying(hold).after([:move(parcel.id, first_order, :existing(second_order))])
+  expect not moved.warns() and moved.after([answering_second("order number", "50112")]).warns()
 }
 
 test "a step that another tab had moved away before it was copied is out of date" {
   seen = seat_after([assigning(parcel), answering("order number", "48231")])
-  moved = seen.after([:move(parcel.id, :order(1), :new_order), :copied(hold)])
+  moved = seen.after([:move(parcel.id, first_order, :new_order), :copied(hold)])
   expect Seat { ..seen.copying(hold), desk: moved.desk }.warns()
 }

@@ -1,7 +1,8 @@
 // Moving a procedure to another order or item.
 import ./chat { Chat, Event }
 import ./guide { Stage }
-import ./one_order { answering, assigning, dropping, question_key, step_key, the_item }
+import ./events { after_all, answering, answering_second, assigning, chat_after, dropping }
+import ./events { first_order, question_key, second_order, step_key, the_item }
 import ./orders { Target }
 import ./plan { plan }
 import ./prepared { cancel, damage, new_address, parcel, returns, sign_in }
@@ -9,21 +10,6 @@ import ./procedure { Procedure, Step }
 import ./promise { Topic }
 import ./subject { Item, Slot, Subject }
 import ./weave { Key }
-
-const first_order = Subject.order(1)
-const second_order = Subject.order(2)
-
-fn Chat.after_all(self, events: [Event]) -> Chat {
-  var chat = self
-  for event in events { chat.apply(event, 0) }
-  chat
-}
-
-fn chat_after(events: [Event]) -> Chat { Chat(1, "Maya", 0).after_all(events) }
-
-fn answering_second(detail: Text, text: Text) -> Event {
-  :answer(Slot { detail, subject: second_order }, text)
-}
 
 fn to_second(procedure: Procedure) -> Event {
   :move(procedure.id, first_order, :existing(second_order))
@@ -104,7 +90,7 @@ test "what was done with the old place's answers is judged by the new place's" {
   expect plan(back.guide) == plan(before.guide) and back.promises == before.promises
 
   // With the same answers it stands, and then only the new place's can reopen it.
-  same = moved.after_all([
+  same = after_all(moved, [
     answering_second("packing status", "Not yet sent"),
     answering_second("order number", "51877"),
   ])
@@ -131,7 +117,7 @@ test "a procedure that comes first brings its own choices, and loses no answer b
 }
 
 test "nothing that was done is left behind for the next copy" {
-  chat = canceled().after_all([to_second(cancel), assigning(cancel)])
+  chat = after_all(canceled(), [to_second(cancel), assigning(cancel)])
   expect chat.stages(cancel)[4..] == [:to_do, :to_do, :to_do]
 }
 
@@ -142,8 +128,8 @@ test "a question stays out unless it's about the old place, and nothing there ne
     :carry_out(question_key("order number")),
   ])
   expect asking.after(to_second(parcel), 0).turns.party == :agent
-  expect asking.after_all([assigning(returns), to_second(parcel)]).turns.party == :customer
-  expect asking.after_all([
+  expect after_all(asking, [assigning(returns), to_second(parcel)]).turns.party == :customer
+  expect after_all(asking, [
     answering("order number", "1"),
     :carry_out(question_key("address")),
     to_second(parcel),
@@ -151,7 +137,7 @@ test "a question stays out unless it's about the old place, and nothing there ne
 }
 
 test "only its own countdown comes along, and the move keeps no promise" {
-  before = canceled().after_all([
+  before = after_all(canceled(), [
     assigning(parcel),
     answering("address", "4 Mill Lane"),
     :carry_out(step_key(parcel.id, 3)),
@@ -165,12 +151,12 @@ test "only its own countdown comes along, and the move keeps no promise" {
 }
 
 test "what a removed copy left at a place isn't taken on, carried off or lost by one that visits" {
-  removed = canceled().after_all([dropping(cancel), :assign(cancel, :existing(second_order))])
+  removed = after_all(canceled(), [dropping(cancel), :assign(cancel, :existing(second_order))])
   visiting = removed.after(to_first(cancel), 0)
   expect visiting.stages(cancel) == [:to_do, :to_do, :to_do]
   expect visiting.open_promises().size == 1
 
-  back = visiting.after_all([to_second(cancel), assigning(cancel)])
+  back = after_all(visiting, [to_second(cancel), assigning(cancel)])
   expect back.stages(cancel)[4..] == [:done, :done, :to_do] and back.promises == removed.promises
 
   // The copy that's added takes both on, so they go with it.
@@ -180,7 +166,7 @@ test "what a removed copy left at a place isn't taken on, carried off or lost by
 }
 
 test "a moved procedure is remembered at its new place if it's removed and added again" {
-  chat = canceled().after_all([
+  chat = after_all(canceled(), [
     to_second(cancel),
     :drop(cancel.id, second_order),
     :assign(cancel, :existing(second_order)),
@@ -211,7 +197,7 @@ test "a doubled order's countdown goes on with a copy that's added, and not one 
   away = Event.move(parcel.id, first_order, :new_order)
   expect beside.after(away, 30).countdowns() == [(first_order, 120)]
 
-  added = tracing_both("48231").after_all([
+  added = after_all(tracing_both("48231"), [
     assigning(returns),
     dropping(parcel),
     :drop(parcel.id, second_order),
@@ -221,8 +207,10 @@ test "a doubled order's countdown goes on with a copy that's added, and not one 
 }
 
 test "a countdown also passes on when it's another procedure's move that clears its order away" {
-  chat = tracing_both("48231")
-    .after_all([:assign(cancel, :existing(second_order)), :drop(parcel.id, second_order)])
+  chat = after_all(tracing_both("48231"), [
+    :assign(cancel, :existing(second_order)),
+    :drop(parcel.id, second_order),
+  ])
   expect chat.countdowns() == [(second_order, 120)]
   expect chat.after(to_first(cancel), 20).countdowns() == [(first_order, 120)]
 }
@@ -252,10 +240,12 @@ test "a countdown passes to its item's order when the item goes, and then to any
     :drop(holding.id, :item(second)),
   ])
   expect chat.countdowns() == [(first_order, 60)]
-  expect chat.after_all([assigning(holding), :carry_out(step_key(holding.id, 20))]).promises[0].kept
-    == 0
+  expect after_all(chat, [
+    assigning(holding),
+    :carry_out(step_key(holding.id, 20)),
+  ]).promises[0].kept == 0
 
   // The only order stays until there's another.
-  expect chat.after_all([dropping(returns), :assign(parcel, :new_order)]).countdowns()
+  expect after_all(chat, [dropping(returns), :assign(parcel, :new_order)]).countdowns()
     == [(Subject.customer, 60)]
 }

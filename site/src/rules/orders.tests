@@ -1,19 +1,13 @@
 import ./chat { Chat, Event }
 import ./guide { Stage }
-import ./one_order { answering, assigning, dropping, question_key, the_item }
+import ./events { answering, answering_second, assigning, chat_after, dropping, question_key }
+import ./events { second_order, the_item }
 import ./plan { plan }
 import ./prepared { cancel, damage, new_address, parcel, returns, sign_in }
 import ./procedure { Procedure }
 import ./subject { Slot, first_slot }
 
-const second_order = Subject.order(2)
 const second_number = Slot { detail: "order number", subject: second_order }
-
-fn chat_after(events: [Event]) -> Chat {
-  var chat = Chat(1, "Maya", 0)
-  for event in events { chat.apply(event, 0) }
-  chat
-}
 
 fn Chat.subjects(self) -> List<Subject> { @guide.assignments.map(it => it.subject) }
 
@@ -38,7 +32,7 @@ test "a procedure is there once for each item, for each order, or just once" {
 test "an order or item with no procedure and no answer goes, and one with either stays" {
   var chat =
     chat_after([assigning(returns), :assign(parcel, :new_order), :assign(cancel, :new_order)])
-  chat.apply(:answer(second_number, "50112"), 0)
+  chat.apply(answering_second("order number", "50112"), 0)
   chat.apply(:assign(returns, :new_item(1)), 0)
   expect chat.guide.orders.items.size == 4
   for it in copy chat.guide.assignments[1..] { chat.apply(:drop(it.procedure.id, it.subject), 0) }
@@ -81,7 +75,7 @@ test "a tab that still shows an order that has gone can't add to it or answer fo
   for event in [
     Event.assign(cancel, :existing(second_order)),
     :assign(damage, :new_item(2)),
-    :answer(second_number, "50112"),
+    answering_second("order number", "50112"),
   ] {
     expect before.after(event, 0) == before
   }
@@ -159,7 +153,7 @@ test "checking back or asking for more time is for one copy's promise, whose ste
     assigning(parcel),
     :assign(parcel, :new_order),
     answering("order number", "1"),
-    :answer(second_number, "2"),
+    answering_second("order number", "2"),
     answering("address", "3"),
   ])
   holds = chat.guide.rows().filter(row => row.step.kind == :promise)
@@ -177,7 +171,7 @@ fn twins(returning: Procedure, tracing: Procedure) -> Chat {
   chat_after([
     assigning(returning),
     :assign(tracing, :new_order),
-    :answer(second_number, "ab 48231"),
+    answering_second("order number", "ab 48231"),
     answering("order number", "AB48231"),
     answering("email", "maya@example.com"),
   ])
@@ -191,12 +185,12 @@ test "an order with no procedure goes if all that it has is another order's numb
   expect chat.after(dropping(returns), 0).guide.orders.ids() == [2]
 
   // A tab that still shows its number can't bring that back.
-  expect gone.after(:answer(second_number, "50112"), 0) == gone
+  expect gone.after(answering_second("order number", "50112"), 0) == gone
 
   // Another answer keeps it, whether that's about the order or one of its items.
   for events in [
     [answering("item", "kettle"), dropping(returns)],
-    [:answer(Slot { ..second_number, detail: "tracking number" }, "T-1"), :drop(3, second_order)],
+    [answering_second("tracking number", "T-1"), :drop(3, second_order)],
   ] {
     expect chat.after(events[0], 0).after(events[1], 0).guide.orders.ids() == [1, 2]
   }
@@ -204,12 +198,12 @@ test "an order with no procedure goes if all that it has is another order's numb
 
 test "such an order waits for a removal, and the earlier of two stays" {
   var chat = twins(returns, parcel)
-  chat.apply(:answer(second_number, "50112"), 0)
+  chat.apply(answering_second("order number", "50112"), 0)
   for event in [Event.drop(parcel.id, second_order), dropping(returns), assigning(sign_in)] {
     chat.apply(event, 0)
   }
 
-  for event in [Event.answer(second_number, "AB48231"), :assign(cancel, :new_order)] {
+  for event in [answering_second("order number", "AB48231"), :assign(cancel, :new_order)] {
     chat.apply(event, 0)
     expect chat.guide.orders.ids()[..2] == [1, 2]
   }

@@ -1,4 +1,4 @@
-import ./one_order { answering, assigning, the_item }
+import ./events { answering, assigning, the_item }
 import ./prepared
 import ./queue
 

@@ -1,4 +1,4 @@
-import ./one_order { the_item }
+import ./events { the_item }
 import ./subject { first_slot }
 
 const refund = Step {

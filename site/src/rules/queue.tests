@@ -1,24 +1,18 @@
-import ./one_order { answering, assigning, dropping, question_key }
+import ./events { answering, assigning, chat_after, dropping, question_key }
 import ./plan { Entry, plan }
 import ./procedure { Procedure, Step }
 import ./samples { parcel, returns }
 
-fn chat_after(id: Int, events: [(Event, Time)]) -> Chat {
-  var chat = Chat(id, "Someone", 0)
-  for (event, time) in events { chat.apply(event, time) }
-  chat
-}
-
 fn order(chats: [Chat], now: Time) -> List<Int> { queue(chats, now).map(place => place.chat) }
 
 test "a promise overtakes a waiting customer half a minute before it's due" {
-  chats = [chat_after(1, [(:promise(none, 2), 0)]), Chat(2, "Ben", 10)]
+  chats = [chat_after([:promise(none, 2)]), Chat(2, "Ben", 10)]
   expect order(chats, 89) == [2, 1]
   expect order(chats, 90) == [1, 2]
 }
 
 test "the promise that's due first comes first, whichever was made first" {
-  chats = [chat_after(1, [(:promise(none, 5), 0)]), chat_after(2, [(:promise(none, 1), 20)])]
+  chats = [chat_after([:promise(none, 5)]), Chat(2, "Ben", 0).after(:promise(none, 1), 20)]
   expect order(chats, 21) == [2, 1]
   expect order(chats, 1000) == [2, 1]
 }
@@ -28,19 +22,19 @@ test "the longest wait comes first, and a tie goes to the older chat" {
 }
 
 test "a customer who writes during a promise is owed a reply" {
-  chat = chat_after(1, [(:promise(none, 5), 0), (:customer_wrote, 20)])
+  chat = chat_after([:promise(none, 5)]).after(:customer_wrote, 20)
   expect place_of(chat, 25) == Place { chat: 1, need: :reply, time: 20 }
 }
 
 test "nobody is next until a quiet customer needs a nudge" {
-  chats = [chat_after(1, [(:agent_asked, 10)])]
+  chats = [Chat(1, "Maya", 0).after(:agent_asked, 10)]
   expect up_next([], 0) is none
   expect up_next(chats, 189) is none
   expect up_next(chats, 190) == Place { chat: 1, need: :nudge, time: 10 }
 }
 
 test "a promise that has been kept no longer counts" {
-  chat = chat_after(1, [(:promise(none, 1), 0), (:check_back(none), 30), (:agent_asked, 31)])
+  chat = chat_after([:promise(none, 1)]).after(:check_back(none), 30).after(:agent_asked, 31)
   expect up_next([chat], 100) is none
 }
 
@@ -114,12 +108,8 @@ fn choices(chat: Chat, move: Move, put: Set<Text>) -> List<Event> {
 type Latest = message | answer | reply | own_question
 
 test "whatever the agent does, the right side is waiting" (moves: List<(Move, u8, u8)>) {
-  var chat = chat_after(1, [
-    (assigning(returns), 0),
-    (assigning(gift), 0),
-    (assigning(survey), 0),
-    (answering("order", "1001"), 0),
-  ])
+  var chat =
+    chat_after([assigning(returns), assigning(gift), assigning(survey), answering("order", "1001")])
 
   var put = Set.of<Text>(["remedy", "message", "rating"]), latest = Latest.reply, now = 0
   var last_answer: Int? = none

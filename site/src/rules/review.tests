@@ -1,4 +1,4 @@
-import ./one_order { answering, assigning, dropping }
+import ./events { answering, assigning, dropping }
 import ./chat { Chat }
 import ./plan { plan }
 import ./prepared

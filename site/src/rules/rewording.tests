@@ -1,7 +1,7 @@
 // Drawn chats whose procedure keeps being reworded. A correction has to reopen a step exactly when
 // a text that was copied for it had that answer.
 import ./chat { Chat, Event }
-import ./one_order { answering, assigning, dropping, question_key, step_key }
+import ./events { answering, assigning, dropping, question_key, step_key }
 import ./prepared
 import ./procedure { Procedure, Step }
 import ./weave { Key }

@@ -1,6 +1,7 @@
 // Drawn chats with several orders and items, against the ticket's two rules. Every answer that's
 // typed is different, so a step's text shows which ones it used.
 import ./chat { Chat }
+import ./events { one_of }
 import ./plan { Entry, plan }
 import ./prepared
 import ./subject { Subject }
@@ -86,10 +87,6 @@ fn Model.play(edit self, move: Move, pick: Int) {
       @work(one_of(plan(@chat.guide).filter(it => it.is_actionable()), pick / 2) else break, pick)
     }
   }
-}
-
-pub fn one_of<T: Copy + Owned>(all: [T], pick: Int) -> T? {
-  if all.is_empty() { none } else { all[pick % all.size] }
 }
 
 fn Model.check(self) {
