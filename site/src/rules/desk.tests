@@ -1,4 +1,5 @@
-import ./events { answering, assigning, question_key, the_item }
+import ./events { answering, assigning, first_order, question_key, second_order, the_item }
+import ./orders { Target }
 import ./subject { first_slot }
 import ./prepared
 import ./procedure { Procedure }
@@ -87,6 +88,18 @@ test "two customers can share a name or a choice" {
   desk.apply(ben, answering("remedy", "Refund"), 0)
   desk.apply(ben, answering("name", "Maya"), 0)
   expect desk.draft_for(ben, "[name]: [remedy]") is :ready(_)
+}
+
+test "a customer's own answers never match each other" {
+  var desk = two_chats()
+  for target in [Target.existing(the_item), :new_order] {
+    desk.apply(maya, :assign(prepared.cancel, target), 0)
+  }
+
+  for order in [first_order, second_order] {
+    desk.apply(maya, :answer(Slot { detail: "order number", subject: order }, "48231"), 0)
+    expect desk.draft(desk.chats[0], "[order number]", order) is :ready(_)
+  }
 }
 
 test "neighbors can share a postal code, and can't share the number in an order" {

@@ -1,5 +1,6 @@
-// Drawn chats with several orders and items, against the ticket's two rules. Every answer that's
-// typed is different, so a step's text shows which ones it used.
+// Drawn chats with several orders and items. Each step has to be filled from its own order and
+// item, and reopened only by their answers. Every answer that's typed is different, so a step's
+// text shows which ones it used.
 import ./chat { Chat }
 import ./events { one_of }
 import ./plan { Entry, plan }

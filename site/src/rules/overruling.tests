@@ -1,9 +1,10 @@
-// What saying that an answer or a reply belongs in a chat covers, and what it doesn't.
+// What overruling a match on an answer or a reply covers, and what it doesn't.
 import ./events { answering, assigning, the_item }
-import ./subject { Slot, first_slot }
+import ./subject { first_slot }
 import ./desk { Desk, Refusal }
 import ./orders { Target }
 import ./prepared
+import ./wording { Detail }
 
 const ben = 1
 const maya = 2
@@ -191,13 +192,4 @@ test "an overruled answer excuses only the replies that it's filled into, and ou
   desk.vouch_for_reply(copy desk.chats[1], "10281: [item]", the_item)
   desk.apply(maya, :answer(twin, "lamp"), 0)
   expect is_ready(desk, maya, "[item]") and is_ready(desk, maya, "10281: [item]")
-}
-
-test "a customer's own answers never match each other" {
-  var desk = three_chats()
-  desk.apply(maya, :assign(prepared.parcel, :new_order), 0)
-  for order in [1, 2] {
-    desk.apply(maya, :answer(Slot { detail: "order number", subject: :order(order) }, "48231"), 0)
-    expect desk.draft(desk.chats[1], "[order number]", :order(order)) is :ready(_)
-  }
 }
