@@ -52,7 +52,8 @@ pub proof fn a_question_is_shared_no_further(guide: Guide, row: Row, thread: Siz
 }
 
 // Another order's or item's answer doesn't rule a step in or out, or reopen it once it's done.
-// Doing a step keeps the answers that it had used, and adds none that's another's.
+// Doing a step keeps the answers that it had used, and adds none that's another's. That it had used
+// none of those before is tested, in apart.tests.
 pub proof fn a_correction_stays_apart(before: Guide, row: Row, question: Question, text: Text) {
   spec done = before.with_done(row)
 
