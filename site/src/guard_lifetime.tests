@@ -79,7 +79,7 @@ fn ring_with_no_ticked_procedure() -> BrowserTab {
   tab
 }
 
-fn locked(tab: BrowserTab) -> List<Text> { tab.texts(css(".known:has(.lock) dd")) }
+fn with_locks(tab: BrowserTab) -> List<Text> { tab.texts(css(".known:has(.lock) dd")) }
 
 fn ben_reports(tab: BrowserTab, item: Str) {
   open_chat(tab, "Ben")
@@ -88,12 +88,12 @@ fn ben_reports(tab: BrowserTab, item: Str) {
   answer(tab, "Item", item)
 }
 
-test "an answer keeps its lock when the procedure that ticked it is removed" {
+test "an answer stays guarded when the procedure that ticked it is removed" {
   set_time_limit(120s)
   tab = ring_with_no_ticked_procedure()
-  expect locked(tab) == ["48231", ring]
+  expect with_locks(tab) == ["48231", ring]
   tab.reload()
-  expect locked(tab) == ["48231", ring]
+  expect with_locks(tab) == ["48231", ring]
   ben_reports(tab, ring)
   expect tab.texts(css(".problem")) == ["That's Maya's item, so it wasn't saved."]
 
@@ -106,11 +106,11 @@ test "an answer keeps its lock when the procedure that ticked it is removed" {
   expect steps(tab, "done") == ["Order number", "Item"]
 }
 
-test "a correction passes the lock to the new value, though no procedure has the tick" {
+test "a correction passes the guard to the new value, though no procedure has the tick" {
   set_time_limit(120s)
   tab = ring_with_no_ticked_procedure()
   correct(tab, "item", "Ring engraved SN-112233")
-  expect locked(tab) == ["48231", "Ring engraved SN-112233"]
+  expect with_locks(tab) == ["48231", "Ring engraved SN-112233"]
   ben_reports(tab, "Ring engraved SN-112233")
   expect tab.texts(css(".problem")) == ["That's Maya's item, so it wasn't saved."]
   answer(tab, "Item", ring)

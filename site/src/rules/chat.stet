@@ -3,7 +3,7 @@ import json { Json }
 import ./corrections
 import ./guide { Guide }
 import ./last_copy { CopiedStep }
-import ./locks
+import ./guarding
 import ./orders { Target }
 import ./plan { Entry, plan }
 import ./procedure { Minutes, Procedure, Question }
@@ -11,7 +11,7 @@ import ./promise { Promise, Topic }
 import ./spares
 import ./subject { Slot, Subject }
 import ./turns { Party, Time, Turns }
-import ./vouched { Vouched }
+import ./overruled { Overruled }
 import ./weave { Key, Row }
 import ./wording
 
@@ -45,11 +45,12 @@ pub type Chat {
   pub readonly last_answer_at: Time = 0,
   // Whether the agent has entered an answer since she last wrote. A correction doesn't count.
   has_fresh_answer: Bool = false,
-  pub readonly vouched: Vouched = Vouched(),
+  pub readonly overruled: Overruled = Overruled(),
   pub readonly last_copied: CopiedStep? = none,
 }
 
-pub Chat is Json
+// A saved field keeps its first name, so that earlier chats still open.
+pub Chat is Json { overruled as "vouched" }
 
 pub fn Chat.new(id: Int, name: Str, now: Time) -> Chat {
   Chat { id, guide: Guide(name), turns: Turns(now), last_word_at: now }
@@ -179,14 +180,15 @@ pub spec fn Chat.has_countdowns_of(self, earlier: Chat) -> Bool {
   }
 }
 
-// Whether it has `earlier`'s answers, but for spare numbers, and her word for just those it still
-// has.
+// Whether it has `earlier`'s answers, but for spare numbers, and has overruled just those it
+// still has.
 spec fn Chat.keeps_answers_of(self, earlier: Chat) -> Bool {
   spares.keeps_answers_of(@guide, earlier.guide)
-    and identical(@vouched.replies, earlier.vouched.replies)
+    and identical(@overruled.replies, earlier.overruled.replies)
     and every slot: Slot {
       has_gone = earlier.guide.answers.has(slot) and not @guide.answers.has(slot)
-      @vouched.answers.get(slot) == if has_gone { none } else { earlier.vouched.answers.get(slot) }
+      @overruled.answers.get(slot)
+        == if has_gone { none } else { earlier.overruled.answers.get(slot) }
     }
 }
 
@@ -296,27 +298,27 @@ pub fn Chat.apply(edit self, event: Event, now: Time) {
   @turns.pass_to(@whose_turn(), now)
 }
 
-// Whether the two are the same, apart from what the agent has vouched for.
+// Whether the two are the same, apart from what the agent has overruled.
 pub spec fn Chat.is_unchanged_from(self, earlier: Chat) -> Bool {
-  identical(self, Chat { ..earlier, vouched: @vouched })
+  identical(self, Chat { ..earlier, overruled: @overruled })
 }
 
-// The agent says that the answer in `slot` belongs here, though it matches those of `matched`.
-pub fn Chat.vouch_for_answer(edit self, slot: Slot, matched: List<Int>) {
+// `matched` has the ids of the chats whose answers it matches.
+pub fn Chat.overrule_answer(edit self, slot: Slot, matched: List<Int>) {
   claim @is_unchanged_from(old self)
 
-  @vouched.add_answer(slot, matched)
+  @overruled.add_answer(slot, matched)
 }
 
-// The agent says that the reply which `text` makes belongs here, for as long as it's `filled`.
-pub fn Chat.vouch_for_reply(edit self, text: Str, subject: Subject, filled: Str) {
+// The reply that `text` makes is let through for as long as it reads as `filled`.
+pub fn Chat.overrule_reply(edit self, text: Str, subject: Subject, filled: Str) {
   claim @is_unchanged_from(old self)
 
-  @vouched.add_reply(text, subject, filled)
+  @overruled.add_reply(text, subject, filled)
 }
 
-pub fn Chat.has_vouched_for_reply(self, text: Str, subject: Subject) -> Bool {
-  @vouched.reply(text, subject) == @filled(text, subject)
+pub fn Chat.has_overruled_reply(self, text: Str, subject: Subject) -> Bool {
+  @overruled.reply(text, subject) == @filled(text, subject)
 }
 
 pub fn Chat.filled(self, text: Str, subject: Subject) -> Text {
@@ -427,10 +429,10 @@ fn Chat.resume(edit self) {
 }
 
 fn Chat.drop(edit self, id: Int, subject: Subject) {
-  claim identical(self, Chat { ..old self, guide: @guide, vouched: @vouched })
+  claim identical(self, Chat { ..old self, guide: @guide, overruled: @overruled })
   claim @keeps_answers_of(old self)
   claim every slot, _ in old @guide.answers {
-    if (old @guide).is_ticked(slot) { locks.is_still_locked(@guide, old @guide, slot) }
+    if (old @guide).is_ticked(slot) { guarding.is_still_guarded(@guide, old @guide, slot) }
   }
 
   claim every key: Key { @guide.remembers_still(old @guide, key) }
@@ -442,7 +444,7 @@ fn Chat.drop(edit self, id: Int, subject: Subject) {
 
   answers = copy @guide.answers
   @guide.drop(id, subject)
-  @vouched.forget_gone(answers, @guide.answers)
+  @overruled.forget_gone(answers, @guide.answers)
 }
 
 fn Chat.move(edit self, id: Int, subject: Subject, target: Target) {
@@ -451,7 +453,7 @@ fn Chat.move(edit self, id: Int, subject: Subject, target: Target) {
   claim @last_word == old @last_word or (old @last_word == :agent_asked and @last_word == :agent)
   claim @has_countdowns_of(old self) and @keeps_answers_of(old self)
   claim identical(@guide, (old @guide).with_move(id, subject, target))
-  claim locks.has_procedures_of(@guide, old @guide)
+  claim guarding.has_procedures_of(@guide, old @guide)
   claim every key: Key {
     (old @guide).is_left_to(id, subject, key) or @guide.remembers_still(old @guide, key)
   }
@@ -466,7 +468,7 @@ fn Chat.move(edit self, id: Int, subject: Subject, target: Target) {
   moved = @guide.move(id, subject, target) else return
   from = Topic { title: moved.procedure.title, subject }
   for edit promise in @promises { promise.follow(from, moved.subject) }
-  @vouched.forget_gone(answers, @guide.answers)
+  @overruled.forget_gone(answers, @guide.answers)
   @resume()
 }
 
@@ -565,7 +567,7 @@ fn Chat.answer(edit self, slot: Slot, text: Str, now: Time) {
   is_first_answer = question.step.kind == :ask and stage == :to_do
   was_asked_by_hand = is_first_answer and @last_word == :agent_asked
   reopened_before = @steps_reopened()
-  if @guide.answers.get(slot) != text { @vouched.forget(slot) }
+  if @guide.answers.get(slot) != text { @overruled.forget(slot) }
   @guide.answer(question, text)
 
   if stage is not (none | some(:done)) { @has_fresh_answer = true }

@@ -14,7 +14,7 @@ pub proof fn an_answer_is_kept(before: Chat, slot: Slot, event: Event, now: Time
         and entered == slot
         and before.question(slot) is some(question) {
       chat.guide.answers.get(slot) == text
-        and chat.guide.questions.get(slot) == before.guide.to_keep(question)
+        and chat.guide.questions.get(slot) == before.guide.with_earlier_tick(question)
     } else if event is :drop(_, _) | :move(_, _, _) {
       spares.keeps_answers_of(chat.guide, before.guide)
     } else {

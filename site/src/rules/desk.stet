@@ -109,7 +109,7 @@ fn Desk.matches(self, id: Int, slot: Slot, text: Str) -> List<GuardedAnswer> {
 fn Desk.is_settled(self, id: Int, slot: Slot, text: Str, theirs: GuardedAnswer) -> Bool {
   @chat(id) is some(own)
     and own.guide.answers.get(slot) == text
-    and (own.vouched.answers.has(slot) or theirs.matched.has(id))
+    and (own.overruled.answers.has(slot) or theirs.matched.has(id))
 }
 
 // All that stands in the way of saving this answer.
@@ -157,19 +157,19 @@ pub fn Desk.apply(edit self, id: Int, event: Event, now: Time) {
   @chats[at].apply(event, now)
 }
 
-// Saves an answer that the agent says belongs in this chat, whatever it matches.
-pub fn Desk.vouch_for_answer(edit self, id: Int, slot: Slot, text: Str, now: Time) {
+// Saves an answer whatever it matches, as "It belongs here" does.
+pub fn Desk.overrule_answer(edit self, id: Int, slot: Slot, text: Str, now: Time) {
   claim identical(self, Desk { ..old self, chats: @chats }) and @chats.size == old @chats.size
   claim every at, chat in old @chats { chat.id == id or identical(@chats[at], chat) }
 
-  // It's saved just as it would have been with no match, and no other answer is vouched for.
+  // It's saved just as it would have been with no match, and no other answer is overruled.
   claim every at, chat in old @chats {
     if chat.id == id and chat.question(slot) is not none {
-      vouched = @chats[at].vouched
+      overruled = @chats[at].overruled
       @chats[at].is_unchanged_from(chat.after(:answer(slot, text), now))
-        and vouched.answers.get(slot) == (old self).matches(id, slot, text).map(it => it.chat)
+        and overruled.answers.get(slot) == (old self).matches(id, slot, text).map(it => it.chat)
         and every other: Slot {
-          other == slot or vouched.answers.get(other) == chat.vouched.answers.get(other)
+          other == slot or overruled.answers.get(other) == chat.overruled.answers.get(other)
         }
     }
   }
@@ -178,12 +178,12 @@ pub fn Desk.vouch_for_answer(edit self, id: Int, slot: Slot, text: Str, now: Tim
   if @chats[at].question(slot) is none { return }
   matched = @matches(id, slot, text).map(it => it.chat)
   @chats[at].apply(:answer(slot, text), now)
-  @chats[at].vouch_for_answer(slot, matched)
+  @chats[at].overrule_answer(slot, matched)
 }
 
-// The agent says that the reply which `text` made for `seen` belongs there. It's not covered if
-// another tab has changed one of its answers since.
-pub fn Desk.vouch_for_reply(edit self, seen: Chat, text: Str, subject: Subject) {
+// Lets through the reply that `text` made for `seen`. It's not covered if another tab has changed
+// one of its answers since.
+pub fn Desk.overrule_reply(edit self, seen: Chat, text: Str, subject: Subject) {
   claim identical(self, Desk { ..old self, chats: @chats }) and @chats.size == old @chats.size
   claim every at, chat in old @chats {
     if chat.id == seen.id {
@@ -195,15 +195,13 @@ pub fn Desk.vouch_for_reply(edit self, seen: Chat, text: Str, subject: Subject) 
 
   claim every at, chat in old @chats {
     if chat.id == seen.id and identical(chat.guide.answers, seen.guide.answers) {
-      @chats[at].has_vouched_for_reply(text, subject)
+      @chats[at].has_overruled_reply(text, subject)
     }
   }
 
   at = @chats.find_where(chat => chat.id == seen.id) else return
   filled = seen.filled(text, subject)
-  if filled == @chats[at].filled(text, subject) {
-    @chats[at].vouch_for_reply(text, subject, filled)
-  }
+  if filled == @chats[at].filled(text, subject) { @chats[at].overrule_reply(text, subject, filled) }
 }
 
 // Fills in a wording for one subject of one chat. The finished text is searched as well, since a
@@ -211,20 +209,18 @@ pub fn Desk.vouch_for_reply(edit self, seen: Chat, text: Str, subject: Subject) 
 pub fn Desk.draft(self, chat: Chat, text: Str, subject: Subject) -> Draft {
   spec own = wording.fill(text, chat.guide.answers_for(subject))
   spec found = @guarded_from(chat.id).filter(it => it.holds_up(chat, text, subject))
-  claim (result is :withheld(_))
-    == (found.size > 0 and not chat.has_vouched_for_reply(text, subject))
+  claim (result is :withheld(_)) == (found.size > 0 and not chat.has_overruled_reply(text, subject))
   claim if result is :withheld(clashes) { clashes == found.map(it => @clash_with(it)) }
 
-  // If another customer's detail is in it and it isn't withheld, the agent has vouched for this
-  // very text, or for the answer here that has the detail, or for the detail as a match of this
-  // chat.
+  // If another customer's detail is in it and it isn't withheld, the agent has overruled the
+  // match: on this very text, on the answer here that has the detail, or on the other customer's.
   claim every theirs in @guarded_from(chat.id) {
     if theirs.is_in(wording.plain_text(own)) and result is not :withheld(_) {
-      chat.vouched.reply(text, subject) == wording.plain_text(own)
+      chat.overruled.reply(text, subject) == wording.plain_text(own)
         or any detail in wording.blanks(text) {
           slot_for(chat.guide.answers, subject, detail) is some(slot)
             and theirs.is_in(chat.guide.answers[slot])
-            and (chat.vouched.answers.has(slot) or theirs.matched.has(chat.id))
+            and (chat.overruled.answers.has(slot) or theirs.matched.has(chat.id))
         }
     }
   }
@@ -236,7 +232,7 @@ pub fn Desk.draft(self, chat: Chat, text: Str, subject: Subject) -> Draft {
 
   parts = wording.fill(text, chat.guide.answers_for(subject))
   matches = @guarded_from(chat.id).filter(it => it.holds_up(chat, text, subject))
-  if not matches.is_empty() and not chat.has_vouched_for_reply(text, subject) {
+  if not matches.is_empty() and not chat.has_overruled_reply(text, subject) {
     return :withheld(matches.map(it => @clash_with(it)))
   }
 

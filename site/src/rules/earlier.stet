@@ -110,9 +110,9 @@ pub fn GuideV1.records_by_key(self) -> Map<Key, Record> {
   found
 }
 
-pub data VouchedV1 { answers: Map<Detail, List<Int>> = Map(), replies: Map<Text, Text> = Map() }
+pub data OverruledV1 { answers: Map<Detail, List<Int>> = Map(), replies: Map<Text, Text> = Map() }
 
-pub VouchedV1 is Json
+pub OverruledV1 is Json
 
 pub data PromiseV1 { topic: Text?, made: Time, due: Time, kept: Time? = none }
 

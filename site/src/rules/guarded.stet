@@ -1,4 +1,7 @@
 // The answers that point to one customer, and are kept out of everyone else's chats.
+//
+// The agent *ticks* a question, in the editor. An answer to a ticked question is *guarded*, and the
+// page draws a lock beside it.
 import ./answers { slot_for }
 import ./chat { Chat }
 import ./mention { mentions }
@@ -10,7 +13,7 @@ pub data GuardedAnswer {
   owner: Text,
   detail: Detail,
   answer: Text,
-  // If the agent has said that it belongs to its owner, the chats that it matched then.
+  // If the agent has overruled it, the chats that it matched then.
   matched: List<Int> = [],
 }
 
@@ -44,14 +47,14 @@ pub fn guarded_answers(chat: Chat) -> List<GuardedAnswer> {
       chat.guide.is_ticked(slot)
         and it.detail == slot.detail
         and it.answer == answer
-        and it.matched == (chat.vouched.answers.get(slot) else [])
+        and it.matched == (chat.overruled.answers.get(slot) else [])
     }
   }
 
   var found = List<GuardedAnswer>()
   for slot, answer in chat.guide.answers {
     if chat.guide.is_guarded(slot) {
-      matched = chat.vouched.answers.get(slot) else []
+      matched = chat.overruled.answers.get(slot) else []
       found.push(GuardedAnswer {
         chat: chat.id,
         owner: chat.name(),
@@ -65,8 +68,8 @@ pub fn guarded_answers(chat: Chat) -> List<GuardedAnswer> {
   found
 }
 
-// Whether `chat` has this detail as a guarded one of its own, and the agent has said that it
-// belongs to the other customer as well.
+// Whether `chat` has this detail as a guarded one of its own, and the agent has overruled that
+// match in the other customer's chat.
 fn GuardedAnswer.is_shared_with(self, chat: Chat) -> Bool {
   @matched.has(chat.id) and guarded_answers(chat).any(own => @is_in(own.answer))
 }
@@ -74,7 +77,7 @@ fn GuardedAnswer.is_shared_with(self, chat: Chat) -> Bool {
 // Whether the answer that fills `detail` has this one in it, and may go in a reply even so.
 fn GuardedAnswer.is_excused_in(self, chat: Chat, subject: Subject, detail: Detail) -> Bool {
   slot_for(chat.guide.answers, subject, detail) is some(slot)
-    and (chat.vouched.answers.has(slot) or @is_shared_with(chat))
+    and (chat.overruled.answers.has(slot) or @is_shared_with(chat))
     and @is_in(chat.guide.answers[slot])
 }
 
@@ -83,13 +86,13 @@ pub fn GuardedAnswer.holds_up(self, chat: Chat, text: Str, subject: Subject) -> 
   spec is_found = @is_in(chat.filled(text, subject))
   claim if result { is_found }
 
-  // It's let through only if it's in an answer that the agent has vouched for, or in the answer of
-  // a chat that it matched when she vouched for it.
+  // It's let through only if it's in an answer that the agent has overruled, or in the answer of
+  // a chat that it matched when she overruled it.
   claim if is_found and not result {
     any detail in wording.blanks(text) {
       slot_for(chat.guide.answers, subject, detail) is some(slot)
         and @is_in(chat.guide.answers[slot])
-        and (chat.vouched.answers.has(slot) or @matched.has(chat.id))
+        and (chat.overruled.answers.has(slot) or @matched.has(chat.id))
     }
   }
 

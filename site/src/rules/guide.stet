@@ -6,7 +6,7 @@ import json { Json }
 import ./answers { Answers, answer_for, seen_by }
 import ./assignment { Assignment, assignment_for }
 import ./earlier { GuideV1 }
-import ./locks
+import ./guarding
 import ./names { are_namesakes, name_slot, squeezed }
 import ./orders { Orders, Target }
 import ./procedure { Procedure, Question, Step, name_question }
@@ -40,7 +40,7 @@ pub type Guide {
   // What each question was about when this chat first had it.
   pub readonly scopes: Map<Detail, Scope> = Map(),
   pub readonly answers: Answers = Map(),
-  // The question that each answer was given to. It's ticked if the answer's lock has to outlast a
+  // The question that each answer was given to. It's ticked if the answer's guard has to outlast a
   // procedure.
   pub readonly questions: Map<Slot, Question> = Map(),
   records: Map<Key, Record> = Map(),
@@ -81,27 +81,27 @@ fn Guide.has(self, assignment: Assignment) -> Bool {
   @assignments.any(it => it.repeats(assignment))
 }
 
-// Whether the agent has ticked this answer as one to keep out of other chats, in any of this chat's
-// procedures or in the question that's kept with it.
+// Whether the answer's question is ticked, in any of this chat's procedures or as it's kept with
+// the answer. This is the rule that `is_guarded` is proved against.
 pub spec fn Guide.is_ticked(self, slot: Slot) -> Bool {
-  (@questions.get(slot) is some(question) and question.step.is_personal)
+  (@questions.get(slot) is some(question) and question.step.is_ticked)
     or any assignment in @assignments {
-      any step in assignment.procedure.steps { step.is_about(slot.detail) and step.is_personal }
+      any step in assignment.procedure.steps { step.is_about(slot.detail) and step.is_ticked }
     }
 }
 
 pub fn Guide.is_guarded(self, slot: Slot) -> Bool {
   claim result == @is_ticked(slot)
 
-  (@questions.get(slot)?.step.is_personal else false) or @assignments.any(assignment => {
+  (@questions.get(slot)?.step.is_ticked else false) or @assignments.any(assignment => {
     assignment.procedure.steps.any(
-      it => it.is_personal and it.kind.is_question and it.detail() == slot.detail
+      it => it.is_ticked and it.kind.is_question and it.detail() == slot.detail
     )
   })
 }
 
-// Ticks the question of each answer that has a lock, so that it no longer needs a procedure's tick.
-fn Guide.keep_locks(edit self) {
+// Ticks the question of each guarded answer, so that it no longer needs a procedure's tick.
+fn Guide.tick_guarded(edit self) {
   claim identical(self, Guide { ..old self, questions: @questions })
   claim every slot: Slot {
     @questions.get(slot) == (old @questions).get(slot).map(it => {
@@ -193,7 +193,7 @@ pub fn Guide.drop(edit self, id: Int, subject: Subject) {
 
   // It ends no answer's guard, and begins none but that of a number that stands for another.
   claim every slot, _ in old @answers {
-    if (old self).is_ticked(slot) { locks.is_still_locked(self, old self, slot) }
+    if (old self).is_ticked(slot) { guarding.is_still_guarded(self, old self, slot) }
   }
 
   claim every slot, _ in @answers {
@@ -217,7 +217,7 @@ pub fn Guide.drop(edit self, id: Int, subject: Subject) {
     if (old self).is_out(slot) and not (old self).is_asked_by(id, subject, slot) { @is_out(slot) }
   }
 
-  @keep_locks()
+  @tick_guarded()
   @assignments.retain(it => it.procedure.id != id or it.subject != subject)
   @clear_away()
 }
@@ -324,7 +324,7 @@ fn Guide.merge_number(edit self, spare: Slot, kept: Slot) {
   }
 
   redirect(edit @records, spare, @answers[spare], kept, @answers[kept])
-  if @questions[spare].step.is_personal { @questions[kept].step.is_personal = true }
+  if @questions[spare].step.is_ticked { @questions[kept].step.is_ticked = true }
   @answers.retain((slot, _) => slot != spare)
   @questions.swap_remove(spare)
 
@@ -774,11 +774,11 @@ fn answered(earlier: Record?, question: Question, answers: Answers) -> Record {
   Record { used, is_awaiting: false, was_put }
 }
 
-// The question as it's kept with its answer. A correction passes the lock on.
-pub fn Guide.to_keep(self, question: Question) -> Question {
+// The question as it's kept with its answer. A correction passes the guard on.
+pub fn Guide.with_earlier_tick(self, question: Question) -> Question {
   claim result.slot() == question.slot()
 
-  was_ticked = @questions.get(question.slot())?.step.is_personal else false
+  was_ticked = @questions.get(question.slot())?.step.is_ticked else false
   if was_ticked { question.ticked() } else { question }
 }
 
@@ -797,7 +797,7 @@ pub fn Guide.answer(edit self, question: Question, text: Str) {
 
   claim identical(@assignments, old @assignments)
     and identical(@scopes, old @scopes)
-    and @questions.get(question.slot()) == (old self).to_keep(question)
+    and @questions.get(question.slot()) == (old self).with_earlier_tick(question)
   claim every key: Key {
     @is_unanswered(key) == (key != asked and (old self).is_unanswered(key))
   }
@@ -823,7 +823,7 @@ pub fn Guide.answer(edit self, question: Question, text: Str) {
     }
   }
 
-  (slot, kept) = (question.slot(), @to_keep(question))
+  (slot, kept) = (question.slot(), @with_earlier_tick(question))
   earlier = copy @records.get(:question(slot))
   file(edit @answers, edit @records, @questions, slot, text)
   @questions[slot] = kept

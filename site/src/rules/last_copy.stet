@@ -93,8 +93,8 @@ pub fn Copied.is_up_to_date(self, desk: Desk, chat: Chat) -> Bool {
   })
 }
 
-// It belongs here stays where it was said, and still covers the text that was copied there.
+// Overruling stays where it was done, and still covers the text that was copied there.
 fn Copied.is_overruled(self, desk: Desk, chat: Chat) -> Bool {
-  chat.vouched.reply(@wording, @subject) == @reply.text()
+  chat.overruled.reply(@wording, @subject) == @reply.text()
     or desk.draft(chat, @wording, @subject) == :ready(@reply)
 }

@@ -94,7 +94,7 @@ test "an overruled reply isn't out of date when it's moved to where it reads the
     seat.desk.apply(ben, event, 0)
   }
 
-  seat.desk.vouch_for_reply(seat.chat(), tracing.steps[2].full_wording(), first_order)
+  seat.desk.overrule_reply(seat.chat(), tracing.steps[2].full_wording(), first_order)
   moved = seat.copying(hold).after([:move(parcel.id, first_order, :existing(second_order))])
   expect not moved.warns() and moved.after([answering_second("order number", "50112")]).warns()
 }

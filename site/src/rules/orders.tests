@@ -214,12 +214,12 @@ test "such an order waits for a removal, and the earlier of two stays" {
 
 test "a number stays guarded when the only order that had it ticked goes" {
   var unticked = returns
-  unticked.steps[0].is_personal = false
+  unticked.steps[0].is_ticked = false
   var chat = twins(unticked, parcel)
-  chat.vouch_for_answer(second_number, [7])
+  chat.overrule_answer(second_number, [7])
   chat.apply(:drop(parcel.id, second_order), 0)
   expect chat.guide.orders.ids() == [1] and chat.guide.is_guarded(first_slot("order number"))
-  expect chat.vouched.answers.is_empty()
+  expect chat.overruled.answers.is_empty()
 }
 
 test "a shared question that was put with the number that goes then depends on the one that stays" {

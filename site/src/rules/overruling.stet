@@ -1,19 +1,19 @@
-// What the agent has vouched for, from one event to the next. The page calls nothing here.
+// What the agent has overruled, from one event to the next. The page calls nothing here.
 import ./chat { Chat, Event }
 import ./turns { Time }
 import ./subject { Slot }
 
-// No event vouches for anything, so Save never does. An answer stays vouched for until it changes.
-pub proof fn her_word_is_for_one_answer(before: Chat, slot: Slot, event: Event, now: Time) {
+// No event overrules anything, so Save never does. An answer stays overruled until it changes.
+pub proof fn overruling_covers_one_answer(before: Chat, slot: Slot, event: Event, now: Time) {
   claim if before.after(event, now) returns chat {
     if chat.guide.answers.get(slot) == before.guide.answers.get(slot) {
-      chat.vouched.answers.get(slot) == before.vouched.answers.get(slot)
+      chat.overruled.answers.get(slot) == before.overruled.answers.get(slot)
     } else {
-      not chat.vouched.answers.has(slot)
+      not chat.overruled.answers.has(slot)
     }
   }
 
   claim if before.after(event, now) returns chat {
-    every reply, filled in chat.vouched.replies { before.vouched.replies.get(reply) == filled }
+    every reply, filled in chat.overruled.replies { before.overruled.replies.get(reply) == filled }
   }
 }

@@ -24,11 +24,11 @@ fn is_ready(desk: Desk, id: Int, text: Str) -> Bool {
   desk.draft(desk.chat(id) else panic("there's no such chat"), text, the_item) is :ready(_)
 }
 
-// Ben's order is 1001, and the agent has said that Maya's address is 1001 Main Street.
+// Ben's order is 1001, and the agent has overruled its match with Maya's 1001 Main Street.
 fn main_street() -> Desk {
   var desk = three_chats()
   desk.apply(ben, answering("order number", "1001"), 0)
-  desk.vouch_for_answer(maya, first_slot("address"), "1001 Main Street", 0)
+  desk.overrule_answer(maya, first_slot("address"), "1001 Main Street", 0)
   desk
 }
 
@@ -56,7 +56,7 @@ test "saving either answer again as it stands isn't refused, and changes nothing
   var desk = main_street()
   desk.apply(maya, answering("address", "1001 Main Street"), 0)
   desk.apply(ben, answering("order number", "1001"), 0)
-  desk.vouch_for_answer(maya, first_slot("address"), "1001 Main Street", 0)
+  desk.overrule_answer(maya, first_slot("address"), "1001 Main Street", 0)
   expect desk == main_street()
 }
 
@@ -64,7 +64,7 @@ test "an answer that was there before isn't covered, though it says the same" {
   var desk = three_chats()
   for id in [maya, priya] { desk.apply(id, answering("item", "10281"), 0) }
   desk.apply(ben, answering("order number", "10281"), 0)
-  desk.vouch_for_answer(maya, first_slot("order number"), "10281", 0)
+  desk.overrule_answer(maya, first_slot("order number"), "10281", 0)
   expect is_ready(desk, maya, "[order number]") and not is_ready(desk, maya, "[item]")
   expect not is_ready(desk, priya, "[item]")
 }
@@ -74,9 +74,9 @@ test "a chat that was matched keeps the use of its own detail, and gains no othe
   desk.apply(ben, answering("order number", "10281"), 0)
   desk.apply(ben, answering("item", "Lego set 10281"), 0)
   desk.apply(ben, answering("damage", "10281 Main Street"), 0)
-  desk.vouch_for_answer(maya, first_slot("order number"), "10281", 0)
+  desk.overrule_answer(maya, first_slot("order number"), "10281", 0)
   expect is_ready(desk, ben, "[order number]: [item], [damage]")
-  desk.vouch_for_answer(maya, first_slot("address"), "10281 Main Street", 0)
+  desk.overrule_answer(maya, first_slot("address"), "10281 Main Street", 0)
   expect is_ready(desk, ben, "[order number]: [item]") and not is_ready(desk, ben, "[damage]")
 }
 
@@ -84,7 +84,7 @@ test "both can use a shared detail, whatever was saved around it and whoever is 
   (first, second) = each(("Order #51877", "51877"), ("51877", "Order 51877"), ("none", "none"))
   var desk = three_chats()
   desk.apply(ben, answering("order number", first), 0)
-  desk.vouch_for_answer(maya, first_slot("order number"), second, 0)
+  desk.overrule_answer(maya, first_slot("order number"), second, 0)
   reply = "Let me ask about order [order number]."
   expect is_ready(desk, ben, reply) and is_ready(desk, maya, reply)
 
@@ -102,14 +102,14 @@ test "a reply that's overruled is covered in its own chat, while its text stays 
   desk.apply(priya, answering("name", "Maya"), 0)
   desk.apply(ben, answering("order number", "10281"), 0)
   seen = copy desk.chats[1]
-  desk.vouch_for_reply(seen, reply, the_item)
+  desk.overrule_reply(seen, reply, the_item)
   desk.apply(maya, answering("damage", "It's cracked"), 0)
   expect is_ready(desk, maya, reply)
   expect not is_ready(desk, maya, "[item]") and not is_ready(desk, priya, reply)
 
   // Nor does it help to press in a tab that hasn't heard of the change, or to change it back.
   desk.apply(maya, answering("name", "Maia"), 0)
-  desk.vouch_for_reply(seen, reply, the_item)
+  desk.overrule_reply(seen, reply, the_item)
   expect not is_ready(desk, maya, reply)
   desk.apply(maya, answering("name", "Maya"), 0)
   expect not is_ready(desk, maya, reply)
@@ -127,28 +127,28 @@ table words_of(said: Said) -> Str {
   :lego         => "Lego set 51877"
 }
 
-type Move = save(Question, Said) | insist(Question, Said) | wrap_up
+type Move = save(Question, Said) | overrule(Question, Said) | wrap_up
 
-test "everyone can use their own guarded answers, and none by a third's word" (
+test "everyone can use their own guarded answers, and none because a third's was overruled" (
   moves: [(u8, Move); 12],
 ) {
   set_time_limit(120s)
-  var desk = three_chats(), insisted = Set<(Int, Detail)>()
+  var desk = three_chats(), overruled = Set<(Int, Detail)>()
   for (who, move) in moves {
     id = Int(who % 3) + 1
     match move {
-      :save(question, said) | :insist(question, said) => {
+      :save(question, said) | :overrule(question, said) => {
         (detail, text) = (question.name.replace("_", " "), words_of(said))
         own = desk.chat(id) else continue
         if desk.clashes(id, first_slot(detail), text).is_empty() {
           if own.guide.answers.get(first_slot(detail)) != text {
-            insisted.swap_remove((id, detail))
+            overruled.swap_remove((id, detail))
           }
 
           desk.apply(id, answering(detail, text), 0)
-        } else if move is :insist(_, _) {
-          insisted.add((id, detail))
-          desk.vouch_for_answer(id, first_slot(detail), text, 0)
+        } else if move is :overrule(_, _) {
+          overruled.add((id, detail))
+          desk.overrule_answer(id, first_slot(detail), text, 0)
         }
       }
       :wrap_up => _ = desk.wrap_up(id, 0)
@@ -159,7 +159,7 @@ test "everyone can use their own guarded answers, and none by a third's word" (
     for slot, answer in chat.guide.answers {
       detail = slot.detail
       can_use = is_ready(desk, chat.id, "About order [{detail}].")
-      if detail != "item" or insisted.has((chat.id, detail)) {
+      if detail != "item" or overruled.has((chat.id, detail)) {
         expect can_use
       } else if chat.guide.answers.size == 2 {
         // It has no guarded answer to be matched by, so it's searched like any wording.
@@ -175,7 +175,7 @@ test "a reply that's overruled isn't covered in another order or item, though it
   desk.apply(maya, :assign(prepared.damage, each(Target.new_order, :new_item(1))), 0)
   twin = copy desk.chats[1].guide.assignments[2].subject
   reply = "Is it set 10281?"
-  desk.vouch_for_reply(copy desk.chats[1], reply, the_item)
+  desk.overrule_reply(copy desk.chats[1], reply, the_item)
   expect is_ready(desk, maya, reply) and desk.draft(desk.chats[1], reply, twin) is :withheld(_)
 }
 
@@ -185,11 +185,11 @@ test "an overruled answer excuses only the replies that it's filled into, and ou
   twin = Slot { detail: "item", subject: desk.chats[1].guide.assignments[2].subject }
   desk.apply(maya, :answer(twin, "set 10281"), 0)
   desk.apply(ben, answering("order number", "10281"), 0)
-  desk.vouch_for_answer(maya, first_slot("item"), "set 10281", 0)
+  desk.overrule_answer(maya, first_slot("item"), "set 10281", 0)
   expect is_ready(desk, maya, "[item]")
     and desk.draft(desk.chats[1], "[item]", twin.subject) is :withheld(_)
 
-  desk.vouch_for_reply(copy desk.chats[1], "10281: [item]", the_item)
+  desk.overrule_reply(copy desk.chats[1], "10281: [item]", the_item)
   desk.apply(maya, :answer(twin, "lamp"), 0)
   expect is_ready(desk, maya, "[item]") and is_ready(desk, maya, "10281: [item]")
 }

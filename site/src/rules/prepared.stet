@@ -3,13 +3,13 @@ import ./procedure { Color, Condition, Minutes, Procedure, Step }
 import ./subject { usual_scope }
 import ./wording { detail_named }
 
-fn ask(title: Str, wording: Str, choices: List<Text> = [], is_personal: Bool = false) -> Step {
+fn ask(title: Str, wording: Str, choices: List<Text> = [], is_ticked: Bool = false) -> Step {
   scope = usual_scope(detail_named(title))
-  Step { id: 0, kind: :ask, title, wording, choices, is_personal, scope }
+  Step { id: 0, kind: :ask, title, wording, choices, is_ticked, scope }
 }
 
-fn look_up(title: Str, wording: Str, choices: List<Text> = [], is_personal: Bool = false) -> Step {
-  Step { ..ask(title, wording, choices: choices, is_personal: is_personal), kind: :look_up }
+fn look_up(title: Str, wording: Str, choices: List<Text> = [], is_ticked: Bool = false) -> Step {
+  Step { ..ask(title, wording, choices: choices, is_ticked: is_ticked), kind: :look_up }
 }
 
 fn task(title: Str, wording: Str) -> Step { Step { id: 0, kind: :task, title, wording } }
@@ -39,10 +39,10 @@ pub const other_item = "And which other item on order [order number]?"
 const order = Step {
   ..ask("Order number", "I can help with that. Could you give me your order number?"),
   second_wording: other_order,
-  is_personal: true,
+  is_ticked: true,
 }
 
-const email = ask("Email", "Thanks. And which email address did you order with?", is_personal: true)
+const email = ask("Email", "Thanks. And which email address did you order with?", is_ticked: true)
 
 const item = Step {
   ..ask("Item", "I have order [order number] open. Which item is this about?"),
@@ -50,7 +50,7 @@ const item = Step {
 }
 
 const address =
-  ask("Address", "What's the full address that we should be delivering to?", is_personal: true)
+  ask("Address", "What's the full address that we should be delivering to?", is_ticked: true)
 
 const remedy = ask("Remedy", "Would you like a refund for the [item], or a replacement?", choices: [
   "Refund", "Replacement",
@@ -107,7 +107,7 @@ const parcel_start: List<Step> = [
   look_up(
     "Tracking number",
     "Open order [order number], and copy its tracking number.",
-    is_personal: true,
+    is_ticked: true,
   ),
   look_up("Parcel status", "Ask the carrier where parcel [tracking number] is.", choices: [
     "On its way", "Lost",

@@ -33,13 +33,16 @@ pub data Step {
   second_wording: Text = "",
   // A question with no choices takes any text.
   choices: List<Text> = [],
-  // Whether the answer points to one customer, as an order number does and a shoe size doesn't.
-  is_personal: Bool = false,
+  // Whether its answer is to be guarded, since that points to one customer. An order number does,
+  // and a shoe size doesn't.
+  is_ticked: Bool = false,
   // How far the answer is shared.
   scope: Scope = :item,
   minutes: Minutes = 2,
   only_if: Condition? = none,
 }
+
+pub Step is Json { is_ticked as "is_personal" }
 
 pub type Color = blue | orange | green | pink | violet | teal | gold | slate
 
@@ -119,7 +122,7 @@ pub data Question { step: Step, subject: Subject }
 pub fn Question.slot(self) -> Slot { @step.slot(@subject) }
 
 pub fn Question.ticked(take self) -> Question {
-  Question { ..self, step: Step { ..@step, is_personal: true } }
+  Question { ..self, step: Step { ..@step, is_ticked: true } }
 }
 
 pub fn Question.draws_on(self, slot: Slot) -> Bool { @step.draws_on(@subject, slot) }

@@ -6,7 +6,7 @@ pub const order = Step {
   kind: :ask,
   title: "Order",
   wording: "Which order?",
-  is_personal: true,
+  is_ticked: true,
 }
 
 pub const remedy = Step {

@@ -7,7 +7,7 @@ pub data SharedChange { was: Step, now: Step, procedures: List<Text> }
 
 // Each procedure may list the choices in its own order.
 fn agree(a: Step, b: Step) -> Bool {
-  a.is_personal == b.is_personal and a.scope == b.scope and a.choices.sorted() == b.choices.sorted()
+  a.is_ticked == b.is_ticked and a.scope == b.scope and a.choices.sorted() == b.choices.sorted()
 }
 
 pub spec fn all_agree(procedures: [Procedure]) -> Bool {
@@ -16,7 +16,7 @@ pub spec fn all_agree(procedures: [Procedure]) -> Bool {
       every a in first.steps {
         every b in second.steps {
           if a.kind.is_question and b.is_about(a.detail()) {
-            a.is_personal == b.is_personal
+            a.is_ticked == b.is_ticked
               and a.scope == b.scope
               and a.choices.sorted() == b.choices.sorted()
           }
@@ -34,7 +34,7 @@ pub spec fn is_worded_as(procedure: Procedure, earlier: Procedure) -> Bool {
       step == Step {
         ..earlier.steps[at],
         choices: step.choices,
-        is_personal: step.is_personal,
+        is_ticked: step.is_ticked,
         scope: step.scope,
       }
     }
@@ -67,7 +67,7 @@ pub fn following(procedure: Procedure, models: [Step]) -> Procedure {
 
 fn step_following(step: Step, models: [Step]) -> Step {
   if version_in(models, step) is some(model) and not agree(step, model) {
-    Step { ..step, choices: model.choices, is_personal: model.is_personal, scope: model.scope }
+    Step { ..step, choices: model.choices, is_ticked: model.is_ticked, scope: model.scope }
   } else {
     step
   }

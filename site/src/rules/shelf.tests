@@ -39,7 +39,7 @@ test "the prepared procedures agree on the questions that they share" {
 
 test "another tick is saved in every procedure that has the question, once that's accepted" {
   var shelf = Shelf(), draft = prepared.sign_in
-  draft.steps[0] = Step { ..draft.steps[0], wording: "Your email?", is_personal: false }
+  draft.steps[0] = Step { ..draft.steps[0], wording: "Your email?", is_ticked: false }
   changes = shelf.shared_changes(draft)
   expect changes.map(it => it.procedures.join(", "))
     == ["Return an item, Change an address, Cancel an order"]
@@ -47,7 +47,7 @@ test "another tick is saved in every procedure that has the question, once that'
 
   expect shelf.save(draft, accepted: changes)
   var expected = prepared.all
-  for at in [0, 1, 4] { expected[at].steps[1].is_personal = false }
+  for at in [0, 1, 4] { expected[at].steps[1].is_ticked = false }
   expected[5] = draft
   expect shelf.procedures == expected
 }
@@ -69,7 +69,7 @@ test "whatever is saved, the procedures agree and have no problems" (edits: [(u8
     var draft = copy shelf.procedures[Int(which) % shelf.procedures.size]
     step = Int(place) % draft.steps.size
     match change {
-      :toggle_tick => draft.steps[step].is_personal = not draft.steps[step].is_personal
+      :toggle_tick => draft.steps[step].is_ticked = not draft.steps[step].is_ticked
       :set_scope(scope) => draft.steps[step].scope = scope
       :toggle_choice(pick) => {
         edit choices = draft.steps[3].choices

@@ -61,7 +61,7 @@ pub spec fn stands_for(guide: Guide, earlier: Guide, slot: Slot, other: Slot) ->
     and earlier.answers.get(slot) is some(text)
     and guide.answers.get(other) is some(same)
     and squeezed(same) == squeezed(text)
-    and (guide.questions[other].step.is_personal or not earlier.questions[slot].step.is_personal)
+    and (guide.questions[other].step.is_ticked or not earlier.questions[slot].step.is_ticked)
 }
 
 // Clearing away one order and then another is as safe as clearing away one.

@@ -45,13 +45,13 @@ pub fn apply(id: Int, event: Event) {
   @saved.change(it => it.desk.apply(id, event, now))
 }
 
-pub fn vouch_for_answer(id: Int, slot: Slot, text: Text) {
+pub fn overrule_answer(id: Int, slot: Slot, text: Text) {
   now = clock.refresh()
-  @saved.change(it => it.desk.vouch_for_answer(id, slot, text, now))
+  @saved.change(it => it.desk.overrule_answer(id, slot, text, now))
 }
 
-pub fn vouch_for_reply(seen: Chat, text: Text, subject: Subject) {
-  @saved.change(it => it.desk.vouch_for_reply(seen, text, subject))
+pub fn overrule_reply(seen: Chat, text: Text, subject: Subject) {
+  @saved.change(it => it.desk.overrule_reply(seen, text, subject))
 }
 
 // For every event but an answer, which is the only kind that can be refused.
@@ -59,7 +59,7 @@ pub fn note(id: Int, event: Event) {
   apply(id, event) catch _ { panic("only an answer can clash") }
 }
 
-// For an event that vouches for the answers in `seen`, such as sending a reply. It's dropped if one
+// For an event that relies on the answers in `seen`, such as sending a reply. It's dropped if one
 // has been corrected since, in another tab or while the browser was asking for permission to copy.
 pub fn note_as_seen(seen: Chat, event: Event) {
   now = clock.refresh()

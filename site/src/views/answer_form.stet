@@ -43,8 +43,8 @@ pub view AnswerForm(
     finish()
   }
 
-  fn vouch_for(text: Str) {
-    work.vouch_for_answer(chat.id, @slot, text)
+  fn overrule(text: Str) {
+    work.overrule_answer(chat.id, @slot, text)
     finish()
   }
 
@@ -100,7 +100,7 @@ pub view AnswerForm(
     matched = clashes + work.desk.clashes(chat.id, @slot, text)
     <div class="refusal">
       <p class="problem" role="alert">"That's {whose(matched)}, so it wasn't saved."</p>
-      <button class="small" on.click={vouch_for(text)}>"It belongs here"</button>
+      <button class="small" on.click={overrule(text)}>"It belongs here"</button>
     </div>
   }
 }

@@ -63,7 +63,7 @@ test "an overruled answer outlasts a reload, and covers no other answer and no c
   expect problems(tab) == [refusal, refusal] and steps(tab, "done").size == 5
 }
 
-test "three customers can give the same answer, each by the agent's word" {
+test "three customers can give the same answer, if each match is overruled" {
   set_time_limit(120s)
   tab = open_tab("/")
   trace_order(tab, "Ben", "none")

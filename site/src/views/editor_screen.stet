@@ -138,8 +138,8 @@ fn described(change: SharedChange) -> List<Text> {
     sentences.push("{quoted(removed)} will no longer be offered.")
   }
 
-  if now.is_personal != was.is_personal {
-    will = if now.is_personal { "will" } else { "will no longer" }
+  if now.is_ticked != was.is_ticked {
+    will = if now.is_ticked { "will" } else { "will no longer" }
     sentences.push("Its answer {will} be kept out of other chats.")
   }
 

@@ -66,7 +66,7 @@ pub view Reminders(chat: Chat) {
 // A reply that's usually copied unseen is shown if it's withheld, and once that's overruled.
 view IfMatched(chat: Chat, text: Str, subject: Subject = :customer) {
   if work.desk.draft(chat, text, subject) is :withheld(_)
-      or chat.has_vouched_for_reply(text, subject) {
+      or chat.has_overruled_reply(text, subject) {
     <div class="reply"><Wording chat={chat} text={text} subject={subject} is_reply/></div>
   }
 }

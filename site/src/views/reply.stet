@@ -16,7 +16,7 @@ pub view Wording(chat: Chat, text: Str, subject: Subject = :customer, is_reply: 
       <p role="alert">
         "This is withheld, because it has {whose(clashes)} in it. Correct whichever answer or procedure is wrong, if any is."
       </p>
-      <button class="small" on.click={work.vouch_for_reply(chat, text, subject)}>
+      <button class="small" on.click={work.overrule_reply(chat, text, subject)}>
         "It belongs here"
       </button>
     </div>
@@ -69,7 +69,7 @@ pub view ClipboardNote(chat: Chat) {
           </p>
         }
       } else {
-        // This tab hasn't got the text, so it can't vouch that it's up to date.
+        // This tab hasn't got the text, so it can't tell whether it's up to date.
         <p class="muted">"The last reply you copied is {chat.name()}'s."</p>
       }
     }

@@ -114,7 +114,7 @@ view QuestionFields(step: Step, draft: Procedure, number: Int, on.change: Step) 
 
   // Two customers can make the same choice, so it can't be what points to one of them.
   fn set_choices(choices: List<Text>) {
-    on.change(Step { ..step, choices, is_personal: step.is_personal and choices.is_empty() })
+    on.change(Step { ..step, choices, is_ticked: step.is_ticked and choices.is_empty() })
   }
 
   <MultiSelect
@@ -131,8 +131,8 @@ view QuestionFields(step: Step, draft: Procedure, number: Int, on.change: Step) 
     <label>
       <input
         type="checkbox"
-        checked={step.is_personal}
-        on.change={on.change(Step { ..step, is_personal: checked })}
+        checked={step.is_ticked}
+        on.change={on.change(Step { ..step, is_ticked: checked })}
       />
       "The answer points to one customer, so keep it out of other chats"
     </label>

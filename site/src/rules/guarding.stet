@@ -7,9 +7,9 @@ import ./spares
 import ./subject { Slot }
 import ./turns { Time }
 
-// Whether the answer that was in `slot` has a lock. If it was a doubled order number that has gone,
-// the same number has to have one in another order.
-pub spec fn is_still_locked(guide: Guide, earlier: Guide, slot: Slot) -> Bool {
+// Whether the answer that was in `slot` is guarded. If it was a doubled order number that has gone,
+// the same number has to be guarded in another order.
+pub spec fn is_still_guarded(guide: Guide, earlier: Guide, slot: Slot) -> Bool {
   opaque
   if guide.answers.has(slot) { return guide.is_ticked(slot) }
   earlier.answers.get(slot) is some(was) and any other, text in guide.answers {
@@ -17,10 +17,12 @@ pub spec fn is_still_locked(guide: Guide, earlier: Guide, slot: Slot) -> Bool {
   }
 }
 
-// An answer that has a lock still has one after any event, even a correction.
-pub proof fn a_lock_stays(before: Chat, slot: Slot, event: Event, now: Time) {
+// An answer that's guarded still is after any event, even a correction.
+pub proof fn a_guard_stays(before: Chat, slot: Slot, event: Event, now: Time) {
   require before.guide.answers.has(slot) and before.guide.is_ticked(slot)
-  claim if before.after(event, now) returns chat { is_still_locked(chat.guide, before.guide, slot) }
+  claim if before.after(event, now) returns chat {
+    is_still_guarded(chat.guide, before.guide, slot)
+  }
 
   corrections.an_answer_is_kept(before, slot, event, now)
   if event is :move(_, _, _) and before.after(event, now) returns chat {
@@ -35,7 +37,7 @@ pub spec fn has_procedures_of(guide: Guide, earlier: Guide) -> Bool {
 proof fn the_same_procedures_keep_it(guide: Guide, earlier: Guide, slot: Slot) {
   require spares.keeps_answers_of(guide, earlier) and has_procedures_of(guide, earlier)
   require earlier.answers.has(slot) and earlier.is_ticked(slot)
-  claim is_still_locked(guide, earlier, slot)
+  claim is_still_guarded(guide, earlier, slot)
 
   prove every other, _ in guide.answers {
     if spares.stands_for(guide, earlier, slot, other) { guide.is_ticked(other) }
