@@ -1,10 +1,21 @@
 // Correcting an answer reopens every step that used it. These lemmas follow that through a chat's
 // events, however many come between the step and the correction. The page calls nothing here.
 import ./chat { Chat, Event }
-import ./turns { Time }
-import ./weave { Key, Row }
+import ./guide { Guide }
+import ./procedure { Question }
 import ./spares
 import ./subject { Slot }
+import ./turns { Time }
+import ./weave { Key, Row }
+
+// The rule at its shortest: do a step, correct any answer that it used, and it's open again. This
+// is about any row of any guide, and the lemmas below are about the steps that a chat lists.
+pub proof fn a_correction_reopens(before: Guide, row: Row, question: Question, text: Text) {
+  require before.stage(row) is :to_do | :reopened and row.step.kind != :look_up
+  require row.key != :question(question.slot()) and row.step.draws_on(row.subject, question.slot())
+  require before.answers.get(question.slot()) is some(was) and was != text
+  claim before.with_done(row).with_answer(question, text).stage(row) is :reopened | :obsolete
+}
 
 // Only entering an answer changes one, and it's kept with its question, which says if it's guarded.
 // A move or a removal can take away an order's number, but only if another order still has it.

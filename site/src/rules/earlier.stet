@@ -1,10 +1,10 @@
 // What the page saved while a chat had just one order and one item, and how that's read today.
 import json { Json }
-import ./guide { Record }
 import ./practice { Message, Scene }
 import ./prepared
 import ./procedure { Color, Procedure, Question, Step }
 import ./promise { Promise, Topic }
+import ./records { Record }
 import ./review
 import ./subject { Scope, Slot, first_item, first_slot, usual_scope }
 import ./turns { Time }

@@ -1,7 +1,4 @@
 // One customer's procedures, their answers, and how far each step has got.
-//
-// No step is ever marked as reopened. Each remembers the answers that it was done with, and is
-// reopened for as long as one of them differs from today's. So no correction can miss one.
 import json { Json }
 import ./answers { Answers, answer_for, seen_by }
 import ./assignment { Assignment, assignment_for }
@@ -10,7 +7,8 @@ import ./guarding
 import ./names { are_namesakes, name_slot, squeezed }
 import ./orders { Orders, Target }
 import ./procedure { Procedure, Question, Step, name_question }
-import ./records { Progress, carried, exchange, is_carried, redirect }
+import ./records { Progress, Record, add_used, carried, exchange, file_answer, is_ahead_of }
+import ./records { is_carried, is_outdated, record_of_answer, redirect, used_in_all }
 import ./spares
 import ./subject { Item, Scope, Slot, Subject }
 import ./weave { Key, Row, Strand }
@@ -22,14 +20,6 @@ pub type Stage =
   | done
   | reopened  // An answer that it used has been corrected, or its own is no longer a choice.
   | obsolete  // It was done, and then a correction ruled it out, so it has to be taken back.
-
-pub data Record {
-  // The answers in every wording that the step was done in, or copied again in.
-  used: Answers,
-  is_awaiting: Bool,
-  // Whether it's an answered question that had been put, so that no other wording of it counts.
-  was_put: Bool = false,
-}
 
 // `now` is none if the step has been moved to where the detail isn't known yet.
 pub data Change { detail: Detail, was: Text, now: Text? }
@@ -492,6 +482,8 @@ proof fn Guide.leaving_out_keeps_the_order(self, all: [Strand]) {
   if all.size > 0 { @leaving_out_keeps_the_order(all[..all.size - 1]) }
 }
 
+pub spec fn Guide.record(self, key: Key) -> Record? { @records.get(key) }
+
 // Whether the step was done, or its question was put, while `slot` had the answer `text`.
 pub spec fn Guide.relied_on(self, key: Key, slot: Slot, text: Text) -> Bool {
   @records.get(key) is some(record) and record.used.get(slot) == text
@@ -533,10 +525,6 @@ pub spec fn Guide.remembers_as(self, earlier: Guide, changed: Key) -> Bool {
   every key, record in earlier.records {
     key == changed or identical(@records.get(key), some(record))
   }
-}
-
-fn is_outdated(used: Answers, answers: Answers) -> Bool {
-  used.any((slot, text) => answers.get(slot) != text)
 }
 
 fn Guide.is_stale(self, key: Key) -> Bool {
@@ -659,121 +647,6 @@ pub fn Guide.times_used(self, slot: Slot) -> Int {
   @rows().count(row => @records.get(row.key) is some(record) and record.used.has(slot))
 }
 
-// Adds the answers that the step uses for `subject`, and leaves those that are there as they are.
-fn add_used(edit used: Answers, step: Step, subject: Subject, answers: Answers) {
-  claim every slot: Slot {
-    is_added = step.draws_on(subject, slot) and not (old used).has(slot)
-    used.get(slot) == if is_added { answers.get(slot) } else { (old used).get(slot) }
-  }
-
-  for detail in step.uses() {
-    for slot, text in answers {
-      if slot.detail == detail and slot.subject.covers(subject) and not used.has(slot) {
-        used[slot] = text
-      }
-    }
-  }
-}
-
-// The answers that a step had used, as they are today, and any that `step` adds. One that isn't
-// known since a move is left out.
-fn used_in_all(earlier: Answers, step: read Step?, subject: Subject, answers: Answers) -> Answers {
-  claim every slot: Slot {
-    is_used = earlier.has(slot) or (step is some(it) and it.draws_on(subject, slot))
-    result.get(slot) == if is_used { answers.get(slot) } else { none }
-  }
-
-  var used = Map<Slot, Text>()
-  for slot, _ in earlier {
-    invariant every it: Slot {
-      used.get(it) == if earlier.has(it) and not _rest.has(it) { answers.get(it) } else { none }
-    }
-
-    if answers.get(slot) is some(text) { used[slot] = text }
-  }
-
-  if step is some(it) { add_used(edit used, it, subject, answers) }
-  used
-}
-
-// Whether this is a question that uses `slot`, and was answered before that was known. One that was
-// put had every answer that it uses.
-fn is_ahead_of(slot: Slot, key: Key, record: Record, questions: Map<Slot, Question>) -> Bool {
-  key is :question(answered)
-    and questions.get(answered) is some(question)
-    and question.draws_on(slot)
-    and not (record.is_awaiting or record.was_put)
-    and not record.used.has(slot)
-}
-
-// Such a question is taken to have used `text`, so that a correction of it isn't missed.
-fn catch_up(edit records: Map<Key, Record>, questions: Map<Slot, Question>, slot: Slot, text: Str) {
-  claim every key: Key { records.has(key) == (old records).has(key) }
-  claim every key, was in old records {
-    records.get(key) is some(record)
-      and if is_ahead_of(slot, key, was, questions) {
-        not record.is_awaiting and record.used.get(slot) == text and every other: Slot {
-          other == slot or record.used.get(other) == was.used.get(other)
-        }
-      } else {
-        identical(record, was)
-      }
-  }
-
-  for key, edit record in records {
-    if is_ahead_of(slot, key, record, questions) { record.used[slot] = text }
-  }
-}
-
-// Puts `text` in `slot`, which is all that it takes to reopen the steps that used another answer.
-fn file(
-  edit answers: Answers,
-  edit records: Map<Key, Record>,
-  questions: Map<Slot, Question>,
-  slot: Slot,
-  text: Str,
-) {
-  spec is_correction = (old answers).get(slot) is some(was) and was != text
-  claim every key, was in old records {
-    records.get(key) is some(record) and match was.used.get(slot) {
-      some(used) if used != text => is_outdated(record.used, answers)
-      some(_) => is_outdated(was.used, old answers) or not is_outdated(record.used, answers)
-      none => is_outdated(record.used, answers)
-        == (is_outdated(was.used, old answers)
-          or (is_correction and is_ahead_of(slot, key, was, questions)))
-    }
-  }
-
-  claim every subject: Subject {
-    every detail: Detail {
-      is_seen = detail == slot.detail and slot.subject.covers(subject)
-      if not is_seen or (old answers).get(slot) == text {
-        answer_for(answers, subject, detail) == answer_for(old answers, subject, detail)
-      }
-    }
-  }
-
-  catch_up(edit records, questions, slot, answers.get(slot) else text)
-  answers[slot] = text
-}
-
-// The record of a question that has just been answered. If it was put, it may have been reworded
-// since, so the wording that it's answered in adds nothing.
-fn answered(earlier: Record?, question: Question, answers: Answers) -> Record {
-  claim not result.is_awaiting
-    and result.was_put == (earlier is some(it) and (it.is_awaiting or it.was_put))
-  claim every slot: Slot {
-    is_used = (earlier is some(it) and it.used.has(slot))
-      or (not result.was_put and question.draws_on(slot))
-    result.used.get(slot) == if is_used { answers.get(slot) } else { none }
-  }
-
-  was_put = earlier is some(it) and (it.is_awaiting or it.was_put)
-  step: read Step? = if was_put { none } else { question.step }
-  used = used_in_all(earlier?.used else Map(), step, question.subject, answers)
-  Record { used, is_awaiting: false, was_put }
-}
-
 // The question as it's kept with its answer. A correction passes the guard on.
 pub fn Guide.with_earlier_tick(self, question: Question) -> Question {
   claim result.slot() == question.slot()
@@ -788,7 +661,7 @@ pub fn Guide.answer(edit self, question: Question, text: Str) {
   claim @answers.get(question.slot()) == text
   claim identical(
     @records.get(asked),
-    some(answered((old @records).get(asked), question, @answers)),
+    some(record_of_answer((old @records).get(asked), question, @answers)),
   )
   claim @has_uses_of(old self)
   claim every key: Key { key == asked or @still_relies(old self, key) }
@@ -825,9 +698,9 @@ pub fn Guide.answer(edit self, question: Question, text: Str) {
 
   (slot, kept) = (question.slot(), @with_earlier_tick(question))
   earlier = copy @records.get(:question(slot))
-  file(edit @answers, edit @records, @questions, slot, text)
+  file_answer(edit @answers, edit @records, @questions, slot, text)
   @questions[slot] = kept
-  @records[:question(slot)] = answered(earlier, question, @answers)
+  @records[:question(slot)] = record_of_answer(earlier, question, @answers)
 
   prove every key, was in old @records {
     if key != asked
@@ -948,35 +821,4 @@ pub fn Guide.with_move(self, id: Int, subject: Subject, target: Target) -> Guide
   var guide = self
   _ = guide.move(id, subject, target)
   guide
-}
-
-pub proof fn carrying_back(
-  before: Guide,
-  there: Guide,
-  back: Guide,
-  from: Subject,
-  to: Subject,
-  row: Row,
-) {
-  require identical(back.answers, before.answers)
-  require row.key is :step(id, step, item)
-    and item == from.filed_under()
-    and there.has_carried(before, id, step, from, to)
-    and back.has_carried(there, id, step, to, from)
-  claim back.stage(row) == before.stage(row)
-
-  spec (a, b) = (from.filed_under(), to.filed_under())
-  prove every slot: Slot { slot.traded(b, a).traded(a, b) == slot }
-  if before.records.get(row.key) is some(was) and back.records.get(row.key) is some(record) {
-    prove every slot: Slot { record.used.get(slot) == was.used.get(slot) }
-    prove is_outdated(record.used, back.answers) == is_outdated(was.used, before.answers)
-  }
-}
-
-// The whole rule, from end to end: do a step, correct any answer that it used, and it's open again.
-pub proof fn a_correction_reopens(before: Guide, row: Row, question: Question, text: Text) {
-  require before.stage(row) is :to_do | :reopened and row.step.kind != :look_up
-  require row.key != :question(question.slot()) and row.step.draws_on(row.subject, question.slot())
-  require before.answers.get(question.slot()) is some(was) and was != text
-  claim before.with_done(row).with_answer(question, text).stage(row) is :reopened | :obsolete
 }

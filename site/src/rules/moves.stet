@@ -3,7 +3,8 @@ import ./chat { Chat }
 import ./guide { Guide }
 import ./orders { Target }
 import ./procedure { Step }
-import ./subject { Subject }
+import ./records { is_outdated }
+import ./subject { Slot, Subject }
 import ./turns { Time }
 import ./weave { Row }
 
@@ -55,6 +56,29 @@ pub proof fn moving_back_undoes_it(before: Guide, at: Size, target: Target, row:
   if row.key is :step(id, step, _) {
     prove there.has_carried(before, id, step, own.subject, to)
     prove back.has_carried(there, id, step, to, own.subject)
-    guide.carrying_back(before, there, back, own.subject, to, row)
+    carrying_back(before, there, back, own.subject, to, row)
+  }
+}
+
+proof fn carrying_back(
+  before: Guide,
+  there: Guide,
+  back: Guide,
+  from: Subject,
+  to: Subject,
+  row: Row,
+) {
+  require identical(back.answers, before.answers)
+  require row.key is :step(id, step, item)
+    and item == from.filed_under()
+    and there.has_carried(before, id, step, from, to)
+    and back.has_carried(there, id, step, to, from)
+  claim back.stage(row) == before.stage(row)
+
+  spec (a, b) = (from.filed_under(), to.filed_under())
+  prove every slot: Slot { slot.traded(b, a).traded(a, b) == slot }
+  if before.record(row.key) is some(was) and back.record(row.key) is some(record) {
+    prove every slot: Slot { record.used.get(slot) == was.used.get(slot) }
+    prove is_outdated(record.used, back.answers) == is_outdated(was.used, before.answers)
   }
 }

@@ -8,7 +8,7 @@ import ./plan { plan }
 import ./prepared { cancel, damage, new_address, parcel, returns, sign_in }
 import ./procedure { Procedure, Step }
 import ./promise { Topic }
-import ./subject { Item, Slot, Subject }
+import ./subject { Item, Subject }
 import ./weave { Key }
 
 fn to_second(procedure: Procedure) -> Event {

@@ -1,7 +1,144 @@
-// Keeps what a guide remembers of its steps true, when their orders and items change.
-import ./guide { Record }
-import ./subject { Item, Slot }
+// What a guide remembers of each step that has been begun, and every way in which that changes.
+//
+// No step is ever marked as reopened. Its record has the answers that it used, and it's reopened
+// for as long as one of them differs from today's. So no correction can miss one.
+import ./answers { Answers, answer_for }
+import ./procedure { Question, Step }
+import ./subject { Item, Slot, Subject }
 import ./weave { Key }
+import ./wording { Detail }
+
+pub data Record {
+  // The answers in every wording that the step was done in, or copied again in.
+  used: Answers,
+  is_awaiting: Bool,
+  // Whether it's an answered question that had been put, so that no other wording of it counts.
+  was_put: Bool = false,
+}
+
+pub fn is_outdated(used: Answers, answers: Answers) -> Bool {
+  used.any((slot, text) => answers.get(slot) != text)
+}
+
+// Adds the answers that the step uses for `subject`, and leaves those that are there as they are.
+pub fn add_used(edit used: Answers, step: Step, subject: Subject, answers: Answers) {
+  claim every slot: Slot {
+    is_added = step.draws_on(subject, slot) and not (old used).has(slot)
+    used.get(slot) == if is_added { answers.get(slot) } else { (old used).get(slot) }
+  }
+
+  for detail in step.uses() {
+    for slot, text in answers {
+      if slot.detail == detail and slot.subject.covers(subject) and not used.has(slot) {
+        used[slot] = text
+      }
+    }
+  }
+}
+
+// The answers that a step had used, as they are today, and any that `step` adds. One that isn't
+// known since a move is left out.
+pub fn used_in_all(
+  earlier: Answers,
+  step: read Step?,
+  subject: Subject,
+  answers: Answers,
+) -> Answers {
+  claim every slot: Slot {
+    is_used = earlier.has(slot) or (step is some(it) and it.draws_on(subject, slot))
+    result.get(slot) == if is_used { answers.get(slot) } else { none }
+  }
+
+  var used = Map<Slot, Text>()
+  for slot, _ in earlier {
+    invariant every it: Slot {
+      used.get(it) == if earlier.has(it) and not _rest.has(it) { answers.get(it) } else { none }
+    }
+
+    if answers.get(slot) is some(text) { used[slot] = text }
+  }
+
+  if step is some(it) { add_used(edit used, it, subject, answers) }
+  used
+}
+
+// Whether this is a question that uses `slot`, and was answered before that was known. One that was
+// put had every answer that it uses.
+pub fn is_ahead_of(slot: Slot, key: Key, record: Record, questions: Map<Slot, Question>) -> Bool {
+  key is :question(answered)
+    and questions.get(answered) is some(question)
+    and question.draws_on(slot)
+    and not (record.is_awaiting or record.was_put)
+    and not record.used.has(slot)
+}
+
+// Such a question is taken to have used `text`, so that a correction of it isn't missed.
+fn catch_up(edit records: Map<Key, Record>, questions: Map<Slot, Question>, slot: Slot, text: Str) {
+  claim every key: Key { records.has(key) == (old records).has(key) }
+  claim every key, was in old records {
+    records.get(key) is some(record)
+      and if is_ahead_of(slot, key, was, questions) {
+        not record.is_awaiting and record.used.get(slot) == text and every other: Slot {
+          other == slot or record.used.get(other) == was.used.get(other)
+        }
+      } else {
+        identical(record, was)
+      }
+  }
+
+  for key, edit record in records {
+    if is_ahead_of(slot, key, record, questions) { record.used[slot] = text }
+  }
+}
+
+// Puts `text` in `slot`, which is all that it takes to reopen the steps that used another answer.
+pub fn file_answer(
+  edit answers: Answers,
+  edit records: Map<Key, Record>,
+  questions: Map<Slot, Question>,
+  slot: Slot,
+  text: Str,
+) {
+  spec is_correction = (old answers).get(slot) is some(was) and was != text
+  claim every key, was in old records {
+    records.get(key) is some(record) and match was.used.get(slot) {
+      some(used) if used != text => is_outdated(record.used, answers)
+      some(_) => is_outdated(was.used, old answers) or not is_outdated(record.used, answers)
+      none => is_outdated(record.used, answers)
+        == (is_outdated(was.used, old answers)
+          or (is_correction and is_ahead_of(slot, key, was, questions)))
+    }
+  }
+
+  claim every subject: Subject {
+    every detail: Detail {
+      is_seen = detail == slot.detail and slot.subject.covers(subject)
+      if not is_seen or (old answers).get(slot) == text {
+        answer_for(answers, subject, detail) == answer_for(old answers, subject, detail)
+      }
+    }
+  }
+
+  catch_up(edit records, questions, slot, answers.get(slot) else text)
+  answers[slot] = text
+}
+
+// The record of a question that has just been answered. If it was put, it may have been reworded
+// since, so the wording that it's answered in adds nothing.
+pub fn record_of_answer(earlier: Record?, question: Question, answers: Answers) -> Record {
+  claim not result.is_awaiting
+    and result.was_put == (earlier is some(it) and (it.is_awaiting or it.was_put))
+  claim every slot: Slot {
+    is_used = (earlier is some(it) and it.used.has(slot))
+      or (not result.was_put and question.draws_on(slot))
+    result.used.get(slot) == if is_used { answers.get(slot) } else { none }
+  }
+
+  was_put = earlier is some(it) and (it.is_awaiting or it.was_put)
+  step: read Step? = if was_put { none } else { question.step }
+  used = used_in_all(earlier?.used else Map(), step, question.subject, answers)
+  Record { used, is_awaiting: false, was_put }
+}
 
 // What's been done in one copy of a procedure, by the ids of its replies and tasks.
 pub type Progress = Map<Int, Record>
