@@ -4,7 +4,7 @@ import ./practice { Message, Scene }
 import ./prepared
 import ./procedure { Color, Procedure, Question, Step }
 import ./promise { Promise, Topic }
-import ./records { Record }
+import ./records { Record, SavedRecord }
 import ./review
 import ./subject { Scope, Slot, first_item, first_slot, usual_scope }
 import ./turns { Time }
@@ -104,7 +104,8 @@ pub fn GuideV1.records_by_key(self) -> Map<Key, Record> {
 
   var found = Map<Key, Record>()
   for key, record in @records {
-    found[key.upgraded()] = Record { used: by_slot(record.used), is_awaiting: record.is_awaiting }
+    found[key.upgraded()] =
+      SavedRecord { used: by_slot(record.used), is_awaiting: record.is_awaiting }.record()
   }
 
   found

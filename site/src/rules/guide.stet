@@ -346,7 +346,7 @@ pub spec fn Guide.has_every_answer_of(self, earlier: Guide) -> Bool {
 pub spec fn Guide.remembers_still(self, earlier: Guide, key: Key) -> Bool {
   was = earlier.records.get(key) else return not @records.has(key)
   @records.get(key) is some(record)
-    and record.is_awaiting == was.is_awaiting
+    and record.asking == was.asking
     and (earlier.is_stale(key) or not @is_stale(key))
     and every slot, text in was.used {
       record.used.get(slot) == text or (earlier.answers.has(slot) and not @answers.has(slot))
@@ -533,12 +533,12 @@ fn Guide.is_stale(self, key: Key) -> Bool {
 
 // Whether a question has been put and not answered since, even if a correction has reopened it.
 pub fn Guide.is_unanswered(self, key: Key) -> Bool {
-  @records.get(key) is some(record) and record.is_awaiting
+  @records.get(key) is some(record) and record.asking == :unanswered
 }
 
 // Whether a question has ever been put, even if it has been answered since.
 pub spec fn Guide.was_put(self, key: Key) -> Bool {
-  @records.get(key) is some(record) and (record.is_awaiting or record.was_put)
+  @records.get(key) is some(record) and record.asking != :never_put
 }
 
 // Whether a procedure still needs the answer to this question.
@@ -619,7 +619,7 @@ pub fn Guide.stage(self, row: Row) -> Stage {
   record = @records.get(row.key) else return :to_do
   if row.step.is_ruled_out(row.subject, @answers) { return :obsolete }
   if @is_stale(row.key) { return :reopened }
-  if record.is_awaiting { return :awaiting }
+  if record.asking == :unanswered { return :awaiting }
   if @stray_answer(row) is none { :done } else { :reopened }
 }
 
@@ -704,7 +704,7 @@ pub fn Guide.answer(edit self, question: Question, text: Str) {
 
   prove every key, was in old @records {
     if key != asked
-        and was.is_awaiting
+        and was.asking == :unanswered
         and not is_outdated(was.used, old @answers)
         and (not was.used.has(question.slot()) or (old @answers).get(question.slot()) == text) {
       @records.get(key) is some(record) and not is_outdated(record.used, @answers)
@@ -756,7 +756,11 @@ pub fn Guide.carry_out(edit self, row: Row) -> Bool {
 
   if @stage(row) is not (:to_do | :reopened) or row.step.kind == :look_up { return false }
   used = used_in_all(@records.get(row.key)?.used else Map(), row.step, row.subject, @answers)
-  @records[row.key] = Record { used, is_awaiting: row.step.kind == :ask }
+  @records[row.key] = Record {
+    used,
+    asking: if row.step.kind == :ask { :unanswered } else { :never_put },
+  }
+
   true
 }
 

@@ -8,12 +8,42 @@ import ./subject { Item, Slot, Subject }
 import ./weave { Key }
 import ./wording { Detail }
 
+// Whether a question has been put to the customer. Any other step is never put.
+pub type Asking =
+  | never_put
+  | unanswered  // It has been put, and not answered since.
+  | put_and_answered
+
 pub data Record {
   // The answers in every wording that the step was done in, or copied again in.
   used: Answers,
-  is_awaiting: Bool,
-  // Whether it's an answered question that had been put, so that no other wording of it counts.
-  was_put: Bool = false,
+  asking: Asking,
+}
+
+// A record is saved with the two flags that it used to have. A new version would do as well for
+// reading, but the browser would then keep a copy of the old desk, which no wrap-up erases.
+pub data SavedRecord { used: Answers, is_awaiting: Bool, was_put: Bool = false }
+
+pub Record is StandIn {
+  fn stand_in(self) -> SavedRecord {
+    SavedRecord {
+      used: @used,
+      is_awaiting: @asking == :unanswered,
+      was_put: @asking == :put_and_answered,
+    }
+  }
+
+  fn from_stand_in(take saved: SavedRecord) -> Record? { saved.record() }
+}
+
+pub fn SavedRecord.record(take self) -> Record {
+  asking: Asking = match (@is_awaiting, @was_put) {
+    (true, _) => :unanswered
+    (false, true) => :put_and_answered
+    (false, false) => :never_put
+  }
+
+  Record { used: @used, asking }
 }
 
 pub fn is_outdated(used: Answers, answers: Answers) -> Bool {
@@ -68,7 +98,7 @@ pub fn is_ahead_of(slot: Slot, key: Key, record: Record, questions: Map<Slot, Qu
   key is :question(answered)
     and questions.get(answered) is some(question)
     and question.draws_on(slot)
-    and not (record.is_awaiting or record.was_put)
+    and record.asking == :never_put
     and not record.used.has(slot)
 }
 
@@ -78,7 +108,7 @@ fn catch_up(edit records: Map<Key, Record>, questions: Map<Slot, Question>, slot
   claim every key, was in old records {
     records.get(key) is some(record)
       and if is_ahead_of(slot, key, was, questions) {
-        not record.is_awaiting and record.used.get(slot) == text and every other: Slot {
+        record.asking == :never_put and record.used.get(slot) == text and every other: Slot {
           other == slot or record.used.get(other) == was.used.get(other)
         }
       } else {
@@ -126,18 +156,18 @@ pub fn file_answer(
 // The record of a question that has just been answered. If it was put, it may have been reworded
 // since, so the wording that it's answered in adds nothing.
 pub fn record_of_answer(earlier: Record?, question: Question, answers: Answers) -> Record {
-  claim not result.is_awaiting
-    and result.was_put == (earlier is some(it) and (it.is_awaiting or it.was_put))
+  claim result.asking
+    == if earlier is some(it) and it.asking != :never_put { :put_and_answered } else { :never_put }
   claim every slot: Slot {
     is_used = (earlier is some(it) and it.used.has(slot))
-      or (not result.was_put and question.draws_on(slot))
+      or (result.asking == :never_put and question.draws_on(slot))
     result.used.get(slot) == if is_used { answers.get(slot) } else { none }
   }
 
-  was_put = earlier is some(it) and (it.is_awaiting or it.was_put)
+  was_put = earlier is some(it) and it.asking != :never_put
   step: read Step? = if was_put { none } else { question.step }
   used = used_in_all(earlier?.used else Map(), step, question.subject, answers)
-  Record { used, is_awaiting: false, was_put }
+  Record { used, asking: if was_put { :put_and_answered } else { :never_put } }
 }
 
 // What's been done in one copy of a procedure, by the ids of its replies and tasks.
@@ -201,7 +231,7 @@ pub fn carried(progress: Progress, from: Item, to: Item) -> Progress {
 pub spec fn is_carried(before: Record?, after: Record?, from: Item, to: Item) -> Bool {
   was = before else return after is none
   after is some(record)
-    and record.is_awaiting == was.is_awaiting
+    and record.asking == was.asking
     and every slot: Slot { record.used.get(slot) == was.used.get(slot.traded(from, to)) }
 }
 
@@ -226,16 +256,14 @@ pub fn redirect(edit records: Map<Key, Record>, spare: Slot, was: Str, kept: Slo
   require spare != kept
   claim every key: Key { records.has(key) == (old records).has(key) }
   claim every key, before in old records {
-    records.get(key) is some(record)
-      and record.is_awaiting == before.is_awaiting
-      and every slot: Slot {
-        record.used.get(slot) == match before.used.get(spare) {
-          some(_) if slot == spare => none
-          some(used) if slot == kept and not before.used.has(kept) =>
-            some(if used == was { now } else { used })
-          else => before.used.get(slot)
-        }
+    records.get(key) is some(record) and record.asking == before.asking and every slot: Slot {
+      record.used.get(slot) == match before.used.get(spare) {
+        some(_) if slot == spare => none
+        some(used) if slot == kept and not before.used.has(kept) =>
+          some(if used == was { now } else { used })
+        else => before.used.get(slot)
       }
+    }
   }
 
   for _, edit record in records {
