@@ -61,8 +61,8 @@ pub proof fn a_correction_stays_apart(before: Guide, row: Row, question: Questio
     and row.key is :step(_, _, _)
     and not row.step.kind.is_question
   require are_apart(question.slot().subject, row.subject)
-  require not before.has_used(row.key, question.slot())
+  require not before.has_used_slot(row.key, question.slot())
 
-  claim not done.has_used(row.key, question.slot())
+  claim not done.has_used_slot(row.key, question.slot())
   claim done.with_answer(question, text).stage(row) == done.stage(row)
 }

@@ -8,7 +8,6 @@ import ./orders { Target }
 import ./plan { Entry, plan }
 import ./procedure { Minutes, Procedure, Question }
 import ./promise { Promise, Topic }
-import ./spares
 import ./subject { Slot, Subject }
 import ./turns { Party, Time, Turns }
 import ./overruled { Overruled }
@@ -183,7 +182,7 @@ pub spec fn Chat.has_countdowns_of(self, earlier: Chat) -> Bool {
 // Whether it has `earlier`'s answers, but for spare numbers, and has overruled just those it
 // still has.
 spec fn Chat.keeps_answers_of(self, earlier: Chat) -> Bool {
-  spares.keeps_answers_of(@guide, earlier.guide)
+  @guide.keeps_answers_of(earlier.guide)
     and identical(@overruled.replies, earlier.overruled.replies)
     and every slot: Slot {
       has_gone = earlier.guide.answers.has(slot) and not @guide.answers.has(slot)
@@ -350,11 +349,11 @@ fn Chat.follow(edit self, event: Event, now: Time) {
   claim if event is :agent_asked { @last_word == :agent_asked }
   claim if event is :customer_wrote { @last_word == :customer }
   claim every key: Key {
-    corrections.is_about_step(old self, event, key) or @guide.still_relies(old @guide, key)
+    corrections.is_about_step(old self, event, key) or @guide.keeps_used_texts_of(old @guide, key)
   }
 
   claim if event is :carry_out(_) | :copy_again(_) | :let_stand(_) | :answer(_, _) {
-    @guide.has_uses_of(old @guide)
+    @guide.keeps_used_slots_of(old @guide)
   }
 
   claim every slot: Slot {
@@ -435,7 +434,7 @@ fn Chat.drop(edit self, id: Int, subject: Subject) {
     if (old @guide).is_ticked(slot) { guarding.is_still_guarded(@guide, old @guide, slot) }
   }
 
-  claim every key: Key { @guide.remembers_still(old @guide, key) }
+  claim every key: Key { @guide.keeps_progress_of(old @guide, key) }
   claim every slot: Slot {
     if (old @guide).is_out(slot) and not (old @guide).is_asked_by(id, subject, slot) {
       @guide.is_out(slot)
@@ -455,7 +454,7 @@ fn Chat.move(edit self, id: Int, subject: Subject, target: Target) {
   claim identical(@guide, (old @guide).with_move(id, subject, target))
   claim guarding.has_procedures_of(@guide, old @guide)
   claim every key: Key {
-    (old @guide).is_left_to(id, subject, key) or @guide.remembers_still(old @guide, key)
+    (old @guide).is_left_to(id, subject, key) or @guide.keeps_progress_of(old @guide, key)
   }
 
   claim every slot: Slot {
@@ -478,7 +477,7 @@ fn Chat.carry_out(edit self, key: Key, now: Time) {
   claim if done is none { identical(self, old self) }
   claim identical(@guide.answers, old @guide.answers)
     and identical(@guide.questions, old @guide.questions)
-  claim @guide.remembers_as(old @guide, key)
+  claim @guide.keeps_other_records_of(old @guide, key)
   claim if done is some(row) { @guide.is_noted(old @guide, key, row.step, row.subject) }
 
   claim if done is some(row) and row.step.kind == :promise {

@@ -3,7 +3,6 @@
 import ./chat { Chat, Event }
 import ./guide { Guide }
 import ./procedure { Question }
-import ./spares
 import ./subject { Slot }
 import ./turns { Time }
 import ./weave { Key, Row }
@@ -27,7 +26,7 @@ pub proof fn an_answer_is_kept(before: Chat, slot: Slot, event: Event, now: Time
       chat.guide.answers.get(slot) == text
         and chat.guide.questions.get(slot) == before.guide.with_earlier_tick(question)
     } else if event is :drop(_, _) | :move(_, _, _) {
-      spares.keeps_answers_of(chat.guide, before.guide)
+      chat.guide.keeps_answers_of(before.guide)
     } else {
       chat.guide.answers.get(slot) == before.guide.answers.get(slot)
         and chat.guide.questions.get(slot) == before.guide.questions.get(slot)
@@ -39,7 +38,9 @@ pub proof fn an_answer_is_kept(before: Chat, slot: Slot, event: Event, now: Time
 pub proof fn a_step_notes_its_answers(before: Chat, key: Key, slot: Slot, text: Text, now: Time) {
   require before.step_done_by(:carry_out(key)) is some(row) and row.step.draws_on(row.subject, slot)
   require before.guide.answers.get(slot) == text
-  claim if before.after(:carry_out(key), now) returns chat { chat.guide.relied_on(key, slot, text) }
+  claim if before.after(:carry_out(key), now) returns chat {
+    chat.guide.has_used_text(key, slot, text)
+  }
 }
 
 // So does one that's copied again, in whichever wording it has by then.
@@ -48,7 +49,7 @@ pub proof fn a_copy_notes_its_answers(before: Chat, key: Key, slot: Slot, now: T
     and entry.stage is :done | :awaiting
     and entry.row.step.draws_on(entry.row.subject, slot)
   require before.guide.answers.has(slot)
-  claim if before.after(:copy_again(key), now) returns chat { chat.guide.has_used(key, slot) }
+  claim if before.after(:copy_again(key), now) returns chat { chat.guide.has_used_slot(key, slot) }
 }
 
 // A question that isn't put can be answered before the details that it uses are. Whichever came
@@ -90,10 +91,11 @@ pub proof fn a_step_never_forgets(
   event: Event,
   now: Time,
 ) {
-  require before.guide.relied_on(row.key, slot, was) and not is_about_step(before, event, row.key)
+  require before.guide.has_used_text(row.key, slot, was)
+    and not is_about_step(before, event, row.key)
   claim if before.after(event, now) returns chat {
     (before.guide.answers.has(slot) and not chat.guide.answers.has(slot))
-      or (chat.guide.relied_on(row.key, slot, was)
+      or (chat.guide.has_used_text(row.key, slot, was)
         and (chat.guide.answers.get(slot) == was or chat.guide.stage(row) is :reopened | :obsolete))
   }
 }
@@ -107,7 +109,7 @@ pub proof fn an_earlier_wording_still_counts(
   event: Event,
   now: Time,
 ) {
-  require before.guide.has_used(key, slot) and before.guide.answers.has(slot)
+  require before.guide.has_used_slot(key, slot) and before.guide.answers.has(slot)
   require event is :carry_out(_) | :copy_again(_) | :let_stand(_) | :answer(_, _)
-  claim if before.after(event, now) returns chat { chat.guide.has_used(key, slot) }
+  claim if before.after(event, now) returns chat { chat.guide.has_used_slot(key, slot) }
 }

@@ -3,7 +3,6 @@ import ./chat { Chat, Event }
 import ./corrections
 import ./guide { Guide }
 import ./names { squeezed }
-import ./spares
 import ./subject { Slot }
 import ./turns { Time }
 
@@ -35,11 +34,11 @@ pub spec fn has_procedures_of(guide: Guide, earlier: Guide) -> Bool {
 }
 
 proof fn the_same_procedures_keep_it(guide: Guide, earlier: Guide, slot: Slot) {
-  require spares.keeps_answers_of(guide, earlier) and has_procedures_of(guide, earlier)
+  require guide.keeps_answers_of(earlier) and has_procedures_of(guide, earlier)
   require earlier.answers.has(slot) and earlier.is_ticked(slot)
   claim is_still_guarded(guide, earlier, slot)
 
   prove every other, _ in guide.answers {
-    if spares.stands_for(guide, earlier, slot, other) { guide.is_ticked(other) }
+    if guide.stands_for(earlier, slot, other) { guide.is_ticked(other) }
   }
 }

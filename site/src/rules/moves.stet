@@ -32,7 +32,8 @@ pub proof fn a_move_leaves_the_others(
   require other.procedure.id != id or not other.subject.overlaps(from)
 
   claim if before.with_move(id, from, target) returns guide {
-    guide.assignments.get(at) == other and guide.remembers_still(before, weave.key_of(other, step))
+    guide.assignments.get(at) == other
+      and guide.keeps_progress_of(before, weave.key_of(other, step))
   }
 }
 
