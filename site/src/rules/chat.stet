@@ -401,7 +401,7 @@ fn Chat.keep_track(edit self, event: Event, before: Guide) {
 
   if event is :assign(_, _) | :drop(_, _) | :move(_, _, _) | :answer(_, _)
       and edit @last_copied is some(step) {
-    step.follow(event, before, @guide)
+    step.settle_in(event, before, @guide)
   }
 }
 
@@ -464,9 +464,9 @@ fn Chat.move(edit self, id: Int, subject: Subject, target: Target) {
   }
 
   answers = copy @guide.answers
-  moved = @guide.move(id, subject, target) else return
-  from = Topic { title: moved.procedure.title, subject }
-  for edit promise in @promises { promise.follow(from, moved.subject) }
+  move = @guide.move(id, subject, target) else return
+  for edit promise in @promises { promise.go_along(move) }
+  if edit @last_copied is some(step) { step.go_along(move) }
   @overruled.forget_gone(answers, @guide.answers)
   @resume()
 }

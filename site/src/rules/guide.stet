@@ -4,12 +4,13 @@ import ./answers { Answers, answer_for, seen_by }
 import ./assignment { Assignment, assignment_for }
 import ./earlier { GuideV1 }
 import ./guarding
+import ./left_overs { LeftOverSteps, Move, move_records }
 import ./names { are_namesakes, name_slot, squeezed }
 import ./orders { Orders, Target }
 import ./procedure { Procedure, Question, Step, name_question }
-import ./records { Progress, Record, add_used, carried, exchange, file_answer, is_ahead_of }
-import ./records { is_carried, is_outdated, record_of_answer, redirect, used_in_all }
-import ./subject { Item, Scope, Slot, Subject }
+import ./records { Record, add_used, file_answer, is_ahead_of, is_carried, is_outdated }
+import ./records { record_of_answer, redirect, used_in_all }
+import ./subject { Scope, Slot, Subject }
 import ./weave { Key, Row, Strand }
 import ./wording { Detail }
 
@@ -32,9 +33,8 @@ pub type Guide {
   // procedure.
   pub readonly questions: Map<Slot, Question> = Map(),
   records: Map<Key, Record> = Map(),
-  // What a removed copy of a procedure had done for an item, while one that was moved there has its
-  // place in `records`.
-  set_aside: Map<(Int, Item), Progress> = Map(),
+  // The records of a removed copy of a procedure, while one that was moved in has their keys.
+  left_over: LeftOverSteps = Map(),
 }
   // A question that has an answer never goes back to being one that's still to do.
   claim every slot, _ in @answers { @records.has(:question(slot)) }
@@ -44,6 +44,7 @@ pub type Guide {
 
 pub Guide is Json {
   version = 2
+
   fn upgrade(take old: GuideV1) -> Guide {
     Guide {
       assignments: old.procedures.map(procedure => assignment_for(procedure)),
@@ -53,6 +54,8 @@ pub Guide is Json {
       records: old.records_by_key(),
     }
   }
+
+  left_over as "set_aside"
 }
 
 pub fn Guide.new(name: Str) -> Guide {

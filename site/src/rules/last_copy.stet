@@ -3,8 +3,9 @@ import json { Json }
 import ./chat { Chat, Event }
 import ./desk { Desk, Reply }
 import ./guide { Guide }
+import ./left_overs { Move, fate_of }
 import ./procedure { Step }
-import ./subject { Item, Subject }
+import ./subject { Subject }
 import ./weave { Key, Row }
 
 // The step that was copied last in a chat, as corrections and moves have left it. The chat keeps
@@ -14,7 +15,8 @@ pub type CopiedStep {
   // There's none while a correction or a move has its question off the list.
   step: Step?,
   subject: Subject,
-  // Whether its procedure was removed, and the copy that's there now was moved in afterward.
+  // Whether its procedure was removed, and the copy that's there now was moved in afterward. See
+  // left_overs.stet.
   is_left_over: Bool = false,
 }
 
@@ -27,38 +29,26 @@ pub fn CopiedStep.new(guide: Guide, key: Key) -> CopiedStep {
   CopiedStep { key, step: row?.step, subject: row?.subject else :customer }
 }
 
-// A removal, or a procedure that's added in a new wording, leaves the step as it was copied.
-pub fn CopiedStep.follow(edit self, event: Event, before: Guide, after: Guide) {
-  if @key is :question(_) {
-    if event is :answer(_, _) | :move(_, _, _) or @step is none {
-      @follow_question(row_for(before, @key), row_for(after, @key))
-    }
-  } else if event is :move(id, from, _)
-      and before.assignments.find_where(it => it.procedure.id == id and it.subject == from)
-        is some(at)
-      and after.assignments[at].subject != from {
-    @follow_procedure(id, from.filed_under(), after.assignments[at].subject.filed_under())
+// A reply goes along with its own copy of the procedure. A question stays where it was put.
+pub fn CopiedStep.go_along(edit self, move: Move) {
+  :step(id, step, item) = copy @key else return
+  if id != move.procedure.id { return }
+  to = move.to.filed_under()
+  fate = fate_of(@is_left_over, item == move.from.filed_under(), item == to)
+  if fate == :goes_along { (@key, @subject) = (:step(id, step, to), :item(to)) }
+  @is_left_over = fate == :stays_left_over
+}
+
+// After a correction or a move, a question goes by whichever procedure is now the first to need it.
+// A removal or a new wording leaves it as it was copied, unless it was off the list.
+pub fn CopiedStep.settle_in(edit self, event: Event, before: Guide, after: Guide) {
+  if @key is :question(_) and (event is :answer(_, _) | :move(_, _, _) or @step is none) {
+    (was, now) = (row_for(before, @key), row_for(after, @key))
+    if was?.step != now?.step { @step = now?.step }
+    if now is some(row) and was?.subject != row.subject { @subject = row.subject }
   }
 
   @subject = after.heir_of(@subject, before.answers)
-}
-
-// A question stays where it was put, but goes by whichever procedure is now the first to need it.
-fn CopiedStep.follow_question(edit self, was: Row?, now: Row?) {
-  if was?.step != now?.step { @step = now?.step }
-  if now is some(row) and was?.subject != row.subject { @subject = row.subject }
-}
-
-// A reply goes along with its own copy of the procedure, and with none that only visits its place.
-fn CopiedStep.follow_procedure(edit self, moved: Int, from: Item, to: Item) {
-  :step(id, step, item) = copy @key else return
-  if id != moved { return }
-  if item == from {
-    if not @is_left_over { (@key, @subject) = (:step(id, step, to), :item(to)) }
-    @is_left_over = false
-  } else if item == to {
-    @is_left_over = true
-  }
 }
 
 // The step as it has been left, and as it's listed now. There's neither if it's ruled out.

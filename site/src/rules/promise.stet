@@ -3,6 +3,7 @@ import json { Json }
 import ./answers { Answers }
 import ./earlier { PromiseV1 }
 import ./guide { Guide }
+import ./left_overs { Move, fate_of }
 import ./subject { Subject }
 import ./turns { Time, Turns }
 
@@ -15,7 +16,8 @@ pub data Promise {
   made: Time,
   due: Time,
   kept: Time? = none,
-  // Whether a removed copy made it, and the one that's there now didn't take it on by being added.
+  // Whether a removed copy made it, and the one that's there now didn't take it on. See
+  // left_overs.stet.
   is_left_over: Bool = false,
 }
 
@@ -36,20 +38,18 @@ pub fn Promise.is_about(self, topic: Topic?) -> Bool {
 
 pub fn Promise.is_open(self) -> Bool { @kept is none }
 
-// The copy `from` has been moved. It takes its own countdown along, and none that it found there.
-// One that's for no order stays so.
-pub fn Promise.follow(edit self, from: Topic, to: Subject) {
+// A moved copy takes its own countdown along. One that's for no order stays so.
+pub fn Promise.go_along(edit self, move: Move) {
   if not @is_open() or @topic?.subject == Subject.customer { return }
-  moved = Topic { ..from, subject: to }
-  if @is_about(from) {
-    if not @is_left_over { @topic = moved }
-    @is_left_over = @is_left_over and @is_about(moved)
-  } else if @is_about(moved) {
-    @is_left_over = true
-  }
+  from = Topic { title: move.procedure.title, subject: move.from }
+  to = Topic { ..from, subject: move.to }
+  fate = fate_of(@is_left_over, @is_about(from), @is_about(to))
+  if fate == :goes_along { @topic = to }
+  @is_left_over = fate == :stays_left_over
 }
 
 // If its order or item has gone, it passes to whatever stands for that, where a reply can keep it.
+// A copy that's there already didn't make it, so it's left over as if that had been moved in.
 pub fn Promise.settle_in(edit self, guide: Guide, earlier: Answers) {
   if not @is_open() { return }
   topic = copy @topic else return

@@ -12,27 +12,26 @@ pub fn Guide.destinations(self, own: Assignment) -> List<Target> {
   targets + [:new_order]
 }
 
-// Returns the copy in its new place. There's none, and nothing changes, if it or the target has
-// gone, or the target has that procedure already.
-pub fn Guide.move(edit self, id: Int, subject: Subject, target: Target) -> Assignment? {
+// There's no move, and nothing changes, if the copy or the target has gone, or the target has that
+// procedure already.
+pub fn Guide.move(edit self, id: Int, subject: Subject, target: Target) -> Move? {
   claim if result is none { identical(self, old self) }
   claim @keeps_answers_of(old self)
   claim if @has_every_answer_of(old self) { identical(@answers, old @answers) }
 
   // It keeps its place and its wordings, and never lands beside a copy that does the same work.
-  claim if result is some(moved) {
+  claim if result is some(move) {
     (old @assignments).find_where(it => it.procedure.id == id and it.subject == subject) is some(at)
       and @assignments.size == old @assignments.size
-      and moved.procedure == (old @assignments)[at].procedure
+      and move.from == subject
+      and move.procedure == (old @assignments)[at].procedure
       and (every other, it in old @assignments {
-        @assignments[other] == if other == at { moved } else { it }
+        @assignments[other] == if other == at { Assignment { ..it, subject: move.to } } else { it }
       })
-      and every it in old @assignments {
-        it.procedure.id != id or not it.subject.overlaps(moved.subject)
-      }
+      and every it in old @assignments { it.procedure.id != id or not it.subject.overlaps(move.to) }
   }
 
-  claim if result is some(moved) and target is :existing(place) { place.overlaps(moved.subject) }
+  claim if result is some(move) and target is :existing(place) { place.overlaps(move.to) }
 
   // What was done in it comes along, and what was done in any other stays.
   claim if @has_every_answer_of(old self) {
@@ -41,8 +40,8 @@ pub fn Guide.move(edit self, id: Int, subject: Subject, target: Target) -> Assig
     }
   }
 
-  claim if result is some(moved) and @has_every_answer_of(old self) {
-    every step: Int { @has_carried(old self, id, step, subject, moved.subject) }
+  claim if result is some(move) and @has_every_answer_of(old self) {
+    every step: Int { @has_carried(old self, id, step, subject, move.to) }
   }
 
   claim every key: Key {
@@ -58,12 +57,11 @@ pub fn Guide.move(edit self, id: Int, subject: Subject, target: Target) -> Assig
   moved = assignment_for(copy @assignments[at].procedure, item: try orders.item_for(target))
   if @has(moved) { return none }
 
-  (from, to) = (subject.filed_under(), moved.subject.filed_under())
-  progress = exchange(edit @records, id, from, @set_aside.swap_remove((id, from)) else Map())
-  @set_aside[(id, to)] = exchange(edit @records, id, to, carried(progress, from, to))
+  move = Move { procedure: moved.procedure, from: subject, to: moved.subject }
+  move_records(edit @records, edit @left_over, move)
   (@assignments[at], @orders) = (moved, orders)
   @clear_away()
-  moved
+  move
 }
 
 pub fn Guide.with_move(self, id: Int, subject: Subject, target: Target) -> Guide {
