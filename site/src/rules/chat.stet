@@ -24,7 +24,7 @@ pub type Event =
   | move(procedure: Int, Subject, Target)
   | carry_out(Key)
   | copy_again(Key)
-  | copied(Key)  // The step's reply is on the clipboard, whether or not it counts as sent.
+  | watch_step(Key)  // Its reply is on the clipboard. This sends nothing, unlike the two above.
   | let_stand(Key)
   | take_back(Key)
   | answer(Slot, Text)
@@ -371,7 +371,7 @@ fn Chat.follow(edit self, event: Event, now: Time) {
     :move(id, subject, target) => @move(id, subject, target)
     :carry_out(key) => @carry_out(key, now)
     :copy_again(key) => @copy_again(key)
-    :copied(key) => @last_copied = CopiedStep(@guide, key)
+    :watch_step(key) => @last_copied = CopiedStep(@guide, key)
     :let_stand(key) => if @entry(key) is some(entry)
         and entry.stage == :reopened
         and entry.is_ready {

@@ -1,4 +1,10 @@
-// Whether the reply that was copied last can still be pasted.
+// Whether the reply that was copied last can still be pasted. Each piece of that is kept where it's
+// needed, and state/clipboard.stet makes all three at each copy.
+//
+// - `Stamp` says whose reply it is. Every tab sees it, and it outlasts the chat, so it has no text.
+// - `Copied` has the text, and what it was drafted from. Only the tab that copied it has that.
+// - `CopiedStep` says what has become of its step. The chat keeps that, since any tab may move the
+//   procedure or correct an answer.
 import json { Json }
 import ./chat { Chat, Event }
 import ./desk { Desk, Reply }
@@ -8,8 +14,74 @@ import ./procedure { Step }
 import ./subject { Subject }
 import ./weave { Key, Row }
 
-// The step that was copied last in a chat, as corrections and moves have left it. The chat keeps
-// this, since another tab may make those.
+// `count` goes up with each copy, so that a tab can tell if another has copied since.
+pub data Stamp { chat: Int, count: Int }
+
+pub Stamp is Json
+
+// What a reply is drafted from. A stock reply, such as the greeting, belongs to no procedure.
+pub type Source = step(Row) | stock(wording: Text, Subject)
+
+pub fn stock_reply(wording: Str, subject: Subject = :customer) -> Source {
+  :stock(wording, subject)
+}
+
+pub fn Source.wording(self) -> Text {
+  match self {
+    :step(row) => row.step.full_wording()
+    :stock(wording, _) => wording
+  }
+}
+
+pub fn Source.subject(self) -> Subject {
+  match self {
+    :step(row) => row.subject
+    :stock(_, subject) => subject
+  }
+}
+
+pub data Copied { stamp: Stamp, reply: Reply, source: Source }
+
+pub fn Copied.is_up_to_date(self, desk: Desk, chat: Chat) -> Bool {
+  if @source is :step(_) and chat.last_copied is some(step) {
+    return @is_right_for(step, desk, chat)
+  }
+
+  @reads_as(@source.wording(), @source.subject(), desk, chat)
+}
+
+// A step that has been reworded or removed has two texts, and it's enough that one is what was
+// copied. The text that it's listed with is what Copy again would give, so that can't be wrong. The
+// one in the wording that it was copied in is still right too, since only a correction or a move
+// makes a reply out of date.
+fn Copied.is_right_for(self, copied: CopiedStep, desk: Desk, chat: Chat) -> Bool {
+  if row_for(chat.guide, copied.key) is some(listed) {
+    if listed.step.is_ruled_out(listed.subject, chat.guide.answers) { return false }
+    if @reads_as(listed.step.full_wording(), listed.subject, desk, chat) { return true }
+  }
+
+  copied.step is some(step)
+    and not step.is_ruled_out(copied.subject, chat.guide.answers)
+    and @reads_as(step.full_wording(), copied.subject, desk, chat)
+}
+
+// Whether drafting the wording now gives the text that was copied, and lets it through.
+fn Copied.reads_as(self, wording: Str, subject: Subject, desk: Desk, chat: Chat) -> Bool {
+  match desk.draft(chat, wording, subject) {
+    :ready(reply) => reply.text() == @reply.text()
+    :withheld(_) => chat.filled(wording, subject) == @reply.text() and @is_overruled(desk, chat)
+    :incomplete(_) => false
+  }
+}
+
+// Overruling stays where it was done, and still covers the text that was copied there.
+fn Copied.is_overruled(self, desk: Desk, chat: Chat) -> Bool {
+  (wording, subject) = (@source.wording(), @source.subject())
+  chat.overruled.reply(wording, subject) == @reply.text()
+    or desk.draft(chat, wording, subject) == :ready(@reply)
+}
+
+// The step that was copied last in a chat, as corrections and moves have left it.
 pub type CopiedStep {
   key: Key,
   // There's none while a correction or a move has its question off the list.
@@ -49,42 +121,4 @@ pub fn CopiedStep.settle_in(edit self, event: Event, before: Guide, after: Guide
   }
 
   @subject = after.heir_of(@subject, before.answers)
-}
-
-// The step as it has been left, and as it's listed now. There's neither if it's ruled out.
-fn CopiedStep.versions(self, guide: Guide) -> List<(Text, Subject)> {
-  var found = List<(Text, Subject)>()
-  if row_for(guide, @key) is some(row) {
-    if row.step.is_ruled_out(row.subject, guide.answers) { return found }
-    found.push((row.step.full_wording(), row.subject))
-  }
-
-  if @step is some(step) and not step.is_ruled_out(@subject, guide.answers) {
-    found.push((step.full_wording(), @subject))
-  }
-
-  found
-}
-
-// A reply, and what it was drafted from. One that isn't a step's is a greeting or the like.
-pub data Copied { reply: Reply, wording: Text, subject: Subject, is_step: Bool }
-
-pub fn Copied.is_up_to_date(self, desk: Desk, chat: Chat) -> Bool {
-  versions: List<(Text, Subject)> = if @is_step and chat.last_copied is some(step) {
-    step.versions(chat.guide)
-  } else {
-    [(@wording, @subject)]
-  }
-
-  versions.any(((wording, subject)) => match desk.draft(chat, wording, subject) {
-    :ready(reply) => reply.text() == @reply.text()
-    :withheld(_) => chat.filled(wording, subject) == @reply.text() and @is_overruled(desk, chat)
-    :incomplete(_) => false
-  })
-}
-
-// Overruling stays where it was done, and still covers the text that was copied there.
-fn Copied.is_overruled(self, desk: Desk, chat: Chat) -> Bool {
-  chat.overruled.reply(@wording, @subject) == @reply.text()
-    or desk.draft(chat, @wording, @subject) == :ready(@reply)
 }

@@ -24,11 +24,11 @@ fn seat_after(events: [Event]) -> Seat {
 
 fn Seat.copying(self, key: Key) -> Seat {
   row = row_for(@chat().guide, key) else panic("it isn't listed")
-  (wording, subject) = (row.step.full_wording(), row.subject)
-  :ready(reply) = @desk.draft(@chat(), wording, subject) else panic("it can't be copied")
+  :ready(reply) =
+    @desk.draft(@chat(), row.step.full_wording(), row.subject) else panic("it can't be copied")
   Seat {
-    desk: @after([:copied(key)]).desk,
-    copied: Copied { reply, wording, subject, is_step: true },
+    desk: @after([:watch_step(key)]).desk,
+    copied: Copied { stamp: Stamp { chat: maya, count: 1 }, reply, source: :step(row) },
   }
 }
 
@@ -66,6 +66,21 @@ test "a shared question is out of date if a move gives it other text, and not if
   expect not seat.after([dropping(tracing), answering_second("order number", "50113")]).warns()
 }
 
+test "a question isn't out of date while the procedure that has it now would put it the same way" {
+  var tracing = parcel
+  tracing.steps[1].wording = "Where should order [order number] go?"
+  seat = seat_after([
+    assigning(tracing),
+    :assign(tracing, :new_order),
+    answering("order number", "48231"),
+    answering("tracking number", "T-1"),
+    answering_second("order number", "48231"),
+  ])
+    .copying(question_key("address"))
+    .after([dropping(tracing), answering("order number", "48213")])
+  expect not seat.warns() and seat.after([answering_second("order number", "50112")]).warns()
+}
+
 test "a question that a correction takes off the list is out of date, until it's needed again" {
   var asking = returns
   asking.steps[5].kind = :ask
@@ -101,6 +116,6 @@ test "an overruled reply isn't out of date when it's moved to where it reads the
 
 test "a step that another tab had moved away before it was copied is out of date" {
   seen = seat_after([assigning(parcel), answering("order number", "48231")])
-  moved = seen.after([:move(parcel.id, first_order, :new_order), :copied(hold)])
+  moved = seen.after([:move(parcel.id, first_order, :new_order), :watch_step(hold)])
   expect Seat { ..seen.copying(hold), desk: moved.desk }.warns()
 }

@@ -13,7 +13,7 @@ test "a removed copy's step, countdown and copied reply wait out a visit, and th
     answering_second("order number", "50112"),
     answering("address", "4 Mill Lane"),
     :carry_out(hold),
-    :copied(hold),
+    :watch_step(hold),
     dropping(parcel),
   ])
 

@@ -1,31 +1,23 @@
 // Copies replies, and remembers whose is on the clipboard.
-import json { Json }
 import storage
 import widgets/toasts
 import ../rules/chat { Chat, Event }
 import ../rules/desk { Reply }
-import ../rules/last_copy { Copied }
+import ../rules/last_copy { Copied, Source, Stamp }
 import ../rules/phrases { whose }
-import ../rules/subject { Subject }
-import ../rules/weave { Key }
 import ./cursor
 import ./work
 
-// All tabs share the clipboard, so the latest copy is saved where each can see it. Its text isn't,
-// since wrapping up has to erase the answers.
-data Stamp { chat: Int, count: Int }
-
-Stamp is Json
-
+// All tabs share the clipboard, so the stamp of the latest copy is saved where each can see it.
 live latest = storage.slot("last copy", Stamp { chat: 0, count: 0 })
 
 // The chat whose reply was copied last.
 pub live owner: Int? = @latest.found?.chat
 
-var copied_here: (Stamp, Copied)? = none
+var copied_here: Copied? = none
 
 // What's on the clipboard, if this tab put it there.
-pub live copied: Copied? = if @copied_here is some((stamp, last)) and stamp == @latest.value {
+pub live copied: Copied? = if @copied_here is some(last) and last.stamp == @latest.value {
   last
 } else {
   none
@@ -55,13 +47,13 @@ pub fn write(reply: Reply) -> Bool {
   await Copier.write(reply.text()) is :written
 }
 
-// Fills in `wording` for the chat and copies it. `then` happens only if that worked, or the agent
+// Drafts a reply for the chat and copies it. `then` happens only if that worked, or the agent
 // would paste whatever she had copied before, and it would count as sent.
-pub action copy_reply(chat: Chat, wording: Text, subject: Subject, then: Event) {
+pub action copy_reply(chat: Chat, source: Source, then: Event) {
   skip if running
 
-  draft = work.desk.draft(chat, wording, subject)
-  @stopped = if draft is :withheld(_) { (chat.id, wording) } else { none }
+  draft = work.desk.draft(chat, source.wording(), source.subject())
+  @stopped = if draft is :withheld(_) { (chat.id, source.wording()) } else { none }
   if draft is :withheld(clashes) {
     return toasts.show("Not copied: that reply has {whose(clashes)} in it.", kind: :error)
   }
@@ -75,9 +67,8 @@ pub action copy_reply(chat: Chat, wording: Text, subject: Subject, then: Event) 
   }
 
   @latest.change(it => it = Stamp { chat: reply.chat, count: it.count + 1 })
-  step: Key? = if then is :carry_out(key) | :copy_again(key) { key } else { none }
-  @copied_here = (@latest.value, Copied { reply, wording, subject, is_step: step is not none })
-  if step is some(key) { work.note(chat.id, :copied(key)) }
+  @copied_here = Copied { stamp: @latest.value, reply, source }
+  if source is :step(row) { work.note(chat.id, :watch_step(row.key)) }
   work.overhear(chat.id, reply.text())
 
   work.note_as_seen(chat, then)

@@ -1,6 +1,7 @@
 // Everything about one chat. It's given that chat and no other.
 import avatar { Avatar }
 import ../rules/chat { Chat }
+import ../rules/last_copy { stock_reply }
 import ../rules/prepared
 import ../state/work
 import ./chess_clock { ChessClock }
@@ -53,7 +54,12 @@ view Opening(chat: Chat) {
     <h2>"Say hello"</h2>
     <Wording chat={chat} text={prepared.greeting} is_reply/>
     <div class="row">
-      <CopyButton chat={chat} text={prepared.greeting} then={:agent_asked} class="primary">
+      <CopyButton
+        chat={chat}
+        source={stock_reply(prepared.greeting)}
+        then={:agent_asked}
+        class="primary"
+      >
         "Copy greeting"
       </CopyButton>
     </div>

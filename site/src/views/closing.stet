@@ -4,6 +4,7 @@ import widgets/dialog
 import widgets/toasts
 import ../rules/chat { Chat }
 import ../rules/desk { Closed }
+import ../rules/last_copy { stock_reply }
 import ../rules/phrases { listed }
 import ../rules/plan { plan }
 import ../rules/prepared
@@ -57,7 +58,12 @@ pub view Closing(chat: Chat) {
     <h2>"Every step is done"</h2>
     <Wording chat={chat} text={prepared.farewell} is_reply/>
     <div class="row">
-      <CopyButton chat={chat} text={prepared.farewell} then={:agent_asked} class="primary">
+      <CopyButton
+        chat={chat}
+        source={stock_reply(prepared.farewell)}
+        then={:agent_asked}
+        class="primary"
+      >
         "Copy goodbye"
       </CopyButton>
       <WrapUpButton chat={chat}>"Wrap up with {chat.name()}"</WrapUpButton>

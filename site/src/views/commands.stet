@@ -4,9 +4,9 @@ import widgets/dialog
 import widgets/shortcuts { Command }
 import ../rules/chat { Chat, Event }
 import ../rules/labels { labeled }
+import ../rules/last_copy { Source, stock_reply }
 import ../rules/prepared
 import ../rules/procedure { with_wait }
-import ../rules/subject { Subject }
 import ../rules/weave { Key }
 import ../state/clipboard
 import ../state/cursor
@@ -19,7 +19,7 @@ import ./up_next
 type Action =
   | go_next
   | show_chat(Int)
-  | copy_reply(Text, Subject, then: Event)
+  | copy_reply(Source, then: Event)
   | mark_done(Key)
   | note(Event)
   | focus(Text)
@@ -66,8 +66,7 @@ fn desk_commands() -> List<Command<Action>> {
 
 fn chat_commands(chat: Chat) -> List<Command<Action>> {
   promise = Action.copy_reply(
-    with_wait(prepared.hold, usual_length),
-    :customer,
+    stock_reply(with_wait(prepared.hold, usual_length)),
     :promise(none, usual_length),
   )
   step_commands(chat)
@@ -88,16 +87,14 @@ fn chat_commands(chat: Chat) -> List<Command<Action>> {
 fn step_commands(chat: Chat) -> List<Command<Action>> {
   entry = cursor.open_entry else {
     text = if chat.guide.assignments.is_empty() { prepared.greeting } else { prepared.farewell }
-    return [command(:copy_reply(text, :customer, :agent_asked), "Copy the reply", "c")]
+    return [command(:copy_reply(stock_reply(text), :agent_asked), "Copy the reply", "c")]
   }
 
   var all = List<Command<Action>>()
   (step, done) = (entry.row.step, Event.carry_out(entry.row.key))
   if entry.is_actionable() and entry.stage != :obsolete {
     if step.kind.is_sent {
-      all.push(
-        command(:copy_reply(step.full_wording(), entry.row.subject, done), "Copy the reply", "c")
-      )
+      all.push(command(:copy_reply(:step(entry.row), done), "Copy the reply", "c"))
     }
 
     if step.kind == :task {
@@ -121,7 +118,7 @@ fn run(chosen: Action) {
 
 fn run_in(chat: Chat, chosen: Action) {
   match chosen {
-    :copy_reply(text, subject, then) => copy_once(chat, text, subject, then)
+    :copy_reply(source, then) => copy_once(chat, source, then)
     :mark_done(key) => mark_once(chat, key)
     :note(event) => work.note(chat.id, event)
     :wrap_up => closing.wrap_up(chat)
@@ -132,10 +129,10 @@ fn run_in(chat: Chat, chosen: Action) {
 // A key that's struck twice would otherwise do the next step too, before she had seen it.
 const bounce_time = 400ms
 
-action copy_once(chat: Chat, text: Text, subject: Subject, then: Event) {
+action copy_once(chat: Chat, source: Source, then: Event) {
   skip if running
 
-  clipboard.copy_reply(chat, text, subject, then)
+  clipboard.copy_reply(chat, source, then)
   await sleep(bounce_time)
 }
 

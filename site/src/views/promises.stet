@@ -3,6 +3,7 @@ import icons { Icon }
 import widgets/menus
 import ../rules/chat { Chat }
 import ../rules/labels { labeled }
+import ../rules/last_copy { stock_reply }
 import ../rules/prepared
 import ../rules/procedure { Minutes, with_wait }
 import ../rules/promise { Promise }
@@ -19,7 +20,11 @@ const lengths: List<Minutes> = [1, 2, 5, 10]
 pub const usual_length: Minutes = 2
 
 fn make_promise(chat: Chat, minutes: Minutes) {
-  clipboard.copy_reply(chat, with_wait(prepared.hold, minutes), :customer, :promise(none, minutes))
+  clipboard.copy_reply(
+    chat,
+    stock_reply(with_wait(prepared.hold, minutes)),
+    :promise(none, minutes),
+  )
 }
 
 pub view PromiseMenu(chat: Chat) {
@@ -43,7 +48,12 @@ pub view Reminders(chat: Chat) {
   if queue.place_of(chat, clock.now).need == :nudge {
     <div class="reminder quiet">
       <p>"{chat.name()} has gone quiet."</p>
-      <CopyButton chat={chat} text={prepared.nudge} then={:agent_asked} class="small">
+      <CopyButton
+        chat={chat}
+        source={stock_reply(prepared.nudge)}
+        then={:agent_asked}
+        class="small"
+      >
         "Copy “still there?”"
       </CopyButton>
       <IfMatched chat={chat} text={prepared.nudge}/>
@@ -54,7 +64,12 @@ pub view Reminders(chat: Chat) {
     if clipboard.stopped == (chat.id, text) {
       <div class="reminder">
         <div class="reply"><Wording chat={chat} text={text} is_reply/></div>
-        <CopyButton chat={chat} text={text} then={:promise(none, minutes)} class="small">
+        <CopyButton
+          chat={chat}
+          source={stock_reply(text)}
+          then={:promise(none, minutes)}
+          class="small"
+        >
           "Copy promise"
         </CopyButton>
         <button class="small" on.click={clipboard.forget_stopped()}>"Cancel"</button>
@@ -108,8 +123,7 @@ view Countdown(chat: Chat, promise: Promise) {
     <div class="row">
       <CopyButton
         chat={chat}
-        text={@more_time}
-        subject={@subject}
+        source={stock_reply(@more_time, subject: @subject)}
         then={:promise(promise.topic, usual_length)}
         class="small"
       >

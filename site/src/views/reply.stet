@@ -1,6 +1,7 @@
 // Shows a filled wording, and copies it.
 import icons { Icon }
 import ../rules/chat { Chat, Event }
+import ../rules/last_copy { Source }
 import ../rules/phrases { whose }
 import ../rules/subject { Subject }
 import ../rules/wording { Part }
@@ -33,18 +34,11 @@ pub view Parts(parts: [Part]) {
   }
 }
 
-pub view CopyButton(
-  chat: Chat,
-  text: Str,
-  subject: Subject = :customer,
-  then: Event,
-  children: view(),
-  ...button,
-) {
+pub view CopyButton(chat: Chat, source: Source, then: Event, children: view(), ...button) {
   <button
     type="button"
-    disabled={work.desk.draft(chat, text, subject) is not :ready(_)}
-    on.click={clipboard.copy_reply(chat, text, subject, then)}
+    disabled={work.desk.draft(chat, source.wording(), source.subject()) is not :ready(_)}
+    on.click={clipboard.copy_reply(chat, source, then)}
     ...
   >
     <Icon name={icons.copy_icon}/>

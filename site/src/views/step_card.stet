@@ -79,7 +79,6 @@ view WhyReopened(chat: Chat, entry: Entry) {
 view Buttons(chat: Chat, entry: Entry) {
   live key = entry.row.key
   live kind = entry.row.step.kind
-  live text = entry.row.step.full_wording()
   live can_stand = entry.stage == :reopened and chat.guide.stray_answer(entry.row) is none
 
   if entry.stage == :reopened and @kind == :ask {
@@ -87,18 +86,12 @@ view Buttons(chat: Chat, entry: Entry) {
     if @can_stand {
       <StepButton chat={chat} does={:let_stand(@key)} class="primary">"It still stands"</StepButton>
     }
-    <CopyButton chat={chat} text={@text} subject={entry.row.subject} then={:carry_out(@key)}>
+    <CopyButton chat={chat} source={:step(entry.row)} then={:carry_out(@key)}>
       "Ask again"
     </CopyButton>
   } else if entry.is_actionable() {
     if @kind.is_sent {
-      <CopyButton
-        chat={chat}
-        text={@text}
-        subject={entry.row.subject}
-        then={:carry_out(@key)}
-        class="primary"
-      >
+      <CopyButton chat={chat} source={:step(entry.row)} then={:carry_out(@key)} class="primary">
         if @kind == :ask { "Copy question" } else { "Copy reply" }
       </CopyButton>
       <StepButton chat={chat} does={:carry_out(@key)} class="ghost">"I wrote it myself"</StepButton>
@@ -110,13 +103,7 @@ view Buttons(chat: Chat, entry: Entry) {
     }
   } else {
     if @kind.is_sent and (entry.stage == :awaiting or not @kind.is_question) {
-      <CopyButton
-        chat={chat}
-        text={@text}
-        subject={entry.row.subject}
-        then={:copy_again(@key)}
-        class="small"
-      >
+      <CopyButton chat={chat} source={:step(entry.row)} then={:copy_again(@key)} class="small">
         "Copy again"
       </CopyButton>
     }
