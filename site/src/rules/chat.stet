@@ -1,16 +1,16 @@
 // One conversation: its guide, its promises, and who is waiting on whom.
 import json { Json }
 import ./corrections
+import ./guarding
 import ./guide { Guide }
 import ./last_copy { CopiedStep }
-import ./guarding
 import ./orders { Target }
+import ./overruled { Overruled }
 import ./plan { Entry, plan }
 import ./procedure { Minutes, Procedure, Question }
 import ./promise { Promise, Topic }
 import ./subject { Slot, Subject }
 import ./turns { Party, Time, Turns }
-import ./overruled { Overruled }
 import ./weave { Key, Row }
 import ./wording
 
@@ -60,104 +60,18 @@ pub fn Chat.new(id: Int, name: Str, now: Time) -> Chat {
 pub fn Chat.name(self) -> Text { @guide.name() }
 
 // Every change to a chat comes through here. An event that no longer makes sense, as when another
-// tab has got there first, does nothing.
+// tab has got there first, does nothing. chat/claims.stet spells out the claims.
 pub fn Chat.apply(edit self, event: Event, now: Time) {
   claim @id == old @id
-
-  // While she's waiting for an answer it's the customer's clock that runs, whatever else she does,
-  // unless they've answered another question and there's a step that she can do.
-  claim (@turns.party == :customer) == match @last_word {
-    :customer => false
-    :customer_answered => @is_asking() and not @has_work()
-    :agent_asked => true
-    :agent => @is_asking()
-  }
-
-  claim if event is :agent_asked { @turns.party == :customer }
-  claim if event is :customer_wrote { @turns.party == :agent }
-
-  // The customer is taken to have written exactly when she says so, or enters the answer to a
-  // question that she has put. That stands until she writes back.
-  spec is_heard = event is :customer_wrote or (old self).is_answered_by(event)
-  claim if is_heard { @customer_wrote_last() }
-  claim if @customer_wrote_last() { is_heard or (old self).customer_wrote_last() }
-  claim if (old self).customer_wrote_last() and not @customer_wrote_last() {
-    event is :promise(_, _) | :check_back(_) | :agent_asked
-      or (old self).is_repeated_by(event)
-      or (event is :carry_out(key)
-        and (old self).entry(key) is some(entry)
-        and entry.row.step.kind.is_sent)
-  }
-
-  // A customer who wrote last is never waited for while there's something to do for them.
-  claim if @customer_wrote_last() and @has_work() { @turns.party == :agent }
-
-  // An answer begins a new wait, unless the customer was waiting already and still is.
-  claim if (old self).is_answered_by(event) and now >= old @waiting_since() {
-    is_same_wait = old @turns.party == :agent and @turns.party == :agent
-    @waiting_since() == if is_same_wait { old @waiting_since() } else { now }
-  }
-
-  // Each answer that the customer gives is noted, and nothing else disturbs that.
-  spec is_told = (old self).is_answered_by(event) or (old self).is_first_told_by(event)
-  claim @last_answer_at == if is_told { now } else { old @last_answer_at }
-
-  // After an answer, the step that opens is one that she can do, if there is one.
-  claim if is_told { @has_fresh_answer }
-
-  // Any reply makes her the last to write, and a question is out from when she puts it.
-  spec done = (old self).step_done_by(event)
-  claim if done is some(row) and row.step.kind.is_sent { @last_word == :agent }
-  claim if done is some(row) and row.step.kind == :ask {
-    row.key is :question(slot) and @guide.is_out(slot)
-  }
-
-  claim if event is :promise(_, _) | :check_back(_) { not @customer_wrote_last() }
-
-  // So does repeating a question, and copying any other step again doesn't.
-  claim if (old self).is_repeated_by(event) { not @customer_wrote_last() }
-  claim if event is :copy_again(_) {
-    @last_word_at == old @last_word_at
-      and (@last_word == old @last_word or (old self).is_repeated_by(event))
-  }
-
-  // It stays out until it's answered, corrected, removed or moved away.
-  claim every slot: Slot {
-    if (old @guide).is_out(slot) and not (old self).is_withdrawn_by(slot, event) {
-      @guide.is_out(slot)
-    }
-  }
-
-  // A step that she can't do isn't done, whoever asks.
-  claim if event is :carry_out(_) and done is none {
-    identical(self, Chat { ..old self, turns: @turns })
-  }
-
-  // A promise starts a countdown of the length that she said, and only writing back can stop one.
-  claim if event is :promise(_, minutes) { @has_just_promised(minutes, now) }
-  claim if done is some(row) and row.step.kind == :promise {
-    @has_just_promised(row.step.minutes, now)
-  }
-
-  claim identical(@promises, old @promises)
-    or event is :promise(_, _) | :check_back(_)
-    or (done is some(row) and row.step.kind.is_sent)
-    or (event is :assign(_, _) | :drop(_, _) | :move(_, _, _) and @has_countdowns_of(old self))
-
-  // No countdown is left on an order or item that has gone, where no reply could keep it.
-  claim if event is :assign(_, _) | :drop(_, _) | :move(_, _, _) | :promise(_, _) {
-    every promise in @promises {
-      if promise.kept is none and promise.topic is some(topic) { @guide.orders.has(topic.subject) }
-    }
-  } else {
-    identical(@guide.orders, old @guide.orders)
-  }
-
-  // Nothing that happens turns a wait that's already over into her delay.
-  claim @turns.time_of(:agent, now) == (old @turns).time_of(:agent, now)
-  claim @turns.keeps_the_past_of(old @turns)
-  claim @turns.since
-    == if @turns.party == old @turns.party { old @turns.since } else { max(now, old @turns.since) }
+  claim @has_the_right_turn(event)
+  claim @hears_just_the_customer(old self, event)
+  claim @notes_each_answer(old self, event, now)
+  claim @notes_each_reply(old self, event)
+  claim @keeps_questions_out(old self, event)
+  claim @does_no_step_early(old self, event)
+  claim @times_each_promise(old self, event, now)
+  claim @strands_no_countdown(old self, event)
+  claim @keeps_the_clocks(old self, now)
 
   before = copy @guide
   @handle(event, now)
