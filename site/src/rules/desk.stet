@@ -3,6 +3,7 @@ import json { Json }
 import ./answers { slot_for }
 import ./chat { Chat, Event }
 import ./guarded { GuardedAnswer, guarded_answers }
+import ./overruling
 import ./subject { Slot, Subject }
 import ./summary { Summary, summarize }
 import ./turns { Time }
@@ -177,6 +178,7 @@ pub fn Desk.overrule_answer(edit self, id: Int, slot: Slot, text: Str, now: Time
   at = @chats.find_where(chat => chat.id == id) else return
   if @chats[at].question(slot) is none { return }
   matched = @matches(id, slot, text).map(it => it.chat)
+  proof overruling.an_answer_leaves_the_others(@chats[at], slot, text, now)
   @chats[at].apply(:answer(slot, text), now)
   @chats[at].overrule_answer(slot, matched)
 }

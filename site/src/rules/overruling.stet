@@ -17,3 +17,12 @@ pub proof fn overruling_covers_one_answer(before: Chat, slot: Slot, event: Event
     every reply, filled in chat.overruled.replies { before.overruled.replies.get(reply) == filled }
   }
 }
+
+// Entering one answer leaves the others overruled or not, as they were.
+pub proof fn an_answer_leaves_the_others(before: Chat, slot: Slot, text: Text, now: Time) {
+  claim if before.after(:answer(slot, text), now) returns chat {
+    every other: Slot {
+      other == slot or chat.overruled.answers.get(other) == before.overruled.answers.get(other)
+    }
+  }
+}

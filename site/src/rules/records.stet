@@ -140,6 +140,14 @@ pub fn file_answer(
     }
   }
 
+  // No record is made or lost, and each at most gains an answer.
+  claim every key: Key { records.has(key) == (old records).has(key) }
+  claim every key, was in old records {
+    records.get(key) is some(record)
+      and record.asking == was.asking
+      and every other, used in was.used { record.used.get(other) == used }
+  }
+
   claim every subject: Subject {
     every detail: Detail {
       is_seen = detail == slot.detail and slot.subject.covers(subject)

@@ -8,6 +8,10 @@ pub fn Chat.filled(self, text: Str, subject: Subject) -> Text {
 // `matched` has the ids of the chats whose answers it matches.
 pub fn Chat.overrule_answer(edit self, slot: Slot, matched: List<Int>) {
   claim @is_unchanged_from(old self)
+  claim every other: Slot {
+    @overruled.answers.get(other)
+      == if other == slot { some(matched) } else { (old @overruled).answers.get(other) }
+  }
 
   @overruled.add_answer(slot, matched)
 }
