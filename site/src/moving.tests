@@ -196,7 +196,7 @@ test "what a removed copy left is still its own in a chat that an earlier versio
   set_time_limit(120s)
   tab = open_tab("/")
   wait(40s)
-  tab.store(:local, "desk", left_over_desk.utf8_lossy())
+  tab.store(:local, "desk", left_over_desk.utf8_lossy().trim())
   tab.reload()
   expect labeled_steps(tab, "reopened") == ["Promise to check back 51900"]
   expect countdowns(tab) == both_countdowns("51900", "51900")
@@ -209,6 +209,9 @@ test "what a removed copy left is still its own in a chat that an earlier versio
   expect labeled_steps(tab, "done").has("Promise to check back 51900")
   move_to(tab, "Trace a parcel · 51900", "A new order")
   expect countdowns(tab) == both_countdowns("51877", "Order 3")
+
+  // Reading it lost nothing, or the browser would have kept a copy that no wrap-up erases.
+  expect tab.stored(:local, "desk.replaced") is none
 }
 
 fn both_countdowns(first: Str, second: Str) -> List<Text> {

@@ -1,5 +1,5 @@
 // Whether the reply that was copied last can still be pasted. Each piece of that is kept where it's
-// needed, and state/clipboard.stet makes all three at each copy.
+// needed, and state/clipboard.stet notes them as it copies.
 //
 // - `Stamp` says whose reply it is. Every tab sees it, and it outlasts the chat, so it has no text.
 // - `Copied` has the text, and what it was drafted from. Only the tab that copied it has that.

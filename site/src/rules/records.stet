@@ -1,4 +1,4 @@
-// What a guide remembers of each step that has been begun, and every way in which that changes.
+// What a guide remembers of each step that has been begun, and how that changes.
 //
 // No step is ever marked as reopened. Its record has the answers that it used, and it's reopened
 // for as long as one of them differs from today's. So no correction can miss one.
@@ -21,7 +21,7 @@ pub data Record {
 }
 
 // A record is saved with the two flags that it used to have. A new version would do as well for
-// reading, but the browser would then keep a copy of the old desk, which no wrap-up erases.
+// reading, but the browser might then keep a copy of the old desk, which no wrap-up erases.
 pub data SavedRecord { used: Answers, is_awaiting: Bool, was_put: Bool = false }
 
 pub Record is StandIn {

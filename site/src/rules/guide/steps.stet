@@ -27,7 +27,7 @@ pub fn Guide.answer(edit self, question: Question, text: Str) {
     if (old self).is_out(other) and other != question.slot() and is_untouched { @is_out(other) }
   }
 
-  // Every step that relied on another answer to it is reopened, and no other step is.
+  // Every step that used another answer to it is reopened, and no other step is.
   claim every key, record in old @records {
     if key != asked and record.used.get(question.slot()) is some(was) and was != text {
       @is_stale(key)
